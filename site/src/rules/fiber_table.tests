@@ -1,0 +1,22 @@
+import ./treatments { remedies }
+
+fn banned_on(fiber: Fiber) -> List<Treatment> {
+  remedies.filter(remedy => ban(remedy, fiber) is not none)
+}
+
+test "each fiber is spared the remedies that harm it" {
+  for fiber in [Fiber.cotton, :linen, :polyester] { expect banned_on(fiber).is_empty() }
+  expect banned_on(:wool) == [:enzyme, :alcohol, :ammonia, :acetone, :oxygen_bleach]
+  expect banned_on(:silk) == [:enzyme, :alcohol, :ammonia, :acetone, :peroxide, :oxygen_bleach]
+  expect banned_on(:viscose) == [:vinegar, :alcohol, :acetone, :oxygen_bleach]
+  expect banned_on(:acetate) == [:vinegar, :alcohol, :ammonia, :acetone, :oxygen_bleach, :iron]
+  expect banned_on(:nylon) == [:peroxide, :iron]
+  expect banned_on(:acrylic) == [:alcohol, :acetone, :iron]
+  expect banned_on(:elastane) == [:ammonia, :acetone, :iron]
+  expect banned_on(:leather) == remedies.filter(remedy => remedy != :cornstarch)
+}
+
+test "a blend goes by its most delicate fiber" {
+  expect first_ban(:acetone, [:cotton, :polyester]) is none
+  expect first_ban(:acetone, [:cotton, :polyester, :acetate]) == "dissolves acetate"
+}

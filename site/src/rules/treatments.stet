@@ -1,0 +1,99 @@
+// Everything that can be done to a garment, and what each treatment does to a stain.
+import json { Json }
+import ./stains { Part }
+
+// What a treatment puts on the cloth. A powder, a liquid and a bath all hold a cleaning product.
+pub type Medium = nothing | water | powder | liquid | bath
+
+pub table Treatment | label: Str            | medium: Medium | is_hot: Bool {
+  blot              | "Scrape and blot"     | :nothing       | false
+  ice               | "Ice"                 | :nothing       | false
+  cornstarch        | "Cornstarch"          | :powder        | false
+  cold_water        | "Cold water"          | :water         | false
+  dish_soap         | "Dish soap"           | :liquid        | false
+  enzyme            | "Enzyme detergent"    | :liquid        | false
+  glycerin          | "Glycerin"            | :liquid        | false
+  vinegar           | "White vinegar"       | :liquid        | false
+  alcohol           | "Rubbing alcohol"     | :liquid        | false
+  ammonia           | "Ammonia"             | :liquid        | false
+  acetone           | "Acetone"             | :liquid        | false
+  peroxide          | "Hydrogen peroxide"   | :liquid        | false
+  oxygen_bleach     | "Oxygen bleach"       | :bath          | false
+  iron              | "Warm iron"           | :nothing       | true
+  rinse             | "Rinse"               | :water         | false
+  air_dry           | "Air drying"          | :nothing       | false
+  hand_wash         | "Hand wash"           | :bath          | false
+  cold_wash         | "Cold machine wash"   | :bath          | false
+  warm_wash         | "Warm machine wash"   | :bath          | true
+  tumble_dry        | "Tumble dryer"        | :nothing       | true
+  hot_water         | "Hot water"           | :water         | true
+  salt              | "Salt"                | :powder        | false
+  baking_soda       | "Baking soda"         | :powder        | false
+  bar_soap          | "Bar soap"            | :liquid        | false
+  chlorine_bleach   | "Chlorine bleach"     | :liquid        | false
+  other_product     | "Other stain remover" | :liquid        | false
+}
+
+pub Treatment is Json
+
+// The treatments that the page uses against a stain, in the order in which it prefers them.
+pub const remedies: List<Treatment> = [
+  :ice, :cornstarch, :cold_water, :dish_soap, :enzyme, :glycerin, :vinegar, :alcohol, :ammonia,
+  :acetone, :peroxide, :oxygen_bleach, :iron,
+]
+
+// The remedies that someone may not have at hand.
+pub const supplies: List<Treatment> = remedies.filter(remedy => remedy != :cold_water)
+
+pub fn Treatment.noun(self) -> Text { @label.lower_ascii() }
+
+pub fn Treatment.is_product(self) -> Bool { @medium is :powder | :liquid | :bath }
+
+pub fn Treatment.is_wet(self) -> Bool { @medium is :water | :liquid | :bath }
+
+pub fn Treatment.is_rinse(self) -> Bool { self is :rinse | :cold_water }
+
+pub fn Treatment.needs_dry_cloth(self) -> Bool { self is :cornstarch | :iron }
+
+pub fn Treatment.reacts_with_chlorine(self) -> Bool {
+  self is :vinegar | :alcohol | :ammonia | :acetone | :peroxide | :oxygen_bleach
+}
+
+// The rules lean on these columns, so each is said a second time here, by name.
+claim every remedy in remedies {
+  remedy.is_product() == (remedy is not :ice | :cold_water | :iron)
+}
+
+claim every treatment: Treatment {
+  treatment.is_hot == (treatment is :iron | :warm_wash | :tumble_dry | :hot_water)
+}
+
+pub table lifts(treatment: Treatment, part: Part) -> Bool {
+  :ice or :iron | :wax                                   => true
+  :cornstarch   | :grease                                => true
+  :cold_water   | :grit or :protein or :sugar or :tannin => true
+  :dish_soap    | :wax or :grit or :grease or :protein or :sugar or :tannin or :color => true
+  :enzyme       | :grit or :grease or :protein or :sugar => true
+  :glycerin or :vinegar or :peroxide or :oxygen_bleach | :tannin or :color => true
+  :alcohol      | :grease or :resin or :color            => true
+  :ammonia      | :protein                               => true
+  :acetone      | :resin                                 => true
+  _             | _                                      => false
+}
+
+// Whether a treatment would fix a part in place. Acids and solvents curdle protein, and alkalis
+// turn tannin brown for good.
+pub table sets(treatment: Treatment, part: Part) -> Bool {
+  :vinegar or :alcohol or :acetone | :protein              => true
+  :ammonia or :bar_soap or :baking_soda or :salt | :tannin => true
+  _                                | _                     => treatment.is_hot and part.is_set_by_heat
+}
+
+// Every part has a remedy, and no treatment sets the very thing that it's meant to lift.
+claim every part: Part {
+  any remedy in remedies { lifts(remedy, part) }
+}
+
+claim every treatment: Treatment {
+  every part: Part { not (lifts(treatment, part) and sets(treatment, part)) }
+}
