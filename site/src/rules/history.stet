@@ -1,0 +1,104 @@
+// All that's known about one stain: what the person said at first, and how each step went.
+import json { Json }
+import ./garments { Garment }
+import ./stains { Part, Spill, parts_of }
+import ./treatments { Treatment }
+
+pub data Intake is Json {
+  spills: List<Spill> = [],
+  garment: Garment = Garment {},
+  tried: List<Treatment> = [],
+  // These changed a test patch before the person went back to correct the details.
+  failed_patches: List<Treatment> = [],
+  supplies: List<Treatment> = [],
+}
+
+// What someone sees of one part of the stain after a step.
+pub table Trace | label: Str {
+  gone          | "Gone"
+  fainter       | "Fainter"
+  same          | "No change"
+  unsure        | "Can’t tell"
+}
+
+pub Trace is Json
+
+pub data Finding is Json { part: Part, trace: Trace }
+
+// An abandoned step touched the garment, but was left before it had a result.
+pub type Outcome = done(List<Finding>) | patch_changed | abandoned
+pub Outcome is Json
+
+pub data Entry is Json { treatment: Treatment, outcome: Outcome }
+pub data History is Json { intake: Intake, log: List<Entry> = [] }
+
+// Wet cloth hides grease and sugar, so a part only looks gone until it's been checked when dry.
+pub table Status | label: Str {
+  showing        | "still there"
+  unsure         | "may remain"
+  looks_gone     | "looks gone"
+  gone           | "gone"
+}
+
+pub fn Entry.trace_of(self, part: Part) -> Trace? {
+  :done(findings) = @outcome else return none
+  findings.first_where(finding => finding.part == part)?.trace
+}
+
+// A rinse that stopped at the test patch has cleared nothing.
+pub fn Entry.is_full_rinse(self) -> Bool { @treatment.is_rinse() and @outcome is :done(_) }
+
+pub fn History.parts(self) -> List<Part> { parts_of(@intake.spills) }
+
+pub fn History.status(self, part: Part) -> Status {
+  for entry in reverse @log {
+    is_dry = entry.treatment == :air_dry
+    match entry.trace_of(part) else continue {
+      :gone => return if is_dry { :gone } else { :looks_gone }
+      :unsure => return if is_dry { :showing } else { :unsure }
+      :fainter | :same => return :showing
+    }
+  }
+
+  :showing
+}
+
+pub fn History.may_remain(self) -> List<Part> { @parts().filter(part => @status(part) != :gone) }
+
+// Whether a product has touched the garment, if only at the test patch, since the last rinse.
+// Whatever was tried beforehand is taken to be unrinsed.
+pub fn History.is_on_cloth(self, product: Treatment) -> Bool {
+  if not product.is_product() { return false }
+  for entry in reverse @log {
+    if entry.treatment == product { return true }
+    if entry.is_full_rinse() { return false }
+  }
+
+  @intake.tried.has(product)
+}
+
+pub fn History.unrinsed(self) -> List<Treatment> {
+  Treatment.all.filter(product => @is_on_cloth(product))
+}
+
+pub fn History.may_be_damp(self) -> Bool {
+  for entry in reverse @log {
+    if entry.treatment.is_wet() { return true }
+    if entry.treatment == :air_dry { return false }
+  }
+
+  @intake.tried.any(treatment => treatment.is_wet())
+}
+
+pub fn History.has_failed_patch(self, treatment: Treatment) -> Bool {
+  @intake.failed_patches.has(treatment)
+    or @log.any(entry => entry.treatment == treatment and entry.outcome is :patch_changed)
+}
+
+pub fn History.failed_patches(self) -> List<Treatment> {
+  Treatment.all.filter(treatment => @has_failed_patch(treatment))
+}
+
+pub fn History.times_used(self, treatment: Treatment) -> Size {
+  @log.count(entry => entry.treatment == treatment)
+}

@@ -1,0 +1,35 @@
+import ./samples { did, failed_patch, spilled }
+
+test "a part isn't gone until it's been checked on dry cloth" {
+  var history = spilled(:gravy)
+  history.log.push(did(:dish_soap, [(:grease, :gone), (:protein, :gone), (:color, :unsure)]))
+  expect history.parts().map(part => history.status(part)) == [:looks_gone, :looks_gone, :unsure]
+  expect history.may_remain() == [:grease, :protein, :color]
+
+  history.log.push(did(:air_dry, [(:grease, :same), (:protein, :gone), (:color, :unsure)]))
+  expect history.parts().map(part => history.status(part)) == [:showing, :gone, :showing]
+  expect history.may_remain() == [:grease, :color]
+}
+
+test "a product stays on the cloth until a full rinse" {
+  var history = spilled(:tea)
+  history.intake.tried = [:salt, :vinegar, :cold_water]
+  expect history.unrinsed() == [:vinegar, :salt]
+  history.log.push(did(:cold_water))
+  expect history.unrinsed().is_empty()
+
+  history.log.extend([failed_patch(:dish_soap), did(:air_dry), failed_patch(:rinse)])
+  expect history.unrinsed() == [:dish_soap]
+  expect history.failed_patches() == [:dish_soap, :rinse]
+}
+
+test "cloth may be damp from any liquid until it has been dried" {
+  var history = spilled(:oil)
+  expect not history.may_be_damp()
+  history.intake.tried = [:hot_water]
+  expect history.may_be_damp()
+  history.log.extend([did(:air_dry), did(:cornstarch)])
+  expect not history.may_be_damp()
+  history.log.push(did(:rinse))
+  expect history.may_be_damp()
+}
