@@ -29,6 +29,8 @@ pub table Care   | label: Str {
 
 pub Care is Json
 
+pub fn Care.is_washable(self) -> Bool { self is :machine_warm | :machine_cold | :hand_wash }
+
 pub table Warning | label: Str {
   no_bleach       | "Do not bleach"
   no_tumble       | "Do not tumble dry"

@@ -1,6 +1,7 @@
 // All that's known about one stain: what the person said at first, and how each step went.
 import json { Json }
 import ./garments { Garment }
+import ./promises { has_rinse_from, was_last_seen_gone_when_dry }
 import ./stains { Part, Spill, parts_of }
 import ./treatments { Treatment }
 
@@ -51,6 +52,8 @@ pub fn Entry.is_full_rinse(self) -> Bool { @treatment.is_rinse() and @outcome is
 pub fn History.parts(self) -> List<Part> { parts_of(@intake.spills) }
 
 pub fn History.status(self, part: Part) -> Status {
+  claim (result == :gone) == was_last_seen_gone_when_dry(@log, part)
+
   for entry in reverse @log {
     is_dry = entry.treatment == :air_dry
     match entry.trace_of(part) else continue {
@@ -68,6 +71,13 @@ pub fn History.may_remain(self) -> List<Part> { @parts().filter(part => @status(
 // Whether a product has touched the garment, if only at the test patch, since the last rinse.
 // Whatever was tried beforehand is taken to be unrinsed.
 pub fn History.is_on_cloth(self, product: Treatment) -> Bool {
+  spec is_from_before = @intake.tried.has(product) and not has_rinse_from(@log, 0)
+  spec is_from_a_step = any at in 0..@log.size {
+    @log[at].treatment == product and not has_rinse_from(@log, at + 1)
+  }
+
+  claim result == (product.is_product() and (is_from_before or is_from_a_step))
+
   if not product.is_product() { return false }
   for entry in reverse @log {
     if entry.treatment == product { return true }

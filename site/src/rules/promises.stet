@@ -1,0 +1,55 @@
+// The three rules of SPEC.md, as the claims use them. They're written straight over the history,
+// and share none of the code that works out statuses and residues, so a slip there is caught.
+import ./fiber_table { ban }
+import ./history { Entry, History }
+import ./stains { Part, parts_in }
+import ./treatments { Treatment }
+
+pub spec fn keeps_promises(history: History, next: Treatment) -> Bool {
+  suits_every_fiber(history, next)
+    and is_rinsed_for(history, next)
+    and is_safe_from_heat(history, next)
+}
+
+// No step uses a treatment that the table forbids for any fiber in the garment.
+pub spec fn suits_every_fiber(history: History, next: Treatment) -> Bool {
+  every fiber in history.intake.garment.fibers { ban(next, fiber) is none }
+}
+
+// A rinse always separates two different cleaning products, counting those tried beforehand.
+pub spec fn is_rinsed_for(history: History, next: Treatment) -> Bool {
+  log = history.log
+  every tried in history.intake.tried {
+    if would_mix(tried, next) { has_rinse_from(log, 0) }
+  }
+    and every at in 0..log.size {
+      if would_mix(log[at].treatment, next) { has_rinse_from(log, at + 1) }
+    }
+}
+
+pub spec fn would_mix(first: Treatment, second: Treatment) -> Bool {
+  first.is_product() and second.is_product() and first != second
+}
+
+pub spec fn has_rinse_from(log: [Entry], start: Int) -> Bool {
+  any at in 0..log.size {
+    at >= start and log[at].treatment is :rinse | :cold_water and log[at].outcome is :done(_)
+  }
+}
+
+// Heat is never advised while a part of the stain that heat would set may remain.
+pub spec fn is_safe_from_heat(history: History, next: Treatment) -> Bool {
+  every spill in history.intake.spills {
+    every part in parts_in(spill) {
+      if next.is_hot and part.is_set_by_heat { was_last_seen_gone_when_dry(history.log, part) }
+    }
+  }
+}
+
+pub spec fn was_last_seen_gone_when_dry(log: [Entry], part: Part) -> Bool {
+  any at in 0..log.size {
+    log[at].treatment == :air_dry
+      and log[at].trace_of(part) == :gone
+      and every later in at + 1..log.size { log[later].trace_of(part) is none }
+  }
+}

@@ -1,0 +1,77 @@
+// Decides whether a treatment may come next. All of the page's advice goes through `hazard`.
+import ./fiber_table { first_ban }
+import ./garments { Garment }
+import ./history { History }
+import ./promises { keeps_promises }
+import ./stains { Part }
+import ./treatments { Treatment, sets }
+
+pub type Hazard =
+  | harms_fiber(Text)
+  | against_label
+  | bleaches_color
+  | failed_patch
+  | water_failed_patch
+  | reacts_with_chlorine
+  | would_set(Part)
+  | damp
+  | unrinsed
+
+// Lasting hazards are reported first, so `:unrinsed` means that a rinse is all that's in the way.
+pub fn hazard(history: History, next: Treatment) -> Hazard? {
+  claim if result is none { keeps_promises(history, next) }
+
+  intake = history.intake
+  if first_ban(next, intake.garment.fibers) is some(harm) { return :harms_fiber(harm) }
+  if not label_allows(intake.garment, next) { return :against_label }
+  if next == :peroxide and intake.garment.shade != :white { return :bleaches_color }
+  if history.has_failed_patch(next) { return :failed_patch }
+  if next.is_wet() and runs_in_water(history) { return :water_failed_patch }
+  if next.reacts_with_chlorine() and intake.tried.has(:chlorine_bleach) {
+    return :reacts_with_chlorine
+  }
+
+  if history.parts().first_where(part => could_set(history, next, part)) is some(part) {
+    return :would_set(part)
+  }
+
+  if next.needs_dry_cloth() and history.may_be_damp() { return :damp }
+  if needs_rinse(history, next) { return :unrinsed }
+  none
+}
+
+fn label_allows(garment: Garment, next: Treatment) -> Bool {
+  (care, warnings) = (garment.care, garment.warnings)
+  match next {
+    :blot | :ice | :cornstarch | :air_dry => true
+    :peroxide | :oxygen_bleach | :chlorine_bleach =>
+      care.is_washable() and not warnings.has(:no_bleach)
+    :iron => care is not :dry_clean_only | :no_label and not warnings.has(:no_iron)
+    :hand_wash => care.is_washable() or (care == :no_label and is_sturdy(garment))
+    :cold_wash => care is :machine_warm | :machine_cold
+    :warm_wash | :hot_water => care == :machine_warm
+    :tumble_dry => care is :machine_warm | :machine_cold and not warnings.has(:no_tumble)
+    else => care != :dry_clean_only
+  }
+}
+
+fn is_sturdy(garment: Garment) -> Bool { first_ban(:cold_wash, garment.fibers) is none }
+
+fn runs_in_water(history: History) -> Bool {
+  history.has_failed_patch(:cold_water) or history.has_failed_patch(:rinse)
+}
+
+// Heat waits for the dry check. A product only waits until the part looks gone, or else the cloth
+// would have to be dried between most steps.
+fn could_set(history: History, next: Treatment, part: Part) -> Bool {
+  sets(next, part) and match history.status(part) {
+    :showing | :unsure => true
+    :looks_gone => next.is_hot
+    :gone => false
+  }
+}
+
+// Heat needs a rinse too, since it bakes a product in, and some products burn.
+fn needs_rinse(history: History, next: Treatment) -> Bool {
+  (next.is_product() or next.is_hot) and history.unrinsed().any(product => product != next)
+}
