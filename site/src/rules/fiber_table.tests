@@ -9,10 +9,10 @@ test "each fiber is spared the remedies that harm it" {
   expect banned_on(:wool) == [:enzyme, :alcohol, :ammonia, :acetone, :oxygen_bleach]
   expect banned_on(:silk) == [:enzyme, :alcohol, :ammonia, :acetone, :peroxide, :oxygen_bleach]
   expect banned_on(:viscose) == [:vinegar, :alcohol, :acetone, :oxygen_bleach]
-  expect banned_on(:acetate) == [:vinegar, :alcohol, :ammonia, :acetone, :oxygen_bleach, :iron]
-  expect banned_on(:nylon) == [:peroxide, :iron]
-  expect banned_on(:acrylic) == [:alcohol, :acetone, :iron]
-  expect banned_on(:elastane) == [:ammonia, :acetone, :iron]
+  expect banned_on(:acetate) == [:iron, :vinegar, :alcohol, :ammonia, :acetone, :oxygen_bleach]
+  expect banned_on(:nylon) == [:iron, :peroxide]
+  expect banned_on(:acrylic) == [:iron, :alcohol, :acetone]
+  expect banned_on(:elastane) == [:iron, :ammonia, :acetone]
   expect banned_on(:leather) == remedies.filter(remedy => remedy != :cornstarch)
 }
 

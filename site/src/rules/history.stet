@@ -31,7 +31,9 @@ pub type Outcome = done(List<Finding>) | patch_changed | abandoned
 pub Outcome is Json
 
 pub data Entry is Json { treatment: Treatment, outcome: Outcome }
-pub data History is Json { intake: Intake, log: List<Entry> = [] }
+
+// `is_stopped` means that the person has chosen to try nothing more.
+pub data History is Json { intake: Intake, log: List<Entry> = [], is_stopped: Bool = false }
 
 // Wet cloth hides grease and sugar, so a part only looks gone until it's been checked when dry.
 pub table Status | label: Str {
@@ -65,6 +67,8 @@ pub fn History.status(self, part: Part) -> Status {
 
   :showing
 }
+
+pub fn History.showing(self) -> List<Part> { @parts().filter(part => @status(part) == :showing) }
 
 pub fn History.may_remain(self) -> List<Part> { @parts().filter(part => @status(part) != :gone) }
 

@@ -38,8 +38,8 @@ pub Treatment is Json
 
 // The treatments that the page uses against a stain, in the order in which it prefers them.
 pub const remedies: List<Treatment> = [
-  :ice, :cornstarch, :cold_water, :dish_soap, :enzyme, :glycerin, :vinegar, :alcohol, :ammonia,
-  :acetone, :peroxide, :oxygen_bleach, :iron,
+  :ice, :iron, :cornstarch, :cold_water, :dish_soap, :enzyme, :glycerin, :vinegar, :alcohol,
+  :ammonia, :acetone, :peroxide, :oxygen_bleach,
 ]
 
 // The remedies that someone may not have at hand.

@@ -1,0 +1,89 @@
+// Chooses the next step. The planner only wishes for steps, and `hazard` has the last word.
+import ./history { History }
+import ./promises { keeps_promises }
+import ./safety { hazard }
+import ./stains { Part }
+import ./treatments { Treatment, lifts, remedies, sets }
+
+// More goes than this wear the cloth more than they help.
+const max_uses = 3
+
+// A cloth that this many treatments have changed is too unstable to work on at home.
+const max_failed_patches = 2
+
+// Returns none when there's nothing more to do at home.
+pub fn next_step(history: History) -> Treatment? {
+  claim if result is some(next) { keeps_promises(history, next) }
+
+  // Nothing is used again after it has changed a test patch.
+  claim if result is some(next) { not history.has_failed_patch(next) }
+
+  // No step fixes in place a part that can still be seen.
+  claim if result is some(next) {
+    every part in history.showing() { not sets(next, part) }
+  }
+
+  // Nobody is told to make a poisonous gas.
+  claim if history.intake.tried.has(:chlorine_bleach) and result is some(next) {
+    next is not :ammonia | :vinegar | :alcohol | :acetone | :peroxide | :oxygen_bleach
+  }
+
+  // The steps don't end with a product left in cloth that could be rinsed.
+  claim if result is none and hazard(history, :rinse) is none { history.unrinsed().is_empty() }
+
+  wishes(history).first_where(next => hazard(history, next) is none)
+}
+
+fn wishes(history: History) -> List<Treatment> {
+  rinse: List<Treatment> = if history.unrinsed().is_empty() { [] } else { [:rinse] }
+  if history.is_stopped or is_too_fragile(history) { return rinse }
+  if history.log.is_empty() and history.intake.tried.is_empty() { return [:blot] }
+
+  remedy = best_remedy(history) else {
+    return if needs_dry_check(history) { rinse + [:air_dry] } else { rinse }
+  }
+
+  // Whatever was tried beforehand comes out first, since it may be harming the cloth.
+  is_first = history.log.is_empty() and not remedy.is_rinse()
+  if is_first { rinse + [remedy] } else { [remedy] + rinse }
+}
+
+pub fn is_too_fragile(history: History) -> Bool {
+  history.failed_patches().size >= max_failed_patches
+}
+
+// The parts are taken from the surface down, since wax and grease shield what's under them.
+pub fn best_remedy(history: History) -> Treatment? {
+  for part in history.showing() {
+    ready =
+      remedies.filter(remedy => could_help(history, remedy, part) and is_ready(history, remedy))
+
+    // A product that has already been tried gets a proper go, but only after the others.
+    untried =
+      ready.first_where(remedy => not (remedy.is_product() and history.intake.tried.has(remedy)))
+    if not ready.is_empty() { return untried else ready[0] }
+  }
+
+  none
+}
+
+pub fn could_help(history: History, remedy: Treatment, part: Part) -> Bool {
+  has_stalled =
+    history.log.any(entry => entry.treatment == remedy and entry.trace_of(part) == :same)
+  lifts(remedy, part) and not has_stalled and history.times_used(remedy) < max_uses
+}
+
+pub fn is_at_hand(history: History, remedy: Treatment) -> Bool {
+  remedy == :cold_water or history.intake.supplies.has(remedy)
+}
+
+fn is_ready(history: History, remedy: Treatment) -> Bool {
+  if not is_at_hand(history, remedy) { return false }
+  obstacle = hazard(history, remedy) else return true
+  obstacle == :unrinsed and hazard(history, :rinse) is none
+}
+
+fn needs_dry_check(history: History) -> Bool {
+  history.may_be_damp()
+    or history.parts().any(part => history.status(part) is :unsure | :looks_gone)
+}

@@ -1,0 +1,106 @@
+import ./history { Entry, Intake, Trace }
+import ./questions { Answers, asked_parts, likely_route }
+import ./samples { did, failed_patch, spilled }
+
+// Follows the advice to its end, giving the same answer about every part at every step.
+fn route_when(take history: History, trace: Trace) -> List<Treatment> {
+  while next_step(history) is some(step) {
+    history.log.push(did(step, asked_parts(history, step).map(part => (part, trace))))
+  }
+
+  history.log.map(entry => entry.treatment)
+}
+
+test "gravy on a wool blend, when all goes well" {
+  history = spilled(:gravy, [:polyester, :wool])
+  expect likely_route(history) == [:blot, :cornstarch, :cold_water, :dish_soap, :rinse, :air_dry]
+}
+
+test "protein that won't shift keeps vinegar off the color for good" {
+  history = spilled(:gravy, [:polyester, :wool], shade: :tan)
+  expect route_when(history, :same)
+    == [:blot, :cornstarch, :rinse, :dish_soap, :cold_water, :glycerin, :rinse, :air_dry]
+}
+
+test "once the protein is out, vinegar gets its turn" {
+  var history = spilled(:gravy, [:wool])
+  history.intake.supplies = [:dish_soap, :vinegar]
+  history.log.push(did(:dish_soap, [(:grease, :gone), (:protein, :gone), (:color, :same)]))
+  expect likely_route(history) == [:rinse, :vinegar, :rinse, :air_dry]
+}
+
+test "a remedy that helps is repeated, up to three times" {
+  var history = spilled(:felt_tip)
+  history.intake.supplies = [:alcohol]
+  expect route_when(history, :fainter) == [:blot, :alcohol, :alcohol, :alcohol, :rinse, :air_dry]
+}
+
+test "a product that was tried is rinsed out first, and used last" {
+  var history = spilled(:oil)
+  history.intake.supplies = [:dish_soap, :enzyme]
+  history.intake.tried = [:dish_soap]
+  expect route_when(history, :same) == [:rinse, :enzyme, :rinse, :dish_soap, :rinse, :air_dry]
+}
+
+test "plain wax is ironed out at once, but colored wax only after a dry check" {
+  var history = spilled(:white_candle)
+  history.intake.supplies = [:iron, :alcohol]
+  expect likely_route(history) == [:blot, :iron, :air_dry]
+  history.intake.spills = [:colored_candle]
+  expect likely_route(history) == [:blot, :alcohol, :rinse, :air_dry, :iron, :air_dry]
+}
+
+test "a part that comes back as the cloth dries is treated again" {
+  var history = spilled(:oil)
+  history.intake.supplies = [:dish_soap]
+  history.log = [
+    did(:dish_soap, [(:grease, :gone)]),
+    did(:rinse),
+    did(:air_dry, [(:grease, :same)]),
+  ]
+  expect next_step(history) == :dish_soap
+}
+
+test "one failed patch changes the product, and a second ends the work" {
+  var history = spilled(:felt_tip)
+  history.log = [failed_patch(:dish_soap), did(:rinse)]
+  expect next_step(history) == :glycerin
+  history.log.push(failed_patch(:glycerin))
+  expect likely_route(history) == [:rinse]
+}
+
+test "leather can't be rinsed, so it never gets a second product" {
+  var history = spilled(:oil, [:leather])
+  expect route_when(history, :same) == [:blot, :cornstarch]
+  history.intake.tried = [:salt]
+  expect next_step(history) is none
+}
+
+test "any answers lead to an end, using only what's at hand" (
+  intake: Intake,
+  replies: List<(Trace, u8)>,
+) {
+  var history = History { intake }, asked = 0
+  while next_step(history) is some(step) {
+    expect not remedies.has(step) or step == :cold_water or intake.supplies.has(step)
+
+    // Each use of a remedy brings at most one rinse and one drying with it.
+    expect history.log.size < 3 + 3 * max_uses * remedies.size
+
+    var answers = Answers {}
+    for part in Part.all {
+      (trace, luck) = if replies.is_empty() {
+        (Trace.fainter, u8(0))
+      } else {
+        replies[asked % replies.size]
+      }
+
+      answers.traces[part] = trace
+      answers.has_patch_changed = luck % 8 == 7
+      asked += 1
+    }
+
+    outcome = answers.outcome(history, step) else panic("every question was answered")
+    history.log.push(Entry { treatment: step, outcome })
+  }
+}

@@ -1,0 +1,68 @@
+// What the page asks about a step, and how the answers become its outcome.
+import ./history { Entry, Finding, History, Outcome, Trace }
+import ./planner { next_step }
+import ./stains { Part }
+import ./treatments { Treatment, lifts }
+
+// Water only needs testing once. A product's patch is checked each time, as damage can be slow.
+pub fn asks_about_patch(history: History, step: Treatment) -> Bool {
+  if step.is_rinse() { return not history.log.any(entry => entry.is_full_rinse()) }
+  step is not :blot | :air_dry
+}
+
+pub fn asked_parts(history: History, step: Treatment) -> List<Part> {
+  match step {
+    :blot | :rinse => []
+    :air_dry => history.may_remain()
+    else => history.parts().filter(part => history.status(part) is :showing | :unsure)
+  }
+}
+
+pub fn targets(history: History, step: Treatment) -> List<Part> {
+  history.showing().filter(part => lifts(step, part))
+}
+
+// The answers that have been given so far.
+pub data Answers { has_patch_changed: Bool? = none, traces: Map<Part, Trace> = Map() }
+
+// A part that the step doesn't work on is taken to be as it was, unless the person says otherwise.
+pub fn Answers.trace(self, history: History, step: Treatment, part: Part) -> Trace? {
+  // The page never decides by itself that a part is gone.
+  claim (result == :gone) == (@traces.get(part) == :gone)
+
+  if @traces.get(part) is some(trace) { return trace }
+  if step == :air_dry or lifts(step, part) { return none }
+  if history.status(part) == :unsure { :unsure } else { :same }
+}
+
+// Returns none while an answer is missing.
+pub fn Answers.outcome(self, history: History, step: Treatment) -> Outcome? {
+  if asks_about_patch(history, step) and try @has_patch_changed { return :patch_changed }
+
+  var findings = List<Finding>()
+  for part in asked_parts(history, step) {
+    findings.push(Finding { part, trace: try @trace(history, step, part) })
+  }
+
+  :done(findings)
+}
+
+// The steps from here to the end, if each one clears all that it works on.
+pub fn likely_route(take history: History) -> List<Treatment> {
+  var route = List<Treatment>()
+  while next_step(history) is some(step) {
+    cleared = if step == :air_dry {
+      history.may_remain().filter(part => history.status(part) != :showing)
+    } else {
+      targets(history, step)
+    }
+
+    route.push(step)
+    history.log.push(Entry {
+      treatment: step,
+      outcome: :done(cleared.map(part => Finding { part, trace: :gone })),
+    })
+  }
+
+  route
+}
