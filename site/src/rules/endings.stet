@@ -1,0 +1,53 @@
+// How the advice ends: with washing directions, or with a note for a cleaner.
+import ./history { History }
+import ./planner { could_help, is_at_hand, is_too_fragile }
+import ./promises { keeps_promises }
+import ./safety { hazard }
+import ./treatments { Treatment, supplies }
+
+pub type Referral = not_washable | too_fragile | stopped | nothing_left
+pub type Ending = wash | cleaner(Referral)
+
+pub fn ending(history: History) -> Ending {
+  // The page only calls a stain out when every part of it has been seen gone from dry cloth.
+  claim (result is :wash | :cleaner(:not_washable))
+    == every part in history.parts() { history.status(part) == :gone }
+
+  if history.may_remain().is_empty() {
+    return if laundry(history) is none { :cleaner(:not_washable) } else { :wash }
+  }
+
+  if is_too_fragile(history) { return :cleaner(:too_fragile) }
+  :cleaner(if history.is_stopped { :stopped } else { :nothing_left })
+}
+
+pub data Laundry { wash: Treatment, may_tumble_dry: Bool, may_iron: Bool }
+
+// How to wash the garment as it is now, stain or no stain. Returns none if it can't be done at
+// home.
+pub fn laundry(history: History) -> Laundry? {
+  claim if result is some(plan) {
+    keeps_promises(history, plan.wash)
+      and (if plan.may_tumble_dry { keeps_promises(history, :tumble_dry) })
+      and (if plan.may_iron { keeps_promises(history, :iron) })
+  }
+
+  if is_too_fragile(history) { return none }
+  wash = try [Treatment.warm_wash, :cold_wash, :hand_wash].first_where(wash => suits(history, wash))
+  Laundry { wash, may_tumble_dry: suits(history, :tumble_dry), may_iron: suits(history, :iron) }
+}
+
+// Heat doesn't set wax or grit, but it would spread them, so here it waits for every part.
+fn suits(history: History, next: Treatment) -> Bool {
+  hazard(history, next) is none and (not next.is_hot or history.may_remain().is_empty())
+}
+
+// The supplies that aren't at hand, any one of which would let the work go on.
+pub fn worth_fetching(history: History) -> List<Treatment> {
+  if ending(history) != :cleaner(:nothing_left) { return [] }
+  supplies.filter(supply => {
+    not is_at_hand(history, supply)
+      and hazard(history, supply) is none
+      and history.showing().any(part => could_help(history, supply, part))
+  })
+}
