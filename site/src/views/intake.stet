@@ -1,0 +1,107 @@
+// The four questions that come before any advice.
+import icons { Icon }
+import widgets/tabs
+import ../desk
+import ../rules/history { Intake }
+import ../rules/treatments { Treatment, supplies }
+import ./chips { Check, Chips, toggled }
+import ./label_form { LabelForm }
+import ./spill_picker { SpillPicker }
+
+table Topic | label: Str | question: Str                   | hint: Str {
+  spill     | "Spill"    | "What was spilled?"             | "Pick everything that landed on the spot."
+  garment   | "Label"    | "What does the care label say?" | "Look inside the collar or a side seam."
+  tried     | "Tried"    | "What has been tried?"          | "If nothing has, so much the better. Go straight on."
+  cupboard  | "Supplies" | "Which supplies are at hand?"   | "You’ll also need cold water and a white cloth."
+}
+
+pub view IntakeForm() {
+  var topic = Topic.spill
+
+  fn go_to(next: Topic) {
+    @topic = next
+    Window.focus("heading")
+  }
+
+  <section class="sheet stack">
+    <tabs.Tabs
+      id="topics"
+      aria-label="Questions"
+      items={Topic.all}
+      selected={@topic}
+      on.select={@topic = value}
+    >
+      view label(tab) { "{Int(tab) + 1}. {tab.label}" }
+    </tabs.Tabs>
+    <tabs.Panel id="topics" class="stack" style.--gap="1.25rem">
+      <hgroup><h2 id="heading" tabindex="-1">{@topic.question}</h2><p>{@topic.hint}</p></hgroup>
+      <Fields topic={@topic} draft={desk.draft}/>
+    </tabs.Panel>
+    <div class="row buttons">
+      if Topic.all.get(Int(@topic) - 1) is some(previous) {
+        <button class="ghost" on.click={go_to(previous)}>"Back"</button>
+      }
+      if Topic.all.get(Int(@topic) + 1) is some(next) {
+        <button class="primary end" on.click={go_to(next)}>
+          "Next"<Icon name={icons.arrow_right}/>
+        </button>
+      }
+    </div>
+  </section>
+}
+
+view Fields(topic: Topic, draft: Intake) {
+  match topic {
+    :spill => <SpillPicker
+      chosen={draft.spills}
+      on.choose={desk.set_draft(Intake { ..draft, spills: value })}
+    />
+    :garment => <LabelForm
+      garment={draft.garment}
+      on.describe={desk.set_draft(Intake { ..draft, garment: value })}
+    />
+    :tried => {
+      <Tried
+        legend="Products"
+        choices={Treatment.all.filter(choice => choice.is_product() and not is_washing(choice))}
+        draft={draft}
+      />
+      <Tried
+        legend="Water, washing and heat"
+        choices={Treatment.all.filter(is_washing)}
+        draft={draft}
+      />
+    }
+    :cupboard => <Supplies draft={draft}/>
+  }
+}
+
+fn is_washing(choice: Treatment) -> Bool {
+  choice.is_hot or choice is :cold_water | :hand_wash | :cold_wash
+}
+
+view Tried(legend: Str, choices: List<Treatment>, draft: Intake) {
+  <Chips legend={legend}>
+    for choice in choices {
+      <Check
+        is_on={draft.tried.has(choice)}
+        on.pick={desk.set_draft(Intake { ..draft, tried: toggled(draft.tried, choice) })}
+      >
+        {choice.label}
+      </Check>
+    }
+  </Chips>
+}
+
+view Supplies(draft: Intake) {
+  <Chips legend="Tick all that you have">
+    for supply in supplies {
+      <Check
+        is_on={draft.supplies.has(supply)}
+        on.pick={desk.set_draft(Intake { ..draft, supplies: toggled(draft.supplies, supply) })}
+      >
+        {supply.label}
+      </Check>
+    }
+  </Chips>
+}

@@ -1,0 +1,37 @@
+import test_tabs { css, open_tab, role }
+
+with test_tabs
+
+test "the four questions come in turn" {
+  tab = open_tab("/")
+  var asked = tab.texts(css("h2"))
+  for _ in 0..3 {
+    tab.click("Next")
+    asked += tab.texts(css("h2"))
+  }
+
+  expect asked == [
+    "What was spilled?",
+    "What does the care label say?",
+    "What has been tried?",
+    "Which supplies are at hand?",
+  ]
+  tab.click("Back")
+  expect tab.is_focused(css("h2", text: "What has been tried?"))
+}
+
+test "spills are picked from the tiles or by a search, and a second press drops one" {
+  tab = open_tab("/")
+  for name in ["Gravy", "Blood", "Gravy"] { tab.click(role(:button, name)) }
+  tab.type(css("#spill-search"), "turmeric")
+  tab.click(role(:option, "Curry"))
+  expect tab.texts(css(".chip")) == ["Blood ×", "Curry ×"]
+}
+
+test "a half-filled form outlasts a reload" {
+  tab = open_tab("/")
+  for name in ["2. Label", "Wool", "Nylon", "Nylon", "Hand wash"] { tab.click(name) }
+  tab.reload()
+  tab.click("2. Label")
+  expect tab.is_checked("Wool") and tab.is_checked("Hand wash") and not tab.is_checked("Nylon")
+}
