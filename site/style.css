@@ -14,8 +14,9 @@
   --bad: light-dark(#ac2f24, #f59c92);
 }
 
-body { background: var(--paper) }
+html, body { background: var(--paper) }
 
+h2, h3 { font-family: var(--font-heading) }
 h2 { font-size: clamp(1.6rem, 4vw, 2.1rem); line-height: 1.15 }
 h2:focus-visible { outline: none }
 h3 { font-size: 1.2rem }

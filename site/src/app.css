@@ -28,4 +28,5 @@ footer { margin-top: 2rem; color: var(--muted-foreground); font-size: 0.85rem; t
 
 @media screen and (min-width: 56rem) {
   main { grid-template-columns: minmax(0, 3fr) minmax(0, 2fr) }
+  aside { position: sticky; top: 1rem }
 }

@@ -1,7 +1,12 @@
 // A stain adviser, which proposes one treatment at a time.
+import ./desk
+import ./rules/history { History }
 import ./views/intake { IntakeForm }
+import ./views/specimen { CareLabel, Specimen }
 
 view Page() {
+  live shown = History { intake: desk.draft }
+
   <div class="page">
     <header>
       <hgroup>
@@ -11,6 +16,12 @@ view Page() {
     </header>
     <main>
       <div class="work stack"><IntakeForm/></div>
+      <aside>
+        <Specimen history={@shown}/>
+        if not @shown.intake.garment.fibers.is_empty() {
+          <CareLabel garment={@shown.intake.garment}/>
+        }
+      </aside>
     </main>
     <footer>
       "This is general household advice, and the page can’t see your garment. Take anything precious straight to a cleaner."

@@ -35,3 +35,17 @@ test "a half-filled form outlasts a reload" {
   tab.click("2. Label")
   expect tab.is_checked("Wool") and tab.is_checked("Hand wash") and not tab.is_checked("Nylon")
 }
+
+test "the drawing takes the spills apart, and repeats the label" {
+  tab = open_tab("/")
+  expect tab.is_visible("Pick a spill to see what it’s made of.")
+  for name in ["Gravy", "Black coffee", "Next", "Wool", "Nylon", "Dry clean", "Do not iron"] {
+    tab.click(name)
+  }
+
+  expect tab.texts(css(".parts li")) == ["Grease", "Protein", "Tannin", "Color"]
+  expect tab.count(css(".blob")) == 4 and tab.count(css(".stain path")) == 2
+  expect tab.texts(css(".care-label li")) == ["Wool · Nylon", "Dry clean", "Do not iron"]
+  tab.type(css("#shade"), "Navy")
+  expect tab.attribute(css(".cloth"), "fill") == "#3b4d78"
+}

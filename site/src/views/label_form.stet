@@ -38,7 +38,11 @@ pub view LabelForm(garment: Garment, on.describe: Garment) {
   <div class="columns" style.--column-width="8rem">
     <label>
       "Color"
-      <select value={garment.shade} on.change={on.describe(Garment { ..garment, shade: value })}>
+      <select
+        id="shade"
+        value={garment.shade}
+        on.change={on.describe(Garment { ..garment, shade: value })}
+      >
         for shade in Shade.all { <option value={shade.name}>{shade.label}</option> }
       </select>
       <small>"Choose white only if it’s white all over."</small>
