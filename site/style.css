@@ -33,3 +33,8 @@ fieldset { min-width: 0; padding: 0; border: 0 }
 
 .buttons { padding-top: 1.25rem; border-top: 2px dashed var(--stitch) }
 .buttons .primary { min-height: 2.75rem; padding-inline: 1.25rem }
+
+.eyebrow { color: var(--primary-text); font-size: 0.8rem; font-weight: 700; letter-spacing: 0.12em; text-transform: uppercase }
+
+.directions { display: grid; gap: 0.4rem; margin: 0; padding-inline-start: 1.5rem; font-size: 1.05rem }
+.directions ::marker { color: var(--primary-text); font-weight: 700 }

@@ -1,13 +1,14 @@
 // A stain adviser, which proposes one treatment at a time.
 import ./desk
 import ./rules/history { History }
+import ./views/advice { Advice }
 import ./views/intake { IntakeForm }
 import ./views/specimen { CareLabel, Specimen }
 
 view Page() {
-  live shown = History { intake: desk.draft }
+  live shown = desk.current else History { intake: desk.draft }
 
-  <div class="page">
+  <div id="top" class="page">
     <header>
       <hgroup>
         <h1>"Get This " <span>"Stain"</span> " Out"</h1>
@@ -15,7 +16,9 @@ view Page() {
       </hgroup>
     </header>
     <main>
-      <div class="work stack"><IntakeForm/></div>
+      <div class="work stack">
+        if desk.current is some(history) { <Advice history={history}/> } else { <IntakeForm/> }
+      </div>
       <aside>
         <Specimen history={@shown}/>
         if not @shown.intake.garment.fibers.is_empty() {

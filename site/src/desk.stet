@@ -1,12 +1,46 @@
 // The page's state. It's saved in the browser, since a stain can take hours to soak and dry.
 import json { Json }
 import storage
-import ./rules/history { Intake }
+import ./rules/history { Entry, History, Intake, Outcome }
+import ./rules/treatments { Treatment }
 
-data Saved is Json { draft: Intake = Intake {} }
+// There's no history while the opening questions are being answered.
+data Saved is Json { draft: Intake = Intake {}, history: History? = none }
 
 live store = storage.slot("stain", Saved {})
 
+var screens_shown = 0
+
 pub live draft = @store.value.draft
+pub live current = @store.value.history
 
 pub fn set_draft(intake: Intake) { @store.change(saved => saved.draft = copy intake) }
+
+pub fn begin(intake: Intake) {
+  @store.change(saved => if saved.history is none { saved.history = History { intake } })
+  show_heading()
+}
+
+pub fn record(treatment: Treatment, outcome: Outcome) {
+  var history = copy (@current else return)
+  history.log.push(Entry { treatment, outcome })
+  move_to(history)
+}
+
+// An answer is about the step that was on the screen, so it's dropped if another tab has moved on.
+fn move_to(next: History?) {
+  seen = copy @current
+  @store.change(saved => if saved.history == seen { saved.history = copy next })
+  show_heading()
+}
+
+pub fn show_heading() { @screens_shown += 1 }
+
+// A handler can't move the focus itself, since its button is often gone with the old screen.
+task follow_heading {
+  run while @screens_shown > 0
+  restart on @screens_shown
+
+  Window.focus("heading")
+  Window.scroll_to("top")
+}

@@ -87,7 +87,7 @@ test "any answers lead to an end, using only what's at hand" (
     // Each use of a remedy brings at most one rinse and one drying with it.
     expect history.log.size < 3 + 3 * max_uses * remedies.size
 
-    var answers = Answers {}
+    var answers = Answers { is_rinsed_clear: true }
     for part in Part.all {
       (trace, luck) = if replies.is_empty() {
         (Trace.fainter, u8(0))

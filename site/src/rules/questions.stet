@@ -10,6 +10,11 @@ pub fn asks_about_patch(history: History, step: Treatment) -> Bool {
   step is not :blot | :air_dry
 }
 
+// A rinse has to be confirmed, so that a stray press can't skip one.
+pub fn asks_about_rinse(history: History, step: Treatment) -> Bool {
+  step.is_rinse() and not history.unrinsed().is_empty()
+}
+
 pub fn asked_parts(history: History, step: Treatment) -> List<Part> {
   match step {
     :blot | :rinse => []
@@ -23,7 +28,11 @@ pub fn targets(history: History, step: Treatment) -> List<Part> {
 }
 
 // The answers that have been given so far.
-pub data Answers { has_patch_changed: Bool? = none, traces: Map<Part, Trace> = Map() }
+pub data Answers {
+  has_patch_changed: Bool? = none,
+  is_rinsed_clear: Bool = false,
+  traces: Map<Part, Trace> = Map(),
+}
 
 // A part that the step doesn't work on is taken to be as it was, unless the person says otherwise.
 pub fn Answers.trace(self, history: History, step: Treatment, part: Part) -> Trace? {
@@ -38,6 +47,7 @@ pub fn Answers.trace(self, history: History, step: Treatment, part: Part) -> Tra
 // Returns none while an answer is missing.
 pub fn Answers.outcome(self, history: History, step: Treatment) -> Outcome? {
   if asks_about_patch(history, step) and try @has_patch_changed { return :patch_changed }
+  if asks_about_rinse(history, step) and not @is_rinsed_clear { return none }
 
   var findings = List<Finding>()
   for part in asked_parts(history, step) {

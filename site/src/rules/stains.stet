@@ -3,15 +3,15 @@ import json { Json }
 import text_search
 
 // `sign` is how someone can tell that the part is still there.
-pub table Part | label: Str | noun: Str | is_set_by_heat: Bool | sign: Str {
-  wax          | "Wax"      | "wax"     | false                | "A raised or stiff layer"
-  grit         | "Grit"     | "grit"    | false                | "Dull specks down in the weave"
-  grease       | "Grease"   | "grease"  | true                 | "A dark, slick or see-through patch"
-  protein      | "Protein"  | "protein" | true                 | "A crust, or a cloudy or slimy film"
-  sugar        | "Sugar"    | "sugar"   | true                 | "A sticky or stiff feel"
-  resin        | "Resin"    | "resin"   | true                 | "A hard, glossy skin"
-  tannin       | "Tannin"   | "tannin"  | true                 | "A tan shadow with a darker rim"
-  color        | "Color"    | "color"   | true                 | "A tint of the spill’s own color"
+pub table Part | label: Str | is_set_by_heat: Bool | sign: Str {
+  wax          | "Wax"      | false                | "A raised or stiff layer"
+  grit         | "Grit"     | false                | "Dull specks down in the weave"
+  grease       | "Grease"   | true                 | "A dark, slick or see-through patch"
+  protein      | "Protein"  | true                 | "A crust, or a cloudy or slimy film"
+  sugar        | "Sugar"    | true                 | "A sticky or stiff feel"
+  resin        | "Resin"    | true                 | "A hard, glossy skin"
+  tannin       | "Tannin"   | true                 | "A tan shadow with a darker rim"
+  color        | "Color"    | true                 | "A tint of the spill’s own color"
 }
 
 pub Part is Json

@@ -15,12 +15,31 @@ table Topic | label: Str | question: Str                   | hint: Str {
   cupboard  | "Supplies" | "Which supplies are at hand?"   | "You’ll also need cold water and a white cloth."
 }
 
+// What has to be answered before there can be any advice.
+fn Topic.gap(self, draft: Intake) -> Str? {
+  match self {
+    :spill if draft.spills.is_empty() => "Pick at least one spill."
+    :garment if draft.garment.fibers.is_empty() =>
+      "Tick at least one fiber, or Unknown if you can’t tell."
+    else => none
+  }
+}
+
 pub view IntakeForm() {
   var topic = Topic.spill
+  var shows_gaps = false
+
+  fn finish() {
+    @shows_gaps = true
+    match Topic.all.first_where(asked => asked.gap(desk.draft) is not none) {
+      some(unanswered) => go_to(unanswered)
+      none => desk.begin(desk.draft)
+    }
+  }
 
   fn go_to(next: Topic) {
     @topic = next
-    Window.focus("heading")
+    desk.show_heading()
   }
 
   <section class="sheet stack">
@@ -35,6 +54,9 @@ pub view IntakeForm() {
     </tabs.Tabs>
     <tabs.Panel id="topics" class="stack" style.--gap="1.25rem">
       <hgroup><h2 id="heading" tabindex="-1">{@topic.question}</h2><p>{@topic.hint}</p></hgroup>
+      if @shows_gaps and @topic.gap(desk.draft) is some(gap) {
+        <p class="alert danger" role="alert">{gap}</p>
+      }
       <Fields topic={@topic} draft={desk.draft}/>
     </tabs.Panel>
     <div class="row buttons">
@@ -45,6 +67,8 @@ pub view IntakeForm() {
         <button class="primary end" on.click={go_to(next)}>
           "Next"<Icon name={icons.arrow_right}/>
         </button>
+      } else {
+        <button class="primary end" on.click={finish()}>"Get advice"</button>
       }
     </div>
   </section>

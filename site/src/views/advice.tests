@@ -1,0 +1,87 @@
+import test_tabs { css, open_tab }
+import ./person { ask, follow, heading, patch_changed, patch_is_fine, rinsed }
+
+with test_tabs
+
+test "the advice for gravy on a wool blend follows what each step leaves" {
+  tab = ask(["Gravy"], ["Polyester", "Wool", "Hand wash"], supplies: [
+    "Dish soap", "Enzyme detergent", "White vinegar",
+  ])
+  follow(tab, "Scrape and blot")
+  follow(tab, "Dish soap, for the grease, protein and color", [
+    patch_is_fine,
+    "Grease: Gone",
+    "Protein: Fainter",
+    "Color: No change",
+  ])
+  expect tab.texts(css(".parts li"))
+    == ["Grease looks gone", "Protein still there", "Color still there"]
+  follow(tab, "Cold water, for the protein", [patch_is_fine, rinsed, "Protein: Gone"])
+  follow(tab, "White vinegar, for the color", [patch_is_fine, "Color: Can’t tell"])
+  follow(tab, "Rinse out the white vinegar", [rinsed])
+  follow(tab, "Let it dry, then look again", [
+    "Grease: Still there",
+    "Protein: Gone",
+    "Color: Gone",
+  ])
+  expect heading(tab) == "Dish soap again, for the grease" and tab.is_visible("Step 7")
+  expect tab.texts(css(".parts li")) == ["Grease still there", "Protein gone", "Color gone"]
+  expect tab.attribute(css(".blob[data-status=showing]"), "data-part") == "grease"
+  expect tab.attribute(css(".stain"), "opacity") == "0.33"
+  expect tab.is_focused(css("#heading"))
+}
+
+test "a step waits for every answer, and the next one starts blank" {
+  tab = ask(["Cooking oil"], ["Cotton"], supplies: ["Dish soap"])
+  follow(tab, "Scrape and blot")
+  tab.click("Grease: Fainter")
+  expect tab.is_disabled("Continue")
+  follow(tab, "Dish soap, for the grease", [patch_is_fine])
+  expect not tab.is_checked(patch_is_fine) and not tab.is_checked("Grease: Fainter")
+  tab.click(patch_is_fine)
+  expect tab.is_disabled("Continue")
+}
+
+test "a changed patch hides the directions, drops the other answers and leads to a rinse" {
+  tab = ask(["Cooking oil"], ["Cotton"], supplies: ["Dish soap", "Enzyme detergent"])
+  follow(tab, "Scrape and blot")
+  expect tab.count(css(".directions")) == 1
+  for answer in ["Grease: Gone", patch_changed] { tab.click(answer) }
+  expect tab.count(css(".directions")) == 0
+  tab.click("Continue")
+
+  // A second press of Continue can't skip the rinse.
+  expect tab.is_disabled("Continue")
+  follow(tab, "Rinse out the dish soap", [patch_is_fine, rinsed])
+  expect heading(tab) == "Enzyme detergent, for the grease"
+}
+
+test "bleach that was tried is rinsed out first, with a warning" {
+  tab = ask(["Cooking oil"], ["Cotton"], tried: ["Chlorine bleach", "Salt"], supplies: [
+    "Dish soap",
+  ])
+  expect heading(tab) == "Rinse out the salt and chlorine bleach"
+  expect tab.has_text(css("form .alert"), "Open a window")
+}
+
+test "two tabs share one stain, and it outlasts a reload" {
+  first = ask(["Black coffee"], ["Cotton"])
+  follow(first, "Scrape and blot")
+  second = open_tab("/")
+  second.click("Tannin: Gone")
+  follow(first, "Cold water, for the tannin", [patch_is_fine, "Tannin: Fainter"])
+  expect heading(second) == "Cold water again, for the tannin" and second.is_disabled("Continue")
+  first.reload()
+  expect heading(first) == "Cold water again, for the tannin"
+}
+
+test "there's no advice without a spill and a fiber" {
+  tab = ask([], [])
+  expect heading(tab) == "What was spilled?" and tab.is_visible("Pick at least one spill.")
+  tab.click("Blood")
+  expect not tab.is_visible("Pick at least one spill.")
+  for name in ["4. Supplies", "Get advice"] { tab.click(name) }
+  expect tab.is_visible("Tick at least one fiber, or Unknown if you can’t tell.")
+  for name in ["Unknown", "4. Supplies", "Get advice"] { tab.click(name) }
+  expect heading(tab) == "Scrape and blot"
+}

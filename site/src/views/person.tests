@@ -1,0 +1,28 @@
+// What a person does with the page, for the page tests to share.
+import test_tabs { BrowserTab, css, open_tab }
+
+// Answers the opening questions. Each list has the labels of the choices to press.
+pub fn ask(spills: [Str], label: [Str], tried: [Str] = [], supplies: [Str] = []) -> BrowserTab {
+  tab = open_tab("/")
+  for choices in [spills, label, tried] {
+    for choice in choices { tab.click(choice) }
+    tab.click("Next")
+  }
+
+  for supply in supplies { tab.click(supply) }
+  tab.click("Get advice")
+  tab
+}
+
+pub const patch_is_fine = "No, it’s the same"
+pub const patch_changed = "Yes, it changed"
+pub const rinsed = "No suds, powder or smell are left"
+
+pub fn heading(tab: BrowserTab) -> Text { tab.texts(css("#heading")).join(" | ") }
+
+// Checks which step is showing, answers its questions and goes on.
+pub fn follow(tab: BrowserTab, step: Str, answers: [Str] = []) {
+  expect heading(tab) == step
+  for answer in answers { tab.click(answer) }
+  tab.click("Continue")
+}

@@ -1,0 +1,18 @@
+// Small pieces of English that the rest of the wording shares.
+import ../rules/stains { Part }
+import ../rules/treatments { Treatment }
+
+pub fn listed(words: [Text]) -> Text {
+  if words.size <= 2 { return words.join(" and ") }
+  "{words[..words.size - 1].join(", ")} and {words[words.size - 1]}"
+}
+
+pub fn part_names(parts: [Part]) -> Text { listed(parts.map(part => part.label.lower_ascii())) }
+
+pub fn treatment_names(treatments: [Treatment]) -> Text {
+  listed(treatments.map(treatment => treatment.noun()))
+}
+
+expect part_names([:wax]) == "wax"
+expect part_names([:wax, :color]) == "wax and color"
+expect part_names([:grease, :protein, :color]) == "grease, protein and color"

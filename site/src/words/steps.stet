@@ -1,0 +1,145 @@
+// How each step is put to the person.
+import ../rules/history { History }
+import ../rules/questions { targets }
+import ../rules/treatments { Treatment }
+import ./phrases { part_names, treatment_names }
+
+pub fn headline(history: History, step: Treatment) -> Text {
+  match step {
+    :blot => "Scrape and blot"
+    :rinse => "Rinse out the {treatment_names(history.unrinsed())}"
+    :air_dry => if history.may_be_damp() {
+      "Let it dry, then look again"
+    } else {
+      "Look again in daylight"
+    }
+    else => {
+      again = if history.times_used(step) > 0 { " again" } else { "" }
+      "{step.label}{again}, for the {part_names(targets(history, step))}"
+    }
+  }
+}
+
+pub table reason(step: Treatment) -> Str {
+  :blot          => "Whatever comes off now won’t have to be coaxed out later."
+  :ice           => "Cold makes wax brittle, so that it cracks away from the threads."
+  :iron          => "Nothing is left that heat would set, so the wax can be melted out."
+  :cornstarch    => "Starch draws oil up out of dry cloth, before any liquid can spread it."
+  :cold_water    => "Plain water carries off a surprising amount, and cold water sets nothing."
+  :dish_soap     => "Soap breaks a stain into droplets that water can carry away."
+  :enzyme        => "Enzymes cut food and body stains into pieces that are small enough to wash out."
+  :glycerin      => "Glycerin softens dyes and plant stains, and is gentle on cloth."
+  :vinegar       => "A mild acid loosens plant stains and many dyes."
+  :alcohol       => "Alcohol dissolves inks, oils and dyes that water can’t."
+  :ammonia       => "A weak alkali swells dried protein until it lets go."
+  :acetone       => "Acetone dissolves the hard film that holds a polish or an ink in place."
+  :peroxide      => "Peroxide is a mild bleach, which takes the last shadow out of whites."
+  :oxygen_bleach => "A long soak breaks up the color that gentler things have left."
+  :rinse         => "A product that’s left in the cloth can react with the next one, or leave a ring."
+  :air_dry       => "A stain can hide while it’s being worked on. Only what’s gone from dry cloth counts as gone."
+  else           => ""
+}
+
+// How to get a product ready, which has to be done before its patch test.
+pub table preparation(step: Treatment) -> Str? {
+  :ice           => "Seal a few ice cubes in a plastic bag, and wipe it dry."
+  :iron          => "Put the iron on its lowest setting, with the steam off."
+  :dish_soap     => "Stir ½ teaspoon of clear dish soap into 1 cup (250 ml) of cold water."
+  :enzyme        => "Stir 1 teaspoon of enzyme (“bio”) detergent into 1 cup (250 ml) of cold water."
+  :glycerin      => "Mix 1 tablespoon of glycerin with 2 tablespoons of cold water."
+  :vinegar       => "Mix 1 tablespoon of white vinegar with 2 tablespoons of cold water."
+  :ammonia       => "Add 1 teaspoon of clear household ammonia to ½ cup (125 ml) of cold water."
+  :peroxide      => "Use 3% hydrogen peroxide, straight from the bottle."
+  :oxygen_bleach => "Dissolve the packet’s dose of oxygen bleach in a basin of cool water."
+  else           => none
+}
+
+pub fn caution(history: History, step: Treatment) -> Str? {
+  if step.is_rinse() and history.is_on_cloth(:chlorine_bleach) {
+    return "There’s chlorine bleach in the cloth. Open a window and wear gloves. If your eyes or throat sting, get into fresh air."
+  }
+
+  match step {
+    :alcohol | :acetone => "This burns easily. Open a window, and keep it away from flames."
+    :ammonia => "Open a window and wear gloves. Never let ammonia meet chlorine bleach."
+    :peroxide | :oxygen_bleach => "Wear gloves, and keep it away from your eyes."
+    else => none
+  }
+}
+
+pub fn patch_test(step: Treatment) -> Text {
+  match step {
+    :ice => "Hold the bag against an inside seam or hem for a minute."
+    :iron => "Press an inside seam or hem for three seconds, through plain paper."
+    :cornstarch => "Put a pinch on an inside seam or hem, and brush it off."
+    :cold_water | :rinse =>
+      "Wet an inside seam or hem with cold water, and press a white cloth on it."
+    else => "Put a drop on an inside seam or hem. Wait five minutes, and press a white cloth on it."
+  }
+}
+
+pub fn directions(history: History, step: Treatment) -> List<Text> {
+  water = if history.intake.garment.care.is_washable() {
+    "Run cold water through the spot from the back, for two minutes."
+  } else {
+    "Lay the spot on a towel, and sponge it several times with cold water. Don’t soak it."
+  }
+
+  wait = "Leave it for {minutes(step)} minutes."
+  blot = "Blot from the edge to the middle with a white cloth."
+  match step {
+    :blot => [
+      "Lift off anything solid with the edge of a spoon.",
+      "Press a dry white cloth on what’s still wet. Don’t rub.",
+    ]
+    :ice => [
+      "Rest the bag on the wax.",
+      wait,
+      "Flex the cloth, and flick the pieces off with a spoon.",
+    ]
+    :iron => [
+      "Put plain paper under and over the wax.",
+      "Press for three seconds at a time, moving to clean paper until no more comes out.",
+    ]
+    :cornstarch => [
+      "Heap cornstarch over the spot, and pat it down.",
+      wait,
+      "Shake it off, and brush away the rest.",
+    ]
+    :cold_water | :rinse => {
+      patches: List<Text> = if history.unrinsed().is_empty() {
+        []
+      } else {
+        [
+          "Do the same wherever else the {treatment_names(history.unrinsed())} went, such as a test patch.",
+        ]
+      }
+
+      [Text(water)] + patches + ["Press it between dry towels."]
+    }
+    :alcohol | :acetone => [
+      "Lay the stain face down on a pad of white cloth.",
+      "Dab the back with a little {step.noun()}.",
+      "Keep moving to a clean part of the pad, until no more comes out.",
+    ]
+    :oxygen_bleach => [
+      "Push the whole garment under, so that it soaks evenly.",
+      wait,
+      "Lift it out, and squeeze it gently.",
+    ]
+    :air_dry => [
+      "If it’s damp, lay it flat until it’s quite dry, away from the sun and from radiators.",
+      "Look at the spot in daylight from several angles, and feel it.",
+    ]
+    else => ["Dab it on until the stain is damp through.", wait, blot]
+  }
+}
+
+// How long a treatment is left to work, or 0 if there's no waiting.
+pub table minutes(step: Treatment) -> Int {
+  :dish_soap or :vinegar or :ammonia  => 5
+  :ice or :peroxide                   => 10
+  :cornstarch or :enzyme or :glycerin => 20
+  :oxygen_bleach                      => 60
+  else                                => 0
+}
