@@ -30,3 +30,7 @@ footer { margin-top: 2rem; color: var(--muted-foreground); font-size: 0.85rem; t
   main { grid-template-columns: minmax(0, 3fr) minmax(0, 2fr) }
   aside { position: sticky; top: 1rem }
 }
+
+@media print {
+  header, aside, footer { display: none }
+}

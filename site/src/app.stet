@@ -1,4 +1,6 @@
 // A stain adviser, which proposes one treatment at a time.
+import widgets/dialog
+import widgets/toasts
 import ./desk
 import ./rules/history { History }
 import ./views/advice { Advice }
@@ -29,5 +31,7 @@ view Page() {
     <footer>
       "This is general household advice, and the page can’t see your garment. Take anything precious straight to a cleaner."
     </footer>
+    <dialog.ConfirmDialog/>
+    <toasts.ToastList/>
   </div>
 }

@@ -1,6 +1,7 @@
 // The page's state. It's saved in the browser, since a stain can take hours to soak and dry.
 import json { Json }
 import storage
+import widgets/dialog
 import ./rules/history { Entry, History, Intake, Outcome }
 import ./rules/treatments { Treatment }
 
@@ -25,6 +26,33 @@ pub fn record(treatment: Treatment, outcome: Outcome) {
   var history = copy (@current else return)
   history.log.push(Entry { treatment, outcome })
   move_to(history)
+}
+
+pub fn add_supply(supply: Treatment) {
+  var history = copy (@current else return)
+  history.intake.supplies.push(supply)
+  move_to(history)
+}
+
+pub action ask_to_start_over() {
+  skip if running
+
+  detail = "Its steps and its note will be lost. Your supplies are remembered."
+  if await dialog.confirm(
+    "Forget this stain?",
+    detail: detail,
+    accept: "Forget it",
+    decline: "Keep it",
+    is_destructive: true,
+  ) {
+    @store.change(saved => {
+      if saved.history is some(history) {
+        saved = Saved { draft: Intake { supplies: history.intake.supplies } }
+      }
+    })
+
+    show_heading()
+  }
 }
 
 // An answer is about the step that was on the screen, so it's dropped if another tab has moved on.

@@ -2,6 +2,7 @@
 import ../desk
 import ../rules/history { History }
 import ../rules/planner { next_step }
+import ./ending { EndingCard }
 import ./step_card { StepCard }
 
 pub view Advice(history: History) {
@@ -13,5 +14,7 @@ pub view Advice(history: History) {
       step={step}
       on.answer={desk.record(step, value)}
     ></StepCard>
+  } else {
+    <EndingCard history={history}></EndingCard>
   }
 }

@@ -1,0 +1,89 @@
+// The last screen: washing directions, or a note for a cleaner.
+import icons { Icon }
+import widgets/toasts
+import ../desk
+import ../rules/endings { Ending, Laundry, ending, laundry, worth_fetching }
+import ../rules/history { History }
+import ../words/note { note, note_text }
+import ../words/washing { washing_directions }
+
+table verdict(end: Ending) -> (Str, Str) {
+  :wash                   => ("It’s out. Now wash it.", "You saw nothing left on dry cloth. A wash will even out the spot.")
+  :cleaner(:not_washable) => ("It’s out. Tell your cleaner.", "This one shouldn’t be washed at home. Take this note along when it’s next cleaned.")
+  :cleaner(:too_fragile)  => ("This one needs a cleaner", "Two treatments have changed a test patch, so it isn’t safe to try more.")
+  :cleaner(:stopped)      => ("Over to a cleaner", "Take it in soon, since a fresh stain comes out more easily.")
+  :cleaner(:nothing_left) => ("This one needs a cleaner", "Nothing else that you have is both safe for it and likely to help.")
+}
+
+// `children` are the buttons that lead back to the work.
+pub view EndingCard(history: History, children: view()) {
+  (title, detail) = verdict(ending(history))
+
+  <section class="sheet stack">
+    <hgroup><h2 id="heading" tabindex="-1">{title}</h2><p>{detail}</p></hgroup>
+    if ending(history) == :wash and laundry(history) is some(plan) {
+      <Washing plan={plan}/>
+    } else {
+      <WorthFetching history={history}/>
+      <Note history={history}/>
+      if laundry(history) is some(plan) {
+        <details>
+          <summary>"No cleaner? You can still wash it cold"</summary><Washing plan={plan}/>
+        </details>
+      }
+    }
+    <div class="row buttons">
+      children()
+      <button class="end" on.click={desk.ask_to_start_over()}>"Start another stain"</button>
+    </div>
+  </section>
+}
+
+view Washing(plan: Laundry) {
+  <ol class="directions">
+    for line in washing_directions(plan) { <li>{line}</li> }
+  </ol>
+}
+
+view WorthFetching(history: History) {
+  if not worth_fetching(history).is_empty() {
+    <div class="fetch">
+      <p>"If you can get one of these, there’s more to try."</p>
+      <div class="row">
+        for supply in worth_fetching(history) {
+          <button on.click={desk.add_supply(supply)}>"Try {supply.noun()}"</button>
+        }
+      </div>
+    </div>
+  }
+}
+
+view Note(history: History) {
+  action copy_note() {
+    skip if running
+
+    if await Clipboard.write(note_text(history)) {
+      toasts.show("The note is copied.", kind: :success)
+    } else {
+      toasts.show("This browser wouldn’t copy the note.", kind: :error)
+    }
+  }
+
+  <article class="note">
+    <h3>"For the cleaner"</h3>
+    <dl>
+      for section in note(history) {
+        <div>
+          <dt>{section.heading}</dt>
+          for at, line in section.lines key at { <dd>{line}</dd> }
+        </div>
+      }
+    </dl>
+  </article>
+  <div class="row">
+    <button class="primary" on.click={copy_note()}>
+      <Icon name={icons.clipboard}/>"Copy the note"
+    </button>
+    <button on.click={Window.print()}><Icon name={icons.printer}/>"Print it"</button>
+  </div>
+}

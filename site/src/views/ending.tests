@@ -1,0 +1,98 @@
+import test_tabs { css }
+import ./person { ask, follow, heading, patch_changed, patch_is_fine, rinsed }
+
+with test_tabs
+
+test "a stain that's out ends with washing directions for the label" {
+  tab = ask(["Black coffee"], ["Cotton", "Machine wash warm", "Do not iron"])
+  follow(tab, "Scrape and blot")
+  follow(tab, "Cold water, for the tannin", [patch_is_fine, "Tannin: Gone"])
+  follow(tab, "Let it dry, then look again", ["Tannin: Gone"])
+  expect heading(tab) == "It’s out. Now wash it." and tab.count(css(".note")) == 0
+  expect tab.texts(css(".directions li")) == [
+    "Machine wash warm, no hotter than the label says, with a mild detergent that has no enzymes or bleach. Rinse well.",
+    "Check the spot once more. If it’s clear, tumble dry on low.",
+    "Don’t iron it.",
+  ]
+}
+
+test "doubt at the dry check means no heat, and a new supply lets the work go on" {
+  tab = ask(["Black coffee"], ["Cotton", "Machine wash warm"])
+  follow(tab, "Scrape and blot")
+  follow(tab, "Cold water, for the tannin", [patch_is_fine, "Tannin: No change"])
+  follow(tab, "Let it dry, then look again", ["Tannin: Can’t tell"])
+  expect heading(tab) == "This one needs a cleaner"
+  tab.click("No cleaner? You can still wash it cold")
+  expect tab.texts(css(".directions li")) == [
+    "Machine wash cold, on a gentle cycle, with a mild detergent that has no enzymes or bleach. Rinse well.",
+    "Lay it flat to dry in the air. Don’t tumble dry it.",
+    "Don’t iron it.",
+  ]
+  expect tab.texts(css(".fetch button"))
+    == ["Try dish soap", "Try glycerin", "Try white vinegar", "Try oxygen bleach"]
+  tab.click("Try white vinegar")
+  expect heading(tab) == "White vinegar, for the tannin"
+}
+
+test "the note tells the cleaner all that happened, on the screen and when it's copied" {
+  tab = ask(
+    ["Gravy"],
+    ["Wool", "Nylon", "Dry clean", "Do not iron"],
+    tried: ["Hot water"],
+    supplies: ["Dish soap"],
+  )
+  follow(tab, "Dish soap, for the grease, protein and color", [patch_changed])
+  follow(tab, "Cold water, for the protein", [patch_is_fine, rinsed, "Protein: Gone"])
+  follow(tab, "Let it dry, then look again", [
+    "Grease: Still there",
+    "Protein: Gone",
+    "Color: Can’t tell",
+  ])
+  tab.click("Copy the note")
+  expected = """
+    For the cleaner
+    Garment:
+      blue shirt, made of wool and nylon
+    Care label:
+      dry clean, do not iron
+    Spilled:
+      gravy
+    May remain:
+      grease and color
+    Tried at first:
+      hot water
+    That may have set:
+      grease and color
+    Steps taken:
+      Dish soap: the test patch changed
+      Cold water: grease unchanged, protein looked gone, color unchanged
+      Air drying: grease still there, protein gone, color unclear
+    Changed a test patch:
+      dish soap
+    Please:
+      use no heat or steam until you have removed the grease and color
+    """
+  expect tab.copied() == expected
+  expect tab.texts(css(".note h3, .note dt, .note dd"))
+    == expected.lines().map(line => Text(line.strip_suffix(":") else line.trim()))
+}
+
+test "the note owns up to a product that couldn't be rinsed out" {
+  tab = ask(["Cooking oil"], ["Leather"], tried: ["Dish soap"], supplies: ["Cornstarch"])
+  follow(tab, "Let it dry, then look again", ["Grease: Still there"])
+  expect heading(tab) == "This one needs a cleaner"
+  expect tab.texts(css(".note dl > :nth-last-child(2) > *")) == ["Not rinsed out", "dish soap"]
+  expect not tab.is_visible("No cleaner? You can still wash it cold")
+}
+
+test "starting another stain asks first, and remembers only the supplies" {
+  tab = ask(["Blood"], ["Leather"], tried: ["Salt"], supplies: ["Glycerin"])
+  for name in ["Start another stain", "Keep it"] { tab.click(name) }
+  expect heading(tab) == "This one needs a cleaner"
+  for name in ["Start another stain", "Forget it"] { tab.click(name) }
+  expect heading(tab) == "What was spilled?" and tab.count(css(".chip, .care-label")) == 0
+  tab.click("3. Tried")
+  expect not tab.is_checked("Salt")
+  tab.click("Next")
+  expect tab.is_checked("Glycerin")
+}

@@ -1,0 +1,76 @@
+// The note for a professional cleaner.
+import ../rules/history { Entry, History }
+import ../rules/treatments { sets }
+import ./phrases { listed, part_names, treatment_names }
+
+pub data Section { key heading: Text, lines: List<Text> }
+
+pub fn note(history: History) -> List<Section> {
+  (intake, garment) = (history.intake, history.intake.garment)
+  fibers = listed(garment.fibers.map(fiber => Text(fiber.noun)))
+  label = [garment.care.label] + garment.warnings.map(warning => warning.label)
+  spills = listed(intake.spills.map(spill => spill.label.lower_ascii()))
+  maybe_set = history.may_remain().filter(part => intake.tried.any(tried => sets(tried, part)))
+
+  sections = [
+    line("Garment", "{garment.shade.label} {garment.shape.label}, made of {fibers}".lower_ascii()),
+    line("Care label", label.join(", ").lower_ascii()),
+    line("Spilled", spills),
+    line(
+      "May remain",
+      if history.may_remain().is_empty() {
+        "nothing that I can see"
+      } else {
+        part_names(history.may_remain())
+      },
+    ),
+    line("Tried at first", treatment_names(intake.tried)),
+    line("That may have set", part_names(maybe_set)),
+    Section { heading: "Steps taken", lines: history.log.map(entry => summary(entry)) },
+    line("Changed a test patch", treatment_names(history.failed_patches())),
+    line("Not rinsed out", treatment_names(history.unrinsed())),
+    line("Please", request(history)),
+  ]
+
+  sections.filter(section => not section.lines.is_empty())
+}
+
+pub fn note_text(history: History) -> Text {
+  sections = note(history).map(section => "{section.heading}:\n  {section.lines.join("\n  ")}")
+  "For the cleaner\n{sections.join("\n")}"
+}
+
+fn line(heading: Str, text: Str) -> Section {
+  Section { heading, lines: if text.is_empty() { [] } else { [text] } }
+}
+
+fn request(history: History) -> Text {
+  at_risk = history.may_remain().filter(part => part.is_set_by_heat)
+  if at_risk.is_empty() { return "check the spot before cleaning" }
+  "use no heat or steam until you have removed the {part_names(at_risk)}"
+}
+
+fn summary(entry: Entry) -> Text {
+  seen = result_of(entry)
+  if seen.is_empty() { entry.treatment.label } else { "{entry.treatment.label}: {seen}" }
+}
+
+pub fn result_of(entry: Entry) -> Text {
+  findings = match entry.outcome {
+    :patch_changed => return "the test patch changed"
+    :abandoned => return "started but not finished"
+    :done(seen) => seen
+  }
+
+  findings
+    .map(finding => {
+      part = part_names([finding.part])
+      match finding.trace {
+        :gone => if entry.treatment == :air_dry { "{part} gone" } else { "{part} looked gone" }
+        :same => if entry.treatment == :air_dry { "{part} still there" } else { "{part} unchanged" }
+        :fainter => "{part} fainter"
+        :unsure => "{part} unclear"
+      }
+    })
+    .join(", ")
+}
