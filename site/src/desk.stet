@@ -2,6 +2,7 @@
 import json { Json }
 import storage
 import widgets/dialog
+import ./rules/detours
 import ./rules/history { Entry, History, Intake, Outcome }
 import ./rules/treatments { Treatment }
 
@@ -23,15 +24,27 @@ pub fn begin(intake: Intake) {
 }
 
 pub fn record(treatment: Treatment, outcome: Outcome) {
-  var history = copy (@current else return)
-  history.log.push(Entry { treatment, outcome })
-  move_to(history)
+  update(history => history.log.push(Entry { treatment, outcome }))
 }
 
-pub fn add_supply(supply: Treatment) {
-  var history = copy (@current else return)
-  history.intake.supplies.push(supply)
-  move_to(history)
+pub fn correct(at: Size, outcome: Outcome) {
+  update(history => detours.correct(edit history, at, outcome))
+}
+
+pub fn add_supply(supply: Treatment) { update(history => history.intake.supplies.push(supply)) }
+
+pub fn drop_supply(supply: Treatment) {
+  update(history => history.intake.supplies.retain(other => other != supply))
+}
+
+pub fn set_stopped(is_stopped: Bool) { update(history => history.is_stopped = is_stopped) }
+
+pub fn reopen() {
+  @store.change(saved => {
+    if saved.history is some(history) { saved = Saved { draft: detours.reopened(history) } }
+  })
+
+  show_heading()
 }
 
 pub action ask_to_start_over() {
@@ -55,9 +68,11 @@ pub action ask_to_start_over() {
   }
 }
 
-// An answer is about the step that was on the screen, so it's dropped if another tab has moved on.
-fn move_to(next: History?) {
-  seen = copy @current
+// A change is about the step that was on the screen, so it's dropped if another tab has moved on.
+fn update(change: fn(edit History)) {
+  seen = copy (@current else return)
+  var next = copy seen
+  change(edit next)
   @store.change(saved => if saved.history == seen { saved.history = copy next })
   show_heading()
 }

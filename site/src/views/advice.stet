@@ -1,20 +1,71 @@
 // The work on a stain, from its first step to its ending.
 import ../desk
-import ../rules/history { History }
+import ../rules/detours { before_step, last_answered }
+import ../rules/history { History, Outcome }
 import ../rules/planner { next_step }
+import ../rules/treatments { Treatment }
+import ./detour_buttons { Detour, DetourButtons }
 import ./ending { EndingCard }
 import ./step_card { StepCard }
 
 pub view Advice(history: History) {
-  if next_step(history) is some(step) {
+  var is_correcting = false
+
+  fn turn_to(detour: Detour, step: Treatment?) {
+    match detour {
+      :skip => if step is some(supply) { desk.drop_supply(supply) }
+      :correct => {
+        @is_correcting = true
+        desk.show_heading()
+      }
+      :reopen => desk.reopen()
+      :stop => desk.set_stopped(true)
+      :resume => desk.set_stopped(false)
+    }
+  }
+
+  if @is_correcting and last_answered(history) is some(at) {
+    <Correction key={at} history={history} at={at} on.close={@is_correcting = false}/>
+  } else if next_step(history) is some(step) {
     // The key clears the answers whenever the step changes, even if another tab changed it.
     <StepCard
       key="{history.log.size} {step.name}"
       history={history}
       step={step}
       on.answer={desk.record(step, value)}
-    ></StepCard>
+    >
+      view buttons(has_patch_changed) {
+        <DetourButtons
+          history={history}
+          has_patch_changed={has_patch_changed}
+          on.turn={turn_to(value, step)}
+        />
+      }
+    </StepCard>
   } else {
-    <EndingCard history={history}></EndingCard>
+    <EndingCard history={history}>
+      <DetourButtons history={history} on.turn={turn_to(value, none)}/>
+    </EndingCard>
   }
+}
+
+view Correction(history: History, at: Size, on.close) {
+  fn finish(outcome: Outcome?) {
+    if outcome is some(corrected) { desk.correct(at, corrected) }
+    desk.show_heading()
+    on.close()
+  }
+
+  <p class="alert primary">
+    "You’ve already done this step, so don’t repeat it. Just answer again."
+  </p>
+  <StepCard
+    history={before_step(history, at)}
+    step={history.log[at].treatment}
+    on.answer={finish(value)}
+  >
+    view buttons(_) {
+      <button type="button" class="ghost" on.click={finish(none)}>"Keep my answers"</button>
+    }
+  </StepCard>
 }

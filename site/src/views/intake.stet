@@ -95,6 +95,7 @@ view Fields(topic: Topic, draft: Intake) {
         choices={Treatment.all.filter(is_washing)}
         draft={draft}
       />
+      <FailedPatches draft={draft}/>
     }
     :cupboard => <Supplies draft={draft}/>
   }
@@ -112,6 +113,26 @@ view Tried(legend: Str, choices: List<Treatment>, draft: Intake) {
         on.pick={desk.set_draft(Intake { ..draft, tried: toggled(draft.tried, choice) })}
       >
         {choice.label}
+      </Check>
+    }
+  </Chips>
+}
+
+view FailedPatches(draft: Intake) {
+  // These stay listed when they're unticked, so that a slip can be put right.
+  var listed = draft.failed_patches
+
+  if @listed.is_empty() { return }
+  <Chips legend="Ruled out">
+    for choice in @listed {
+      <Check
+        is_on={draft.failed_patches.has(choice)}
+        on.pick={desk.set_draft(Intake {
+          ..draft,
+          failed_patches: toggled(draft.failed_patches, choice),
+        })}
+      >
+        "{choice.label} changed a test patch"
       </Check>
     }
   </Chips>

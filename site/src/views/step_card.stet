@@ -6,14 +6,16 @@ import ../rules/treatments { Treatment }
 import ../words/steps
 import ./chips { Check, Chips, Radio }
 
-// `children` are any other buttons to put beside the one that sends the answers.
-pub view StepCard(history: History, step: Treatment, on.answer: Outcome, children: view()) {
+// `buttons` draws what goes beside Continue, given the answer so far about the test patch.
+pub view StepCard(history: History, step: Treatment, on.answer: Outcome, buttons: view(Bool?)) {
   var answers = Answers {}
   live outcome = @answers.outcome(history, step)
 
   <form class="sheet stack" on.submit={if @outcome is some(outcome) { on.answer(outcome) }}>
     <hgroup>
-      <p class="eyebrow">"Step {history.log.size + 1}"</p>
+      <p class="eyebrow">
+        if history.is_stopped { "Before you stop" } else { "Step {history.log.size + 1}" }
+      </p>
       <h2 id="heading" tabindex="-1">{steps.headline(history, step)}</h2>
       <p>{steps.reason(step)}</p>
     </hgroup>
@@ -47,7 +49,7 @@ pub view StepCard(history: History, step: Treatment, on.answer: Outcome, childre
       }
     }
     <div class="row buttons">
-      children()
+      buttons(@answers.has_patch_changed)
       <button class="primary end" disabled={@outcome is none}>
         "Continue"<Icon name={icons.arrow_right}/>
       </button>

@@ -1,0 +1,63 @@
+// The buttons that leave a step without finishing it.
+import widgets/dialog
+import ../desk
+import ../rules/detours { last_answered }
+import ../rules/history { History, Outcome }
+import ../rules/planner { next_step }
+import ../rules/treatments { supplies }
+
+pub table Detour | label: Str {
+  skip           | "Skip this one"
+  stop           | "Stop here"
+  resume         | "Keep trying"
+  correct        | "Fix last answers"
+  reopen         | "Edit details"
+}
+
+fn is_offered(detour: Detour, history: History) -> Bool {
+  match detour {
+    :skip => next_step(history) is some(step) and supplies.has(step)
+    :stop => next_step(history) is not none and not history.is_stopped
+    :resume => history.is_stopped
+    :correct => last_answered(history) is not none
+    :reopen => true
+  }
+}
+
+// A product may be on the cloth already, and would then need a rinse. An answer about the patch
+// shows that it is, and without one the person is asked.
+pub view DetourButtons(history: History, has_patch_changed: Bool? = none, on.turn: Detour) {
+  var waiting: Detour? = none
+  live step = next_step(history)
+
+  fn choose(detour: Detour) {
+    if has_patch_changed == true { return leave(detour, :patch_changed) }
+    if @step?.is_product() != true { return leave(detour, none) }
+    if has_patch_changed is none { @waiting = detour } else { leave(detour, :abandoned) }
+  }
+
+  fn leave(detour: Detour, so_far: Outcome?) {
+    @waiting = none
+    if @step is some(step) and so_far is some(outcome) { desk.record(step, outcome) }
+    on.turn(detour)
+  }
+
+  <div class="row" style.--gap="0">
+    for detour in Detour.all if is_offered(detour, history) {
+      <button type="button" class="ghost small" on.click={choose(detour)}>{detour.label}</button>
+    }
+  </div>
+  if @waiting is some(detour) and @step is some(step) {
+    <dialog.Dialog aria-label="Before you leave this step" on.close={@waiting = none}>
+      <div class="stack">
+        <h3>"Has any {step.noun()} touched the garment in this step?"</h3>
+        <p>"Even a drop on the test patch counts, since it can react with what comes next."</p>
+        <div class="row">
+          <button type="button" on.click={leave(detour, :abandoned)}>"Yes, some has"</button>
+          <button type="button" on.click={leave(detour, none)}>"No, none"</button>
+          <button type="button" class="ghost end" on.click={@waiting = none}>"Cancel"</button>
+        </div>
+      </div>
+    </dialog.Dialog>
+  }
+}

@@ -1,0 +1,62 @@
+import test_tabs { BrowserTab, css }
+import ./person { ask, follow, heading, patch_changed, patch_is_fine, rinsed }
+
+with test_tabs
+
+fn at_dish_soap() -> BrowserTab {
+  tab = ask(["Cooking oil"], ["Cotton", "Hand wash"], supplies: ["Dish soap", "Enzyme detergent"])
+  follow(tab, "Scrape and blot")
+  tab
+}
+
+fn heading_after(tab: BrowserTab, presses: [Str]) -> Text {
+  for name in presses { tab.click(name) }
+  heading(tab)
+}
+
+test "a product that was never used is skipped without a rinse" {
+  tab = at_dish_soap()
+  expect heading_after(tab, ["Skip this one", "Cancel"]) == "Dish soap, for the grease"
+  expect heading_after(tab, ["Skip this one", "No, none"]) == "Enzyme detergent, for the grease"
+}
+
+test "a product that touched the cloth is rinsed out before the next" {
+  tab = at_dish_soap()
+  expect heading_after(tab, ["Skip this one", "Yes, some has"]) == "Rinse out the dish soap"
+  expect not tab.is_visible("Skip this one")
+  expect heading_after(tab, [patch_is_fine, rinsed, "Continue"])
+    == "Enzyme detergent, for the grease"
+}
+
+test "a tested patch counts as touching the cloth" {
+  expect heading_after(at_dish_soap(), [patch_is_fine, "Skip this one"])
+    == "Rinse out the dish soap"
+}
+
+test "stopping keeps a changed patch, rinses first, and can be taken back" {
+  tab = at_dish_soap()
+  expect heading_after(tab, [patch_changed, "Stop here"]) == "Rinse out the dish soap"
+  expect heading_after(tab, [patch_is_fine, rinsed, "Continue"]) == "Over to a cleaner"
+  expect tab.texts(css(".note dd")).has("Dish soap: the test patch changed")
+  expect heading_after(tab, ["Keep trying"]) == "Enzyme detergent, for the grease"
+}
+
+test "a wrong answer can be fixed without losing the step" {
+  tab = at_dish_soap()
+  expect not tab.is_visible("Fix last answers")
+  follow(tab, "Dish soap, for the grease", [patch_is_fine, "Grease: Gone"])
+  expect heading_after(tab, ["Fix last answers", "Grease: Fainter", "Keep my answers"])
+    == "Rinse out the dish soap"
+  tab.click("Fix last answers")
+  follow(tab, "Dish soap, for the grease", [patch_is_fine, "Grease: Fainter"])
+  expect heading(tab) == "Dish soap again, for the grease" and tab.is_visible("Step 3")
+}
+
+test "a fiber that's added late changes the advice, and what was used isn't forgotten" {
+  tab = at_dish_soap()
+  follow(tab, "Dish soap, for the grease", [patch_changed])
+  for name in ["Edit details", "Next", "Wool", "Next"] { tab.click(name) }
+  expect tab.is_checked("Dish soap") and tab.is_checked("Dish soap changed a test patch")
+  expect heading_after(tab, ["Next", "Get advice"]) == "Rinse out the dish soap"
+  expect heading_after(tab, [patch_is_fine, rinsed, "Continue"]) == "Let it dry, then look again"
+}
