@@ -5,6 +5,7 @@ import ./desk
 import ./rules/history { History }
 import ./views/advice { Advice }
 import ./views/intake { IntakeForm }
+import ./views/route { HeldBackList, Route }
 import ./views/specimen { CareLabel, Specimen }
 
 view Page() {
@@ -19,13 +20,19 @@ view Page() {
     </header>
     <main>
       <div class="work stack">
-        if desk.current is some(history) { <Advice history={history}/> } else { <IntakeForm/> }
+        if desk.current is some(history) {
+          <Advice history={history}/>
+          <HeldBackList history={history}/>
+        } else {
+          <IntakeForm/>
+        }
       </div>
       <aside>
         <Specimen history={@shown}/>
         if not @shown.intake.garment.fibers.is_empty() {
           <CareLabel garment={@shown.intake.garment}/>
         }
+        if desk.current is some(history) { <Route history={history}/> }
       </aside>
     </main>
     <footer>

@@ -1,0 +1,45 @@
+// The steps behind and ahead, and the remedies that are being held back.
+import icons { Icon }
+import ../rules/history { History }
+import ../rules/questions { likely_route }
+import ../words/held_back { held_back }
+import ../words/note { result_of }
+
+pub view Route(history: History) {
+  ahead = likely_route(history)
+
+  if history.log.is_empty() and ahead.is_empty() { return }
+
+  <section class="route">
+    <h3>
+      if ahead.is_empty() { "What you did" } else { "The plan, if all goes well" }
+    </h3>
+    <ol>
+      for at, entry in history.log key at {
+        <li class="done">
+          {entry.treatment.label} " " <small class="muted">{result_of(entry)}</small>
+        </li>
+      }
+      for at, step in ahead key at {
+        <li class="ahead" aria-current={if at == 0 { "step" }}>
+          {step.label}
+        </li>
+      }
+    </ol>
+  </section>
+}
+
+pub view HeldBackList(history: History) {
+  held = held_back(history)
+
+  if held.is_empty() { return }
+
+  <section class="held-back">
+    <h3>"What not to reach for"</h3>
+    <ul>
+      for item in held {
+        <li><Icon name={icons.ban}/><span><b>{item.remedy.label}</b> " {item.reason}."</span></li>
+      }
+    </ul>
+  </section>
+}

@@ -1,0 +1,36 @@
+// Why the page isn't using the other things that would lift the stain.
+import ../rules/history { History }
+import ../rules/planner { could_help }
+import ../rules/questions { targets }
+import ../rules/safety { Hazard, hazard }
+import ../rules/treatments { Treatment, remedies }
+import ./phrases { part_names }
+
+// Each reason finishes a sentence that begins with the remedy's name.
+pub data HeldBack { key remedy: Treatment, reason: Text }
+
+pub fn held_back(history: History) -> List<HeldBack> {
+  remedies.filter_map(remedy => reason_against(history, remedy)
+    .map(reason => HeldBack { remedy, reason }))
+}
+
+fn reason_against(history: History, remedy: Treatment) -> Text? {
+  parts = targets(history, remedy)
+  if parts.is_empty() { return none }
+  if not parts.any(part => could_help(history, remedy, part)) { return "has done all that it can" }
+  explain(try hazard(history, remedy))
+}
+
+fn explain(obstacle: Hazard) -> Text? {
+  match obstacle {
+    :harms_fiber(harm) => harm
+    :against_label => "needs a care label that allows it"
+    :bleaches_color => "could bleach anything but white"
+    :failed_patch => "changed the test patch"
+    :water_failed_patch => "is a liquid, and even water changed the test patch"
+    :reacts_with_chlorine => "can react dangerously with the chlorine bleach that was tried"
+    :would_set(part) => "would set any {part_names([part])} that’s left"
+    :damp => "only works on dry cloth"
+    :unrinsed => none
+  }
+}
