@@ -9,6 +9,8 @@ header {
   margin-bottom: 1.5rem;
 }
 
+header button { border: 1px solid var(--stitch); background: var(--sheet) }
+
 h1 { font-size: clamp(2rem, 5vw, 2.8rem); line-height: 1.2 }
 
 h1 span {

@@ -1,14 +1,17 @@
 // A stain adviser, which proposes one treatment at a time.
+import icons { Icon }
 import widgets/dialog
 import widgets/toasts
 import ./desk
 import ./rules/history { History }
 import ./views/advice { Advice }
+import ./views/fiber_chart { FiberChart }
 import ./views/intake { IntakeForm }
 import ./views/route { HeldBackList, Route }
 import ./views/specimen { CareLabel, Specimen }
 
 view Page() {
+  var shows_table = false
   live shown = desk.current else History { intake: desk.draft }
 
   <div id="top" class="page">
@@ -17,6 +20,9 @@ view Page() {
         <h1>"Get This " <span>"Stain"</span> " Out"</h1>
         <p>"Most spills are several stains at once. Take them out in the right order."</p>
       </hgroup>
+      <div class="row">
+        <button on.click={@shows_table = true}><Icon name={icons.table_2}/>"Fiber table"</button>
+      </div>
     </header>
     <main>
       <div class="work stack">
@@ -38,6 +44,9 @@ view Page() {
     <footer>
       "This is general household advice, and the page can’t see your garment. Take anything precious straight to a cleaner."
     </footer>
+    if @shows_table {
+      <FiberChart own={@shown.intake.garment.fibers} on.close={@shows_table = false}/>
+    }
     <dialog.ConfirmDialog/>
     <toasts.ToastList/>
   </div>
