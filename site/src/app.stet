@@ -5,6 +5,7 @@ import widgets/toasts
 import ./desk
 import ./rules/history { History }
 import ./views/advice { Advice }
+import ./views/examples { Examples }
 import ./views/fiber_chart { FiberChart }
 import ./views/intake { IntakeForm }
 import ./views/route { HeldBackList, Route }
@@ -22,6 +23,11 @@ view Page() {
       </hgroup>
       <div class="row">
         <button on.click={@shows_table = true}><Icon name={icons.table_2}/>"Fiber table"</button>
+        if desk.current is not none {
+          <button on.click={desk.ask_to_start_over()}>
+            <Icon name={icons.rotate_ccw}/>"Start over"
+          </button>
+        }
       </div>
     </header>
     <main>
@@ -38,7 +44,11 @@ view Page() {
         if not @shown.intake.garment.fibers.is_empty() {
           <CareLabel garment={@shown.intake.garment}/>
         }
-        if desk.current is some(history) { <Route history={history}/> }
+        if desk.current is some(history) {
+          <Route history={history}/>
+        } else if desk.draft.spills.is_empty() {
+          <Examples/>
+        }
       </aside>
     </main>
     <footer>

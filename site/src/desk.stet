@@ -50,22 +50,16 @@ pub fn reopen() {
 pub action ask_to_start_over() {
   skip if running
 
-  detail = "Its steps and its note will be lost. Your supplies are remembered."
-  if await dialog.confirm(
+  is_sure = await dialog.confirm(
     "Forget this stain?",
-    detail: detail,
+    detail: "Its steps and its note will be lost.",
     accept: "Forget it",
     decline: "Keep it",
     is_destructive: true,
-  ) {
-    @store.change(saved => {
-      if saved.history is some(history) {
-        saved = Saved { draft: Intake { supplies: history.intake.supplies } }
-      }
-    })
-
-    show_heading()
-  }
+  )
+  if not is_sure { return }
+  @store.change(saved => saved = Saved { draft: Intake { supplies: saved.draft.supplies } })
+  show_heading()
 }
 
 // A change is about the step that was on the screen, so it's dropped if another tab has moved on.

@@ -1,0 +1,35 @@
+import test_tabs { css, open_tab }
+import ./person { follow, heading, patch_is_fine, rinsed }
+
+with test_tabs
+
+test "the jacket's grease, protein and color are taken in turn" {
+  tab = open_tab("/")
+  tab.click("Gravy on a wool-blend jacket")
+  expect tab.texts(css(".ahead"))
+    == ["Scrape and blot", "Cornstarch", "Cold water", "White vinegar", "Rinse", "Air drying"]
+}
+
+test "the candle's wax is ironed only if its color is gone from dry cloth" {
+  (answer, next) = each(
+    ("Color: Gone", "Warm iron, for the wax"),
+    ("Color: Can’t tell", "Rubbing alcohol again, for the color"),
+  )
+  tab = open_tab("/")
+  tab.click("A red candle on a linen tablecloth")
+  follow(tab, "Scrape and blot")
+  follow(tab, "Rubbing alcohol, for the color", [patch_is_fine, "Color: Gone"])
+  follow(tab, "Rinse out the rubbing alcohol", [patch_is_fine, rinsed])
+  expect tab.texts(css(".held-back li")) == ["Warm iron would set any color that’s left."]
+  follow(tab, "Let it dry, then look again", ["Wax: Still there", answer])
+  expect heading(tab) == next
+}
+
+test "an example leaves nothing behind in the form" {
+  tab = open_tab("/")
+  for name in ["Red wine on a shirt, already salted", "Start over", "Forget it", "4. Supplies"] {
+    tab.click(name)
+  }
+
+  expect tab.count(css("input:checked")) == 0
+}
