@@ -5,6 +5,7 @@ import ../rules/questions { Answers, asked_parts, asks_about_patch, asks_about_r
 import ../rules/treatments { Treatment }
 import ../words/steps
 import ./chips { Check, Chips, Radio }
+import ./timer { Timer }
 
 // `buttons` draws what goes beside Continue, given the answer so far about the test patch.
 pub view StepCard(history: History, step: Treatment, on.answer: Outcome, buttons: view(Bool?)) {
@@ -33,6 +34,7 @@ pub view StepCard(history: History, step: Treatment, on.answer: Outcome, buttons
         <ol class="directions">
           for line in steps.directions(history, step) { <li>{line}</li> }
         </ol>
+        if steps.minutes(step) > 0 { <Timer minutes={steps.minutes(step)}/> }
         if asks_about_rinse(history, step) {
           <div>
             <Check

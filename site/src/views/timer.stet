@@ -1,0 +1,36 @@
+import icons { Icon }
+
+// A silent countdown. It goes by the clock, since a phone stops a page's timers while it's locked.
+pub view Timer(minutes: Int) {
+  var ends_at: Moment? = none
+  var now = Clock.now()
+  live seconds_left = @ends_at.map(end => max(0, (end - @now).ms().ceil_div(1000)))
+
+  fn start() {
+    @now = Clock.now()
+    @ends_at = @now + 1m * minutes
+  }
+
+  task tick {
+    run while (@seconds_left else 0) > 0
+
+    loop {
+      await sleep(250ms)
+      @now = Clock.now()
+    }
+  }
+
+  <div class="row">
+    <button type="button" on.click={if @ends_at is none { start() } else { @ends_at = none }}>
+      <Icon name={icons.timer}/>
+      if @ends_at is none { "Count down {minutes} minutes" } else { "Reset" }
+    </button>
+    match @seconds_left {
+      none => {}
+      some(0) => <strong class="success" role="alert">"Time’s up."</strong>
+      some(left) => <strong class="number" role="timer">
+        "{left / 60}:{(left % 60).zero_pad(2)}"
+      </strong>
+    }
+  </div>
+}
