@@ -33,6 +33,22 @@ footer { margin-top: 2rem; color: var(--muted-foreground); font-size: 0.85rem; t
   aside { position: sticky; top: 1rem }
 }
 
+/* On a phone, a small drawing sits above the step, so that the stain is seen to fade. */
+@media screen and (width < 56rem) {
+  .advising header p { display: none }
+  .advising main { gap: 0.75rem }
+  .advising aside { display: contents }
+
+  .advising :global(figure) {
+    display: grid;
+    grid-template-columns: minmax(0, 13rem) minmax(10rem, 1fr);
+    align-items: center;
+    order: -1;
+  }
+
+  .advising :global(.parts) { font-size: 0.8rem }
+}
+
 @media print {
   header, aside, footer { display: none }
 }

@@ -15,7 +15,7 @@ view Page() {
   var shows_table = false
   live shown = desk.current else History { intake: desk.draft }
 
-  <div id="top" class="page">
+  <div id="top" class="page" class.advising={desk.current is not none}>
     <header>
       <hgroup>
         <h1>"Get This " <span>"Stain"</span> " Out"</h1>

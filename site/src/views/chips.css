@@ -21,3 +21,9 @@ label:hover { border-color: var(--primary-text) }
 label:has(:checked) { border-color: var(--primary-text); background: var(--chosen) }
 
 input { margin: 0 }
+
+@media (max-width: 36rem) {
+  .chips { gap: 0.3rem }
+  label { gap: 0.3rem; padding-inline: 0.4rem 0.5rem; font-size: 0.85rem }
+  input { width: 0.85rem; height: 0.85rem }
+}

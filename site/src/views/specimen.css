@@ -11,7 +11,7 @@ svg { display: block; width: 100%; max-width: 30rem; margin-inline: auto; overfl
 
 .seams { fill: none; stroke: #0007; stroke-width: 1.3; stroke-linejoin: round }
 .thread { stroke: #7773; stroke-width: 1.6 }
-.leader { fill: none; stroke: light-dark(#6d645a, #a9a49c); stroke-width: 1.3; stroke-dasharray: 4 4 }
+.leader { fill: none; stroke: light-dark(#6d645a, #7d7973); stroke-width: 1.3; stroke-dasharray: 4 4 }
 
 .lens {
   stroke: light-dark(#3b3530, #a9a49c);

@@ -12,7 +12,7 @@ table outline(shape: Shape) -> Literal {
   :jacket     => "M106 32H154L208 54Q218 58 221 76L244 240 214 246 196 128 200 266Q146 282 130 240Q114 282 60 266L64 128 46 246 16 240 39 76Q42 58 52 54Z"
   :dress      => "M90 24H105Q130 74 155 24H170Q168 62 182 76L168 132 226 274Q130 304 34 274L92 132 78 76Q92 62 90 24Z"
   :trousers   => "M68 24H192L210 286H152L130 112 108 286H50Z"
-  :tablecloth => "M48 66H212L250 226Q228 246 204 234Q168 254 130 238Q92 254 56 234Q32 246 10 226Z"
+  :tablecloth => "M58 84H202L240 160 244 206Q230 216 214 210V278H202L198 212Q164 224 130 212Q96 224 62 212L58 278H46V210Q30 216 16 206L20 160Z"
 }
 
 table seams(shape: Shape) -> Literal {
@@ -21,7 +21,7 @@ table seams(shape: Shape) -> Literal {
   :jacket     => "M106 32 130 168 154 32M106 32 86 68 100 74 90 88 130 168 170 88 160 74 174 68 154 32M130 168V240M74 212H106M154 212H186M52 54 64 128M208 54 196 128M109 48H151"
   :dress      => "M92 132H168M88 142H172M106 150 82 284M154 150 178 284"
   :trousers   => "M67 42H193M130 42V112M96 42Q92 70 65 72M164 42Q168 70 195 72M51 272H110M150 272H209"
-  :tablecloth => "M48 66 32 180H228L212 66M62 180 56 234M130 180V238M198 180 204 234"
+  :tablecloth => "M20 160H240M46 210 62 212M198 212 214 210M72 172V214M130 172V212M188 172V214M62 124a30 16 0 1 0 0-.1ZM74 124a18 9 0 1 0 0-.1Z"
 }
 
 fn paint(part: Part, spills: [Spill]) -> Literal {

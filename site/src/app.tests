@@ -1,0 +1,34 @@
+import test_tabs { css, open_tab }
+import ./views/person { follow, heading }
+
+with test_tabs
+
+test "every screen fits a phone" {
+  set_time_limit(120s)
+  tab = open_tab("/")
+  tab.resize(360, 740)
+  for name in [
+    "Chocolate", "Next", "Cotton", "Next", "Next", "Dish soap", "Get advice", "Continue",
+    "Stop here", "No, none",
+  ] {
+    tab.click(name)
+    expect not tab.overflows_horizontally(css("html"))
+  }
+}
+
+test "the page works when what's saved is damaged, and when nothing can be saved" {
+  tab = open_tab("/")
+  tab.store(:local, "stain", `{"history": 7}`)
+  tab.reload()
+  tab.set_storage_full(true)
+  tab.click("Gravy on a wool-blend jacket")
+  follow(tab, "Scrape and blot")
+  expect heading(tab) == "Cornstarch, for the grease"
+}
+
+test "random presses never break the page" {
+  set_time_limit(120s)
+  tab = open_tab("/")
+  tab.click(each("Gravy", "Gravy on a wool-blend jacket", "Red wine on a shirt, already salted"))
+  tab.run_random_steps(120)
+}
