@@ -104,3 +104,7 @@ test "any answers lead to an end, using only what's at hand" (
     history.log.push(Entry { treatment: step, outcome })
   }
 }
+
+test "ballpoint ink goes straight to alcohol" {
+  expect likely_route(spilled(:ink)) == [:blot, :alcohol, :rinse, :air_dry]
+}

@@ -9,7 +9,7 @@ pub table Part | label: Str | is_set_by_heat: Bool | sign: Str {
   grease       | "Grease"   | true                 | "A dark, slick or see-through patch"
   protein      | "Protein"  | true                 | "A crust, or a cloudy or slimy film"
   sugar        | "Sugar"    | true                 | "A sticky or stiff feel"
-  resin        | "Resin"    | true                 | "A hard, glossy skin"
+  resin        | "Resin"    | true                 | "A glossy skin, or a sharp line of ink"
   tannin       | "Tannin"   | true                 | "A tan shadow with a darker rim"
   color        | "Color"    | true                 | "A tint of the spill’s own color"
 }
@@ -70,8 +70,8 @@ pub table parts_in(spill: Spill) -> List<Part> {
   :tomato                                    => [:grease, :tannin, :color]
   :oil                                       => [:grease]
   :blood or :grass                           => [:protein, :color]
-  :ink or :foundation or :mustard            => [:grease, :color]
-  :lipstick or :crayon                       => [:wax, :grease, :color]
+  :lipstick or :foundation or :mustard       => [:grease, :color]
+  :crayon                                    => [:wax, :grease, :color]
   :colored_candle                            => [:wax, :color]
   :white_candle                              => [:wax]
   :baby_formula or :milk                     => [:grease, :protein, :sugar]
@@ -83,7 +83,7 @@ pub table parts_in(spill: Spill) -> List<Part> {
   :ice_cream or :vomit                       => [:grease, :protein, :sugar, :color]
   :motor_oil                                 => [:grit, :grease]
   :mud                                       => [:grit, :protein]
-  :nail_polish                               => [:resin, :color]
+  :ink or :nail_polish                       => [:resin, :color]
   :soy_sauce                                 => [:protein, :tannin, :color]
   :urine                                     => [:protein]
   :chocolate                                 => [:grease, :protein, :sugar, :tannin, :color]
