@@ -35,7 +35,7 @@ test "a step waits for every answer, and the next one starts blank" {
   tab = ask(["Cooking oil"], ["Cotton"], supplies: ["Dish soap"])
   follow(tab, "Scrape and blot")
   tab.click("Grease: Fainter")
-  expect tab.is_disabled("Continue")
+  expect tab.is_disabled("Continue") and tab.is_visible("Answer everything above to continue.")
   follow(tab, "Dish soap, for the grease", [patch_is_fine])
   expect not tab.is_checked(patch_is_fine) and not tab.is_checked("Grease: Fainter")
   tab.click(patch_is_fine)

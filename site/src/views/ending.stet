@@ -24,6 +24,11 @@ pub view EndingCard(history: History, children: view()) {
     if ending(history) == :wash and laundry(history) is some(plan) {
       <Washing plan={plan}/>
     } else {
+      if not history.may_remain().is_empty() {
+        <p class="alert warning">
+          "If it’s damp, let it dry in the air. Keep it out of the dryer, and don’t iron it."
+        </p>
+      }
       <WorthFetching history={history}/>
       <Note history={history}/>
       if laundry(history) is some(plan) {

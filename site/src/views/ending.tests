@@ -22,6 +22,7 @@ test "doubt at the dry check means no heat, and a new supply lets the work go on
   follow(tab, "Cold water, for the tannin", [patch_is_fine, "Tannin: No change"])
   follow(tab, "Let it dry, then look again", ["Tannin: Can’t tell"])
   expect heading(tab) == "This one needs a cleaner"
+  expect tab.has_text(css(".alert"), "Keep it out of the dryer")
   tab.click("No cleaner? You can still wash it cold")
   expect tab.texts(css(".directions li")) == [
     "Machine wash cold, on a gentle cycle, with a mild detergent that has no enzymes or bleach. Rinse well.",

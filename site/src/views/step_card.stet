@@ -50,6 +50,9 @@ pub view StepCard(history: History, step: Treatment, on.answer: Outcome, buttons
         <WhatRemains history={history} step={step} answers={edit @answers}/>
       }
     }
+    <small class="muted" class.answered={@outcome is not none}>
+      "Answer everything above to continue."
+    </small>
     <div class="row buttons">
       buttons(@answers.has_patch_changed)
       <button class="primary end" disabled={@outcome is none}>
