@@ -10,7 +10,7 @@ table outline(shape: Shape) -> Literal {
   :shirt      => "M100 38Q130 28 160 38L206 56 246 116 212 138 196 114V258Q130 282 64 258V114L48 138 14 116 54 56Z"
   :sweater    => "M102 40Q130 56 158 40L200 54Q218 62 223 86L248 232 220 238 195 122V262H65V122L40 238 12 232 37 86Q42 62 60 54Z"
   :jacket     => "M106 32H154L208 54Q218 58 221 76L244 240 214 246 196 128 200 266Q146 282 130 240Q114 282 60 266L64 128 46 246 16 240 39 76Q42 58 52 54Z"
-  :dress      => "M90 24H105Q130 74 155 24H170Q168 62 182 76L168 132 226 274Q130 304 34 274L92 132 78 76Q92 62 90 24Z"
+  :dress      => "M90 16H105Q130 62 155 16H170Q168 48 182 60L174 100Q210 170 226 274Q130 304 34 274Q50 170 86 100L78 60Q92 48 90 16Z"
   :trousers   => "M68 24H192L210 286H152L130 112 108 286H50Z"
   :tablecloth => "M58 84H202L240 160 244 206Q230 216 214 210V278H202L198 212Q164 224 130 212Q96 224 62 212L58 278H46V210Q30 216 16 206L20 160Z"
 }
@@ -19,7 +19,7 @@ table seams(shape: Shape) -> Literal {
   :shirt      => "M100 38 130 66 160 38 164 68 146 80 130 66 114 80 96 68ZM130 66V270M54 56 64 114M206 56 196 114M80 106H108V134L94 140 80 134Z"
   :sweater    => "M94 43Q130 74 166 43M65 246H195M60 54 65 122M200 54 195 122M15 217 43 223M245 217 217 223"
   :jacket     => "M106 32 130 168 154 32M106 32 86 68 100 74 90 88 130 168 170 88 160 74 174 68 154 32M130 168V240M74 212H106M154 212H186M52 54 64 128M208 54 196 128M109 48H151"
-  :dress      => "M92 132H168M88 142H172M106 150 82 284M154 150 178 284"
+  :dress      => "M84 91H176M86 100H174M102 150 82 284M162 170 178 284"
   :trousers   => "M67 42H193M130 42V112M96 42Q92 70 65 72M164 42Q168 70 195 72M51 272H110M150 272H209"
   :tablecloth => "M20 160H240M46 210 62 212M198 212 214 210M72 172V214M130 172V212M188 172V214M62 124a30 16 0 1 0 0-.1ZM74 124a18 9 0 1 0 0-.1Z"
 }

@@ -7,3 +7,7 @@ h3 { display: flex; gap: 0.5rem; align-items: center; margin: 0; color: var(--pr
 
 /* The hint keeps its room, so that Continue doesn't move just before it's pressed. */
 .answered { visibility: hidden }
+
+@media (max-width: 36rem) {
+  .remains :global(label) { flex: 1; flex-direction: column; padding: 0.5rem 0 0.3rem; border-radius: var(--radius) }
+}

@@ -79,7 +79,7 @@ view PatchTest(step: Treatment, edit has_changed: Bool?) {
 }
 
 view WhatRemains(history: History, step: Treatment, edit answers: Answers) {
-  <section>
+  <section class="remains">
     <h3><Icon name={icons.search}/>"What remains?"</h3>
     for part in asked_parts(history, step) {
       <Chips legend={part.label} hint={part.sign}>
