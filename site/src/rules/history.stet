@@ -44,6 +44,10 @@ pub table Status | label: Str {
 }
 
 pub fn Entry.trace_of(self, part: Part) -> Trace? {
+  claim if result is some(trace) {
+    @outcome is :done(seen) and seen.has(Finding { part, trace })
+  }
+
   :done(findings) = @outcome else return none
   findings.first_where(finding => finding.part == part)?.trace
 }

@@ -23,6 +23,11 @@ pub fn next_step(history: History) -> Treatment? {
     every part in history.showing() { not sets(next, part) }
   }
 
+  // A garment that's labeled "dry clean only" is never wetted or heated.
+  claim if history.intake.garment.care == :dry_clean_only and result is some(next) {
+    not next.is_wet() and not next.is_hot
+  }
+
   // Nobody is told to make a poisonous gas.
   claim if history.intake.tried.has(:chlorine_bleach) and result is some(next) {
     next is not :ammonia | :vinegar | :alcohol | :acetone | :peroxide | :oxygen_bleach
