@@ -60,3 +60,12 @@ test "a fiber that's added late changes the advice, and what was used isn't forg
   expect heading_after(tab, ["Next", "Get advice"]) == "Rinse out the dish soap"
   expect heading_after(tab, [patch_is_fine, rinsed, "Continue"]) == "Let it dry, then look again"
 }
+
+test "fixing answers from the middle of a step goes to the one before, and keeps the product" {
+  tab = ask(["Black coffee"], ["Cotton"], supplies: ["Dish soap"])
+  follow(tab, "Scrape and blot")
+  follow(tab, "Cold water, for the tannin", [patch_is_fine, "Tannin: No change"])
+  for name in ["Fix last answers", "Yes, some has"] { tab.click(name) }
+  follow(tab, "Cold water, for the tannin", [patch_is_fine, "Tannin: Gone"])
+  expect heading(tab) == "Rinse out the dish soap"
+}
