@@ -20,6 +20,9 @@ pub type Hazard =
 // Lasting hazards are reported first, so `:unrinsed` means that a rinse is all that's in the way.
 pub fn hazard(history: History, next: Treatment) -> Hazard? {
   claim if result is none { keeps_promises(history, next) }
+  claim if result is none {
+    every part in history.showing() { not sets(next, part) }
+  }
 
   intake = history.intake
   if first_ban(next, intake.garment.fibers) is some(harm) { return :harms_fiber(harm) }
