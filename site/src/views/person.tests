@@ -26,3 +26,19 @@ pub fn follow(tab: BrowserTab, step: Str, answers: [Str] = []) {
   for answer in answers { tab.click(answer) }
   tab.click("Continue")
 }
+
+// Presses these in the opening questions, and then asks for advice.
+pub fn finish_details(tab: BrowserTab, presses: [Str] = []) {
+  for name in presses { tab.click(name) }
+  for name in ["4. Supplies", "Get advice"] { tab.click(name) }
+}
+
+pub fn edit_details(tab: BrowserTab, presses: [Str] = []) {
+  tab.click("Edit details")
+  finish_details(tab, presses)
+}
+
+pub fn copied_note(tab: BrowserTab) -> Text {
+  tab.click("Copy the note")
+  tab.copied() else panic("the note wasn't copied")
+}

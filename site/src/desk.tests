@@ -1,0 +1,112 @@
+// Editing the details of a stain that's being worked on.
+import test_tabs { BrowserTab, css }
+import ./views/person {
+  ask, copied_note, edit_details, finish_details, follow, heading, patch_is_fine, rinsed,
+}
+
+with test_tabs
+
+fn blotted(spill: Str, supplies: [Str] = []) -> BrowserTab {
+  tab = ask([spill], ["Cotton", "Machine wash warm"], supplies: supplies)
+  follow(tab, "Scrape and blot")
+  tab
+}
+
+fn gravy_with_color_left() -> BrowserTab {
+  tab = blotted("Gravy", ["Dish soap", "White vinegar"])
+  follow(tab, "Dish soap, for the grease, protein and color", [
+    patch_is_fine,
+    "Grease: Gone",
+    "Protein: Gone",
+    "Color: No change",
+  ])
+  follow(tab, "Rinse out the dish soap", [patch_is_fine, rinsed])
+  follow(tab, "White vinegar, for the color", [patch_is_fine, "Color: No change"])
+  follow(tab, "Rinse out the white vinegar", [rinsed])
+  follow(tab, "Let it dry, then look again", [
+    "Grease: Gone", "Protein: Gone", "Color: Still there",
+  ])
+  expect heading(tab) == "This one needs a cleaner"
+  tab
+}
+
+fn coffee_that_came_out() -> BrowserTab {
+  tab = blotted("Black coffee")
+  follow(tab, "Cold water, for the tannin", [patch_is_fine, "Tannin: Gone"])
+  follow(tab, "Let it dry, then look again", ["Tannin: Gone"])
+  expect heading(tab) == "It’s out. Now wash it."
+  tab
+}
+
+fn add_tea(tab: BrowserTab) {
+  tab.click("Edit details")
+  tab.type(css("#spill-search"), "tea")
+  tab.click(test_tabs.role(:option, "Tea"))
+  finish_details(tab)
+}
+
+test "an edit that changes nothing keeps the ending and the note, even over a reload" {
+  tab = gravy_with_color_left()
+  before = copied_note(tab)
+  for name in ["Edit details", "3. Tried"] { tab.click(name) }
+  expect tab.count(css("input:checked")) == 0
+  tab.reload()
+  finish_details(tab)
+  expect heading(tab) == "This one needs a cleaner" and copied_note(tab) == before
+  expect before.contains("May remain:\n  color\nSteps taken:") and tab.count(css(".done")) == 6
+}
+
+test "a supply that's added is used from the next step on" {
+  tab = gravy_with_color_left()
+  edit_details(tab, ["4. Supplies", "Glycerin"])
+  expect heading(tab) == "Glycerin, for the color" and tab.is_visible("Step 7")
+  expect tab.texts(css(".parts li")) == ["Grease gone", "Protein gone", "Color still there"]
+}
+
+test "a product that's newly ticked as tried needs a rinse of its own" {
+  tab = gravy_with_color_left()
+  edit_details(tab, ["4. Supplies", "Glycerin", "3. Tried", "Bar soap"])
+  expect tab.is_visible("Step 7")
+  follow(tab, "Rinse out the bar soap", [rinsed])
+  expect heading(tab) == "Glycerin, for the color" and tab.is_visible("Step 8")
+}
+
+test "a spill that's added brings back a part that was gone, and keeps heat away" {
+  tab = coffee_that_came_out()
+  add_tea(tab)
+  expect tab.texts(css(".parts li")) == ["Tannin still there"]
+  expect heading(tab) == "Cold water again, for the tannin" and tab.is_visible("Step 4")
+  tab.click("Stop here")
+  expect copied_note(tab).contains("May remain:\n  tannin\n")
+  tab.click("No cleaner? You can still wash it cold")
+  expect tab.texts(css(".directions li")) == [
+    "Machine wash cold, on a gentle cycle, with a mild detergent that has no enzymes or bleach. Rinse well.",
+    "Lay it flat to dry in the air. Don’t tumble dry it.",
+    "Don’t iron it.",
+  ]
+}
+
+test "a step stays in the plan and the note when a new fiber forbids it" {
+  tab = blotted("Cooking oil", ["Enzyme detergent"])
+  follow(tab, "Enzyme detergent, for the grease", [patch_is_fine, "Grease: Fainter"])
+  edit_details(tab, ["No, none", "2. Label", "Wool"])
+  expect tab.is_visible("Step 3")
+  follow(tab, "Rinse out the enzyme detergent", [patch_is_fine, rinsed])
+  expect tab.texts(css(".done")) == ["Scrape and blot", "Enzyme detergent grease fainter", "Rinse"]
+  follow(tab, "Let it dry, then look again", ["Grease: Still there"])
+  note = copied_note(tab)
+  expect note.contains("cotton and wool") and note.contains("Enzyme detergent: grease fainter")
+}
+
+test "an edit gives a remedy no fourth go" {
+  tab = blotted("Cooking oil", ["Dish soap"])
+  for again in ["", " again", " again"] {
+    follow(tab, "Dish soap{again}, for the grease", [patch_is_fine, "Grease: Fainter"])
+  }
+
+  edit_details(tab)
+  expect tab.is_visible("Step 5")
+  follow(tab, "Rinse out the dish soap", [patch_is_fine, rinsed])
+  follow(tab, "Let it dry, then look again", ["Grease: Still there"])
+  expect heading(tab) == "This one needs a cleaner"
+}
