@@ -1,5 +1,7 @@
 // Editing the details of a stain that's being worked on.
-import test_tabs { BrowserTab, css }
+import test_tabs { BrowserTab, css, open_tab, role }
+import ./rules/samples { Reply, answer, spilled }
+import ./rules/stains { Spill }
 import ./views/person {
   ask, copied_note, edit_details, finish_details, follow, heading, patch_is_fine, rinsed,
 }
@@ -41,7 +43,7 @@ fn coffee_that_came_out() -> BrowserTab {
 fn add_tea(tab: BrowserTab) {
   tab.click("Edit details")
   tab.type(css("#spill-search"), "tea")
-  tab.click(test_tabs.role(:option, "Tea"))
+  tab.click(role(:option, "Tea"))
   finish_details(tab)
 }
 
@@ -109,4 +111,26 @@ test "an edit gives a remedy no fourth go" {
   follow(tab, "Rinse out the dish soap", [patch_is_fine, rinsed])
   follow(tab, "Let it dry, then look again", ["Grease: Still there"])
   expect heading(tab) == "This one needs a cleaner"
+}
+
+test "wherever the work has got to, an edit that changes nothing leaves the whole page as it was" (
+  spill: Spill,
+  tried: List<Treatment>,
+  replies: List<Reply>,
+  is_stopped: Bool,
+  reloads: Bool,
+) {
+  var history = spilled(spill)
+  history.intake.tried = tried
+  for reply in replies { answer(edit history, reply) }
+  history.is_stopped = is_stopped
+
+  tab = open_tab("/")
+  tab.store(:local, "stain", json.encode(Saved { history }))
+  before = tab.screen()
+  tab.click("Edit details")
+  if tab.is_visible("No, none") { tab.click("No, none") }
+  if reloads { tab.reload() }
+  finish_details(tab)
+  expect tab.screen() == before
 }

@@ -48,3 +48,8 @@ pub fn reopened(history: History) -> Intake {
 
   Intake { ..history.intake, tried, failed_patches: history.failed_patches() }
 }
+
+// The advice and the note come from the history alone, so they're as they were too.
+pub proof fn unchanged_details_change_nothing(history: History) {
+  claim History { intake: reopened(history) } == history
+}

@@ -1,6 +1,8 @@
 // Short ways for the rules' tests to write down a stain and its history.
 import ./garments { Care, Fiber, Garment, Shade }
-import ./history { Entry, Finding, History, Intake, Trace }
+import ./history { Entry, Finding, History, Intake, Outcome, Trace }
+import ./planner { next_step }
+import ./questions { Answers }
 import ./stains { Part, Spill }
 import ./treatments { Treatment, supplies }
 
@@ -19,3 +21,23 @@ pub fn did(treatment: Treatment, seen: [(Part, Trace)] = []) -> Entry {
 }
 
 pub fn failed_patch(treatment: Treatment) -> Entry { Entry { treatment, outcome: :patch_changed } }
+
+// How a step went, for tests to draw. A part that has no trace here is gone.
+pub data Reply { traces: List<Trace>, luck: u8 }
+
+pub fn Reply.outcome(self, history: History, step: Treatment) -> Outcome {
+  if step.is_product() and @luck % 8 == 6 { return :abandoned }
+  answers = Answers {
+    has_patch_changed: @luck % 8 == 7,
+    is_rinsed_clear: true,
+    traces: Map.of(Part.all, part => (part, @traces.get(Int(part)) else Trace.gone)),
+  }
+
+  answers.outcome(history, step) else panic("every question was answered")
+}
+
+// Takes the step that's advised, if there is one.
+pub fn answer(edit history: History, reply: Reply) {
+  step = next_step(history) else return
+  history.log.push(Entry { treatment: step, outcome: reply.outcome(history, step) })
+}
