@@ -1,7 +1,7 @@
 // All that's known about one stain: what the person said at first, and how each step went.
 import json { Json }
 import ./garments { Garment }
-import ./promises { has_rinse_from, was_last_seen_gone_when_dry }
+import ./promises { has_rinse_from, was_last_seen_gone_when_dry, was_rinsed_since_ticked }
 import ./stains { Part, Spill, parts_of }
 import ./treatments { Treatment }
 
@@ -30,7 +30,14 @@ pub data Finding is Json { part: Part, trace: Trace }
 pub type Outcome = done(List<Finding>) | patch_changed | abandoned
 pub Outcome is Json
 
-pub data Entry is Json { treatment: Treatment, outcome: Outcome }
+pub data Entry is Json {
+  treatment: Treatment,
+  outcome: Outcome,
+  // What was added to the details between this step and the next. The page can't know when those
+  // things reached the cloth, so it takes them to have come after this step.
+  spilled_after: List<Part> = [],
+  tried_after: List<Treatment> = [],
+}
 
 // `is_stopped` means that the person has chosen to try nothing more.
 pub data History is Json { intake: Intake, log: List<Entry> = [], is_stopped: Bool = false }
@@ -61,6 +68,7 @@ pub fn History.status(self, part: Part) -> Status {
   claim (result == :gone) == was_last_seen_gone_when_dry(@log, part)
 
   for entry in reverse @log {
+    if entry.spilled_after.has(part) { return :showing }
     is_dry = entry.treatment == :air_dry
     match entry.trace_of(part) else continue {
       :gone => return if is_dry { :gone } else { :looks_gone }
@@ -77,9 +85,9 @@ pub fn History.showing(self) -> List<Part> { @parts().filter(part => @status(par
 pub fn History.may_remain(self) -> List<Part> { @parts().filter(part => @status(part) != :gone) }
 
 // Whether a product has touched the garment, if only at the test patch, since the last rinse.
-// Whatever was tried beforehand is taken to be unrinsed.
+// Whatever the person tried is taken to be unrinsed when they tick it.
 pub fn History.is_on_cloth(self, product: Treatment) -> Bool {
-  spec is_from_before = @intake.tried.has(product) and not has_rinse_from(@log, 0)
+  spec is_from_before = @intake.tried.has(product) and not was_rinsed_since_ticked(@log, product)
   spec is_from_a_step = any at in 0..@log.size {
     @log[at].treatment == product and not has_rinse_from(@log, at + 1)
   }
@@ -88,6 +96,7 @@ pub fn History.is_on_cloth(self, product: Treatment) -> Bool {
 
   if not product.is_product() { return false }
   for entry in reverse @log {
+    if @intake.tried.has(product) and entry.tried_after.has(product) { return true }
     if entry.treatment == product { return true }
     if entry.is_full_rinse() { return false }
   }
@@ -99,8 +108,15 @@ pub fn History.unrinsed(self) -> List<Treatment> {
   Treatment.all.filter(product => @is_on_cloth(product))
 }
 
+// What has been ticked as tried, with no step since.
+pub fn History.just_tried(self) -> List<Treatment> {
+  latest = @log.last() else return @intake.tried
+  @intake.tried.filter(tried => latest.tried_after.has(tried))
+}
+
 pub fn History.may_be_damp(self) -> Bool {
   for entry in reverse @log {
+    if @intake.tried.any(tried => tried.is_wet() and entry.tried_after.has(tried)) { return true }
     if entry.treatment.is_wet() { return true }
     if entry.treatment == :air_dry { return false }
   }

@@ -33,3 +33,27 @@ test "cloth may be damp from any liquid until it has been dried" {
   history.log.push(did(:rinse))
   expect history.may_be_damp()
 }
+
+test "a part that's spilled again is there until it's reported gone again" {
+  var history = spilled(:tea)
+  history.log = [
+    Entry { ..did(:air_dry, [(:tannin, :gone)]), spilled_after: [:tannin] },
+    did(:rinse),
+  ]
+  expect history.status(:tannin) == :showing
+  history.log.push(did(:cold_water, [(:tannin, :gone)]))
+  expect history.status(:tannin) == :looks_gone
+  history.log.push(did(:air_dry, [(:tannin, :gone)]))
+  expect history.status(:tannin) == :gone
+}
+
+test "what's ticked late counts as just used, for as long as it's ticked" {
+  var history = spilled(:oil)
+  history.log = [did(:rinse), Entry { ..did(:air_dry), tried_after: [:salt, :cold_water] }]
+  history.intake.tried = [:vinegar, :salt, :cold_water]
+  expect history.unrinsed() == [:salt] and history.may_be_damp()
+  history.intake.tried = [:vinegar, :salt]
+  expect history.unrinsed() == [:salt] and not history.may_be_damp()
+  history.intake.tried = [:vinegar]
+  expect history.unrinsed().is_empty() and history.just_tried().is_empty()
+}

@@ -48,8 +48,8 @@ fn wishes(history: History) -> List<Treatment> {
     return if needs_dry_check(history) { rinse + [:air_dry] } else { rinse }
   }
 
-  // Whatever was tried beforehand comes out first, since it may be harming the cloth.
-  is_first = history.log.is_empty() and not remedy.is_rinse()
+  // Whatever the person has just tried comes out first, since it may be harming the cloth.
+  is_first = history.just_tried().any(tried => tried.is_product()) and not remedy.is_rinse()
   if is_first { rinse + [remedy] } else { [remedy] + rinse }
 }
 

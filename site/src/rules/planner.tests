@@ -42,6 +42,14 @@ test "a product that was tried is rinsed out first, and used last" {
   expect route_when(history, :same) == [:rinse, :enzyme, :rinse, :dish_soap, :rinse, :air_dry]
 }
 
+test "a product that's ticked late is rinsed out first, even if the remedy could go ahead" {
+  var history = spilled(:white_candle)
+  history.intake.supplies = [each(:ice, :dish_soap)]
+  history.intake.tried = [:dish_soap]
+  history.log = [Entry { ..did(:blot), tried_after: [:dish_soap] }]
+  expect likely_route(history)[..2] == [:rinse, history.intake.supplies[0]]
+}
+
 test "plain wax is ironed out at once, but colored wax only after a dry check" {
   var history = spilled(:white_candle)
   history.intake.supplies = [:iron, :alcohol]

@@ -16,11 +16,11 @@ pub spec fn suits_every_fiber(history: History, next: Treatment) -> Bool {
   every fiber in history.intake.garment.fibers { ban(next, fiber) is none }
 }
 
-// A rinse always separates two different cleaning products, counting those tried beforehand.
+// A rinse always separates two different cleaning products, counting those that the person tried.
 pub spec fn is_rinsed_for(history: History, next: Treatment) -> Bool {
   log = history.log
   every tried in history.intake.tried {
-    if would_mix(tried, next) { has_rinse_from(log, 0) }
+    if would_mix(tried, next) { was_rinsed_since_ticked(log, tried) }
   }
     and every at in 0..log.size {
       if would_mix(log[at].treatment, next) { has_rinse_from(log, at + 1) }
@@ -29,6 +29,12 @@ pub spec fn is_rinsed_for(history: History, next: Treatment) -> Bool {
 
 pub spec fn would_mix(first: Treatment, second: Treatment) -> Bool {
   first.is_product() and second.is_product() and first != second
+}
+
+pub spec fn was_rinsed_since_ticked(log: [Entry], tried: Treatment) -> Bool {
+  has_rinse_from(log, 0) and every at in 0..log.size {
+    if log[at].tried_after.has(tried) { has_rinse_from(log, at + 1) }
+  }
 }
 
 pub spec fn has_rinse_from(log: [Entry], start: Int) -> Bool {
@@ -51,5 +57,6 @@ pub spec fn was_last_seen_gone_when_dry(log: [Entry], part: Part) -> Bool {
     log[at].treatment == :air_dry
       and log[at].trace_of(part) == :gone
       and every later in at + 1..log.size { log[later].trace_of(part) is none }
+      and every since in at..log.size { not log[since].spilled_after.has(part) }
   }
 }
