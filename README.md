@@ -15,6 +15,15 @@ It's written in Stet, whose pages are experimental, and has only been tried in C
 - **A cleaning product** includes powders, the last wash's detergent and a drop on the test patch. Whatever was tried beforehand is taken to be unrinsed. A cold water treatment counts as a rinse.
 - **"Dry clean"** and a missing label allow sponging, but no soak or bleach. **"Dry clean only"** allows nothing wet. A garment that can't be washed gets a note even when its stain is out.
 
+## Editing the details
+
+"Edit details" keeps every step and its answers, even over a reload. Changes to the supplies, the fibers, the label and the color apply from the next step on. There are two things that the page can't know.
+
+- **When an added spill landed.** So each of its parts is "still there" until you report it gone again, even one that was gone before. Taking a spill away drops the parts that no other spill has, and leaves the rest as they are.
+- **When something newly ticked under "Tried" was used.** So it counts as just used. A product needs a rinse, whatever rinses came before it, and anything wet leaves the cloth damp.
+
+A remedy gets no extra goes from an edit, even for a new spill. A changed patch rules its treatment out until you untick it, and its step still shows your answer. If you had stopped, you stay stopped until you press "Keep trying".
+
 ## What's proved
 
 These hold for any spill, garment and answers, for each step that's chosen and for the wash, dryer and iron at the end. They're stated in [promises.stet](site/src/rules/promises.stet).

@@ -46,7 +46,7 @@ view Page() {
         }
         if desk.current is some(history) {
           <Route history={history}/>
-        } else if desk.draft.spills.is_empty() {
+        } else if desk.draft.spills.is_empty() and not desk.is_editing {
           <Examples/>
         }
       </aside>

@@ -6,8 +6,13 @@ import ./rules/detours
 import ./rules/history { Entry, History, Intake, Outcome }
 import ./rules/treatments { Treatment }
 
-// There's no history while the opening questions are being answered.
-data Saved is Json { draft: Intake = Intake {}, history: History? = none }
+// There's no history while the opening questions are being answered. If they've been reopened, the
+// work so far waits in `set_aside`.
+data Saved is Json {
+  draft: Intake = Intake {},
+  history: History? = none,
+  set_aside: History? = none,
+}
 
 live store = storage.slot("stain", Saved {})
 
@@ -15,11 +20,19 @@ var screens_shown = 0
 
 pub live draft = @store.value.draft
 pub live current = @store.value.history
+pub live is_editing = @store.value.set_aside is not none
 
 pub fn set_draft(intake: Intake) { @store.change(saved => saved.draft = copy intake) }
 
 pub fn begin(intake: Intake) {
-  @store.change(saved => if saved.history is none { saved.history = History { intake } })
+  @store.change(saved => {
+    if saved.history is not none { return }
+    saved.history = match saved.set_aside.take() {
+      some(history) => detours.edited(history, intake)
+      none => History { intake }
+    }
+  })
+
   show_heading()
 }
 
@@ -41,7 +54,9 @@ pub fn set_stopped(is_stopped: Bool) { update(history => history.is_stopped = is
 
 pub fn reopen() {
   @store.change(saved => {
-    if saved.history is some(history) { saved = Saved { draft: detours.reopened(history) } }
+    if saved.history is some(history) {
+      saved = Saved { draft: detours.reopened(history), set_aside: history }
+    }
   })
 
   show_heading()

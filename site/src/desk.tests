@@ -3,7 +3,8 @@ import test_tabs { BrowserTab, css, open_tab, role }
 import ./rules/samples { Reply, answer, spilled }
 import ./rules/stains { Spill }
 import ./views/person {
-  ask, copied_note, edit_details, finish_details, follow, heading, patch_is_fine, rinsed,
+  ask, copied_note, edit_details, finish_details, follow, heading, patch_changed, patch_is_fine,
+  rinsed,
 }
 
 with test_tabs
@@ -111,6 +112,100 @@ test "an edit gives a remedy no fourth go" {
   follow(tab, "Rinse out the dish soap", [patch_is_fine, rinsed])
   follow(tab, "Let it dry, then look again", ["Grease: Still there"])
   expect heading(tab) == "This one needs a cleaner"
+}
+
+test "taking a spill away drops only the parts that no other spill has" {
+  tab = gravy_with_color_left()
+  edit_details(tab, ["Tomato sauce"])
+  expect tab.texts(css(".parts li"))
+    == ["Grease still there", "Protein gone", "Tannin still there", "Color still there"]
+  edit_details(tab, ["No, none", role(:button, "Tomato sauce")])
+  expect tab.texts(css(".parts li")) == ["Grease still there", "Protein gone", "Color still there"]
+}
+
+test "water that's newly ticked as tried has to dry" {
+  tab = gravy_with_color_left()
+  edit_details(tab, ["3. Tried", "Cold water"])
+  expect heading(tab) == "Let it dry, then look again" and tab.is_visible("Step 7")
+}
+
+test "a step that's left halfway for an edit is recorded" {
+  tab = blotted("Cooking oil", ["Dish soap"])
+  edit_details(tab, ["Yes, some has"])
+  expect tab.texts(css(".done")) == ["Scrape and blot", "Dish soap started but not finished"]
+}
+
+test "a changed patch rules its treatment out until it's unticked, and again if it changes again" {
+  tab = blotted("Cooking oil", ["Dish soap"])
+  follow(tab, "Dish soap, for the grease", [patch_changed])
+  edit_details(tab, ["2. Label", "Linen"])
+  expect heading(tab) == "Rinse out the dish soap"
+  edit_details(tab, ["3. Tried", "Dish soap changed a test patch"])
+  expect tab.texts(css(".done")) == ["Scrape and blot", "Dish soap the test patch changed"]
+  follow(tab, "Dish soap again, for the grease", [patch_changed])
+  expect heading(tab) == "Rinse out the dish soap"
+}
+
+test "a patch that was wrongly reported as changed can still be fixed after an edit" {
+  tab = blotted("Cooking oil", ["Dish soap"])
+  follow(tab, "Dish soap, for the grease", [patch_changed])
+  edit_details(tab, ["2. Label", "Linen"])
+  tab.click("Fix last answers")
+  follow(tab, "Dish soap, for the grease", [patch_is_fine, "Grease: Fainter"])
+  expect heading(tab) == "Dish soap again, for the grease"
+}
+
+test "an unticked patch counts again if a fixed answer says that it did change" {
+  tab = blotted("Cooking oil", ["Dish soap"])
+  follow(tab, "Dish soap, for the grease", [patch_changed])
+  edit_details(tab, ["3. Tried", "Dish soap changed a test patch"])
+  for name in ["Fix last answers", "No, none"] { tab.click(name) }
+  follow(tab, "Dish soap, for the grease", [patch_changed])
+  expect heading(tab) == "Rinse out the dish soap"
+}
+
+test "no example is offered in place of a stain that's being edited" {
+  tab = coffee_that_came_out()
+  for name in ["Edit details", role(:button, "Black coffee")] { tab.click(name) }
+  expect not tab.is_visible("Gravy on a wool-blend jacket")
+  finish_details(tab, ["Blood"])
+  for name in ["Start over", "Forget it", "Gravy on a wool-blend jacket"] { tab.click(name) }
+  expect heading(tab) == "Scrape and blot" and tab.count(css(".done")) == 0
+}
+
+test "two tabs share an edit, and either can finish it" {
+  first = gravy_with_color_left()
+  second = open_tab("/")
+  for name in ["Edit details", "3. Tried"] { first.click(name) }
+  for name in ["4. Supplies", "Glycerin"] { second.click(name) }
+  first.click("Bar soap")
+  second.click("Get advice")
+  for tab in [first, second] {
+    expect heading(tab) == "Rinse out the bar soap" and tab.is_visible("Step 7")
+  }
+}
+
+test "a stain in the first saved layout opens, and can be edited" {
+  intake = `{"spills":["gravy"],"garment":{"shape":"shirt","shade":"blue","fibers":["cotton"],"care":"machine_warm","warnings":[]},"tried":["dish_soap"],"failed_patches":["dish_soap"],"supplies":["dish_soap","enzyme","glycerin"]}`
+  log = `[{"treatment":"rinse","outcome":{"done":[]}},{"treatment":"enzyme","outcome":{"done":[{"part":"grease","trace":"gone"},{"part":"protein","trace":"gone"},{"part":"color","trace":"same"}]}}]`
+  tab = open_tab("/")
+  tab.store(
+    :local,
+    "stain",
+    `{"draft":`
+      + intake
+      + `,"history":{"intake":`
+      + intake
+      + `,"log":`
+      + log
+      + `,"is_stopped":false}}`,
+  )
+  tab.reload()
+  expect heading(tab) == "Rinse out the enzyme detergent" and tab.is_visible("Step 3")
+  edit_details(tab)
+  expect tab.texts(css(".ahead")) == ["Rinse", "Glycerin", "Rinse", "Air drying"]
+  edit_details(tab, ["3. Tried", "Dish soap", "Dish soap changed a test patch"])
+  expect tab.texts(css(".ahead")) == ["Rinse", "Dish soap", "Rinse", "Air drying"]
 }
 
 test "wherever the work has got to, an edit that changes nothing leaves the whole page as it was" (

@@ -1,7 +1,8 @@
 // The ways in which a person can leave the advice. What's been done to cloth can't be undone, so
 // none of them forgets a product that has been used.
-import ./history { History, Intake, Outcome }
+import ./history { Entry, History, Intake, Outcome }
 import ./questions { asked_parts, asks_about_patch }
+import ./stains { Part, parts_in, parts_of }
 import ./treatments { Treatment }
 
 // The history as it was when the step at this position was proposed.
@@ -28,28 +29,73 @@ pub fn correct(edit history: History, at: Size, outcome: Outcome) {
   }
 
   history.log[at].outcome = outcome
+  history.log[at].is_patch_excused = false
 }
 
-// The opening answers again, with the steps so far counted among what's been tried.
+// The opening answers again, with every changed patch listed so that it can be unticked.
 pub fn reopened(history: History) -> Intake {
-  claim every earlier in history.intake.tried { result.tried.has(earlier) }
-  claim every entry in history.log {
-    if entry.treatment.is_product() { result.tried.has(entry.treatment) }
+  claim result.tried == history.intake.tried
+  claim every treatment: Treatment {
+    result.failed_patches.has(treatment) == history.has_failed_patch(treatment)
   }
 
-  claim every entry in history.log {
-    if entry.outcome is :patch_changed { result.failed_patches.has(entry.treatment) }
+  Intake { ..history.intake, failed_patches: history.failed_patches() }
+}
+
+// The same work, going on with the details as they've been edited.
+pub fn edited(history: History, draft: Intake) -> History {
+  // The details are the new ones, and no step or answer is lost.
+  claim result.intake == Intake { ..draft, failed_patches: result.intake.failed_patches }
+  claim result.log.size == history.log.size and result.is_stopped == history.is_stopped
+  claim every at, entry in history.log {
+    result.log[at].treatment == entry.treatment and result.log[at].outcome == entry.outcome
   }
 
-  tried = Treatment.all.filter(treatment => {
-    was_used = history.log.any(entry => entry.treatment == treatment)
-    history.intake.tried.has(treatment) or (was_used and treatment.is_worth_mentioning())
+  // Each part of a new spill is still there, and every other part is as it was.
+  claim every part: Part {
+    is_new = any spill in draft.spills {
+      not history.intake.spills.has(spill) and parts_in(spill).has(part)
+    }
+
+    result.status(part) == if is_new { :showing } else { history.status(part) }
+  }
+
+  // What's newly ticked counts as just used.
+  claim every tried in draft.tried {
+    if not history.intake.tried.has(tried) {
+      (if tried.is_product() { result.is_on_cloth(tried) })
+        and (if tried.is_wet() { result.may_be_damp() })
+    }
+  }
+
+  // No product escapes its rinse, unless the person takes back their own tick.
+  claim every product: Treatment {
+    is_unticked = history.intake.tried.has(product) and not draft.tried.has(product)
+    if history.is_on_cloth(product) and not is_unticked { result.is_on_cloth(product) }
+  }
+
+  claim every treatment: Treatment {
+    result.has_failed_patch(treatment) == draft.failed_patches.has(treatment)
+  }
+
+  before = history.intake
+  var log = history.log.map(entry => {
+    is_unticked = entry.has_failed_patch() and not draft.failed_patches.has(entry.treatment)
+    Entry { ..entry, is_patch_excused: entry.is_patch_excused or is_unticked }
   })
 
-  Intake { ..history.intake, tried, failed_patches: history.failed_patches() }
+  if edit log.last() is some(latest) {
+    latest.spilled_after += parts_of(draft.spills.filter(spill => not before.spills.has(spill)))
+    latest.tried_after += draft.tried.filter(tried => not before.tried.has(tried))
+  }
+
+  // A step's changed patch is kept in the log alone, so that fixing its answer still clears it.
+  failed_patches = before.failed_patches.filter(failed => draft.failed_patches.has(failed))
+    + draft.failed_patches.filter(failed => not history.has_failed_patch(failed))
+  History { ..history, intake: Intake { ..draft, failed_patches }, log }
 }
 
 // The advice and the note come from the history alone, so they're as they were too.
 pub proof fn unchanged_details_change_nothing(history: History) {
-  claim History { intake: reopened(history) } == history
+  claim edited(history, reopened(history)) == history
 }

@@ -9,7 +9,7 @@ pub data Intake is Json {
   spills: List<Spill> = [],
   garment: Garment = Garment {},
   tried: List<Treatment> = [],
-  // These changed a test patch before the person went back to correct the details.
+  // The form lists every changed patch here. A history lists only those that aren't in its log.
   failed_patches: List<Treatment> = [],
   supplies: List<Treatment> = [],
 }
@@ -33,6 +33,8 @@ pub Outcome is Json
 pub data Entry is Json {
   treatment: Treatment,
   outcome: Outcome,
+  // The person has since unticked this step's changed patch, so it rules nothing out.
+  is_patch_excused: Bool = false,
   // What was added to the details between this step and the next. The page can't know when those
   // things reached the cloth, so it takes them to have come after this step.
   spilled_after: List<Part> = [],
@@ -61,6 +63,8 @@ pub fn Entry.trace_of(self, part: Part) -> Trace? {
 
 // A rinse that stopped at the test patch has cleared nothing.
 pub fn Entry.is_full_rinse(self) -> Bool { @treatment.is_rinse() and @outcome is :done(_) }
+
+pub fn Entry.has_failed_patch(self) -> Bool { @outcome is :patch_changed and not @is_patch_excused }
 
 pub fn History.parts(self) -> List<Part> { parts_of(@intake.spills) }
 
@@ -126,7 +130,7 @@ pub fn History.may_be_damp(self) -> Bool {
 
 pub fn History.has_failed_patch(self, treatment: Treatment) -> Bool {
   @intake.failed_patches.has(treatment)
-    or @log.any(entry => entry.treatment == treatment and entry.outcome is :patch_changed)
+    or @log.any(entry => entry.treatment == treatment and entry.has_failed_patch())
 }
 
 pub fn History.failed_patches(self) -> List<Treatment> {

@@ -56,7 +56,7 @@ test "a fiber that's added late changes the advice, and what was used isn't forg
   tab = at_dish_soap()
   follow(tab, "Dish soap, for the grease", [patch_changed])
   for name in ["Edit details", "Next", "Wool", "Next"] { tab.click(name) }
-  expect tab.is_checked("Dish soap") and tab.is_checked("Dish soap changed a test patch")
+  expect not tab.is_checked("Dish soap") and tab.is_checked("Dish soap changed a test patch")
   expect heading_after(tab, ["Next", "Get advice"]) == "Rinse out the dish soap"
   expect heading_after(tab, [patch_is_fine, rinsed, "Continue"]) == "Let it dry, then look again"
 }
