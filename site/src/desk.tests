@@ -164,6 +164,24 @@ test "an unticked patch counts again if a fixed answer says that it did change" 
   expect heading(tab) == "Rinse out the dish soap"
 }
 
+test "a step's answers are fixed as it asked them, even after the spills have changed" {
+  tab = blotted("Black coffee")
+  follow(tab, "Cold water, for the tannin", [patch_is_fine, "Tannin: Gone"])
+  edit_details(tab, ["Cooking oil"])
+  edit_details(tab, [role(:button, "Black coffee")])
+  tab.click("Fix last answers")
+  follow(tab, "Cold water, for the tannin", [patch_is_fine, "Tannin: Fainter"])
+  expect tab.texts(css(".done")) == ["Scrape and blot", "Cold water tannin fainter"]
+}
+
+test "fixing an earlier dry check doesn't clear a spill that was added after it" {
+  tab = coffee_that_came_out()
+  add_tea(tab)
+  tab.click("Fix last answers")
+  follow(tab, "Let it dry, then look again", ["Tannin: Gone"])
+  expect heading(tab) == "Cold water again, for the tannin"
+}
+
 test "no example is offered in place of a stain that's being edited" {
   tab = coffee_that_came_out()
   for name in ["Edit details", role(:button, "Black coffee")] { tab.click(name) }

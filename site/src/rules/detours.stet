@@ -7,7 +7,8 @@ import ./treatments { Treatment }
 
 // The history as it was when the step at this position was proposed.
 pub fn before_step(history: History, at: Size) -> History {
-  History { intake: history.intake, log: history.log[..at] }
+  replaced = history.log[at..].filter_map(entry => entry.earlier_intake)
+  History { intake: replaced.first() else history.intake, log: history.log[..at] }
 }
 
 // The position of the latest step that has answers to correct.
@@ -79,6 +80,12 @@ pub fn edited(history: History, draft: Intake) -> History {
   }
 
   before = history.intake
+
+  // A step's changed patch is kept in the log alone, so that fixing its answer still clears it.
+  failed_patches = before.failed_patches.filter(failed => draft.failed_patches.has(failed))
+    + draft.failed_patches.filter(failed => not history.has_failed_patch(failed))
+  intake = Intake { ..draft, failed_patches }
+
   var log = history.log.map(entry => {
     is_unticked = entry.has_failed_patch() and not draft.failed_patches.has(entry.treatment)
     Entry { ..entry, is_patch_excused: entry.is_patch_excused or is_unticked }
@@ -87,12 +94,10 @@ pub fn edited(history: History, draft: Intake) -> History {
   if edit log.last() is some(latest) {
     latest.spilled_after += parts_of(draft.spills.filter(spill => not before.spills.has(spill)))
     latest.tried_after += draft.tried.filter(tried => not before.tried.has(tried))
+    if intake != before and latest.earlier_intake is none { latest.earlier_intake = before }
   }
 
-  // A step's changed patch is kept in the log alone, so that fixing its answer still clears it.
-  failed_patches = before.failed_patches.filter(failed => draft.failed_patches.has(failed))
-    + draft.failed_patches.filter(failed => not history.has_failed_patch(failed))
-  History { ..history, intake: Intake { ..draft, failed_patches }, log }
+  History { ..history, intake, log }
 }
 
 // The advice and the note come from the history alone, so they're as they were too.

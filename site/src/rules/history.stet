@@ -39,6 +39,8 @@ pub data Entry is Json {
   // things reached the cloth, so it takes them to have come after this step.
   spilled_after: List<Part> = [],
   tried_after: List<Treatment> = [],
+  // The details that this step was proposed under, if they were edited before the next.
+  earlier_intake: Intake? = none,
 }
 
 // `is_stopped` means that the person has chosen to try nothing more.
