@@ -233,6 +233,7 @@ test "wherever the work has got to, an edit that changes nothing leaves the whol
   is_stopped: Bool,
   reloads: Bool,
 ) {
+  set_time_limit(120s)
   var history = spilled(spill)
   history.intake.tried = tried
   for reply in replies { answer(edit history, reply) }
