@@ -64,6 +64,23 @@ test "bleach that was tried is rinsed out first, with a warning" {
   expect tab.has_text(css("form .alert"), "Open a window")
 }
 
+test "what washes leave is rinsed out as laundry detergent, from the spot and one seam" {
+  tab = ask(
+    ["Cooking oil"],
+    ["Cotton", "Machine wash warm"],
+    tried: ["Hand wash", "Warm machine wash"],
+    supplies: ["Dish soap"],
+  )
+  expect heading(tab) == "Rinse out the laundry detergent"
+  expect tab.texts(css(".directions li")) == [
+    "Run cold water through the spot from the back, for two minutes.",
+    "Do the same on the inside seam that you’ll use for test patches. The laundry detergent can stay everywhere else.",
+    "Press it between dry towels.",
+  ]
+  follow(tab, "Rinse out the laundry detergent", [patch_is_fine, rinsed])
+  expect heading(tab) == "Dish soap, for the grease" and tab.is_visible("Step 2")
+}
+
 test "two tabs share one stain, and it outlasts a reload" {
   first = ask(["Black coffee"], ["Cotton"])
   follow(first, "Scrape and blot")

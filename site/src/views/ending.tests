@@ -1,5 +1,5 @@
 import test_tabs { css }
-import ./person { ask, follow, heading, patch_changed, patch_is_fine, rinsed }
+import ./person { ask, copied_note, follow, heading, patch_changed, patch_is_fine, rinsed }
 
 with test_tabs
 
@@ -84,6 +84,14 @@ test "the note owns up to a product that couldn't be rinsed out" {
   expect heading(tab) == "This one needs a cleaner"
   expect tab.texts(css(".note dl > :nth-last-child(2) > *")) == ["Not rinsed out", "dish soap"]
   expect not tab.is_visible("No cleaner? You can still wash it cold")
+}
+
+test "the note names the washes that were tried, and their detergent as what's left" {
+  tab = ask(["Cooking oil"], ["Leather"], tried: ["Hand wash", "Cold machine wash", "Salt"])
+  tab.click("Stop here")
+  note = copied_note(tab)
+  expect note.contains("Tried at first:\n  hand wash, cold machine wash and salt\n")
+  expect note.contains("Not rinsed out:\n  laundry detergent and salt\n")
 }
 
 test "starting another stain asks first, and remembers only the supplies" {
