@@ -1,5 +1,6 @@
 import ../rules/samples { did, spilled }
 import ../rules/treatments { remedies }
+import ./note { note }
 
 fn all_words(history: History, step: Treatment) -> Text {
   "{preparation(step) else ""} {patch_test(step)} {directions(history, step).join(" ")}".lower_ascii()
@@ -29,4 +30,32 @@ test "a headline names only the parts that are left and that the step works on" 
   history.log.push(did(:enzyme, [(:grease, :gone), (:protein, :fainter)]))
   expect headline(history, :enzyme) == "Enzyme detergent again, for the protein"
   expect headline(history, :rinse) == "Rinse out the enzyme detergent"
+}
+
+// What a treatment leaves in cloth. There's no `else`, so a new treatment has to be given a row.
+table left_by(tried: Treatment) -> Text? {
+  :hand_wash or :cold_wash or :warm_wash                            => "laundry detergent"
+  :cornstarch or :salt or :baking_soda                              => tried.noun()
+  :dish_soap or :enzyme or :bar_soap or :glycerin or :other_product => tried.noun()
+  :vinegar or :alcohol or :ammonia or :acetone                      => tried.noun()
+  :peroxide or :oxygen_bleach or :chlorine_bleach                   => tried.noun()
+  :cold_water or :hot_water or :rinse                               => none
+  :blot or :ice or :iron or :air_dry or :tumble_dry                 => none
+}
+
+test "whatever was tried, a rinse and the note name each thing that it left once, and no wash" (
+  tried: List<Treatment>,
+) {
+  var history = spilled(:tea)
+  history.intake.tried = tried
+  not_rinsed = note(history).filter(section => section.heading == "Not rinsed out")
+  lists = [headline(history, :rinse), not_rinsed.flat_map(section => section.lines).join(" ")]
+  for name in Treatment.all.filter_map(left_by) {
+    times = if tried.filter_map(left_by).has(name) { 1 } else { 0 }
+    for words in lists { expect words.split_text(name).list().size - 1 == times }
+  }
+
+  for words in lists[..] + [all_words(history, :rinse), all_words(history, :cold_water)] {
+    expect not words.contains("wash")
+  }
 }
