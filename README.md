@@ -12,7 +12,7 @@ It's written in Stet, whose pages are experimental, and has only been tried in C
 ## How the brief was read
 
 - **A part "may remain"** until you report it gone from dry cloth, since wet cloth hides grease and sugar. "Can’t tell" never counts as gone.
-- **A cleaning product** includes powders, the last wash's detergent and a drop on the test patch. Whatever was tried beforehand is taken to be unrinsed. A cold water treatment counts as a rinse.
+- **A cleaning product** includes powders, the last wash's detergent and a drop on the test patch. Whatever was tried beforehand is taken to be unrinsed. A cold water treatment counts as a rinse. What a wash leaves is called "laundry detergent", and is rinsed only from the spot and the seam that's used for test patches.
 - **"Dry clean"** and a missing label allow sponging, but no soak or bleach. **"Dry clean only"** allows nothing wet. A garment that can't be washed gets a note even when its stain is out.
 
 ## Editing the details

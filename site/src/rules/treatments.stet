@@ -53,10 +53,7 @@ pub fn Treatment.is_wet(self) -> Bool { @medium is :water | :liquid | :bath }
 
 pub fn Treatment.is_rinse(self) -> Bool { self is :rinse | :cold_water }
 
-// Whether this is one of the choices for what has been tried beforehand.
-pub fn Treatment.is_worth_mentioning(self) -> Bool {
-  @is_product() or @is_hot or self == :cold_water
-}
+pub fn Treatment.is_wash(self) -> Bool { self is :hand_wash | :cold_wash | :warm_wash }
 
 pub fn Treatment.needs_dry_cloth(self) -> Bool { self is :cornstarch | :iron }
 

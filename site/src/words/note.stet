@@ -1,7 +1,7 @@
 // The note for a professional cleaner.
 import ../rules/history { Entry, History }
 import ../rules/treatments { sets }
-import ./phrases { listed, part_names, treatment_names }
+import ./phrases { listed, part_names, residue_names, treatment_names }
 
 pub data Section { key heading: Text, lines: List<Text> }
 
@@ -28,7 +28,7 @@ pub fn note(history: History) -> List<Section> {
     line("That may have set", part_names(maybe_set)),
     Section { heading: "Steps taken", lines: history.log.map(entry => summary(entry)) },
     line("Changed a test patch", treatment_names(history.failed_patches())),
-    line("Not rinsed out", treatment_names(history.unrinsed())),
+    line("Not rinsed out", residue_names(history.unrinsed())),
     line("Please", request(history)),
   ]
 

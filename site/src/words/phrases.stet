@@ -13,6 +13,17 @@ pub fn treatment_names(treatments: [Treatment]) -> Text {
   listed(treatments.map(treatment => treatment.noun()))
 }
 
+// What these products leave in cloth. The washes all leave the same thing, which is named once.
+pub fn residue_names(products: [Treatment]) -> Text {
+  var names = List<Text>()
+  for product in products {
+    name = if product.is_wash() { "laundry detergent" } else { product.noun() }
+    if not names.has(name) { names.push(name) }
+  }
+
+  listed(names)
+}
+
 expect part_names([:wax]) == "wax"
 expect part_names([:wax, :color]) == "wax and color"
 expect part_names([:grease, :protein, :color]) == "grease, protein and color"

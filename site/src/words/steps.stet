@@ -2,12 +2,12 @@
 import ../rules/history { History }
 import ../rules/questions { targets }
 import ../rules/treatments { Treatment }
-import ./phrases { part_names, treatment_names }
+import ./phrases { part_names, residue_names }
 
 pub fn headline(history: History, step: Treatment) -> Text {
   match step {
     :blot => "Scrape and blot"
-    :rinse => "Rinse out the {treatment_names(history.unrinsed())}"
+    :rinse => "Rinse out the {residue_names(history.unrinsed())}"
     :air_dry => if history.may_be_damp() {
       "Let it dry, then look again"
     } else {
@@ -106,17 +106,8 @@ pub fn directions(history: History, step: Treatment) -> List<Text> {
       wait,
       "Shake it off, and brush away the rest.",
     ]
-    :cold_water | :rinse => {
-      patches: List<Text> = if history.unrinsed().is_empty() {
-        []
-      } else {
-        [
-          "Do the same wherever else the {treatment_names(history.unrinsed())} went, such as a test patch.",
-        ]
-      }
-
-      [Text(water)] + patches + ["Press it between dry towels."]
-    }
+    :cold_water | :rinse =>
+      [Text(water)] + where_else_to_rinse(history.unrinsed()) + ["Press it between dry towels."]
     :alcohol | :acetone => [
       "Lay the stain face down on a pad of white cloth.",
       "Dab the back with a little {step.noun()}.",
@@ -133,6 +124,23 @@ pub fn directions(history: History, step: Treatment) -> List<Text> {
     ]
     else => ["Dab it on until the stain is damp through.", wait, blot]
   }
+}
+
+// A wash's detergent is all over the garment, and only has to come out where a product will go.
+fn where_else_to_rinse(unrinsed: [Treatment]) -> List<Text> {
+  var lines = List<Text>()
+  others = unrinsed.filter(product => not product.is_wash())
+  if not others.is_empty() {
+    lines.push("Do the same wherever else the {residue_names(others)} went, such as a test patch.")
+  }
+
+  if unrinsed.any(product => product.is_wash()) {
+    lines.push(
+      "Do the same on the inside seam that you’ll use for test patches. The laundry detergent can stay everywhere else."
+    )
+  }
+
+  lines
 }
 
 // How long a treatment is left to work, or 0 if there's no waiting.

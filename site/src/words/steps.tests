@@ -32,6 +32,15 @@ test "a headline names only the parts that are left and that the step works on" 
   expect headline(history, :rinse) == "Rinse out the enzyme detergent"
 }
 
+test "a product is rinsed wherever it went, even beside a wash's detergent" {
+  var history = spilled(:tea)
+  history.intake.tried = [:cold_wash, :salt]
+  expect directions(history, each(:rinse, :cold_water))[1..3] == [
+    "Do the same wherever else the salt went, such as a test patch.",
+    "Do the same on the inside seam that you’ll use for test patches. The laundry detergent can stay everywhere else.",
+  ]
+}
+
 // What a treatment leaves in cloth. There's no `else`, so a new treatment has to be given a row.
 table left_by(tried: Treatment) -> Text? {
   :hand_wash or :cold_wash or :warm_wash                            => "laundry detergent"
