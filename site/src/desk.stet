@@ -73,7 +73,11 @@ pub action ask_to_start_over() {
     is_destructive: true,
   )
   if not is_sure { return }
-  @store.change(saved => saved = Saved { draft: Intake { supplies: saved.draft.supplies } })
+  @store.change(saved => saved = Saved {
+    draft: Intake { supplies: saved.draft.supplies },
+    set_aside: none,
+  })
+
   show_heading()
 }
 

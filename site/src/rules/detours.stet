@@ -1,6 +1,7 @@
 // The ways in which a person can leave the advice. What's been done to cloth can't be undone, so
 // none of them forgets a product that has been used.
 import ./history { Entry, History, Intake, Outcome }
+import ./promises { has_rinse_from }
 import ./questions { asked_parts, asks_about_patch }
 import ./stains { Part, parts_in, parts_of }
 import ./treatments { Treatment }
@@ -27,6 +28,8 @@ pub fn correct(edit history: History, at: Size, outcome: Outcome) {
   claim history.log.size == old history.log.size
   claim every step in 0..history.log.size {
     history.log[step].treatment == (old history.log)[step].treatment
+      and history.log[step].spilled_after == (old history.log)[step].spilled_after
+      and history.log[step].tried_after == (old history.log)[step].tried_after
   }
 
   history.log[at].outcome = outcome
@@ -91,16 +94,83 @@ pub fn edited(history: History, draft: Intake) -> History {
     Entry { ..entry, is_patch_excused: entry.is_patch_excused or is_unticked }
   })
 
+  new_parts = parts_of(draft.spills.filter(spill => not before.spills.has(spill)))
   if edit log.last() is some(latest) {
-    latest.spilled_after += parts_of(draft.spills.filter(spill => not before.spills.has(spill)))
+    latest.spilled_after += new_parts
     latest.tried_after += draft.tried.filter(tried => not before.tried.has(tried))
     if intake != before and latest.earlier_intake is none { latest.earlier_intake = before }
+  }
+
+  prove every at, entry in history.log {
+    log[at].treatment == entry.treatment and log[at].outcome == entry.outcome
+  }
+
+  prove every at, entry in history.log {
+    log[at].has_failed_patch()
+      == (entry.has_failed_patch() and draft.failed_patches.has(entry.treatment))
+  }
+
+  prove every at, entry in history.log {
+    every part: Part { log[at].trace_of(part) == entry.trace_of(part) }
+  }
+
+  prove every at in 0..log.size - 1 { log[at].spilled_after == history.log[at].spilled_after }
+  prove every at, entry in history.log {
+    every tried: Treatment {
+      if entry.tried_after.has(tried) { log[at].tried_after.has(tried) }
+    }
+  }
+
+  prove every start: Int {
+    has_rinse_from(log, start) == has_rinse_from(history.log, start)
+  }
+
+  prove every tried in draft.tried {
+    if not before.tried.has(tried) { History { ..history, intake, log }.just_tried().has(tried) }
+  }
+
+  spec after = History { ..history, intake, log }
+  prove every part: Part {
+    new_parts.has(part)
+      == any spill in draft.spills { not before.spills.has(spill) and parts_in(spill).has(part) }
+  }
+
+  prove every part in new_parts { after.status(part) == :showing }
+  prove every part: Part {
+    if not new_parts.has(part) { after.status(part) == history.status(part) }
+  } by {
+    if not new_parts.has(part) { same_reports_give_same_status(history, after, part) }
   }
 
   History { ..history, intake, log }
 }
 
+proof fn same_reports_give_same_status(before: History, after: History, part: Part) {
+  require after.log.size == before.log.size
+  require every at, entry in before.log {
+    after.log[at].treatment == entry.treatment
+      and after.log[at].trace_of(part) == entry.trace_of(part)
+      and after.log[at].spilled_after.has(part) == entry.spilled_after.has(part)
+  }
+
+  claim after.status(part) == before.status(part)
+}
+
 // The advice and the note come from the history alone, so they're as they were too.
 pub proof fn unchanged_details_change_nothing(history: History) {
   claim edited(history, reopened(history)) == history
+
+  (before, draft) = (history.intake, reopened(history))
+  prove before.failed_patches.filter(failed => draft.failed_patches.has(failed))
+    == before.failed_patches
+  prove draft.failed_patches.filter(failed => not history.has_failed_patch(failed)).is_empty()
+  prove edited(history, draft).intake == before
+  prove every entry in history.log {
+    if entry.has_failed_patch() { draft.failed_patches.has(entry.treatment) }
+  }
+
+  prove draft.tried.filter(tried => not before.tried.has(tried)).is_empty()
+  prove draft.spills.filter(spill => not before.spills.has(spill)).is_empty()
+  prove parts_of(draft.spills.filter(spill => not before.spills.has(spill))).is_empty()
+  prove every at, entry in history.log { edited(history, draft).log[at] == entry }
 }

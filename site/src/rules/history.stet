@@ -73,17 +73,16 @@ pub fn History.parts(self) -> List<Part> { parts_of(@intake.spills) }
 pub fn History.status(self, part: Part) -> Status {
   claim (result == :gone) == was_last_seen_gone_when_dry(@log, part)
 
-  for entry in reverse @log {
-    if entry.spilled_after.has(part) { return :showing }
-    is_dry = entry.treatment == :air_dry
-    match entry.trace_of(part) else continue {
-      :gone => return if is_dry { :gone } else { :looks_gone }
-      :unsure => return if is_dry { :showing } else { :unsure }
-      :fainter | :same => return :showing
-    }
+  latest = @log.last_where(
+    entry => entry.spilled_after.has(part) or entry.trace_of(part) is not none
+  ) else return :showing
+  if latest.spilled_after.has(part) { return :showing }
+  is_dry = latest.treatment == :air_dry
+  match latest.trace_of(part) {
+    some(:gone) => if is_dry { :gone } else { :looks_gone }
+    some(:unsure) => if is_dry { :showing } else { :unsure }
+    else => :showing
   }
-
-  :showing
 }
 
 pub fn History.showing(self) -> List<Part> { @parts().filter(part => @status(part) == :showing) }
@@ -121,6 +120,10 @@ pub fn History.just_tried(self) -> List<Treatment> {
 }
 
 pub fn History.may_be_damp(self) -> Bool {
+  claim every tried in @just_tried() {
+    if tried.is_wet() { result }
+  }
+
   for entry in reverse @log {
     if @intake.tried.any(tried => tried.is_wet() and entry.tried_after.has(tried)) { return true }
     if entry.treatment.is_wet() { return true }
