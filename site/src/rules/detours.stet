@@ -78,6 +78,7 @@ pub fn edited(history: History, draft: Intake) -> History {
     if history.is_on_cloth(product) and not is_unticked { result.is_on_cloth(product) }
   }
 
+  // A changed patch counts exactly while it's ticked.
   claim every treatment: Treatment {
     result.has_failed_patch(treatment) == draft.failed_patches.has(treatment)
   }
@@ -101,35 +102,18 @@ pub fn edited(history: History, draft: Intake) -> History {
     if intake != before and latest.earlier_intake is none { latest.earlier_intake = before }
   }
 
-  prove every at, entry in history.log {
-    log[at].treatment == entry.treatment and log[at].outcome == entry.outcome
-  }
+  after = History { ..history, intake, log }
 
+  // The rest is proof: of the patches, then the rinses, and then the parts.
   prove every at, entry in history.log {
-    log[at].has_failed_patch()
+    after.log[at].has_failed_patch()
       == (entry.has_failed_patch() and draft.failed_patches.has(entry.treatment))
   }
 
-  prove every at, entry in history.log {
-    every part: Part { log[at].trace_of(part) == entry.trace_of(part) }
-  }
-
-  prove every at in 0..log.size - 1 { log[at].spilled_after == history.log[at].spilled_after }
-  prove every at, entry in history.log {
-    every tried: Treatment {
-      if entry.tried_after.has(tried) { log[at].tried_after.has(tried) }
-    }
-  }
-
   prove every start: Int {
-    has_rinse_from(log, start) == has_rinse_from(history.log, start)
+    has_rinse_from(after.log, start) == has_rinse_from(history.log, start)
   }
 
-  prove every tried in draft.tried {
-    if not before.tried.has(tried) { History { ..history, intake, log }.just_tried().has(tried) }
-  }
-
-  spec after = History { ..history, intake, log }
   prove every part: Part {
     new_parts.has(part)
       == any spill in draft.spills { not before.spills.has(spill) and parts_in(spill).has(part) }
@@ -142,7 +126,7 @@ pub fn edited(history: History, draft: Intake) -> History {
     if not new_parts.has(part) { same_reports_give_same_status(history, after, part) }
   }
 
-  History { ..history, intake, log }
+  after
 }
 
 proof fn same_reports_give_same_status(before: History, after: History, part: Part) {
