@@ -26,21 +26,23 @@ A remedy gets no extra goes from an edit, even for a new spill. A changed patch 
 
 ## What's proved
 
-These hold for any spill, garment and answers, for each step that's chosen and for the wash, dryer and iron at the end. They're stated in [promises.stet](site/src/rules/promises.stet).
+These hold for any spill, garment, answers and edits, for each step that's chosen and for the wash, dryer and iron at the end. They're stated in [promises.stet](site/src/rules/promises.stet).
 
 1. No step uses a treatment that the page's table forbids for any fiber in the garment.
 2. A product is only advised once a rinse has followed every different product that you've reported using.
-3. Heat is only advised once every part that heat would set was last reported gone at a dry check.
+3. Heat is only advised once every part that heat would set was last reported gone at a dry check, with no spill of it added since.
 
 So are these.
 
-- No step uses a treatment that has changed a test patch, or one that's listed as setting a part that's still showing.
+- No step uses a treatment that has changed a test patch, unless you've unticked that, or one that's listed as setting a part that's still showing.
 - After chlorine bleach, no step uses ammonia, vinegar, alcohol, acetone, peroxide or oxygen bleach, even after a rinse.
 - No step wets or heats a "dry clean only" garment.
 - The steps don't end with a product in the cloth, unless the safety check refuses a rinse. When it refuses one is only tested.
-- The stain is called out exactly when every part of it was last reported gone at a dry check.
+- The stain is called out exactly when every part of it was last reported gone at a dry check, with no spill of it added since.
 - The table forbids for an unknown fiber whatever it forbids for any cloth. That leaves out leather.
-- Fixing an answer or reopening the details forgets no product that was used.
+- Fixing an answer or editing the details forgets no product that was used, unless you untick it under "Tried".
+- An edit keeps every step and answer, and one that changes nothing leaves all that the advice and the note are made from as it was. The details reopen with only your own ticks under "Tried".
+- An edit follows the two rules for what the page can't know, and changes no other part's status.
 
 ## What's only tested
 
@@ -48,6 +50,7 @@ So are these.
 - The rest of the care label, and that peroxide is only for whites.
 - All that's worded or drawn: the directions, the note, the plan, the picture, the timer and the fiber table.
 - Recording your answers, skipping and stopping, saving, and sharing a stain between tabs.
+- Holding on to the work while the details are open, asking a fixed step's questions as they were first asked, and opening a stain that an earlier version saved.
 
 Printing isn't tested. A step's unsent answers and its timer don't outlast a reload, and the timer makes no sound.
 
