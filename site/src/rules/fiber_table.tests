@@ -16,6 +16,21 @@ test "each fiber is spared the remedies that harm it" {
   expect banned_on(:leather) == remedies.filter(remedy => remedy != :cornstarch)
 }
 
+test "each fiber is spared the washing and drying that harm it" {
+  washing: List<Treatment> = [:rinse, :hand_wash, :cold_wash, :warm_wash, :tumble_dry]
+  for fiber in Fiber.all {
+    harmful: List<Treatment> = match fiber {
+      :cotton | :linen | :polyester | :nylon => []
+      :acrylic | :elastane => [:tumble_dry]
+      :viscose => [:warm_wash, :tumble_dry]
+      :wool | :silk | :acetate | :unknown => [:cold_wash, :warm_wash, :tumble_dry]
+      :leather => washing
+    }
+
+    expect washing.filter(treatment => ban(treatment, fiber) is not none) == harmful
+  }
+}
+
 test "a blend goes by its most delicate fiber" {
   expect first_ban(:acetone, [:cotton, :polyester]) is none
   expect first_ban(:acetone, [:cotton, :polyester, :acetate]) == "dissolves acetate"

@@ -16,6 +16,9 @@ pub table Part | label: Str | is_set_by_heat: Bool | sign: Str {
 
 pub Part is Json
 
+// The heat promise leans on this column, so it's said a second time, by name.
+claim every part: Part { part.is_set_by_heat == (part is not :wax | :grit) }
+
 // `also` has other things that stain in the same way, so that a search finds them.
 pub table Spill  | label: Str          | tint: Literal | also: Str {
   gravy          | "Gravy"             | "#8a5426"     | "stew, meat juice"
@@ -95,6 +98,11 @@ claim every spill: Spill { not parts_in(spill).is_empty() }
 
 claim every part: Part {
   if part.is_set_by_heat { parts_in(:mystery).has(part) }
+}
+
+// Plain wax is the only spill that can be heated before any of it is out.
+claim every spill: Spill {
+  parts_in(spill).any(part => part.is_set_by_heat) == (spill != :white_candle)
 }
 
 // The parts of a stain that several spills made together, each listed once.

@@ -61,9 +61,14 @@ pub fn Treatment.reacts_with_chlorine(self) -> Bool {
   self is :vinegar | :alcohol | :ammonia | :acetone | :peroxide | :oxygen_bleach
 }
 
-// The rules lean on these columns, so each is said a second time here, by name.
-claim every remedy in remedies {
-  remedy.is_product() == (remedy is not :ice | :cold_water | :iron)
+// The rules lean on these columns, so each is said a second time here, by name. The exceptions are
+// what's named, so a new treatment counts as a wet product until it's listed.
+claim every treatment: Treatment {
+  adds_nothing = treatment is :blot | :ice | :iron | :air_dry | :tumble_dry
+  is_plain_water = treatment is :cold_water | :rinse | :hot_water
+  is_powder = treatment is :cornstarch | :salt | :baking_soda
+  treatment.is_product() == not (adds_nothing or is_plain_water)
+    and treatment.is_wet() == not (adds_nothing or is_powder)
 }
 
 claim every treatment: Treatment {
@@ -89,6 +94,18 @@ pub table sets(treatment: Treatment, part: Part) -> Bool {
   :vinegar or :alcohol or :acetone | :protein              => true
   :ammonia or :bar_soap or :baking_soda or :salt | :tannin => true
   _                                | _                     => treatment.is_hot and part.is_set_by_heat
+}
+
+// The same again from each part's side, since the rule against setting a part leans on it.
+claim every treatment: Treatment {
+  every part: Part {
+    sets(treatment, part) == match part {
+      :wax | :grit => false
+      :protein => treatment.is_hot or treatment is :vinegar | :alcohol | :acetone
+      :tannin => treatment.is_hot or treatment is :ammonia | :bar_soap | :baking_soda | :salt
+      else => treatment.is_hot
+    }
+  }
 }
 
 // Every part has a remedy, and no treatment sets the very thing that it's meant to lift.
