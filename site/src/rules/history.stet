@@ -1,7 +1,9 @@
 // All that's known about one stain: what the person said at first, and how each step went.
 import json { Json }
 import ./garments { Garment }
-import ./promises { has_rinse_from, was_last_seen_gone_when_dry, was_rinsed_since_ticked }
+import ./promises {
+  has_rinse_from, reports_gone, reports_on, was_last_seen_gone_when_dry, was_rinsed_since_ticked,
+}
 import ./stains { Part, Spill, parts_of }
 import ./treatments { Treatment }
 
@@ -59,7 +61,13 @@ pub fn Entry.trace_of(self, part: Part) -> Trace? {
     @outcome is :done(seen) and seen.has(Finding { part, trace })
   }
 
+  // No finding is dropped, and none that says a part may remain is outweighed by a "gone".
+  claim (result is not none) == reports_on(@outcome, part)
+  claim (result == :gone) == reports_gone(@outcome, part)
+
   :done(findings) = @outcome else return none
+  remaining = findings.first_where(finding => finding.part == part and finding.trace != :gone)
+  if remaining is some(found) { return found.trace }
   findings.first_where(finding => finding.part == part)?.trace
 }
 

@@ -11,6 +11,12 @@ test "a part isn't gone until it's been checked on dry cloth" {
   expect history.may_remain() == [:grease, :color]
 }
 
+test "a saved step that says a part is both gone and still there doesn't count it gone" {
+  seen: List<(Part, Trace)> = [(:tannin, :gone), (:tannin, each(:same, :fainter, :unsure))]
+  history = History { ..spilled(:tea), log: [did(:air_dry, each(seen, seen.reversed()))] }
+  expect history.status(:tannin) == :showing
+}
+
 test "a product stays on the cloth until a full rinse" {
   var history = spilled(:tea)
   history.intake.tried = [:salt, :vinegar, :cold_water]

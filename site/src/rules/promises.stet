@@ -1,7 +1,7 @@
 // The three rules of SPEC.md, as the claims use them. They're written straight over the history,
 // and share none of the code that works out statuses and residues, so a slip there is caught.
 import ./fiber_table { ban }
-import ./history { Entry, History }
+import ./history { Entry, History, Outcome }
 import ./stains { Part, parts_in }
 import ./treatments { Treatment }
 
@@ -55,8 +55,18 @@ pub spec fn is_safe_from_heat(history: History, next: Treatment) -> Bool {
 pub spec fn was_last_seen_gone_when_dry(log: [Entry], part: Part) -> Bool {
   any at in 0..log.size {
     log[at].treatment == :air_dry
-      and log[at].trace_of(part) == :gone
-      and every later in at + 1..log.size { log[later].trace_of(part) is none }
+      and reports_gone(log[at].outcome, part)
+      and every later in at + 1..log.size { not reports_on(log[later].outcome, part) }
       and every since in at..log.size { not log[since].spilled_after.has(part) }
+  }
+}
+
+pub spec fn reports_on(outcome: Outcome, part: Part) -> Bool {
+  outcome is :done(findings) and any finding in findings { finding.part == part }
+}
+
+pub spec fn reports_gone(outcome: Outcome, part: Part) -> Bool {
+  reports_on(outcome, part) and outcome is :done(findings) and every finding in findings {
+    if finding.part == part { finding.trace == :gone }
   }
 }
