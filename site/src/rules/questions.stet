@@ -1,11 +1,14 @@
 // What the page asks about a step, and how the answers become its outcome.
 import ./history { Entry, Finding, History, Outcome, Trace }
 import ./planner { next_step }
+import ./promises { reports_on }
 import ./stains { Part }
-import ./treatments { Treatment, lifts }
+import ./treatments { Treatment, lifts, remedies }
 
 // Water only needs testing once. A product's patch is checked each time, as damage can be slow.
 pub fn asks_about_patch(history: History, step: Treatment) -> Bool {
+  claim if step.is_product() or step.is_hot { result }
+
   if step.is_rinse() { return not history.log.any(entry => entry.is_full_rinse()) }
   step is not :blot | :air_dry
 }
@@ -16,6 +19,12 @@ pub fn asks_about_rinse(history: History, step: Treatment) -> Bool {
 }
 
 pub fn asked_parts(history: History, step: Treatment) -> List<Part> {
+  // A dry check asks about every part that may remain, and a remedy about each that's showing.
+  claim every part in history.parts() {
+    (if step == :air_dry and history.status(part) != :gone { result.has(part) })
+      and (if remedies.has(step) and history.status(part) == :showing { result.has(part) })
+  }
+
   match step {
     :blot | :rinse => []
     :air_dry => history.may_remain()
@@ -46,6 +55,32 @@ pub fn Answers.trace(self, history: History, step: Treatment, part: Part) -> Tra
 
 // Returns none while an answer is missing.
 pub fn Answers.outcome(self, history: History, step: Treatment) -> Outcome? {
+  // A changed patch is always recorded, and a step is only done once its patch was found fine.
+  claim (result == :patch_changed)
+    == (asks_about_patch(history, step) and @has_patch_changed == true)
+  claim if result is some(:done(_)) and asks_about_patch(history, step) {
+    @has_patch_changed == false
+  }
+
+  // No product is taken to be rinsed out until the person says that it is.
+  claim if result is some(:done(_)) and step is :rinse | :cold_water and not @is_rinsed_clear {
+    every product: Treatment { not history.is_on_cloth(product) }
+  }
+
+  // Each part that was asked about is recorded as it was answered, and only an answer makes it
+  // gone.
+  claim if result is some(outcome) and outcome is :done(seen) {
+    every part: Part {
+      reports_on(outcome, part) == asked_parts(history, step).has(part)
+    }
+      and every finding in seen {
+        match @traces.get(finding.part) {
+          some(given) => finding.trace == given
+          none => finding.trace != :gone
+        }
+      }
+  }
+
   if asks_about_patch(history, step) and try @has_patch_changed { return :patch_changed }
   if asks_about_rinse(history, step) and not @is_rinsed_clear { return none }
 
