@@ -14,6 +14,10 @@ pub fn before_step(history: History, at: Size) -> History {
 
 // The position of the latest step that has answers to correct.
 pub fn last_answered(history: History) -> Size? {
+  claim if result is some(found) {
+    found < history.log.size and history.log[found].outcome != :abandoned
+  }
+
   for at, entry in reverse history.log {
     earlier = before_step(history, at)
     had_questions = asks_about_patch(earlier, entry.treatment)
@@ -24,15 +28,38 @@ pub fn last_answered(history: History) -> Size? {
   none
 }
 
+// Whether this step is a rinse that stopped at its test patch, with a product still to come out.
+pub fn is_rinse_owed(history: History, at: Size) -> Bool {
+  entry = history.log[at]
+  entry.treatment.is_rinse() and not entry.is_full_rinse() and not history.unrinsed().is_empty()
+}
+
 pub fn correct(edit history: History, at: Size, outcome: Outcome) {
+  require at < history.log.size
+
+  // Nothing changes but this step's answers, which then count even if its patch was unticked.
+  claim history.intake == old history.intake and history.is_stopped == old history.is_stopped
   claim history.log.size == old history.log.size
-  claim every step in 0..history.log.size {
-    history.log[step].treatment == (old history.log)[step].treatment
-      and history.log[step].spilled_after == (old history.log)[step].spilled_after
-      and history.log[step].tried_after == (old history.log)[step].tried_after
+  claim every step, entry in old history.log {
+    history.log[step]
+      == if step == at {
+        Entry { ..entry, outcome: history.log[at].outcome, is_patch_excused: false }
+      } else {
+        entry
+      }
   }
 
-  history.log[at].outcome = outcome
+  // The answers are the new ones, except that they can't finish a rinse that's owed.
+  claim history.log[at].outcome
+    == if outcome is :done(_) and is_rinse_owed(old history, at) { :abandoned } else { outcome }
+
+  // No answer takes a product out of the cloth.
+  claim every product: Treatment {
+    if (old history).is_on_cloth(product) { history.is_on_cloth(product) }
+  }
+
+  stays_unfinished = outcome is :done(_) and is_rinse_owed(history, at)
+  history.log[at].outcome = if stays_unfinished { :abandoned } else { outcome }
   history.log[at].is_patch_excused = false
 }
 

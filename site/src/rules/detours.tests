@@ -2,7 +2,7 @@ import ./endings { laundry }
 import ./fiber_table { ban }
 import ./garments { Fiber }
 import ./planner { next_step }
-import ./samples { Reply, spilled }
+import ./samples { Reply, did, spilled }
 import ./stains { Spill }
 import ./treatments { remedies }
 import ../views/chips { toggled }
@@ -95,4 +95,15 @@ test "any mix of steps and edits keeps the answers, and the advice stays safe" (
       if plan.may_iron { cloth.expect_safe(draft, :iron) }
     }
   }
+}
+
+test "a finished rinse takes its fixed answers, even with a later product on the cloth" {
+  var history = spilled(:tea)
+  history.log = [
+    did(:cold_water, [(:tannin, :gone)]),
+    Entry { treatment: :vinegar, outcome: :abandoned },
+  ]
+  fixed = did(:cold_water, [(:tannin, :fainter)])
+  correct(edit history, 0, fixed.outcome)
+  expect history.log[0] == fixed and history.unrinsed() == [:vinegar]
 }

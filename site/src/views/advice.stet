@@ -1,6 +1,6 @@
 // The work on a stain, from its first step to its ending.
 import ../desk
-import ../rules/detours { before_step, last_answered }
+import ../rules/detours { before_step, is_rinse_owed, last_answered }
 import ../rules/history { History, Outcome }
 import ../rules/planner { next_step }
 import ../rules/treatments { Treatment }
@@ -56,6 +56,11 @@ view Correction(history: History, at: Size, on.close) {
     on.close()
   }
 
+  if is_rinse_owed(history, at) {
+    <OwedRinse on.answer={finish(value)}/>
+    return
+  }
+
   <p class="alert primary">
     "You’ve already done this step, so don’t repeat it. Just answer again."
   </p>
@@ -68,4 +73,19 @@ view Correction(history: History, at: Size, on.close) {
       <button type="button" class="ghost" on.click={finish(none)}>"Keep my answers"</button>
     }
   </StepCard>
+}
+
+// The person was told to keep the water off the stain, so only the patch's answer can be fixed.
+view OwedRinse(on.answer: Outcome?) {
+  <section class="sheet stack">
+    <hgroup>
+      <h2 id="heading" tabindex="-1">"Did cold water change the test patch?"</h2>
+      <p>"The rinse stopped there. If the patch is fine, the rinse still has to be done."</p>
+    </hgroup>
+    <div class="row buttons">
+      <button on.click={on.answer(:abandoned)}>"No, it’s the same"</button>
+      <button on.click={on.answer(:patch_changed)}>"Yes, it changed"</button>
+      <button class="ghost end" on.click={on.answer(none)}>"Keep my answers"</button>
+    </div>
+  </section>
 }

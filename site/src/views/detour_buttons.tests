@@ -69,3 +69,26 @@ test "fixing answers from the middle of a step goes to the one before, and keeps
   follow(tab, "Cold water, for the tannin", [patch_is_fine, "Tannin: Gone"])
   expect heading(tab) == "Rinse out the dish soap"
 }
+
+test "a rinse that stopped at its patch still has to be done once that answer is fixed" {
+  tab = ask(["Cooking oil"], ["Cotton"], tried: ["Chlorine bleach"], supplies: ["Dish soap"])
+  follow(tab, "Rinse out the chlorine bleach", [patch_changed])
+  for answer in ["Keep my answers", patch_changed] {
+    expect heading_after(tab, ["Fix last answers"]) == "Did cold water change the test patch?"
+    expect heading_after(tab, [answer]) == "Let it dry, then look again"
+  }
+
+  for name in ["Fix last answers", patch_is_fine] { tab.click(name) }
+  expect tab.texts(css(".done")) == ["Rinse started but not finished"]
+  follow(tab, "Rinse out the chlorine bleach", [patch_is_fine, rinsed])
+  expect heading(tab) == "Dish soap, for the grease"
+}
+
+test "cold water that had nothing to rinse out is fixed like any other remedy" {
+  tab = ask(["Black coffee"], ["Cotton"])
+  follow(tab, "Scrape and blot")
+  follow(tab, "Cold water, for the tannin", [patch_changed])
+  tab.click("Fix last answers")
+  follow(tab, "Cold water, for the tannin", [patch_is_fine, "Tannin: Gone"])
+  expect tab.texts(css(".done")) == ["Scrape and blot", "Cold water tannin looked gone"]
+}
