@@ -1,7 +1,7 @@
 // How the advice ends: with washing directions, or with a note for a cleaner.
 import ./history { History }
 import ./planner { could_help, is_at_hand, is_too_fragile }
-import ./promises { keeps_promises }
+import ./precautions { can_be_rinsed, is_rinsed_clean, is_safe }
 import ./safety { hazard }
 import ./treatments { Treatment, supplies }
 
@@ -27,9 +27,22 @@ pub data Laundry { wash: Treatment, may_tumble_dry: Bool, may_iron: Bool }
 // home.
 pub fn laundry(history: History) -> Laundry? {
   claim if result is some(plan) {
-    keeps_promises(history, plan.wash)
-      and (if plan.may_tumble_dry { keeps_promises(history, :tumble_dry) })
-      and (if plan.may_iron { keeps_promises(history, :iron) })
+    plan.wash is :hand_wash | :cold_wash | :warm_wash
+      and is_safe(history, plan.wash)
+      and (if plan.may_tumble_dry { is_safe(history, :tumble_dry) })
+      and (if plan.may_iron { is_safe(history, :iron) })
+  }
+
+  // The wash that's offered beside a cleaner's note is cold, and nothing hot follows it.
+  claim if result is some(plan) and (plan.wash.is_hot or plan.may_tumble_dry or plan.may_iron) {
+    every part in history.parts() { history.status(part) == :gone }
+  }
+
+  // A washable garment isn't refused a wash without a reason.
+  claim if result is none and history.intake.garment.care.is_washable() {
+    not (can_be_rinsed(history)
+      and is_rinsed_clean(history)
+      and history.failed_patches().is_empty())
   }
 
   if is_too_fragile(history) { return none }
@@ -44,6 +57,8 @@ fn suits(history: History, next: Treatment) -> Bool {
 
 // The supplies that aren't at hand, any one of which would let the work go on.
 pub fn worth_fetching(history: History) -> List<Treatment> {
+  claim every supply in result { is_safe(history, supply) }
+
   if ending(history) != :cleaner(:nothing_left) { return [] }
   supplies.filter(supply => {
     not is_at_hand(history, supply)

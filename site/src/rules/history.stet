@@ -1,6 +1,7 @@
 // All that's known about one stain: what the person said at first, and how each step went.
 import json { Json }
 import ./garments { Garment }
+import ./precautions { changed_a_patch, was_last_seen_gone }
 import ./promises {
   has_rinse_from, reports_gone, reports_on, was_last_seen_gone_when_dry, was_rinsed_since_ticked,
 }
@@ -80,6 +81,7 @@ pub fn History.parts(self) -> List<Part> { parts_of(@intake.spills) }
 
 pub fn History.status(self, part: Part) -> Status {
   claim (result == :gone) == was_last_seen_gone_when_dry(@log, part)
+  claim (result is :gone | :looks_gone) == was_last_seen_gone(@log, part)
 
   latest = @log.last_where(
     entry => entry.spilled_after.has(part) or entry.trace_of(part) is not none
@@ -142,6 +144,8 @@ pub fn History.may_be_damp(self) -> Bool {
 }
 
 pub fn History.has_failed_patch(self, treatment: Treatment) -> Bool {
+  claim result == changed_a_patch(self, treatment)
+
   @intake.failed_patches.has(treatment)
     or @log.any(entry => entry.treatment == treatment and entry.has_failed_patch())
 }

@@ -1,6 +1,6 @@
 // Chooses the next step. The planner only wishes for steps, and `hazard` has the last word.
 import ./history { History }
-import ./promises { keeps_promises }
+import ./precautions { can_be_rinsed, is_rinsed_clean, is_safe }
 import ./safety { hazard }
 import ./stains { Part }
 import ./treatments { Treatment, lifts, remedies, sets }
@@ -13,28 +13,15 @@ const max_failed_patches = 2
 
 // Returns none when there's nothing more to do at home.
 pub fn next_step(history: History) -> Treatment? {
-  claim if result is some(next) { keeps_promises(history, next) }
+  claim if result is some(next) { is_safe(history, next) }
 
-  // Nothing is used again after it has changed a test patch.
-  claim if result is some(next) { not history.has_failed_patch(next) }
-
-  // No step fixes in place a part that can still be seen.
-  claim if result is some(next) {
-    every part in history.showing() { not sets(next, part) }
-  }
-
-  // A garment that's labeled "dry clean only" is never wetted or heated.
-  claim if history.intake.garment.care == :dry_clean_only and result is some(next) {
-    not next.is_wet() and not next.is_hot
-  }
-
-  // Nobody is told to make a poisonous gas.
-  claim if history.intake.tried.has(:chlorine_bleach) and result is some(next) {
-    next is not :ammonia | :vinegar | :alcohol | :acetone | :peroxide | :oxygen_bleach
+  // A step is one that has directions and a row in the fiber table, and needs only what's at hand.
+  claim if result is some(next) and next is not :blot | :rinse | :air_dry | :cold_water {
+    remedies.has(next) and history.intake.supplies.has(next)
   }
 
   // The steps don't end with a product left in cloth that could be rinsed.
-  claim if result is none and hazard(history, :rinse) is none { history.unrinsed().is_empty() }
+  claim if result is none and can_be_rinsed(history) { is_rinsed_clean(history) }
 
   wishes(history).first_where(next => hazard(history, next) is none)
 }

@@ -2,7 +2,8 @@
 import ./fiber_table { first_ban }
 import ./garments { Garment }
 import ./history { History }
-import ./promises { keeps_promises }
+import ./precautions { can_be_rinsed, is_rinsed_clean, is_safe, obeys_label }
+import ./promises { is_rinsed_for }
 import ./stains { Part }
 import ./treatments { Treatment, sets }
 
@@ -19,10 +20,15 @@ pub type Hazard =
 
 // Lasting hazards are reported first, so `:unrinsed` means that a rinse is all that's in the way.
 pub fn hazard(history: History, next: Treatment) -> Hazard? {
-  claim if result is none { keeps_promises(history, next) }
-  claim if result is none {
-    every part in history.showing() { not sets(next, part) }
+  claim if result is none { is_safe(history, next) }
+
+  // The gentlest rinse and wash aren't refused without a reason.
+  claim if next == :rinse { (result is none) == can_be_rinsed(history) }
+  claim if next == :hand_wash and history.intake.garment.care.is_washable() {
+    if can_be_rinsed(history) and is_rinsed_clean(history) { result is none | some(:failed_patch) }
   }
+
+  claim if result == :failed_patch { history.failed_patches().has(next) }
 
   intake = history.intake
   if first_ban(next, intake.garment.fibers) is some(harm) { return :harms_fiber(harm) }
@@ -44,6 +50,8 @@ pub fn hazard(history: History, next: Treatment) -> Hazard? {
 }
 
 fn label_allows(garment: Garment, next: Treatment) -> Bool {
+  claim if result { obeys_label(garment, next) }
+
   (care, warnings) = (garment.care, garment.warnings)
   match next {
     :blot | :ice | :cornstarch | :air_dry => true
@@ -76,5 +84,8 @@ fn could_set(history: History, next: Treatment, part: Part) -> Bool {
 
 // Heat needs a rinse too, since it bakes a product in, and some products burn.
 fn needs_rinse(history: History, next: Treatment) -> Bool {
+  claim if not result { is_rinsed_for(history, next) }
+  claim if not result and next is :iron | :tumble_dry { is_rinsed_clean(history) }
+
   (next.is_product() or next.is_hot) and history.unrinsed().any(product => product != next)
 }
