@@ -1,6 +1,6 @@
 // Editing the details of a stain that's being worked on.
 import test_tabs { BrowserTab, css, open_tab, role }
-import ./rules/samples { Reply, answer, spilled }
+import ./rules/samples { Reply, answer, did, spilled }
 import ./rules/stains { Spill }
 import ./views/person {
   ask, copied_note, edit_details, finish_details, follow, heading, patch_changed, patch_is_fine,
@@ -201,6 +201,33 @@ test "two tabs share an edit, and either can finish it" {
   for tab in [first, second] {
     expect heading(tab) == "Rinse out the bar soap" and tab.is_visible("Step 7")
   }
+}
+
+test "an edit can't take away the last spill or the last fiber" {
+  (topic, choice, complaint) = each(
+    ("1. Spill", role(:button, "Black coffee"), "Pick at least one spill."),
+    (
+      "2. Label",
+      role(:checkbox, "Cotton"),
+      "Tick at least one fiber, or Unknown if you can’t tell.",
+    ),
+  )
+  tab = blotted("Black coffee")
+  edit_details(tab, [topic, choice])
+  expect tab.is_visible(complaint) and tab.count(css(".directions")) == 0
+}
+
+test "a saved stain with no spill or no fiber gets no advice until that's put right" {
+  var history = History { ..spilled(:coffee), log: [did(:blot)] }
+  (topic, choice) = each(("1. Spill", "Black coffee"), ("2. Label", "Cotton"))
+  if choice == "Cotton" { history.intake.garment.fibers = [] } else { history.intake.spills = [] }
+
+  tab = open_tab("/")
+  tab.store(:local, "stain", json.encode(Saved { history }))
+  expect heading(tab) == "Some details are missing"
+  expect tab.count(css(".directions, .ahead, .fetch, .note")) == 0
+  edit_details(tab, [topic, choice])
+  expect heading(tab) == "Cold water, for the tannin" and tab.is_visible("Step 2")
 }
 
 test "a stain in the first saved layout opens, and can be edited" {

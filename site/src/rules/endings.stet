@@ -2,17 +2,20 @@
 import ./history { History }
 import ./planner { could_help, is_at_hand, is_too_fragile }
 import ./precautions { can_be_rinsed, is_rinsed_clean, is_safe }
+import ./promises { is_described }
 import ./safety { hazard }
 import ./treatments { Treatment, supplies }
 
 pub type Referral = not_washable | too_fragile | stopped | nothing_left
-pub type Ending = wash | cleaner(Referral)
+pub type Ending = wash | cleaner(Referral) | lacks_details
 
 pub fn ending(history: History) -> Ending {
   // The page only calls a stain out when every part of it has been seen gone from dry cloth.
   claim (result is :wash | :cleaner(:not_washable))
-    == every part in history.parts() { history.status(part) == :gone }
+    == (is_described(history) and every part in history.parts() { history.status(part) == :gone })
+  claim (result == :lacks_details) == not is_described(history)
 
+  if history.lacks_details() { return :lacks_details }
   if history.may_remain().is_empty() {
     return if laundry(history) is none { :cleaner(:not_washable) } else { :wash }
   }

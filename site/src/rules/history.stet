@@ -77,6 +77,11 @@ pub fn Entry.is_full_rinse(self) -> Bool { @treatment.is_rinse() and @outcome is
 
 pub fn Entry.has_failed_patch(self) -> Bool { @outcome is :patch_changed and not @is_patch_excused }
 
+// The form refuses this, but saved text can come from another version of the page, or be damaged.
+pub fn History.lacks_details(self) -> Bool {
+  @intake.spills.is_empty() or @intake.garment.fibers.is_empty()
+}
+
 pub fn History.parts(self) -> List<Part> { parts_of(@intake.spills) }
 
 pub fn History.status(self, part: Part) -> Status {

@@ -4,7 +4,7 @@ import ./fiber_table { ban }
 import ./garments { Garment }
 import ./history { Entry, History }
 import ./promises {
-  has_rinse_from, keeps_promises, reports_gone, reports_on, was_rinsed_since_ticked,
+  has_rinse_from, is_described, keeps_promises, reports_gone, reports_on, was_rinsed_since_ticked,
 }
 import ./stains { Part, parts_in }
 import ./treatments { Treatment, sets }
@@ -97,7 +97,8 @@ pub spec fn is_rinsed_clean(history: History) -> Bool {
 
 pub spec fn can_be_rinsed(history: History) -> Bool {
   garment = history.intake.garment
-  not garment.fibers.has(:leather)
+  is_described(history)
+    and not garment.fibers.has(:leather)
     and garment.care != :dry_clean_only
     and not water_changed_a_patch(history)
 }

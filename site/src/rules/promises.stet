@@ -6,9 +6,15 @@ import ./stains { Part, parts_in }
 import ./treatments { Treatment }
 
 pub spec fn keeps_promises(history: History, next: Treatment) -> Bool {
-  suits_every_fiber(history, next)
+  is_described(history)
+    and suits_every_fiber(history, next)
     and is_rinsed_for(history, next)
     and is_safe_from_heat(history, next)
+}
+
+// With no fiber or no spill, a promise about every one of them would hold of any advice.
+pub spec fn is_described(history: History) -> Bool {
+  history.intake.garment.fibers.size > 0 and history.intake.spills.size > 0
 }
 
 // No step uses a treatment that the table forbids for any fiber in the garment.

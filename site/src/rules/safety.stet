@@ -8,6 +8,7 @@ import ./stains { Part }
 import ./treatments { Treatment, sets }
 
 pub type Hazard =
+  | lacks_details
   | harms_fiber(Text)
   | against_label
   | bleaches_color
@@ -31,6 +32,7 @@ pub fn hazard(history: History, next: Treatment) -> Hazard? {
   claim if result == :failed_patch { history.failed_patches().has(next) }
 
   intake = history.intake
+  if history.lacks_details() { return :lacks_details }
   if first_ban(next, intake.garment.fibers) is some(harm) { return :harms_fiber(harm) }
   if not label_allows(intake.garment, next) { return :against_label }
   if next == :peroxide and intake.garment.shade != :white { return :bleaches_color }

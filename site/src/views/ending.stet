@@ -13,6 +13,7 @@ table verdict(end: Ending) -> (Str, Str) {
   :cleaner(:too_fragile)  => ("This one needs a cleaner", "Two treatments have changed a test patch, so it isn’t safe to try more.")
   :cleaner(:stopped)      => ("Over to a cleaner", "Take it in soon, since a fresh stain comes out more easily.")
   :cleaner(:nothing_left) => ("This one needs a cleaner", "Nothing else that you have is both safe for it and likely to help.")
+  :lacks_details          => ("Some details are missing", "There’s no advice without a spill and a fiber. Edit the details to add them.")
 }
 
 // `children` are the buttons that lead back to the work.
@@ -23,7 +24,7 @@ pub view EndingCard(history: History, children: view()) {
     <hgroup><h2 id="heading" tabindex="-1">{title}</h2><p>{detail}</p></hgroup>
     if ending(history) == :wash and laundry(history) is some(plan) {
       <Washing plan={plan}/>
-    } else {
+    } else if ending(history) != :lacks_details {
       if not history.may_remain().is_empty() {
         <p class="alert warning">
           "If it’s damp, let it dry in the air. Keep it out of the dryer, and don’t iron it."

@@ -31,6 +31,6 @@ fn explain(obstacle: Hazard) -> Text? {
     :reacts_with_chlorine => "can react dangerously with the chlorine bleach that was tried"
     :would_set(part) => "would set any {part_names([part])} that’s left"
     :damp => "only works on dry cloth"
-    :unrinsed => none
+    :unrinsed | :lacks_details => none
   }
 }
