@@ -3,7 +3,7 @@ import ./history { History }
 import ./precautions { can_be_rinsed, is_rinsed_clean, is_safe }
 import ./safety { hazard }
 import ./stains { Part }
-import ./treatments { Treatment, lifts, remedies, sets }
+import ./treatments { Treatment, lifts, remedies, steps }
 
 // More goes than this wear the cloth more than they help.
 const max_uses = 3
@@ -16,8 +16,9 @@ pub fn next_step(history: History) -> Treatment? {
   claim if result is some(next) { is_safe(history, next) }
 
   // A step is one that has directions and a row in the fiber table, and needs only what's at hand.
+  claim if result is some(next) { steps.has(next) }
   claim if result is some(next) and next is not :blot | :rinse | :air_dry | :cold_water {
-    remedies.has(next) and history.intake.supplies.has(next)
+    history.intake.supplies.has(next)
   }
 
   // The steps don't end with a product left in cloth that could be rinsed.

@@ -45,6 +45,9 @@ pub const remedies: List<Treatment> = [
 // The remedies that someone may not have at hand.
 pub const supplies: List<Treatment> = remedies.filter(remedy => remedy != :cold_water)
 
+// All that can be proposed as a step.
+pub const steps: List<Treatment> = remedies + [:blot, :rinse, :air_dry]
+
 pub fn Treatment.noun(self) -> Text { @label.lower_ascii() }
 
 pub fn Treatment.is_product(self) -> Bool { @medium is :powder | :liquid | :bath }

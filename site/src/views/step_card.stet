@@ -20,7 +20,9 @@ pub view StepCard(history: History, step: Treatment, on.answer: Outcome, buttons
       <h2 id="heading" tabindex="-1">{steps.headline(history, step)}</h2>
       <p>{steps.reason(step)}</p>
     </hgroup>
-    if steps.caution(history, step) is some(caution) { <p class="alert warning">{caution}</p> }
+    if steps.caution(step, history.is_on_cloth(:chlorine_bleach)) is some(caution) {
+      <p class="alert warning">{caution}</p>
+    }
     if asks_about_patch(history, step) {
       <PatchTest step={step} has_changed={edit @answers.has_patch_changed}/>
     }

@@ -1,8 +1,24 @@
 // How each step is put to the person.
 import ../rules/history { History }
 import ../rules/questions { targets }
-import ../rules/treatments { Treatment }
+import ../rules/treatments { Treatment, steps }
+import ./mentions { keeps_to }
 import ./phrases { part_names, residue_names }
+
+// No step's words bring in another product, or heat or water that the step doesn't have.
+claim stray_lines.is_empty()
+
+const stray_lines: List<Text> =
+  steps.flat_map(step => all_lines(step).filter(line => not keeps_to(step, line)))
+
+expect stray_lines == []  // This one prints them.
+
+fn all_lines(step: Treatment) -> List<Text> {
+  var lines: List<Text> = [reason(step), preparation(step) else "", patch_test(step)]
+  for has_chlorine in [false, true] { lines.push(caution(step, has_chlorine) else "") }
+  for is_washable in [false, true] { lines += method(step, is_washable) }
+  lines
+}
 
 pub fn headline(history: History, step: Treatment) -> Text {
   match step {
@@ -54,8 +70,8 @@ pub table preparation(step: Treatment) -> Str? {
   else           => none
 }
 
-pub fn caution(history: History, step: Treatment) -> Str? {
-  if step.is_rinse() and history.is_on_cloth(:chlorine_bleach) {
+pub fn caution(step: Treatment, has_chlorine: Bool) -> Str? {
+  if step.is_rinse() and has_chlorine {
     return "There’s chlorine bleach in the cloth. Open a window and wear gloves. If your eyes or throat sting, get into fresh air."
   }
 
@@ -79,7 +95,19 @@ pub fn patch_test(step: Treatment) -> Text {
 }
 
 pub fn directions(history: History, step: Treatment) -> List<Text> {
-  water = if history.intake.garment.care.is_washable() {
+  // A rinse also names what it's to take out, and those lines are only tested.
+  claim every line in result {
+    method(step, history.intake.garment.care.is_washable()).has(line)
+      or (step.is_rinse() and where_else_to_rinse(history.unrinsed()).has(line))
+  }
+
+  lines = method(step, history.intake.garment.care.is_washable())
+  if not step.is_rinse() { return lines }
+  lines[..1] + where_else_to_rinse(history.unrinsed()) + lines[1..]
+}
+
+fn method(step: Treatment, is_washable: Bool) -> List<Text> {
+  water = if is_washable {
     "Run cold water through the spot from the back, for two minutes."
   } else {
     "Lay the spot on a towel, and sponge it several times with cold water. Don’t soak it."
@@ -106,8 +134,7 @@ pub fn directions(history: History, step: Treatment) -> List<Text> {
       wait,
       "Shake it off, and brush away the rest.",
     ]
-    :cold_water | :rinse =>
-      [Text(water)] + where_else_to_rinse(history.unrinsed()) + ["Press it between dry towels."]
+    :cold_water | :rinse => [water, "Press it between dry towels."]
     :alcohol | :acetone => [
       "Lay the stain face down on a pad of white cloth.",
       "Dab the back with a little {step.noun()}.",

@@ -19,6 +19,38 @@ test "no step's directions bring in heat or another product" {
   }
 }
 
+test "a step's headline brings in nothing else, whatever is on the cloth" (tried: List<Treatment>) {
+  var history = spilled(:mystery)
+  history.intake.tried = tried
+  for step in steps.filter(other => other != :rinse) {
+    expect keeps_to(step, headline(history, step))
+  }
+}
+
+test "a rinse names a product only as what's to come out" {
+  for product in Treatment.all.filter(tried => tried.is_product()) {
+    var history = spilled(:tea)
+    history.intake.tried = [product]
+    for line in [headline(history, :rinse)] + directions(history, :rinse) {
+      expect keeps_to(:rinse, line.replace(residue_names([product]), ""))
+    }
+  }
+}
+
+test "each product that can hurt someone comes with its warning" {
+  for step in [Treatment.alcohol, :acetone] {
+    expect (caution(step, false) else "").contains("away from flames")
+  }
+
+  for step in [Treatment.ammonia, :peroxide, :oxygen_bleach] {
+    expect (caution(step, false) else "").contains("gloves")
+  }
+
+  for step in [Treatment.rinse, :cold_water] {
+    expect (caution(step, true) else "").contains("Open a window") and caution(step, false) is none
+  }
+}
+
 test "a garment that can't be washed is sponged, and never held under the tap" {
   expect all_words(spilled(:tea, care: :dry_clean), :cold_water).contains("sponge")
   expect all_words(spilled(:tea, care: :hand_wash), :cold_water).contains("run cold water")

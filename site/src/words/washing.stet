@@ -1,4 +1,22 @@
 import ../rules/endings { Laundry }
+import ../rules/treatments { Treatment }
+import ./mentions { keeps_to }
+
+// The words bring in no machine, heat or product that the plan doesn't allow.
+claim every_plan_is_kept_to
+
+const every_plan_is_kept_to = Treatment.all.filter(wash => wash.is_wash()).all(wash => {
+  [(false, false), (false, true), (true, false), (true, true)].all(
+    ((may_tumble_dry, may_iron)) => is_kept_to(Laundry { wash, may_tumble_dry, may_iron })
+  )
+})
+
+fn is_kept_to(plan: Laundry) -> Bool {
+  [washing, drying, ironing] = washing_directions(plan) else return false
+  keeps_to(plan.wash, washing)
+    and keeps_to(if plan.may_tumble_dry { :tumble_dry } else { :air_dry }, drying)
+    and keeps_to(if plan.may_iron { :iron } else { :air_dry }, ironing)
+}
 
 pub fn washing_directions(plan: Laundry) -> List<Text> {
   wash = match plan.wash {
