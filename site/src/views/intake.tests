@@ -1,4 +1,6 @@
 import test_tabs { css, open_tab, role }
+import ../words/phrases { residue_names }
+import ./person { ask, heading }
 
 with test_tabs
 
@@ -48,4 +50,10 @@ test "the drawing takes the spills apart, and repeats the label" {
   expect tab.texts(css(".care-label li")) == ["Wool · Nylon", "Dry clean", "Do not iron"]
   tab.type(css("#shade"), "Navy")
   expect tab.attribute(css(".cloth"), "fill") == "#3b4d78"
+}
+
+test "every product can be ticked as tried, and is then rinsed out first" {
+  product = each(Treatment.all.filter(tried => tried.is_product()))
+  tab = ask(["Cooking oil"], ["Cotton"], tried: [product.label], supplies: ["Dish soap"])
+  expect heading(tab) == "Rinse out the {residue_names([product])}"
 }

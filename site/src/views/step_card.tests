@@ -1,0 +1,53 @@
+import json
+import test_tabs { BrowserTab, css, open_tab }
+import ../rules/samples { did, spilled }
+import ../rules/treatments
+import ../words/mentions { keeps_to }
+
+with test_tabs
+
+fn leading_to(step: Treatment) -> History {
+  var history = spilled(match step {
+    :ice | :iron => :white_candle
+    :cornstarch | :enzyme => :oil
+    :cold_water | :ammonia => :urine
+    else => :ink
+  })
+
+  history.intake.supplies = treatments.supplies.filter(supply => supply == step)
+  history.log = match step {
+    :blot => []
+    :rinse => [did(:alcohol)]
+    :ammonia | :air_dry => [did(:cold_water, [(:protein, :same)])]
+    else => [did(:blot)]
+  }
+
+  history
+}
+
+fn opened_at(history: History) -> BrowserTab {
+  tab = open_tab("/")
+  tab.store(:local, "stain", `{"history":` + json.encode(history) + `}`)
+  tab
+}
+
+// No claim says what a view draws, and a view has words of its own.
+test "each step's card shows that step's words, and brings in nothing else" {
+  step = each(treatments.steps)
+  history = leading_to(step)
+  tab = opened_at(history)
+  expect tab.texts(css("#heading")) == [steps.headline(history, step)]
+  expect tab.texts(css(".directions li")) == steps.directions(history, step)
+  if steps.preparation(step) is some(line) { expect tab.is_visible(line) }
+  if steps.caution(step, false) is some(line) { expect tab.is_visible(line) }
+
+  card = tab.texts(css("form"))[0]
+  expect keeps_to(step, if step == :rinse { card.replace("rubbing alcohol", "") } else { card })
+}
+
+test "a rinse is sponged on where the label says dry clean, or is missing" {
+  var history = leading_to(:rinse)
+  history.intake.garment.care = each(:dry_clean, :no_label)
+  expect opened_at(history).texts(css(".directions li"))[0]
+    == "Lay the spot on a towel, and sponge it several times with cold water. Don’t soak it."
+}
