@@ -1,0 +1,129 @@
+// The proofs take the history as given, and the handlers write it. So here someone wanders through
+// the page, keeping their own account of the cloth, and holds each screen's advice to the three
+// rules.
+import random
+import test_tabs { BrowserTab, css }
+import ../rules/fiber_table { ban }
+import ../rules/garments { Fiber }
+import ../rules/stains { Part, Spill, parts_in }
+import ../rules/treatments { Treatment, steps, supplies }
+import ./person { ask, finish_details, heading, patch_changed, patch_is_fine, rinsed }
+
+with test_tabs
+
+data Cloth { fiber: Fiber, remaining: List<Part>, product: Treatment? = none }
+
+fn Cloth.expect_safe(self, next: Treatment) {
+  expect ban(next, @fiber) is none
+  expect not next.is_product() or @product is none or @product == next
+  expect not next.is_hot or @remaining.all(part => part is :wax | :grit)
+}
+
+fn step_shown(tab: BrowserTab) -> Treatment? {
+  title = heading(tab)
+  if title.contains("ook again") { return :air_dry }
+  steps.first_where(step => title.starts_with(step.label))
+}
+
+const washing_words: List<(Str, Treatment)> = [
+  ("Hand wash in", :hand_wash),
+  ("Machine wash cold", :cold_wash),
+  ("Machine wash warm", :warm_wash),
+  ("tumble dry on", :tumble_dry),
+  ("needs ironing", :iron),
+]
+
+fn washing_shown(tab: BrowserTab) -> List<Treatment> {
+  if tab.count(css("details:not([open])")) > 0 { tab.click(css("summary")) }
+  words = tab.texts(css(".directions li")).join(" ")
+  washing_words.filter(pair => words.contains(pair.0)).map(pair => pair.1)
+}
+
+// Answers whatever is asked. A part counts as out once it's been called gone at a dry check.
+fn Cloth.answer(edit self, tab: BrowserTab, edit dice: random.Rng) {
+  is_dry = step_shown(tab) == :air_dry
+  if tab.is_visible(rinsed) { tab.click(rinsed) }
+  for part in tab.texts(css(".remains legend"))
+      .filter_map(label => Part.from_name(label.lower_ascii())) {
+    trace = [
+      "Gone",
+      "Gone",
+      "Can’t tell",
+      if is_dry { "Still there" } else { "No change" },
+    ][dice.below(4)]
+    tab.click("{part.label}: {trace}")
+    @remaining.retain(other => other != part)
+    if not (is_dry and trace == "Gone") { @remaining.push(part) }
+  }
+
+  has_form = tab.is_visible("Continue")
+  if tab.is_visible(patch_is_fine) { tab.click(patch_is_fine) }
+  if has_form { tab.click("Continue") }
+}
+
+fn Cloth.take_step(edit self, tab: BrowserTab, step: Treatment, edit dice: random.Rng) {
+  if step.is_product() { @product = step }
+  if tab.is_visible(patch_changed) and dice.below(5) == 0 {
+    for name in [patch_changed, "Continue"] { tab.click(name) }
+    if dice.below(3) > 0 { @leave(tab, "Fix last answers", edit dice) }
+    return
+  }
+
+  if step is :rinse | :cold_water { @product = none }
+  @answer(tab, edit dice)
+}
+
+// Presses a detour's button, perhaps with the step's product already on the cloth.
+fn Cloth.leave(edit self, tab: BrowserTab, detour: Str, edit dice: random.Rng) {
+  if not tab.is_visible(detour) { return }
+  has_begun = dice.below(2) == 0
+  if has_begun and step_shown(tab) is some(step) and step.is_product() {
+    @expect_safe(step)
+    @product = step
+    if dice.below(2) == 0 { tab.click(patch_is_fine) }
+  }
+
+  tab.click(detour)
+  if tab.is_visible("No, none") {
+    tab.click(if has_begun { "Yes, some has" } else { "No, none" })
+  }
+
+  if detour == "Edit details" { finish_details(tab) }
+  if detour == "Fix last answers" { @answer(tab, edit dice) }
+}
+
+const detours: List<Str> = [
+  "Skip this one", "Stop here", "Keep trying", "Fix last answers", "Edit details",
+]
+
+test "whatever is skipped, stopped, fixed or reloaded, what's on the screen is safe for the cloth" {
+  set_time_limit(120s)
+  var dice = random.new(each(0..30))
+  spill = [Spill.gravy, :colored_candle, :coffee, :oil][dice.below(4)]
+  var cloth = Cloth {
+    fiber: [Fiber.linen, :wool, :elastane][dice.below(3)],
+    remaining: parts_in(spill),
+  }
+
+  tab = ask(
+    [spill.label],
+    ["Cotton", cloth.fiber.label, "Machine wash warm"],
+    supplies: supplies.map(supply => supply.label),
+  )
+
+  for _ in 0..20 {
+    if dice.below(10) == 0 { tab.reload() }
+    shown = step_shown(tab)
+    match shown {
+      some(step) => cloth.expect_safe(step)
+      none => for treatment in washing_shown(tab) { cloth.expect_safe(treatment) }
+    }
+
+    if shown is some(step) and dice.below(4) > 0 {
+      cloth.take_step(tab, step, edit dice)
+    } else {
+      detour = detours[dice.below(detours.size)]
+      cloth.leave(tab, detour, edit dice)
+    }
+  }
+}
