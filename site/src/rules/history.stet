@@ -5,7 +5,7 @@ import ./precautions { changed_a_patch, was_last_seen_gone }
 import ./promises {
   has_rinse_from, reports_gone, reports_on, was_last_seen_gone_when_dry, was_rinsed_since_ticked,
 }
-import ./stains { Part, Spill, parts_of }
+import ./stains { Part, Spill, parts_in, parts_of }
 import ./treatments { Treatment }
 
 pub data Intake is Json {
@@ -82,7 +82,13 @@ pub fn History.lacks_details(self) -> Bool {
   @intake.spills.is_empty() or @intake.garment.fibers.is_empty()
 }
 
-pub fn History.parts(self) -> List<Part> { parts_of(@intake.spills) }
+pub fn History.parts(self) -> List<Part> {
+  claim every part: Part {
+    result.has(part) == any spill in @intake.spills { parts_in(spill).has(part) }
+  }
+
+  parts_of(@intake.spills)
+}
 
 pub fn History.status(self, part: Part) -> Status {
   claim (result == :gone) == was_last_seen_gone_when_dry(@log, part)
@@ -156,6 +162,8 @@ pub fn History.has_failed_patch(self, treatment: Treatment) -> Bool {
 }
 
 pub fn History.failed_patches(self) -> List<Treatment> {
+  claim every treatment: Treatment { result.has(treatment) == changed_a_patch(self, treatment) }
+
   Treatment.all.filter(treatment => @has_failed_patch(treatment))
 }
 
