@@ -13,7 +13,9 @@ It's written in Stet, whose pages are experimental, and has only been tried in C
 
 - **A part "may remain"** until you report it gone from dry cloth, since wet cloth hides grease and sugar. "Can’t tell" never counts as gone.
 - **A cleaning product** includes powders, the last wash's detergent and a drop on the test patch. Whatever was tried beforehand is taken to be unrinsed. A cold water treatment counts as a rinse. What a wash leaves is called "laundry detergent", and is rinsed only from the spot and the seam that's used for test patches.
-- **"Dry clean"** and a missing label allow sponging, but no soak or bleach. **"Dry clean only"** allows nothing wet. A garment that can't be washed gets a note even when its stain is out.
+- **"Dry clean"** and a missing label allow sponging, but no soak or bleach. With no label, the last wash is by hand, and only for fibers that could take a machine. **"Dry clean only"** allows nothing wet. A garment that can't be washed gets a note even when its stain is out.
+- **A rinse that stopped at its test patch** has cleared nothing. If you fix that answer while a product is in the cloth, the step reads "started but not finished", and the rinse still has to be done.
+- **There's no advice without a spill and a fiber.** A saved stain that lacks one keeps its steps, and asks you to edit the details.
 
 ## Editing the details
 
@@ -26,30 +28,39 @@ A remedy gets no extra goes from an edit, even for a new spill. A changed patch 
 
 ## What's proved
 
-These hold for any spill, garment, answers and edits, for each step that's chosen and for the wash, dryer and iron at the end. They're stated in [promises.stet](site/src/rules/promises.stet).
+These hold for any spill, garment, answers and edits. They cover each step that's chosen, each supply that you're told to fetch, and the wash, dryer and iron at the end. The first three are in [promises.stet](site/src/rules/promises.stet), and the rest in [precautions.stet](site/src/rules/precautions.stet). Nothing is advised for a stain that has no spill or no fiber.
 
-1. No step uses a treatment that the page's table forbids for any fiber in the garment.
+1. Nothing is advised that the page's table forbids for any fiber in the garment.
 2. A product is only advised once a rinse has followed every different product that you've reported using.
 3. Heat is only advised once every part that heat would set was last reported gone at a dry check, with no spill of it added since.
+4. Nothing is advised that has changed a test patch, and nothing wet if water has, unless you've unticked that.
+5. A treatment that's listed as setting a part waits until that part was last reported gone, on wet cloth or dry.
+6. After chlorine bleach, there's no ammonia, vinegar, alcohol, acetone, peroxide or oxygen bleach, even after a rinse.
+7. The care label and its warnings are obeyed, so a "dry clean only" garment is never wetted or heated. Peroxide is only for whites.
+8. The iron and the dryer wait for a rinse after every product that you've reported.
 
 So are these.
 
-- No step uses a treatment that has changed a test patch, unless you've unticked that, or one that's listed as setting a part that's still showing.
-- After chlorine bleach, no step uses ammonia, vinegar, alcohol, acetone, peroxide or oxygen bleach, even after a rinse.
-- No step wets or heats a "dry clean only" garment.
-- The steps don't end with a product in the cloth, unless the safety check refuses a rinse. When it refuses one is only tested.
-- The stain is called out exactly when every part of it was last reported gone at a dry check, with no spill of it added since.
-- The table forbids for an unknown fiber whatever it forbids for any cloth. That leaves out leather.
-- Fixing an answer or editing the details forgets no product that was used, unless you untick it under "Tried".
-- An edit keeps every step and answer, and one that changes nothing leaves all that the advice and the note are made from as it was. The details reopen with only your own ticks under "Tried".
-- An edit follows the two rules for what the page can't know, and changes no other part's status.
+- **The steps** use only supplies that are at hand. They don't end with a product in the cloth, unless it's leather or "dry clean only", water changed a patch, or a spill or a fiber is missing.
+- **The ending.** The stain is called out exactly when it has a spill and a fiber, and every part was last reported gone at a dry check, with no spill of it added since. Until then, any wash is cold, with no dryer or iron. A washable garment gets a wash if it can be rinsed, has no product left in it and has no changed patch.
+- **The answers.** Every product and the iron get a patch test, and a dry check asks about every part that may remain. A step that's recorded as finished has each answer as it was given. No part is gone, and no product is rinsed out, unless you said so.
+- **Fixing an answer** changes only that step's answers, and takes no product out of the cloth.
+- **An edit** keeps every step and answer, and forgets no product unless you untick it under "Tried". It follows the two rules for what the page can't know, and changes no other part's status. One that changes nothing leaves all that the advice and the note are made from as it was. The details reopen with only your own ticks under "Tried".
+- **The words.** No step's reason, preparation, caution, patch test or directions, and no washing directions, use a listed word for another product, or for heat or water that the treatment doesn't have.
+- **The tables.** Which parts heat sets, what else sets a part, and which treatments are hot, wet or products are each said twice, and the two agree. The fiber table forbids for an unknown fiber whatever it forbids for any cloth, which leaves out leather.
+
+### Where the proofs stop
+
+- They start from the saved history, and end at the treatment and its words. The handlers that write the history and the views that draw the advice are only tested.
+- The claims about words go by the lists in [mentions.stet](site/src/words/mentions.stet), which also let off a few phrases such as "don’t iron it". A product or a source of heat under another name would get past them. They leave out the headlines, and the lines in which a rinse says where else to rinse.
+- "The plan, if all goes well" supposes that each step works, so it can list the iron before that's safe.
 
 ## What's only tested
 
-- That the steps come in a useful order, use only what's at hand, and reach an end. A remedy is repeated while it helps, up to three times. A product that was already tried goes last. Two changed patches end the work, and one that water changed rules out every liquid.
-- The rest of the care label, and that peroxide is only for whites.
-- All that's worded or drawn: the directions, the note, the plan, the picture, the timer and the fiber table.
-- Recording your answers, skipping and stopping, saving, and sharing a stain between tabs.
+- That the steps come in a useful order, don't give up early, and reach an end. A remedy is repeated while it helps, up to three times. A product that was already tried goes last. Two changed patches end the work. Cornstarch and the iron wait for dry cloth.
+- The cells of the fiber table, and which parts each spill has.
+- All that's drawn, and the rest of the wording: the headlines, the note, the plan, the picture, the timer and the fiber table.
+- Adding your answers to the history, skipping and stopping, saving, and sharing a stain between tabs. [One test](site/src/views/wanderer.tests) mixes steps, detours and reloads, and holds each screen to the first three rules.
 - Holding on to the work while the details are open, asking a fixed step's questions as they were first asked, and opening a stain that an earlier version saved.
 
 Printing isn't tested. A step's unsent answers and its timer don't outlast a reload, and the timer makes no sound.
