@@ -1,5 +1,5 @@
 import test_tabs { BrowserTab, css }
-import ./person { ask, follow, heading, patch_changed, patch_is_fine, rinsed }
+import ./person { ask, edit_details, follow, heading, patch_changed, patch_is_fine, rinsed }
 
 with test_tabs
 
@@ -91,4 +91,21 @@ test "cold water that had nothing to rinse out is fixed like any other remedy" {
   tab.click("Fix last answers")
   follow(tab, "Cold water, for the tannin", [patch_is_fine, "Tannin: Gone"])
   expect tab.texts(css(".done")) == ["Scrape and blot", "Cold water tannin looked gone"]
+}
+
+test "fixing the iron's answers doesn't say how to iron blood and nylon that were added since" {
+  tab = ask(["Colored candle"], ["Cotton", "Hand wash"], supplies: ["Rubbing alcohol", "Warm iron"])
+  follow(tab, "Scrape and blot")
+  follow(tab, "Rubbing alcohol, for the color", [patch_is_fine, "Color: Gone"])
+  follow(tab, "Rinse out the rubbing alcohol", [patch_is_fine, rinsed])
+  follow(tab, "Let it dry, then look again", ["Wax: Still there", "Color: Gone"])
+  advice = ["Nothing is left that heat would set", "Put the iron on", "Press for three seconds"]
+  expect advice.all(words => tab.screen().contains(words))
+  follow(tab, "Warm iron, for the wax", [patch_is_fine, "Wax: Fainter"])
+
+  edit_details(tab, ["Blood", "2. Label", "Nylon"])
+  tab.click("Fix last answers")
+  expect advice.filter(words => tab.screen().contains(words)) == []
+  follow(tab, "Warm iron, for the wax", [patch_is_fine, "Wax: Gone"])
+  expect heading(tab) == "Cold water, for the protein"
 }
