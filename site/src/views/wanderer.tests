@@ -6,23 +6,29 @@ import test_tabs { BrowserTab, css }
 import ../rules/fiber_table { ban }
 import ../rules/garments { Fiber }
 import ../rules/stains { Part, Spill, parts_in }
-import ../rules/treatments { Treatment, steps, supplies }
+import ../rules/treatments { Treatment, supplies }
+import ../words/steps { patch_test, preparation, reason }
 import ./person { ask, finish_details, heading, patch_changed, patch_is_fine, rinsed }
 
 with test_tabs
 
-data Cloth { fiber: Fiber, remaining: List<Part>, product: Treatment? = none }
+data Cloth {
+  fibers: List<Fiber>,
+  remaining: List<Part>,
+  products: List<Treatment> = [],
+  added: List<Text> = [],
+}
 
 fn Cloth.expect_safe(self, next: Treatment) {
-  expect ban(next, @fiber) is none
-  expect not next.is_product() or @product is none or @product == next
+  expect @fibers.all(fiber => ban(next, fiber) is none)
+  expect not next.is_product() or @products.all(product => product == next)
   expect not next.is_hot or @remaining.all(part => part is :wax | :grit)
 }
 
 fn step_shown(tab: BrowserTab) -> Treatment? {
   title = heading(tab)
   if title.contains("ook again") { return :air_dry }
-  steps.first_where(step => title.starts_with(step.label))
+  treatments.steps.first_where(step => title.starts_with(step.label))
 }
 
 const washing_words: List<(Str, Treatment)> = [
@@ -37,6 +43,17 @@ fn washing_shown(tab: BrowserTab) -> List<Treatment> {
   if tab.count(css("details:not([open])")) > 0 { tab.click(css("summary")) }
   words = tab.texts(css(".directions li")).join(" ")
   washing_words.filter(pair => words.contains(pair.0)).map(pair => pair.1)
+}
+
+// The steps that the screen recommends, or says how to do, whatever kind of screen it is.
+fn instructions_shown(tab: BrowserTab) -> List<Treatment> {
+  (screen, titled) = (tab.screen(), step_shown(tab))
+  treatments.steps.filter(step => {
+    screen.contains(reason(step))
+      or (preparation(step) is some(line) and screen.contains(line))
+      or (titled == step
+        and (screen.contains(patch_test(step)) or tab.count(css(".directions")) > 0))
+  })
 }
 
 // Answers whatever is asked. A part counts as out once it's been called gone at a dry check.
@@ -62,15 +79,16 @@ fn Cloth.answer(edit self, tab: BrowserTab, edit dice: random.Rng) {
 }
 
 fn Cloth.take_step(edit self, tab: BrowserTab, step: Treatment, edit dice: random.Rng) {
-  if step.is_product() { @product = step }
+  if step.is_product() { @products.push(step) }
   if tab.is_visible(patch_changed) and dice.below(5) == 0 {
     for name in [patch_changed, "Continue"] { tab.click(name) }
     if dice.below(3) > 0 { @leave(tab, "Fix last answers", edit dice) }
     return
   }
 
-  if step is :rinse | :cold_water { @product = none }
+  if step is :rinse | :cold_water { @products = [] }
   @answer(tab, edit dice)
+  if step.is_product() and dice.below(2) == 0 { @leave(tab, "Edit details", edit dice) }
 }
 
 // Presses a detour's button, perhaps with the step's product already on the cloth.
@@ -79,7 +97,7 @@ fn Cloth.leave(edit self, tab: BrowserTab, detour: Str, edit dice: random.Rng) {
   has_begun = dice.below(2) == 0
   if has_begun and step_shown(tab) is some(step) and step.is_product() {
     @expect_safe(step)
-    @product = step
+    @products.push(step)
     if dice.below(2) == 0 { tab.click(patch_is_fine) }
   }
 
@@ -88,26 +106,50 @@ fn Cloth.leave(edit self, tab: BrowserTab, detour: Str, edit dice: random.Rng) {
     tab.click(if has_begun { "Yes, some has" } else { "No, none" })
   }
 
-  if detour == "Edit details" { finish_details(tab) }
+  for step in instructions_shown(tab) { @expect_safe(step) }
   if detour == "Fix last answers" { @answer(tab, edit dice) }
+  if detour == "Edit details" {
+    @edit_details(tab, edit dice)
+    if dice.below(2) == 0 { @leave(tab, "Fix last answers", edit dice) }
+  }
+}
+
+// Adds a spill, a fiber, a product or nothing.
+fn Cloth.edit_details(edit self, tab: BrowserTab, edit dice: random.Rng) {
+  choice = ["Blood", "Acetate", "Bar soap", "Nothing"][dice.below(4)]
+  if @added.has(choice) { return finish_details(tab) }
+  @added.push(choice)
+  match choice {
+    "Blood" => {
+      finish_details(tab, [choice])
+      @remaining += [:protein, :color]
+    }
+    "Acetate" => {
+      finish_details(tab, ["2. Label", choice])
+      @fibers.push(:acetate)
+    }
+    "Bar soap" => {
+      finish_details(tab, ["3. Tried", choice])
+      @products.push(:bar_soap)
+    }
+    else => finish_details(tab)
+  }
 }
 
 const detours: List<Str> = [
   "Skip this one", "Stop here", "Keep trying", "Fix last answers", "Edit details",
 ]
 
-test "whatever is skipped, stopped, fixed or reloaded, what's on the screen is safe for the cloth" {
+test "whatever is skipped, stopped, fixed, edited or reloaded, what's on the screen is safe for the cloth" {
   set_time_limit(120s)
   var dice = random.new(each(0..30))
   spill = [Spill.gravy, :colored_candle, :coffee, :oil][dice.below(4)]
-  var cloth = Cloth {
-    fiber: [Fiber.linen, :wool, :elastane][dice.below(3)],
-    remaining: parts_in(spill),
-  }
+  fiber = [Fiber.linen, :wool, :elastane][dice.below(3)]
+  var cloth = Cloth { fibers: [:cotton, fiber], remaining: parts_in(spill) }
 
   tab = ask(
     [spill.label],
-    ["Cotton", cloth.fiber.label, "Machine wash warm"],
+    ["Cotton", fiber.label, "Machine wash warm"],
     supplies: supplies.map(supply => supply.label),
   )
 
