@@ -6,7 +6,7 @@ import ../rules/planner { next_step }
 import ../rules/treatments { Treatment }
 import ./detour_buttons { Detour, DetourButtons }
 import ./ending { EndingCard }
-import ./step_card { StepCard }
+import ./step_card { QuestionsCard, StepCard }
 
 pub view Advice(history: History) {
   var is_correcting = false
@@ -64,15 +64,13 @@ view Correction(history: History, at: Size, on.close) {
   <p class="alert primary">
     "You’ve already done this step, so don’t repeat it. Just answer again."
   </p>
-  <StepCard
+  <QuestionsCard
     history={before_step(history, at)}
     step={history.log[at].treatment}
     on.answer={finish(value)}
   >
-    view buttons(_) {
-      <button type="button" class="ghost" on.click={finish(none)}>"Keep my answers"</button>
-    }
-  </StepCard>
+    <button type="button" class="ghost" on.click={finish(none)}>"Keep my answers"</button>
+  </QuestionsCard>
 }
 
 // The person was told to keep the water off the stain, so only the patch's answer can be fixed.

@@ -24,7 +24,12 @@ pub view StepCard(history: History, step: Treatment, on.answer: Outcome, buttons
       <p class="alert warning">{caution}</p>
     }
     if asks_about_patch(history, step) {
-      <PatchTest step={step} has_changed={edit @answers.has_patch_changed}/>
+      <section>
+        <h3><Icon name={icons.pipette}/>"Test a hidden patch first"</h3>
+        if steps.preparation(step) is some(preparation) { <p>{preparation}</p> }
+        <p>{steps.patch_test(step)}</p>
+        <PatchQuestion answers={edit @answers}/>
+      </section>
     }
     if @answers.has_patch_changed == true {
       <p class="alert danger" role="alert">
@@ -37,50 +42,72 @@ pub view StepCard(history: History, step: Treatment, on.answer: Outcome, buttons
           for line in steps.directions(history, step) { <li>{line}</li> }
         </ol>
         if steps.minutes(step) > 0 { <Timer minutes={steps.minutes(step)}/> }
-        if asks_about_rinse(history, step) {
-          <div>
-            <Check
-              is_on={@answers.is_rinsed_clear}
-              on.pick={@answers.is_rinsed_clear = not @answers.is_rinsed_clear}
-            >
-              "No suds, powder or smell are left"
-            </Check>
-          </div>
-        }
+        if asks_about_rinse(history, step) { <RinseQuestion answers={edit @answers}/> }
       </section>
-      if not asked_parts(history, step).is_empty() {
-        <WhatRemains history={history} step={step} answers={edit @answers}/>
-      }
+      <WhatRemains history={history} step={step} answers={edit @answers}/>
     }
-    <small class="muted" class.answered={@outcome is not none}>
-      "Answer everything above to continue."
-    </small>
-    <div class="row buttons">
-      buttons(@answers.has_patch_changed)
-      <button class="primary end" disabled={@outcome is none}>
-        "Continue"<Icon name={icons.arrow_right}/>
-      </button>
-    </div>
+    <Continue is_ready={@outcome is not none}>buttons(@answers.has_patch_changed)</Continue>
   </form>
 }
 
-view PatchTest(step: Treatment, edit has_changed: Bool?) {
-  <section>
-    <h3><Icon name={icons.pipette}/>"Test a hidden patch first"</h3>
-    if steps.preparation(step) is some(preparation) { <p>{preparation}</p> }
-    <p>{steps.patch_test(step)}</p>
-    <Chips legend="Did the patch fade, run, pucker or feel different?">
-      <Radio group="patch" is_on={@has_changed == false} on.pick={@has_changed = false}>
-        "No, it’s the same"
+// An earlier step's questions, under the history that it had then. The step may not be safe any
+// more, so nothing here says why or how to do it. `children` go beside Continue.
+pub view QuestionsCard(history: History, step: Treatment, on.answer: Outcome, children: view()) {
+  var answers = Answers {}
+  live outcome = @answers.outcome(history, step)
+
+  <form class="sheet stack" on.submit={if @outcome is some(outcome) { on.answer(outcome) }}>
+    <hgroup>
+      <p class="eyebrow">"Your answers to step {history.log.size + 1}"</p>
+      <h2 id="heading" tabindex="-1">{steps.headline(history, step)}</h2>
+    </hgroup>
+    if asks_about_patch(history, step) { <PatchQuestion answers={edit @answers}/> }
+    if @answers.has_patch_changed != true {
+      if asks_about_rinse(history, step) { <RinseQuestion answers={edit @answers}/> }
+      <WhatRemains history={history} step={step} answers={edit @answers}/>
+    }
+    <Continue is_ready={@outcome is not none}>children()</Continue>
+  </form>
+}
+
+view Continue(is_ready: Bool, children: view()) {
+  <small class="muted" class.answered={is_ready}>"Answer everything above to continue."</small>
+  <div class="row buttons">
+    children()
+    <button class="primary end" disabled={not is_ready}>
+      "Continue"<Icon name={icons.arrow_right}/>
+    </button>
+  </div>
+}
+
+view PatchQuestion(edit answers: Answers) {
+  <Chips legend="Did the patch fade, run, pucker or feel different?">
+    for has_changed in [false, true] {
+      <Radio
+        group="patch"
+        is_on={@answers.has_patch_changed == has_changed}
+        on.pick={@answers.has_patch_changed = has_changed}
+      >
+        if has_changed { "Yes, it changed" } else { "No, it’s the same" }
       </Radio>
-      <Radio group="patch" is_on={@has_changed == true} on.pick={@has_changed = true}>
-        "Yes, it changed"
-      </Radio>
-    </Chips>
-  </section>
+    }
+  </Chips>
+}
+
+view RinseQuestion(edit answers: Answers) {
+  <div>
+    <Check
+      is_on={@answers.is_rinsed_clear}
+      on.pick={@answers.is_rinsed_clear = not @answers.is_rinsed_clear}
+    >
+      "No suds, powder or smell are left"
+    </Check>
+  </div>
 }
 
 view WhatRemains(history: History, step: Treatment, edit answers: Answers) {
+  if asked_parts(history, step).is_empty() { return }
+
   <section class="remains">
     <h3><Icon name={icons.search}/>"What remains?"</h3>
     for part in asked_parts(history, step) {
