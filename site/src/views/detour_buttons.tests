@@ -109,3 +109,12 @@ test "fixing the iron's answers doesn't say how to iron blood and nylon that wer
   follow(tab, "Warm iron, for the wax", [patch_is_fine, "Wax: Gone"])
   expect heading(tab) == "Cold water, for the protein"
 }
+
+test "a remedy that stopped at its patch by a slip still gets its go" {
+  tab = at_dish_soap()
+  follow(tab, "Dish soap, for the grease", [patch_changed])
+  tab.click("Fix last answers")
+  expect not tab.screen().contains("You’ve already done this step")
+  expect heading_after(tab, ["The patch is fine, but I stopped there"])
+    == "Dish soap again, for the grease"
+}
