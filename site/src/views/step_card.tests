@@ -3,6 +3,7 @@ import test_tabs { BrowserTab, css, open_tab }
 import ../rules/samples { did, spilled }
 import ../rules/treatments
 import ../words/mentions { keeps_to }
+import ./person { patch_changed }
 
 with test_tabs
 
@@ -50,4 +51,16 @@ test "a rinse is sponged on where the label says dry clean, or is missing" {
   history.intake.garment.care = each(:dry_clean, :no_label)
   expect opened_at(history).texts(css(".directions li"))[0]
     == "Lay the spot on a towel, and sponge it several times with cold water. Don’t soak it."
+}
+
+test "any step that stopped at a patch which was fine is left unfinished, and proposed again" {
+  step = each(treatments.steps.filter(tested => tested is not :blot | :air_dry))
+  tab = opened_at(leading_to(step))
+  directions = tab.texts(css(".directions li"))
+  for name in [patch_changed, "Continue", "Fix last answers"] { tab.click(name) }
+  tab.click(
+    if step == :rinse { "No, it’s the same" } else { "The patch is fine, but I stopped there" }
+  )
+  expect tab.texts(css(".done")).last() == "{step.label} started but not finished"
+  expect tab.texts(css(".directions li")) == directions
 }
