@@ -61,9 +61,18 @@ view Correction(history: History, at: Size, on.close) {
     return
   }
 
-  <p class="alert primary">
-    "You’ve already done this step, so don’t repeat it. Just answer again."
-  </p>
+  if history.log[at].outcome == :patch_changed {
+    <p class="alert primary">
+      "This step stopped at its test patch. Only say what remains if you had treated the stain too."
+    </p>
+    <div>
+      <button on.click={finish(:abandoned)}>"The patch is fine, but I stopped there"</button>
+    </div>
+  } else {
+    <p class="alert primary">
+      "You’ve already done this step, so don’t repeat it. Just answer again."
+    </p>
+  }
   <QuestionsCard
     history={before_step(history, at)}
     step={history.log[at].treatment}
