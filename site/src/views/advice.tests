@@ -102,3 +102,20 @@ test "there's no advice without a spill and a fiber" {
   for name in ["Unknown", "4. Supplies", "Get advice"] { tab.click(name) }
   expect heading(tab) == "Scrape and blot"
 }
+
+test "a wash's detergent is rinsed from the whole garment before it's all soaked in bleach" {
+  tab = ask(
+    ["Ballpoint ink"],
+    ["Cotton", "Machine wash warm"],
+    tried: ["Cold machine wash"],
+    supplies: ["Oxygen bleach"],
+  )
+  follow(tab, "Rinse out the laundry detergent", [patch_is_fine, rinsed])
+  expect heading(tab) == "Oxygen bleach, for the color"
+  expect tab.texts(css(".directions li")) == [
+    "If you haven’t yet, rinse the laundry detergent out of the whole garment, in cold water.",
+    "Push the whole garment under, so that it soaks evenly.",
+    "Leave it for 60 minutes.",
+    "Lift it out, and squeeze it gently.",
+  ]
+}
