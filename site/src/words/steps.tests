@@ -1,5 +1,7 @@
-import ../rules/samples { did, spilled }
-import ../rules/treatments { remedies }
+import ../rules/planner { next_step }
+import ../rules/samples { Reply, answer, did, spilled }
+import ../rules/stains { Spill }
+import ../rules/treatments { remedies, supplies }
 import ./note { note }
 
 fn all_words(history: History, step: Treatment) -> Text {
@@ -99,4 +101,40 @@ test "whatever was tried, a rinse and the note name each thing that it left once
   for words in lists[..] + [all_words(history, :rinse), all_words(history, :cold_water)] {
     expect not words.contains("wash")
   }
+}
+
+// The promise takes the garment as one place. This follows the words, and keeps track of what's in
+// the cloth away from the spot and the test seam. What was tried may have gone anywhere.
+test "two products don't meet on the rest of the garment either" (
+  spill: Spill,
+  tried: List<Treatment>,
+  at_hand: List<Treatment>,
+  replies: List<Reply>,
+) {
+  for supply in supplies {
+    var history = spilled(spill), elsewhere = tried.filter_map(left_by)
+    history.intake.tried = tried
+    history.intake.supplies = at_hand + [supply]
+    for reply in replies {
+      step = next_step(history) else break
+      is_followed = reply.outcome(history, step) != :patch_changed
+      lines = directions(history, step)
+      expect lines.any(soaks_it_all) == (step.medium == :bath)
+      for line in lines {
+        if not is_followed { break }
+        if soaks_it_all(line) {
+          expect elsewhere.filter(name => name != step.noun()) == []
+          elsewhere.push(step.noun())
+        } else if line.contains("wherever else") or line.contains("whole garment") {
+          elsewhere.retain(name => not line.contains(name))
+        }
+      }
+
+      answer(edit history, reply)
+    }
+  }
+}
+
+fn soaks_it_all(line: Text) -> Bool {
+  line.contains("whole garment") and not line.contains("rinse")
 }
