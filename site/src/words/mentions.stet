@@ -47,6 +47,7 @@ const harmless_phrases: List<Str> = [
   "that has no enzymes or bleach",
   "never let ammonia meet chlorine bleach",
   "there’s chlorine bleach in the cloth",
+  "the laundry detergent out of",
   "what’s still wet",
   "if it’s damp",
 ]

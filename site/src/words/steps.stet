@@ -16,7 +16,10 @@ expect stray_lines == []  // This one prints them.
 fn all_lines(step: Treatment) -> List<Text> {
   var lines: List<Text> = [reason(step), preparation(step) else "", patch_test(step)]
   for has_chlorine in [false, true] { lines.push(caution(step, has_chlorine) else "") }
-  for is_washable in [false, true] { lines += method(step, is_washable) }
+  for is_washable in [false, true] {
+    for has_detergent in [false, true] { lines += method(step, is_washable, has_detergent) }
+  }
+
   lines
 }
 
@@ -95,22 +98,32 @@ pub fn patch_test(step: Treatment) -> Text {
 }
 
 pub fn directions(history: History, step: Treatment) -> List<Text> {
+  spec own = method(step, history.intake.garment.care.is_washable(), was_washed(history))
+
   // A rinse also names what it's to take out, and those lines are only tested.
   claim every line in result {
-    method(step, history.intake.garment.care.is_washable()).has(line)
-      or (step.is_rinse() and where_else_to_rinse(history.unrinsed()).has(line))
+    own.has(line) or (step.is_rinse() and where_else_to_rinse(history.unrinsed()).has(line))
   }
 
-  lines = method(step, history.intake.garment.care.is_washable())
+  lines = method(step, history.intake.garment.care.is_washable(), was_washed(history))
   if not step.is_rinse() { return lines }
   lines[..1] + where_else_to_rinse(history.unrinsed()) + lines[1..]
 }
 
-fn method(step: Treatment, is_washable: Bool) -> List<Text> {
+fn was_washed(history: History) -> Bool { history.intake.tried.any(tried => tried.is_wash()) }
+
+fn method(step: Treatment, is_washable: Bool, has_detergent: Bool) -> List<Text> {
   water = if is_washable {
     "Run cold water through the spot from the back, for two minutes."
   } else {
     "Lay the spot on a towel, and sponge it several times with cold water. Don’t soak it."
+  }
+
+  // A rinse leaves a wash's detergent everywhere but the spot and the seam, and a soak goes there.
+  before_soak: List<Text> = if has_detergent {
+    ["If you haven’t yet, rinse the laundry detergent out of the whole garment, in cold water."]
+  } else {
+    []
   }
 
   wait = "Leave it for {minutes(step)} minutes."
@@ -140,7 +153,7 @@ fn method(step: Treatment, is_washable: Bool) -> List<Text> {
       "Dab the back with a little {step.noun()}.",
       "Keep moving to a clean part of the pad, until no more comes out.",
     ]
-    :oxygen_bleach => [
+    :oxygen_bleach => before_soak + [
       "Push the whole garment under, so that it soaks evenly.",
       wait,
       "Lift it out, and squeeze it gently.",
