@@ -146,6 +146,14 @@ test "a changed patch rules its treatment out until it's unticked, and again if 
   expect heading(tab) == "Rinse out the dish soap"
 }
 
+test "a changed patch that's unticked by a slip can be ticked again after Next and Back" {
+  tab = blotted("Cooking oil", ["Dish soap"])
+  follow(tab, "Dish soap, for the grease", [patch_changed])
+  tick = "Dish soap changed a test patch"
+  edit_details(tab, ["3. Tried", tick, "Next", "Back", tick])
+  expect tab.texts(css(".ahead")) == ["Rinse", "Air drying"]
+}
+
 test "a patch that was wrongly reported as changed can still be fixed after an edit" {
   tab = blotted("Cooking oil", ["Dish soap"])
   follow(tab, "Dish soap, for the grease", [patch_changed])
