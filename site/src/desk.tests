@@ -1,6 +1,6 @@
 // Editing the details of a stain that's being worked on.
 import test_tabs { BrowserTab, css, open_tab, role }
-import ./rules/samples { Reply, answer, did, spilled }
+import ./rules/samples { Reply, answer, did, failed_patch, spilled }
 import ./rules/stains { Spill }
 import ./views/person {
   ask, copied_note, edit_details, finish_details, follow, heading, patch_changed, patch_is_fine,
@@ -152,6 +152,26 @@ test "a changed patch that's unticked by a slip can be ticked again after Next a
   tick = "Dish soap changed a test patch"
   edit_details(tab, ["3. Tried", tick, "Next", "Back", tick])
   expect tab.texts(css(".ahead")) == ["Rinse", "Air drying"]
+}
+
+test "every box in the details can be put back as it was, after a look at another tab or a reload" {
+  topic = each("2. Label", "3. Tried", "4. Supplies")
+  var history = History { ..spilled(:gravy), log: [failed_patch(:dish_soap), did(:rinse)] }
+  history.intake.tried = [:salt]
+  history.intake.failed_patches = [:vinegar]
+  tab = open_tab("/")
+  tab.store(:local, "stain", json.encode(Saved { history }))
+  before = tab.screen()
+
+  for name in ["Edit details", topic] { tab.click(name) }
+  boxes = tab.texts(css("label:has(input[type=checkbox])"))
+  expect not boxes.is_empty()
+  for box in boxes { tab.click(role(:checkbox, box)) }
+  if each(false, true) { tab.reload() } else { tab.click("1. Spill") }
+  tab.click(topic)
+  for box in boxes { tab.click(role(:checkbox, box)) }
+  finish_details(tab)
+  expect tab.screen() == before
 }
 
 test "a patch that was wrongly reported as changed can still be fixed after an edit" {
