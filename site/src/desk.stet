@@ -21,6 +21,7 @@ var screens_shown = 0
 pub live draft = @store.value.draft
 pub live current = @store.value.history
 pub live is_editing = @store.value.set_aside is not none
+pub live patches_before_edit: List<Treatment> = @store.value.set_aside?.failed_patches() else []
 
 pub fn set_draft(intake: Intake) { @store.change(saved => saved.draft = copy intake) }
 

@@ -120,7 +120,7 @@ view Tried(legend: Str, choices: List<Treatment>, draft: Intake) {
 
 view FailedPatches(draft: Intake) {
   // These stay listed when they're unticked, so that a slip can be put right.
-  var listed = draft.failed_patches
+  var listed = Treatment.all.filter(choice => desk.patches_before_edit.has(choice) or draft.failed_patches.has(choice))
 
   if @listed.is_empty() { return }
   <Chips legend="Ruled out">
