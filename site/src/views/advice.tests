@@ -1,4 +1,4 @@
-import test_tabs { css, open_tab }
+import test_tabs { css, open_tab, wait }
 import ./person { ask, follow, heading, patch_changed, patch_is_fine, rinsed }
 
 with test_tabs
@@ -118,4 +118,18 @@ test "a wash's detergent is rinsed from the whole garment before it's all soaked
     "Leave it for 60 minutes.",
     "Lift it out, and squeeze it gently.",
   ]
+}
+
+test "a soak's timer and a changed patch outlast a reload" {
+  tab = ask(["Ballpoint ink"], ["Cotton", "Hand wash"], supplies: ["Oxygen bleach"])
+  follow(tab, "Scrape and blot")
+  tab.click("Count down 60 minutes")
+  tab.close()
+  wait(1200.5s)
+  later = open_tab("/")
+  expect later.texts(css("[role=timer]")) == ["40:00"]
+
+  later.click(patch_changed)
+  later.reload()
+  expect later.is_checked(patch_changed) and later.count(css(".directions")) == 0
 }
