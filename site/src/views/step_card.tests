@@ -3,7 +3,8 @@ import test_tabs { BrowserTab, css, open_tab }
 import ../rules/samples { did, spilled }
 import ../rules/treatments
 import ../words/mentions { keeps_to }
-import ./person { patch_changed }
+import ./person { patch_changed, patch_is_fine, rinsed }
+import ../rules/stains
 
 with test_tabs
 
@@ -63,4 +64,20 @@ test "any step that stopped at a patch which was fine is left unfinished, and pr
   )
   expect tab.texts(css(".done")).last() == "{step.label} started but not finished"
   expect tab.texts(css(".directions li")) == directions
+}
+
+test "whatever is pressed on any step's card is still there after a reload, and in another tab" {
+  step = each(treatments.steps)
+  (tab, other) = (opened_at(leading_to(step)), open_tab("/"))
+  presses: List<Text> = [patch_is_fine, rinsed, "Count down {steps.minutes(step)} minutes"]
+    + stains.Part.all.map(part => "{part.label}: Gone")
+    + [patch_changed]
+  shown = presses.filter(name => tab.is_visible(name))
+  expect shown.is_empty() == (step == :blot)
+  for name in shown {
+    tab.click(name)
+    before = tab.screen()
+    tab.reload()
+    expect tab.screen() == before and other.screen() == before
+  }
 }
