@@ -4,7 +4,16 @@ import storage
 import widgets/dialog
 import ./rules/detours
 import ./rules/history { Entry, History, Intake, Outcome }
+import ./rules/questions { Answers }
 import ./rules/treatments { Treatment }
+
+// How far the person has got with the step on the screen. It's dropped whenever the history
+// changes, so that an answer is never carried over to cloth that it wasn't about.
+pub data Progress is Json {
+  step: Treatment,
+  answers: Answers = Answers {},
+  timer_ends_at: Moment? = none,
+}
 
 // There's no history while the opening questions are being answered. If they've been reopened, the
 // work so far waits in `set_aside`.
@@ -12,6 +21,13 @@ data Saved is Json {
   draft: Intake = Intake {},
   history: History? = none,
   set_aside: History? = none,
+  progress: Progress? = none,
+}
+
+fn Saved.move_to(edit self, next: History) {
+  if @history != next and @set_aside != next { @progress = none }
+  @history = next
+  @set_aside = none
 }
 
 live store = storage.slot("stain", Saved {})
@@ -28,13 +44,24 @@ pub fn set_draft(intake: Intake) { @store.change(saved => saved.draft = copy int
 pub fn begin(intake: Intake) {
   @store.change(saved => {
     if saved.history is not none { return }
-    saved.history = match saved.set_aside.take() {
+    saved.move_to(match saved.set_aside {
       some(history) => detours.edited(history, intake)
       none => History { intake }
-    }
+    })
   })
 
   show_heading()
+}
+
+// Another version of the page may have proposed a different step, and its answers don't count.
+pub fn progress_with(step: Treatment) -> Progress {
+  if @store.value.progress is some(saved) and saved.step == step { return saved }
+  Progress { step }
+}
+
+pub fn set_progress(next: Progress) {
+  seen = copy @store.value
+  @store.change(saved => if saved == seen { saved.progress = copy next })
 }
 
 pub fn record(treatment: Treatment, outcome: Outcome) {
@@ -56,7 +83,7 @@ pub fn set_stopped(is_stopped: Bool) { update(history => history.is_stopped = is
 pub fn reopen() {
   @store.change(saved => {
     if saved.history is some(history) {
-      saved = Saved { draft: detours.reopened(history), set_aside: history }
+      saved = Saved { ..saved, draft: detours.reopened(history), history: none, set_aside: history }
     }
   })
 
@@ -77,6 +104,7 @@ pub action ask_to_start_over() {
   @store.change(saved => saved = Saved {
     draft: Intake { supplies: saved.draft.supplies },
     set_aside: none,
+    progress: none,
   })
 
   show_heading()
@@ -87,7 +115,7 @@ fn update(change: fn(edit History)) {
   seen = copy (@current else return)
   var next = copy seen
   change(edit next)
-  @store.change(saved => if saved.history == seen { saved.history = copy next })
+  @store.change(saved => if saved.history == seen { saved.move_to(next) })
   show_heading()
 }
 

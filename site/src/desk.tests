@@ -210,6 +210,32 @@ test "fixing an earlier dry check doesn't clear a spill that was added after it"
   expect heading(tab) == "Cold water again, for the tannin"
 }
 
+test "unsent answers outlast an edit that changes nothing, but not one that adds a spill" {
+  tab = blotted("Black coffee")
+  follow(tab, "Cold water, for the tannin", [patch_is_fine, "Tannin: No change"])
+  tab.click("Tannin: Gone")
+  edit_details(tab)
+  expect tab.is_checked("Tannin: Gone")
+  add_tea(tab)
+  expect heading(tab) == "Let it dry, then look again" and not tab.is_checked("Tannin: Gone")
+}
+
+test "a rinse has to be confirmed again for a product that's ticked since" {
+  tab = ask(["Cooking oil"], ["Cotton"], tried: ["Salt"])
+  tab.click(rinsed)
+  edit_details(tab, ["3. Tried", "Bar soap"])
+  expect heading(tab) == "Rinse out the salt and bar soap" and not tab.is_checked(rinsed)
+}
+
+test "unsent answers count only for the step that they were saved with" {
+  step = each(Treatment.cold_water, :vinegar)
+  history = History { ..spilled(:coffee), log: [did(:blot)] }
+  progress = Progress { step, answers: Answers { has_patch_changed: false } }
+  tab = open_tab("/")
+  tab.store(:local, "stain", json.encode(Saved { history, progress }))
+  expect tab.is_checked(patch_is_fine) == (step == :cold_water)
+}
+
 test "no example is offered in place of a stain that's being edited" {
   tab = coffee_that_came_out()
   for name in ["Edit details", role(:button, "Black coffee")] { tab.click(name) }

@@ -1,4 +1,5 @@
 // What the page asks about a step, and how the answers become its outcome.
+import json { Json }
 import ./history { Entry, Finding, History, Outcome, Trace }
 import ./planner { next_step }
 import ./promises { reports_on }
@@ -37,7 +38,7 @@ pub fn targets(history: History, step: Treatment) -> List<Part> {
 }
 
 // The answers that have been given so far.
-pub data Answers {
+pub data Answers is Json {
   has_patch_changed: Bool? = none,
   is_rinsed_clear: Bool = false,
   traces: Map<Part, Trace> = Map(),

@@ -27,7 +27,7 @@ pub view Advice(history: History) {
   if @is_correcting and last_answered(history) is some(at) {
     <Correction key={at} history={history} at={at} on.close={@is_correcting = false}/>
   } else if next_step(history) is some(step) {
-    // The key clears the answers whenever the step changes, even if another tab changed it.
+    // The key closes a question about leaving the step, if another tab has moved on from it.
     <StepCard
       key="{history.log.size} {step.name}"
       history={history}

@@ -120,7 +120,9 @@ view Tried(legend: Str, choices: List<Treatment>, draft: Intake) {
 
 view FailedPatches(draft: Intake) {
   // These stay listed when they're unticked, so that a slip can be put right.
-  var listed = Treatment.all.filter(choice => desk.patches_before_edit.has(choice) or draft.failed_patches.has(choice))
+  var listed = Treatment.all.filter(
+    choice => desk.patches_before_edit.has(choice) or draft.failed_patches.has(choice)
+  )
 
   if @listed.is_empty() { return }
   <Chips legend="Ruled out">

@@ -1,7 +1,9 @@
 // One step: what to do, and the questions about how it went.
 import icons { Icon }
+import ../desk { Progress }
 import ../rules/history { History, Outcome, Trace }
 import ../rules/questions { Answers, asked_parts, asks_about_patch, asks_about_rinse }
+import ../rules/stains { Part }
 import ../rules/treatments { Treatment }
 import ../words/steps
 import ./chips { Check, Chips, Radio }
@@ -9,8 +11,11 @@ import ./timer { Timer }
 
 // `buttons` draws what goes beside Continue, given the answer so far about the test patch.
 pub view StepCard(history: History, step: Treatment, on.answer: Outcome, buttons: view(Bool?)) {
-  var answers = Answers {}
+  live progress = desk.progress_with(step)
+  live answers = @progress.answers
   live outcome = @answers.outcome(history, step)
+
+  fn keep(given: Answers) { desk.set_progress(Progress { ..@progress, answers: given }) }
 
   <form class="sheet stack" on.submit={if @outcome is some(outcome) { on.answer(outcome) }}>
     <hgroup>
@@ -28,7 +33,7 @@ pub view StepCard(history: History, step: Treatment, on.answer: Outcome, buttons
         <h3><Icon name={icons.pipette}/>"Test a hidden patch first"</h3>
         if steps.preparation(step) is some(preparation) { <p>{preparation}</p> }
         <p>{steps.patch_test(step)}</p>
-        <PatchQuestion answers={edit @answers}/>
+        <PatchQuestion answers={@answers} on.pick={keep(value)}/>
       </section>
     }
     if @answers.has_patch_changed == true {
@@ -41,10 +46,18 @@ pub view StepCard(history: History, step: Treatment, on.answer: Outcome, buttons
         <ol class="directions">
           for line in steps.directions(history, step) { <li>{line}</li> }
         </ol>
-        if steps.minutes(step) > 0 { <Timer minutes={steps.minutes(step)}/> }
-        if asks_about_rinse(history, step) { <RinseQuestion answers={edit @answers}/> }
+        if steps.minutes(step) > 0 {
+          <Timer
+            minutes={steps.minutes(step)}
+            ends_at={@progress.timer_ends_at}
+            on.set={desk.set_progress(Progress { ..@progress, timer_ends_at: value })}
+          />
+        }
+        if asks_about_rinse(history, step) {
+          <RinseQuestion answers={@answers} on.pick={keep(value)}/>
+        }
       </section>
-      <WhatRemains history={history} step={step} answers={edit @answers}/>
+      <WhatRemains history={history} step={step} answers={@answers} on.pick={keep(value)}/>
     }
     <Continue is_ready={@outcome is not none}>buttons(@answers.has_patch_changed)</Continue>
   </form>
@@ -61,10 +74,14 @@ pub view QuestionsCard(history: History, step: Treatment, on.answer: Outcome, ch
       <p class="eyebrow">"Your answers to step {history.log.size + 1}"</p>
       <h2 id="heading" tabindex="-1">{steps.headline(history, step)}</h2>
     </hgroup>
-    if asks_about_patch(history, step) { <PatchQuestion answers={edit @answers}/> }
+    if asks_about_patch(history, step) {
+      <PatchQuestion answers={@answers} on.pick={@answers = value}/>
+    }
     if @answers.has_patch_changed != true {
-      if asks_about_rinse(history, step) { <RinseQuestion answers={edit @answers}/> }
-      <WhatRemains history={history} step={step} answers={edit @answers}/>
+      if asks_about_rinse(history, step) {
+        <RinseQuestion answers={@answers} on.pick={@answers = value}/>
+      }
+      <WhatRemains history={history} step={step} answers={@answers} on.pick={@answers = value}/>
     }
     <Continue is_ready={@outcome is not none}>children()</Continue>
   </form>
@@ -80,13 +97,13 @@ view Continue(is_ready: Bool, children: view()) {
   </div>
 }
 
-view PatchQuestion(edit answers: Answers) {
+view PatchQuestion(answers: Answers, on.pick: Answers) {
   <Chips legend="Did the patch fade, run, pucker or feel different?">
     for has_changed in [false, true] {
       <Radio
         group="patch"
-        is_on={@answers.has_patch_changed == has_changed}
-        on.pick={@answers.has_patch_changed = has_changed}
+        is_on={answers.has_patch_changed == has_changed}
+        on.pick={on.pick(Answers { ..answers, has_patch_changed: has_changed })}
       >
         if has_changed { "Yes, it changed" } else { "No, it’s the same" }
       </Radio>
@@ -94,18 +111,24 @@ view PatchQuestion(edit answers: Answers) {
   </Chips>
 }
 
-view RinseQuestion(edit answers: Answers) {
+view RinseQuestion(answers: Answers, on.pick: Answers) {
   <div>
     <Check
-      is_on={@answers.is_rinsed_clear}
-      on.pick={@answers.is_rinsed_clear = not @answers.is_rinsed_clear}
+      is_on={answers.is_rinsed_clear}
+      on.pick={on.pick(Answers { ..answers, is_rinsed_clear: not answers.is_rinsed_clear })}
     >
       "No suds, powder or smell are left"
     </Check>
   </div>
 }
 
-view WhatRemains(history: History, step: Treatment, edit answers: Answers) {
+view WhatRemains(history: History, step: Treatment, answers: Answers, on.pick: Answers) {
+  fn pick(part: Part, trace: Trace) {
+    var next = answers
+    next.traces[part] = trace
+    on.pick(next)
+  }
+
   if asked_parts(history, step).is_empty() { return }
 
   <section class="remains">
@@ -117,8 +140,8 @@ view WhatRemains(history: History, step: Treatment, edit answers: Answers) {
           <Radio
             group="trace-{part.name}"
             aria-label="{part.label}: {label}"
-            is_on={@answers.trace(history, step, part) == trace}
-            on.pick={@answers.traces[part] = trace}
+            is_on={answers.trace(history, step, part) == trace}
+            on.pick={pick(part, trace)}
           >
             {label}
           </Radio>

@@ -4,7 +4,6 @@ import ../rules/samples { did, spilled }
 import ../rules/treatments
 import ../words/mentions { keeps_to }
 import ./person { patch_changed, patch_is_fine, rinsed }
-import ../rules/stains
 
 with test_tabs
 
@@ -70,7 +69,7 @@ test "whatever is pressed on any step's card is still there after a reload, and 
   step = each(treatments.steps)
   (tab, other) = (opened_at(leading_to(step)), open_tab("/"))
   presses: List<Text> = [patch_is_fine, rinsed, "Count down {steps.minutes(step)} minutes"]
-    + stains.Part.all.map(part => "{part.label}: Gone")
+    + Part.all.map(part => "{part.label}: Gone")
     + [patch_changed]
   shown = presses.filter(name => tab.is_visible(name))
   expect shown.is_empty() == (step == :blot)

@@ -1,29 +1,28 @@
 import icons { Icon }
 
 // A silent countdown. It goes by the clock, since a phone stops a page's timers while it's locked.
-pub view Timer(minutes: Int) {
-  var ends_at: Moment? = none
+pub view Timer(minutes: Int, ends_at: Moment?, on.set: Moment?) {
   var now = Clock.now()
-  live seconds_left = @ends_at.map(end => max(0, (end - @now).ms().ceil_div(1000)))
+  live seconds_left = ends_at.map(end => max(0, (end - @now).ms().ceil_div(1000)))
 
   fn start() {
     @now = Clock.now()
-    @ends_at = @now + 1m * minutes
+    on.set(@now + 1m * minutes)
   }
 
   task tick {
     run while (@seconds_left else 0) > 0
 
     loop {
-      await sleep(250ms)
       @now = Clock.now()
+      await sleep(250ms)
     }
   }
 
   <div class="row">
-    <button type="button" on.click={if @ends_at is none { start() } else { @ends_at = none }}>
+    <button type="button" on.click={if ends_at is none { start() } else { on.set(none) }}>
       <Icon name={icons.timer}/>
-      if @ends_at is none { "Count down {minutes} minutes" } else { "Reset" }
+      if ends_at is none { "Count down {minutes} minutes" } else { "Reset" }
     </button>
     match @seconds_left {
       none => {}
