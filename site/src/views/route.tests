@@ -33,3 +33,15 @@ test "the plan and the warnings change course with the answers" {
   expect tab.texts(css(".held-back li"))[..2]
     == ["Dish soap has done all that it can.", "White vinegar changed the test patch."]
 }
+
+test "the plan doesn't list the iron bare while there's color that it would set" {
+  tab = ask(["Colored candle"], ["Cotton", "Hand wash"], supplies: ["Rubbing alcohol", "Warm iron"])
+  expect tab.texts(css(".ahead")) == [
+    "Scrape and blot",
+    "Rubbing alcohol",
+    "Rinse",
+    "Air drying",
+    "Warm iron only once you’ve seen the color gone from dry cloth",
+    "Air drying",
+  ]
+}
