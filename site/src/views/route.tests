@@ -1,4 +1,9 @@
-import test_tabs { css }
+import json
+import test_tabs { css, open_tab }
+import ../rules/questions { targets }
+import ../rules/samples { did, spilled }
+import ../rules/stains { Spill }
+import ../rules/treatments { sets }
 import ./person { ask, follow, patch_changed, patch_is_fine, rinsed }
 
 with test_tabs
@@ -44,4 +49,30 @@ test "the plan doesn't list the iron bare while there's color that it would set"
     "Warm iron only once you’ve seen the color gone from dry cloth",
     "Air drying",
   ]
+}
+
+test "at every step, the plan names each part that a step ahead would set if it were done now" {
+  var history = spilled(each(Spill.all))
+  history.intake.spills.push(:white_candle)
+  history.intake.supplies = [:iron, :vinegar, :alcohol, :ammonia, :acetone]
+  tab = open_tab("/")
+  for step in likely_route(history) {
+    tab.store(:local, "stain", `{"history":` + json.encode(history) + `}`)
+    lines = tab.texts(css(".ahead"))
+    for at, planned in likely_route(history) {
+      for part in history.parts() {
+        remains = history.showing().has(part) or (planned.is_hot and history.may_remain().has(part))
+        is_awaited = lines[at].contains("only once") and lines[at].contains(part.name)
+        expect is_awaited == (remains and sets(planned, part))
+      }
+    }
+
+    cleared = if step == :air_dry {
+      history.may_remain().filter(part => not history.showing().has(part))
+    } else {
+      targets(history, step)
+    }
+
+    history.log.push(did(step, cleared.map(part => (part, :gone))))
+  }
 }
