@@ -76,7 +76,7 @@ fn runs_in_water(history: History) -> Bool {
 
 // Heat waits for the dry check. A product only waits until the part looks gone, or else the cloth
 // would have to be dried between most steps.
-fn could_set(history: History, next: Treatment, part: Part) -> Bool {
+pub fn could_set(history: History, next: Treatment, part: Part) -> Bool {
   sets(next, part) and match history.status(part) {
     :showing | :unsure => true
     :looks_gone => next.is_hot

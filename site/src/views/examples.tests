@@ -6,8 +6,14 @@ with test_tabs
 test "the jacket's grease, protein and color are taken in turn" {
   tab = open_tab("/")
   tab.click("Gravy on a wool-blend jacket")
-  expect tab.texts(css(".ahead"))
-    == ["Scrape and blot", "Cornstarch", "Cold water", "White vinegar", "Rinse", "Air drying"]
+  expect tab.texts(css(".ahead")) == [
+    "Scrape and blot",
+    "Cornstarch",
+    "Cold water",
+    "White vinegar only once you’ve seen the protein gone",
+    "Rinse",
+    "Air drying",
+  ]
 }
 
 test "the candle's wax is ironed only if its color is gone from dry cloth" {

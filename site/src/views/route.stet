@@ -2,7 +2,7 @@
 import icons { Icon }
 import ../rules/history { History }
 import ../rules/questions { likely_route }
-import ../words/held_back { held_back }
+import ../words/held_back { condition, held_back }
 import ../words/note { result_of }
 
 pub view Route(history: History) {
@@ -23,6 +23,7 @@ pub view Route(history: History) {
       for at, step in ahead key at {
         <li class="ahead" aria-current={if at == 0 { "step" }}>
           {step.label}
+          if condition(history, step) is some(words) { " " <small class="muted">{words}</small> }
         </li>
       }
     </ol>

@@ -2,7 +2,7 @@
 import ../rules/history { History }
 import ../rules/planner { could_help }
 import ../rules/questions { targets }
-import ../rules/safety { Hazard, hazard }
+import ../rules/safety { Hazard, could_set, hazard }
 import ../rules/treatments { Treatment, remedies }
 import ./phrases { part_names }
 
@@ -12,6 +12,14 @@ pub data HeldBack { key remedy: Treatment, reason: Text }
 pub fn held_back(history: History) -> List<HeldBack> {
   remedies.filter_map(remedy => reason_against(history, remedy)
     .map(reason => HeldBack { remedy, reason }))
+}
+
+// What a step in the plan waits for, if doing it now would set a part.
+pub fn condition(history: History, step: Treatment) -> Text? {
+  parts = history.parts().filter(part => could_set(history, step, part))
+  if parts.is_empty() { return none }
+  cloth = if step.is_hot { " from dry cloth" } else { "" }
+  "only once you’ve seen the {part_names(parts)} gone{cloth}"
 }
 
 fn reason_against(history: History, remedy: Treatment) -> Text? {
