@@ -329,3 +329,15 @@ test "wherever the work has got to, an edit that changes nothing leaves the whol
   finish_details(tab)
   expect tab.screen() == before
 }
+
+test "a question that was left open can't forget a stain that another tab has begun since" {
+  (first, second) = (blotted("Black coffee"), open_tab("/"))
+  first.click("Start over")
+  for name in ["Start over", "Forget it", "Gravy on a wool-blend jacket", "Continue"] {
+    second.click(name)
+  }
+
+  first.click("Forget it")
+  expect heading(second) == "Cornstarch, for the grease"
+  expect first.screen().contains("The stain has changed in another tab, so it was kept.")
+}
