@@ -341,3 +341,21 @@ test "a question that was left open can't forget a stain that another tab has be
   expect heading(second) == "Cornstarch, for the grease"
   expect first.screen().contains("The stain has changed in another tab, so it was kept.")
 }
+
+test "no question that was left open loses what another tab has done since" {
+  (opener, reply) =
+    each(("Start over", "Forget it"), ("Skip this one", "No, none"), ("Stop here", "Yes, some has"))
+  works: List<List<Str>> = [
+    [patch_changed],
+    [patch_is_fine, "Grease: Fainter", "Continue"],
+    ["Edit details", "No, none", "Blood"],
+    ["Start over", "Forget it", "Blood"],
+  ]
+  (first, second) = (blotted("Cooking oil", ["Dish soap"]), open_tab("/"))
+  first.click(opener)
+  expect first.is_visible(reply)
+  for name in each(works) { second.click(name) }
+  before = second.screen()
+  if first.is_visible(reply) { first.click(reply) }
+  expect second.screen() == before
+}
