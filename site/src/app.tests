@@ -1,5 +1,5 @@
 import test_tabs { css, open_tab }
-import ./views/person { follow, heading }
+import ./views/person { follow, heading, patch_is_fine }
 
 with test_tabs
 
@@ -24,6 +24,17 @@ test "the page works when what's saved is damaged, and when nothing can be saved
   tab.click("Gravy on a wool-blend jacket")
   follow(tab, "Scrape and blot")
   expect heading(tab) == "Cornstarch, for the grease"
+}
+
+test "answers and starting over still work when the storage fills up partway" {
+  tab = open_tab("/")
+  tab.click("Gravy on a wool-blend jacket")
+  tab.set_storage_full(true)
+  follow(tab, "Scrape and blot")
+  follow(tab, "Cornstarch, for the grease", [patch_is_fine, "Grease: Gone"])
+  expect heading(tab) == "Cold water, for the protein"
+  for name in ["Start over", "Forget it"] { tab.click(name) }
+  expect heading(tab) == "What was spilled?"
 }
 
 test "random presses never break the page" {

@@ -2,6 +2,7 @@
 import json { Json }
 import storage
 import widgets/dialog
+import widgets/toasts
 import ./rules/detours
 import ./rules/history { Entry, History, Intake, Outcome }
 import ./rules/questions { Answers }
@@ -93,6 +94,7 @@ pub fn reopen() {
 pub action ask_to_start_over() {
   skip if running
 
+  seen = copy @store.value
   is_sure = await dialog.confirm(
     "Forget this stain?",
     detail: "Its steps and its note will be lost.",
@@ -101,11 +103,15 @@ pub action ask_to_start_over() {
     is_destructive: true,
   )
   if not is_sure { return }
-  @store.change(saved => saved = Saved {
-    draft: Intake { supplies: saved.draft.supplies },
-    set_aside: none,
-    progress: none,
+  is_forgotten = @store.change(saved => {
+    if saved != seen { return false }
+    saved = Saved { draft: Intake { supplies: saved.draft.supplies } }
+    true
   })
+
+  if not is_forgotten {
+    toasts.show("The stain has changed in another tab, so it was kept.")
+  }
 
   show_heading()
 }

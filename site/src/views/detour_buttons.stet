@@ -47,7 +47,9 @@ pub view DetourButtons(history: History, has_patch_changed: Bool? = none, on.tur
       <button type="button" class="ghost small" on.click={choose(detour)}>{detour.label}</button>
     }
   </div>
-  if @waiting is some(detour) and @step is some(step) {
+
+  // Another tab may have answered about the patch meanwhile.
+  if @waiting is some(detour) and @step is some(step) and has_patch_changed is none {
     <dialog.Dialog aria-label="Before you leave this step" on.close={@waiting = none}>
       <div class="stack">
         <h3>"Has any {step.noun()} touched the garment in this step?"</h3>
