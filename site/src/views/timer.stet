@@ -3,7 +3,10 @@ import icons { Icon }
 // A silent countdown. It goes by the clock, since a phone stops a page's timers while it's locked.
 pub view Timer(minutes: Int, ends_at: Moment?, on.set: Moment?) {
   var now = Clock.now()
-  live seconds_left = ends_at.map(end => max(0, (end - @now).ms().ceil_div(1000)))
+
+  // If another tab starts the timer, `now` is behind until the first tick.
+  live seconds_left =
+    ends_at.map(end => max(0, min(60 * minutes, (end - @now).ms().ceil_div(1000))))
 
   fn start() {
     @now = Clock.now()
@@ -14,8 +17,8 @@ pub view Timer(minutes: Int, ends_at: Moment?, on.set: Moment?) {
     run while (@seconds_left else 0) > 0
 
     loop {
-      @now = Clock.now()
       await sleep(250ms)
+      @now = Clock.now()
     }
   }
 
