@@ -100,6 +100,9 @@ pub fn patch_test(step: Treatment) -> Text {
 pub fn directions(history: History, step: Treatment) -> List<Text> {
   spec own = method(step, history.intake.garment.care.is_washable(), was_washed(history))
 
+  // No line is left out, since a rinse with no water in it would rinse nothing.
+  claim every line in own { result.has(line) }
+
   // A rinse also names what it's to take out, and those lines are only tested.
   claim every line in result {
     own.has(line) or (step.is_rinse() and where_else_to_rinse(history.unrinsed()).has(line))
