@@ -1,6 +1,6 @@
 # Get This Stain Out
 
-A stain adviser that runs in the browser, with no server. Tell it what was spilled, what the care label says, what has been tried and which supplies you have. It proposes one treatment, asks whether a hidden test patch changed and what remains, and chooses the next step from your answers. It ends with washing directions, or with a note for a cleaner that you can copy or print. Finished steps are saved in the browser, so you can close the page while the cloth dries.
+A stain adviser that runs in the browser, with no server. Tell it what was spilled, what the care label says, what has been tried and which supplies you have. It proposes one treatment, asks whether a hidden test patch changed and what remains, and chooses the next step from your answers. It ends with washing directions, or with a note for a cleaner that you can copy or print. Your work is saved in the browser, so you can close the page while the cloth dries.
 
 It's written in Stet, whose pages are experimental, and has only been tried in Chromium. Its tables are common household advice. No textile expert has reviewed them, and the proofs show that the page obeys them, not that they're right.
 
@@ -9,12 +9,25 @@ It's written in Stet, whose pages are experimental, and has only been tried in C
     stet test           # runs the tests
     stet release        # writes the site to site/dist
 
+## Questions for the owner
+
+The first three can do harm while every claim holds, so they want an answer before a release.
+
+1. **Should a dry check also ask about any other mark?** It asks only about the parts that the table gives each spill. "Pizza" finds tomato sauce, which has no protein, and taking a spill away drops a part that was reported still there. Either can lead to a warm wash over a visible mark.
+2. **Should chlorine bleach that can't be rinsed get a warning?** Only a rinse has one. With bleach and ammonia on "dry clean only" cloth, the page says to let it dry and feel it. It could warn on every screen, or go straight to the note.
+3. **Should a garment with no label get a last hand wash?** Sturdy fibers do, even if water has had no patch test. They could get the note instead.
+4. **Should a step that's left halfway be recorded differently?** Cold water isn't recorded, so cornstarch can be advised on cloth that it wetted. A product is, and uses up one of its three goes, even if it only touched the patch.
+5. **Should someone be able to stop without the last rinse?** The note waits until the rinse is confirmed. It could be given at once, with the product under "Not rinsed out".
+6. **Should the page say when a saved stain can't be read?** It shows an empty form.
+
 ## How the brief was read
 
 - **A part "may remain"** until you report it gone from dry cloth, since wet cloth hides grease and sugar. "Can’t tell" never counts as gone.
-- **A cleaning product** includes powders, the last wash's detergent and a drop on the test patch. Whatever was tried beforehand is taken to be unrinsed. A cold water treatment counts as a rinse. What a wash leaves is called "laundry detergent", and is rinsed only from the spot and the seam that's used for test patches.
+- **A cleaning product** includes powders, the last wash's detergent and a drop on the test patch. Whatever was tried beforehand is taken to be unrinsed. A cold water treatment counts as a rinse. What a wash leaves is called "laundry detergent", and is rinsed only from the spot and the seam that's used for test patches. A soak reaches the whole garment, so it begins by rinsing out the rest.
 - **"Dry clean"** and a missing label allow sponging, but no soak or bleach. With no label, the last wash is by hand, and only for fibers that could take a machine. **"Dry clean only"** allows nothing wet. A garment that can't be washed gets a note even when its stain is out.
+- **"Fix last answers"** asks a step's questions again, with no directions, since the step may no longer be safe. If a step stopped at its patch by a slip, you can leave it as "started but not finished".
 - **A rinse that stopped at its test patch** has cleared nothing. If you fix that answer while a product is in the cloth, the step reads "started but not finished", and the rinse still has to be done.
+- **A step's unsent answers and its timer** are saved and shared between tabs. They're dropped when the steps or the details change.
 - **There's no advice without a spill and a fiber.** A saved stain that lacks one keeps its steps, and asks you to edit the details.
 
 ## Editing the details
@@ -43,7 +56,7 @@ So are these.
 
 - **The steps** use only supplies that are at hand. They don't end with a product in the cloth, unless it's leather or "dry clean only", water changed a patch, or a spill or a fiber is missing.
 - **The ending.** The stain is called out exactly when it has a spill and a fiber, and every part was last reported gone at a dry check, with no spill of it added since. Until then, any wash is cold, with no dryer or iron. A washable garment gets a wash if it can be rinsed, has no product left in it and has no changed patch.
-- **The answers.** Every product and the iron get a patch test, and a dry check asks about every part that may remain. A step that's recorded as finished has each answer as it was given. No part is gone, and no product is rinsed out, unless you said so.
+- **The answers.** Every step with a product or the iron has a patch test, though the last wash and ironing have none. A dry check asks about every part that may remain. A step that's recorded as finished has each answer as it was given. No part is gone, and no product is rinsed out, unless you said so.
 - **Fixing an answer** changes only that step's answers, and takes no product out of the cloth.
 - **An edit** keeps every step and answer, and forgets no product unless you untick it under "Tried". It follows the two rules for what the page can't know, and changes no other part's status. One that changes nothing leaves all that the advice and the note are made from as it was. The details reopen with only your own ticks under "Tried".
 - **The words.** No step's reason, preparation, caution, patch test or directions, and no washing directions, use a listed word for another product, or for heat or water that the treatment doesn't have.
@@ -51,19 +64,20 @@ So are these.
 
 ### Where the proofs stop
 
+- They treat the garment as one place. That a rinse reaches wherever the next product will go is only tested, as is sponging a garment that can't be washed.
 - They start from the saved history, and end at the treatment and its words. The handlers that write the history and the views that draw the advice are only tested.
 - The claims about words go by the lists in [mentions.stet](site/src/words/mentions.stet), which also let off a few phrases such as "don’t iron it". A product or a source of heat under another name would get past them. They leave out the headlines, and the lines in which a rinse says where else to rinse.
-- "The plan, if all goes well" supposes that each step works, so it can list the iron before that's safe.
+- "The plan, if all goes well" supposes that each step works, so it can list a step before that's safe. It names any part that the step would set if it were done now, which is only tested.
 
 ## What's only tested
 
-- That the steps come in a useful order, don't give up early, and reach an end. A remedy is repeated while it helps, up to three times. A product that was already tried goes last. Two changed patches end the work. Cornstarch and the iron wait for dry cloth.
+- That the steps come in a useful order, don't give up early, and reach an end. A remedy is repeated while it helps, up to three times. A product that was already tried goes last. Two changed patches end the work. Cornstarch and the iron wait until anything wet that's been recorded has dried.
 - The cells of the fiber table, and which parts each spill has.
 - All that's drawn, and the rest of the wording: the headlines, the note, the plan, the picture, the timer and the fiber table.
-- Adding your answers to the history, skipping and stopping, saving, and sharing a stain between tabs. [One test](site/src/views/wanderer.tests) mixes steps, detours and reloads, and holds each screen to the first three rules.
+- Adding your answers to the history, skipping and stopping, saving, and sharing a stain between tabs. [One test](site/src/views/wanderer.tests) mixes steps, detours, edits and reloads, and holds each screen to the first three rules.
 - Holding on to the work while the details are open, asking a fixed step's questions as they were first asked, and opening a stain that an earlier version saved.
 
-Printing isn't tested. A step's unsent answers and its timer don't outlast a reload, and the timer makes no sound.
+Printing has only been checked by hand, and the timer makes no sound.
 
 ## The code
 
