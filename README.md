@@ -9,16 +9,15 @@ It's written in Stet, whose pages are experimental, and has only been tried in C
     stet test           # runs the tests
     stet release        # writes the site to site/dist
 
-## Questions for the owner
+## The owner's rules
 
-The first three can do harm while every claim holds, so they want an answer before a release.
-
-1. **Should a dry check also ask about any other mark?** It asks only about the parts that the table gives each spill. "Pizza" finds tomato sauce, which has no protein, and taking a spill away drops a part that was reported still there. Either can lead to a warm wash over a visible mark.
-2. **Should chlorine bleach that can't be rinsed get a warning?** Only a rinse has one. With bleach and ammonia on "dry clean only" cloth, the page says to let it dry and feel it. It could warn on every screen, or go straight to the note.
-3. **Should a garment with no label get a last hand wash?** Sturdy fibers do, even if water has had no patch test. They could get the note instead.
-4. **Should a step that's left halfway be recorded differently?** Cold water isn't recorded, so cornstarch can be advised on cloth that it wetted. A product is, and uses up one of its three goes, even if it only touched the patch.
-5. **Should someone be able to stop without the last rinse?** The note waits until the rinse is confirmed. It could be given at once, with the product under "Not rinsed out".
-6. **Should the page say when a saved stain can't be read?** It shows an empty form.
+1. **An unknown mark.** Every dry check also asks "Any other mark?". After "Yes" or "Can’t tell", an unknown mark may remain until a later dry check says "No". Taking a spill away once a step is recorded leaves the same doubt, and the page then asks for a dry check when it has no remedy to offer, unless you've stopped. While the doubt lasts, no heat is advised, the stain isn't out, and the note lists the mark and asks for no heat. No remedy is chosen for it. A dry check that was saved before the page asked this counts as "No".
+2. **Chlorine bleach.** While it's unrinsed, every step and ending has a warning. That names any unrinsed product which may never follow it, and says that they can give off poisonous fumes. If the bleach can't be rinsed out, the work ends at once, with the note, that reason and no supply to fetch.
+3. **A step that's left halfway.** Cold water is asked about and recorded as a product is, and leaves the cloth damp. No unfinished step uses up one of a remedy's three goes.
+4. **A garment with no label** keeps its hand wash. If water has passed no patch test, the washing directions begin with one, and say to go to a cleaner if it changes.
+5. **The steps don't give up early.** They never end while a safe remedy at hand could still help, unless you've stopped, two patches have changed, or chlorine bleach can't be rinsed out. If you stop, the last rinse still comes before the note.
+6. **The form** says so when a saved stain can't be read. Its search matches from the start of a word. After an example, starting over brings back your own supplies.
+7. **A new or changed line of directions** fails a check until someone has approved it.
 
 ## How the brief was read
 
