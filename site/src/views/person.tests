@@ -17,6 +17,7 @@ pub fn ask(spills: [Str], label: [Str], tried: [Str] = [], supplies: [Str] = [])
 pub const patch_is_fine = "No, it’s the same"
 pub const patch_changed = "Yes, it changed"
 pub const rinsed = "No suds, powder or smell are left"
+pub const no_other_mark = "Any other mark: No"
 
 pub fn heading(tab: BrowserTab) -> Text { tab.texts(css("#heading")).join(" | ") }
 

@@ -1,0 +1,62 @@
+// Marks that the listed spills don't account for.
+import test_tabs { BrowserTab, css }
+import ./person { ask, copied_note, follow, heading, no_other_mark, patch_is_fine, rinsed }
+
+with test_tabs
+
+fn expect_only_a_cold_wash(tab: BrowserTab) {
+  expect tab.has_text(css(".alert"), "Keep it out of the dryer")
+  tab.click("No cleaner? You can still wash it cold")
+  expect tab.texts(css(".directions li")) == [
+    "Machine wash cold, on a gentle cycle, with a mild detergent that has no enzymes or bleach. Rinse well.",
+    "Lay it flat to dry in the air. Don’t tumble dry it.",
+    "Don’t iron it.",
+  ]
+}
+
+test "a mark that no spill lists keeps heat away, until that answer is fixed" {
+  tab = ask(["Tomato sauce"], ["Cotton", "Machine wash warm"], supplies: ["Dish soap"])
+  all_gone: List<Str> = ["Grease: Gone", "Tannin: Gone", "Color: Gone"]
+  follow(tab, "Scrape and blot")
+  follow(tab, "Dish soap, for the grease, tannin and color", all_gone + [patch_is_fine])
+  follow(tab, "Rinse out the dish soap", [patch_is_fine, rinsed])
+  follow(tab, "Let it dry, then look again", all_gone + ["Any other mark: Yes"])
+  tab.reload()
+  expect heading(tab) == "This one needs a cleaner"
+  expect_only_a_cold_wash(tab)
+  note = copied_note(tab)
+  expect note.contains("May remain:\n  an unknown mark\n")
+  expect note.contains("Air drying: grease gone, tannin gone, color gone, another mark seen\n")
+  expect note.ends_with("use no heat or steam until you have removed the unknown mark")
+
+  tab.click("Fix last answers")
+  follow(tab, "Let it dry, then look again", all_gone + [no_other_mark])
+  expect heading(tab) == "It’s out. Now wash it."
+  expect tab.texts(css(".directions li"))[0].starts_with("Machine wash warm")
+}
+
+test "wax is only ironed if there's no other mark" {
+  (answer, next) = each(
+    (no_other_mark, "Warm iron, for the wax"),
+    ("Any other mark: Can’t tell", "This one needs a cleaner"),
+  )
+  tab = ask(["Colored candle"], ["Cotton", "Machine wash warm"], supplies: [
+    "Warm iron", "White vinegar",
+  ])
+  follow(tab, "Scrape and blot")
+  follow(tab, "White vinegar, for the color", [patch_is_fine, "Color: Gone"])
+  follow(tab, "Rinse out the white vinegar", [patch_is_fine, rinsed])
+  for name in ["Wax: Still there", "Color: Gone"] { tab.click(name) }
+  expect tab.is_disabled("Continue")
+  follow(tab, "Let it dry, then look again", [answer])
+  expect heading(tab) == next
+  if answer == no_other_mark {
+    expect tab.is_visible("Step 5")
+    return
+  }
+
+  expect tab.texts(css(".held-back li")) == ["Warm iron could set an unknown mark."]
+  note = copied_note(tab)
+  expect note.contains("May remain:\n  wax and an unknown mark\n")
+  expect note.ends_with("use no heat or steam until you have removed the unknown mark")
+}
