@@ -2,17 +2,23 @@
 import ./history { History }
 import ./planner { could_help, is_at_hand, is_too_fragile }
 import ./precautions { can_be_rinsed, is_rinsed_clean, is_safe }
-import ./promises { is_described }
+import ./promises { is_described, leaves_unknown_mark }
 import ./safety { hazard }
 import ./treatments { Treatment, supplies }
 
 pub type Referral = not_washable | too_fragile | stopped | nothing_left
 pub type Ending = wash | cleaner(Referral) | lacks_details
 
+// Every part has been seen gone from dry cloth, and no other mark may remain.
+spec fn is_all_gone(history: History) -> Bool {
+  not leaves_unknown_mark(history.log)
+    and every part in history.parts() { history.status(part) == :gone }
+}
+
 pub fn ending(history: History) -> Ending {
-  // The page only calls a stain out when every part of it has been seen gone from dry cloth.
+  // The page only calls a stain out when it's all gone.
   claim (result is :wash | :cleaner(:not_washable))
-    == (is_described(history) and every part in history.parts() { history.status(part) == :gone })
+    == (is_described(history) and is_all_gone(history))
   claim (result == :lacks_details) == not is_described(history)
 
   if history.lacks_details() { return :lacks_details }
@@ -38,7 +44,7 @@ pub fn laundry(history: History) -> Laundry? {
 
   // The wash that's offered beside a cleaner's note is cold, and nothing hot follows it.
   claim if result is some(plan) and (plan.wash.is_hot or plan.may_tumble_dry or plan.may_iron) {
-    every part in history.parts() { history.status(part) == :gone }
+    is_all_gone(history)
   }
 
   // A washable garment isn't refused a wash without a reason.

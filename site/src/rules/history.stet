@@ -29,6 +29,15 @@ pub Trace is Json
 
 pub data Finding is Json { part: Part, trace: Trace }
 
+// A dry check's answer about any mark besides the parts that it lists.
+pub table OtherMark | label: Str {
+  no                | "No"
+  yes               | "Yes"
+  unsure            | "Can’t tell"
+}
+
+pub OtherMark is Json
+
 // An abandoned step touched the garment, but was left before it had a result.
 pub type Outcome = done(List<Finding>) | patch_changed | abandoned
 pub Outcome is Json
@@ -36,6 +45,8 @@ pub Outcome is Json
 pub data Entry is Json {
   treatment: Treatment,
   outcome: Outcome,
+  // Only a dry check has this. One that was saved before the page asked it counts as a "No".
+  other_mark: OtherMark? = none,
   // The person has since unticked this step's changed patch, so it rules nothing out.
   is_patch_excused: Bool = false,
   // What was added to the details between this step and the next. The page can't know when those

@@ -10,6 +10,7 @@ pub spec fn keeps_promises(history: History, next: Treatment) -> Bool {
     and suits_every_fiber(history, next)
     and is_rinsed_for(history, next)
     and is_safe_from_heat(history, next)
+    and not (next.is_hot and leaves_unknown_mark(history.log))
 }
 
 // With no fiber or no spill, a promise about every one of them would hold of any advice.
@@ -56,6 +57,18 @@ pub spec fn is_safe_from_heat(history: History, next: Treatment) -> Bool {
       if next.is_hot and part.is_set_by_heat { was_last_seen_gone_when_dry(history.log, part) }
     }
   }
+}
+
+// Something has raised a doubt about another mark, and no dry check since has said "No".
+pub spec fn leaves_unknown_mark(log: [Entry]) -> Bool {
+  any at in 0..log.size {
+    log[at].other_mark is some(:yes | :unsure)
+      and every later in at + 1..log.size { not reports_no_other_mark(log[later]) }
+  }
+}
+
+pub spec fn reports_no_other_mark(entry: Entry) -> Bool {
+  entry.treatment == :air_dry and entry.outcome is :done(_) and entry.other_mark is none | some(:no)
 }
 
 pub spec fn was_last_seen_gone_when_dry(log: [Entry], part: Part) -> Bool {
