@@ -4,7 +4,7 @@ import storage
 import widgets/dialog
 import widgets/toasts
 import ./rules/detours
-import ./rules/history { Entry, History, Intake, Outcome }
+import ./rules/history { Entry, History, Intake, OtherMark, Outcome }
 import ./rules/questions { Answers }
 import ./rules/treatments { Treatment }
 
@@ -65,12 +65,10 @@ pub fn set_progress(next: Progress) {
   @store.change(saved => if saved == seen { saved.progress = copy next })
 }
 
-pub fn record(treatment: Treatment, outcome: Outcome) {
-  update(history => history.log.push(Entry { treatment, outcome }))
-}
+pub fn record(entry: Entry) { update(history => history.log.push(entry)) }
 
-pub fn correct(at: Size, outcome: Outcome) {
-  update(history => detours.correct(edit history, at, outcome))
+pub fn correct(at: Size, outcome: Outcome, other_mark: OtherMark?) {
+  update(history => detours.correct(edit history, at, outcome, other_mark))
 }
 
 pub fn add_supply(supply: Treatment) { update(history => history.intake.supplies.push(supply)) }

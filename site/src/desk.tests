@@ -3,8 +3,8 @@ import test_tabs { BrowserTab, css, open_tab, role }
 import ./rules/samples { Reply, answer, did, failed_patch, spilled }
 import ./rules/stains { Spill }
 import ./views/person {
-  ask, copied_note, edit_details, finish_details, follow, heading, patch_changed, patch_is_fine,
-  rinsed,
+  ask, copied_note, edit_details, finish_details, follow, heading, no_other_mark, patch_changed,
+  patch_is_fine, rinsed,
 }
 
 with test_tabs
@@ -27,7 +27,10 @@ fn gravy_with_color_left() -> BrowserTab {
   follow(tab, "White vinegar, for the color", [patch_is_fine, "Color: No change"])
   follow(tab, "Rinse out the white vinegar", [rinsed])
   follow(tab, "Let it dry, then look again", [
-    "Grease: Gone", "Protein: Gone", "Color: Still there",
+    "Grease: Gone",
+    "Protein: Gone",
+    "Color: Still there",
+    no_other_mark,
   ])
   expect heading(tab) == "This one needs a cleaner"
   tab
@@ -36,7 +39,7 @@ fn gravy_with_color_left() -> BrowserTab {
 fn coffee_that_came_out() -> BrowserTab {
   tab = blotted("Black coffee")
   follow(tab, "Cold water, for the tannin", [patch_is_fine, "Tannin: Gone"])
-  follow(tab, "Let it dry, then look again", ["Tannin: Gone"])
+  follow(tab, "Let it dry, then look again", ["Tannin: Gone", no_other_mark])
   expect heading(tab) == "It’s out. Now wash it."
   tab
 }
@@ -96,7 +99,7 @@ test "a step stays in the plan and the note when a new fiber forbids it" {
   expect tab.is_visible("Step 3")
   follow(tab, "Rinse out the enzyme detergent", [patch_is_fine, rinsed])
   expect tab.texts(css(".done")) == ["Scrape and blot", "Enzyme detergent grease fainter", "Rinse"]
-  follow(tab, "Let it dry, then look again", ["Grease: Still there"])
+  follow(tab, "Let it dry, then look again", ["Grease: Still there", no_other_mark])
   note = copied_note(tab)
   expect note.contains("cotton and wool") and note.contains("Enzyme detergent: grease fainter")
 }
@@ -110,7 +113,7 @@ test "an edit gives a remedy no fourth go" {
   edit_details(tab)
   expect tab.is_visible("Step 5")
   follow(tab, "Rinse out the dish soap", [patch_is_fine, rinsed])
-  follow(tab, "Let it dry, then look again", ["Grease: Still there"])
+  follow(tab, "Let it dry, then look again", ["Grease: Still there", no_other_mark])
   expect heading(tab) == "This one needs a cleaner"
 }
 
@@ -206,7 +209,7 @@ test "fixing an earlier dry check doesn't clear a spill that was added after it"
   tab = coffee_that_came_out()
   add_tea(tab)
   tab.click("Fix last answers")
-  follow(tab, "Let it dry, then look again", ["Tannin: Gone"])
+  follow(tab, "Let it dry, then look again", ["Tannin: Gone", no_other_mark])
   expect heading(tab) == "Cold water again, for the tannin"
 }
 

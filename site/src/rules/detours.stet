@@ -1,6 +1,6 @@
 // The ways in which a person can leave the advice. What's been done to cloth can't be undone, so
 // none of them forgets a product that has been used.
-import ./history { Entry, History, Intake, Outcome }
+import ./history { Entry, History, Intake, OtherMark, Outcome }
 import ./promises { has_rinse_from }
 import ./questions { asked_parts, asks_about_patch }
 import ./stains { Part, parts_in, parts_of }
@@ -20,7 +20,8 @@ pub fn last_answered(history: History) -> Size? {
 
   for at, entry in reverse history.log {
     earlier = before_step(history, at)
-    had_questions = asks_about_patch(earlier, entry.treatment)
+    had_questions = entry.treatment == :air_dry
+      or asks_about_patch(earlier, entry.treatment)
       or not asked_parts(earlier, entry.treatment).is_empty()
     if had_questions and entry.outcome != :abandoned { return at }
   }
@@ -34,7 +35,7 @@ pub fn is_rinse_owed(history: History, at: Size) -> Bool {
   entry.treatment.is_rinse() and not entry.is_full_rinse() and not history.unrinsed().is_empty()
 }
 
-pub fn correct(edit history: History, at: Size, outcome: Outcome) {
+pub fn correct(edit history: History, at: Size, outcome: Outcome, other_mark: OtherMark?) {
   require at < history.log.size
 
   // Nothing changes but this step's answers, which then count even if its patch was unticked.
@@ -43,7 +44,7 @@ pub fn correct(edit history: History, at: Size, outcome: Outcome) {
   claim every step, entry in old history.log {
     history.log[step]
       == if step == at {
-        Entry { ..entry, outcome: history.log[at].outcome, is_patch_excused: false }
+        Entry { ..entry, outcome: history.log[at].outcome, other_mark, is_patch_excused: false }
       } else {
         entry
       }
@@ -60,6 +61,7 @@ pub fn correct(edit history: History, at: Size, outcome: Outcome) {
 
   stays_unfinished = outcome is :done(_) and is_rinse_owed(history, at)
   history.log[at].outcome = if stays_unfinished { :abandoned } else { outcome }
+  history.log[at].other_mark = other_mark
   history.log[at].is_patch_excused = false
 }
 

@@ -15,6 +15,7 @@ type Move = steps(List<Reply>) | spill(u8) | tried(Treatment) | fiber(Fiber) | u
 // The cloth as the ticket describes it. It's kept up as things happen, and never reads the log.
 data Cloth {
   seen_gone: List<Part> = [],
+  has_unknown_mark: Bool = false,
   from_steps: List<Treatment> = [],
   from_ticks: List<Treatment> = [],
   ruled_out: List<Treatment> = [],
@@ -44,6 +45,7 @@ fn Cloth.expect_safe(self, details: Intake, next: Treatment) {
     expect not (next.is_hot and part.is_set_by_heat) or @seen_gone.has(part)
   }
 
+  expect not (next.is_hot and @has_unknown_mark)
   expect not @ruled_out.has(next)
 }
 
@@ -56,9 +58,10 @@ test "any mix of steps and edits keeps the answers, and the advice stays safe" (
         for reply in replies {
           step = next_step(history) else break
           cloth.expect_safe(draft, step)
-          outcome = reply.outcome(history, step)
-          history.log.push(Entry { treatment: step, outcome })
-          cloth.take_step(step, outcome)
+          entry = reply.entry(history, step)
+          history.log.push(entry)
+          cloth.take_step(step, entry.outcome)
+          if step == :air_dry { cloth.has_unknown_mark = reply.other_mark != :no }
         }
 
         draft = reopened(history)
@@ -85,6 +88,7 @@ test "any mix of steps and edits keeps the answers, and the advice stays safe" (
     history = edited(history, draft)
     expect history.log.map(entry => (entry.treatment, entry.outcome)) == cloth.steps
     expect history.may_remain() == history.parts().filter(part => not cloth.seen_gone.has(part))
+    expect history.may_have_unknown_mark() == cloth.has_unknown_mark
     expect history.unrinsed()
       == Treatment.all.filter(product => (cloth.from_steps + cloth.from_ticks).has(product))
     expect history.failed_patches() == Treatment.all.filter(failed => cloth.ruled_out.has(failed))
@@ -104,6 +108,6 @@ test "a finished rinse takes its fixed answers, even with a later product on the
     Entry { treatment: :vinegar, outcome: :abandoned },
   ]
   fixed = did(:cold_water, [(:tannin, :fainter)])
-  correct(edit history, 0, fixed.outcome)
+  correct(edit history, 0, fixed.outcome, none)
   expect history.log[0] == fixed and history.unrinsed() == [:vinegar]
 }

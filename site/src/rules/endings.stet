@@ -22,7 +22,7 @@ pub fn ending(history: History) -> Ending {
   claim (result == :lacks_details) == not is_described(history)
 
   if history.lacks_details() { return :lacks_details }
-  if history.may_remain().is_empty() {
+  if history.is_out() {
     return if laundry(history) is none { :cleaner(:not_washable) } else { :wash }
   }
 
@@ -61,7 +61,7 @@ pub fn laundry(history: History) -> Laundry? {
 
 // Heat doesn't set wax or grit, but it would spread them, so here it waits for every part.
 fn suits(history: History, next: Treatment) -> Bool {
-  hazard(history, next) is none and (not next.is_hot or history.may_remain().is_empty())
+  hazard(history, next) is none and (not next.is_hot or history.is_out())
 }
 
 // The supplies that aren't at hand, any one of which would let the work go on.

@@ -3,7 +3,8 @@ import json { Json }
 import ./garments { Garment }
 import ./precautions { changed_a_patch, was_last_seen_gone }
 import ./promises {
-  has_rinse_from, reports_gone, reports_on, was_last_seen_gone_when_dry, was_rinsed_since_ticked,
+  has_rinse_from, leaves_unknown_mark, reports_gone, reports_on, was_last_seen_gone_when_dry,
+  was_rinsed_since_ticked,
 }
 import ./stains { Part, Spill, parts_in, parts_of }
 import ./treatments { Treatment }
@@ -86,6 +87,8 @@ pub fn Entry.trace_of(self, part: Part) -> Trace? {
 // A rinse that stopped at the test patch has cleared nothing.
 pub fn Entry.is_full_rinse(self) -> Bool { @treatment.is_rinse() and @outcome is :done(_) }
 
+pub fn Entry.is_dry_check(self) -> Bool { @treatment == :air_dry and @outcome is :done(_) }
+
 pub fn Entry.has_failed_patch(self) -> Bool { @outcome is :patch_changed and not @is_patch_excused }
 
 // The form refuses this, but saved text can come from another version of the page, or be damaged.
@@ -120,6 +123,19 @@ pub fn History.status(self, part: Part) -> Status {
 pub fn History.showing(self) -> List<Part> { @parts().filter(part => @status(part) == :showing) }
 
 pub fn History.may_remain(self) -> List<Part> { @parts().filter(part => @status(part) != :gone) }
+
+pub fn History.may_have_unknown_mark(self) -> Bool {
+  claim result == leaves_unknown_mark(@log)
+
+  for entry in reverse @log {
+    if entry.other_mark is some(:yes | :unsure) { return true }
+    if entry.is_dry_check() { return false }
+  }
+
+  false
+}
+
+pub fn History.is_out(self) -> Bool { @may_remain().is_empty() and not @may_have_unknown_mark() }
 
 // Whether a product has touched the garment, if only at the test patch, since the last rinse.
 // Whatever the person tried is taken to be unrinsed when they tick it.

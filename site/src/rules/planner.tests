@@ -1,4 +1,4 @@
-import ./history { Entry, Intake, Trace }
+import ./history { Entry, Intake, OtherMark, Trace }
 import ./questions { Answers, asked_parts, likely_route }
 import ./samples { did, failed_patch, spilled }
 
@@ -105,11 +105,11 @@ test "any answers lead to an end, using only what's at hand" (
 
       answers.traces[part] = trace
       answers.has_patch_changed = luck % 8 == 7
+      if step == :air_dry { answers.other_mark = OtherMark.all[Int(luck) % 3] }
       asked += 1
     }
 
-    outcome = answers.outcome(history, step) else panic("every question was answered")
-    history.log.push(Entry { treatment: step, outcome })
+    history.log.push(answers.entry(history, step) else panic("every question was answered"))
   }
 }
 

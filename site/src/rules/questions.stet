@@ -1,6 +1,6 @@
 // What the page asks about a step, and how the answers become its outcome.
 import json { Json }
-import ./history { Entry, Finding, History, Outcome, Trace }
+import ./history { Entry, Finding, History, OtherMark, Outcome, Trace }
 import ./planner { next_step }
 import ./promises { reports_on }
 import ./stains { Part }
@@ -42,6 +42,7 @@ pub data Answers is Json {
   has_patch_changed: Bool? = none,
   is_rinsed_clear: Bool = false,
   traces: Map<Part, Trace> = Map(),
+  other_mark: OtherMark? = none,
 }
 
 // A part that the step doesn't work on is taken to be as it was, unless the person says otherwise.
@@ -84,6 +85,7 @@ pub fn Answers.outcome(self, history: History, step: Treatment) -> Outcome? {
 
   if asks_about_patch(history, step) and try @has_patch_changed { return :patch_changed }
   if asks_about_rinse(history, step) and not @is_rinsed_clear { return none }
+  if step == :air_dry and @other_mark is none { return none }
 
   var findings = List<Finding>()
   for part in asked_parts(history, step) {
@@ -91,6 +93,19 @@ pub fn Answers.outcome(self, history: History, step: Treatment) -> Outcome? {
   }
 
   :done(findings)
+}
+
+// The step as it's to be recorded, or none while an answer is missing.
+pub fn Answers.entry(self, history: History, step: Treatment) -> Entry? {
+  claim result?.outcome == @outcome(history, step)
+  claim if result is some(entry) { entry.treatment == step }
+
+  // Every dry check has an answer about any other mark, and it's the one that was given.
+  claim if result is some(entry) and step == :air_dry {
+    entry.other_mark is not none and entry.other_mark == @other_mark
+  }
+
+  Entry { treatment: step, outcome: try @outcome(history, step), other_mark: @other_mark }
 }
 
 // The steps from here to the end, if each one clears all that it works on.

@@ -16,6 +16,7 @@ pub type Hazard =
   | water_failed_patch
   | reacts_with_chlorine
   | would_set(Part)
+  | unknown_mark
   | damp
   | unrinsed
 
@@ -46,6 +47,7 @@ pub fn hazard(history: History, next: Treatment) -> Hazard? {
     return :would_set(part)
   }
 
+  if next.is_hot and history.may_have_unknown_mark() { return :unknown_mark }
   if next.needs_dry_cloth() and history.may_be_damp() { return :damp }
   if needs_rinse(history, next) { return :unrinsed }
   none

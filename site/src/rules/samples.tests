@@ -1,6 +1,6 @@
 // Short ways for the rules' tests to write down a stain and its history.
 import ./garments { Care, Fiber, Garment, Shade }
-import ./history { Entry, Finding, History, Intake, Outcome, Trace }
+import ./history { Entry, Finding, History, Intake, OtherMark, Trace }
 import ./planner { next_step }
 import ./questions { Answers }
 import ./stains { Part, Spill }
@@ -23,21 +23,22 @@ pub fn did(treatment: Treatment, seen: [(Part, Trace)] = []) -> Entry {
 pub fn failed_patch(treatment: Treatment) -> Entry { Entry { treatment, outcome: :patch_changed } }
 
 // How a step went, for tests to draw. A part that has no trace here is gone.
-pub data Reply { traces: List<Trace>, luck: u8 }
+pub data Reply { traces: List<Trace>, luck: u8, other_mark: OtherMark }
 
-pub fn Reply.outcome(self, history: History, step: Treatment) -> Outcome {
-  if step.is_product() and @luck % 8 == 6 { return :abandoned }
+pub fn Reply.entry(self, history: History, step: Treatment) -> Entry {
+  if step.is_product() and @luck % 8 == 6 { return Entry { treatment: step, outcome: :abandoned } }
   answers = Answers {
     has_patch_changed: @luck % 8 == 7,
     is_rinsed_clear: true,
     traces: Map.of(Part.all, part => (part, @traces.get(Int(part)) else Trace.gone)),
+    other_mark: if step == :air_dry { @other_mark } else { none },
   }
 
-  answers.outcome(history, step) else panic("every question was answered")
+  answers.entry(history, step) else panic("every question was answered")
 }
 
 // Takes the step that's advised, if there is one.
 pub fn answer(edit history: History, reply: Reply) {
   step = next_step(history) else return
-  history.log.push(Entry { treatment: step, outcome: reply.outcome(history, step) })
+  history.log.push(reply.entry(history, step))
 }

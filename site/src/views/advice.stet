@@ -1,7 +1,7 @@
 // The work on a stain, from its first step to its ending.
 import ../desk
 import ../rules/detours { before_step, is_rinse_owed, last_answered }
-import ../rules/history { History, Outcome }
+import ../rules/history { History, OtherMark, Outcome }
 import ../rules/planner { next_step }
 import ../rules/treatments { Treatment }
 import ./detour_buttons { Detour, DetourButtons }
@@ -32,7 +32,7 @@ pub view Advice(history: History) {
       key="{history.log.size} {step.name}"
       history={history}
       step={step}
-      on.answer={desk.record(step, value)}
+      on.answer={desk.record(value)}
     >
       view buttons(has_patch_changed) {
         <DetourButtons
@@ -50,8 +50,8 @@ pub view Advice(history: History) {
 }
 
 view Correction(history: History, at: Size, on.close) {
-  fn finish(outcome: Outcome?) {
-    if outcome is some(corrected) { desk.correct(at, corrected) }
+  fn finish(outcome: Outcome?, other_mark: OtherMark? = none) {
+    if outcome is some(corrected) { desk.correct(at, corrected, other_mark) }
     desk.show_heading()
     on.close()
   }
@@ -76,7 +76,7 @@ view Correction(history: History, at: Size, on.close) {
   <QuestionsCard
     history={before_step(history, at)}
     step={history.log[at].treatment}
-    on.answer={finish(value)}
+    on.answer={finish(value.outcome, other_mark: value.other_mark)}
   >
     <button type="button" class="ghost" on.click={finish(none)}>"Keep my answers"</button>
   </QuestionsCard>

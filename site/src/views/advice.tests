@@ -1,5 +1,5 @@
 import test_tabs { css, open_tab, wait }
-import ./person { ask, follow, heading, patch_changed, patch_is_fine, rinsed }
+import ./person { ask, follow, heading, no_other_mark, patch_changed, patch_is_fine, rinsed }
 
 with test_tabs
 
@@ -23,6 +23,7 @@ test "the advice for gravy on a wool blend follows what each step leaves" {
     "Grease: Still there",
     "Protein: Gone",
     "Color: Gone",
+    no_other_mark,
   ])
   expect heading(tab) == "Dish soap again, for the grease" and tab.is_visible("Step 7")
   expect tab.texts(css(".parts li")) == ["Grease still there", "Protein gone", "Color gone"]

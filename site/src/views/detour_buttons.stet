@@ -2,7 +2,7 @@
 import widgets/dialog
 import ../desk
 import ../rules/detours { last_answered }
-import ../rules/history { History, Outcome }
+import ../rules/history { Entry, History, Outcome }
 import ../rules/planner { next_step }
 import ../rules/treatments { supplies }
 
@@ -38,7 +38,10 @@ pub view DetourButtons(history: History, has_patch_changed: Bool? = none, on.tur
 
   fn leave(detour: Detour, so_far: Outcome?) {
     @waiting = none
-    if @step is some(step) and so_far is some(outcome) { desk.record(step, outcome) }
+    if @step is some(step) and so_far is some(outcome) {
+      desk.record(Entry { treatment: step, outcome })
+    }
+
     on.turn(detour)
   }
 

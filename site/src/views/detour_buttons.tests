@@ -1,5 +1,7 @@
 import test_tabs { BrowserTab, css }
-import ./person { ask, edit_details, follow, heading, patch_changed, patch_is_fine, rinsed }
+import ./person {
+  ask, edit_details, follow, heading, no_other_mark, patch_changed, patch_is_fine, rinsed,
+}
 
 with test_tabs
 
@@ -98,7 +100,7 @@ test "fixing the iron's answers doesn't say how to iron blood and nylon that wer
   follow(tab, "Scrape and blot")
   follow(tab, "Rubbing alcohol, for the color", [patch_is_fine, "Color: Gone"])
   follow(tab, "Rinse out the rubbing alcohol", [patch_is_fine, rinsed])
-  follow(tab, "Let it dry, then look again", ["Wax: Still there", "Color: Gone"])
+  follow(tab, "Let it dry, then look again", ["Wax: Still there", "Color: Gone", no_other_mark])
   advice = ["Nothing is left that heat would set", "Put the iron on", "Press for three seconds"]
   expect advice.all(words => tab.screen().contains(words))
   follow(tab, "Warm iron, for the wax", [patch_is_fine, "Wax: Fainter"])

@@ -25,7 +25,7 @@ pub view EndingCard(history: History, children: view()) {
     if ending(history) == :wash and laundry(history) is some(plan) {
       <Washing plan={plan}/>
     } else if ending(history) != :lacks_details {
-      if not history.may_remain().is_empty() {
+      if not history.is_out() {
         <p class="alert warning">
           "If it’s damp, let it dry in the air. Keep it out of the dryer, and don’t iron it."
         </p>

@@ -1,5 +1,7 @@
 import test_tabs { css }
-import ./person { ask, copied_note, follow, heading, patch_changed, patch_is_fine, rinsed }
+import ./person {
+  ask, copied_note, follow, heading, no_other_mark, patch_changed, patch_is_fine, rinsed,
+}
 
 with test_tabs
 
@@ -7,7 +9,7 @@ test "a stain that's out ends with washing directions for the label" {
   tab = ask(["Black coffee"], ["Cotton", "Machine wash warm", "Do not iron"])
   follow(tab, "Scrape and blot")
   follow(tab, "Cold water, for the tannin", [patch_is_fine, "Tannin: Gone"])
-  follow(tab, "Let it dry, then look again", ["Tannin: Gone"])
+  follow(tab, "Let it dry, then look again", ["Tannin: Gone", no_other_mark])
   expect heading(tab) == "It’s out. Now wash it." and tab.count(css(".note")) == 0
   expect tab.texts(css(".directions li")) == [
     "Machine wash warm, no hotter than the label says, with a mild detergent that has no enzymes or bleach. Rinse well.",
@@ -20,7 +22,7 @@ test "doubt at the dry check means no heat, and a new supply lets the work go on
   tab = ask(["Black coffee"], ["Cotton", "Machine wash warm"])
   follow(tab, "Scrape and blot")
   follow(tab, "Cold water, for the tannin", [patch_is_fine, "Tannin: No change"])
-  follow(tab, "Let it dry, then look again", ["Tannin: Can’t tell"])
+  follow(tab, "Let it dry, then look again", ["Tannin: Can’t tell", no_other_mark])
   expect heading(tab) == "This one needs a cleaner"
   expect tab.has_text(css(".alert"), "Keep it out of the dryer")
   tab.click("No cleaner? You can still wash it cold")
@@ -48,6 +50,7 @@ test "the note tells the cleaner all that happened, on the screen and when it's 
     "Grease: Still there",
     "Protein: Gone",
     "Color: Can’t tell",
+    no_other_mark,
   ])
   tab.click("Copy the note")
   expected = """
@@ -80,7 +83,7 @@ test "the note tells the cleaner all that happened, on the screen and when it's 
 
 test "the note owns up to a product that couldn't be rinsed out" {
   tab = ask(["Cooking oil"], ["Leather"], tried: ["Dish soap"], supplies: ["Cornstarch"])
-  follow(tab, "Let it dry, then look again", ["Grease: Still there"])
+  follow(tab, "Let it dry, then look again", ["Grease: Still there", no_other_mark])
   expect heading(tab) == "This one needs a cleaner"
   expect tab.texts(css(".note dl > :nth-last-child(2) > *")) == ["Not rinsed out", "dish soap"]
   expect not tab.is_visible("No cleaner? You can still wash it cold")

@@ -1,7 +1,7 @@
 // One step: what to do, and the questions about how it went.
 import icons { Icon }
 import ../desk { Progress }
-import ../rules/history { History, Outcome, Trace }
+import ../rules/history { Entry, History, OtherMark, Trace }
 import ../rules/questions { Answers, asked_parts, asks_about_patch, asks_about_rinse }
 import ../rules/stains { Part }
 import ../rules/treatments { Treatment }
@@ -10,14 +10,14 @@ import ./chips { Check, Chips, Radio }
 import ./timer { Timer }
 
 // `buttons` draws what goes beside Continue, given the answer so far about the test patch.
-pub view StepCard(history: History, step: Treatment, on.answer: Outcome, buttons: view(Bool?)) {
+pub view StepCard(history: History, step: Treatment, on.answer: Entry, buttons: view(Bool?)) {
   live progress = desk.progress_with(step)
   live answers = @progress.answers
-  live outcome = @answers.outcome(history, step)
+  live entry = @answers.entry(history, step)
 
   fn keep(given: Answers) { desk.set_progress(Progress { ..@progress, answers: given }) }
 
-  <form class="sheet stack" on.submit={if @outcome is some(outcome) { on.answer(outcome) }}>
+  <form class="sheet stack" on.submit={if @entry is some(entry) { on.answer(entry) }}>
     <hgroup>
       <p class="eyebrow">
         if history.is_stopped { "Before you stop" } else { "Step {history.log.size + 1}" }
@@ -59,17 +59,17 @@ pub view StepCard(history: History, step: Treatment, on.answer: Outcome, buttons
       </section>
       <WhatRemains history={history} step={step} answers={@answers} on.pick={keep(value)}/>
     }
-    <Continue is_ready={@outcome is not none}>buttons(@answers.has_patch_changed)</Continue>
+    <Continue is_ready={@entry is not none}>buttons(@answers.has_patch_changed)</Continue>
   </form>
 }
 
 // An earlier step's questions, under the history that it had then. The step may not be safe any
 // more, so nothing here says why or how to do it. `children` go beside Continue.
-pub view QuestionsCard(history: History, step: Treatment, on.answer: Outcome, children: view()) {
+pub view QuestionsCard(history: History, step: Treatment, on.answer: Entry, children: view()) {
   var answers = Answers {}
-  live outcome = @answers.outcome(history, step)
+  live entry = @answers.entry(history, step)
 
-  <form class="sheet stack" on.submit={if @outcome is some(outcome) { on.answer(outcome) }}>
+  <form class="sheet stack" on.submit={if @entry is some(entry) { on.answer(entry) }}>
     <hgroup>
       <p class="eyebrow">"Your answers to step {history.log.size + 1}"</p>
       <h2 id="heading" tabindex="-1">{steps.headline(history, step)}</h2>
@@ -83,7 +83,7 @@ pub view QuestionsCard(history: History, step: Treatment, on.answer: Outcome, ch
       }
       <WhatRemains history={history} step={step} answers={@answers} on.pick={@answers = value}/>
     }
-    <Continue is_ready={@outcome is not none}>children()</Continue>
+    <Continue is_ready={@entry is not none}>children()</Continue>
   </form>
 }
 
@@ -129,7 +129,7 @@ view WhatRemains(history: History, step: Treatment, answers: Answers, on.pick: A
     on.pick(next)
   }
 
-  if asked_parts(history, step).is_empty() { return }
+  if step != :air_dry and asked_parts(history, step).is_empty() { return }
 
   <section class="remains">
     <h3><Icon name={icons.search}/>"What remains?"</h3>
@@ -148,5 +148,23 @@ view WhatRemains(history: History, step: Treatment, answers: Answers, on.pick: A
         }
       </Chips>
     }
+    if step == :air_dry {
+      <OtherMarkQuestion answers={answers} on.pick={on.pick(value)}/>
+    }
   </section>
+}
+
+view OtherMarkQuestion(answers: Answers, on.pick: Answers) {
+  <Chips legend="Any other mark?" hint="Anything else that you can see or feel on the spot">
+    for other_mark in OtherMark.all {
+      <Radio
+        group="other-mark"
+        aria-label="Any other mark: {other_mark.label}"
+        is_on={answers.other_mark == other_mark}
+        on.pick={on.pick(Answers { ..answers, other_mark })}
+      >
+        {other_mark.label}
+      </Radio>
+    }
+  </Chips>
 }

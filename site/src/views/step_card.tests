@@ -70,7 +70,7 @@ test "whatever is pressed on any step's card is still there after a reload, and 
   (tab, other) = (opened_at(leading_to(step)), open_tab("/"))
   presses: List<Text> = [patch_is_fine, rinsed, "Count down {steps.minutes(step)} minutes"]
     + Part.all.map(part => "{part.label}: Gone")
-    + [patch_changed]
+    + ["Any other mark: Yes", patch_changed]
   shown = presses.filter(name => tab.is_visible(name))
   expect shown.is_empty() == (step == :blot)
   for name in shown {

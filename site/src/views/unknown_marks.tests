@@ -1,6 +1,8 @@
 // Marks that the listed spills don't account for.
-import test_tabs { BrowserTab, css }
-import ./person { ask, copied_note, follow, heading, no_other_mark, patch_is_fine, rinsed }
+import test_tabs { BrowserTab, css, open_tab }
+import ./person {
+  ask, copied_note, edit_details, follow, heading, no_other_mark, patch_is_fine, rinsed,
+}
 
 with test_tabs
 
@@ -59,4 +61,32 @@ test "wax is only ironed if there's no other mark" {
   note = copied_note(tab)
   expect note.contains("May remain:\n  wax and an unknown mark\n")
   expect note.ends_with("use no heat or steam until you have removed the unknown mark")
+}
+
+test "the listed parts are still treated, and a later dry check settles the doubt" {
+  tab = ask(["Colored candle"], ["Cotton", "Hand wash"], supplies: ["Warm iron", "White vinegar"])
+  follow(tab, "Scrape and blot")
+  follow(tab, "White vinegar, for the color", [patch_is_fine, "Color: Gone"])
+  follow(tab, "Rinse out the white vinegar", [patch_is_fine, rinsed])
+  follow(tab, "Let it dry, then look again", [
+    "Wax: Still there",
+    "Color: Gone",
+    "Any other mark: Yes",
+  ])
+  edit_details(tab, ["Black coffee"])
+  expect tab.texts(css(".ahead"))[2]
+    == "Warm iron only once you’ve seen the tannin and unknown mark gone from dry cloth"
+  follow(tab, "Cold water, for the tannin", ["Tannin: Gone"])
+  follow(tab, "Let it dry, then look again", ["Wax: Still there", "Tannin: Gone", no_other_mark])
+  expect heading(tab) == "Warm iron, for the wax"
+}
+
+test "a dry check that was saved before the question was asked counts as a No" {
+  tab = open_tab("/")
+  tab.store(
+    :local,
+    "stain",
+    `{"history":{"intake":{"spills":["coffee"],"garment":{"fibers":["cotton"],"care":"machine_warm"}},"log":[{"treatment":"air_dry","outcome":{"done":[{"part":"tannin","trace":"gone"}]}}]}}`,
+  )
+  expect heading(tab) == "It’s out. Now wash it."
 }

@@ -15,6 +15,7 @@ with test_tabs
 data Cloth {
   fibers: List<Fiber>,
   remaining: List<Part>,
+  has_unknown_mark: Bool = false,
   products: List<Treatment> = [],
   added: List<Text> = [],
 }
@@ -23,6 +24,7 @@ fn Cloth.expect_safe(self, next: Treatment) {
   expect @fibers.all(fiber => ban(next, fiber) is none)
   expect not next.is_product() or @products.all(product => product == next)
   expect not next.is_hot or @remaining.all(part => part is :wax | :grit)
+  expect not (next.is_hot and @has_unknown_mark)
 }
 
 fn step_shown(tab: BrowserTab) -> Treatment? {
@@ -71,6 +73,12 @@ fn Cloth.answer(edit self, tab: BrowserTab, edit dice: random.Rng) {
     tab.click("{part.label}: {trace}")
     @remaining.retain(other => other != part)
     if not (is_dry and trace == "Gone") { @remaining.push(part) }
+  }
+
+  if is_dry {
+    other_mark = ["No", "No", "Yes", "Can’t tell"][dice.below(4)]
+    tab.click("Any other mark: {other_mark}")
+    @has_unknown_mark = other_mark != "No"
   }
 
   has_form = tab.is_visible("Continue")
@@ -155,6 +163,7 @@ test "whatever is skipped, stopped, fixed, edited or reloaded, what's on the scr
 
   for _ in 0..20 {
     if dice.below(10) == 0 { tab.reload() }
+    expect not (cloth.has_unknown_mark and heading(tab).contains("It’s out"))
     shown = step_shown(tab)
     match shown {
       some(step) => cloth.expect_safe(step)

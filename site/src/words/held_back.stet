@@ -4,7 +4,7 @@ import ../rules/planner { could_help }
 import ../rules/questions { targets }
 import ../rules/safety { Hazard, could_set, hazard }
 import ../rules/treatments { Treatment, remedies }
-import ./phrases { part_names }
+import ./phrases { awaited_names, part_names }
 
 // Each reason finishes a sentence that begins with the remedy's name.
 pub data HeldBack { key remedy: Treatment, reason: Text }
@@ -14,12 +14,13 @@ pub fn held_back(history: History) -> List<HeldBack> {
     .map(reason => HeldBack { remedy, reason }))
 }
 
-// What a step in the plan waits for, if doing it now would set a part.
+// What a step in the plan waits for, if doing it now would set a part or an unknown mark.
 pub fn condition(history: History, step: Treatment) -> Text? {
   parts = history.parts().filter(part => could_set(history, step, part))
-  if parts.is_empty() { return none }
+  awaited = awaited_names(parts, step.is_hot and history.may_have_unknown_mark())
+  if awaited.is_empty() { return none }
   cloth = if step.is_hot { " from dry cloth" } else { "" }
-  "only once you’ve seen the {part_names(parts)} gone{cloth}"
+  "only once you’ve seen the {awaited} gone{cloth}"
 }
 
 fn reason_against(history: History, remedy: Treatment) -> Text? {
@@ -38,6 +39,7 @@ fn explain(obstacle: Hazard) -> Text? {
     :water_failed_patch => "is a liquid, and even water changed the test patch"
     :reacts_with_chlorine => "can react dangerously with the chlorine bleach that was tried"
     :would_set(part) => "would set any {part_names([part])} that’s left"
+    :unknown_mark => "could set an unknown mark"
     :damp => "only works on dry cloth"
     :unrinsed | :lacks_details => none
   }

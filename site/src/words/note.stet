@@ -1,7 +1,7 @@
 // The note for a professional cleaner.
 import ../rules/history { Entry, History }
 import ../rules/treatments { sets }
-import ./phrases { listed, part_names, residue_names, treatment_names }
+import ./phrases { awaited_names, listed, part_names, residue_names, treatment_names }
 
 pub data Section { key heading: Text, lines: List<Text> }
 
@@ -16,14 +16,7 @@ pub fn note(history: History) -> List<Section> {
     line("Garment", "{garment.shade.label} {garment.shape.label}, made of {fibers}".lower_ascii()),
     line("Care label", label.join(", ").lower_ascii()),
     line("Spilled", spills),
-    line(
-      "May remain",
-      if history.may_remain().is_empty() {
-        "nothing that I can see"
-      } else {
-        part_names(history.may_remain())
-      },
-    ),
+    line("May remain", what_may_remain(history)),
     line("Tried at first", treatment_names(intake.tried)),
     line("That may have set", part_names(maybe_set)),
     Section { heading: "Steps taken", lines: history.log.map(entry => summary(entry)) },
@@ -44,10 +37,17 @@ fn line(heading: Str, text: Str) -> Section {
   Section { heading, lines: if text.is_empty() { [] } else { [text] } }
 }
 
+fn what_may_remain(history: History) -> Text {
+  if history.is_out() { return "nothing that I can see" }
+  unknown: Str? = if history.may_have_unknown_mark() { "an unknown mark" } else { none }
+  part_names(history.may_remain(), also: unknown)
+}
+
 fn request(history: History) -> Text {
   at_risk = history.may_remain().filter(part => part.is_set_by_heat)
-  if at_risk.is_empty() { return "check the spot before cleaning" }
-  "use no heat or steam until you have removed the {part_names(at_risk)}"
+  awaited = awaited_names(at_risk, history.may_have_unknown_mark())
+  if awaited.is_empty() { return "check the spot before cleaning" }
+  "use no heat or steam until you have removed the {awaited}"
 }
 
 fn summary(entry: Entry) -> Text {
@@ -62,15 +62,17 @@ pub fn result_of(entry: Entry) -> Text {
     :done(seen) => seen
   }
 
-  findings
-    .map(finding => {
-      part = part_names([finding.part])
-      match finding.trace {
-        :gone => if entry.treatment == :air_dry { "{part} gone" } else { "{part} looked gone" }
-        :same => if entry.treatment == :air_dry { "{part} still there" } else { "{part} unchanged" }
-        :fainter => "{part} fainter"
-        :unsure => "{part} unclear"
-      }
-    })
-    .join(", ")
+  var reports = findings.map(finding => {
+    part = part_names([finding.part])
+    match finding.trace {
+      :gone => if entry.treatment == :air_dry { "{part} gone" } else { "{part} looked gone" }
+      :same => if entry.treatment == :air_dry { "{part} still there" } else { "{part} unchanged" }
+      :fainter => "{part} fainter"
+      :unsure => "{part} unclear"
+    }
+  })
+
+  if entry.other_mark == :yes { reports.push("another mark seen") }
+  if entry.other_mark == :unsure { reports.push("perhaps another mark") }
+  reports.join(", ")
 }

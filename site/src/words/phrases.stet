@@ -7,7 +7,16 @@ pub fn listed(words: [Text]) -> Text {
   "{words[..words.size - 1].join(", ")} and {words[words.size - 1]}"
 }
 
-pub fn part_names(parts: [Part]) -> Text { listed(parts.map(part => part.label.lower_ascii())) }
+pub fn part_names(parts: [Part], also: Str? = none) -> Text {
+  var names = parts.map(part => part.label.lower_ascii())
+  if also is some(name) { names.push(name) }
+  listed(names)
+}
+
+// What has to be gone first, worded to follow "the".
+pub fn awaited_names(parts: [Part], has_unknown_mark: Bool) -> Text {
+  part_names(parts, also: if has_unknown_mark { "unknown mark" } else { none })
+}
 
 pub fn treatment_names(treatments: [Treatment]) -> Text {
   listed(treatments.map(treatment => treatment.noun()))

@@ -117,7 +117,7 @@ test "two products don't meet on the rest of the garment either" (
     history.intake.supplies = at_hand + [supply]
     for reply in replies {
       step = next_step(history) else break
-      is_followed = reply.outcome(history, step) != :patch_changed
+      is_followed = reply.entry(history, step).outcome != :patch_changed
       lines = directions(history, step)
       expect lines.any(soaks_it_all) == (step.medium == :bath)
       for line in lines {
