@@ -1,5 +1,5 @@
 // Marks that the listed spills don't account for.
-import test_tabs { BrowserTab, css, open_tab }
+import test_tabs { BrowserTab, css, open_tab, role }
 import ./person {
   ask, copied_note, edit_details, follow, heading, no_other_mark, patch_is_fine, rinsed,
 }
@@ -89,4 +89,35 @@ test "a dry check that was saved before the question was asked counts as a No" {
     `{"history":{"intake":{"spills":["coffee"],"garment":{"fibers":["cotton"],"care":"machine_warm"}},"log":[{"treatment":"air_dry","outcome":{"done":[{"part":"tannin","trace":"gone"}]}}]}}`,
   )
   expect heading(tab) == "It’s out. Now wash it."
+}
+
+fn with_the_oil_taken_away() -> BrowserTab {
+  tab = ask(["Cooking oil", "Black coffee"], ["Cotton", "Machine wash warm"])
+  follow(tab, "Scrape and blot")
+  follow(tab, "Cold water, for the tannin", [patch_is_fine, "Tannin: Gone"])
+  follow(tab, "Let it dry, then look again", ["Grease: Still there", "Tannin: Gone", no_other_mark])
+  edit_details(tab, [role(:button, "Cooking oil")])
+  tab
+}
+
+test "taking a spill away brings one more dry check, which decides the ending" {
+  tab = with_the_oil_taken_away()
+  expect heading(tab) == "Look again in daylight" and tab.is_visible("Step 4")
+  expect tab.texts(css("form legend")) == ["Any other mark?"]
+  follow(tab, "Look again in daylight", [no_other_mark])
+  expect heading(tab) == "It’s out. Now wash it."
+  tab.click("Fix last answers")
+  follow(tab, "Look again in daylight", ["Any other mark: Yes"])
+  expect heading(tab) == "This one needs a cleaner" and tab.count(css(".ahead, .fetch")) == 0
+}
+
+test "neither fixing an earlier dry check nor stopping settles a spill that was taken away" {
+  tab = with_the_oil_taken_away()
+  tab.click("Fix last answers")
+  follow(tab, "Let it dry, then look again", ["Grease: Gone", "Tannin: Gone", no_other_mark])
+  expect heading(tab) == "Look again in daylight"
+  tab.click("Stop here")
+  expect heading(tab) == "Over to a cleaner"
+  expect_only_a_cold_wash(tab)
+  expect copied_note(tab).contains("May remain:\n  an unknown mark\n")
 }
