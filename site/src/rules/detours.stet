@@ -93,6 +93,11 @@ pub fn edited(history: History, draft: Intake) -> History {
     result.status(part) == if is_new { :showing } else { history.status(part) }
   }
 
+  // Taking a spill away after a step leaves a doubt, and no edit settles one.
+  spec loses_spill = any spill in history.intake.spills { not draft.spills.has(spill) }
+  claim result.may_have_unknown_mark()
+    == (history.may_have_unknown_mark() or (loses_spill and history.log.size > 0))
+
   // What's newly ticked counts as just used.
   claim every tried in draft.tried {
     if not history.intake.tried.has(tried) {

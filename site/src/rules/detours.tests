@@ -71,6 +71,8 @@ test "any mix of steps and edits keeps the answers, and the advice stays safe" (
         draft.spills = toggled(draft.spills, spill)
         if draft.spills.has(spill) {
           cloth.seen_gone.retain(part => not parts_in(spill).has(part))
+        } else if not cloth.steps.is_empty() {
+          cloth.has_unknown_mark = true
         }
       }
       :tried(tried) => {
