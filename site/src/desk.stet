@@ -31,7 +31,14 @@ fn Saved.move_to(edit self, next: History) {
   @set_aside = none
 }
 
-live store = storage.slot("stain", Saved {})
+fn read_saved(text: Str) -> Saved? {
+  var saved = try json.try_decode<Saved>(text)
+  if edit saved.history is some(history) { detours.mark_removed_spills(edit history) }
+  if edit saved.set_aside is some(history) { detours.mark_removed_spills(edit history) }
+  saved
+}
+
+live store = storage.slot("stain", Saved {}, from_text: read_saved)
 
 var screens_shown = 0
 

@@ -75,6 +75,20 @@ pub fn reopened(history: History) -> Intake {
   Intake { ..history.intake, failed_patches: history.failed_patches() }
 }
 
+fn drops_a_spill(before: Intake, after: Intake) -> Bool {
+  before.spills.any(spill => not after.spills.has(spill))
+}
+
+// An earlier version of the page didn't mark where a spill was taken away, but it did save the
+// details that each step had.
+pub fn mark_removed_spills(edit history: History) {
+  for at in 0..history.log.size {
+    if drops_a_spill(before_step(history, at).intake, before_step(history, at + 1).intake) {
+      history.log[at].is_spill_removed_after = true
+    }
+  }
+}
+
 // The same work, going on with the details as they've been edited.
 pub fn edited(history: History, draft: Intake) -> History {
   // The details are the new ones, and no step or answer is lost.
@@ -133,6 +147,7 @@ pub fn edited(history: History, draft: Intake) -> History {
   if edit log.last() is some(latest) {
     latest.spilled_after += new_parts
     latest.tried_after += draft.tried.filter(tried => not before.tried.has(tried))
+    if drops_a_spill(before, draft) { latest.is_spill_removed_after = true }
     if intake != before and latest.earlier_intake is none { latest.earlier_intake = before }
   }
 

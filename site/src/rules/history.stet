@@ -54,6 +54,8 @@ pub data Entry is Json {
   // things reached the cloth, so it takes them to have come after this step.
   spilled_after: List<Part> = [],
   tried_after: List<Treatment> = [],
+  // A spill was taken out of the details before the next step, though it may have left a mark.
+  is_spill_removed_after: Bool = false,
   // The details that this step was proposed under, if they were edited before the next.
   earlier_intake: Intake? = none,
 }
@@ -128,11 +130,16 @@ pub fn History.may_have_unknown_mark(self) -> Bool {
   claim result == leaves_unknown_mark(@log)
 
   for entry in reverse @log {
-    if entry.other_mark is some(:yes | :unsure) { return true }
+    if entry.is_spill_removed_after or entry.other_mark is some(:yes | :unsure) { return true }
     if entry.is_dry_check() { return false }
   }
 
   false
+}
+
+pub fn History.lost_spill_since_dry_check(self) -> Bool {
+  latest = @log.last_where(entry => entry.is_spill_removed_after or entry.is_dry_check()) else return false
+  latest.is_spill_removed_after
 }
 
 pub fn History.is_out(self) -> Bool { @may_remain().is_empty() and not @may_have_unknown_mark() }

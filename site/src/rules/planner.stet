@@ -29,7 +29,11 @@ pub fn next_step(history: History) -> Treatment? {
 
 fn wishes(history: History) -> List<Treatment> {
   rinse: List<Treatment> = if history.unrinsed().is_empty() { [] } else { [:rinse] }
-  if history.is_stopped or is_too_fragile(history) { return rinse }
+  if history.is_stopped { return rinse }
+  if is_too_fragile(history) {
+    return if history.lost_spill_since_dry_check() { rinse + [:air_dry] } else { rinse }
+  }
+
   if history.log.is_empty() and history.intake.tried.is_empty() { return [:blot] }
 
   remedy = best_remedy(history) else {
@@ -47,6 +51,8 @@ pub fn is_too_fragile(history: History) -> Bool {
 
 // The parts are taken from the surface down, since wax and grease shield what's under them.
 pub fn best_remedy(history: History) -> Treatment? {
+  claim if result is some(best) { remedies.has(best) and is_ready(history, best) }
+
   for part in history.showing() {
     ready =
       remedies.filter(remedy => could_help(history, remedy, part) and is_ready(history, remedy))
@@ -78,5 +84,6 @@ fn is_ready(history: History, remedy: Treatment) -> Bool {
 
 fn needs_dry_check(history: History) -> Bool {
   history.may_be_damp()
+    or history.lost_spill_since_dry_check()
     or history.parts().any(part => history.status(part) is :unsure | :looks_gone)
 }

@@ -77,6 +77,16 @@ test "one failed patch changes the product, and a second ends the work" {
   expect likely_route(history) == [:rinse]
 }
 
+test "a spill that's taken away brings a dry check after the remedies, even on fragile cloth" {
+  var history = spilled(:white_candle)
+  history.log = [Entry { ..did(:blot), is_spill_removed_after: true }]
+  expect likely_route(history) == [:ice, :air_dry]
+  history.intake.supplies = [:iron]
+  expect likely_route(history) == [:air_dry, :iron, :air_dry]
+  history.intake.failed_patches = [:ice, :dish_soap]
+  expect likely_route(history) == [:air_dry]
+}
+
 test "leather can't be rinsed, so it never gets a second product" {
   var history = spilled(:oil, [:leather])
   expect route_when(history, :same) == [:blot, :cornstarch]

@@ -62,7 +62,7 @@ pub spec fn is_safe_from_heat(history: History, next: Treatment) -> Bool {
 // Something has raised a doubt about another mark, and no dry check since has said "No".
 pub spec fn leaves_unknown_mark(log: [Entry]) -> Bool {
   any at in 0..log.size {
-    log[at].other_mark is some(:yes | :unsure)
+    (log[at].other_mark is some(:yes | :unsure) or log[at].is_spill_removed_after)
       and every later in at + 1..log.size { not reports_no_other_mark(log[later]) }
   }
 }

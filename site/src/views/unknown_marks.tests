@@ -1,7 +1,8 @@
 // Marks that the listed spills don't account for.
 import test_tabs { BrowserTab, css, open_tab, role }
 import ./person {
-  ask, copied_note, edit_details, follow, heading, no_other_mark, patch_is_fine, rinsed,
+  ask, copied_note, edit_details, finish_details, follow, heading, no_other_mark, patch_is_fine,
+  rinsed,
 }
 
 with test_tabs
@@ -120,4 +121,24 @@ test "neither fixing an earlier dry check nor stopping settles a spill that was 
   expect heading(tab) == "Over to a cleaner"
   expect_only_a_cold_wash(tab)
   expect copied_note(tab).contains("May remain:\n  an unknown mark\n")
+}
+
+test "a spill that an earlier version took away leaves a doubt, unless a dry check followed" {
+  garment = `"garment":{"fibers":["cotton"],"care":"machine_warm"}`
+  dry_check = `{"treatment":"air_dry","outcome":{"done":[{"part":"tannin","trace":"gone"}]}`
+  before_edit = dry_check + `,"earlier_intake":{"spills":["oil","coffee"],` + garment + `}}`
+  (log, next) = each(
+    (before_edit, "Look again in daylight"),
+    (before_edit + "," + dry_check + `}`, "It’s out. Now wash it."),
+  )
+  history = `{"intake":{"spills":["coffee"],` + garment + `},"log":[` + log + `]}`
+  field = each("history", "set_aside")
+  tab = open_tab("/")
+  tab.store(
+    :local,
+    "stain",
+    `{"draft":{"spills":["coffee"],` + garment + `},"` + field + `":` + history + `}`,
+  )
+  if field == "set_aside" { finish_details(tab) }
+  expect heading(tab) == next
 }
