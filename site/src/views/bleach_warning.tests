@@ -1,0 +1,42 @@
+import test_tabs { BrowserTab, css }
+import ./person { ask, copied_note, follow, heading, patch_changed, patch_is_fine, rinsed }
+
+with test_tabs
+
+const warning = "There’s chlorine bleach in the cloth. Open a window and wear gloves. If your eyes or throat sting, get into fresh air."
+
+fn expect_sent_to_a_cleaner(tab: BrowserTab) {
+  expect heading(tab) == "This one needs a cleaner"
+  expect tab.is_visible(
+    "The chlorine bleach can’t be rinsed out at home, so it isn’t safe to go on."
+  )
+  expect tab.count(css(".note")) == 1 and tab.count(css(".ahead, .fetch, details")) == 0
+}
+
+test "bleach and ammonia that can't be rinsed end the work at once, with a warning of fumes" {
+  tab = ask(["Red wine"], ["Silk", "Dry clean only"], tried: ["Chlorine bleach", "Ammonia"])
+  expect_sent_to_a_cleaner(tab)
+  expect tab.is_visible(
+    "{warning} There’s ammonia in it too, and together they can give off poisonous fumes."
+  )
+  expect copied_note(tab).contains("Not rinsed out:\n  ammonia and chlorine bleach\n")
+}
+
+test "the warning lasts until the bleach is rinsed out" {
+  tab = ask(
+    ["Cooking oil"],
+    ["Cotton", "Machine wash warm"],
+    tried: ["Chlorine bleach"],
+    supplies: ["Dish soap"],
+  )
+  expect tab.is_visible("Step 1") and tab.texts(css(".alert")) == [warning]
+  if each(false, true) {
+    follow(tab, "Rinse out the chlorine bleach", [patch_changed])
+    expect_sent_to_a_cleaner(tab)
+    expect tab.is_visible(warning)
+  } else {
+    follow(tab, "Rinse out the chlorine bleach", [patch_is_fine, rinsed])
+    expect heading(tab) == "Dish soap, for the grease" and tab.is_visible("Step 2")
+    expect tab.count(css(".alert")) == 0
+  }
+}
