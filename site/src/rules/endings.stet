@@ -1,7 +1,7 @@
 // How the advice ends: with washing directions, or with a note for a cleaner.
 import ./history { History }
 import ./planner { could_help, is_at_hand, is_too_fragile }
-import ./precautions { can_be_rinsed, is_rinsed_clean, is_safe }
+import ./precautions { can_be_rinsed, holds_bleach_for_good, is_rinsed_clean, is_safe }
 import ./promises { is_described, leaves_unknown_mark }
 import ./safety { hazard }
 import ./treatments { Treatment, supplies }
@@ -67,6 +67,7 @@ fn suits(history: History, next: Treatment) -> Bool {
 // The supplies that aren't at hand, any one of which would let the work go on.
 pub fn worth_fetching(history: History) -> List<Treatment> {
   claim every supply in result { is_safe(history, supply) }
+  claim if holds_bleach_for_good(history) { result.is_empty() }
 
   if ending(history) != :cleaner(:nothing_left) { return [] }
   supplies.filter(supply => {

@@ -1,6 +1,6 @@
 // Chooses the next step. The planner only wishes for steps, and `hazard` has the last word.
 import ./history { History }
-import ./precautions { can_be_rinsed, is_rinsed_clean, is_safe }
+import ./precautions { can_be_rinsed, holds_bleach_for_good, is_rinsed_clean, is_safe }
 import ./safety { hazard }
 import ./stains { Part }
 import ./treatments { Treatment, lifts, remedies, steps }
@@ -23,6 +23,9 @@ pub fn next_step(history: History) -> Treatment? {
 
   // The steps don't end with a product left in cloth that could be rinsed.
   claim if result is none and can_be_rinsed(history) { is_rinsed_clean(history) }
+
+  // Nobody is asked to go on handling bleach that can't be rinsed out.
+  claim if holds_bleach_for_good(history) { result is none }
 
   wishes(history).first_where(next => hazard(history, next) is none)
 }

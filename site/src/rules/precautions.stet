@@ -102,3 +102,7 @@ pub spec fn can_be_rinsed(history: History) -> Bool {
     and garment.care != :dry_clean_only
     and not water_changed_a_patch(history)
 }
+
+pub spec fn holds_bleach_for_good(history: History) -> Bool {
+  is_described(history) and history.is_on_cloth(:chlorine_bleach) and not can_be_rinsed(history)
+}

@@ -1,4 +1,8 @@
-import test_tabs { BrowserTab, css }
+import json
+import test_tabs { BrowserTab, css, open_tab }
+import ../rules/garments { Care }
+import ../rules/history { Entry }
+import ../rules/samples { did, failed_patch, spilled }
 import ./person { ask, copied_note, follow, heading, patch_changed, patch_is_fine, rinsed }
 
 with test_tabs
@@ -38,5 +42,34 @@ test "the warning lasts until the bleach is rinsed out" {
     follow(tab, "Rinse out the chlorine bleach", [patch_is_fine, rinsed])
     expect heading(tab) == "Dish soap, for the grease" and tab.is_visible("Step 2")
     expect tab.count(css(".alert")) == 0
+  }
+}
+
+// Ways to have got here that leave the bleach in the cloth.
+fn unrinsed_logs() -> List<List<Entry>> {
+  all_gone = did(:air_dry, [(:wax, :gone), (:tannin, :gone)])
+  [
+    [],
+    [Entry { treatment: :rinse, outcome: :abandoned }],
+    [failed_patch(:rinse)],
+    [did(:rinse), Entry { ..all_gone, tried_after: [:chlorine_bleach] }],
+  ]
+}
+
+test "every step, ending and fixed answer has the warning while bleach is in the cloth" {
+  var history = spilled(
+    each(:white_candle, :coffee),
+    each([:cotton], [:leather], []),
+    care: each(Care.machine_warm, :dry_clean_only),
+  )
+  history.intake.tried = [:chlorine_bleach]
+  history.log = each(unrinsed_logs())
+  tab = open_tab("/")
+  tab.store(:local, "stain", `{"history":` + json.encode(history) + `}`)
+  expect tab.is_visible(warning)
+  for name in ["Fix last answers", "Keep my answers", "Stop here"] {
+    if tab.is_visible(name) { tab.click(name) }
+    if tab.is_visible("No, none") { tab.click("No, none") }
+    expect tab.is_visible(warning)
   }
 }
