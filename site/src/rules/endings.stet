@@ -1,12 +1,12 @@
 // How the advice ends: with washing directions, or with a note for a cleaner.
 import ./history { History }
-import ./planner { could_help, is_at_hand, is_too_fragile }
+import ./planner { could_help, is_at_hand, is_bleach_stuck, is_too_fragile }
 import ./precautions { can_be_rinsed, holds_bleach_for_good, is_rinsed_clean, is_safe }
 import ./promises { is_described, leaves_unknown_mark }
 import ./safety { hazard }
 import ./treatments { Treatment, supplies }
 
-pub type Referral = not_washable | too_fragile | stopped | nothing_left
+pub type Referral = not_washable | unrinsed_bleach | too_fragile | stopped | nothing_left
 pub type Ending = wash | cleaner(Referral) | lacks_details
 
 // Every part has been seen gone from dry cloth, and no other mark may remain.
@@ -16,12 +16,14 @@ spec fn is_all_gone(history: History) -> Bool {
 }
 
 pub fn ending(history: History) -> Ending {
-  // The page only calls a stain out when it's all gone.
+  // The page only calls a stain out when it's all gone, and bleach that can't be rinsed comes first.
   claim (result is :wash | :cleaner(:not_washable))
-    == (is_described(history) and is_all_gone(history))
+    == (is_described(history) and is_all_gone(history) and not holds_bleach_for_good(history))
+  claim (result == :cleaner(:unrinsed_bleach)) == holds_bleach_for_good(history)
   claim (result == :lacks_details) == not is_described(history)
 
   if history.lacks_details() { return :lacks_details }
+  if is_bleach_stuck(history) { return :cleaner(:unrinsed_bleach) }
   if history.is_out() {
     return if laundry(history) is none { :cleaner(:not_washable) } else { :wash }
   }

@@ -32,6 +32,7 @@ pub fn next_step(history: History) -> Treatment? {
 
 fn wishes(history: History) -> List<Treatment> {
   rinse: List<Treatment> = if history.unrinsed().is_empty() { [] } else { [:rinse] }
+  if is_bleach_stuck(history) { return [] }
   if history.is_stopped { return rinse }
   if is_too_fragile(history) {
     return if history.lost_spill_since_dry_check() { rinse + [:air_dry] } else { rinse }
@@ -46,6 +47,12 @@ fn wishes(history: History) -> List<Treatment> {
   // Whatever the person has just tried comes out first, since it may be harming the cloth.
   is_first = history.just_tried().any(tried => tried.is_product()) and not remedy.is_rinse()
   if is_first { rinse + [remedy] } else { [remedy] + rinse }
+}
+
+pub fn is_bleach_stuck(history: History) -> Bool {
+  history.is_on_cloth(:chlorine_bleach)
+    and not history.lacks_details()
+    and hazard(history, :rinse) is not none
 }
 
 pub fn is_too_fragile(history: History) -> Bool {

@@ -4,6 +4,7 @@ import ../rules/detours { before_step, is_rinse_owed, last_answered }
 import ../rules/history { History, OtherMark, Outcome }
 import ../rules/planner { next_step }
 import ../rules/treatments { Treatment }
+import ./bleach_warning { BleachWarning }
 import ./detour_buttons { Detour, DetourButtons }
 import ./ending { EndingCard }
 import ./step_card { QuestionsCard, StepCard }
@@ -56,6 +57,7 @@ view Correction(history: History, at: Size, on.close) {
     on.close()
   }
 
+  <BleachWarning history={history}/>
   if is_rinse_owed(history, at) {
     <OwedRinse on.answer={finish(value)}/>
     return

@@ -77,7 +77,7 @@ test "a rinse that stopped at its patch still has to be done once that answer is
   follow(tab, "Rinse out the chlorine bleach", [patch_changed])
   for answer in ["Keep my answers", patch_changed] {
     expect heading_after(tab, ["Fix last answers"]) == "Did cold water change the test patch?"
-    expect heading_after(tab, [answer]) == "Let it dry, then look again"
+    expect heading_after(tab, [answer]) == "This one needs a cleaner"
   }
 
   for name in ["Fix last answers", patch_is_fine] { tab.click(name) }

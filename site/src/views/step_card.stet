@@ -6,6 +6,7 @@ import ../rules/questions { Answers, asked_parts, asks_about_patch, asks_about_r
 import ../rules/stains { Part }
 import ../rules/treatments { Treatment }
 import ../words/steps
+import ./bleach_warning { BleachWarning }
 import ./chips { Check, Chips, Radio }
 import ./timer { Timer }
 
@@ -25,7 +26,8 @@ pub view StepCard(history: History, step: Treatment, on.answer: Entry, buttons: 
       <h2 id="heading" tabindex="-1">{steps.headline(history, step)}</h2>
       <p>{steps.reason(step)}</p>
     </hgroup>
-    if steps.caution(step, history.is_on_cloth(:chlorine_bleach)) is some(caution) {
+    <BleachWarning history={history}/>
+    if steps.caution(step) is some(caution) {
       <p class="alert warning">{caution}</p>
     }
     if asks_about_patch(history, step) {

@@ -40,7 +40,7 @@ test "each step's card shows that step's words, and brings in nothing else" {
   expect tab.texts(css("#heading")) == [steps.headline(history, step)]
   expect tab.texts(css(".directions li")) == steps.directions(history, step)
   if steps.preparation(step) is some(line) { expect tab.is_visible(line) }
-  if steps.caution(step, false) is some(line) { expect tab.is_visible(line) }
+  if steps.caution(step) is some(line) { expect tab.is_visible(line) }
 
   card = tab.texts(css("form"))[0]
   expect keeps_to(step, if step == :rinse { card.replace("rubbing alcohol", "") } else { card })

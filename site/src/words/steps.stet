@@ -14,8 +14,13 @@ const stray_lines: List<Text> =
 expect stray_lines == []  // This one prints them.
 
 fn all_lines(step: Treatment) -> List<Text> {
-  var lines: List<Text> = [reason(step), preparation(step) else "", patch_test(step)]
-  for has_chlorine in [false, true] { lines.push(caution(step, has_chlorine) else "") }
+  var lines: List<Text> = [
+    reason(step),
+    preparation(step) else "",
+    patch_test(step),
+    caution(step) else "",
+    bleach_caution,
+  ]
   for is_washable in [false, true] {
     for has_detergent in [false, true] { lines += method(step, is_washable, has_detergent) }
   }
@@ -73,11 +78,19 @@ pub table preparation(step: Treatment) -> Str? {
   else           => none
 }
 
-pub fn caution(step: Treatment, has_chlorine: Bool) -> Str? {
-  if step.is_rinse() and has_chlorine {
-    return "There’s chlorine bleach in the cloth. Open a window and wear gloves. If your eyes or throat sting, get into fresh air."
-  }
+const bleach_caution = "There’s chlorine bleach in the cloth. Open a window and wear gloves. If your eyes or throat sting, get into fresh air."
 
+pub fn bleach_warning(history: History) -> Text? {
+  claim (result is not none) == history.is_on_cloth(:chlorine_bleach)
+  claim if result is some(warning) { warning.starts_with(bleach_caution) }
+
+  if not history.is_on_cloth(:chlorine_bleach) { return none }
+  reactive = history.unrinsed().filter(product => product.reacts_with_chlorine())
+  if reactive.is_empty() { return bleach_caution }
+  "{bleach_caution} There’s {residue_names(reactive)} in it too, and together they can give off poisonous fumes."
+}
+
+pub fn caution(step: Treatment) -> Str? {
   match step {
     :alcohol | :acetone => "This burns easily. Open a window, and keep it away from flames."
     :ammonia => "Open a window and wear gloves. Never let ammonia meet chlorine bleach."

@@ -41,15 +41,32 @@ test "a rinse names a product only as what's to come out" {
 
 test "each product that can hurt someone comes with its warning" {
   for step in [Treatment.alcohol, :acetone] {
-    expect (caution(step, false) else "").contains("away from flames")
+    expect (caution(step) else "").contains("away from flames")
   }
 
   for step in [Treatment.ammonia, :peroxide, :oxygen_bleach] {
-    expect (caution(step, false) else "").contains("gloves")
+    expect (caution(step) else "").contains("gloves")
   }
 
-  for step in [Treatment.rinse, :cold_water] {
-    expect (caution(step, true) else "").contains("Open a window") and caution(step, false) is none
+  for step in [Treatment.rinse, :cold_water] { expect caution(step) is none }
+}
+
+test "the bleach warning names just the unrinsed products that react with it" (
+  rinsed_out: List<Treatment>,
+  since: List<Treatment>,
+) {
+  var history = spilled(:tea)
+  history.intake.tried = rinsed_out + since + [:chlorine_bleach]
+  history.log = [did(:rinse)]
+  expect bleach_warning(history) is none
+
+  history.log[0].tried_after = since + [:chlorine_bleach]
+  warning = bleach_warning(history) else ""
+  reactive: List<Treatment> = [:ammonia, :vinegar, :alcohol, :acetone, :peroxide, :oxygen_bleach]
+  expect warning.contains("Open a window")
+  expect warning.contains("poisonous fumes") == since.any(tried => reactive.has(tried))
+  for other in Treatment.all.filter(tried => tried != :chlorine_bleach) {
+    expect warning.contains(other.noun()) == (since.has(other) and reactive.has(other))
   }
 }
 
