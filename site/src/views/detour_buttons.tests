@@ -112,6 +112,22 @@ test "fixing the iron's answers doesn't say how to iron blood and nylon that wer
   expect heading(tab) == "Cold water, for the protein"
 }
 
+test "cold water that's left halfway has to dry before any cornstarch" {
+  tab = ask(["Gravy"], ["Cotton", "Machine wash warm"])
+  follow(tab, "Scrape and blot")
+  tab.click(patch_is_fine)
+  edit_details(tab, ["4. Supplies", "Cornstarch"])
+  expect tab.texts(css(".done")) == ["Scrape and blot", "Cold water started but not finished"]
+  follow(tab, "Cold water again, for the protein", [patch_is_fine, "Protein: Gone"])
+  follow(tab, "Let it dry, then look again", [
+    "Grease: Still there",
+    "Protein: Gone",
+    "Color: Still there",
+    no_other_mark,
+  ])
+  expect heading(tab) == "Cornstarch, for the grease" and tab.is_visible("Step 5")
+}
+
 test "a remedy that stopped at its patch by a slip still gets its go" {
   tab = at_dish_soap()
   follow(tab, "Dish soap, for the grease", [patch_changed])
