@@ -3,7 +3,7 @@ import test_tabs { BrowserTab, css, open_tab }
 import ../rules/samples { did, spilled }
 import ../rules/treatments
 import ../words/mentions { keeps_to }
-import ./person { patch_changed, patch_is_fine, rinsed }
+import ./person { finish_details, patch_changed, patch_is_fine, rinsed }
 
 with test_tabs
 
@@ -79,4 +79,17 @@ test "whatever is pressed on any step's card is still there after a reload, and 
     tab.reload()
     expect tab.screen() == before and other.screen() == before
   }
+}
+
+test "any wet step that's left halfway leaves the cloth damp" {
+  step = each(treatments.steps.filter(wet => wet.is_wet()))
+  var history = leading_to(step)
+
+  // After a powder, the rinse is the first thing to wet the cloth.
+  if step == :rinse { history.log = [did(:cornstarch)] }
+  tab = opened_at(history)
+  presses: List<Str> = each([patch_is_fine, "Edit details"], ["Edit details", "Yes, some has"])
+  finish_details(tab, presses + ["Tomato sauce"])
+  expect tab.texts(css(".done")).last() == "{step.label} started but not finished"
+  expect tab.texts(css(".held-back li")).has("Cornstarch only works on dry cloth.")
 }
