@@ -82,7 +82,7 @@ test "a spill that's added brings back a part that was gone, and keeps heat away
   add_tea(tab)
   expect tab.texts(css(".parts li")) == ["Tannin still there"]
   expect heading(tab) == "Cold water again, for the tannin" and tab.is_visible("Step 4")
-  tab.click("Stop here")
+  for name in ["Stop here", "No, none"] { tab.click(name) }
   expect copied_note(tab).contains("May remain:\n  tannin\n")
   tab.click("No cleaner? You can still wash it cold")
   expect tab.texts(css(".directions li")) == [
@@ -208,7 +208,7 @@ test "a step's answers are fixed as it asked them, even after the spills have ch
 test "fixing an earlier dry check doesn't clear a spill that was added after it" {
   tab = coffee_that_came_out()
   add_tea(tab)
-  tab.click("Fix last answers")
+  for name in ["Fix last answers", "No, none"] { tab.click(name) }
   follow(tab, "Let it dry, then look again", ["Tannin: Gone", no_other_mark])
   expect heading(tab) == "Cold water again, for the tannin"
 }
@@ -226,7 +226,7 @@ test "unsent answers outlast an edit that changes nothing, but not one that adds
 test "a rinse has to be confirmed again for a product that's ticked since" {
   tab = ask(["Cooking oil"], ["Cotton"], tried: ["Salt"])
   tab.click(rinsed)
-  edit_details(tab, ["3. Tried", "Bar soap"])
+  edit_details(tab, ["No, none", "3. Tried", "Bar soap"])
   expect heading(tab) == "Rinse out the salt and bar soap" and not tab.is_checked(rinsed)
 }
 
@@ -270,7 +270,7 @@ test "an edit can't take away the last spill or the last fiber" {
     ),
   )
   tab = blotted("Black coffee")
-  edit_details(tab, [topic, choice])
+  edit_details(tab, ["No, none", topic, choice])
   expect tab.is_visible(complaint) and tab.count(css(".directions")) == 0
 }
 

@@ -12,6 +12,12 @@ pub fn before_step(history: History, at: Size) -> History {
   History { intake: replaced.first() else history.intake, log: history.log[..at] }
 }
 
+// Whether a step has to be recorded if it's left halfway, since its product would need a rinse or
+// its water would have to dry. Half a rinse adds nothing to cloth that's damp already.
+pub fn counts_once_begun(history: History, step: Treatment) -> Bool {
+  if step == :rinse { not history.may_be_damp() } else { step.is_product() or step.is_wet() }
+}
+
 // The position of the latest step that has answers to correct.
 pub fn last_answered(history: History) -> Size? {
   claim if result is some(found) {

@@ -1,7 +1,7 @@
 // All that's known about one stain: what the person said at first, and how each step went.
 import json { Json }
 import ./garments { Garment }
-import ./precautions { changed_a_patch, was_last_seen_gone }
+import ./precautions { changed_a_patch, has_dried, was_last_seen_gone }
 import ./promises {
   has_rinse_from, leaves_unknown_mark, reports_gone, reports_on, was_last_seen_gone_when_dry,
   was_rinsed_since_ticked,
@@ -175,6 +175,7 @@ pub fn History.just_tried(self) -> List<Treatment> {
 }
 
 pub fn History.may_be_damp(self) -> Bool {
+  claim result or has_dried(@log)
   claim every tried in @just_tried() {
     if tried.is_wet() { result }
   }

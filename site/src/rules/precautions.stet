@@ -18,6 +18,7 @@ pub spec fn is_safe(history: History, next: Treatment) -> Bool {
     and obeys_label(history.intake.garment, next)
     and (if next == :peroxide { history.intake.garment.shade == :white })
     and (if next is :iron | :tumble_dry { is_rinsed_clean(history) })
+    and (if next is :cornstarch | :iron { has_dried(history.log) })
 }
 
 // Nothing is used again after it has changed a test patch, and nothing wet after water has.
@@ -93,6 +94,15 @@ pub spec fn is_rinsed_clean(history: History) -> Bool {
     and every at in 0..log.size {
       if log[at].treatment.is_product() { has_rinse_from(log, at + 1) }
     }
+}
+
+// Drying has followed every wet step, even one that wasn't finished.
+pub spec fn has_dried(log: [Entry]) -> Bool {
+  every at in 0..log.size {
+    if log[at].treatment.is_wet() {
+      any later in at + 1..log.size { log[later].treatment == :air_dry }
+    }
+  }
 }
 
 pub spec fn can_be_rinsed(history: History) -> Bool {

@@ -1,10 +1,10 @@
 // The buttons that leave a step without finishing it.
 import widgets/dialog
 import ../desk
-import ../rules/detours { last_answered }
+import ../rules/detours { counts_once_begun, last_answered }
 import ../rules/history { Entry, History, Outcome }
 import ../rules/planner { next_step }
-import ../rules/treatments { supplies }
+import ../rules/treatments { Treatment, supplies }
 
 pub table Detour | label: Str {
   skip           | "Skip this one"
@@ -24,15 +24,15 @@ fn is_offered(detour: Detour, history: History) -> Bool {
   }
 }
 
-// A product may be on the cloth already, and would then need a rinse. An answer about the patch
-// shows that it is, and without one the person is asked.
+// The step's product or water may be on the cloth already. An answer about the patch shows that it
+// is, and without one the person is asked.
 pub view DetourButtons(history: History, has_patch_changed: Bool? = none, on.turn: Detour) {
   var waiting: Detour? = none
   live step = next_step(history)
 
   fn choose(detour: Detour) {
     if has_patch_changed == true { return leave(detour, :patch_changed) }
-    if @step?.is_product() != true { return leave(detour, none) }
+    if not (@step is some(step) and counts_once_begun(history, step)) { return leave(detour, none) }
     if has_patch_changed is none { @waiting = detour } else { leave(detour, :abandoned) }
   }
 
@@ -53,10 +53,16 @@ pub view DetourButtons(history: History, has_patch_changed: Bool? = none, on.tur
 
   // Another tab may have answered about the patch meanwhile.
   if @waiting is some(detour) and @step is some(step) and has_patch_changed is none {
+    (name, risk) = if step.is_rinse() {
+      (Treatment.cold_water.noun(), "some steps need dry cloth")
+    } else {
+      (step.noun(), "it can react with what comes next")
+    }
+
     <dialog.Dialog aria-label="Before you leave this step" on.close={@waiting = none}>
       <div class="stack">
-        <h3>"Has any {step.noun()} touched the garment in this step?"</h3>
-        <p>"Even a drop on the test patch counts, since it can react with what comes next."</p>
+        <h3>"Has any {name} touched the garment in this step?"</h3>
+        <p>"Even a drop on the test patch counts, since {risk}."</p>
         <div class="row">
           <button type="button" on.click={leave(detour, :abandoned)}>"Yes, some has"</button>
           <button type="button" on.click={leave(detour, none)}>"No, none"</button>

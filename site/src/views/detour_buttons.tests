@@ -106,7 +106,7 @@ test "fixing the iron's answers doesn't say how to iron blood and nylon that wer
   follow(tab, "Warm iron, for the wax", [patch_is_fine, "Wax: Fainter"])
 
   edit_details(tab, ["Blood", "2. Label", "Nylon"])
-  tab.click("Fix last answers")
+  for name in ["Fix last answers", "No, none"] { tab.click(name) }
   expect advice.filter(words => tab.screen().contains(words)) == []
   follow(tab, "Warm iron, for the wax", [patch_is_fine, "Wax: Gone"])
   expect heading(tab) == "Cold water, for the protein"
@@ -126,6 +126,14 @@ test "cold water that's left halfway has to dry before any cornstarch" {
     no_other_mark,
   ])
   expect heading(tab) == "Cornstarch, for the grease" and tab.is_visible("Step 5")
+}
+
+test "cold water that was never begun isn't recorded" {
+  tab = ask(["Gravy"], ["Cotton", "Machine wash warm"])
+  for name in ["Continue", "Edit details"] { tab.click(name) }
+  expect tab.is_visible("Has any cold water touched the garment in this step?")
+  expect heading_after(tab, ["No, none", "4. Supplies", "Cornstarch", "Get advice"])
+    == "Cornstarch, for the grease"
 }
 
 test "a remedy that stopped at its patch by a slip still gets its go" {

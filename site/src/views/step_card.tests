@@ -58,6 +58,7 @@ test "any step that stopped at a patch which was fine is left unfinished, and pr
   tab = opened_at(leading_to(step))
   directions = tab.texts(css(".directions li"))
   for name in [patch_changed, "Continue", "Fix last answers"] { tab.click(name) }
+  if step == :cornstarch { tab.click("No, none") }  // Its rinse would have wetted dry cloth.
   tab.click(
     if step == :rinse { "No, it’s the same" } else { "The patch is fine, but I stopped there" }
   )
