@@ -117,6 +117,16 @@ test "an edit gives a remedy no fourth go" {
   expect heading(tab) == "This one needs a cleaner"
 }
 
+test "three starts at the patch don't use up a remedy" {
+  tab = blotted("Cooking oil", ["Dish soap"])
+  for _ in 0..3 {
+    tab.click(patch_is_fine)
+    edit_details(tab)
+  }
+
+  expect heading(tab) == "Dish soap again, for the grease" and tab.is_visible("Step 5")
+}
+
 test "taking a spill away drops only the parts that no other spill has" {
   tab = gravy_with_color_left()
   edit_details(tab, ["Tomato sauce"])
