@@ -35,6 +35,23 @@ test "a remedy that helps is repeated, up to three times" {
   expect route_when(history, :fainter) == [:blot, :alcohol, :alcohol, :alcohol, :rinse, :air_dry]
 }
 
+test "every remedy keeps its three goes, however many of its steps weren't finished" {
+  remedy = each(remedies)
+  part = Part.all.first_where(lifted => lifts(remedy, lifted)) else panic("it lifts something")
+  unfinished = each(
+    Entry { treatment: remedy, outcome: :abandoned },
+    Entry { ..failed_patch(remedy), is_patch_excused: true },
+  )
+  var history = spilled(:mystery)
+  for _ in 0..3 {
+    history.log.extend([unfinished, unfinished])
+    expect could_help(history, remedy, part)
+    history.log.push(did(remedy, [(part, :fainter)]))
+  }
+
+  expect not could_help(history, remedy, part)
+}
+
 test "a product that was tried is rinsed out first, and used last" {
   var history = spilled(:oil)
   history.intake.supplies = [:dish_soap, :enzyme]
