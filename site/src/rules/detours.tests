@@ -94,7 +94,9 @@ test "any mix of steps and edits keeps the answers, and the advice stays safe" (
     expect history.unrinsed()
       == Treatment.all.filter(product => (cloth.from_steps + cloth.from_ticks).has(product))
     expect history.failed_patches() == Treatment.all.filter(failed => cloth.ruled_out.has(failed))
-    expect remedies.all(remedy => cloth.steps.count(step => step.0 == remedy) <= 3)
+    expect remedies.all(
+      remedy => cloth.steps.count(step => step.0 == remedy and step.1 is :done(_)) <= 3
+    )
     if laundry(history) is some(plan) {
       cloth.expect_safe(draft, plan.wash)
       if plan.may_tumble_dry { cloth.expect_safe(draft, :tumble_dry) }

@@ -79,7 +79,8 @@ pub fn best_remedy(history: History) -> Treatment? {
 pub fn could_help(history: History, remedy: Treatment, part: Part) -> Bool {
   has_stalled =
     history.log.any(entry => entry.treatment == remedy and entry.trace_of(part) == :same)
-  lifts(remedy, part) and not has_stalled and history.times_used(remedy) < max_uses
+  goes = history.log.count(entry => entry.treatment == remedy and entry.outcome is :done(_))
+  lifts(remedy, part) and not has_stalled and goes < max_uses
 }
 
 pub fn is_at_hand(history: History, remedy: Treatment) -> Bool {
