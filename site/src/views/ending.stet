@@ -9,13 +9,13 @@ import ../words/washing { washing_directions }
 import ./bleach_warning { BleachWarning }
 
 table verdict(end: Ending) -> (Str, Str) {
-  :wash                   => ("It’s out. Now wash it.", "You saw nothing left on dry cloth. A wash will even out the spot.")
-  :cleaner(:not_washable) => ("It’s out. Tell your cleaner.", "This one shouldn’t be washed at home. Take this note along when it’s next cleaned.")
+  :wash                      => ("It’s out. Now wash it.", "You saw nothing left on dry cloth. A wash will even out the spot.")
+  :cleaner(:not_washable)    => ("It’s out. Tell your cleaner.", "This one shouldn’t be washed at home. Take this note along when it’s next cleaned.")
   :cleaner(:unrinsed_bleach) => ("This one needs a cleaner", "The chlorine bleach can’t be rinsed out at home, so it isn’t safe to go on.")
-  :cleaner(:too_fragile)  => ("This one needs a cleaner", "Two treatments have changed a test patch, so it isn’t safe to try more.")
-  :cleaner(:stopped)      => ("Over to a cleaner", "Take it in soon, since a fresh stain comes out more easily.")
-  :cleaner(:nothing_left) => ("This one needs a cleaner", "Nothing else that you have is both safe for it and likely to help.")
-  :lacks_details          => ("Some details are missing", "There’s no advice without a spill and a fiber. Edit the details to add them.")
+  :cleaner(:too_fragile)     => ("This one needs a cleaner", "Two treatments have changed a test patch, so it isn’t safe to try more.")
+  :cleaner(:stopped)         => ("Over to a cleaner", "Take it in soon, since a fresh stain comes out more easily.")
+  :cleaner(:nothing_left)    => ("This one needs a cleaner", "Nothing else that you have is both safe for it and likely to help.")
+  :lacks_details             => ("Some details are missing", "There’s no advice without a spill and a fiber. Edit the details to add them.")
 }
 
 // `children` are the buttons that lead back to the work.

@@ -18,6 +18,32 @@ test "a stain that's out ends with washing directions for the label" {
   ]
 }
 
+const hand_washing: List<Text> = [
+  "Hand wash in cold water, with a mild detergent that has no enzymes or bleach. Rinse well.",
+  "Lay it flat to dry in the air. Don’t tumble dry it.",
+  "Don’t iron it.",
+]
+
+test "a garment with no label that water hasn't touched gets a patch test before its wash" {
+  tab = ask(["Colored candle"], ["Cotton", "No label"], supplies: ["Ice"])
+  follow(tab, "Scrape and blot")
+  follow(tab, "Ice, for the wax", [patch_is_fine, "Wax: Gone", "Color: Gone"])
+  follow(tab, "Look again in daylight", ["Wax: Gone", "Color: Gone", no_other_mark])
+  expect heading(tab) == "It’s out. Now wash it."
+  lines = tab.texts(css(".directions li"))
+  expect lines[0]
+    == "Test a hidden patch first. Wet an inside seam or hem with cold water, and press a white cloth on it. If the patch changes in color or feel, stop and go to a cleaner."
+  expect lines[1..] == hand_washing
+}
+
+test "a garment with no label isn't tested again once water has passed" {
+  tab = ask(["Black coffee"], ["Cotton", "No label"])
+  follow(tab, "Scrape and blot")
+  follow(tab, "Cold water, for the tannin", [patch_is_fine, "Tannin: Gone"])
+  follow(tab, "Let it dry, then look again", ["Tannin: Gone", no_other_mark])
+  expect tab.texts(css(".directions li")) == hand_washing
+}
+
 test "doubt at the dry check means no heat, and a new supply lets the work go on" {
   tab = ask(["Black coffee"], ["Cotton", "Machine wash warm"])
   follow(tab, "Scrape and blot")
