@@ -2,7 +2,7 @@
 import ./history { History }
 import ./planner { could_help, is_at_hand, is_bleach_stuck, is_too_fragile }
 import ./precautions { can_be_rinsed, holds_bleach_for_good, is_rinsed_clean, is_safe }
-import ./promises { is_described, leaves_unknown_mark }
+import ./promises { has_rinse_from, is_described, leaves_unknown_mark }
 import ./safety { hazard }
 import ./treatments { Treatment, supplies }
 
@@ -16,7 +16,8 @@ spec fn is_all_gone(history: History) -> Bool {
 }
 
 pub fn ending(history: History) -> Ending {
-  // The page only calls a stain out when it's all gone, and bleach that can't be rinsed comes first.
+  // The page only calls a stain out when it's all gone, and bleach that can't be rinsed comes
+  // first.
   claim (result is :wash | :cleaner(:not_washable))
     == (is_described(history) and is_all_gone(history) and not holds_bleach_for_good(history))
   claim (result == :cleaner(:unrinsed_bleach)) == holds_bleach_for_good(history)
@@ -32,7 +33,12 @@ pub fn ending(history: History) -> Ending {
   :cleaner(if history.is_stopped { :stopped } else { :nothing_left })
 }
 
-pub data Laundry { wash: Treatment, may_tumble_dry: Bool, may_iron: Bool }
+pub data Laundry {
+  wash: Treatment,
+  may_tumble_dry: Bool,
+  may_iron: Bool,
+  needs_patch_test: Bool = false,
+}
 
 // How to wash the garment as it is now, stain or no stain. Returns none if it can't be done at
 // home.
@@ -47,6 +53,12 @@ pub fn laundry(history: History) -> Laundry? {
   // The wash that's offered beside a cleaner's note is cold, and nothing hot follows it.
   claim if result is some(plan) and (plan.wash.is_hot or plan.may_tumble_dry or plan.may_iron) {
     is_all_gone(history)
+  }
+
+  // With no label to go by, water is tested first unless it has passed in a finished step.
+  claim if result is some(plan) {
+    plan.needs_patch_test
+      == (history.intake.garment.care == :no_label and not has_rinse_from(history.log, 0))
   }
 
   // A washable garment isn't refused a wash without a reason.

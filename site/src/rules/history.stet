@@ -138,7 +138,8 @@ pub fn History.may_have_unknown_mark(self) -> Bool {
 }
 
 pub fn History.lost_spill_since_dry_check(self) -> Bool {
-  latest = @log.last_where(entry => entry.is_spill_removed_after or entry.is_dry_check()) else return false
+  latest =
+    @log.last_where(entry => entry.is_spill_removed_after or entry.is_dry_check()) else return false
   latest.is_spill_removed_after
 }
 

@@ -27,7 +27,10 @@ pub fn failed_patch(treatment: Treatment) -> Entry { Entry { treatment, outcome:
 pub data Reply { traces: List<Trace>, luck: u8, other_mark: OtherMark }
 
 pub fn Reply.entry(self, history: History, step: Treatment) -> Entry {
-  if counts_once_begun(history, step) and @luck % 8 == 6 { return Entry { treatment: step, outcome: :abandoned } }
+  if counts_once_begun(history, step) and @luck % 8 == 6 {
+    return Entry { treatment: step, outcome: :abandoned }
+  }
+
   answers = Answers {
     has_patch_changed: @luck % 8 == 7,
     is_rinsed_clear: true,
