@@ -70,7 +70,12 @@ pub fn laundry(history: History) -> Laundry? {
 
   if is_too_fragile(history) { return none }
   wash = try [Treatment.warm_wash, :cold_wash, :hand_wash].first_where(wash => suits(history, wash))
-  Laundry { wash, may_tumble_dry: suits(history, :tumble_dry), may_iron: suits(history, :iron) }
+  Laundry {
+    wash,
+    may_tumble_dry: suits(history, :tumble_dry),
+    may_iron: suits(history, :iron),
+    needs_patch_test: history.intake.garment.care == :no_label and not history.has_water_passed(),
+  }
 }
 
 // Heat doesn't set wax or grit, but it would spread them, so here it waits for every part.

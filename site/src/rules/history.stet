@@ -197,6 +197,8 @@ pub fn History.has_failed_patch(self, treatment: Treatment) -> Bool {
     or @log.any(entry => entry.treatment == treatment and entry.has_failed_patch())
 }
 
+pub fn History.has_water_passed(self) -> Bool { @log.any(entry => entry.is_full_rinse()) }
+
 pub fn History.failed_patches(self) -> List<Treatment> {
   claim every treatment: Treatment { result.has(treatment) == changed_a_patch(self, treatment) }
 

@@ -10,7 +10,7 @@ import ./treatments { Treatment, lifts, remedies }
 pub fn asks_about_patch(history: History, step: Treatment) -> Bool {
   claim if step.is_product() or step.is_hot { result }
 
-  if step.is_rinse() { return not history.log.any(entry => entry.is_full_rinse()) }
+  if step.is_rinse() { return not history.has_water_passed() }
   step is not :blot | :air_dry
 }
 
