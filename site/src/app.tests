@@ -26,6 +26,18 @@ test "the page works when what's saved is damaged, and when nothing can be saved
   expect heading(tab) == "Cornstarch, for the grease"
 }
 
+test "the empty form says when a saved stain couldn't be read" {
+  notice = "Your saved stain couldn’t be read, so the form is empty. If you had begun on it, tick all that you used under “Tried”."
+  tab = open_tab("/")
+  expect tab.count(css(".alert")) == 0
+  tab.store(:local, "stain", each(`{"history": 7}`, `{"draft":{"spills":["tar"]}}`, `{"dra`))
+  tab.reload()
+  expect tab.texts(css(".alert, #heading")) == [notice, "What was spilled?"]
+
+  for name in ["Gravy on a wool-blend jacket", "Start over", "Forget it"] { tab.click(name) }
+  expect tab.count(css(".alert")) == 0
+}
+
 test "answers and starting over still work when the storage fills up partway" {
   tab = open_tab("/")
   tab.click("Gravy on a wool-blend jacket")
