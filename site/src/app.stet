@@ -36,6 +36,11 @@ view Page() {
           <Advice history={history}/>
           <HeldBackList history={history}/>
         } else {
+          if desk.is_unreadable {
+            <p class="alert warning" role="alert">
+              "Your saved stain couldn’t be read, so the form is empty. If you had begun on it, tick all that you used under “Tried”."
+            </p>
+          }
           <IntakeForm/>
         }
       </div>

@@ -44,6 +44,7 @@ var screens_shown = 0
 
 pub live draft = @store.value.draft
 pub live current = @store.value.history
+pub live is_unreadable = @store.is_unreadable
 pub live is_editing = @store.value.set_aside is not none
 pub live patches_before_edit: List<Treatment> = @store.value.set_aside?.failed_patches() else []
 
