@@ -51,3 +51,11 @@ test "a search goes by other names too, and never comes back empty" {
   expect search("butter") == [:oil]
   expect search("plutonium") == [:mystery]
 }
+
+test "a search matches only from the start of a word" {
+  expect search("tar") == [:mystery]
+  expect search("must") == [:mustard]
+  expect search("wine") == [:red_wine, :white_wine]
+  expect search("red wi") == [:red_wine]
+  expect search("") == Spill.all
+}
