@@ -59,3 +59,19 @@ test "a search matches only from the start of a word" {
   expect search("red wi") == [:red_wine]
   expect search("") == Spill.all
 }
+
+fn words_for(spill: Spill) -> List<Text> {
+  names = "{spill.label} {spill.also}".lower_ascii().replace(",", "").replace("-", " ")
+  names.words().list().map(word => Text(word))
+}
+
+test "any piece of any name finds just the spills with a word that begins with it" {
+  for word in Spill.all.flat_map(words_for) {
+    for at in 0..word.size {
+      for piece in [word[..at + 1], word[at..]] {
+        begun = Spill.all.filter(spill => words_for(spill).any(own => own.starts_with(piece)))
+        expect search(piece) == if begun.is_empty() { [:mystery] } else { begun }
+      }
+    }
+  }
+}
