@@ -116,7 +116,12 @@ pub fn parts_of(spills: [Spill]) -> List<Part> {
 
 // A search that finds nothing offers the unknown spill, so that there's always a way to go on.
 pub fn search(typed: Str) -> List<Spill> {
-  found =
-    Spill.all.filter(spill => text_search.contains("{spill.label}, {spill.also}", typed.trim()))
+  found = Spill.all.filter(spill => {
+    text_search.contains(spaced("{spill.label}, {spill.also}"), spaced(typed.trim()))
+  })
+
   if found.is_empty() { [:mystery] } else { found }
 }
+
+// With a space before every word, a match has to begin where a word does.
+fn spaced(words: Str) -> Text { " {words.replace("-", " ")}" }
