@@ -1,5 +1,5 @@
 import test_tabs { css, open_tab }
-import ./person { follow, heading, no_other_mark, patch_is_fine, rinsed }
+import ./person { edit_details, follow, heading, no_other_mark, patch_is_fine, rinsed }
 
 with test_tabs
 
@@ -37,5 +37,13 @@ test "an example leaves nothing behind in the form" {
     tab.click(name)
   }
 
+  expect tab.count(css("input:checked")) == 0
+}
+
+test "an example that was edited leaves no supply ticked" {
+  tab = open_tab("/")
+  tab.click("Red wine on a shirt, already salted")
+  edit_details(tab, ["No, none"])
+  for name in ["Start over", "Forget it", "4. Supplies"] { tab.click(name) }
   expect tab.count(css("input:checked")) == 0
 }
