@@ -1,5 +1,7 @@
-import test_tabs { css, open_tab }
-import ./person { edit_details, follow, heading, no_other_mark, patch_is_fine, rinsed }
+import test_tabs { BrowserTab, css, open_tab }
+import ./person {
+  edit_details, finish_details, follow, heading, no_other_mark, patch_is_fine, rinsed,
+}
 
 with test_tabs
 
@@ -46,4 +48,27 @@ test "an example that was edited leaves no supply ticked" {
   edit_details(tab, ["No, none"])
   for name in ["Start over", "Forget it", "4. Supplies"] { tab.click(name) }
   expect tab.count(css("input:checked")) == 0
+}
+
+test "whatever is done with an example, starting over brings back my own supplies" {
+  tab = open_tab("/")
+  for name in ["4. Supplies", "Glycerin", each(examples).title] { tab.click(name) }
+  for supply in ["Ice", "Glycerin"][..each(0..=2)] {
+    tab.click("Edit details")
+    if tab.is_visible("No, none") { tab.click("No, none") }
+    tab.reload()
+    finish_details(tab, ["4. Supplies", supply])
+  }
+
+  expect supplies_after_starting_over(tab) == ["Glycerin"]
+
+  // What's ticked for a stain of my own is mine, as ever.
+  finish_details(tab, ["1. Spill", "Blood", "2. Label", "Cotton"])
+  edit_details(tab, ["4. Supplies", "Ammonia"])
+  expect supplies_after_starting_over(tab) == ["Glycerin", "Ammonia"]
+}
+
+fn supplies_after_starting_over(tab: BrowserTab) -> List<Text> {
+  for name in ["Start over", "Forget it", "4. Supplies"] { tab.click(name) }
+  tab.texts(css("label:has(input:checked)"))
 }
