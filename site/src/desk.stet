@@ -23,6 +23,8 @@ data Saved is Json {
   history: History? = none,
   set_aside: History? = none,
   progress: Progress? = none,
+  // The person's own supplies, while the draft has an example's.
+  own_supplies: List<Treatment>? = none,
 }
 
 fn Saved.move_to(edit self, next: History) {
@@ -90,6 +92,8 @@ pub fn set_stopped(is_stopped: Bool) { update(history => history.is_stopped = is
 pub fn reopen() {
   @store.change(saved => {
     if saved.history is some(history) {
+      // Only an example is begun with no spill in the form.
+      if saved.draft.spills.is_empty() { saved.own_supplies = saved.draft.supplies }
       saved = Saved { ..saved, draft: detours.reopened(history), history: none, set_aside: history }
     }
   })
@@ -111,7 +115,7 @@ pub action ask_to_start_over() {
   if not is_sure { return }
   is_forgotten = @store.change(saved => {
     if saved != seen { return false }
-    saved = Saved { draft: Intake { supplies: saved.draft.supplies } }
+    saved = Saved { draft: Intake { supplies: saved.own_supplies else saved.draft.supplies } }
     true
   })
 
