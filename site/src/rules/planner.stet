@@ -1,6 +1,9 @@
 // Chooses the next step. The planner only wishes for steps, and `hazard` has the last word.
 import ./history { History }
-import ./precautions { can_be_rinsed, holds_bleach_for_good, is_rinsed_clean, is_safe }
+import ./precautions {
+  can_be_rinsed, changed_a_patch, has_dried, holds_bleach_for_good, is_rinsed_clean, is_safe,
+}
+import ./promises { is_described }
 import ./safety { hazard }
 import ./stains { Part }
 import ./treatments { Treatment, lifts, remedies, steps }
@@ -10,6 +13,26 @@ const max_uses = 3
 
 // A cloth that this many treatments have changed is too unstable to work on at home.
 const max_failed_patches = 2
+
+// The owner's three reasons to end with something left to try.
+spec fn may_end_early(history: History) -> Bool {
+  history.is_stopped or history.failed_patches().size >= 2 or holds_bleach_for_good(history)
+}
+
+// Only damaged saved text is like this, since blotting and drying have no patch test.
+spec fn is_damaged(history: History) -> Bool {
+  not is_described(history) or changed_a_patch(history, :blot) or changed_a_patch(history, :air_dry)
+}
+
+// A remedy has a go left, and lifts a part that may remain, which it hasn't yet left unchanged.
+spec fn is_worth_a_go(history: History, remedy: Treatment) -> Bool {
+  history.log.count(entry => entry.treatment == remedy and entry.outcome is :done(_)) < 3
+    and any part in history.parts() {
+      history.status(part) != :gone and lifts(remedy, part) and every entry in history.log {
+        entry.treatment != remedy or entry.trace_of(part) != :same
+      }
+    }
+}
 
 // Returns none when there's nothing more to do at home.
 pub fn next_step(history: History) -> Treatment? {
@@ -26,6 +49,22 @@ pub fn next_step(history: History) -> Treatment? {
 
   // Nobody is asked to go on handling bleach that can't be rinsed out.
   claim if holds_bleach_for_good(history) { result is none }
+
+  // The steps don't give up early. No safe remedy at hand could still help, and none is only
+  // waiting for the cloth to be dried and checked.
+  spec has_run_out = result is none and not may_end_early(history) and not is_damaged(history)
+  claim if has_run_out {
+    every remedy in remedies {
+      has_it = remedy == :cold_water or history.intake.supplies.has(remedy)
+      not (has_it and is_safe(history, remedy) and is_worth_a_go(history, remedy))
+    }
+  }
+
+  claim if has_run_out {
+    has_dried(history.log)
+      and not history.lost_spill_since_dry_check()
+      and every part in history.parts() { history.status(part) is :showing | :gone }
+  }
 
   wishes(history).first_where(next => hazard(history, next) is none)
 }
@@ -62,6 +101,13 @@ pub fn is_too_fragile(history: History) -> Bool {
 // The parts are taken from the surface down, since wax and grease shield what's under them.
 pub fn best_remedy(history: History) -> Treatment? {
   claim if result is some(best) { remedies.has(best) and is_ready(history, best) }
+  claim if result is none and not needs_dry_check(history) {
+    every remedy in remedies {
+      not (is_at_hand(history, remedy)
+        and is_safe(history, remedy)
+        and is_worth_a_go(history, remedy))
+    }
+  }
 
   for part in history.showing() {
     ready =
@@ -71,6 +117,18 @@ pub fn best_remedy(history: History) -> Treatment? {
     untried =
       ready.first_where(remedy => not (remedy.is_product() and history.intake.tried.has(remedy)))
     if not ready.is_empty() { return untried else ready[0] }
+  }
+
+  prove every remedy in remedies {
+    if is_worth_a_go(history, remedy) and not needs_dry_check(history) {
+      any part in history.showing() { could_help(history, remedy, part) }
+    }
+  }
+
+  prove every remedy in remedies {
+    every part in history.showing() {
+      not (could_help(history, remedy, part) and is_ready(history, remedy))
+    }
   }
 
   none

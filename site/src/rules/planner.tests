@@ -35,6 +35,15 @@ test "a remedy that helps is repeated, up to three times" {
   expect route_when(history, :fainter) == [:blot, :alcohol, :alcohol, :alcohol, :rinse, :air_dry]
 }
 
+test "every remedy at hand gets its goes, however long that takes" {
+  var history = spilled(:coffee)
+  history.intake.supplies = [:dish_soap, :glycerin, :vinegar]
+  expect route_when(history, :fainter) == [
+    :blot, :cold_water, :cold_water, :cold_water, :dish_soap, :dish_soap, :dish_soap, :rinse,
+    :glycerin, :glycerin, :glycerin, :rinse, :vinegar, :vinegar, :vinegar, :rinse, :air_dry,
+  ]
+}
+
 test "every remedy keeps its three goes, however many of its steps weren't finished" {
   remedy = each(remedies)
   part = Part.all.first_where(lifted => lifts(remedy, lifted)) else panic("it lifts something")

@@ -2,10 +2,10 @@
 import ./fiber_table { first_ban }
 import ./garments { Garment }
 import ./history { History }
-import ./precautions { can_be_rinsed, is_rinsed_clean, is_safe, obeys_label }
-import ./promises { is_rinsed_for }
+import ./precautions { can_be_rinsed, changed_a_patch, is_rinsed_clean, is_safe, obeys_label }
+import ./promises { is_described, is_rinsed_for }
 import ./stains { Part }
-import ./treatments { Treatment, sets }
+import ./treatments { Treatment, remedies, sets }
 
 pub type Hazard =
   | lacks_details
@@ -30,6 +30,18 @@ pub fn hazard(history: History, next: Treatment) -> Hazard? {
     if can_be_rinsed(history) and is_rinsed_clean(history) { result is none | some(:failed_patch) }
   }
 
+  // Nor is any other step.
+  claim if next is :blot | :air_dry
+      and is_described(history)
+      and not changed_a_patch(history, next) {
+    result is none
+  }
+
+  claim if remedies.has(next) and is_safe(history, next) and not history.may_be_damp() {
+    result is none
+  }
+
+  claim if result == :unrinsed { not history.unrinsed().is_empty() }
   claim if result == :failed_patch { history.failed_patches().has(next) }
 
   intake = history.intake
