@@ -134,3 +134,19 @@ test "a soak's timer and a changed patch outlast a reload" {
   later.reload()
   expect later.is_checked(patch_changed) and later.count(css(".directions")) == 0
 }
+
+test "cornstarch and the dry check show their directions word for word" {
+  tab = ask(["Cooking oil"], ["Cotton", "Machine wash warm"], supplies: ["Cornstarch"])
+  follow(tab, "Scrape and blot")
+  expect tab.texts(css(".directions li")) == [
+    "Heap cornstarch over the spot, and pat it down.",
+    "Leave it for 20 minutes.",
+    "Shake it off, and brush away the rest.",
+  ]
+  follow(tab, "Cornstarch, for the grease", [patch_is_fine, "Grease: Gone"])
+  follow(tab, "Rinse out the cornstarch", [patch_is_fine, rinsed])
+  expect tab.texts(css(".directions li")) == [
+    "If it’s damp, lay it flat until it’s quite dry, away from the sun and from radiators.",
+    "Look at the spot in daylight from several angles, and feel it.",
+  ]
+}

@@ -2,6 +2,7 @@ import json
 import test_tabs { BrowserTab, css, open_tab }
 import ../rules/samples { did, spilled }
 import ../rules/treatments
+import ../words/approved { approved_opening }
 import ../words/mentions { keeps_to }
 import ./person { finish_details, patch_changed, patch_is_fine, rinsed }
 
@@ -39,6 +40,7 @@ test "each step's card shows that step's words, and brings in nothing else" {
   tab = opened_at(history)
   expect tab.texts(css("#heading")) == [steps.headline(history, step)]
   expect tab.texts(css(".directions li")) == steps.directions(history, step)
+  expect tab.texts(css("form p:not(.eyebrow)")) == approved_opening(step)
   if steps.preparation(step) is some(line) { expect tab.is_visible(line) }
   if steps.caution(step) is some(line) { expect tab.is_visible(line) }
 

@@ -1,4 +1,4 @@
-// How each step is put to the person.
+// How each step is put to the person. A new or changed line has to be approved in approved.tests.
 import ../rules/history { History }
 import ../rules/questions { targets }
 import ../rules/treatments { Treatment, steps }
