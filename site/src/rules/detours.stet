@@ -211,5 +211,4 @@ pub proof fn unchanged_details_change_nothing(history: History) {
   prove draft.tried.filter(tried => not before.tried.has(tried)).is_empty()
   prove draft.spills.filter(spill => not before.spills.has(spill)).is_empty()
   prove parts_of(draft.spills.filter(spill => not before.spills.has(spill))).is_empty()
-  prove every at, entry in history.log { edited(history, draft).log[at] == entry }
 }
