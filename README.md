@@ -26,6 +26,9 @@ It's written in Stet, whose pages are experimental, and has only been tried in C
 - **"Dry clean"** and a missing label allow sponging, but no soak or bleach. With no label, the last wash is by hand, and only for fibers that could take a machine. **"Dry clean only"** allows nothing wet. A garment that can't be washed gets a note even when its stain is out.
 - **"Fix last answers"** asks a step's questions again, with no directions, since the step may no longer be safe. If a step stopped at its patch by a slip, you can leave it as "started but not finished".
 - **A rinse that stopped at its test patch** has cleared nothing. If you fix that answer while a product is in the cloth, the step reads "started but not finished", and the rinse still has to be done.
+- **A rinse that's left halfway** is asked about and recorded too, unless the cloth is already taken to be damp. A step that stopped at a changed patch is unfinished as well, so it costs no go if you untick that.
+- **Water has passed its patch test** once a rinse or a cold water step is finished.
+- **Two changed patches** end the remedies, but a spill that's taken away still brings its dry check. Bleach that can't be rinsed ends even that, and is the reason given even if the stain is out.
 - **A step's unsent answers and its timer** are saved and shared between tabs. They're dropped when the steps or the details change.
 - **There's no advice without a spill and a fiber.** A saved stain that lacks one keeps its steps, and asks you to edit the details.
 
@@ -33,7 +36,7 @@ It's written in Stet, whose pages are experimental, and has only been tried in C
 
 "Edit details" keeps every step and its answers, even over a reload. Changes to the supplies, the fibers, the label and the color apply from the next step on. There are two things that the page can't know.
 
-- **When an added spill landed.** So each of its parts is "still there" until you report it gone again, even one that was gone before. Taking a spill away drops the parts that no other spill has, and leaves the rest as they are.
+- **When an added spill landed.** So each of its parts is "still there" until you report it gone again, even one that was gone before. Taking a spill away drops the parts that no other spill has, leaves the rest as they are, and may leave an unknown mark.
 - **When something newly ticked under "Tried" was used.** So it counts as just used. A product needs a rinse, whatever rinses came before it, and anything wet leaves the cloth damp.
 
 A remedy gets no extra goes from an edit, even for a new spill. A changed patch rules its treatment out until you untick it, and its step still shows your answer. If you had stopped, you stay stopped until you press "Keep trying".
@@ -44,20 +47,23 @@ These hold for any spill, garment, answers and edits. They cover each step that'
 
 1. Nothing is advised that the page's table forbids for any fiber in the garment.
 2. A product is only advised once a rinse has followed every different product that you've reported using.
-3. Heat is only advised once every part that heat would set was last reported gone at a dry check, with no spill of it added since.
+3. Heat is only advised once every part that heat would set was last reported gone at a dry check, with no spill of it added since, and no unknown mark may remain.
 4. Nothing is advised that has changed a test patch, and nothing wet if water has, unless you've unticked that.
 5. A treatment that's listed as setting a part waits until that part was last reported gone, on wet cloth or dry.
 6. After chlorine bleach, there's no ammonia, vinegar, alcohol, acetone, peroxide or oxygen bleach, even after a rinse.
 7. The care label and its warnings are obeyed, so a "dry clean only" garment is never wetted or heated. Peroxide is only for whites.
 8. The iron and the dryer wait for a rinse after every product that you've reported.
+9. Cornstarch and the iron wait until drying has followed every wet step that's recorded, finished or not.
 
 So are these.
 
 - **The steps** use only supplies that are at hand. They don't end with a product in the cloth, unless it's leather or "dry clean only", water changed a patch, or a spill or a fiber is missing.
-- **The ending.** The stain is called out exactly when it has a spill and a fiber, and every part was last reported gone at a dry check, with no spill of it added since. Until then, any wash is cold, with no dryer or iron. A washable garment gets a wash if it can be rinsed, has no product left in it and has no changed patch.
-- **The answers.** Every step with a product or the iron has a patch test, though the last wash and ironing have none. A dry check asks about every part that may remain. A step that's recorded as finished has each answer as it was given. No part is gone, and no product is rinsed out, unless you said so.
+- **They don't give up early.** But for the owner's three reasons, or damaged saved text, they don't end while a safe remedy at hand could help, or before a dry check has followed the last wet step or removed spill. A remedy could help if it has had fewer than three finished goes, and lifts a part that may remain, which it hasn't left unchanged.
+- **Chlorine bleach** has a warning exactly while it's unrinsed. Drawing that on each screen, and naming the other products, are only tested. If it can't be rinsed, there's no step and no supply to fetch, and it's the ending's reason.
+- **The ending.** The stain is called out exactly when it has a spill and a fiber, every part was last reported gone at a dry check, with no spill of it added since, no unknown mark may remain, and there's no bleach that can't be rinsed. While a part or an unknown mark may remain, any wash is cold, with no dryer or iron. A washable garment gets a wash if it can be rinsed, has no product left in it and has no changed patch. A wash has a patch test exactly when there's no label and water hasn't passed one.
+- **The answers.** Every step with a product or the iron has a patch test. The last wash and ironing aren't steps. A dry check asks about every part that may remain, and about any other mark. A step that's recorded as finished has each answer as it was given. No part is gone, and no product is rinsed out, unless you said so.
 - **Fixing an answer** changes only that step's answers, and takes no product out of the cloth.
-- **An edit** keeps every step and answer, and forgets no product unless you untick it under "Tried". It follows the two rules for what the page can't know, and changes no other part's status. One that changes nothing leaves all that the advice and the note are made from as it was. The details reopen with only your own ticks under "Tried".
+- **An edit** keeps every step and answer, and forgets no product unless you untick it under "Tried". It follows the two rules for what the page can't know, and changes no other part's status. It raises the doubt about an unknown mark exactly when it takes a spill away after a step, and never settles it. One that changes nothing leaves all that the advice and the note are made from as it was. The details reopen with only your own ticks under "Tried".
 - **The words.** No step's reason, preparation, caution, patch test or directions, and no washing directions, use a listed word for another product, or for heat or water that the treatment doesn't have.
 - **The tables.** Which parts heat sets, what else sets a part, and which treatments are hot, wet or products are each said twice, and the two agree. The fiber table forbids for an unknown fiber whatever it forbids for any cloth, which leaves out leather.
 
@@ -65,14 +71,15 @@ So are these.
 
 - They treat the garment as one place. That a rinse reaches wherever the next product will go is only tested, as is sponging a garment that can't be washed.
 - They start from the saved history, and end at the treatment and its words. The handlers that write the history and the views that draw the advice are only tested.
-- The claims about words go by the lists in [mentions.stet](site/src/words/mentions.stet), which also let off a few phrases such as "don’t iron it". A product or a source of heat under another name would get past them. They leave out the headlines, and the lines in which a rinse says where else to rinse.
-- "The plan, if all goes well" supposes that each step works, so it can list a step before that's safe. It names any part that the step would set if it were done now, which is only tested.
+- The claims about words go by the lists in [mentions.stet](site/src/words/mentions.stet), which also let off a few phrases such as "don’t iron it". A product or a source of heat under another name would get past them, which is why lines also have to be approved. They leave out the headlines, the products that the bleach warning names, and the lines in which a rinse says where else to rinse.
+- "The plan, if all goes well" supposes that each step works, so it can list a step before that's safe. It names any part or unknown mark that the step would set if it were done now, which is only tested.
 
 ## What's only tested
 
-- That the steps come in a useful order, don't give up early, and reach an end. A remedy is repeated while it helps, up to three times. A product that was already tried goes last. Two changed patches end the work. Cornstarch and the iron wait until anything wet that's been recorded has dried.
+- That the steps come in a useful order, and reach an end. A remedy is repeated while it helps, up to three times. A product that was already tried goes last. Two changed patches end the remedies. Cornstarch and the iron wait until anything wet under "Tried" has dried.
+- That each step's reason, caution, preparation, patch test and directions, and the washing directions, are word for word those in [approved.tests](site/src/words/approved.tests). To approve a new or changed line, read it, and write it there.
 - The cells of the fiber table, and which parts each spill has.
-- All that's drawn, and the rest of the wording: the headlines, the note, the plan, the picture, the timer and the fiber table.
+- All that's drawn, and the rest of the wording: the headlines, the note, the plan, the picture, the timer, the search and the fiber table.
 - Adding your answers to the history, skipping and stopping, saving, and sharing a stain between tabs. [One test](site/src/views/wanderer.tests) mixes steps, detours, edits and reloads, and holds each screen to the first three rules.
 - Holding on to the work while the details are open, asking a fixed step's questions as they were first asked, and opening a stain that an earlier version saved.
 
