@@ -142,3 +142,18 @@ test "a spill that an earlier version took away leaves a doubt, unless a dry che
   if field == "set_aside" { finish_details(tab) }
   expect heading(tab) == next
 }
+
+test "a mark that's reported just before stopping still keeps heat away" {
+  tab = ask(["Black coffee"], ["Cotton", "Machine wash warm"])
+  follow(tab, "Scrape and blot")
+  follow(tab, "Cold water, for the tannin", [patch_is_fine, "Tannin: Gone"])
+  follow(tab, "Let it dry, then look again", ["Tannin: Gone", no_other_mark])
+  edit_details(tab, ["3. Tried", "Cold water"])
+  for name in ["Any other mark: {each("Yes", "Can’t tell")}", "Stop here"] { tab.click(name) }
+  expect heading(tab) == "Over to a cleaner"
+  expect_only_a_cold_wash(tab)
+
+  tab.click("Keep trying")
+  follow(tab, "Let it dry, then look again", [no_other_mark])
+  expect heading(tab) == "It’s out. Now wash it."
+}
