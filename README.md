@@ -29,7 +29,7 @@ It's written in Stet, whose pages are experimental, and has only been tried in C
 - **A rinse that's left halfway** is asked about and recorded too, unless the cloth is already taken to be damp. A step that stopped at a changed patch is unfinished as well, so it costs no go if you untick that.
 - **Water has passed its patch test** once a rinse or a cold water step is finished.
 - **Two changed patches** end the remedies, but a spill that's taken away still brings its dry check. Bleach that can't be rinsed ends even that, and is the reason given even if the stain is out.
-- **A step's unsent answers and its timer** are saved and shared between tabs. They're dropped when the steps or the details change.
+- **A step's unsent answers and its timer** are saved and shared between tabs. They're dropped when the steps or the details change. But if you stop at a dry check after "Yes" or "Can’t tell" about another mark, that answer counts, and the check reads "started but not finished".
 - **There's no advice without a spill and a fiber.** A saved stain that lacks one keeps its steps, and asks you to edit the details.
 
 ## Editing the details

@@ -1,7 +1,7 @@
 // All that's known about one stain: what the person said at first, and how each step went.
 import json { Json }
 import ./garments { Garment }
-import ./precautions { changed_a_patch, has_dried, was_last_seen_gone }
+import ./precautions { changed_a_patch, has_dried, has_dry_check_from, was_last_seen_gone }
 import ./promises {
   has_rinse_from, leaves_unknown_mark, reports_gone, reports_on, was_last_seen_gone_when_dry,
   was_rinsed_since_ticked,
@@ -138,6 +138,10 @@ pub fn History.may_have_unknown_mark(self) -> Bool {
 }
 
 pub fn History.lost_spill_since_dry_check(self) -> Bool {
+  claim result == any at in 0..@log.size {
+    @log[at].is_spill_removed_after and not has_dry_check_from(@log, at + 1)
+  }
+
   latest =
     @log.last_where(entry => entry.is_spill_removed_after or entry.is_dry_check()) else return false
   latest.is_spill_removed_after
@@ -184,7 +188,7 @@ pub fn History.may_be_damp(self) -> Bool {
   for entry in reverse @log {
     if @intake.tried.any(tried => tried.is_wet() and entry.tried_after.has(tried)) { return true }
     if entry.treatment.is_wet() { return true }
-    if entry.treatment == :air_dry { return false }
+    if entry.is_dry_check() { return false }
   }
 
   @intake.tried.any(treatment => treatment.is_wet())

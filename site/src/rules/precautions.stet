@@ -99,9 +99,13 @@ pub spec fn is_rinsed_clean(history: History) -> Bool {
 // Drying has followed every wet step, even one that wasn't finished.
 pub spec fn has_dried(log: [Entry]) -> Bool {
   every at in 0..log.size {
-    if log[at].treatment.is_wet() {
-      any later in at + 1..log.size { log[later].treatment == :air_dry }
-    }
+    if log[at].treatment.is_wet() { has_dry_check_from(log, at + 1) }
+  }
+}
+
+pub spec fn has_dry_check_from(log: [Entry], start: Int) -> Bool {
+  any at in 0..log.size {
+    at >= start and log[at].treatment == :air_dry and log[at].outcome is :done(_)
   }
 }
 

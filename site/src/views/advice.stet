@@ -35,12 +35,8 @@ pub view Advice(history: History) {
       step={step}
       on.answer={desk.record(value)}
     >
-      view buttons(has_patch_changed) {
-        <DetourButtons
-          history={history}
-          has_patch_changed={has_patch_changed}
-          on.turn={turn_to(value, step)}
-        />
+      view buttons(answers) {
+        <DetourButtons history={history} answers={answers} on.turn={turn_to(value, step)}/>
       }
     </StepCard>
   } else {

@@ -4,6 +4,7 @@ import ../desk
 import ../rules/detours { counts_once_begun, last_answered }
 import ../rules/history { Entry, History, Outcome }
 import ../rules/planner { next_step }
+import ../rules/questions { Answers }
 import ../rules/treatments { Treatment, supplies }
 
 pub table Detour | label: Str {
@@ -26,20 +27,26 @@ fn is_offered(detour: Detour, history: History) -> Bool {
 
 // The step's product or water may be on the cloth already. An answer about the patch shows that it
 // is, and without one the person is asked.
-pub view DetourButtons(history: History, has_patch_changed: Bool? = none, on.turn: Detour) {
+pub view DetourButtons(history: History, answers: Answers = Answers {}, on.turn: Detour) {
   var waiting: Detour? = none
   live step = next_step(history)
 
   fn choose(detour: Detour) {
-    if has_patch_changed == true { return leave(detour, :patch_changed) }
+    if answers.has_patch_changed == true { return leave(detour, :patch_changed) }
+
+    // The ending comes next, so this is the last chance to hear of the mark.
+    if detour == :stop and answers.other_mark is some(:yes | :unsure) {
+      return leave(detour, :abandoned)
+    }
+
     if not (@step is some(step) and counts_once_begun(history, step)) { return leave(detour, none) }
-    if has_patch_changed is none { @waiting = detour } else { leave(detour, :abandoned) }
+    if answers.has_patch_changed is none { @waiting = detour } else { leave(detour, :abandoned) }
   }
 
   fn leave(detour: Detour, so_far: Outcome?) {
     @waiting = none
     if @step is some(step) and so_far is some(outcome) {
-      desk.record(Entry { treatment: step, outcome })
+      desk.record(Entry { treatment: step, outcome, other_mark: answers.other_mark })
     }
 
     on.turn(detour)
@@ -52,7 +59,7 @@ pub view DetourButtons(history: History, has_patch_changed: Bool? = none, on.tur
   </div>
 
   // Another tab may have answered about the patch meanwhile.
-  if @waiting is some(detour) and @step is some(step) and has_patch_changed is none {
+  if @waiting is some(detour) and @step is some(step) and answers.has_patch_changed is none {
     (name, risk) = if step.is_rinse() {
       (Treatment.cold_water.noun(), "some steps need dry cloth")
     } else {

@@ -10,8 +10,8 @@ import ./bleach_warning { BleachWarning }
 import ./chips { Check, Chips, Radio }
 import ./timer { Timer }
 
-// `buttons` draws what goes beside Continue, given the answer so far about the test patch.
-pub view StepCard(history: History, step: Treatment, on.answer: Entry, buttons: view(Bool?)) {
+// `buttons` draws what goes beside Continue, given the answers so far.
+pub view StepCard(history: History, step: Treatment, on.answer: Entry, buttons: view(Answers)) {
   live progress = desk.progress_with(step)
   live answers = @progress.answers
   live entry = @answers.entry(history, step)
@@ -61,7 +61,7 @@ pub view StepCard(history: History, step: Treatment, on.answer: Entry, buttons: 
       </section>
       <WhatRemains history={history} step={step} answers={@answers} on.pick={keep(value)}/>
     }
-    <Continue is_ready={@entry is not none}>buttons(@answers.has_patch_changed)</Continue>
+    <Continue is_ready={@entry is not none}>buttons(@answers)</Continue>
   </form>
 }
 
