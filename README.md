@@ -18,6 +18,13 @@ It's written in Stet, whose pages are experimental, and has only been tried in C
 5. **The steps don't give up early.** They never end while a safe remedy at hand could still help, unless you've stopped, two patches have changed, or chlorine bleach can't be rinsed out. If you stop, the last rinse still comes before the note.
 6. **The form** says so when a saved stain can't be read. Its search matches from the start of a word. After an example, starting over brings back your own supplies.
 7. **A new or changed line of directions** fails a check until someone has approved it.
+8. **One answer for the spot.** A step asks "How does the spot look?", and the answer counts for every part that it would have asked about. "Answer part by part" swaps to a question for each, and only the answers that are showing count. A step opens the way you last answered, and at first on the whole spot. The note and the list of steps give that answer as one, and then any part that was asked about by name.
+9. **The dry check compares** with the last dry check, or else with the original stain. "No change", which a saved "Still there" now is, means that each remedy whose step covered that part since the last dry check has done all that it can for it. "Fainter" leaves them their goes. After a remedy is answered for the whole spot, a dry check comes before the work runs out, even on dry cloth.
+10. **While you can't tell.** A part that you last answered "Can’t tell" about, wet or dry, gets only the gentle remedies that have had no finished go. They are cold water, dish soap, enzyme detergent and glycerin. The part may still remain, and holds back whatever would set it. "Can’t tell" at a dry check doesn't itself bring another check.
+11. **Asking by name.** If a remedy at hand could help, but waits only for parts that it would set, then after "Fainter" or "No change" for the spot, a dry check needs an answer for each of those parts, and says which remedy waits. That answer overrides the spot's. Dampness, rinsing and unknown marks are ignored here.
+12. **"It may be out. Wash it cold."** is the ending if the work runs out, every part that may remain was last answered "Can’t tell" at a dry check, no unknown mark may remain, and there's a wash to offer. The cold directions come before the note, with no supply to fetch.
+13. **The plan gives its time.** Each step ahead, including the one that's showing, counts five minutes plus its countdown. Each dry check of damp cloth is also a drying, which takes hours.
+14. **An edit** says that your steps are kept, and "Cancel" returns with nothing changed. **The color and the garment** start unchosen, and the note leaves out what's unchosen. **The picture** shows an unknown mark.
 
 ## How the brief was read
 
