@@ -4,7 +4,7 @@ import storage
 import widgets/dialog
 import widgets/toasts
 import ./rules/detours
-import ./rules/history { Entry, History, Intake, OtherMark, Outcome }
+import ./rules/history { Entry, History, Intake }
 import ./rules/questions { Answers }
 import ./rules/treatments { Treatment }
 
@@ -77,8 +77,8 @@ pub fn set_progress(next: Progress) {
 
 pub fn record(entry: Entry) { update(history => history.log.push(entry)) }
 
-pub fn correct(at: Size, outcome: Outcome, other_mark: OtherMark?) {
-  update(history => detours.correct(edit history, at, outcome, other_mark))
+pub fn correct(at: Size, fixed: Entry) {
+  update(history => detours.correct(edit history, at, fixed))
 }
 
 pub fn add_supply(supply: Treatment) { update(history => history.intake.supplies.push(supply)) }

@@ -3,17 +3,11 @@ import test_tabs { BrowserTab, css, open_tab, role }
 import ./rules/samples { Reply, answer, did, failed_patch, spilled }
 import ./rules/stains { Spill }
 import ./views/person {
-  ask, copied_note, edit_details, finish_details, follow, heading, no_other_mark, patch_changed,
-  patch_is_fine, rinsed,
+  ask, blotted, copied_note, edit_details, finish_details, follow, heading, no_other_mark,
+  patch_changed, patch_is_fine, rinsed,
 }
 
 with test_tabs
-
-fn blotted(spill: Str, supplies: [Str] = []) -> BrowserTab {
-  tab = ask([spill], ["Cotton", "Machine wash warm"], supplies: supplies)
-  follow(tab, "Scrape and blot")
-  tab
-}
 
 fn gravy_with_color_left() -> BrowserTab {
   tab = blotted("Gravy", ["Dish soap", "White vinegar"])
@@ -360,7 +354,7 @@ test "no question that was left open loses what another tab has done since" {
     each(("Start over", "Forget it"), ("Skip this one", "No, none"), ("Stop here", "Yes, some has"))
   works: List<List<Str>> = [
     [patch_changed],
-    [patch_is_fine, "Grease: Fainter", "Continue"],
+    [patch_is_fine, "Spot: Fainter", "Continue"],
     ["Edit details", "No, none", "Blood"],
     ["Start over", "Forget it", "Blood"],
   ]

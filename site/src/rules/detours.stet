@@ -1,6 +1,6 @@
 // The ways in which a person can leave the advice. What's been done to cloth can't be undone, so
 // none of them forgets a product that has been used.
-import ./history { Entry, History, Intake, OtherMark, Outcome }
+import ./history { Entry, History, Intake }
 import ./promises { has_rinse_from }
 import ./questions { asked_parts, asks_about_patch }
 import ./stains { Part, parts_in, parts_of }
@@ -41,7 +41,8 @@ pub fn is_rinse_owed(history: History, at: Size) -> Bool {
   entry.treatment.is_rinse() and not entry.is_full_rinse() and not history.unrinsed().is_empty()
 }
 
-pub fn correct(edit history: History, at: Size, outcome: Outcome, other_mark: OtherMark?) {
+// Gives the step at this position the answers that `fixed` has.
+pub fn correct(edit history: History, at: Size, fixed: Entry) {
   require at < history.log.size
 
   // Nothing changes but this step's answers, which then count even if its patch was unticked.
@@ -50,7 +51,13 @@ pub fn correct(edit history: History, at: Size, outcome: Outcome, other_mark: Ot
   claim every step, entry in old history.log {
     history.log[step]
       == if step == at {
-        Entry { ..entry, outcome: history.log[at].outcome, other_mark, is_patch_excused: false }
+        Entry {
+          ..entry,
+          outcome: history.log[at].outcome,
+          spot: fixed.spot,
+          other_mark: fixed.other_mark,
+          is_patch_excused: false,
+        }
       } else {
         entry
       }
@@ -58,16 +65,21 @@ pub fn correct(edit history: History, at: Size, outcome: Outcome, other_mark: Ot
 
   // The answers are the new ones, except that they can't finish a rinse that's owed.
   claim history.log[at].outcome
-    == if outcome is :done(_) and is_rinse_owed(old history, at) { :abandoned } else { outcome }
+    == if fixed.outcome is :done(_) and is_rinse_owed(old history, at) {
+      :abandoned
+    } else {
+      fixed.outcome
+    }
 
   // No answer takes a product out of the cloth.
   claim every product: Treatment {
     if (old history).is_on_cloth(product) { history.is_on_cloth(product) }
   }
 
-  stays_unfinished = outcome is :done(_) and is_rinse_owed(history, at)
-  history.log[at].outcome = if stays_unfinished { :abandoned } else { outcome }
-  history.log[at].other_mark = other_mark
+  stays_unfinished = fixed.outcome is :done(_) and is_rinse_owed(history, at)
+  history.log[at].outcome = if stays_unfinished { :abandoned } else { fixed.outcome }
+  history.log[at].spot = fixed.spot
+  history.log[at].other_mark = fixed.other_mark
   history.log[at].is_patch_excused = false
 }
 
@@ -101,7 +113,9 @@ pub fn edited(history: History, draft: Intake) -> History {
   claim result.intake == Intake { ..draft, failed_patches: result.intake.failed_patches }
   claim result.log.size == history.log.size and result.is_stopped == history.is_stopped
   claim every at, entry in history.log {
-    result.log[at].treatment == entry.treatment and result.log[at].outcome == entry.outcome
+    result.log[at].treatment == entry.treatment
+      and result.log[at].outcome == entry.outcome
+      and result.log[at].spot == entry.spot
   }
 
   // Each part of a new spill is still there, and every other part is as it was.

@@ -1,6 +1,7 @@
 import ./endings { laundry }
 import ./fiber_table { ban }
 import ./garments { Fiber }
+import ./history { Outcome }
 import ./planner { next_step }
 import ./samples { Reply, did, spilled }
 import ./stains { Spill }
@@ -112,6 +113,6 @@ test "a finished rinse takes its fixed answers, even with a later product on the
     Entry { treatment: :vinegar, outcome: :abandoned },
   ]
   fixed = did(:cold_water, [(:tannin, :fainter)])
-  correct(edit history, 0, fixed.outcome, none)
+  correct(edit history, 0, fixed)
   expect history.log[0] == fixed and history.unrinsed() == [:vinegar]
 }

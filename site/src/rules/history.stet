@@ -18,7 +18,7 @@ pub data Intake is Json {
   supplies: List<Treatment> = [],
 }
 
-// What someone sees of one part of the stain after a step.
+// What someone sees of the spot, or of one part of it, after a step.
 pub table Trace | label: Str {
   gone          | "Gone"
   fainter       | "Fainter"
@@ -29,6 +29,9 @@ pub table Trace | label: Str {
 pub Trace is Json
 
 pub data Finding is Json { part: Part, trace: Trace }
+
+// One answer for the whole spot. The step's findings have it for each part that it counts for.
+pub data Spot is Json { trace: Trace }
 
 // A dry check's answer about any mark besides the parts that it lists.
 pub table OtherMark | label: Str {
@@ -46,6 +49,8 @@ pub Outcome is Json
 pub data Entry is Json {
   treatment: Treatment,
   outcome: Outcome,
+  // A step that was answered part by part has none.
+  spot: Spot? = none,
   // Only a dry check has this. One that was saved before the page asked it counts as a "No".
   other_mark: OtherMark? = none,
   // The person has since unticked this step's changed patch, so it rules nothing out.
@@ -145,6 +150,22 @@ pub fn History.lost_spill_since_dry_check(self) -> Bool {
   latest =
     @log.last_where(entry => entry.is_spill_removed_after or entry.is_dry_check()) else return false
   latest.is_spill_removed_after
+}
+
+pub fn History.judged_spot_since_dry_check(self) -> Bool {
+  claim result == any at in 0..@log.size {
+    @log[at].spot is not none and not has_dry_check_from(@log, at)
+  }
+
+  latest =
+    @log.last_where(entry => entry.spot is not none or entry.is_dry_check()) else return false
+  not latest.is_dry_check()
+}
+
+pub fn History.was_last_answered_by_part(self) -> Bool {
+  latest =
+    @log.last_where(entry => entry.outcome is :done(seen) and not seen.is_empty()) else return false
+  latest.spot is none
 }
 
 pub fn History.is_out(self) -> Bool { @may_remain().is_empty() and not @may_have_unknown_mark() }

@@ -63,6 +63,7 @@ pub fn next_step(history: History) -> Treatment? {
   claim if has_run_out {
     has_dried(history.log)
       and not history.lost_spill_since_dry_check()
+      and not history.judged_spot_since_dry_check()
       and every part in history.parts() { history.status(part) is :showing | :gone }
   }
 
@@ -154,5 +155,6 @@ fn is_ready(history: History, remedy: Treatment) -> Bool {
 fn needs_dry_check(history: History) -> Bool {
   history.may_be_damp()
     or history.lost_spill_since_dry_check()
+    or history.judged_spot_since_dry_check()
     or history.parts().any(part => history.status(part) is :unsure | :looks_gone)
 }

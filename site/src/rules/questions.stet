@@ -1,6 +1,6 @@
 // What the page asks about a step, and how the answers become its outcome.
 import json { Json }
-import ./history { Entry, Finding, History, OtherMark, Outcome, Trace }
+import ./history { Entry, Finding, History, OtherMark, Outcome, Spot, Trace }
 import ./planner { next_step }
 import ./promises { reports_on }
 import ./stains { Part }
@@ -37,19 +37,37 @@ pub fn targets(history: History, step: Treatment) -> List<Part> {
   history.showing().filter(part => lifts(step, part))
 }
 
-// The answers that have been given so far.
+// The answers that have been given so far. Those for the spot and for its parts are both kept, so
+// that a swap loses nothing, but only the ones that are showing count.
 pub data Answers is Json {
   has_patch_changed: Bool? = none,
   is_rinsed_clear: Bool = false,
+  // This is none until the person swaps.
+  wants_parts: Bool? = none,
+  spot: Trace? = none,
   traces: Map<Part, Trace> = Map(),
   other_mark: OtherMark? = none,
 }
 
-// A part that the step doesn't work on is taken to be as it was, unless the person says otherwise.
+// A step opens the way that the last one was answered. The traces are looked at since an earlier
+// version of the page saved unsent answers with no word of how they were asked.
+pub fn Answers.is_by_part(self, history: History) -> Bool {
+  if @wants_parts is some(wants_parts) { return wants_parts }
+  @spot is none and (not @traces.is_empty() or history.was_last_answered_by_part())
+}
+
+// What the person has said of a part, among the answers that are showing.
+spec fn said_of(answers: Answers, history: History, part: Part) -> Trace? {
+  if answers.is_by_part(history) { answers.traces.get(part) } else { answers.spot }
+}
+
+// Part by part, one that the step doesn't work on is taken to be as it was, unless the person says
+// otherwise.
 pub fn Answers.trace(self, history: History, step: Treatment, part: Part) -> Trace? {
   // The page never decides by itself that a part is gone.
-  claim (result == :gone) == (@traces.get(part) == :gone)
+  claim (result == :gone) == (said_of(self, history, part) == :gone)
 
+  if not @is_by_part(history) { return @spot }
   if @traces.get(part) is some(trace) { return trace }
   if step == :air_dry or lifts(step, part) { return none }
   if history.status(part) == :unsure { :unsure } else { :same }
@@ -76,7 +94,7 @@ pub fn Answers.outcome(self, history: History, step: Treatment) -> Outcome? {
       reports_on(outcome, part) == asked_parts(history, step).has(part)
     }
       and every finding in seen {
-        match @traces.get(finding.part) {
+        match said_of(self, history, finding.part) {
           some(given) => finding.trace == given
           none => finding.trace != :gone
         }
@@ -105,7 +123,17 @@ pub fn Answers.entry(self, history: History, step: Treatment) -> Entry? {
     entry.other_mark is not none and entry.other_mark == @other_mark
   }
 
-  Entry { treatment: step, outcome: try @outcome(history, step), other_mark: @other_mark }
+  // A step with parts to ask about records the spot's answer exactly when that was the question.
+  claim if result is some(entry) and entry.outcome is :done(_) {
+    entry.spot?.trace
+      == if @is_by_part(history) or asked_parts(history, step).is_empty() { none } else { @spot }
+  }
+
+  outcome = try @outcome(history, step)
+  is_for_spot =
+    outcome is :done(_) and not @is_by_part(history) and not asked_parts(history, step).is_empty()
+  spot: Spot? = if is_for_spot and @spot is some(trace) { Spot { trace } } else { none }
+  Entry { treatment: step, outcome, spot, other_mark: @other_mark }
 }
 
 // The steps from here to the end, if each one clears all that it works on.

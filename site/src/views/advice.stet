@@ -1,7 +1,7 @@
 // The work on a stain, from its first step to its ending.
 import ../desk
 import ../rules/detours { before_step, is_rinse_owed, last_answered }
-import ../rules/history { History, OtherMark, Outcome }
+import ../rules/history { Entry, History, Outcome }
 import ../rules/planner { next_step }
 import ../rules/treatments { Treatment }
 import ./bleach_warning { BleachWarning }
@@ -47,15 +47,23 @@ pub view Advice(history: History) {
 }
 
 view Correction(history: History, at: Size, on.close) {
-  fn finish(outcome: Outcome?, other_mark: OtherMark? = none) {
-    if outcome is some(corrected) { desk.correct(at, corrected, other_mark) }
+  fn finish(fixed: Entry?) {
+    if fixed is some(entry) { desk.correct(at, entry) }
     desk.show_heading()
     on.close()
   }
 
+  fn finish_at_patch(so_far: Outcome?) {
+    finish(so_far.map(outcome => Entry {
+      treatment: history.log[at].treatment,
+      outcome,
+      spot: none,
+    }))
+  }
+
   <BleachWarning history={history}/>
   if is_rinse_owed(history, at) {
-    <OwedRinse on.answer={finish(value)}/>
+    <OwedRinse on.answer={finish_at_patch(value)}/>
     return
   }
 
@@ -64,7 +72,9 @@ view Correction(history: History, at: Size, on.close) {
       "This step stopped at its test patch. Only say what remains if you had treated the stain too."
     </p>
     <div>
-      <button on.click={finish(:abandoned)}>"The patch is fine, but I stopped there"</button>
+      <button on.click={finish_at_patch(:abandoned)}>
+        "The patch is fine, but I stopped there"
+      </button>
     </div>
   } else {
     <p class="alert primary">
@@ -74,7 +84,8 @@ view Correction(history: History, at: Size, on.close) {
   <QuestionsCard
     history={before_step(history, at)}
     step={history.log[at].treatment}
-    on.answer={finish(value.outcome, other_mark: value.other_mark)}
+    opens_by_part={history.was_last_answered_by_part()}
+    on.answer={finish(value)}
   >
     <button type="button" class="ghost" on.click={finish(none)}>"Keep my answers"</button>
   </QuestionsCard>

@@ -1,5 +1,7 @@
 import test_tabs { css, open_tab, wait }
-import ./person { ask, follow, heading, no_other_mark, patch_changed, patch_is_fine, rinsed }
+import ./person {
+  ask, by_part, follow, heading, no_other_mark, patch_changed, patch_is_fine, rinsed,
+}
 
 with test_tabs
 
@@ -35,7 +37,7 @@ test "the advice for gravy on a wool blend follows what each step leaves" {
 test "a step waits for every answer, and the next one starts blank" {
   tab = ask(["Cooking oil"], ["Cotton"], supplies: ["Dish soap"])
   follow(tab, "Scrape and blot")
-  tab.click("Grease: Fainter")
+  for name in [by_part, "Grease: Fainter"] { tab.click(name) }
   expect tab.is_disabled("Continue") and tab.is_visible("Answer everything above to continue.")
   follow(tab, "Dish soap, for the grease", [patch_is_fine])
   expect not tab.is_checked(patch_is_fine) and not tab.is_checked("Grease: Fainter")
@@ -47,7 +49,7 @@ test "a changed patch hides the directions, drops the other answers and leads to
   tab = ask(["Cooking oil"], ["Cotton"], supplies: ["Dish soap", "Enzyme detergent"])
   follow(tab, "Scrape and blot")
   expect tab.count(css(".directions")) == 1
-  for answer in ["Grease: Gone", patch_changed] { tab.click(answer) }
+  for answer in ["Spot: Gone", patch_changed] { tab.click(answer) }
   expect tab.count(css(".directions")) == 0
   tab.click("Continue")
 
@@ -86,7 +88,7 @@ test "two tabs share one stain, and it outlasts a reload" {
   first = ask(["Black coffee"], ["Cotton"])
   follow(first, "Scrape and blot")
   second = open_tab("/")
-  second.click("Tannin: Gone")
+  second.click("Spot: Gone")
   follow(first, "Cold water, for the tannin", [patch_is_fine, "Tannin: Fainter"])
   expect heading(second) == "Cold water again, for the tannin" and second.is_disabled("Continue")
   first.reload()

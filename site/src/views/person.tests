@@ -1,5 +1,6 @@
 // What a person does with the page, for the page tests to share.
 import test_tabs { BrowserTab, css, open_tab }
+import ../rules/stains { Part }
 
 // Answers the opening questions. Each list has the labels of the choices to press.
 pub fn ask(spills: [Str], label: [Str], tried: [Str] = [], supplies: [Str] = []) -> BrowserTab {
@@ -18,13 +19,32 @@ pub const patch_is_fine = "No, it’s the same"
 pub const patch_changed = "Yes, it changed"
 pub const rinsed = "No suds, powder or smell are left"
 pub const no_other_mark = "Any other mark: No"
+pub const by_part = "Answer part by part"
+pub const whole_spot = "Answer for the whole spot"
+
+pub const five_supplies: List<Str> = [
+  "Dish soap", "Enzyme detergent", "White vinegar", "Rubbing alcohol", "Oxygen bleach",
+]
 
 pub fn heading(tab: BrowserTab) -> Text { tab.texts(css("#heading")).join(" | ") }
 
-// Checks which step is showing, answers its questions and goes on.
+// A stain on cotton that takes a warm wash, at its second step.
+pub fn blotted(spill: Str, supplies: [Str] = []) -> BrowserTab {
+  tab = ask([spill], ["Cotton", "Machine wash warm"], supplies: supplies)
+  follow(tab, "Scrape and blot")
+  tab
+}
+
+// Checks which step is showing, answers its questions and goes on. To answer about a part that
+// isn't showing, it swaps to part by part.
 pub fn follow(tab: BrowserTab, step: Str, answers: [Str] = []) {
   expect heading(tab) == step
-  for answer in answers { tab.click(answer) }
+  for answer in answers {
+    is_about_part = Part.all.any(part => answer.starts_with("{part.label}: "))
+    if is_about_part and not tab.is_visible(answer) { tab.click(by_part) }
+    tab.click(answer)
+  }
+
   tab.click("Continue")
 }
 

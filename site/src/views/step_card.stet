@@ -67,8 +67,14 @@ pub view StepCard(history: History, step: Treatment, on.answer: Entry, buttons: 
 
 // An earlier step's questions, under the history that it had then. The step may not be safe any
 // more, so nothing here says why or how to do it. `children` go beside Continue.
-pub view QuestionsCard(history: History, step: Treatment, on.answer: Entry, children: view()) {
-  var answers = Answers {}
+pub view QuestionsCard(
+  history: History,
+  step: Treatment,
+  opens_by_part: Bool,
+  on.answer: Entry,
+  children: view(),
+) {
+  var answers = Answers { wants_parts: opens_by_part }
   live entry = @answers.entry(history, step)
 
   <form class="sheet stack" on.submit={if @entry is some(entry) { on.answer(entry) }}>
@@ -131,29 +137,65 @@ view WhatRemains(history: History, step: Treatment, answers: Answers, on.pick: A
     on.pick(next)
   }
 
-  if step != :air_dry and asked_parts(history, step).is_empty() { return }
+  parts = asked_parts(history, step)
+  is_by_part = answers.is_by_part(history)
+
+  if step != :air_dry and parts.is_empty() { return }
 
   <section class="remains">
-    <h3><Icon name={icons.search}/>"What remains?"</h3>
-    for part in asked_parts(history, step) {
-      <Chips legend={part.label} hint={part.sign}>
-        for trace in Trace.all if step != :air_dry or trace != :fainter {
-          label = if step == :air_dry and trace == :same { "Still there" } else { trace.label }
-          <Radio
+    <div class="row">
+      <h3><Icon name={icons.search}/>"What remains?"</h3>
+      if not parts.is_empty() {
+        <button
+          type="button"
+          class="link end"
+          on.click={on.pick(Answers { ..answers, wants_parts: not is_by_part })}
+        >
+          if is_by_part { "Answer for the whole spot" } else { "Answer part by part" }
+        </button>
+      }
+    </div>
+    if is_by_part {
+      for part in parts {
+        <Chips legend={part.label} hint={part.sign}>
+          <Traces
+            step={step}
             group="trace-{part.name}"
-            aria-label="{part.label}: {label}"
-            is_on={answers.trace(history, step, part) == trace}
-            on.pick={pick(part, trace)}
-          >
-            {label}
-          </Radio>
-        }
+            subject={part.label}
+            chosen={answers.trace(history, step, part)}
+            on.pick={pick(part, value)}
+          />
+        </Chips>
+      }
+    } else if not parts.is_empty() {
+      <Chips legend="How does the spot look?">
+        <Traces
+          step={step}
+          group="spot"
+          subject="Spot"
+          chosen={answers.spot}
+          on.pick={on.pick(Answers { ..answers, spot: value })}
+        />
       </Chips>
     }
     if step == :air_dry {
       <OtherMarkQuestion answers={answers} on.pick={on.pick(value)}/>
     }
   </section>
+}
+
+view Traces(step: Treatment, group: HtmlName, subject: Str, chosen: Trace?, on.pick: Trace) {
+  for trace in Trace.all if step != :air_dry or trace != :fainter {
+    label = if step == :air_dry and trace == :same { "Still there" } else { trace.label }
+    <Radio
+      group={group}
+      aria-label="{subject}: {label}"
+      is_on={chosen == trace}
+      on.pick={on.pick(trace)}
+    >
+      {label}
+    </Radio>
+  }
 }
 
 view OtherMarkQuestion(answers: Answers, on.pick: Answers) {

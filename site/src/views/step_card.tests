@@ -4,7 +4,7 @@ import ../rules/samples { did, spilled }
 import ../rules/treatments
 import ../words/approved { approved_opening }
 import ../words/mentions { keeps_to }
-import ./person { finish_details, patch_changed, patch_is_fine, rinsed }
+import ./person { by_part, finish_details, patch_changed, patch_is_fine, rinsed }
 
 with test_tabs
 
@@ -71,7 +71,13 @@ test "any step that stopped at a patch which was fine is left unfinished, and pr
 test "whatever is pressed on any step's card is still there after a reload, and in another tab" {
   step = each(treatments.steps)
   (tab, other) = (opened_at(leading_to(step)), open_tab("/"))
-  presses: List<Text> = [patch_is_fine, rinsed, "Count down {steps.minutes(step)} minutes"]
+  if each(false, true) and tab.is_visible(by_part) { tab.click(by_part) }
+  presses: List<Text> = [
+    patch_is_fine,
+    rinsed,
+    "Count down {steps.minutes(step)} minutes",
+    "Spot: Gone",
+  ]
     + Part.all.map(part => "{part.label}: Gone")
     + ["Any other mark: Yes", patch_changed]
   shown = presses.filter(name => tab.is_visible(name))

@@ -8,7 +8,9 @@ import ../rules/garments { Fiber }
 import ../rules/stains { Part, Spill, parts_in }
 import ../rules/treatments { Treatment, supplies }
 import ../words/steps { patch_test, preparation, reason }
-import ./person { ask, finish_details, heading, patch_changed, patch_is_fine, rinsed }
+import ./person {
+  ask, by_part, finish_details, heading, patch_changed, patch_is_fine, rinsed, whole_spot,
+}
 
 with test_tabs
 
@@ -58,21 +60,33 @@ fn instructions_shown(tab: BrowserTab) -> List<Treatment> {
   })
 }
 
-// Answers whatever is asked. A part counts as out once it's been called gone at a dry check.
+fn parts_shown(tab: BrowserTab) -> List<Part> {
+  tab.texts(css(".remains legend")).filter_map(label => Part.from_name(label.lower_ascii()))
+}
+
+fn Cloth.see(edit self, parts: [Part], are_out: Bool) {
+  @remaining.retain(other => not parts.has(other))
+  if not are_out { @remaining.extend(parts) }
+}
+
+// Answers whatever is asked, either way. A part counts as out once it's been called gone at a dry
+// check.
 fn Cloth.answer(edit self, tab: BrowserTab, edit dice: random.Rng) {
   is_dry = step_shown(tab) == :air_dry
   if tab.is_visible(rinsed) { tab.click(rinsed) }
-  for part in tab.texts(css(".remains legend"))
-      .filter_map(label => Part.from_name(label.lower_ascii())) {
-    trace = [
-      "Gone",
-      "Gone",
-      "Can’t tell",
-      if is_dry { "Still there" } else { "No change" },
-    ][dice.below(4)]
+  traces = ["Gone", "Gone", "Can’t tell", if is_dry { "Still there" } else { "No change" }]
+  if tab.is_visible(by_part) { tab.click(by_part) }
+  asked = parts_shown(tab)
+  if not asked.is_empty() and dice.below(2) == 0 {
+    trace = traces[dice.below(traces.size)]
+    for name in [whole_spot, "Spot: {trace}"] { tab.click(name) }
+    @see(asked, is_dry and trace == "Gone")
+  }
+
+  for part in parts_shown(tab) {
+    trace = traces[dice.below(traces.size)]
     tab.click("{part.label}: {trace}")
-    @remaining.retain(other => other != part)
-    if not (is_dry and trace == "Gone") { @remaining.push(part) }
+    @see([part], is_dry and trace == "Gone")
   }
 
   if is_dry {

@@ -1,5 +1,5 @@
 // The note for a professional cleaner.
-import ../rules/history { Entry, History }
+import ../rules/history { Entry, History, Trace }
 import ../rules/treatments { sets }
 import ./phrases { awaited_names, listed, part_names, residue_names, treatment_names }
 
@@ -62,17 +62,23 @@ pub fn result_of(entry: Entry) -> Text {
     :done(seen) => seen
   }
 
-  var reports = findings.map(finding => {
-    part = part_names([finding.part])
-    match finding.trace {
-      :gone => if entry.treatment == :air_dry { "{part} gone" } else { "{part} looked gone" }
-      :same => if entry.treatment == :air_dry { "{part} still there" } else { "{part} unchanged" }
-      :fainter => "{part} fainter"
-      :unsure => "{part} unclear"
-    }
-  })
+  is_dry = entry.treatment == :air_dry
+  var reports: List<Text> = match entry.spot {
+    some(spot) => ["spot {trace_words(spot.trace, is_dry)}"]
+    none =>
+      findings.map(finding => "{part_names([finding.part])} {trace_words(finding.trace, is_dry)}")
+  }
 
   if entry.other_mark == :yes { reports.push("another mark seen") }
   if entry.other_mark == :unsure { reports.push("perhaps another mark") }
   reports.join(", ")
+}
+
+table trace_words(trace: Trace, is_dry: Bool) -> Str {
+  :gone    | true  => "gone"
+  :gone    | false => "looked gone"
+  :fainter | _     => "fainter"
+  :same    | true  => "still there"
+  :same    | false => "unchanged"
+  :unsure  | _     => "unclear"
 }
