@@ -23,7 +23,7 @@ fn gravy_with_color_left() -> BrowserTab {
   follow(tab, "Let it dry, then look again", [
     "Grease: Gone",
     "Protein: Gone",
-    "Color: Still there",
+    "Color: No change",
     no_other_mark,
   ])
   expect heading(tab) == "This one needs a cleaner"
@@ -93,7 +93,7 @@ test "a step stays in the plan and the note when a new fiber forbids it" {
   expect tab.is_visible("Step 3")
   follow(tab, "Rinse out the enzyme detergent", [patch_is_fine, rinsed])
   expect tab.texts(css(".done")) == ["Scrape and blot", "Enzyme detergent grease fainter", "Rinse"]
-  follow(tab, "Let it dry, then look again", ["Grease: Still there", no_other_mark])
+  follow(tab, "Let it dry, then look again", ["Grease: Fainter", no_other_mark])
   note = copied_note(tab)
   expect note.contains("cotton and wool") and note.contains("Enzyme detergent: grease fainter")
 }
@@ -107,7 +107,7 @@ test "an edit gives a remedy no fourth go" {
   edit_details(tab)
   expect tab.is_visible("Step 5")
   follow(tab, "Rinse out the dish soap", [patch_is_fine, rinsed])
-  follow(tab, "Let it dry, then look again", ["Grease: Still there", no_other_mark])
+  follow(tab, "Let it dry, then look again", ["Grease: Fainter", no_other_mark])
   expect heading(tab) == "This one needs a cleaner"
 }
 

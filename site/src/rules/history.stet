@@ -18,7 +18,8 @@ pub data Intake is Json {
   supplies: List<Treatment> = [],
 }
 
-// What someone sees of the spot, or of one part of it, after a step.
+// What someone sees of the spot, or of one part of it, after a step. A dry check compares it with
+// the last dry check, or else with the original stain.
 pub table Trace | label: Str {
   gone          | "Gone"
   fainter       | "Fainter"

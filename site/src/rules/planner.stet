@@ -1,9 +1,9 @@
 // Chooses the next step. The planner only wishes for steps, and `hazard` has the last word.
-import ./history { History }
+import ./history { Entry, History }
 import ./precautions {
   can_be_rinsed, changed_a_patch, has_dried, holds_bleach_for_good, is_rinsed_clean, is_safe,
 }
-import ./promises { is_described }
+import ./promises { is_described, reports_on }
 import ./safety { hazard }
 import ./stains { Part }
 import ./treatments { Treatment, lifts, remedies, steps }
@@ -24,13 +24,27 @@ spec fn is_damaged(history: History) -> Bool {
   not is_described(history) or changed_a_patch(history, :blot) or changed_a_patch(history, :air_dry)
 }
 
-// A remedy has a go left, and lifts a part that may remain, which it hasn't yet left unchanged.
+// The part was unchanged after the remedy, or at the first dry check after a step of the remedy's
+// that covered it.
+spec fn has_done_all_it_can(log: [Entry], remedy: Treatment, part: Part) -> Bool {
+  any at in 0..log.size {
+    log[at].treatment == remedy
+      and reports_on(log[at].outcome, part)
+      and (log[at].trace_of(part) == :same or any check in at + 1..log.size {
+        log[check].treatment == :air_dry
+          and log[check].trace_of(part) == :same
+          and every between in at + 1..check { not log[between].is_dry_check() }
+      })
+  }
+}
+
+// A remedy has a go left, and lifts a part that may remain, for which it hasn't done all it can.
 spec fn is_worth_a_go(history: History, remedy: Treatment) -> Bool {
   history.log.count(entry => entry.treatment == remedy and entry.outcome is :done(_)) < 3
     and any part in history.parts() {
-      history.status(part) != :gone and lifts(remedy, part) and every entry in history.log {
-        entry.treatment != remedy or entry.trace_of(part) != :same
-      }
+      history.status(part) != :gone
+        and lifts(remedy, part)
+        and not has_done_all_it_can(history.log, remedy, part)
     }
 }
 
@@ -136,10 +150,24 @@ pub fn best_remedy(history: History) -> Treatment? {
 }
 
 pub fn could_help(history: History, remedy: Treatment, part: Part) -> Bool {
-  has_stalled =
-    history.log.any(entry => entry.treatment == remedy and entry.trace_of(part) == :same)
   goes = history.log.count(entry => entry.treatment == remedy and entry.outcome is :done(_))
-  lifts(remedy, part) and not has_stalled and goes < max_uses
+  lifts(remedy, part) and not has_stalled(history.log, remedy, part) and goes < max_uses
+}
+
+fn has_stalled(log: [Entry], remedy: Treatment, part: Part) -> Bool {
+  claim result == has_done_all_it_can(log, remedy, part)
+
+  for at, entry in log {
+    if entry.treatment != remedy { continue }
+    trace = entry.trace_of(part) else continue
+    if trace == :same { return true }
+    if log[at + 1..].first_where(later => later.is_dry_check()) is some(check)
+        and check.trace_of(part) == :same {
+      return true
+    }
+  }
+
+  false
 }
 
 pub fn is_at_hand(history: History, remedy: Treatment) -> Bool {

@@ -84,15 +84,32 @@ test "plain wax is ironed out at once, but colored wax only after a dry check" {
   expect likely_route(history) == [:blot, :alcohol, :rinse, :air_dry, :iron, :air_dry]
 }
 
-test "a part that comes back as the cloth dries is treated again" {
+test "a part that comes back as the cloth dries is treated again, if it's fainter" {
+  (trace, next) = each<(Trace, Treatment?)>((:fainter, :dish_soap), (:same, none))
   var history = spilled(:oil)
   history.intake.supplies = [:dish_soap]
   history.log = [
     did(:dish_soap, [(:grease, :gone)]),
     did(:rinse),
-    did(:air_dry, [(:grease, :same)]),
+    did(:air_dry, [(:grease, trace)]),
   ]
-  expect next_step(history) == :dish_soap
+  expect next_step(history) == next
+}
+
+test "no change on dry cloth retires only the steps that covered the part since the last check" {
+  var history = spilled(:tomato)
+  history.log = [
+    did(:cold_water, [(:tannin, :fainter)]),
+    did(:air_dry, [(:tannin, :fainter), (:color, :fainter)]),
+    did(:dish_soap, [(:tannin, :gone), (:color, :fainter)]),
+    Entry { treatment: :air_dry, outcome: :abandoned },
+    did(:glycerin, [(:color, :fainter)]),
+    Entry { treatment: :vinegar, outcome: :abandoned },
+    did(:air_dry, [(:tannin, :same), (:color, :fainter)]),
+  ]
+  used: List<Treatment> = [:cold_water, :dish_soap, :glycerin, :vinegar]
+  expect used.filter(remedy => not could_help(history, remedy, :tannin)) == [:dish_soap]
+  expect used[1..].all(remedy => could_help(history, remedy, :color))
 }
 
 test "one failed patch changes the product, and a second ends the work" {

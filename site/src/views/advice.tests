@@ -22,7 +22,7 @@ test "the advice for gravy on a wool blend follows what each step leaves" {
   follow(tab, "White vinegar, for the color", [patch_is_fine, "Color: Can’t tell"])
   follow(tab, "Rinse out the white vinegar", [rinsed])
   follow(tab, "Let it dry, then look again", [
-    "Grease: Still there",
+    "Grease: Fainter",
     "Protein: Gone",
     "Color: Gone",
     no_other_mark,
@@ -30,7 +30,7 @@ test "the advice for gravy on a wool blend follows what each step leaves" {
   expect heading(tab) == "Dish soap again, for the grease" and tab.is_visible("Step 7")
   expect tab.texts(css(".parts li")) == ["Grease still there", "Protein gone", "Color gone"]
   expect tab.attribute(css(".blob[data-status=showing]"), "data-part") == "grease"
-  expect tab.attribute(css(".stain"), "opacity") == "0.33"
+  expect tab.attribute(css(".stain"), "opacity") == "0.27"  // One part of three, at four fifths.
   expect tab.is_focused(css("#heading"))
 }
 

@@ -100,7 +100,7 @@ test "fixing the iron's answers doesn't say how to iron blood and nylon that wer
   follow(tab, "Scrape and blot")
   follow(tab, "Rubbing alcohol, for the color", [patch_is_fine, "Color: Gone"])
   follow(tab, "Rinse out the rubbing alcohol", [patch_is_fine, rinsed])
-  follow(tab, "Let it dry, then look again", ["Wax: Still there", "Color: Gone", no_other_mark])
+  follow(tab, "Let it dry, then look again", ["Wax: No change", "Color: Gone", no_other_mark])
   advice = ["Nothing is left that heat would set", "Put the iron on", "Press for three seconds"]
   expect advice.all(words => tab.screen().contains(words))
   follow(tab, "Warm iron, for the wax", [patch_is_fine, "Wax: Fainter"])
@@ -120,9 +120,9 @@ test "cold water that's left halfway has to dry before any cornstarch" {
   expect tab.texts(css(".done")) == ["Scrape and blot", "Cold water started but not finished"]
   follow(tab, "Cold water again, for the protein", [patch_is_fine, "Protein: Gone"])
   follow(tab, "Let it dry, then look again", [
-    "Grease: Still there",
+    "Grease: No change",
     "Protein: Gone",
-    "Color: Still there",
+    "Color: No change",
     no_other_mark,
   ])
   expect heading(tab) == "Cornstarch, for the grease" and tab.is_visible("Step 5")

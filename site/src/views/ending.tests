@@ -73,7 +73,7 @@ test "the note tells the cleaner all that happened, on the screen and when it's 
   follow(tab, "Dish soap, for the grease, protein and color", [patch_changed])
   follow(tab, "Cold water, for the protein", [patch_is_fine, rinsed, "Protein: Gone"])
   follow(tab, "Let it dry, then look again", [
-    "Grease: Still there",
+    "Grease: No change",
     "Protein: Gone",
     "Color: Can’t tell",
     no_other_mark,
@@ -96,7 +96,7 @@ test "the note tells the cleaner all that happened, on the screen and when it's 
     Steps taken:
       Dish soap: the test patch changed
       Cold water: grease unchanged, protein looked gone, color unchanged
-      Air drying: grease still there, protein gone, color unclear
+      Air drying: grease unchanged, protein gone, color unclear
     Changed a test patch:
       dish soap
     Please:
@@ -109,7 +109,7 @@ test "the note tells the cleaner all that happened, on the screen and when it's 
 
 test "the note owns up to a product that couldn't be rinsed out" {
   tab = ask(["Cooking oil"], ["Leather"], tried: ["Dish soap"], supplies: ["Cornstarch"])
-  follow(tab, "Let it dry, then look again", ["Grease: Still there", no_other_mark])
+  follow(tab, "Let it dry, then look again", ["Grease: No change", no_other_mark])
   expect heading(tab) == "This one needs a cleaner"
   expect tab.texts(css(".note dl > :nth-last-child(2) > *")) == ["Not rinsed out", "dish soap"]
   expect not tab.is_visible("No cleaner? You can still wash it cold")

@@ -29,7 +29,7 @@ test "the candle's wax is ironed only if its color is gone from dry cloth" {
   follow(tab, "Rubbing alcohol, for the color", [patch_is_fine, "Color: Gone"])
   follow(tab, "Rinse out the rubbing alcohol", [patch_is_fine, rinsed])
   expect tab.texts(css(".held-back li")) == ["Warm iron would set any color that’s left."]
-  follow(tab, "Let it dry, then look again", ["Wax: Still there", answer, no_other_mark])
+  follow(tab, "Let it dry, then look again", ["Wax: No change", answer, no_other_mark])
   expect heading(tab) == next
 }
 

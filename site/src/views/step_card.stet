@@ -155,11 +155,13 @@ view WhatRemains(history: History, step: Treatment, answers: Answers, on.pick: A
         </button>
       }
     </div>
+    if step == :air_dry and not parts.is_empty() {
+      <small class="comparison muted">{steps.comparison(history)}</small>
+    }
     if is_by_part {
       for part in parts {
         <Chips legend={part.label} hint={part.sign}>
           <Traces
-            step={step}
             group="trace-{part.name}"
             subject={part.label}
             chosen={answers.trace(history, step, part)}
@@ -170,7 +172,6 @@ view WhatRemains(history: History, step: Treatment, answers: Answers, on.pick: A
     } else if not parts.is_empty() {
       <Chips legend="How does the spot look?">
         <Traces
-          step={step}
           group="spot"
           subject="Spot"
           chosen={answers.spot}
@@ -184,16 +185,15 @@ view WhatRemains(history: History, step: Treatment, answers: Answers, on.pick: A
   </section>
 }
 
-view Traces(step: Treatment, group: HtmlName, subject: Str, chosen: Trace?, on.pick: Trace) {
-  for trace in Trace.all if step != :air_dry or trace != :fainter {
-    label = if step == :air_dry and trace == :same { "Still there" } else { trace.label }
+view Traces(group: HtmlName, subject: Str, chosen: Trace?, on.pick: Trace) {
+  for trace in Trace.all {
     <Radio
       group={group}
-      aria-label="{subject}: {label}"
+      aria-label="{subject}: {trace.label}"
       is_on={chosen == trace}
       on.pick={on.pick(trace)}
     >
-      {label}
+      {trace.label}
     </Radio>
   }
 }

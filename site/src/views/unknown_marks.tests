@@ -49,7 +49,7 @@ test "wax is only ironed if there's no other mark" {
   follow(tab, "Scrape and blot")
   follow(tab, "White vinegar, for the color", [patch_is_fine, "Color: Gone"])
   follow(tab, "Rinse out the white vinegar", [patch_is_fine, rinsed])
-  for name in ["Wax: Still there", "Color: Gone"] { tab.click(name) }
+  for name in ["Wax: No change", "Color: Gone"] { tab.click(name) }
   expect tab.is_disabled("Continue")
   follow(tab, "Let it dry, then look again", [answer])
   expect heading(tab) == next
@@ -70,7 +70,7 @@ test "the listed parts are still treated, and a later dry check settles the doub
   follow(tab, "White vinegar, for the color", [patch_is_fine, "Color: Gone"])
   follow(tab, "Rinse out the white vinegar", [patch_is_fine, rinsed])
   follow(tab, "Let it dry, then look again", [
-    "Wax: Still there",
+    "Wax: No change",
     "Color: Gone",
     "Any other mark: Yes",
   ])
@@ -78,7 +78,7 @@ test "the listed parts are still treated, and a later dry check settles the doub
   expect tab.texts(css(".ahead"))[2]
     == "Warm iron only once you’ve seen the tannin and unknown mark gone from dry cloth"
   follow(tab, "Cold water, for the tannin", ["Tannin: Gone"])
-  follow(tab, "Let it dry, then look again", ["Wax: Still there", "Tannin: Gone", no_other_mark])
+  follow(tab, "Let it dry, then look again", ["Wax: No change", "Tannin: Gone", no_other_mark])
   expect heading(tab) == "Warm iron, for the wax"
 }
 
@@ -96,7 +96,7 @@ fn with_the_oil_taken_away() -> BrowserTab {
   tab = ask(["Cooking oil", "Black coffee"], ["Cotton", "Machine wash warm"])
   follow(tab, "Scrape and blot")
   follow(tab, "Cold water, for the tannin", [patch_is_fine, "Tannin: Gone"])
-  follow(tab, "Let it dry, then look again", ["Grease: Still there", "Tannin: Gone", no_other_mark])
+  follow(tab, "Let it dry, then look again", ["Grease: No change", "Tannin: Gone", no_other_mark])
   edit_details(tab, [role(:button, "Cooking oil")])
   tab
 }

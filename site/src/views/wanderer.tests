@@ -74,7 +74,7 @@ fn Cloth.see(edit self, parts: [Part], are_out: Bool) {
 fn Cloth.answer(edit self, tab: BrowserTab, edit dice: random.Rng) {
   is_dry = step_shown(tab) == :air_dry
   if tab.is_visible(rinsed) { tab.click(rinsed) }
-  traces = ["Gone", "Gone", "Can’t tell", if is_dry { "Still there" } else { "No change" }]
+  traces = ["Gone", "Gone", "Can’t tell", "Fainter", "No change"]
   if tab.is_visible(by_part) { tab.click(by_part) }
   asked = parts_shown(tab)
   if not asked.is_empty() and dice.below(2) == 0 {

@@ -78,7 +78,6 @@ table trace_words(trace: Trace, is_dry: Bool) -> Str {
   :gone    | true  => "gone"
   :gone    | false => "looked gone"
   :fainter | _     => "fainter"
-  :same    | true  => "still there"
-  :same    | false => "unchanged"
+  :same    | _     => "unchanged"
   :unsure  | _     => "unclear"
 }

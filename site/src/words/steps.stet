@@ -207,3 +207,12 @@ pub table minutes(step: Treatment) -> Int {
   :oxygen_bleach                      => 60
   else                                => 0
 }
+
+// What a dry check's "Fainter" and "No change" are measured against.
+pub fn comparison(history: History) -> Str {
+  if history.log.any(entry => entry.is_dry_check()) {
+    "Compare it with how it looked at the last dry check."
+  } else {
+    "Compare it with the original stain."
+  }
+}
