@@ -1,7 +1,9 @@
 // How the advice ends: with washing directions, or with a note for a cleaner.
 import ./history { History }
 import ./planner { could_help, is_at_hand, is_bleach_stuck, is_too_fragile }
-import ./precautions { can_be_rinsed, holds_bleach_for_good, is_rinsed_clean, is_safe }
+import ./precautions {
+  can_be_rinsed, has_fit_target, holds_bleach_for_good, is_rinsed_clean, is_safe,
+}
 import ./promises { has_rinse_from, is_described, leaves_unknown_mark }
 import ./safety { hazard }
 import ./treatments { Treatment, supplies }
@@ -85,13 +87,13 @@ fn suits(history: History, next: Treatment) -> Bool {
 
 // The supplies that aren't at hand, any one of which would let the work go on.
 pub fn worth_fetching(history: History) -> List<Treatment> {
-  claim every supply in result { is_safe(history, supply) }
+  claim every supply in result { is_safe(history, supply) and has_fit_target(history, supply) }
   claim if holds_bleach_for_good(history) { result.is_empty() }
 
   if ending(history) != :cleaner(:nothing_left) { return [] }
   supplies.filter(supply => {
     not is_at_hand(history, supply)
       and hazard(history, supply) is none
-      and history.showing().any(part => could_help(history, supply, part))
+      and history.parts().any(part => could_help(history, supply, part))
   })
 }

@@ -1,7 +1,9 @@
 // All that's known about one stain: what the person said at first, and how each step went.
 import json { Json }
 import ./garments { Garment }
-import ./precautions { changed_a_patch, has_dried, has_dry_check_from, was_last_seen_gone }
+import ./precautions {
+  changed_a_patch, has_dried, has_dry_check_from, was_last_seen_gone, was_last_unclear,
+}
 import ./promises {
   has_rinse_from, leaves_unknown_mark, reports_gone, reports_on, was_last_seen_gone_when_dry,
   was_rinsed_since_ticked,
@@ -70,12 +72,15 @@ pub data Entry is Json {
 pub data History is Json { intake: Intake, log: List<Entry> = [], is_stopped: Bool = false }
 
 // Wet cloth hides grease and sugar, so a part only looks gone until it's been checked when dry.
-pub table Status | label: Str {
-  showing        | "still there"
-  unsure         | "may remain"
-  looks_gone     | "looks gone"
-  gone           | "gone"
+pub table Status  | label: Str {
+  showing         | "still there"
+  unsure          | "may remain"
+  unsure_when_dry | "may remain"
+  looks_gone      | "looks gone"
+  gone            | "gone"
 }
+
+pub fn Status.is_unsure(self) -> Bool { self is :unsure | :unsure_when_dry }
 
 pub fn Entry.trace_of(self, part: Part) -> Trace? {
   claim if result is some(trace) {
@@ -115,6 +120,7 @@ pub fn History.parts(self) -> List<Part> {
 pub fn History.status(self, part: Part) -> Status {
   claim (result == :gone) == was_last_seen_gone_when_dry(@log, part)
   claim (result is :gone | :looks_gone) == was_last_seen_gone(@log, part)
+  claim result.is_unsure() == was_last_unclear(@log, part)
 
   latest = @log.last_where(
     entry => entry.spilled_after.has(part) or entry.trace_of(part) is not none
@@ -123,12 +129,17 @@ pub fn History.status(self, part: Part) -> Status {
   is_dry = latest.treatment == :air_dry
   match latest.trace_of(part) {
     some(:gone) => if is_dry { :gone } else { :looks_gone }
-    some(:unsure) => if is_dry { :showing } else { :unsure }
+    some(:unsure) => if is_dry { :unsure_when_dry } else { :unsure }
     else => :showing
   }
 }
 
 pub fn History.showing(self) -> List<Part> { @parts().filter(part => @status(part) == :showing) }
+
+// The parts that don't even look gone.
+pub fn History.outstanding(self) -> List<Part> {
+  @parts().filter(part => @status(part) is not :looks_gone | :gone)
+}
 
 pub fn History.may_remain(self) -> List<Part> { @parts().filter(part => @status(part) != :gone) }
 
@@ -233,4 +244,8 @@ pub fn History.failed_patches(self) -> List<Treatment> {
 
 pub fn History.times_used(self, treatment: Treatment) -> Size {
   @log.count(entry => entry.treatment == treatment)
+}
+
+pub fn History.finished_goes(self, remedy: Treatment) -> Size {
+  @log.count(entry => entry.treatment == remedy and entry.outcome is :done(_))
 }

@@ -7,14 +7,14 @@ test "a part isn't gone until it's been checked on dry cloth" {
   expect history.may_remain() == [:grease, :protein, :color]
 
   history.log.push(did(:air_dry, [(:grease, :same), (:protein, :gone), (:color, :unsure)]))
-  expect history.parts().map(part => history.status(part)) == [:showing, :gone, :showing]
+  expect history.parts().map(part => history.status(part)) == [:showing, :gone, :unsure_when_dry]
   expect history.may_remain() == [:grease, :color]
 }
 
 test "a saved step that says a part is both gone and still there doesn't count it gone" {
   seen: List<(Part, Trace)> = [(:tannin, :gone), (:tannin, each(:same, :fainter, :unsure))]
   history = History { ..spilled(:tea), log: [did(:air_dry, each(seen, seen.reversed()))] }
-  expect history.status(:tannin) == :showing
+  expect history.status(:tannin) == if seen[1].1 == :unsure { :unsure_when_dry } else { :showing }
 }
 
 test "a product stays on the cloth until a full rinse" {

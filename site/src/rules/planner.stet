@@ -1,7 +1,8 @@
 // Chooses the next step. The planner only wishes for steps, and `hazard` has the last word.
 import ./history { Entry, History }
 import ./precautions {
-  can_be_rinsed, changed_a_patch, has_dried, holds_bleach_for_good, is_rinsed_clean, is_safe,
+  can_be_rinsed, changed_a_patch, has_dried, has_fit_target, is_gentle_enough,
+  holds_bleach_for_good, is_rinsed_clean, is_safe, was_last_seen_gone,
 }
 import ./promises { is_described, reports_on }
 import ./safety { hazard }
@@ -38,13 +39,15 @@ spec fn has_done_all_it_can(log: [Entry], remedy: Treatment, part: Part) -> Bool
   }
 }
 
-// A remedy has a go left, and lifts a part that may remain, for which it hasn't done all it can.
+// A remedy has a go left, and lifts a part that may remain, for which it hasn't done all it can
+// and is gentle enough.
 spec fn is_worth_a_go(history: History, remedy: Treatment) -> Bool {
   history.log.count(entry => entry.treatment == remedy and entry.outcome is :done(_)) < 3
     and any part in history.parts() {
       history.status(part) != :gone
         and lifts(remedy, part)
         and not has_done_all_it_can(history.log, remedy, part)
+        and is_gentle_enough(history.log, remedy, part)
     }
 }
 
@@ -57,6 +60,9 @@ pub fn next_step(history: History) -> Treatment? {
   claim if result is some(next) and next is not :blot | :rinse | :air_dry | :cold_water {
     history.intake.supplies.has(next)
   }
+
+  // No remedy is chosen for the sake of a part that's unclear, unless it's gentle and untried.
+  claim if result is some(next) and remedies.has(next) { has_fit_target(history, next) }
 
   // The steps don't end with a product left in cloth that could be rinsed.
   claim if result is none and can_be_rinsed(history) { is_rinsed_clean(history) }
@@ -78,7 +84,9 @@ pub fn next_step(history: History) -> Treatment? {
     has_dried(history.log)
       and not history.lost_spill_since_dry_check()
       and not history.judged_spot_since_dry_check()
-      and every part in history.parts() { history.status(part) is :showing | :gone }
+      and every part in history.parts() {
+        history.status(part) is :showing | :unsure_when_dry | :gone
+      }
   }
 
   wishes(history).first_where(next => hazard(history, next) is none)
@@ -115,7 +123,10 @@ pub fn is_too_fragile(history: History) -> Bool {
 
 // The parts are taken from the surface down, since wax and grease shield what's under them.
 pub fn best_remedy(history: History) -> Treatment? {
-  claim if result is some(best) { remedies.has(best) and is_ready(history, best) }
+  claim if result is some(best) {
+    remedies.has(best) and is_ready(history, best) and has_fit_target(history, best)
+  }
+
   claim if result is none and not needs_dry_check(history) {
     every remedy in remedies {
       not (is_at_hand(history, remedy)
@@ -124,7 +135,7 @@ pub fn best_remedy(history: History) -> Treatment? {
     }
   }
 
-  for part in history.showing() {
+  for part in history.outstanding() {
     ready =
       remedies.filter(remedy => could_help(history, remedy, part) and is_ready(history, remedy))
 
@@ -136,12 +147,12 @@ pub fn best_remedy(history: History) -> Treatment? {
 
   prove every remedy in remedies {
     if is_worth_a_go(history, remedy) and not needs_dry_check(history) {
-      any part in history.showing() { could_help(history, remedy, part) }
+      any part in history.outstanding() { could_help(history, remedy, part) }
     }
   }
 
   prove every remedy in remedies {
-    every part in history.showing() {
+    every part in history.outstanding() {
       not (could_help(history, remedy, part) and is_ready(history, remedy))
     }
   }
@@ -150,8 +161,25 @@ pub fn best_remedy(history: History) -> Treatment? {
 }
 
 pub fn could_help(history: History, remedy: Treatment, part: Part) -> Bool {
-  goes = history.log.count(entry => entry.treatment == remedy and entry.outcome is :done(_))
-  lifts(remedy, part) and not has_stalled(history.log, remedy, part) and goes < max_uses
+  is_for(history, remedy, part) and not is_spent(history, remedy, part)
+}
+
+// Whether a step of this remedy would be for this part, given the last answer about it.
+pub fn is_for(history: History, remedy: Treatment, part: Part) -> Bool {
+  claim result
+    == (lifts(remedy, part)
+      and not was_last_seen_gone(history.log, part)
+      and is_gentle_enough(history.log, remedy, part))
+
+  lifts(remedy, part) and match history.status(part) {
+    :showing => true
+    :unsure | :unsure_when_dry => remedy.is_gentle() and history.finished_goes(remedy) == 0
+    :looks_gone | :gone => false
+  }
+}
+
+pub fn is_spent(history: History, remedy: Treatment, part: Part) -> Bool {
+  history.finished_goes(remedy) >= max_uses or has_stalled(history.log, remedy, part)
 }
 
 fn has_stalled(log: [Entry], remedy: Treatment, part: Part) -> Bool {

@@ -169,3 +169,33 @@ test "any answers lead to an end, using only what's at hand" (
 test "ballpoint ink goes straight to alcohol" {
   expect likely_route(spilled(:ink)) == [:blot, :alcohol, :rinse, :air_dry]
 }
+
+test "while nothing can be told, each gentle remedy has one go, and the cloth is dried once" {
+  expect route_when(spilled(:mystery), :unsure) == [
+    :blot, :cornstarch, :rinse, :dish_soap, :rinse, :enzyme, :cold_water, :glycerin, :rinse,
+    :air_dry,
+  ]
+}
+
+test "a part that can't be told on dry cloth gets a gentle remedy that's untried, if only begun" {
+  var history = spilled(:coffee)
+  history.intake.supplies = [:vinegar]
+  history.log = [
+    did(:cold_water, [(:tannin, :gone)]),
+    Entry { treatment: :glycerin, outcome: :abandoned },
+    did(:rinse),
+    did(:air_dry, [(:tannin, :unsure)]),
+  ]
+  expect next_step(history) is none
+  history.intake.supplies.push(:glycerin)
+  expect next_step(history) == :glycerin
+}
+
+test "more of a part that couldn't be told is treated as any fresh spill is" {
+  var history = spilled(:felt_tip)
+  history.intake.supplies = [:alcohol]
+  history.log = [did(:air_dry, [(:color, :unsure)])]
+  expect next_step(history) is none
+  history.log[0].spilled_after = [:color]
+  expect next_step(history) == :alcohol
+}

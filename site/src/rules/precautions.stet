@@ -7,7 +7,7 @@ import ./promises {
   has_rinse_from, is_described, keeps_promises, reports_gone, reports_on, was_rinsed_since_ticked,
 }
 import ./stains { Part, parts_in }
-import ./treatments { Treatment, sets }
+import ./treatments { Treatment, lifts, sets }
 
 // What's claimed of everything that the page advises.
 pub spec fn is_safe(history: History, next: Treatment) -> Bool {
@@ -50,6 +50,32 @@ pub spec fn was_last_seen_gone(log: [Entry], part: Part) -> Bool {
     reports_gone(log[at].outcome, part)
       and every later in at + 1..log.size { not reports_on(log[later].outcome, part) }
       and every since in at..log.size { not log[since].spilled_after.has(part) }
+  }
+}
+
+// The last word on this part was "Can’t tell", and no more of it has been spilled since.
+pub spec fn was_last_unclear(log: [Entry], part: Part) -> Bool {
+  any at in 0..log.size {
+    log[at].trace_of(part) == :unsure
+      and every later in at + 1..log.size { not reports_on(log[later].outcome, part) }
+      and every since in at..log.size { not log[since].spilled_after.has(part) }
+  }
+}
+
+// A part that was last unclear only gets a gentle remedy that has had no finished go.
+pub spec fn is_gentle_enough(log: [Entry], remedy: Treatment, part: Part) -> Bool {
+  not was_last_unclear(log, part)
+    or (remedy is :cold_water | :dish_soap | :enzyme | :glycerin and every entry in log {
+      not (entry.treatment == remedy and entry.outcome is :done(_))
+    })
+}
+
+// A remedy has a part to work on, which isn't gone and for which it's gentle enough.
+pub spec fn has_fit_target(history: History, remedy: Treatment) -> Bool {
+  any part in history.parts() {
+    lifts(remedy, part)
+      and not was_last_seen_gone(history.log, part)
+      and is_gentle_enough(history.log, remedy, part)
   }
 }
 

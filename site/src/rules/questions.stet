@@ -1,7 +1,8 @@
 // What the page asks about a step, and how the answers become its outcome.
 import json { Json }
 import ./history { Entry, Finding, History, OtherMark, Outcome, Spot, Trace }
-import ./planner { next_step }
+import ./planner { is_for, next_step }
+import ./precautions { is_gentle_enough }
 import ./promises { reports_on }
 import ./stains { Part }
 import ./treatments { Treatment, lifts, remedies }
@@ -20,21 +21,27 @@ pub fn asks_about_rinse(history: History, step: Treatment) -> Bool {
 }
 
 pub fn asked_parts(history: History, step: Treatment) -> List<Part> {
-  // A dry check asks about every part that may remain, and a remedy about each that's showing.
+  // A dry check asks about every part that may remain, and a remedy about each that doesn't look
+  // gone.
   claim every part in history.parts() {
     (if step == :air_dry and history.status(part) != :gone { result.has(part) })
-      and (if remedies.has(step) and history.status(part) == :showing { result.has(part) })
+      and (if remedies.has(step) and history.status(part) is not :looks_gone | :gone {
+        result.has(part)
+      })
   }
 
   match step {
     :blot | :rinse => []
     :air_dry => history.may_remain()
-    else => history.parts().filter(part => history.status(part) is :showing | :unsure)
+    else => history.outstanding()
   }
 }
 
+// The parts that a step is said to be for.
 pub fn targets(history: History, step: Treatment) -> List<Part> {
-  history.showing().filter(part => lifts(step, part))
+  claim every part in result { is_gentle_enough(history.log, step, part) }
+
+  history.parts().filter(part => is_for(history, step, part))
 }
 
 // The answers that have been given so far. Those for the spot and for its parts are both kept, so
@@ -70,7 +77,7 @@ pub fn Answers.trace(self, history: History, step: Treatment, part: Part) -> Tra
   if not @is_by_part(history) { return @spot }
   if @traces.get(part) is some(trace) { return trace }
   if step == :air_dry or lifts(step, part) { return none }
-  if history.status(part) == :unsure { :unsure } else { :same }
+  if history.status(part).is_unsure() { :unsure } else { :same }
 }
 
 // Returns none while an answer is missing.

@@ -92,7 +92,7 @@ fn runs_in_water(history: History) -> Bool {
 // would have to be dried between most steps.
 pub fn could_set(history: History, next: Treatment, part: Part) -> Bool {
   sets(next, part) and match history.status(part) {
-    :showing | :unsure => true
+    :showing | :unsure | :unsure_when_dry => true
     :looks_gone => next.is_hot
     :gone => false
   }

@@ -3,7 +3,7 @@ import ./samples { did, failed_patch, spilled }
 test "vinegar waits until the protein looks gone" {
   var history = spilled(:gravy)
   expect hazard(history, :vinegar) == :would_set(:protein)
-  history.log.push(did(:cold_water, [(:protein, :unsure)]))
+  history.log.push(did(each(:cold_water, :air_dry), [(:protein, :unsure)]))
   expect hazard(history, :vinegar) == :would_set(:protein)
   history.log.push(did(:cold_water, [(:protein, :gone)]))
   expect hazard(history, :vinegar) is none

@@ -56,6 +56,8 @@ pub fn Treatment.is_wet(self) -> Bool { @medium is :water | :liquid | :bath }
 
 pub fn Treatment.is_rinse(self) -> Bool { self is :rinse | :cold_water }
 
+pub fn Treatment.is_gentle(self) -> Bool { self is :cold_water | :dish_soap | :enzyme | :glycerin }
+
 pub fn Treatment.is_wash(self) -> Bool { self is :hand_wash | :cold_wash | :warm_wash }
 
 pub fn Treatment.needs_dry_cloth(self) -> Bool { self is :cornstarch | :iron }
@@ -108,6 +110,13 @@ claim every treatment: Treatment {
       :tannin => treatment.is_hot or treatment is :ammonia | :bar_soap | :baking_soda | :salt
       else => treatment.is_hot
     }
+  }
+}
+
+// A gentle remedy can't do harm to a part that nobody can make out, and needs no drying first.
+claim every treatment: Treatment {
+  if treatment.is_gentle() {
+    not treatment.needs_dry_cloth() and every part: Part { not sets(treatment, part) }
   }
 }
 

@@ -44,11 +44,11 @@ test "a garment with no label isn't tested again once water has passed" {
   expect tab.texts(css(".directions li")) == hand_washing
 }
 
-test "doubt at the dry check means no heat, and a new supply lets the work go on" {
+test "a part that's left at the dry check means no heat, and a new supply lets the work go on" {
   tab = ask(["Black coffee"], ["Cotton", "Machine wash warm"])
   follow(tab, "Scrape and blot")
   follow(tab, "Cold water, for the tannin", [patch_is_fine, "Tannin: No change"])
-  follow(tab, "Let it dry, then look again", ["Tannin: Can’t tell", no_other_mark])
+  follow(tab, "Let it dry, then look again", ["Tannin: No change", no_other_mark])
   expect heading(tab) == "This one needs a cleaner"
   expect tab.has_text(css(".alert"), "Keep it out of the dryer")
   tab.click("No cleaner? You can still wash it cold")

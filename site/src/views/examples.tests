@@ -21,7 +21,8 @@ test "the jacket's grease, protein and color are taken in turn" {
 test "the candle's wax is ironed only if its color is gone from dry cloth" {
   (answer, next) = each(
     ("Color: Gone", "Warm iron, for the wax"),
-    ("Color: Can’t tell", "Rubbing alcohol again, for the color"),
+    ("Color: Fainter", "Rubbing alcohol again, for the color"),
+    ("Color: Can’t tell", "This one needs a cleaner"),
   )
   tab = open_tab("/")
   tab.click("A red candle on a linen tablecloth")

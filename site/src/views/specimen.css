@@ -22,7 +22,7 @@ svg { display: block; width: 100%; max-width: 30rem; margin-inline: auto; overfl
 
 .stain { fill-opacity: 0.88; transition: opacity 1s }
 .blob { fill: currentColor; fill-opacity: 0.85; stroke: currentColor; transition: scale 1s, fill-opacity 1s }
-.blob[data-status="unsure"] { fill-opacity: 0.45; stroke-width: 2; stroke-dasharray: 4 3 }
+.blob[data-status^="unsure"] { fill-opacity: 0.45; stroke-width: 2; stroke-dasharray: 4 3 }
 .blob[data-status="looks_gone"] { fill-opacity: 0.12; stroke-width: 2; stroke-dasharray: 4 3 }
 
 figcaption { color: var(--foreground); text-align: center }

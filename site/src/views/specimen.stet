@@ -41,7 +41,7 @@ fn paint(part: Part, spills: [Spill]) -> Literal {
 fn scale(history: History, part: Part) -> F64 {
   match history.status(part) {
     :showing => 4.0 / F64(4 + history.log.count(entry => entry.trace_of(part) == :fainter))
-    :unsure | :looks_gone => 0.55
+    :unsure | :unsure_when_dry | :looks_gone => 0.55
     :gone => 0.0
   }
 }

@@ -1,9 +1,8 @@
 // Why the page isn't using the other things that would lift the stain.
 import ../rules/history { History }
-import ../rules/planner { could_help }
-import ../rules/questions { targets }
+import ../rules/planner { could_help, is_spent }
 import ../rules/safety { Hazard, could_set, hazard }
-import ../rules/treatments { Treatment, remedies }
+import ../rules/treatments { Treatment, lifts, remedies }
 import ./phrases { awaited_names, part_names }
 
 // Each reason finishes a sentence that begins with the remedy's name.
@@ -24,10 +23,15 @@ pub fn condition(history: History, step: Treatment) -> Text? {
 }
 
 fn reason_against(history: History, remedy: Treatment) -> Text? {
-  parts = targets(history, remedy)
+  parts = history.outstanding().filter(part => lifts(remedy, part))
   if parts.is_empty() { return none }
-  if not parts.any(part => could_help(history, remedy, part)) { return "has done all that it can" }
-  explain(try hazard(history, remedy))
+  if parts.all(part => is_spent(history, remedy, part)) { return "has done all that it can" }
+  if hazard(history, remedy) is some(obstacle) and explain(obstacle) is some(reason) {
+    return reason
+  }
+
+  if parts.any(part => could_help(history, remedy, part)) { return none }
+  "is held back while you can’t tell what’s left"
 }
 
 fn explain(obstacle: Hazard) -> Text? {

@@ -39,7 +39,11 @@ pub fn headline(history: History, step: Treatment) -> Text {
     }
     else => {
       again = if history.times_used(step) > 0 { " again" } else { "" }
-      "{step.label}{again}, for the {part_names(targets(history, step))}"
+      parts = targets(history, step)
+
+      // A step that an earlier version advised may be for no part by today's rules.
+      if parts.is_empty() { return "{step.label}{again}" }
+      "{step.label}{again}, for the {part_names(parts)}"
     }
   }
 }

@@ -1,0 +1,71 @@
+// The advice for someone who can't tell what's left.
+import json
+import test_tabs { BrowserTab, css, open_tab }
+import ../rules/history { History }
+import ../rules/samples { did, spilled }
+import ./person { blotted, five_supplies, follow, heading, no_other_mark, patch_is_fine, rinsed }
+
+with test_tabs
+
+const cant_tell = "Spot: Can’t tell"
+
+fn wine_at_its_dry_check() -> BrowserTab {
+  tab = blotted("Red wine", five_supplies)
+  follow(tab, "Cold water, for the sugar and tannin", [patch_is_fine, cant_tell])
+  follow(tab, "Dish soap, for the sugar, tannin and color", [patch_is_fine, cant_tell])
+  follow(tab, "Rinse out the dish soap", [rinsed])
+  follow(tab, "Enzyme detergent, for the sugar", [patch_is_fine, cant_tell])
+  follow(tab, "Rinse out the enzyme detergent", [rinsed])
+  expect tab.is_visible("Step 7")
+  tab
+}
+
+test "a spot that dries fainter goes back to the remedies that have goes left" {
+  tab = wine_at_its_dry_check()
+  follow(tab, "Let it dry, then look again", ["Spot: Fainter", no_other_mark])
+  expect heading(tab) == "Cold water again, for the sugar and tannin" and tab.is_visible("Step 8")
+}
+
+test "a spot that dries unchanged gets each stronger remedy once" {
+  tab = wine_at_its_dry_check()
+  for (number, title, product) in [
+    (8, "White vinegar, for the tannin and color", "white vinegar"),
+    (11, "Oxygen bleach, for the tannin and color", "oxygen bleach"),
+    (14, "Rubbing alcohol, for the color", "rubbing alcohol"),
+  ] {
+    follow(tab, "Let it dry, then look again", ["Spot: No change", no_other_mark])
+    expect tab.is_visible("Step {number}")
+    follow(tab, title, [patch_is_fine, cant_tell])
+    follow(tab, "Rinse out the {product}", [rinsed])
+    expect tab.is_visible("Step {number + 2}")
+  }
+
+  follow(tab, "Let it dry, then look again", ["Spot: No change", no_other_mark])
+  expect heading(tab) == "This one needs a cleaner"
+}
+
+test "the page says what's held back while I can't tell" {
+  tab = blotted("Blood", ["Dish soap"])
+  follow(tab, "Cold water, for the protein", [patch_is_fine, cant_tell])
+  expect tab.texts(css(".held-back li")) == [
+    "Cold water is held back while you can’t tell what’s left.",
+    "White vinegar would set any protein that’s left.",
+    "Rubbing alcohol would set any protein that’s left.",
+    "Ammonia is held back while you can’t tell what’s left.",
+    "Hydrogen peroxide could bleach anything but white.",
+    "Oxygen bleach is held back while you can’t tell what’s left.",
+  ]
+}
+
+test "a strong remedy that an earlier version advised for an unclear part can still be fixed" {
+  history = History {
+    ..spilled(:felt_tip),
+    log: [did(:air_dry, [(:color, :unsure)]), did(:alcohol, [(:color, :fainter)])],
+  }
+
+  tab = open_tab("/")
+  tab.store(:local, "stain", `{"history":` + json.encode(history) + `}`)
+  tab.click("Fix last answers")
+  follow(tab, "Rubbing alcohol", [patch_is_fine, "Color: Gone"])
+  expect tab.texts(css(".done")).last() == "Rubbing alcohol color looked gone"
+}
