@@ -1,6 +1,6 @@
 // How the advice ends: with washing directions, or with a note for a cleaner.
 import ./history { History }
-import ./planner { could_help, is_at_hand, is_bleach_stuck, is_too_fragile }
+import ./planner { could_help, is_at_hand, is_bleach_stuck, is_too_fragile, may_end_early }
 import ./precautions {
   can_be_rinsed, has_fit_target, holds_bleach_for_good, is_rinsed_clean, is_safe,
 }
@@ -9,12 +9,19 @@ import ./safety { hazard }
 import ./treatments { Treatment, supplies }
 
 pub type Referral = not_washable | unrinsed_bleach | too_fragile | stopped | nothing_left
-pub type Ending = wash | cleaner(Referral) | lacks_details
+pub type Ending = wash | may_be_out | cleaner(Referral) | lacks_details
 
 // Every part has been seen gone from dry cloth, and no other mark may remain.
 spec fn is_all_gone(history: History) -> Bool {
   not leaves_unknown_mark(history.log)
     and every part in history.parts() { history.status(part) == :gone }
+}
+
+// Something may remain, but only parts that were last answered "Can’t tell" at a dry check.
+spec fn is_only_in_doubt(history: History) -> Bool {
+  not is_all_gone(history)
+    and not leaves_unknown_mark(history.log)
+    and every part in history.parts() { history.status(part) is :gone | :unsure_when_dry }
 }
 
 pub fn ending(history: History) -> Ending {
@@ -25,6 +32,13 @@ pub fn ending(history: History) -> Ending {
   claim (result == :cleaner(:unrinsed_bleach)) == holds_bleach_for_good(history)
   claim (result == :lacks_details) == not is_described(history)
 
+  // It may be out when only doubt on dry cloth is left, and the work has run out by itself.
+  claim (result == :may_be_out)
+    == (is_described(history)
+      and is_only_in_doubt(history)
+      and laundry(history) is not none
+      and not may_end_early(history))
+
   if history.lacks_details() { return :lacks_details }
   if is_bleach_stuck(history) { return :cleaner(:unrinsed_bleach) }
   if history.is_out() {
@@ -32,7 +46,10 @@ pub fn ending(history: History) -> Ending {
   }
 
   if is_too_fragile(history) { return :cleaner(:too_fragile) }
-  :cleaner(if history.is_stopped { :stopped } else { :nothing_left })
+  if history.is_stopped { return :cleaner(:stopped) }
+  is_in_doubt = history.may_remain().all(part => history.status(part) == :unsure_when_dry)
+    and not history.may_have_unknown_mark()
+  if is_in_doubt and laundry(history) is not none { :may_be_out } else { :cleaner(:nothing_left) }
 }
 
 pub data Laundry {
@@ -88,7 +105,7 @@ fn suits(history: History, next: Treatment) -> Bool {
 // The supplies that aren't at hand, any one of which would let the work go on.
 pub fn worth_fetching(history: History) -> List<Treatment> {
   claim every supply in result { is_safe(history, supply) and has_fit_target(history, supply) }
-  claim if holds_bleach_for_good(history) { result.is_empty() }
+  claim if holds_bleach_for_good(history) or ending(history) == :may_be_out { result.is_empty() }
 
   if ending(history) != :cleaner(:nothing_left) { return [] }
   supplies.filter(supply => {

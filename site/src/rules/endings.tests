@@ -31,6 +31,22 @@ test "while any of the stain may remain, the wash is cold and nothing hot follow
   expect directions(history) == some((:cold_wash, false, false))
 }
 
+test "doubt on dry cloth may be out, unless the work was cut short or something else is left" {
+  doubted = History {
+    ..spilled(:beer),
+    log: [did(:air_dry, [(:sugar, :gone), (:tannin, :unsure)])],
+  }
+
+  expect ending(doubted) == :may_be_out
+  expect directions(doubted) == some((:cold_wash, false, false))
+  expect ending(History { ..doubted, is_stopped: true }) == :cleaner(:stopped)
+  expect ending(History { ..doubted, log: [failed_patch(:ice), failed_patch(:iron)] + doubted.log })
+    == :cleaner(:too_fragile)
+  for later in [did(:ice, [(:tannin, :unsure)]), did(:air_dry, [(:sugar, :fainter)])] {
+    expect ending(History { ..doubted, log: doubted.log + [later] }) == :cleaner(:nothing_left)
+  }
+}
+
 test "cloth that failed two patch tests isn't washed at home" {
   history = History {
     ..spilled(:tea),

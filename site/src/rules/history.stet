@@ -3,6 +3,7 @@ import json { Json }
 import ./garments { Garment }
 import ./precautions {
   changed_a_patch, has_dried, has_dry_check_from, was_last_seen_gone, was_last_unclear,
+  was_last_unclear_when_dry,
 }
 import ./promises {
   has_rinse_from, leaves_unknown_mark, reports_gone, reports_on, was_last_seen_gone_when_dry,
@@ -121,6 +122,7 @@ pub fn History.status(self, part: Part) -> Status {
   claim (result == :gone) == was_last_seen_gone_when_dry(@log, part)
   claim (result is :gone | :looks_gone) == was_last_seen_gone(@log, part)
   claim result.is_unsure() == was_last_unclear(@log, part)
+  claim (result == :unsure_when_dry) == was_last_unclear_when_dry(@log, part)
 
   latest = @log.last_where(
     entry => entry.spilled_after.has(part) or entry.trace_of(part) is not none

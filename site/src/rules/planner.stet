@@ -16,7 +16,7 @@ const max_uses = 3
 const max_failed_patches = 2
 
 // The owner's three reasons to end with something left to try.
-spec fn may_end_early(history: History) -> Bool {
+pub spec fn may_end_early(history: History) -> Bool {
   history.is_stopped or history.failed_patches().size >= 2 or holds_bleach_for_good(history)
 }
 

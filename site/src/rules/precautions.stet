@@ -62,6 +62,15 @@ pub spec fn was_last_unclear(log: [Entry], part: Part) -> Bool {
   }
 }
 
+pub spec fn was_last_unclear_when_dry(log: [Entry], part: Part) -> Bool {
+  any at in 0..log.size {
+    log[at].treatment == :air_dry
+      and log[at].trace_of(part) == :unsure
+      and every later in at + 1..log.size { not reports_on(log[later].outcome, part) }
+      and every since in at..log.size { not log[since].spilled_after.has(part) }
+  }
+}
+
 // A part that was last unclear only gets a gentle remedy that has had no finished go.
 pub spec fn is_gentle_enough(log: [Entry], remedy: Treatment, part: Part) -> Bool {
   not was_last_unclear(log, part)

@@ -10,6 +10,7 @@ import ./bleach_warning { BleachWarning }
 
 table verdict(end: Ending) -> (Str, Str) {
   :wash                      => ("It’s out. Now wash it.", "You saw nothing left on dry cloth. A wash will even out the spot.")
+  :may_be_out                => ("It may be out. Wash it cold.", "You couldn’t tell on dry cloth, so keep heat away. If a mark shows after the wash, take this note to a cleaner.")
   :cleaner(:not_washable)    => ("It’s out. Tell your cleaner.", "This one shouldn’t be washed at home. Take this note along when it’s next cleaned.")
   :cleaner(:unrinsed_bleach) => ("This one needs a cleaner", "The chlorine bleach can’t be rinsed out at home, so it isn’t safe to go on.")
   :cleaner(:too_fragile)     => ("This one needs a cleaner", "Two treatments have changed a test patch, so it isn’t safe to try more.")
@@ -25,8 +26,9 @@ pub view EndingCard(history: History, children: view()) {
   <section class="sheet stack">
     <hgroup><h2 id="heading" tabindex="-1">{title}</h2><p>{detail}</p></hgroup>
     <BleachWarning history={history}/>
-    if ending(history) == :wash and laundry(history) is some(plan) {
+    if ending(history) is :wash | :may_be_out and laundry(history) is some(plan) {
       <Washing plan={plan}/>
+      if ending(history) == :may_be_out { <Note history={history}/> }
     } else if ending(history) != :lacks_details {
       if not history.is_out() {
         <p class="alert warning">
