@@ -34,8 +34,9 @@ pub Trace is Json
 
 pub data Finding is Json { part: Part, trace: Trace }
 
-// One answer for the whole spot. The step's findings have it for each part that it counts for.
-pub data Spot is Json { trace: Trace }
+// One answer for the whole spot. The step's findings have it for each part, except for those
+// that were asked about by name, which have their own.
+pub data Spot is Json { trace: Trace, named: List<Part> = [] }
 
 // A dry check's answer about any mark besides the parts that it lists.
 pub table OtherMark | label: Str {

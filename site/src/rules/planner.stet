@@ -208,6 +208,17 @@ fn is_ready(history: History, remedy: Treatment) -> Bool {
   obstacle == :unrinsed and hazard(history, :rinse) is none
 }
 
+// The remedies at hand that could help, but for the parts that they would set. `hazard` reports
+// those after anything lasting, and before an unknown mark, dampness or a rinse.
+pub fn waiting_remedies(history: History) -> List<Treatment> {
+  if is_too_fragile(history) { return [] }
+  remedies.filter(remedy => {
+    is_at_hand(history, remedy)
+      and history.parts().any(part => could_help(history, remedy, part))
+      and hazard(history, remedy) is some(:would_set(_))
+  })
+}
+
 fn needs_dry_check(history: History) -> Bool {
   history.may_be_damp()
     or history.lost_spill_since_dry_check()

@@ -1,11 +1,11 @@
 // What the page asks about a step, and how the answers become its outcome.
 import json { Json }
 import ./history { Entry, Finding, History, OtherMark, Outcome, Spot, Trace }
-import ./planner { is_for, next_step }
+import ./planner { is_for, next_step, waiting_remedies }
 import ./precautions { is_gentle_enough }
 import ./promises { reports_on }
 import ./stains { Part }
-import ./treatments { Treatment, lifts, remedies }
+import ./treatments { Treatment, lifts, remedies, sets }
 
 // Water only needs testing once. A product's patch is checked each time, as damage can be slow.
 pub fn asks_about_patch(history: History, step: Treatment) -> Bool {
@@ -63,18 +63,48 @@ pub fn Answers.is_by_part(self, history: History) -> Bool {
   @spot is none and (not @traces.is_empty() or history.was_last_answered_by_part())
 }
 
+// The remedies that would be left waiting, if a dry check's answer for the spot stood for every
+// part.
+pub fn Answers.waiting(self, history: History, step: Treatment) -> List<Treatment> {
+  claim if step != :air_dry or @is_by_part(history) or @spot is not some(:fainter | :same) {
+    result.is_empty()
+  }
+
+  trace = @spot else return []
+  if step != :air_dry or @is_by_part(history) or trace is :gone | :unsure { return [] }
+  check = Entry {
+    treatment: step,
+    outcome: :done(asked_parts(history, step).map(part => Finding { part, trace })),
+  }
+
+  waiting_remedies(History { ..history, log: history.log + [check] })
+}
+
+// The parts that are asked about by name, beside the spot, since a remedy waits for them.
+pub fn Answers.named_parts(self, history: History, step: Treatment) -> List<Part> {
+  waiting = @waiting(history, step)
+  asked_parts(history, step).filter(part => waiting.any(remedy => sets(remedy, part)))
+}
+
 // What the person has said of a part, among the answers that are showing.
-spec fn said_of(answers: Answers, history: History, part: Part) -> Trace? {
-  if answers.is_by_part(history) { answers.traces.get(part) } else { answers.spot }
+spec fn said_of(answers: Answers, history: History, step: Treatment, part: Part) -> Trace? {
+  if answers.is_by_part(history) or answers.named_parts(history, step).has(part) {
+    answers.traces.get(part)
+  } else {
+    answers.spot
+  }
 }
 
 // Part by part, one that the step doesn't work on is taken to be as it was, unless the person says
 // otherwise.
 pub fn Answers.trace(self, history: History, step: Treatment, part: Part) -> Trace? {
   // The page never decides by itself that a part is gone.
-  claim (result == :gone) == (said_of(self, history, part) == :gone)
+  claim (result == :gone) == (said_of(self, history, step, part) == :gone)
 
-  if not @is_by_part(history) { return @spot }
+  if not @is_by_part(history) {
+    return if @named_parts(history, step).has(part) { @traces.get(part) } else { @spot }
+  }
+
   if @traces.get(part) is some(trace) { return trace }
   if step == :air_dry or lifts(step, part) { return none }
   if history.status(part).is_unsure() { :unsure } else { :same }
@@ -101,11 +131,16 @@ pub fn Answers.outcome(self, history: History, step: Treatment) -> Outcome? {
       reports_on(outcome, part) == asked_parts(history, step).has(part)
     }
       and every finding in seen {
-        match said_of(self, history, finding.part) {
+        match said_of(self, history, step, finding.part) {
           some(given) => finding.trace == given
           none => finding.trace != :gone
         }
       }
+  }
+
+  // The spot's answer never stands in for a part that's asked about by name.
+  claim if result is some(:done(_)) {
+    every part in @named_parts(history, step) { @traces.has(part) }
   }
 
   if asks_about_patch(history, step) and try @has_patch_changed { return :patch_changed }
@@ -139,7 +174,12 @@ pub fn Answers.entry(self, history: History, step: Treatment) -> Entry? {
   outcome = try @outcome(history, step)
   is_for_spot =
     outcome is :done(_) and not @is_by_part(history) and not asked_parts(history, step).is_empty()
-  spot: Spot? = if is_for_spot and @spot is some(trace) { Spot { trace } } else { none }
+  spot: Spot? = if is_for_spot and @spot is some(trace) {
+    Spot { trace, named: @named_parts(history, step) }
+  } else {
+    none
+  }
+
   Entry { treatment: step, outcome, spot, other_mark: @other_mark }
 }
 

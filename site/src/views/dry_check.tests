@@ -1,6 +1,6 @@
 // What the dry check asks, and what follows from its answers.
-import test_tabs { css, open_tab }
-import ./person { blotted, follow, heading, no_other_mark, patch_is_fine, rinsed }
+import test_tabs { BrowserTab, css, open_tab }
+import ./person { blotted, copied_note, follow, heading, no_other_mark, patch_is_fine, rinsed }
 
 with test_tabs
 
@@ -36,4 +36,81 @@ test "a saved Still there now reads and counts as No change" {
   tab.store(:local, "stain", `{"history":{"intake":` + intake + `,"log":` + log + `}}`)
   expect tab.texts(css(".done")).last() == "Air drying grease unchanged"
   expect heading(tab) == "Enzyme detergent, for the grease"
+}
+
+const dry_check = "Let it dry, then look again"
+
+fn gravy_at_its_dry_check(supplies: [Str], answer: Str = "Spot: No change") -> BrowserTab {
+  tab = blotted("Gravy", supplies)
+  follow(tab, "Dish soap, for the grease, protein and color", [patch_is_fine, answer])
+  follow(tab, "Cold water, for the protein", [patch_is_fine, rinsed, answer])
+  tab
+}
+
+fn named(tab: BrowserTab) -> List<Text> {
+  legends = tab.texts(css(".remains legend"))
+  expect legends.first() == "How does the spot look?" and legends.last() == "Any other mark?"
+  legends[1..legends.size - 1]
+}
+
+test "the protein is asked about by name when the vinegar waits for it" {
+  (answer, next, record) = each(
+    ("Protein: Gone", "White vinegar, for the color", "spot fainter, protein gone"),
+    ("Protein: No change", "This one needs a cleaner", "spot fainter, protein unchanged"),
+    ("Protein: Fainter", "This one needs a cleaner", "spot fainter, protein fainter"),
+  )
+  tab = gravy_at_its_dry_check(["Dish soap", "White vinegar"])
+  expect named(tab) == []
+  for name in ["Spot: Fainter", no_other_mark] { tab.click(name) }
+  expect named(tab) == ["Protein"] and tab.is_disabled("Continue")
+  expect tab.texts(css(".remains .alert"))
+    == ["The white vinegar waits for the protein to be gone."]
+  follow(tab, dry_check, [answer])
+  expect heading(tab) == next and tab.texts(css(".done"))[3..] == ["Air drying {record}"]
+}
+
+test "an answer by name goes with its question" {
+  tab = gravy_at_its_dry_check(["Dish soap", "White vinegar"])
+  for name in ["Spot: Fainter", "Protein: Gone", "Spot: Can’t tell"] { tab.click(name) }
+  expect named(tab) == []
+  follow(tab, dry_check, [no_other_mark])
+  expect heading(tab) == "It may be out. Wash it cold."
+  note = copied_note(tab)
+  expect note.contains("May remain:\n  grease, protein and color\n")
+  expect note.contains("Air drying: spot unclear\n")
+
+  // It's asked again when the answers are fixed.
+  for name in ["Fix last answers", "Spot: No change"] { tab.click(name) }
+  expect named(tab) == ["Protein"]
+  follow(tab, dry_check, ["Protein: Gone", no_other_mark])
+  expect tab.texts(css(".done")).last() == "Air drying spot unchanged, protein gone"
+}
+
+test "no part is asked about by name when nothing at hand waits" {
+  tab = gravy_at_its_dry_check(["Dish soap"])
+  for name in ["Spot: Fainter", no_other_mark] { tab.click(name) }
+  expect named(tab) == [] and not tab.is_disabled("Continue")
+}
+
+test "what waits is judged by the spot's new answer, and every remedy that waits is named" {
+  tab = gravy_at_its_dry_check(
+    ["Dish soap", "White vinegar", "Rubbing alcohol"],
+    answer: "Spot: Can’t tell",
+  )
+  tab.click("Spot: Fainter")
+  expect tab.texts(css(".remains .alert"))
+    == ["The white vinegar and rubbing alcohol wait for the protein to be gone."]
+}
+
+test "a candle's color is asked about by name, since the iron waits for it" {
+  (answer, next) = each(
+    ("Color: Gone", "Warm iron, for the wax"),
+    ("Color: No change", "This one needs a cleaner"),
+  )
+  tab = blotted("Colored candle", ["Ice", "Warm iron"])
+  follow(tab, "Ice, for the wax", [patch_is_fine, "Spot: No change"])
+  tab.click("Spot: No change")
+  expect tab.is_visible("Step 3") and named(tab) == ["Color"]
+  follow(tab, "Look again in daylight", [answer, no_other_mark])
+  expect heading(tab) == next
 }

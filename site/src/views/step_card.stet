@@ -5,6 +5,7 @@ import ../rules/history { Entry, History, OtherMark, Trace }
 import ../rules/questions { Answers, asked_parts, asks_about_patch, asks_about_rinse }
 import ../rules/stains { Part }
 import ../rules/treatments { Treatment }
+import ../words/held_back { why_named }
 import ../words/steps
 import ./bleach_warning { BleachWarning }
 import ./chips { Check, Chips, Radio }
@@ -140,6 +141,8 @@ view WhatRemains(history: History, step: Treatment, answers: Answers, on.pick: A
   parts = asked_parts(history, step)
   is_by_part = answers.is_by_part(history)
 
+  named = answers.named_parts(history, step)
+
   if step != :air_dry and parts.is_empty() { return }
 
   <section class="remains">
@@ -158,24 +161,26 @@ view WhatRemains(history: History, step: Treatment, answers: Answers, on.pick: A
     if step == :air_dry and not parts.is_empty() {
       <small class="comparison muted">{steps.comparison(history)}</small>
     }
-    if is_by_part {
-      for part in parts {
-        <Chips legend={part.label} hint={part.sign}>
-          <Traces
-            group="trace-{part.name}"
-            subject={part.label}
-            chosen={answers.trace(history, step, part)}
-            on.pick={pick(part, value)}
-          />
-        </Chips>
-      }
-    } else if not parts.is_empty() {
+    if not is_by_part and not parts.is_empty() {
       <Chips legend="How does the spot look?">
         <Traces
           group="spot"
           subject="Spot"
           chosen={answers.spot}
           on.pick={on.pick(Answers { ..answers, spot: value })}
+        />
+      </Chips>
+    }
+    for part in parts if is_by_part or named.has(part) {
+      if not is_by_part {
+        <p class="alert primary" role="status">{why_named(part, answers.waiting(history, step))}</p>
+      }
+      <Chips legend={part.label} hint={part.sign}>
+        <Traces
+          group="trace-{part.name}"
+          subject={part.label}
+          chosen={answers.trace(history, step, part)}
+          on.pick={pick(part, value)}
         />
       </Chips>
     }

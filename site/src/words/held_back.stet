@@ -2,8 +2,9 @@
 import ../rules/history { History }
 import ../rules/planner { could_help, is_spent }
 import ../rules/safety { Hazard, could_set, hazard }
-import ../rules/treatments { Treatment, lifts, remedies }
-import ./phrases { awaited_names, part_names }
+import ../rules/stains { Part }
+import ../rules/treatments { Treatment, lifts, remedies, sets }
+import ./phrases { awaited_names, part_names, treatment_names }
 
 // Each reason finishes a sentence that begins with the remedy's name.
 pub data HeldBack { key remedy: Treatment, reason: Text }
@@ -20,6 +21,13 @@ pub fn condition(history: History, step: Treatment) -> Text? {
   if awaited.is_empty() { return none }
   cloth = if step.is_hot { " from dry cloth" } else { "" }
   "only once you’ve seen the {awaited} gone{cloth}"
+}
+
+// Why a dry check asks about this part by name.
+pub fn why_named(part: Part, waiting: [Treatment]) -> Text {
+  held = waiting.filter(remedy => sets(remedy, part))
+  verb = if held.size == 1 { "waits" } else { "wait" }
+  "The {treatment_names(held)} {verb} for the {part_names([part])} to be gone."
 }
 
 fn reason_against(history: History, remedy: Treatment) -> Text? {

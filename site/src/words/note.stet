@@ -63,10 +63,11 @@ pub fn result_of(entry: Entry) -> Text {
   }
 
   is_dry = entry.treatment == :air_dry
-  var reports: List<Text> = match entry.spot {
-    some(spot) => ["spot {trace_words(spot.trace, is_dry)}"]
-    none =>
-      findings.map(finding => "{part_names([finding.part])} {trace_words(finding.trace, is_dry)}")
+  var reports = List<Text>()
+  if entry.spot is some(spot) { reports.push("spot {trace_words(spot.trace, is_dry)}") }
+  for finding in findings {
+    if entry.spot is some(spot) and not spot.named.has(finding.part) { continue }
+    reports.push("{part_names([finding.part])} {trace_words(finding.trace, is_dry)}")
   }
 
   if entry.other_mark == :yes { reports.push("another mark seen") }
