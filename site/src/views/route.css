@@ -5,6 +5,7 @@ li { margin: 0 }
 small { display: block }
 
 .route { margin-top: 1.75rem }
+.time { margin: -0.3rem 0 0.8rem }
 .route li { position: relative; padding: 0 0 0.7rem 2.25rem; counter-increment: step; line-height: 1.5rem }
 
 .route li::before {

@@ -4,6 +4,7 @@ import ../rules/history { History }
 import ../rules/questions { likely_route }
 import ../words/held_back { condition, held_back }
 import ../words/note { result_of }
+import ../words/plan_time { plan_time }
 
 pub view Route(history: History) {
   ahead = likely_route(history)
@@ -14,6 +15,7 @@ pub view Route(history: History) {
     <h3>
       if ahead.is_empty() { "What you did" } else { "The plan, if all goes well" }
     </h3>
+    if not ahead.is_empty() { <p class="time muted">{plan_time(history, ahead)}</p> }
     <ol>
       for at, entry in history.log key at {
         <li class="done">

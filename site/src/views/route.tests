@@ -4,7 +4,7 @@ import ../rules/questions { targets }
 import ../rules/samples { did, spilled }
 import ../rules/stains { Spill }
 import ../rules/treatments { sets }
-import ./person { ask, follow, patch_changed, patch_is_fine, rinsed }
+import ./person { ask, five_supplies, follow, no_other_mark, patch_changed, patch_is_fine, rinsed }
 
 with test_tabs
 
@@ -75,4 +75,33 @@ test "at every step, the plan names each part that a step ahead would set if it 
 
     history.log.push(did(step, cleared.map(part => (part, :gone))))
   }
+}
+
+test "the plan's time counts the steps that are left, and their drying" {
+  tab = ask(["Red wine"], ["Cotton", "Machine wash warm"], supplies: five_supplies)
+  expect tab.texts(css(".time")) == ["About 30 minutes, and 1 drying, which takes hours."]
+  follow(tab, "Scrape and blot")
+  follow(tab, "Cold water, for the sugar and tannin", [patch_is_fine, "Spot: Fainter"])
+  follow(tab, "Cold water again, for the sugar and tannin", ["Spot: No change"])
+  expect tab.texts(css(".time")) == ["About 20 minutes, and 1 drying, which takes hours."]
+  follow(tab, "Dish soap, for the sugar, tannin and color", [patch_is_fine, "Spot: Gone"])
+  follow(tab, "Rinse out the dish soap", [rinsed])
+  expect tab.texts(css(".time")) == ["About 5 minutes, and 1 drying, which takes hours."]
+  follow(tab, "Let it dry, then look again", ["Spot: Gone", no_other_mark])
+  expect tab.count(css(".time")) == 0
+}
+
+test "only a dry check of damp cloth is a drying" {
+  (supplies, time) = each<(List<Str>, Str)>(
+    (["Ice", "Warm iron"], "About 25 minutes, and no drying."),
+    (["Rubbing alcohol", "Warm iron"], "About 30 minutes, and 1 drying, which takes hours."),
+  )
+  tab = ask(["Colored candle"], ["Cotton", "Machine wash warm"], supplies: supplies)
+  expect tab.texts(css(".time")) == [time]
+}
+
+test "cloth that has to dry for cornstarch is dried twice" {
+  tab = ask(["Cooking oil"], ["Cotton"], tried: ["Cold water"], supplies: ["Cornstarch"])
+  expect tab.texts(css(".ahead")) == ["Air drying", "Cornstarch", "Rinse", "Air drying"]
+  expect tab.texts(css(".time")) == ["About 40 minutes, and 2 dryings, which take hours each."]
 }
