@@ -16,6 +16,9 @@ pub data Progress is Json {
   timer_ends_at: Moment? = none,
 }
 
+// What a canceled edit goes back to.
+data BeforeEdit is Json { draft: Intake, history: History, progress: Progress? }
+
 // There's no history while the opening questions are being answered. If they've been reopened, the
 // work so far waits in `set_aside`.
 data Saved is Json {
@@ -25,12 +28,14 @@ data Saved is Json {
   progress: Progress? = none,
   // The person's own supplies, while the draft has an example's.
   own_supplies: List<Treatment>? = none,
+  before_edit: BeforeEdit? = none,
 }
 
 fn Saved.move_to(edit self, next: History) {
   if @history != next and @set_aside != next { @progress = none }
   @history = next
   @set_aside = none
+  @before_edit = none
 }
 
 fn read_saved(text: Str) -> Saved? {
@@ -89,12 +94,40 @@ pub fn drop_supply(supply: Treatment) {
 
 pub fn set_stopped(is_stopped: Bool) { update(history => history.is_stopped = is_stopped) }
 
-pub fn reopen() {
+// `half_done` is the step on the screen, which is recorded unless the edit is canceled.
+pub fn reopen(half_done: Entry? = none) {
+  seen = copy (@current else return)
   @store.change(saved => {
-    if saved.history is some(history) {
-      // Only an example is begun with no spill in the form.
-      if saved.draft.spills.is_empty() { saved.own_supplies = saved.draft.supplies }
-      saved = Saved { ..saved, draft: detours.reopened(history), history: none, set_aside: history }
+    if saved.history != seen { return }
+    saved.before_edit = BeforeEdit { draft: saved.draft, history: seen, progress: saved.progress }
+    var history = copy seen
+    if half_done is some(entry) {
+      history.log.push(entry)
+      saved.progress = none
+    }
+
+    // Only an example is begun with no spill in the form.
+    if saved.draft.spills.is_empty() { saved.own_supplies = saved.draft.supplies }
+    saved = Saved { ..saved, draft: detours.reopened(history), history: none, set_aside: history }
+  })
+
+  show_heading()
+}
+
+pub fn cancel_edit() {
+  @store.change(saved => {
+    history = saved.set_aside else return
+
+    // An edit that an earlier version of the page began has only the work to go back to.
+    before = saved.before_edit
+      else BeforeEdit { draft: detours.reopened(history), history, progress: saved.progress }
+    saved = Saved {
+      ..saved,
+      draft: before.draft,
+      history: before.history,
+      progress: before.progress,
+      set_aside: none,
+      before_edit: none,
     }
   })
 
@@ -115,7 +148,7 @@ pub action ask_to_start_over() {
   if not is_sure { return }
   is_forgotten = @store.change(saved => {
     if saved != seen { return false }
-    saved = Saved { draft: Intake { supplies: saved.own_supplies else saved.draft.supplies } }
+    saved = Saved { draft: Intake { supplies: saved.own_supplies else saved.draft.supplies }, before_edit: none }
     true
   })
 

@@ -46,7 +46,15 @@ pub view DetourButtons(history: History, answers: Answers = Answers {}, on.turn:
   fn leave(detour: Detour, so_far: Outcome?) {
     @waiting = none
     if @step is some(step) and so_far is some(outcome) {
-      desk.record(Entry { treatment: step, outcome, other_mark: answers.other_mark })
+      entry = Entry { treatment: step, outcome, other_mark: answers.other_mark }
+
+      // A canceled edit brings the patch's answer back, and that still shows that the step was
+      // begun.
+      if detour == :reopen and answers.has_patch_changed is not none {
+        return desk.reopen(half_done: entry)
+      }
+
+      desk.record(entry)
     }
 
     on.turn(detour)

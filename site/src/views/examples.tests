@@ -73,3 +73,10 @@ fn supplies_after_starting_over(tab: BrowserTab) -> List<Text> {
   for name in ["Start over", "Forget it", "4. Supplies"] { tab.click(name) }
   tab.texts(css("label:has(input:checked)"))
 }
+
+test "canceling an example's edit doesn't make its supplies mine" {
+  tab = open_tab("/")
+  for name in ["4. Supplies", "Glycerin", "Gravy on a wool-blend jacket"] { tab.click(name) }
+  for name in ["Edit details", "4. Supplies", "Ice", "Cancel"] { tab.click(name) }
+  expect supplies_after_starting_over(tab) == ["Glycerin"]
+}

@@ -43,6 +43,12 @@ pub view IntakeForm() {
   }
 
   <section class="sheet stack">
+    if desk.is_editing {
+      <div class="editing alert primary">
+        <p>"You’re editing this stain’s details. Your steps are kept."</p>
+        <button on.click={desk.cancel_edit()}>"Cancel"</button>
+      </div>
+    }
     <tabs.Tabs
       id="topics"
       aria-label="Questions"

@@ -1,0 +1,72 @@
+// Canceling an edit of the details.
+import test_tabs { css, open_tab, role }
+import ./person {
+  blotted, copied_note, finish_details, follow, heading, patch_changed, patch_is_fine,
+}
+
+with test_tabs
+
+const notice = "You’re editing this stain’s details. Your steps are kept."
+
+test "an edit says that the steps are kept, and a canceled one adds nothing" {
+  tab = blotted("Black coffee")
+  for name in ["Edit details", "No, none", "Gravy"] { tab.click(name) }
+  if each(false, true) { tab.reload() }
+  expect tab.is_visible(notice)
+  tab.click("Cancel")
+  expect tab.is_visible("Step 2") and tab.is_focused(css("#heading"))
+  follow(tab, "Cold water, for the tannin", [patch_is_fine, "Spot: Gone"])
+  follow(tab, "Let it dry, then look again", ["Spot: Gone", "Any other mark: Yes"])
+  expect copied_note(tab).contains("Spilled:\n  black coffee\n")
+
+  for name in ["Start over", "Forget it"] { tab.click(name) }
+  expect not tab.is_visible(notice) and not tab.is_visible("Cancel")
+}
+
+test "a canceled edit leaves all that's saved as it was, even partway through a step" {
+  tab = blotted("Cooking oil", ["Dish soap", "Enzyme detergent"])
+  for name in ["Skip this one", "No, none", "Count down 20 minutes", "Spot: Fainter"] {
+    tab.click(name)
+  }
+
+  patch = each("", patch_is_fine, patch_changed)
+  if patch != "" { tab.click(patch) }
+  before = tab.stored(:local, "stain")
+  tab.click("Edit details")
+  if patch == "" { tab.click("No, none") }
+  for name in [role(:button, "Cooking oil"), "3. Tried", "Salt", "4. Supplies", "Ice", "Cancel"] {
+    tab.click(name)
+  }
+
+  expect tab.stored(:local, "stain") == before
+  expect heading(tab) == "Enzyme detergent, for the grease" and tab.is_visible("Step 2")
+}
+
+test "a product that touched the cloth isn't forgotten when an edit is canceled" {
+  tab = blotted("Cooking oil", ["Dish soap", "Enzyme detergent"])
+  presses: List<Str> = each(
+    ["Edit details", "Yes, some has", "Cancel", "Skip this one", "No, none"],
+    [patch_is_fine, "Edit details", "Cancel", "Skip this one"],
+  )
+  for name in presses { tab.click(name) }
+  expect heading(tab) == "Rinse out the dish soap"
+}
+
+test "another tab can cancel an edit, and the next edit starts from the details as they were" {
+  (first, second) = (blotted("Black coffee"), open_tab("/"))
+  for name in ["Edit details", "No, none", "Gravy"] { first.click(name) }
+  second.click("Cancel")
+  finish_details(first, ["Edit details", "No, none"])
+  expect second.texts(css(".parts li")) == ["Tannin still there"]
+}
+
+test "an edit that an earlier version began can be canceled" {
+  tab = open_tab("/")
+  tab.store(
+    :local,
+    "stain",
+    `{"draft":{"spills":["gravy"]},"set_aside":{"intake":{"spills":["coffee"],"garment":{"fibers":["cotton"]}},"log":[{"treatment":"blot","outcome":{"done":[]}}]}}`,
+  )
+  tab.click("Cancel")
+  expect heading(tab) == "Cold water, for the tannin"
+}
