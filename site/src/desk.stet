@@ -21,7 +21,7 @@ data BeforeEdit is Json { draft: Intake, history: History, progress: Progress? }
 
 // There's no history while the opening questions are being answered. If they've been reopened, the
 // work so far waits in `set_aside`.
-data Saved is Json {
+data Saved {
   draft: Intake = Intake {},
   history: History? = none,
   set_aside: History? = none,
@@ -30,6 +30,8 @@ data Saved is Json {
   own_supplies: List<Treatment>? = none,
   before_edit: BeforeEdit? = none,
 }
+
+Saved is Json { is_saved = true }
 
 fn Saved.move_to(edit self, next: History) {
   if @history != next and @set_aside != next { @progress = none }
@@ -148,7 +150,11 @@ pub action ask_to_start_over() {
   if not is_sure { return }
   is_forgotten = @store.change(saved => {
     if saved != seen { return false }
-    saved = Saved { draft: Intake { supplies: saved.own_supplies else saved.draft.supplies }, before_edit: none }
+    saved = Saved {
+      draft: Intake { supplies: saved.own_supplies else saved.draft.supplies },
+      before_edit: none,
+    }
+
     true
   })
 

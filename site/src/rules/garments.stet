@@ -65,10 +65,37 @@ pub table Shade | label: Str | paint: Literal {
 
 pub Shade is Json
 
-pub data Garment is Json {
+pub data Garment {
+  shape: Shape? = none,
+  shade: Shade? = none,
+  fibers: List<Fiber> = [],
+  care: Care = :no_label,
+  warnings: List<Warning> = [],
+}
+
+pub Garment is Json {
+  version = 2
+
+  // With no fiber, a blue shirt is only how the empty form was saved.
+  fn upgrade(take old: GarmentV1) -> Garment {
+    is_untouched = old.fibers.is_empty() and old.shape == :shirt and old.shade == :blue
+    Garment {
+      shape: if is_untouched { none } else { old.shape },
+      shade: if is_untouched { none } else { old.shade },
+      fibers: old.fibers,
+      care: old.care,
+      warnings: old.warnings,
+    }
+  }
+}
+
+// A garment as it was saved when the form began with a blue shirt.
+data GarmentV1 {
   shape: Shape = :shirt,
   shade: Shade = :blue,
   fibers: List<Fiber> = [],
   care: Care = :no_label,
   warnings: List<Warning> = [],
 }
+
+pub GarmentV1 is Json

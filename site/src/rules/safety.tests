@@ -52,7 +52,10 @@ test "a patch that water changed rules out every liquid" {
 
 test "peroxide is only for whites" {
   expect hazard(spilled(:tea, shade: :cream), :peroxide) == :bleaches_color
-  expect hazard(spilled(:tea, shade: :white), :peroxide) is none
+  var history = spilled(:tea, shade: :white)
+  expect hazard(history, :peroxide) is none
+  history.intake.garment.shade = none
+  expect hazard(history, :peroxide) == :bleaches_color
 }
 
 fn allowed_by(garment: Garment) -> List<Treatment> {

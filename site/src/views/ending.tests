@@ -1,6 +1,7 @@
-import test_tabs { css }
+import test_tabs { css, open_tab }
 import ./person {
-  ask, copied_note, follow, heading, no_other_mark, patch_changed, patch_is_fine, rinsed,
+  ask, copied_note, edit_details, finish_details, follow, heading, no_other_mark, patch_changed,
+  patch_is_fine, rinsed,
 }
 
 with test_tabs
@@ -82,7 +83,7 @@ test "the note tells the cleaner all that happened, on the screen and when it's 
   expected = """
     For the cleaner
     Garment:
-      blue shirt, made of wool and nylon
+      made of wool and nylon
     Care label:
       dry clean, do not iron
     Spilled:
@@ -133,4 +134,51 @@ test "starting another stain asks first, and remembers only the supplies" {
   expect not tab.is_checked("Salt")
   tab.click("Next")
   expect tab.is_checked("Glycerin")
+}
+
+test "the note has the color and the garment only as far as they were chosen" {
+  (shade, shape, words) = each(
+    ("Not chosen", "Not chosen", "made of cotton"),
+    ("Navy", "Not chosen", "navy, made of cotton"),
+    ("Not chosen", "Dress", "dress, made of cotton"),
+    ("Blue", "Shirt", "blue shirt, made of cotton"),
+  )
+  tab = open_tab("/")
+  for name in ["Black coffee", "2. Label"] { tab.click(name) }
+  expect tab.value(css("#shade")) == "" and tab.value(css("#shape")) == ""
+  for choice in ["Red", shade] { tab.type(css("#shade"), choice) }
+  for choice in ["Jacket", shape] { tab.type(css("#shape"), choice) }
+  tab.reload()
+  finish_details(tab, ["2. Label", "Cotton"])
+  tab.click("Stop here")
+  expect copied_note(tab).contains("Garment:\n  {words}\n")
+}
+
+fn old_intake(spills: Str, fibers: Str) -> Text {
+  `{"spills":`
+    + spills
+    + `,"garment":{"shape":"shirt","shade":"blue","fibers":`
+    + fibers
+    + `,"care":"no_label","warnings":[]},"tried":[],"failed_patches":[],"supplies":[]}`
+}
+
+test "a stain that was saved as a blue shirt still reads so, even after an edit" {
+  intake = old_intake(`["coffee"]`, `["cotton"]`)
+  tab = open_tab("/")
+  tab.store(
+    :local,
+    "stain",
+    `{"draft":` + intake + `,"history":{"intake":` + intake + `,"log":[],"is_stopped":true}}`,
+  )
+  expect copied_note(tab).contains("Garment:\n  blue shirt, made of cotton\n")
+  edit_details(tab, ["Gravy"])
+  tab.reload()
+  expect copied_note(tab).contains("Garment:\n  blue shirt, made of cotton\n")
+}
+
+test "the empty form that an earlier version saved has nothing chosen" {
+  tab = open_tab("/")
+  tab.store(:local, "stain", `{"draft":` + old_intake("[]", "[]") + `}`)
+  tab.click("2. Label")
+  expect tab.value(css("#shade")) == "" and tab.value(css("#shape")) == ""
 }

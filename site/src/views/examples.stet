@@ -24,7 +24,7 @@ const examples: List<Example> = [
     title: "Red wine on a shirt, already salted",
     intake: Intake {
       spills: [:red_wine],
-      garment: Garment { shade: :white, fibers: [:cotton], care: :machine_warm },
+      garment: Garment { shape: :shirt, shade: :white, fibers: [:cotton], care: :machine_warm },
       tried: [:salt],
       supplies: [:dish_soap, :vinegar, :peroxide],
     },

@@ -43,13 +43,19 @@ pub view LabelForm(garment: Garment, on.describe: Garment) {
         value={garment.shade}
         on.change={on.describe(Garment { ..garment, shade: value })}
       >
+        <option value="">"Not chosen"</option>
         for shade in Shade.all { <option value={shade.name}>{shade.label}</option> }
       </select>
       <small>"Choose white only if it’s white all over."</small>
     </label>
     <label>
       "Garment"
-      <select value={garment.shape} on.change={on.describe(Garment { ..garment, shape: value })}>
+      <select
+        id="shape"
+        value={garment.shape}
+        on.change={on.describe(Garment { ..garment, shape: value })}
+      >
+        <option value="">"Not chosen"</option>
         for shape in Shape.all { <option value={shape.name}>{shape.label}</option> }
       </select>
     </label>

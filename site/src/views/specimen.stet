@@ -6,7 +6,11 @@ import ./spill_picker { splat }
 
 const full_turn = 6.2832
 
-table outline(shape: Shape) -> Literal {
+// Until a garment and a color are chosen, the drawing is of a plain piece of undyed cloth.
+const undyed: Literal = "#e4ded2"
+
+table outline(shape: Shape?) -> Literal {
+  none        => "M44 52Q130 44 226 52Q232 150 226 250Q130 258 44 250Q38 150 44 52Z"
   :shirt      => "M100 38Q130 28 160 38L206 56 246 116 212 138 196 114V258Q130 282 64 258V114L48 138 14 116 54 56Z"
   :sweater    => "M102 40Q130 56 158 40L200 54Q218 62 223 86L248 232 220 238 195 122V262H65V122L40 238 12 232 37 86Q42 62 60 54Z"
   :jacket     => "M106 32H154L208 54Q218 58 221 76L244 240 214 246 196 128 200 266Q146 282 130 240Q114 282 60 266L64 128 46 246 16 240 39 76Q42 58 52 54Z"
@@ -15,7 +19,8 @@ table outline(shape: Shape) -> Literal {
   :tablecloth => "M58 84H202L240 160 244 206Q230 216 214 210V278H202L198 212Q164 224 130 212Q96 224 62 212L58 278H46V210Q30 216 16 206L20 160Z"
 }
 
-table seams(shape: Shape) -> Literal {
+table seams(shape: Shape?) -> Literal {
+  none        => "M55 62Q130 55 215 62Q221 150 215 240Q130 247 55 240Q49 150 55 62Z"
   :shirt      => "M100 38 130 66 160 38 164 68 146 80 130 66 114 80 96 68ZM130 66V270M54 56 64 114M206 56 196 114M80 106H108V134L94 140 80 134Z"
   :sweater    => "M94 43Q130 74 166 43M65 246H195M60 54 65 122M200 54 195 122M15 217 43 223M245 217 217 223"
   :jacket     => "M106 32 130 168 154 32M106 32 86 68 100 74 90 88 130 168 170 88 160 74 174 68 154 32M130 168V240M74 212H106M154 212H186M52 54 64 128M208 54 196 128M109 48H151"
@@ -80,7 +85,7 @@ view Clothing(history: History) {
   garment = history.intake.garment
   left = history.showing().sum(part => scale(history, part)) / F64(max(1, history.parts().size))
 
-  <path class="cloth" d={outline(garment.shape)} fill={garment.shade.paint}/>
+  <path class="cloth" d={outline(garment.shape)} fill={garment.shade?.paint else undyed}/>
   <path class="seams" d={seams(garment.shape)}/>
   <g class="stain" opacity="{left.round_to(2)}">
     for at, spill in history.intake.spills key at {
@@ -99,7 +104,7 @@ view CloseUp(history: History) {
   full_size = if parts.size == 1 { 2.0 } else { 1.6 - 0.08 * F64(parts.size) }
 
   <g transform="translate(332 206)">
-    <circle class="lens" r="96" fill={history.intake.garment.shade.paint}/>
+    <circle class="lens" r="96" fill={history.intake.garment.shade?.paint else undyed}/>
     for at, part in parts key part.name {
       angle = full_turn * F64(at) / F64(parts.size)
       <g transform="translate({spread * angle.sin()} {-spread * angle.cos()}) rotate({at * 83})">

@@ -1,4 +1,5 @@
 // The note for a professional cleaner.
+import ../rules/garments { Garment }
 import ../rules/history { Entry, History, Trace }
 import ../rules/treatments { sets }
 import ./phrases { awaited_names, listed, part_names, residue_names, treatment_names }
@@ -7,13 +8,12 @@ pub data Section { key heading: Text, lines: List<Text> }
 
 pub fn note(history: History) -> List<Section> {
   (intake, garment) = (history.intake, history.intake.garment)
-  fibers = listed(garment.fibers.map(fiber => Text(fiber.noun)))
   label = [garment.care.label] + garment.warnings.map(warning => warning.label)
   spills = listed(intake.spills.map(spill => spill.label.lower_ascii()))
   maybe_set = history.may_remain().filter(part => intake.tried.any(tried => sets(tried, part)))
 
   sections = [
-    line("Garment", "{garment.shade.label} {garment.shape.label}, made of {fibers}".lower_ascii()),
+    line("Garment", garment_words(garment)),
     line("Care label", label.join(", ").lower_ascii()),
     line("Spilled", spills),
     line("May remain", what_may_remain(history)),
@@ -35,6 +35,12 @@ pub fn note_text(history: History) -> Text {
 
 fn line(heading: Str, text: Str) -> Section {
   Section { heading, lines: if text.is_empty() { [] } else { [text] } }
+}
+
+fn garment_words(garment: Garment) -> Text {
+  made_of = "made of {listed(garment.fibers.map(fiber => Text(fiber.noun)))}"
+  look = "{garment.shade?.label else ""} {garment.shape?.label else ""}".lower_ascii()
+  if look.is_blank() { made_of } else { "{look.trim()}, {made_of}" }
 }
 
 fn what_may_remain(history: History) -> Text {
