@@ -127,7 +127,8 @@ test "taking a spill away drops only the parts that no other spill has" {
   expect tab.texts(css(".parts li"))
     == ["Grease still there", "Protein gone", "Tannin still there", "Color still there"]
   edit_details(tab, ["No, none", role(:button, "Tomato sauce")])
-  expect tab.texts(css(".parts li")) == ["Grease still there", "Protein gone", "Color still there"]
+  expect tab.texts(css(".parts li"))
+    == ["Grease still there", "Protein gone", "Color still there", "Unknown mark may remain"]
 }
 
 test "water that's newly ticked as tried has to dry" {

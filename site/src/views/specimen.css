@@ -25,6 +25,11 @@ svg { display: block; width: 100%; max-width: 30rem; margin-inline: auto; overfl
 .blob[data-status^="unsure"] { fill-opacity: 0.45; stroke-width: 2; stroke-dasharray: 4 3 }
 .blob[data-status="looks_gone"] { fill-opacity: 0.12; stroke-width: 2; stroke-dasharray: 4 3 }
 
+/* It has a pale fill and a dark edge, so that it shows on any cloth. */
+.unknown-mark path { fill: #ece8e0; fill-opacity: 0.8; stroke: #3b3530; stroke-width: 2; stroke-dasharray: 4 3 }
+.unknown-mark text { fill: #3b3530; font-size: 32px; font-weight: 700; text-anchor: middle }
+.unknown-key { box-sizing: border-box; border: 1.5px dashed }
+
 figcaption { color: var(--foreground); text-align: center }
 
 .parts { display: flex; flex-wrap: wrap; gap: 0.4rem; justify-content: center; margin: 0; padding: 0 }

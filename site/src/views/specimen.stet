@@ -76,6 +76,9 @@ pub view Specimen(history: History) {
             if not history.log.is_empty() { " {history.status(part).label}" }
           </li>
         }
+        if history.may_have_unknown_mark() {
+          <li><i class="unknown-key"></i><b>"Unknown mark"</b> " may remain"</li>
+        }
       </ul>
     </figcaption>
   </figure>
@@ -87,6 +90,9 @@ view Clothing(history: History) {
 
   <path class="cloth" d={outline(garment.shape)} fill={garment.shade?.paint else undyed}/>
   <path class="seams" d={seams(garment.shape)}/>
+  if history.may_have_unknown_mark() {
+    <g transform="translate(162 129) scale(0.7)"><UnknownMark/></g>
+  }
   <g class="stain" opacity="{left.round_to(2)}">
     for at, spill in history.intake.spills key at {
       <path
@@ -100,13 +106,17 @@ view Clothing(history: History) {
 
 view CloseUp(history: History) {
   parts = history.parts()
-  spread = if parts.size == 1 { 0.0 } else { 24.0 + 3.0 * F64(parts.size) }
-  full_size = if parts.size == 1 { 2.0 } else { 1.6 - 0.08 * F64(parts.size) }
+
+  // An unknown mark takes the first place in the ring.
+  first = if history.may_have_unknown_mark() { 1 } else { 0 }
+  places = first + parts.size
+  spread = if places == 1 { 0.0 } else { 24.0 + 3.0 * F64(places) }
+  full_size = if places == 1 { 2.0 } else { 1.6 - 0.08 * F64(places) }
 
   <g transform="translate(332 206)">
     <circle class="lens" r="96" fill={history.intake.garment.shade?.paint else undyed}/>
     for at, part in parts key part.name {
-      angle = full_turn * F64(at) / F64(parts.size)
+      angle = full_turn * F64(first + at) / F64(places)
       <g transform="translate({spread * angle.sin()} {-spread * angle.cos()}) rotate({at * 83})">
         <path
           class="blob"
@@ -119,7 +129,12 @@ view CloseUp(history: History) {
       </g>
     }
     <circle r="93" fill="url(#weave)"/>
+    if history.may_have_unknown_mark() { <g transform="translate(0 {-spread})"><UnknownMark/></g> }
   </g>
+}
+
+view UnknownMark() {
+  <g class="unknown-mark"><path d={splat}/><text y="11">"?"</text></g>
 }
 
 // The care label as it's been described, to compare with the real one.

@@ -1,8 +1,8 @@
 // Marks that the listed spills don't account for.
 import test_tabs { BrowserTab, css, open_tab, role }
 import ./person {
-  ask, copied_note, edit_details, finish_details, follow, heading, no_other_mark, patch_is_fine,
-  rinsed,
+  ask, blotted, copied_note, edit_details, finish_details, follow, heading, no_other_mark,
+  patch_is_fine, rinsed,
 }
 
 with test_tabs
@@ -156,4 +156,21 @@ test "a mark that's reported just before stopping still keeps heat away" {
   tab.click("Keep trying")
   follow(tab, "Let it dry, then look again", [no_other_mark])
   expect heading(tab) == "It’s out. Now wash it."
+}
+
+test "the picture shows an unknown mark for as long as one may remain" {
+  tab = blotted("Black coffee")
+  follow(tab, "Cold water, for the tannin", [patch_is_fine, "Spot: Gone"])
+  expect tab.count(css(".unknown-mark")) == 0
+  follow(tab, "Let it dry, then look again", [
+    "Spot: Gone",
+    "Any other mark: {each("Yes", "Can’t tell")}",
+  ])
+  expect tab.count(css("figure svg .unknown-mark")) == 2
+  expect tab.texts(css(".parts li")) == ["Tannin gone", "Unknown mark may remain"]
+  expect copied_note(tab).contains("Garment:\n  made of cotton\n")
+
+  tab.click("Fix last answers")
+  follow(tab, "Let it dry, then look again", ["Spot: Gone", no_other_mark])
+  expect tab.count(css(".unknown-mark")) == 0 and tab.texts(css(".parts li")) == ["Tannin gone"]
 }
