@@ -23,8 +23,9 @@ pub fn did(treatment: Treatment, seen: [(Part, Trace)] = []) -> Entry {
 
 pub fn failed_patch(treatment: Treatment) -> Entry { Entry { treatment, outcome: :patch_changed } }
 
-// How a step went, for tests to draw. A part that has no trace here is gone.
-pub data Reply { traces: List<Trace>, luck: u8, other_mark: OtherMark }
+// How a step went, for tests to draw. A part that has no trace here is gone. With no answer for
+// the spot, it's answered part by part.
+pub data Reply { spot: Trace?, traces: List<Trace>, luck: u8, other_mark: OtherMark }
 
 pub fn Reply.entry(self, history: History, step: Treatment) -> Entry {
   if counts_once_begun(history, step) and @luck % 8 == 6 {
@@ -34,6 +35,7 @@ pub fn Reply.entry(self, history: History, step: Treatment) -> Entry {
   answers = Answers {
     has_patch_changed: @luck % 8 == 7,
     is_rinsed_clear: true,
+    spot: @spot,
     traces: Map.of(Part.all, part => (part, @traces.get(Int(part)) else Trace.gone)),
     other_mark: if step == :air_dry { @other_mark } else { none },
   }
