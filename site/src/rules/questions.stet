@@ -2,7 +2,7 @@
 import json { Json }
 import ./history { Entry, Finding, History, OtherMark, Outcome, Spot, Trace }
 import ./planner { is_for, next_step, waiting_remedies }
-import ./precautions { is_gentle_enough }
+import ./precautions { has_fit_target, is_gentle_enough, was_last_unclear }
 import ./promises { reports_on }
 import ./stains { Part }
 import ./treatments { Treatment, lifts, remedies, sets }
@@ -40,6 +40,7 @@ pub fn asked_parts(history: History, step: Treatment) -> List<Part> {
 // The parts that a step is said to be for.
 pub fn targets(history: History, step: Treatment) -> List<Part> {
   claim every part in result { is_gentle_enough(history.log, step, part) }
+  claim result.is_empty() == not has_fit_target(history, step)
 
   history.parts().filter(part => is_for(history, step, part))
 }
@@ -100,6 +101,12 @@ spec fn said_of(answers: Answers, history: History, step: Treatment, part: Part)
 pub fn Answers.trace(self, history: History, step: Treatment, part: Part) -> Trace? {
   // The page never decides by itself that a part is gone.
   claim (result == :gone) == (said_of(self, history, step, part) == :gone)
+  claim if result == :gone { @spot == :gone or @traces.get(part) == :gone }
+
+  // Nor does it settle a doubt by itself, which would let a strong remedy in.
+  claim if was_last_unclear(history.log, part) and said_of(self, history, step, part) is none {
+    result is none | some(:unsure)
+  }
 
   if not @is_by_part(history) {
     return if @named_parts(history, step).has(part) { @traces.get(part) } else { @spot }
