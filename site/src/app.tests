@@ -9,7 +9,7 @@ test "every screen fits a phone" {
   tab.resize(360, 740)
   for name in [
     "Chocolate", "Next", "Cotton", "Next", "Next", "Dish soap", "Get advice", "Continue",
-    "Stop here", "No, none",
+    "Edit details", "No, none", "Cancel", "Stop here", "No, none",
   ] {
     tab.click(name)
     expect not tab.overflows_horizontally(css("html"))

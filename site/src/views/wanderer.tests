@@ -136,9 +136,14 @@ fn Cloth.leave(edit self, tab: BrowserTab, detour: Str, edit dice: random.Rng) {
   }
 }
 
-// Adds a spill, a fiber, a product or nothing.
+// Adds a spill, a fiber, a product or nothing, or thinks better of it.
 fn Cloth.edit_details(edit self, tab: BrowserTab, edit dice: random.Rng) {
-  choice = ["Blood", "Acetate", "Bar soap", "Nothing"][dice.below(4)]
+  choice = ["Blood", "Acetate", "Bar soap", "Nothing", "Cancel"][dice.below(5)]
+  if choice == "Cancel" {
+    for name in ["3. Tried", "Salt", choice] { tab.click(name) }
+    return
+  }
+
   if @added.has(choice) { return finish_details(tab) }
   @added.push(choice)
   match choice {
