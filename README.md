@@ -29,6 +29,10 @@ It's written in Stet, whose pages are experimental, and has only been tried in C
 ## How the brief was read
 
 - **A part "may remain"** until you report it gone from dry cloth, since wet cloth hides grease and sugar. "Can’t tell" never counts as gone.
+- **A step "covered" a part** if it was finished and asked about that part, by name or as one of the spot's. A part that already looked gone wasn't covered.
+- **Which remedies wait** at a dry check is judged as if the spot's new answer stood for every part. So a part that only looked gone is asked about by name, and none is asked about for a remedy that this answer retires, or after two changed patches.
+- **"The way I last answered"** goes by this stain's steps. A new stain opens on the whole spot, and one that was saved part by part opens that way.
+- **An earlier version's saved form** that has no fiber ticked and still says "blue shirt" counts as unchosen. With nothing chosen, the picture is of plain cloth.
 - **A cleaning product** includes powders, the last wash's detergent and a drop on the test patch. Whatever was tried beforehand is taken to be unrinsed. A cold water treatment counts as a rinse. What a wash leaves is called "laundry detergent", and is rinsed only from the spot and the seam that's used for test patches. A soak reaches the whole garment, so it begins by rinsing out the rest.
 - **"Dry clean"** and a missing label allow sponging, but no soak or bleach. With no label, the last wash is by hand, and only for fibers that could take a machine. **"Dry clean only"** allows nothing wet. A garment that can't be washed gets a note even when its stain is out.
 - **"Fix last answers"** asks a step's questions again, with no directions, since the step may no longer be safe. If a step stopped at its patch by a slip, you can leave it as "started but not finished".
@@ -43,10 +47,12 @@ It's written in Stet, whose pages are experimental, and has only been tried in C
 
 "Edit details" keeps every step and its answers, even over a reload. Changes to the supplies, the fibers, the label and the color apply from the next step on. There are two things that the page can't know.
 
-- **When an added spill landed.** So each of its parts is "still there" until you report it gone again, even one that was gone before. Taking a spill away drops the parts that no other spill has, leaves the rest as they are, and may leave an unknown mark.
+- **When an added spill landed.** So each of its parts is "still there" until you report it gone again, even one that was gone before or that you couldn't tell about. Taking a spill away drops the parts that no other spill has, leaves the rest as they are, and may leave an unknown mark.
 - **When something newly ticked under "Tried" was used.** So it counts as just used. A product needs a rinse, whatever rinses came before it, and anything wet leaves the cloth damp.
 
 A remedy gets no extra goes from an edit, even for a new spill. A changed patch rules its treatment out until you untick it, and its step still shows your answer. If you had stopped, you stay stopped until you press "Keep trying".
+
+"Cancel" goes back to the step as you left it, with its unsent answers and its timer. The one exception is if you answered "Yes, some has" on your way to the edit. That step stays recorded as "started but not finished", since the page mustn't forget what has touched the cloth.
 
 ## What's proved
 
@@ -61,14 +67,15 @@ These hold for any spill, garment, answers and edits. They cover each step that'
 7. The care label and its warnings are obeyed, so a "dry clean only" garment is never wetted or heated. Peroxide is only for whites.
 8. The iron and the dryer wait for a rinse after every product that you've reported.
 9. Cornstarch and the iron wait until drying has followed every wet step that's recorded, finished or not.
+10. A remedy is only advised if it lifts a part that isn't gone. A part that you last answered "Can’t tell" about, with no spill of it added since, only counts if the remedy is gentle and has had no finished go. The list of parts that a step is "for" follows the same rule.
 
 So are these.
 
 - **The steps** use only supplies that are at hand. They don't end with a product in the cloth, unless it's leather or "dry clean only", water changed a patch, or a spill or a fiber is missing.
-- **They don't give up early.** But for the owner's three reasons, or damaged saved text, they don't end while a safe remedy at hand could help, or before a dry check has followed the last wet step or removed spill. A remedy could help if it has had fewer than three finished goes, and lifts a part that may remain, which it hasn't left unchanged.
+- **They don't give up early.** But for the owner's three reasons, or damaged saved text, they don't end while a safe remedy at hand could help, or before a dry check has followed the last wet step, removed spill or answer for the whole spot. A remedy could help if it has had fewer than three finished goes, and lifts a part that may remain, unless that part was unchanged after its step or at the next dry check, or rule 10 above holds it back.
 - **Chlorine bleach** has a warning exactly while it's unrinsed. Drawing that on each screen, and naming the other products, are only tested. If it can't be rinsed, there's no step and no supply to fetch, and it's the ending's reason.
-- **The ending.** The stain is called out exactly when it has a spill and a fiber, every part was last reported gone at a dry check, with no spill of it added since, no unknown mark may remain, and there's no bleach that can't be rinsed. While a part or an unknown mark may remain, any wash is cold, with no dryer or iron. A washable garment gets a wash if it can be rinsed, has no product left in it and has no changed patch. A wash has a patch test exactly when there's no label and water hasn't passed one.
-- **The answers.** Every step with a product or the iron has a patch test. The last wash and ironing aren't steps. A dry check asks about every part that may remain, and about any other mark. A step that's recorded as finished has each answer as it was given. No part is gone, and no product is rinsed out, unless you said so.
+- **The ending.** The stain is called out exactly when it has a spill and a fiber, every part was last reported gone at a dry check, with no spill of it added since, no unknown mark may remain, and there's no bleach that can't be rinsed. Once the steps have ended, "It may be out" is given exactly as the owner's rule says, with no supply to fetch. While a part or an unknown mark may remain, any wash is cold, with no dryer or iron. A washable garment gets a wash if it can be rinsed, has no product left in it and has no changed patch. A wash has a patch test exactly when there's no label and water hasn't passed one.
+- **The answers.** Every step with a product or the iron has a patch test. The last wash and ironing aren't steps. A dry check asks about every part that may remain, and about any other mark. A step that's recorded as finished has each answer as it was given, and the spot's answer for each part that wasn't asked about by name. No part is gone unless you said "Gone" of it or of the spot, and no product is rinsed out unless you said so. A part that you couldn't tell about stays so until you answer for it again. Which way a step opens, and which parts are asked about by name, are only tested.
 - **Fixing an answer** changes only that step's answers, and takes no product out of the cloth.
 - **An edit** keeps every step and answer, and forgets no product unless you untick it under "Tried". It follows the two rules for what the page can't know, and changes no other part's status. It raises the doubt about an unknown mark exactly when it takes a spill away after a step, and never settles it. One that changes nothing leaves all that the advice and the note are made from as it was. The details reopen with only your own ticks under "Tried".
 - **The words.** No step's reason, preparation, caution, patch test or directions, and no washing directions, use a listed word for another product, or for heat or water that the treatment doesn't have.
@@ -84,11 +91,12 @@ So are these.
 ## What's only tested
 
 - That the steps come in a useful order, and reach an end. A remedy is repeated while it helps, up to three times. A product that was already tried goes last. Two changed patches end the remedies. Cornstarch and the iron wait until anything wet under "Tried" has dried.
+- Which parts a dry check asks about by name. [A plain model](site/src/rules/slow_model.tests) checks those, the order of the remedies and the ending, for any mix of answers about white cotton.
 - That each step's reason, caution, preparation, patch test and directions, and the washing directions, are word for word those in [approved.tests](site/src/words/approved.tests). To approve a new or changed line, read it, and write it there.
 - The cells of the fiber table, and which parts each spill has.
-- All that's drawn, and the rest of the wording: the headlines, the note, the plan, the picture, the timer, the search and the fiber table.
+- All that's drawn, and the rest of the wording: the headlines, the note, the plan and its time, the picture, the timer, the search and the fiber table.
 - Adding your answers to the history, skipping and stopping, saving, and sharing a stain between tabs. [One test](site/src/views/wanderer.tests) mixes steps, detours, edits and reloads, and holds each screen to the first three rules.
-- Holding on to the work while the details are open, asking a fixed step's questions as they were first asked, and opening a stain that an earlier version saved.
+- Holding on to the work while the details are open, canceling an edit, asking a fixed step's questions as they were first asked, and opening a stain that an earlier version saved.
 
 Printing has only been checked by hand, and the timer makes no sound.
 
