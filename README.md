@@ -9,6 +9,11 @@ It's written in Stet, whose pages are experimental, and has only been tried in C
     stet test           # runs the tests
     stet release        # writes the site to site/dist
 
+## Open questions for the owner
+
+- **Should the hair dryer be used on a stain that heat would set?** The ticket asks for it at every dry check of damp cloth, but SPEC.md says that heat is never advised while such a part may remain. The page keeps SPEC.md's rule. Every spill but a white candle has such a part, so most dryings still take hours. Cool air alone might serve for those, but the ticket doesn't ask for it, and not every hair dryer has it.
+- **Should more garments be spared the hair dryer?** The fiber table's rules were left as they were, so it's forbidden only for leather and an unknown fiber. "Do not iron" and "Do not tumble dry" don't rule it out.
+
 ## The owner's rules
 
 1. **An unknown mark.** Every dry check also asks "Any other mark?". After "Yes" or "Can’t tell", an unknown mark may remain until a later dry check says "No". Taking a spill away once a step is recorded leaves the same doubt, and the page then asks for a dry check when it has no remedy to offer, unless you've stopped. While the doubt lasts, no heat is advised, the stain isn't out, and the note lists the mark and asks for no heat. No remedy is chosen for it. A dry check that was saved before the page asked this counts as "No".
@@ -23,10 +28,22 @@ It's written in Stet, whose pages are experimental, and has only been tried in C
 10. **While you can't tell.** A part that you last answered "Can’t tell" about, wet or dry, gets only the gentle remedies that have had no finished go. They are cold water, dish soap, enzyme detergent and glycerin. The part may still remain, and holds back whatever would set it. "Can’t tell" at a dry check doesn't itself bring another check.
 11. **Asking by name.** If a remedy at hand could help, but waits only for parts that it would set, then after "Fainter" or "No change" for the spot, a dry check needs an answer for each of those parts, and says which remedy waits. That answer overrides the spot's. Dampness, rinsing and unknown marks are ignored here.
 12. **"It may be out. Wash it cold."** is the ending if the work runs out, every part that may remain was last answered "Can’t tell" at a dry check, no unknown mark may remain, and there's a wash to offer. The cold directions come before the note, with no supply to fetch.
-13. **The plan gives its time.** Each step ahead, including the one that's showing, counts five minutes plus its countdown. Each dry check of damp cloth is also a drying, which takes hours.
+13. **The plan gives its time.** Each step ahead, including the one that's showing, counts five minutes plus its countdown. Each dry check of damp cloth without the hair dryer is also a drying, which takes hours.
 14. **An edit** says that your steps are kept, and "Cancel" returns with nothing changed. **The color and the garment** start unchosen, and the note leaves out what's unchosen. **The picture** shows an unknown mark.
+15. **The hair dryer** is a supply, but no remedy, and never one to fetch. With it ticked, a dry check of damp cloth is "Blow-dry the spot, then look again", with a 10-minute countdown and no patch test, wherever heat is safe. Its questions and answers are those of any dry check, so the steps come in the same order and reach the same ending. "Skip this one" unticks it. The plan, the list of steps and the note name it, and a recorded check keeps its name whatever is ticked or fixed later.
+
+## When the hair dryer is held back
+
+It's heat, so the rules about heat outrank rule 15. The cloth dries in the air, and "What not to reach for" says why, if:
+
+- a part that heat would set hasn't been seen gone from dry cloth, or an unknown mark may remain;
+- a product can't be rinsed out;
+- the label says "dry clean only", or there's no label; or
+- the garment has leather or an unknown fiber.
 
 ## How the brief was read
+
+The owner has accepted these readings.
 
 - **A part "may remain"** until you report it gone from dry cloth, since wet cloth hides grease and sugar. "Can’t tell" never counts as gone.
 - **A step "covered" a part** if it was finished and asked about that part, by name or as one of the spot's. A part that already looked gone wasn't covered.
