@@ -67,6 +67,8 @@ The owner has accepted these readings.
 - **When an added spill landed.** So each of its parts is "still there" until you report it gone again, even one that was gone before or that you couldn't tell about. Taking a spill away drops the parts that no other spill has, leaves the rest as they are, and may leave an unknown mark.
 - **When something newly ticked under "Tried" was used.** So it counts as just used. A product needs a rinse, whatever rinses came before it, and anything wet leaves the cloth damp.
 
+A remedy that you add after the last dry check brings no new check. So if it would set a part that may remain, it goes on waiting, even though that check never asked about the part by name. If the part is gone, press "Fix last answers", then "Answer part by part", and say so.
+
 A remedy gets no extra goes from an edit, even for a new spill. A changed patch rules its treatment out until you untick it, and its step still shows your answer. If you had stopped, you stay stopped until you press "Keep trying".
 
 "Cancel" goes back to the step as you left it, with its unsent answers and its timer. The one exception is if you answered "Yes, some has" on your way to the edit. That step stays recorded as "started but not finished", since the page mustn't forget what has touched the cloth.

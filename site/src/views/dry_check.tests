@@ -1,6 +1,9 @@
 // What the dry check asks, and what follows from its answers.
 import test_tabs { BrowserTab, css, open_tab }
-import ./person { blotted, copied_note, follow, heading, no_other_mark, patch_is_fine, rinsed }
+import ./person {
+  blotted, by_part, copied_note, edit_details, follow, heading, no_other_mark, patch_is_fine,
+  rinsed,
+}
 
 with test_tabs
 
@@ -113,4 +116,14 @@ test "a candle's color is asked about by name, since the iron waits for it" {
   expect tab.is_visible("Step 3") and named(tab) == ["Color"]
   follow(tab, "Look again in daylight", [answer, no_other_mark])
   expect heading(tab) == next
+}
+
+test "a remedy that's added after the last check waits until that's fixed part by part" {
+  tab = gravy_at_its_dry_check(["Dish soap"])
+  follow(tab, dry_check, ["Spot: Fainter", no_other_mark])
+  edit_details(tab, ["4. Supplies", "White vinegar"])
+  expect heading(tab) == "This one needs a cleaner"
+  for name in ["Fix last answers", by_part] { tab.click(name) }
+  follow(tab, dry_check, ["Grease: Fainter", "Protein: Gone", "Color: Fainter", no_other_mark])
+  expect heading(tab) == "White vinegar, for the color" and tab.is_visible("Step 5")
 }
