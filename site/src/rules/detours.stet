@@ -26,7 +26,7 @@ pub fn last_answered(history: History) -> Size? {
 
   for at, entry in reverse history.log {
     earlier = before_step(history, at)
-    had_questions = entry.treatment == :air_dry
+    had_questions = entry.treatment.is_drying()
       or asks_about_patch(earlier, entry.treatment)
       or not asked_parts(earlier, entry.treatment).is_empty()
     if had_questions and entry.outcome != :abandoned { return at }

@@ -35,7 +35,7 @@ fn Cloth.take_step(edit self, step: Treatment, outcome: Outcome) {
 
   for finding in findings {
     @seen_gone.retain(part => part != finding.part)
-    if step == :air_dry and finding.trace == :gone { @seen_gone.push(finding.part) }
+    if step is :air_dry | :hair_dryer and finding.trace == :gone { @seen_gone.push(finding.part) }
   }
 }
 
@@ -62,7 +62,7 @@ test "any mix of steps and edits keeps the answers, and the advice stays safe" (
           entry = reply.entry(history, step)
           history.log.push(entry)
           cloth.take_step(step, entry.outcome)
-          if step == :air_dry { cloth.has_unknown_mark = reply.other_mark != :no }
+          if step is :air_dry | :hair_dryer { cloth.has_unknown_mark = reply.other_mark != :no }
         }
 
         draft = reopened(history)

@@ -102,7 +102,7 @@ pub fn Entry.trace_of(self, part: Part) -> Trace? {
 // A rinse that stopped at the test patch has cleared nothing.
 pub fn Entry.is_full_rinse(self) -> Bool { @treatment.is_rinse() and @outcome is :done(_) }
 
-pub fn Entry.is_dry_check(self) -> Bool { @treatment == :air_dry and @outcome is :done(_) }
+pub fn Entry.is_dry_check(self) -> Bool { @treatment.is_drying() and @outcome is :done(_) }
 
 pub fn Entry.has_failed_patch(self) -> Bool { @outcome is :patch_changed and not @is_patch_excused }
 
@@ -129,7 +129,7 @@ pub fn History.status(self, part: Part) -> Status {
     entry => entry.spilled_after.has(part) or entry.trace_of(part) is not none
   ) else return :showing
   if latest.spilled_after.has(part) { return :showing }
-  is_dry = latest.treatment == :air_dry
+  is_dry = latest.treatment.is_drying()
   match latest.trace_of(part) {
     some(:gone) => if is_dry { :gone } else { :looks_gone }
     some(:unsure) => if is_dry { :unsure_when_dry } else { :unsure }

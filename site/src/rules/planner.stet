@@ -32,7 +32,7 @@ spec fn has_done_all_it_can(log: [Entry], remedy: Treatment, part: Part) -> Bool
     log[at].treatment == remedy
       and reports_on(log[at].outcome, part)
       and (log[at].trace_of(part) == :same or any check in at + 1..log.size {
-        log[check].treatment == :air_dry
+        log[check].treatment is :air_dry | :hair_dryer
           and log[check].trace_of(part) == :same
           and every between in at + 1..check { not log[between].is_dry_check() }
       })
@@ -97,18 +97,27 @@ fn wishes(history: History) -> List<Treatment> {
   if is_bleach_stuck(history) { return [] }
   if history.is_stopped { return rinse }
   if is_too_fragile(history) {
-    return if history.lost_spill_since_dry_check() { rinse + [:air_dry] } else { rinse }
+    return if history.lost_spill_since_dry_check() { rinse + ways_to_dry(history) } else { rinse }
   }
 
   if history.log.is_empty() and history.intake.tried.is_empty() { return [:blot] }
 
   remedy = best_remedy(history) else {
-    return if needs_dry_check(history) { rinse + [:air_dry] } else { rinse }
+    return if needs_dry_check(history) { rinse + ways_to_dry(history) } else { rinse }
   }
 
   // Whatever the person has just tried comes out first, since it may be harming the cloth.
   is_first = history.just_tried().any(tried => tried.is_product()) and not remedy.is_rinse()
   if is_first { rinse + [remedy] } else { [remedy] + rinse }
+}
+
+// The hair dryer is heat, so the air is there to fall back on.
+fn ways_to_dry(history: History) -> List<Treatment> {
+  if wants_hair_dryer(history) { [:hair_dryer, :air_dry] } else { [:air_dry] }
+}
+
+fn wants_hair_dryer(history: History) -> Bool {
+  is_at_hand(history, :hair_dryer) and history.may_be_damp()
 }
 
 pub fn is_bleach_stuck(history: History) -> Bool {

@@ -159,7 +159,7 @@ test "any answers lead to an end, using only what's at hand" (
       answers.traces[part] = trace
       answers.spot = if luck % 5 < 2 { none } else { trace }
       answers.has_patch_changed = luck % 8 == 7
-      if step == :air_dry { answers.other_mark = OtherMark.all[Int(luck) % 3] }
+      if step.is_drying() { answers.other_mark = OtherMark.all[Int(luck) % 3] }
       asked += 1
     }
 

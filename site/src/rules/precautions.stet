@@ -17,7 +17,7 @@ pub spec fn is_safe(history: History, next: Treatment) -> Bool {
     and is_safe_after_chlorine(history, next)
     and obeys_label(history.intake.garment, next)
     and (if next == :peroxide { history.intake.garment.shade == :white })
-    and (if next is :iron | :tumble_dry { is_rinsed_clean(history) })
+    and (if next is :iron | :hair_dryer | :tumble_dry { is_rinsed_clean(history) })
     and (if next is :cornstarch | :iron { has_dried(history.log) })
 }
 
@@ -64,7 +64,7 @@ pub spec fn was_last_unclear(log: [Entry], part: Part) -> Bool {
 
 pub spec fn was_last_unclear_when_dry(log: [Entry], part: Part) -> Bool {
   any at in 0..log.size {
-    log[at].treatment == :air_dry
+    log[at].treatment is :air_dry | :hair_dryer
       and log[at].trace_of(part) == :unsure
       and every later in at + 1..log.size { not reports_on(log[later].outcome, part) }
       and every since in at..log.size { not log[since].spilled_after.has(part) }
@@ -140,7 +140,7 @@ pub spec fn has_dried(log: [Entry]) -> Bool {
 
 pub spec fn has_dry_check_from(log: [Entry], start: Int) -> Bool {
   any at in 0..log.size {
-    at >= start and log[at].treatment == :air_dry and log[at].outcome is :done(_)
+    at >= start and log[at].treatment is :air_dry | :hair_dryer and log[at].outcome is :done(_)
   }
 }
 

@@ -68,12 +68,14 @@ pub spec fn leaves_unknown_mark(log: [Entry]) -> Bool {
 }
 
 pub spec fn reports_no_other_mark(entry: Entry) -> Bool {
-  entry.treatment == :air_dry and entry.outcome is :done(_) and entry.other_mark is none | some(:no)
+  entry.treatment is :air_dry | :hair_dryer
+    and entry.outcome is :done(_)
+    and entry.other_mark is none | some(:no)
 }
 
 pub spec fn was_last_seen_gone_when_dry(log: [Entry], part: Part) -> Bool {
   any at in 0..log.size {
-    log[at].treatment == :air_dry
+    log[at].treatment is :air_dry | :hair_dryer
       and reports_gone(log[at].outcome, part)
       and every later in at + 1..log.size { not reports_on(log[later].outcome, part) }
       and every since in at..log.size { not log[since].spilled_after.has(part) }

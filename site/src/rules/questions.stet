@@ -9,10 +9,10 @@ import ./treatments { Treatment, lifts, remedies, sets }
 
 // Water only needs testing once. A product's patch is checked each time, as damage can be slow.
 pub fn asks_about_patch(history: History, step: Treatment) -> Bool {
-  claim if step.is_product() or step.is_hot { result }
+  claim if step.is_product() or (step.is_hot and step != :hair_dryer) { result }
 
   if step.is_rinse() { return not history.has_water_passed() }
-  step is not :blot | :air_dry
+  step != :blot and not step.is_drying()
 }
 
 // A rinse has to be confirmed, so that a stray press can't skip one.
@@ -24,7 +24,7 @@ pub fn asked_parts(history: History, step: Treatment) -> List<Part> {
   // A dry check asks about every part that may remain, and a remedy about each that doesn't look
   // gone.
   claim every part in history.parts() {
-    (if step == :air_dry and history.status(part) != :gone { result.has(part) })
+    (if step.is_drying() and history.status(part) != :gone { result.has(part) })
       and (if remedies.has(step) and history.status(part) is not :looks_gone | :gone {
         result.has(part)
       })
@@ -32,7 +32,7 @@ pub fn asked_parts(history: History, step: Treatment) -> List<Part> {
 
   match step {
     :blot | :rinse => []
-    :air_dry => history.may_remain()
+    :air_dry | :hair_dryer => history.may_remain()
     else => history.outstanding()
   }
 }
@@ -67,12 +67,12 @@ pub fn Answers.is_by_part(self, history: History) -> Bool {
 // The remedies that would be left waiting, if a dry check's answer for the spot stood for every
 // part.
 pub fn Answers.waiting(self, history: History, step: Treatment) -> List<Treatment> {
-  claim if step != :air_dry or @is_by_part(history) or @spot is not some(:fainter | :same) {
+  claim if not step.is_drying() or @is_by_part(history) or @spot is not some(:fainter | :same) {
     result.is_empty()
   }
 
   trace = @spot else return []
-  if step != :air_dry or @is_by_part(history) or trace is :gone | :unsure { return [] }
+  if not step.is_drying() or @is_by_part(history) or trace is :gone | :unsure { return [] }
   check = Entry {
     treatment: step,
     outcome: :done(asked_parts(history, step).map(part => Finding { part, trace })),
@@ -113,7 +113,7 @@ pub fn Answers.trace(self, history: History, step: Treatment, part: Part) -> Tra
   }
 
   if @traces.get(part) is some(trace) { return trace }
-  if step == :air_dry or lifts(step, part) { return none }
+  if step.is_drying() or lifts(step, part) { return none }
   if history.status(part).is_unsure() { :unsure } else { :same }
 }
 
@@ -152,7 +152,7 @@ pub fn Answers.outcome(self, history: History, step: Treatment) -> Outcome? {
 
   if asks_about_patch(history, step) and try @has_patch_changed { return :patch_changed }
   if asks_about_rinse(history, step) and not @is_rinsed_clear { return none }
-  if step == :air_dry and @other_mark is none { return none }
+  if step.is_drying() and @other_mark is none { return none }
 
   var findings = List<Finding>()
   for part in asked_parts(history, step) {
@@ -168,7 +168,7 @@ pub fn Answers.entry(self, history: History, step: Treatment) -> Entry? {
   claim if result is some(entry) { entry.treatment == step }
 
   // Every dry check has an answer about any other mark, and it's the one that was given.
-  claim if result is some(entry) and step == :air_dry {
+  claim if result is some(entry) and step.is_drying() {
     entry.other_mark is not none and entry.other_mark == @other_mark
   }
 
@@ -194,7 +194,7 @@ pub fn Answers.entry(self, history: History, step: Treatment) -> Entry? {
 pub fn likely_route(take history: History) -> List<Treatment> {
   var route = List<Treatment>()
   while next_step(history) is some(step) {
-    cleared = if step == :air_dry {
+    cleared = if step.is_drying() {
       history.may_remain().filter(part => history.status(part) != :showing)
     } else {
       targets(history, step)

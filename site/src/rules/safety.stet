@@ -74,6 +74,7 @@ fn label_allows(garment: Garment, next: Treatment) -> Bool {
     :peroxide | :oxygen_bleach | :chlorine_bleach =>
       care.is_washable() and not warnings.has(:no_bleach)
     :iron => care is not :dry_clean_only | :no_label and not warnings.has(:no_iron)
+    :hair_dryer => care is not :dry_clean_only | :no_label
     :hand_wash => care.is_washable() or (care == :no_label and is_sturdy(garment))
     :cold_wash => care is :machine_warm | :machine_cold
     :warm_wash | :hot_water => care == :machine_warm
@@ -101,7 +102,7 @@ pub fn could_set(history: History, next: Treatment, part: Part) -> Bool {
 // Heat needs a rinse too, since it bakes a product in, and some products burn.
 fn needs_rinse(history: History, next: Treatment) -> Bool {
   claim if not result { is_rinsed_for(history, next) }
-  claim if not result and next is :iron | :tumble_dry { is_rinsed_clean(history) }
+  claim if not result and next is :iron | :hair_dryer | :tumble_dry { is_rinsed_clean(history) }
 
   (next.is_product() or next.is_hot) and history.unrinsed().any(product => product != next)
 }

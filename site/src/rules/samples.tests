@@ -37,7 +37,7 @@ pub fn Reply.entry(self, history: History, step: Treatment) -> Entry {
     is_rinsed_clear: true,
     spot: @spot,
     traces: Map.of(Part.all, part => (part, @traces.get(Int(part)) else Trace.gone)),
-    other_mark: if step == :air_dry { @other_mark } else { none },
+    other_mark: if step.is_drying() { @other_mark } else { none },
   }
 
   answers.entry(history, step) else panic("every question was answered")

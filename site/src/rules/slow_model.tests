@@ -19,6 +19,7 @@ data Account {
   goes: List<Treatment> = [],
   covered_since_check: List<(Treatment, Part)> = [],
   retired: List<(Treatment, Part)> = [],
+  has_hair_dryer: Bool,
   is_damp: Bool = false,
   is_check_owed: Bool = false,
 }
@@ -56,8 +57,13 @@ fn Account.next_remedy(self) -> Treatment? {
   none
 }
 
+fn Account.way_to_dry(self) -> Treatment {
+  can_take_heat = @may_remain().all(part => part is :wax | :grit)
+  if @has_hair_dryer and @is_damp and can_take_heat { :hair_dryer } else { :air_dry }
+}
+
 fn Account.hear(edit self, step: Treatment, said: [(Part, Trace)]) {
-  is_dry = step == :air_dry
+  is_dry = step is :air_dry | :hair_dryer
   for (part, trace) in said {
     @last_words[part] = Word { trace, is_dry }
     if not is_dry { @covered_since_check.push((step, part)) }
@@ -107,6 +113,7 @@ test "the remedies, the parts that are named and the ending are those of a plain
   var account = Account {
     parts: parts_of(history.intake.spills),
     at_hand: remedies.filter(remedy => remedy == :cold_water or not missing.has(remedy)),
+    has_hair_dryer: not missing.has(:hair_dryer),
   }
 
   looks = [first_look] + later_looks
@@ -123,16 +130,17 @@ test "the remedies, the parts that are named and the ending are those of a plain
     }
 
     if step is not :blot | :rinse {
-      expect (account.next_remedy() else Treatment.air_dry) == step
+      expect (account.next_remedy() else account.way_to_dry()) == step
       expect gentle.has(step)
         or targets(history, step).all(part => account.word(part).trace != :unsure)
     }
 
-    named = if step == :air_dry and not look.is_by_part { account.named(look.spot) } else { [] }
+    is_check = step is :air_dry | :hair_dryer
+    named = if is_check and not look.is_by_part { account.named(look.spot) } else { [] }
     expect answers.named_parts(history, step) == named
     asked = match step {
       :blot | :rinse => []
-      :air_dry => account.may_remain()
+      :air_dry | :hair_dryer => account.may_remain()
       else => account.in_sight()
     }
 
@@ -148,7 +156,7 @@ test "the remedies, the parts that are named and the ending are those of a plain
     }))
 
     account.is_check_owed =
-      step != :air_dry and (account.is_check_owed or (remedies.has(step) and not look.is_by_part))
+      not is_check and (account.is_check_owed or (remedies.has(step) and not look.is_by_part))
     history.log.push(answers.entry(history, step) else panic("every question was answered"))
     expect history.may_remain() == account.may_remain()
   }

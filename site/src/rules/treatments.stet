@@ -22,6 +22,7 @@ pub table Treatment | label: Str            | medium: Medium | is_hot: Bool {
   iron              | "Warm iron"           | :nothing       | true
   rinse             | "Rinse"               | :water         | false
   air_dry           | "Air drying"          | :nothing       | false
+  hair_dryer        | "Hair dryer"          | :nothing       | true
   hand_wash         | "Hand wash"           | :bath          | false
   cold_wash         | "Cold machine wash"   | :bath          | false
   warm_wash         | "Warm machine wash"   | :bath          | true
@@ -42,11 +43,12 @@ pub const remedies: List<Treatment> = [
   :ammonia, :acetone, :peroxide, :oxygen_bleach,
 ]
 
-// The remedies that someone may not have at hand.
-pub const supplies: List<Treatment> = remedies.filter(remedy => remedy != :cold_water)
+// What someone may not have at hand.
+pub const supplies: List<Treatment> =
+  remedies.filter(remedy => remedy != :cold_water) + [:hair_dryer]
 
 // All that can be proposed as a step.
-pub const steps: List<Treatment> = remedies + [:blot, :rinse, :air_dry]
+pub const steps: List<Treatment> = remedies + [:blot, :rinse, :air_dry, :hair_dryer]
 
 pub fn Treatment.noun(self) -> Text { @label.lower_ascii() }
 
@@ -55,6 +57,9 @@ pub fn Treatment.is_product(self) -> Bool { @medium is :powder | :liquid | :bath
 pub fn Treatment.is_wet(self) -> Bool { @medium is :water | :liquid | :bath }
 
 pub fn Treatment.is_rinse(self) -> Bool { self is :rinse | :cold_water }
+
+// The two ways to do a dry check, whose answers count just the same.
+pub fn Treatment.is_drying(self) -> Bool { self is :air_dry | :hair_dryer }
 
 pub fn Treatment.is_gentle(self) -> Bool { self is :cold_water | :dish_soap | :enzyme | :glycerin }
 
@@ -69,7 +74,7 @@ pub fn Treatment.reacts_with_chlorine(self) -> Bool {
 // The rules lean on these columns, so each is said a second time here, by name. The exceptions are
 // what's named, so a new treatment counts as a wet product until it's listed.
 claim every treatment: Treatment {
-  adds_nothing = treatment is :blot | :ice | :iron | :air_dry | :tumble_dry
+  adds_nothing = treatment is :blot | :ice | :iron | :air_dry | :hair_dryer | :tumble_dry
   is_plain_water = treatment is :cold_water | :rinse | :hot_water
   is_powder = treatment is :cornstarch | :salt | :baking_soda
   treatment.is_product() == not (adds_nothing or is_plain_water)
@@ -77,7 +82,7 @@ claim every treatment: Treatment {
 }
 
 claim every treatment: Treatment {
-  treatment.is_hot == (treatment is :iron | :warm_wash | :tumble_dry | :hot_water)
+  treatment.is_hot == (treatment is :iron | :hair_dryer | :warm_wash | :tumble_dry | :hot_water)
 }
 
 pub table lifts(treatment: Treatment, part: Part) -> Bool {

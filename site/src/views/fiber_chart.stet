@@ -10,7 +10,9 @@ import ../rules/treatments { Treatment, remedies }
 data Line { treatment: Treatment }
 pub Line is fields.Fields
 
-const washing: List<Treatment> = [:rinse, :air_dry, :hand_wash, :cold_wash, :warm_wash, :tumble_dry]
+const washing: List<Treatment> = [
+  :rinse, :air_dry, :hair_dryer, :hand_wash, :cold_wash, :warm_wash, :tumble_dry,
+]
 
 const lines: List<Line> =
   ([Treatment.blot] + remedies + washing).map(treatment => Line { treatment })

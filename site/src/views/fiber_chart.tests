@@ -9,7 +9,7 @@ test "the table puts the garment's fibers first, and explains a cross" with test
     "Warm iron", "White vinegar", "Rubbing alcohol", "Ammonia", "Acetone", "Oxygen bleach",
     "Cold machine wash", "Warm machine wash", "Tumble dryer",
   ]
-  expect tab.count(css(".own-fiber .allowed")) == 11
+  expect tab.count(css(".own-fiber .allowed")) == 12
   tab.click("No acetone on acetate")
   expect tab.is_visible("Acetone dissolves acetate.")
   tab.press("escape")

@@ -108,7 +108,7 @@ view Fields(topic: Topic, draft: Intake) {
 }
 
 fn is_washing(choice: Treatment) -> Bool {
-  choice.is_hot or choice is :cold_water | :hand_wash | :cold_wash
+  (choice.is_hot and choice != :hair_dryer) or choice is :cold_water | :hand_wash | :cold_wash
 }
 
 view Tried(legend: Str, choices: List<Treatment>, draft: Intake) {

@@ -143,7 +143,7 @@ view WhatRemains(history: History, step: Treatment, answers: Answers, on.pick: A
 
   named = answers.named_parts(history, step)
 
-  if step != :air_dry and parts.is_empty() { return }
+  if not step.is_drying() and parts.is_empty() { return }
 
   <section class="remains">
     <div class="row">
@@ -158,7 +158,7 @@ view WhatRemains(history: History, step: Treatment, answers: Answers, on.pick: A
         </button>
       }
     </div>
-    if step == :air_dry and not parts.is_empty() {
+    if step.is_drying() and not parts.is_empty() {
       <small class="comparison muted">{steps.comparison(history)}</small>
     }
     if not is_by_part and not parts.is_empty() {
@@ -184,7 +184,7 @@ view WhatRemains(history: History, step: Treatment, answers: Answers, on.pick: A
         />
       </Chips>
     }
-    if step == :air_dry {
+    if step.is_drying() {
       <OtherMarkQuestion answers={answers} on.pick={on.pick(value)}/>
     }
   </section>

@@ -10,7 +10,7 @@ with test_tabs
 
 fn leading_to(step: Treatment) -> History {
   var history = spilled(match step {
-    :ice | :iron => :white_candle
+    :ice | :iron | :hair_dryer => :white_candle
     :cornstarch | :enzyme => :oil
     :cold_water | :ammonia => :urine
     else => :ink
@@ -21,6 +21,7 @@ fn leading_to(step: Treatment) -> History {
     :blot => []
     :rinse => [did(:alcohol)]
     :ammonia | :air_dry => [did(:cold_water, [(:protein, :same)])]
+    :hair_dryer => [did(:rinse)]
     else => [did(:blot)]
   }
 
@@ -56,7 +57,7 @@ test "a rinse is sponged on where the label says dry clean, or is missing" {
 }
 
 test "any step that stopped at a patch which was fine is left unfinished, and proposed again" {
-  step = each(treatments.steps.filter(tested => tested is not :blot | :air_dry))
+  step = each(treatments.steps.filter(tested => tested is not :blot | :air_dry | :hair_dryer))
   tab = opened_at(leading_to(step))
   directions = tab.texts(css(".directions li"))
   for name in [patch_changed, "Continue", "Fix last answers"] { tab.click(name) }

@@ -31,6 +31,7 @@ fn Cloth.expect_safe(self, next: Treatment) {
 
 fn step_shown(tab: BrowserTab) -> Treatment? {
   title = heading(tab)
+  if title.starts_with("Blow-dry") { return :hair_dryer }
   if title.contains("ook again") { return :air_dry }
   treatments.steps.first_where(step => title.starts_with(step.label))
 }
@@ -53,7 +54,8 @@ fn washing_shown(tab: BrowserTab) -> List<Treatment> {
 fn instructions_shown(tab: BrowserTab) -> List<Treatment> {
   (screen, titled) = (tab.screen(), step_shown(tab))
   treatments.steps.filter(step => {
-    screen.contains(reason(step))
+    // Both ways of drying give the same reason, so the hair dryer is known by its directions.
+    screen.contains(if step == :hair_dryer { "Keep the hair dryer" } else { reason(step) })
       or (preparation(step) is some(line) and screen.contains(line))
       or (titled == step
         and (screen.contains(patch_test(step)) or tab.count(css(".directions")) > 0))
@@ -72,7 +74,7 @@ fn Cloth.see(edit self, parts: [Part], are_out: Bool) {
 // Answers whatever is asked, either way. A part counts as out once it's been called gone at a dry
 // check.
 fn Cloth.answer(edit self, tab: BrowserTab, edit dice: random.Rng) {
-  is_dry = step_shown(tab) == :air_dry
+  is_dry = step_shown(tab) is some(:air_dry | :hair_dryer)
   if tab.is_visible(rinsed) { tab.click(rinsed) }
   traces = ["Gone", "Gone", "Can’t tell", "Fainter", "No change"]
   if tab.is_visible(by_part) { tab.click(by_part) }

@@ -91,7 +91,7 @@ pub fn approved_opening(step: Treatment) -> List<Text> {
       "A product that’s left in the cloth can react with the next one, or leave a ring.",
       water_test,
     ]
-    :air_dry => [
+    :air_dry | :hair_dryer => [
       "A stain can hide while it’s being worked on. Only what’s gone from dry cloth counts as gone.",
     ]
     else => []
@@ -120,6 +120,11 @@ fn approved_directions(history: History, step: Treatment) -> List<Text> {
     ]
     :air_dry => [
       "If it’s damp, lay it flat until it’s quite dry, away from the sun and from radiators.",
+      "Look at the spot in daylight from several angles, and feel it.",
+    ]
+    :hair_dryer => [
+      "Lay the spot on a dry towel.",
+      "Keep the hair dryer moving a hand’s width away, until the cloth is quite dry.",
       "Look at the spot in daylight from several angles, and feel it.",
     ]
     :dish_soap | :vinegar | :ammonia => dabbed_for(5)

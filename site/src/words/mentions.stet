@@ -25,12 +25,11 @@ table own_words(treatment: Treatment) -> List<Str> {
   :warm_wash       => ["detergent", "machine", "warm"]
   :iron            => ["iron", "warm", "heat"]
   :tumble_dry      => ["tumble", "dryer"]
+  :hair_dryer      => ["hair", "dryer", "blow"]
   :hot_water       => ["hot", "boil", "kettle", "steam", "tepid"]
 }
 
-const other_heat: List<Str> = [
-  "sun", "radiator", "flame", "oven", "microwave", "blow", "°", "degrees",
-]
+const other_heat: List<Str> = ["sun", "radiator", "flame", "oven", "microwave", "°", "degrees"]
 
 const watched_words: List<Str> = Treatment.all.flat_map(own_words) + other_heat
 

@@ -68,7 +68,7 @@ pub fn result_of(entry: Entry) -> Text {
     :done(seen) => seen
   }
 
-  is_dry = entry.treatment == :air_dry
+  is_dry = entry.treatment.is_drying()
   var reports = List<Text>()
   if entry.spot is some(spot) { reports.push("spot {trace_words(spot.trace, is_dry)}") }
   for finding in findings {

@@ -16,7 +16,7 @@ pub fn plan_time(history: History, ahead: [Treatment]) -> Text {
   "About {work} minutes, and {drying}."
 }
 
-// The dry checks ahead that will find the cloth damp.
+// The dry checks ahead that will leave damp cloth to dry in the air.
 fn dryings(take history: History, ahead: [Treatment]) -> Int {
   var count = 0
   for step in ahead {

@@ -37,6 +37,7 @@ pub fn headline(history: History, step: Treatment) -> Text {
     } else {
       "Look again in daylight"
     }
+    :hair_dryer => "Blow-dry the spot, then look again"
     else => {
       again = if history.times_used(step) > 0 { " again" } else { "" }
       parts = targets(history, step)
@@ -49,23 +50,23 @@ pub fn headline(history: History, step: Treatment) -> Text {
 }
 
 pub table reason(step: Treatment) -> Str {
-  :blot          => "Whatever comes off now won’t have to be coaxed out later."
-  :ice           => "Cold makes wax brittle, so that it cracks away from the threads."
-  :iron          => "Nothing is left that heat would set, so the wax can be melted out."
-  :cornstarch    => "Starch draws oil up out of dry cloth, before any liquid can spread it."
-  :cold_water    => "Plain water carries off a surprising amount, and cold water sets nothing."
-  :dish_soap     => "Soap breaks a stain into droplets that water can carry away."
-  :enzyme        => "Enzymes cut food and body stains into pieces that are small enough to wash out."
-  :glycerin      => "Glycerin softens dyes and plant stains, and is gentle on cloth."
-  :vinegar       => "A mild acid loosens plant stains and many dyes."
-  :alcohol       => "Alcohol dissolves inks, oils and dyes that water can’t."
-  :ammonia       => "A weak alkali swells dried protein until it lets go."
-  :acetone       => "Acetone dissolves the hard film that holds a polish or an ink in place."
-  :peroxide      => "Peroxide is a mild bleach, which takes the last shadow out of whites."
-  :oxygen_bleach => "A long soak breaks up the color that gentler things have left."
-  :rinse         => "A product that’s left in the cloth can react with the next one, or leave a ring."
-  :air_dry       => "A stain can hide while it’s being worked on. Only what’s gone from dry cloth counts as gone."
-  else           => ""
+  :blot                   => "Whatever comes off now won’t have to be coaxed out later."
+  :ice                    => "Cold makes wax brittle, so that it cracks away from the threads."
+  :iron                   => "Nothing is left that heat would set, so the wax can be melted out."
+  :cornstarch             => "Starch draws oil up out of dry cloth, before any liquid can spread it."
+  :cold_water             => "Plain water carries off a surprising amount, and cold water sets nothing."
+  :dish_soap              => "Soap breaks a stain into droplets that water can carry away."
+  :enzyme                 => "Enzymes cut food and body stains into pieces that are small enough to wash out."
+  :glycerin               => "Glycerin softens dyes and plant stains, and is gentle on cloth."
+  :vinegar                => "A mild acid loosens plant stains and many dyes."
+  :alcohol                => "Alcohol dissolves inks, oils and dyes that water can’t."
+  :ammonia                => "A weak alkali swells dried protein until it lets go."
+  :acetone                => "Acetone dissolves the hard film that holds a polish or an ink in place."
+  :peroxide               => "Peroxide is a mild bleach, which takes the last shadow out of whites."
+  :oxygen_bleach          => "A long soak breaks up the color that gentler things have left."
+  :rinse                  => "A product that’s left in the cloth can react with the next one, or leave a ring."
+  :air_dry or :hair_dryer => "A stain can hide while it’s being worked on. Only what’s gone from dry cloth counts as gone."
+  else                    => ""
 }
 
 // How to get a product ready, which has to be done before its patch test.
@@ -148,6 +149,7 @@ fn method(step: Treatment, is_washable: Bool, has_detergent: Bool) -> List<Text>
 
   wait = "Leave it for {minutes(step)} minutes."
   blot = "Blot from the edge to the middle with a white cloth."
+  look = "Look at the spot in daylight from several angles, and feel it."
   match step {
     :blot => [
       "Lift off anything solid with the edge of a spoon.",
@@ -180,7 +182,12 @@ fn method(step: Treatment, is_washable: Bool, has_detergent: Bool) -> List<Text>
     ]
     :air_dry => [
       "If it’s damp, lay it flat until it’s quite dry, away from the sun and from radiators.",
-      "Look at the spot in daylight from several angles, and feel it.",
+      look,
+    ]
+    :hair_dryer => [
+      "Lay the spot on a dry towel.",
+      "Keep the hair dryer moving a hand’s width away, until the cloth is quite dry.",
+      look,
     ]
     else => ["Dab it on until the stain is damp through.", wait, blot]
   }
@@ -206,7 +213,7 @@ fn where_else_to_rinse(unrinsed: [Treatment]) -> List<Text> {
 // How long a treatment is left to work, or 0 if there's no waiting.
 pub table minutes(step: Treatment) -> Int {
   :dish_soap or :vinegar or :ammonia  => 5
-  :ice or :peroxide                   => 10
+  :ice or :peroxide or :hair_dryer    => 10
   :cornstarch or :enzyme or :glycerin => 20
   :oxygen_bleach                      => 60
   else                                => 0

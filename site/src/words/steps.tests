@@ -10,7 +10,7 @@ fn all_words(history: History, step: Treatment) -> Text {
 
 // The proofs are about which step is chosen, so the wording mustn't slip another one in.
 test "no step's directions bring in heat or another product" {
-  for step in remedies + [:blot, :rinse, :air_dry] {
+  for step in remedies + [:blot, :rinse, :air_dry, :hair_dryer] {
     words = all_words(spilled(:mystery), step)
     expect not reason(step).is_empty()
     expect step.is_hot
@@ -100,7 +100,7 @@ table left_by(tried: Treatment) -> Text? {
   :vinegar or :alcohol or :ammonia or :acetone                      => tried.noun()
   :peroxide or :oxygen_bleach or :chlorine_bleach                   => tried.noun()
   :cold_water or :hot_water or :rinse                               => none
-  :blot or :ice or :iron or :air_dry or :tumble_dry                 => none
+  :blot or :ice or :iron or :air_dry or :hair_dryer or :tumble_dry  => none
 }
 
 test "whatever was tried, a rinse and the note name each thing that it left once, and no wash" (

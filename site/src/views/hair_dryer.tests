@@ -1,0 +1,147 @@
+// Drying the spot with a hair dryer.
+import test_tabs { BrowserTab, css, open_tab, role, wait }
+import ./person {
+  copied_note, edit_details, finish_details, follow, heading, no_other_mark, patch_is_fine, rinsed,
+}
+
+with test_tabs
+
+const blow_dry = "Blow-dry the spot, then look again"
+const air_dry = "Let it dry, then look again"
+const toggle_hair_dryer: List<Str> = ["4. Supplies", "Hair dryer"]
+
+fn white_candle(supplies: [Str], tried: [Str] = []) -> BrowserTab {
+  tab = open_tab("/")
+  tab.type(css("#spill-search"), "white candle")
+  tab.click(role(:option, "White candle"))
+  for name in ["2. Label", "Cotton", "Machine wash warm", "3. Tried"] { tab.click(name) }
+  for name in tried { tab.click(name) }
+  tab.click("4. Supplies")
+  finish_details(tab, supplies)
+  tab
+}
+
+fn soap_and_rinse(tab: BrowserTab) {
+  follow(tab, "Scrape and blot")
+  follow(tab, "Dish soap, for the wax", [patch_is_fine, "Spot: Gone"])
+  follow(tab, "Rinse out the dish soap", [patch_is_fine, rinsed])
+  expect tab.is_visible("Step 4")
+}
+
+fn at_blow_drying() -> BrowserTab {
+  tab = white_candle(["Dish soap", "Hair dryer"])
+  soap_and_rinse(tab)
+  tab
+}
+
+fn plan_time(tab: BrowserTab) -> Text { tab.texts(css(".time")).join(" | ") }
+
+test "damp cloth is blow-dried, and the hair dryer is kept for the next stain" {
+  tab = white_candle(["Dish soap", "Hair dryer"])
+  expect plan_time(tab) == "About 35 minutes, and no drying."
+  expect tab.texts(css(".ahead")) == ["Scrape and blot", "Dish soap", "Rinse", "Hair dryer"]
+  soap_and_rinse(tab)
+  expect tab.is_visible("Count down 10 minutes") and not tab.is_visible(patch_is_fine)
+  expect tab.texts(css(".comparison")) == ["Compare it with the original stain."]
+  tab.click("Spot: Gone")
+  expect tab.is_disabled("Continue")
+  follow(tab, blow_dry, [no_other_mark])
+  expect heading(tab) == "It’s out. Now wash it."
+  expect tab.texts(css(".directions li"))[..2] == [
+    "Machine wash warm, no hotter than the label says, with a mild detergent that has no enzymes or bleach. Rinse well.",
+    "Check the spot once more. If it’s clear, tumble dry on low.",
+  ]
+  expect tab.texts(css(".done"))[3..] == ["Hair dryer spot gone"]
+
+  for name in ["Start another stain", "Forget it", "3. Tried"] { tab.click(name) }
+  expect not tab.is_visible("Hair dryer")
+  tab.click("4. Supplies")
+  expect tab.is_checked("Hair dryer")
+}
+
+test "a hair dryer that's ticked at the dry check is used for it" {
+  tab = white_candle(["Dish soap"])
+  expect plan_time(tab) == "About 25 minutes, and 1 drying, which takes hours."
+  soap_and_rinse(tab)
+  expect heading(tab) == air_dry
+  edit_details(tab, toggle_hair_dryer)
+  expect heading(tab) == blow_dry and tab.is_visible("Step 4")
+  expect plan_time(tab) == "About 15 minutes, and no drying."
+}
+
+test "skipping the hair dryer unticks it, and leaves the cloth to dry in the air" {
+  tab = at_blow_drying()
+  tab.click("Count down 10 minutes")
+  wait(30.5s)
+  expect tab.texts(css("[role=timer]")) == ["9:30"]
+  tab.click("Skip this one")
+  expect tab.is_visible("Step 4") and tab.count(css("[role=timer]")) == 0
+  expect not tab.screen().contains("Count down")
+  expect plan_time(tab) == "About 5 minutes, and 1 drying, which takes hours."
+  follow(tab, air_dry, ["Spot: Gone", no_other_mark])
+  expect tab.texts(css(".done"))[3..] == ["Air drying spot gone"]
+  for name in ["Edit details", "4. Supplies"] { tab.click(name) }
+  expect tab.is_checked("Dish soap") and not tab.is_checked("Hair dryer")
+}
+
+test "a blow-drying keeps its name when the hair dryer is unticked and its answers are fixed" {
+  tab = at_blow_drying()
+  follow(tab, blow_dry, ["Spot: No change", no_other_mark])
+  expect heading(tab) == "This one needs a cleaner"
+  note = copied_note(tab)
+  expect note.contains("  Rinse\n  Hair dryer: spot unchanged\nPlease:")
+  edit_details(tab, toggle_hair_dryer)
+  tab.reload()
+  expect copied_note(tab) == note
+  expect tab.texts(css(".fetch button")) == ["Try ice", "Try warm iron"]
+  tab.click("Fix last answers")
+  follow(tab, blow_dry, ["Spot: Gone", no_other_mark])
+  expect heading(tab) == "It’s out. Now wash it."
+  expect tab.texts(css(".done"))[3..] == ["Hair dryer spot gone"]
+}
+
+test "cloth that's already dry isn't blow-dried" {
+  tab = white_candle(["Ice", "Hair dryer"])
+  expect plan_time(tab) == "About 25 minutes, and no drying."
+  follow(tab, "Scrape and blot")
+  follow(tab, "Ice, for the wax", [patch_is_fine, "Spot: Gone"])
+  expect tab.is_visible("Step 3")
+  for words in ["count down", "skip this one", "hair dryer"] {
+    expect not tab.screen().lower_ascii().contains(words)
+  }
+
+  follow(tab, "Look again in daylight", ["Spot: Gone", no_other_mark])
+  expect tab.texts(css(".done"))[2..] == ["Air drying spot gone"]
+}
+
+test "the hair dryer gets the cloth ready for the iron" {
+  tab = white_candle(["Warm iron", "Hair dryer"], tried: ["Cold water"])
+  expect tab.is_visible("Step 1") and plan_time(tab) == "About 25 minutes, and no drying."
+  follow(tab, blow_dry, ["Spot: No change", no_other_mark])
+  follow(tab, "Warm iron, for the wax", [patch_is_fine, "Spot: Gone"])
+  expect heading(tab) == "Look again in daylight" and tab.is_visible("Step 3")
+}
+
+// The page saved this before it knew of hair dryers.
+const earlier_stain = `{"draft":{"spills":["white_candle"],"garment":{"stet_version":2,"fibers":["cotton"],"care":"machine_warm","warnings":[]},"tried":[],"failed_patches":[],"supplies":["dish_soap"]},"history":{"intake":{"spills":["white_candle"],"garment":{"stet_version":2,"fibers":["cotton"],"care":"machine_warm","warnings":[]},"tried":[],"failed_patches":[],"supplies":["dish_soap"]},"log":[{"treatment":"blot","outcome":{"done":[]},"is_patch_excused":false,"spilled_after":[],"tried_after":[],"is_spill_removed_after":false},{"treatment":"dish_soap","outcome":{"done":[{"part":"wax","trace":"gone"}]},"spot":{"trace":"gone","named":[]},"is_patch_excused":false,"spilled_after":[],"tried_after":[],"is_spill_removed_after":false},{"treatment":"rinse","outcome":{"done":[]},"is_patch_excused":false,"spilled_after":[],"tried_after":[],"is_spill_removed_after":false},{"treatment":"air_dry","outcome":{"done":[{"part":"wax","trace":"same"}]},"spot":{"trace":"same","named":[]},"other_mark":"no","is_patch_excused":false,"spilled_after":[],"tried_after":[],"is_spill_removed_after":false}],"is_stopped":false}}`
+
+test "an earlier version's air drying keeps its name when the hair dryer is ticked" {
+  tab = open_tab("/")
+  tab.store(:local, "stain", earlier_stain)
+  tab.reload()
+  for name in ["Edit details", "4. Supplies"] { tab.click(name) }
+  expect tab.is_checked("Dish soap") and not tab.is_checked("Hair dryer")
+  finish_details(tab, ["Hair dryer"])
+  expect copied_note(tab).contains("  Air drying: spot unchanged\n")
+  tab.click("Fix last answers")
+  follow(tab, air_dry, ["Spot: Gone", no_other_mark])
+  expect tab.texts(css(".done"))[3..] == ["Air drying spot gone"]
+}
+
+test "a blow-drying that's stopped at another mark is recorded as one" {
+  tab = at_blow_drying()
+  for name in ["Any other mark: Yes", "Stop here"] { tab.click(name) }
+  expect copied_note(tab).contains("  Hair dryer: started but not finished\n")
+  tab.click("Keep trying")
+  expect heading(tab) == air_dry
+}
