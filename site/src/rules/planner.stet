@@ -116,7 +116,7 @@ fn ways_to_dry(history: History) -> List<Treatment> {
   if wants_hair_dryer(history) { [:hair_dryer, :air_dry] } else { [:air_dry] }
 }
 
-fn wants_hair_dryer(history: History) -> Bool {
+pub fn wants_hair_dryer(history: History) -> Bool {
   is_at_hand(history, :hair_dryer) and history.may_be_damp()
 }
 

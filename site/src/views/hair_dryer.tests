@@ -1,7 +1,8 @@
 // Drying the spot with a hair dryer.
 import test_tabs { BrowserTab, css, open_tab, role, wait }
 import ./person {
-  copied_note, edit_details, finish_details, follow, heading, no_other_mark, patch_is_fine, rinsed,
+  blotted, copied_note, edit_details, finish_details, follow, heading, no_other_mark, patch_changed,
+  patch_is_fine, rinsed,
 }
 
 with test_tabs
@@ -144,4 +145,72 @@ test "a blow-drying that's stopped at another mark is recorded as one" {
   expect copied_note(tab).contains("  Hair dryer: started but not finished\n")
   tab.click("Keep trying")
   expect heading(tab) == air_dry
+}
+
+fn warnings(tab: BrowserTab) -> List<Text> {
+  tab.texts(css(".held-back li")).filter(line => line.starts_with("Hair dryer"))
+}
+
+fn expect_held_back(tab: BrowserTab, reason: Str) {
+  expect heading(tab) == air_dry and warnings(tab) == ["Hair dryer {reason}."]
+  expect not tab.screen().contains("Count down") and not tab.is_visible("Skip this one")
+}
+
+test "a part that only looks gone keeps the hair dryer away, and the page says why" {
+  tab = blotted("Black coffee", ["Hair dryer"])
+  expect tab.texts(css(".ahead")) == ["Cold water", "Air drying"] and warnings(tab) == []
+  expect plan_time(tab) == "About 10 minutes, and 1 drying, which takes hours."
+  follow(tab, "Cold water, for the tannin", [patch_is_fine, "Spot: Gone"])
+  expect_held_back(tab, "would set any tannin that’s left")
+  edit_details(tab, toggle_hair_dryer)
+  expect warnings(tab) == []
+  edit_details(tab, toggle_hair_dryer)
+  follow(tab, air_dry, ["Spot: Gone", no_other_mark])
+  expect tab.texts(css(".done"))[2..] == ["Air drying spot gone"] and warnings(tab) == []
+}
+
+test "the hair dryer is used once a candle's color has been seen gone from dry cloth" {
+  tab = blotted("Colored candle", ["Dish soap", "Hair dryer"])
+  follow(tab, "Dish soap, for the wax and color", [patch_is_fine, "Spot: Gone"])
+  follow(tab, "Rinse out the dish soap", [patch_is_fine, rinsed])
+  expect_held_back(tab, "would set any color that’s left")
+  follow(tab, air_dry, ["Wax: Fainter", "Color: Gone", no_other_mark])
+  expect plan_time(tab) == "About 30 minutes, and no drying."
+  follow(tab, "Dish soap again, for the wax", [patch_is_fine, "Wax: Gone"])
+  follow(tab, "Rinse out the dish soap", [rinsed])
+  expect warnings(tab) == []
+  follow(tab, blow_dry, ["Wax: Gone", no_other_mark])
+  expect tab.texts(css(".done")).filter(line => line.contains("dry"))
+    == ["Air drying wax fainter, color gone", "Hair dryer wax gone"]
+}
+
+test "an unknown mark keeps the hair dryer away" {
+  tab = at_blow_drying()
+  follow(tab, blow_dry, [
+    "Spot: Fainter",
+    each("Any other mark: Yes", "Any other mark: Can’t tell"),
+  ])
+  follow(tab, "Dish soap again, for the wax", [patch_is_fine, "Spot: Gone"])
+  follow(tab, "Rinse out the dish soap", [rinsed])
+  expect_held_back(tab, "could set an unknown mark")
+}
+
+test "a product that can't be rinsed out keeps the hair dryer away" {
+  tab = white_candle(["Hair dryer"], tried: ["Rubbing alcohol"])
+  follow(tab, "Rinse out the rubbing alcohol", [patch_changed])
+  expect_held_back(tab, "mustn’t heat the rubbing alcohol left in the cloth")
+}
+
+test "a new label, fiber or spill can take the hair dryer away" {
+  (topic, choice, reason) = each(
+    ("2. Label", "Dry clean only", "needs a care label that allows it"),
+    ("2. Label", "No label", "needs a care label that allows it"),
+    ("2. Label", "Leather", "marks and stiffens leather"),
+    ("2. Label", "Unknown", "harms some fibers, and an unknown one may be among them"),
+    ("1. Spill", "Ballpoint ink", "would set any resin that’s left"),
+  )
+  tab = white_candle(["Hair dryer"], tried: ["Cold water"])
+  expect heading(tab) == blow_dry
+  edit_details(tab, [topic, choice])
+  expect_held_back(tab, reason)
 }

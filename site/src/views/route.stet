@@ -1,4 +1,4 @@
-// The steps behind and ahead, and the remedies that are being held back.
+// The steps behind and ahead, and the treatments that are being held back.
 import icons { Icon }
 import ../rules/history { History }
 import ../rules/questions { likely_route }
@@ -41,7 +41,9 @@ pub view HeldBackList(history: History) {
     <h3>"What not to reach for"</h3>
     <ul>
       for item in held {
-        <li><Icon name={icons.ban}/><span><b>{item.remedy.label}</b> " {item.reason}."</span></li>
+        <li>
+          <Icon name={icons.ban}/><span><b>{item.treatment.label}</b> " {item.reason}."</span>
+        </li>
       }
     </ul>
   </section>

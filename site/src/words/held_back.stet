@@ -1,17 +1,22 @@
-// Why the page isn't using the other things that would lift the stain.
+// Why the page isn't using the other things that would lift the stain, or the hair dryer.
 import ../rules/history { History }
-import ../rules/planner { could_help, is_spent }
+import ../rules/planner { could_help, is_spent, next_step, wants_hair_dryer }
 import ../rules/safety { Hazard, could_set, hazard }
 import ../rules/stains { Part }
 import ../rules/treatments { Treatment, lifts, remedies, sets }
-import ./phrases { awaited_names, part_names, treatment_names }
+import ./phrases { awaited_names, part_names, residue_names, treatment_names }
 
-// Each reason finishes a sentence that begins with the remedy's name.
-pub data HeldBack { key remedy: Treatment, reason: Text }
+// Each reason finishes a sentence that begins with the treatment's name.
+pub data HeldBack { key treatment: Treatment, reason: Text }
 
 pub fn held_back(history: History) -> List<HeldBack> {
-  remedies.filter_map(remedy => reason_against(history, remedy)
-    .map(reason => HeldBack { remedy, reason }))
+  var held = remedies.filter_map(remedy => reason_against(history, remedy)
+    .map(reason => HeldBack { treatment: remedy, reason }))
+  if reason_against_hair_dryer(history) is some(reason) {
+    held.insert(0, HeldBack { treatment: :hair_dryer, reason })
+  }
+
+  held
 }
 
 // What a step in the plan waits for, if doing it now would set a part or an unknown mark.
@@ -40,6 +45,14 @@ fn reason_against(history: History, remedy: Treatment) -> Text? {
 
   if parts.any(part => could_help(history, remedy, part)) { return none }
   "is held back while you can’t tell what’s left"
+}
+
+// Someone who has ticked it, and is told to wait for hours, needs to hear why.
+fn reason_against_hair_dryer(history: History) -> Text? {
+  if next_step(history) != :air_dry or not wants_hair_dryer(history) { return none }
+  obstacle = try hazard(history, :hair_dryer)
+  if obstacle != :unrinsed { return explain(obstacle) }
+  "mustn’t heat the {residue_names(history.unrinsed())} left in the cloth"
 }
 
 fn explain(obstacle: Hazard) -> Text? {
