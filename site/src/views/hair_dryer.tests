@@ -1,8 +1,8 @@
 // Drying the spot with a hair dryer.
-import test_tabs { BrowserTab, css, open_tab, role, wait }
+import test_tabs { BrowserTab, css, open_tab, wait }
 import ./person {
-  blotted, copied_note, edit_details, finish_details, follow, heading, no_other_mark, patch_changed,
-  patch_is_fine, rinsed,
+  ask, blotted, copied_note, edit_details, finish_details, follow, heading, no_other_mark,
+  patch_changed, patch_is_fine, rinsed,
 }
 
 with test_tabs
@@ -12,14 +12,7 @@ const air_dry = "Let it dry, then look again"
 const toggle_hair_dryer: List<Str> = ["4. Supplies", "Hair dryer"]
 
 fn white_candle(supplies: [Str], tried: [Str] = []) -> BrowserTab {
-  tab = open_tab("/")
-  tab.type(css("#spill-search"), "white candle")
-  tab.click(role(:option, "White candle"))
-  for name in ["2. Label", "Cotton", "Machine wash warm", "3. Tried"] { tab.click(name) }
-  for name in tried { tab.click(name) }
-  tab.click("4. Supplies")
-  finish_details(tab, supplies)
-  tab
+  ask(["White candle"], ["Cotton", "Machine wash warm"], tried: tried, supplies: supplies)
 }
 
 fn soap_and_rinse(tab: BrowserTab) {

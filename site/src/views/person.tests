@@ -1,11 +1,13 @@
 // What a person does with the page, for the page tests to share.
-import test_tabs { BrowserTab, css, open_tab }
+import test_tabs { BrowserTab, css, open_tab, role }
 import ../rules/stains { Part }
 
 // Answers the opening questions. Each list has the labels of the choices to press.
 pub fn ask(spills: [Str], label: [Str], tried: [Str] = [], supplies: [Str] = []) -> BrowserTab {
   tab = open_tab("/")
-  for choices in [spills, label, tried] {
+  for spill in spills { pick_spill(tab, spill) }
+  tab.click("Next")
+  for choices in [label, tried] {
     for choice in choices { tab.click(choice) }
     tab.click("Next")
   }
@@ -13,6 +15,13 @@ pub fn ask(spills: [Str], label: [Str], tried: [Str] = [], supplies: [Str] = [])
   for supply in supplies { tab.click(supply) }
   tab.click("Get advice")
   tab
+}
+
+// Only the common spills have a button.
+fn pick_spill(tab: BrowserTab, spill: Str) {
+  if tab.is_visible(spill) { return tab.click(spill) }
+  tab.type(css("#spill-search"), spill)
+  tab.click(role(:option, spill))
 }
 
 pub const patch_is_fine = "No, it’s the same"

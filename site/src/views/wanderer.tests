@@ -20,6 +20,7 @@ data Cloth {
   has_unknown_mark: Bool = false,
   products: List<Treatment> = [],
   added: List<Text> = [],
+  dryings: List<Text> = [],
 }
 
 fn Cloth.expect_safe(self, next: Treatment) {
@@ -111,6 +112,8 @@ fn Cloth.take_step(edit self, tab: BrowserTab, step: Treatment, edit dice: rando
   }
 
   if step is :rinse | :cold_water { @products = [] }
+  if step == :air_dry { @dryings.push("Air drying") }
+  if step == :hair_dryer { @dryings.push("Hair dryer") }
   @answer(tab, edit dice)
   if step.is_product() and dice.below(2) == 0 { @leave(tab, "Edit details", edit dice) }
 }
@@ -169,6 +172,29 @@ const detours: List<Str> = [
   "Skip this one", "Stop here", "Keep trying", "Fix last answers", "Edit details",
 ]
 
+fn Cloth.wander(edit self, tab: BrowserTab, edit dice: random.Rng) {
+  for _ in 0..20 {
+    if dice.below(10) == 0 { tab.reload() }
+    expect not (@has_unknown_mark and heading(tab).contains("It’s out"))
+    shown = step_shown(tab)
+    match shown {
+      some(step) => @expect_safe(step)
+      none => for treatment in washing_shown(tab) { @expect_safe(treatment) }
+    }
+
+    if shown is some(step) and dice.below(4) > 0 {
+      @take_step(tab, step, edit dice)
+    } else {
+      detour = detours[dice.below(detours.size)]
+      @leave(tab, detour, edit dice)
+    }
+
+    listed = tab.texts(css(".done"))
+      .filter_map(line => ["Air drying", "Hair dryer"].first_where(name => line.starts_with(name)))
+    expect listed.map(name => Text(name)) == @dryings
+  }
+}
+
 test "whatever is skipped, stopped, fixed, edited or reloaded, what's on the screen is safe for the cloth" {
   set_time_limit(120s)
   var dice = random.new(each(0..30))
@@ -182,20 +208,17 @@ test "whatever is skipped, stopped, fixed, edited or reloaded, what's on the scr
     supplies: supplies.map(supply => supply.label),
   )
 
-  for _ in 0..20 {
-    if dice.below(10) == 0 { tab.reload() }
-    expect not (cloth.has_unknown_mark and heading(tab).contains("It’s out"))
-    shown = step_shown(tab)
-    match shown {
-      some(step) => cloth.expect_safe(step)
-      none => for treatment in washing_shown(tab) { cloth.expect_safe(treatment) }
-    }
+  cloth.wander(tab, edit dice)
+}
 
-    if shown is some(step) and dice.below(4) > 0 {
-      cloth.take_step(tab, step, edit dice)
-    } else {
-      detour = detours[dice.below(detours.size)]
-      cloth.leave(tab, detour, edit dice)
-    }
-  }
+// Few other stains get as far as the hair dryer.
+test "the same holds for damp wax and a hair dryer, and each drying is listed as it was done" {
+  set_time_limit(120s)
+  var dice = random.new(each(0..10))
+  var cloth = Cloth { fibers: [:cotton], remaining: [:wax] }
+  tab = ask(["White candle"], ["Cotton", "Machine wash warm"], tried: ["Cold water"], supplies: [
+    "Warm iron", "Dish soap", "Hair dryer",
+  ])
+
+  cloth.wander(tab, edit dice)
 }
