@@ -105,6 +105,7 @@ fn suits(history: History, next: Treatment) -> Bool {
 // The supplies that aren't at hand, any one of which would let the work go on.
 pub fn worth_fetching(history: History) -> List<Treatment> {
   claim every supply in result { is_safe(history, supply) and has_fit_target(history, supply) }
+  claim not result.has(:hair_dryer)
   claim if holds_bleach_for_good(history) or ending(history) == :may_be_out { result.is_empty() }
 
   if ending(history) != :cleaner(:nothing_left) { return [] }

@@ -64,6 +64,13 @@ pub fn next_step(history: History) -> Treatment? {
   // No remedy is chosen for the sake of a part that's unclear, unless it's gentle and untried.
   claim if result is some(next) and remedies.has(next) { has_fit_target(history, next) }
 
+  // The hair dryer is only for damp cloth, and that's only left to the air if the hair dryer is
+  // missing or unsafe.
+  claim if result == :hair_dryer { history.may_be_damp() }
+  claim if result == :air_dry and history.may_be_damp() {
+    not (history.intake.supplies.has(:hair_dryer) and is_safe(history, :hair_dryer))
+  }
+
   // The steps don't end with a product left in cloth that could be rinsed.
   claim if result is none and can_be_rinsed(history) { is_rinsed_clean(history) }
 

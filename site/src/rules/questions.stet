@@ -10,6 +10,7 @@ import ./treatments { Treatment, lifts, remedies, sets }
 // Water only needs testing once. A product's patch is checked each time, as damage can be slow.
 pub fn asks_about_patch(history: History, step: Treatment) -> Bool {
   claim if step.is_product() or (step.is_hot and step != :hair_dryer) { result }
+  claim if step is :air_dry | :hair_dryer { not result }
 
   if step.is_rinse() { return not history.has_water_passed() }
   step != :blot and not step.is_drying()
@@ -24,7 +25,7 @@ pub fn asked_parts(history: History, step: Treatment) -> List<Part> {
   // A dry check asks about every part that may remain, and a remedy about each that doesn't look
   // gone.
   claim every part in history.parts() {
-    (if step.is_drying() and history.status(part) != :gone { result.has(part) })
+    (if step is :air_dry | :hair_dryer and history.status(part) != :gone { result.has(part) })
       and (if remedies.has(step) and history.status(part) is not :looks_gone | :gone {
         result.has(part)
       })
@@ -168,7 +169,7 @@ pub fn Answers.entry(self, history: History, step: Treatment) -> Entry? {
   claim if result is some(entry) { entry.treatment == step }
 
   // Every dry check has an answer about any other mark, and it's the one that was given.
-  claim if result is some(entry) and step.is_drying() {
+  claim if result is some(entry) and step is :air_dry | :hair_dryer {
     entry.other_mark is not none and entry.other_mark == @other_mark
   }
 

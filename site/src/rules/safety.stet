@@ -41,6 +41,8 @@ pub fn hazard(history: History, next: Treatment) -> Hazard? {
     result is none
   }
 
+  claim if next == :hair_dryer and is_safe(history, next) { result is none }
+
   claim if result == :unrinsed { not history.unrinsed().is_empty() }
   claim if result == :failed_patch { history.failed_patches().has(next) }
 
