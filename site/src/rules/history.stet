@@ -221,6 +221,16 @@ pub fn History.may_be_damp(self) -> Bool {
     if tried.is_wet() { result }
   }
 
+  // It's damp exactly if something wet was used or ticked, with no dry check since.
+  spec is_from_before =
+    @intake.tried.any(tried => tried.is_wet()) and not has_dry_check_from(@log, 0)
+  spec is_from_a_tick = any at in 0..@log.size {
+    @intake.tried.any(tried => tried.is_wet() and @log[at].tried_after.has(tried))
+      and not has_dry_check_from(@log, at + 1)
+  }
+
+  claim result == (is_from_before or is_from_a_tick or not has_dried(@log))
+
   for entry in reverse @log {
     if @intake.tried.any(tried => tried.is_wet() and entry.tried_after.has(tried)) { return true }
     if entry.treatment.is_wet() { return true }

@@ -99,7 +99,7 @@ pub fn next_step(history: History) -> Treatment? {
   wishes(history).first_where(next => hazard(history, next) is none)
 }
 
-fn wishes(history: History) -> List<Treatment> {
+pub fn wishes(history: History) -> List<Treatment> {
   rinse: List<Treatment> = if history.unrinsed().is_empty() { [] } else { [:rinse] }
   if is_bleach_stuck(history) { return [] }
   if history.is_stopped { return rinse }
@@ -151,14 +151,14 @@ pub fn best_remedy(history: History) -> Treatment? {
     }
   }
 
-  for part in history.outstanding() {
-    ready =
-      remedies.filter(remedy => could_help(history, remedy, part) and is_ready(history, remedy))
+  claim result
+    == match history.outstanding().first_where(part => remedy_for(history, part) is not none) {
+      some(part) => remedy_for(history, part)
+      none => none
+    }
 
-    // A product that has already been tried gets a proper go, but only after the others.
-    untried =
-      ready.first_where(remedy => not (remedy.is_product() and history.intake.tried.has(remedy)))
-    if not ready.is_empty() { return untried else ready[0] }
+  for part in history.outstanding() {
+    if remedy_for(history, part) is some(remedy) { return remedy }
   }
 
   prove every remedy in remedies {
@@ -174,6 +174,15 @@ pub fn best_remedy(history: History) -> Treatment? {
   }
 
   none
+}
+
+pub fn remedy_for(history: History, part: Part) -> Treatment? {
+  ready = remedies.filter(remedy => could_help(history, remedy, part) and is_ready(history, remedy))
+
+  // A product that has already been tried gets a proper go, but only after the others.
+  untried =
+    ready.first_where(remedy => not (remedy.is_product() and history.intake.tried.has(remedy)))
+  if ready.is_empty() { none } else { untried else ready[0] }
 }
 
 pub fn could_help(history: History, remedy: Treatment, part: Part) -> Bool {
@@ -218,7 +227,7 @@ pub fn is_at_hand(history: History, remedy: Treatment) -> Bool {
   remedy == :cold_water or history.intake.supplies.has(remedy)
 }
 
-fn is_ready(history: History, remedy: Treatment) -> Bool {
+pub fn is_ready(history: History, remedy: Treatment) -> Bool {
   if not is_at_hand(history, remedy) { return false }
   obstacle = hazard(history, remedy) else return true
   obstacle == :unrinsed and hazard(history, :rinse) is none
@@ -235,7 +244,7 @@ pub fn waiting_remedies(history: History) -> List<Treatment> {
   })
 }
 
-fn needs_dry_check(history: History) -> Bool {
+pub fn needs_dry_check(history: History) -> Bool {
   history.may_be_damp()
     or history.lost_spill_since_dry_check()
     or history.judged_spot_since_dry_check()
