@@ -188,7 +188,6 @@ pub fn edited(history: History, draft: Intake) -> History {
       == any spill in draft.spills { not before.spills.has(spill) and parts_in(spill).has(part) }
   }
 
-  prove every part in new_parts { after.status(part) == :showing }
   prove every part: Part {
     if not new_parts.has(part) { after.status(part) == history.status(part) }
   } by {

@@ -50,7 +50,6 @@ pub proof fn same_answers_give_same_step(one: History, other: History) {
   require are_alike(one, other)
   claim is_same_step(next_step(one), next_step(other))
 
-  same_parts(one, other)
   same_products(one, other)
   same_patches(one, other)
   same_dampness(one, other)
@@ -60,9 +59,8 @@ pub proof fn same_answers_give_same_step(one: History, other: History) {
   }
 
   same_remedy(one, other)
-  prove is_bleach_stuck(one) == is_bleach_stuck(other)
-  prove is_too_fragile(one) == is_too_fragile(other)
-  prove needs_dry_check(one) == needs_dry_check(other)
+
+  // The hair dryer never brings a check that the air wouldn't have.
   prove if hazard(one, :hair_dryer) is none { hazard(one, :air_dry) is none }
   same_choice(one, other)
 }
@@ -75,7 +73,6 @@ pub proof fn same_answers_give_same_ending(one: History, other: History) {
   same_parts(one, other)
   same_products(one, other)
   same_patches(one, other)
-  same_dampness(one, other)
   same_doubts(one, other)
   prove every next: Treatment { hazard(one, next) == hazard(other, next) } by {
     same_hazard(one, other, next)
@@ -84,6 +81,7 @@ pub proof fn same_answers_give_same_ending(one: History, other: History) {
   prove one.is_out() == other.is_out()
 }
 
+// Given the same facts, the planner's wishes differ only by a hair dryer just before the air.
 proof fn same_choice(one: History, other: History) {
   require every next: Treatment { hazard(one, next) == hazard(other, next) }
   require if hazard(one, :hair_dryer) is none { hazard(one, :air_dry) is none }
@@ -136,14 +134,11 @@ proof fn same_parts(one: History, other: History) {
     same_status(one, other, part)
   }
 
-  prove identical(one.parts(), other.parts())
-
   filter_same(
     one.parts(),
     part => one.status(part) is not :looks_gone | :gone,
     part => other.status(part) is not :looks_gone | :gone,
   )
-  filter_same(one.parts(), part => one.status(part) != :gone, part => other.status(part) != :gone)
 }
 
 proof fn same_products(one: History, other: History) {
@@ -152,8 +147,6 @@ proof fn same_products(one: History, other: History) {
   claim one.unrinsed() == other.unrinsed()
   claim one.just_tried() == other.just_tried()
   claim one.has_water_passed() == other.has_water_passed()
-
-  prove every product: Treatment { one.is_on_cloth(product) == other.is_on_cloth(product) }
 
   filter_same(
     Treatment.all,
@@ -166,8 +159,6 @@ proof fn same_patches(one: History, other: History) {
   require are_alike(one, other)
   claim every step: Treatment { one.has_failed_patch(step) == other.has_failed_patch(step) }
   claim one.failed_patches() == other.failed_patches()
-
-  prove every step: Treatment { one.has_failed_patch(step) == other.has_failed_patch(step) }
 
   filter_same(
     Treatment.all,
@@ -207,12 +198,6 @@ proof fn same_spent(one: History, other: History, remedy: Treatment, part: Part)
   require are_alike(one, other) and remedies.has(remedy)
   claim one.finished_goes(remedy) == other.finished_goes(remedy)
   claim is_spent(one, remedy, part) == is_spent(other, remedy, part)
-
-  prove one.finished_goes(remedy) == other.finished_goes(remedy)
-  prove every at in 0..one.log.size {
-    one.log[at].trace_of(part) == other.log[at].trace_of(part)
-      and one.log[at].is_dry_check() == other.log[at].is_dry_check()
-  }
 }
 
 proof fn same_help(one: History, other: History, remedy: Treatment, part: Part) {

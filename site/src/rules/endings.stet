@@ -39,6 +39,9 @@ pub fn ending(history: History) -> Ending {
       and laundry(history) is not none
       and not may_end_early(history))
 
+  // Without this, the first claim needs a long search.
+  prove history.is_out() == is_all_gone(history)
+
   if history.lacks_details() { return :lacks_details }
   if is_bleach_stuck(history) { return :cleaner(:unrinsed_bleach) }
   if history.is_out() {
