@@ -41,6 +41,8 @@ It's heat, so the rules about heat outrank rule 15. The cloth dries in the air, 
 - the label says "dry clean only", or there's no label; or
 - the garment has leather or an unknown fiber.
 
+A check is recorded under the name that was showing when you answered it. So if you dry the spot in the air after all, press "Skip this one" first.
+
 ## How the brief was read
 
 The owner has accepted these readings.
@@ -79,12 +81,12 @@ These hold for any spill, garment, answers and edits. They cover each step that'
 
 1. Nothing is advised that the page's table forbids for any fiber in the garment.
 2. A product is only advised once a rinse has followed every different product that you've reported using.
-3. Heat is only advised once every part that heat would set was last reported gone at a dry check, with no spill of it added since, and no unknown mark may remain.
+3. Heat, which includes the hair dryer, is only advised once every part that heat would set was last reported gone at a dry check, with no spill of it added since, and no unknown mark may remain.
 4. Nothing is advised that has changed a test patch, and nothing wet if water has, unless you've unticked that.
 5. A treatment that's listed as setting a part waits until that part was last reported gone, on wet cloth or dry.
 6. After chlorine bleach, there's no ammonia, vinegar, alcohol, acetone, peroxide or oxygen bleach, even after a rinse.
 7. The care label and its warnings are obeyed, so a "dry clean only" garment is never wetted or heated. Peroxide is only for whites.
-8. The iron and the dryer wait for a rinse after every product that you've reported.
+8. The iron, the hair dryer and the tumble dryer wait for a rinse after every product that you've reported.
 9. Cornstarch and the iron wait until drying has followed every wet step that's recorded, finished or not.
 10. A remedy is only advised if it lifts a part that isn't gone. A part that you last answered "Can’t tell" about, with no spill of it added since, only counts if the remedy is gentle and has had no finished go. The list of parts that a step is "for" follows the same rule.
 
@@ -92,9 +94,10 @@ So are these.
 
 - **The steps** use only supplies that are at hand. They don't end with a product in the cloth, unless it's leather or "dry clean only", water changed a patch, or a spill or a fiber is missing.
 - **They don't give up early.** But for the owner's three reasons, or damaged saved text, they don't end while a safe remedy at hand could help, or before a dry check has followed the last wet step, removed spill or answer for the whole spot. A remedy could help if it has had fewer than three finished goes, and lifts a part that may remain, unless that part was unchanged after its step or at the next dry check, or rule 10 above holds it back.
+- **The hair dryer** is only advised for damp cloth, and is never a supply to fetch. If it's ticked, damp cloth is only left to the air when one of rules 1 to 8 above forbids it. Two stains with the same details and recorded answers get the same next step, but for the way of drying, and the same ending and wash, whichever has a hair dryer and whichever checks it was used for. That's in [drying.stet](site/src/rules/drying.stet), and leaves out damaged saved text. That both kinds of check record the same answers for the same presses is only tested.
 - **Chlorine bleach** has a warning exactly while it's unrinsed. Drawing that on each screen, and naming the other products, are only tested. If it can't be rinsed, there's no step and no supply to fetch, and it's the ending's reason.
 - **The ending.** The stain is called out exactly when it has a spill and a fiber, every part was last reported gone at a dry check, with no spill of it added since, no unknown mark may remain, and there's no bleach that can't be rinsed. Once the steps have ended, "It may be out" is given exactly as the owner's rule says, with no supply to fetch. While a part or an unknown mark may remain, any wash is cold, with no dryer or iron. A washable garment gets a wash if it can be rinsed, has no product left in it and has no changed patch. A wash has a patch test exactly when there's no label and water hasn't passed one.
-- **The answers.** Every step with a product or the iron has a patch test. The last wash and ironing aren't steps. A dry check asks about every part that may remain, and about any other mark. A step that's recorded as finished has each answer as it was given, and the spot's answer for each part that wasn't asked about by name. No part is gone unless you said "Gone" of it or of the spot, and no product is rinsed out unless you said so. A part that you couldn't tell about stays so until you answer for it again. Which way a step opens, and which parts are asked about by name, are only tested.
+- **The answers.** Every step with a product or the iron has a patch test, and no dry check has one. The last wash and ironing aren't steps. A dry check asks about every part that may remain, and about any other mark. A step is recorded as the treatment that it was, so a dry check keeps its way of drying, which no fix or edit changes. A step that's recorded as finished has each answer as it was given, and the spot's answer for each part that wasn't asked about by name. No part is gone unless you said "Gone" of it or of the spot, and no product is rinsed out unless you said so. A part that you couldn't tell about stays so until you answer for it again. Which way a step opens, and which parts are asked about by name, are only tested.
 - **Fixing an answer** changes only that step's answers, and takes no product out of the cloth.
 - **An edit** keeps every step and answer, and forgets no product unless you untick it under "Tried". It follows the two rules for what the page can't know, and changes no other part's status. It raises the doubt about an unknown mark exactly when it takes a spill away after a step, and never settles it. One that changes nothing leaves all that the advice and the note are made from as it was. The details reopen with only your own ticks under "Tried".
 - **The words.** No step's reason, preparation, caution, patch test or directions, and no washing directions, use a listed word for another product, or for heat or water that the treatment doesn't have.
@@ -110,11 +113,11 @@ So are these.
 ## What's only tested
 
 - That the steps come in a useful order, and reach an end. A remedy is repeated while it helps, up to three times. A product that was already tried goes last. Two changed patches end the remedies. Cornstarch and the iron wait until anything wet under "Tried" has dried.
-- Which parts a dry check asks about by name. [A plain model](site/src/rules/slow_model.tests) checks those, the order of the remedies and the ending, for any mix of answers about white cotton.
+- Which parts a dry check asks about by name. [A plain model](site/src/rules/slow_model.tests) checks those, the order of the remedies, the way of drying and the ending, for any mix of answers about white cotton.
 - That each step's reason, caution, preparation, patch test and directions, and the washing directions, are word for word those in [approved.tests](site/src/words/approved.tests). To approve a new or changed line, read it, and write it there.
 - The cells of the fiber table, and which parts each spill has.
-- All that's drawn, and the rest of the wording: the headlines, the note, the plan and its time, the picture, the timer, the search and the fiber table.
-- Adding your answers to the history, skipping and stopping, saving, and sharing a stain between tabs. [One test](site/src/views/wanderer.tests) mixes steps, detours, edits and reloads, and holds each screen to the first three rules.
+- All that's drawn, and the rest of the wording: the headlines, the note, why something is held back, the plan and its time, the picture, the timer, the search and the fiber table.
+- Adding your answers to the history, skipping and stopping, saving, and sharing a stain between tabs. [Two tests](site/src/views/wanderer.tests) mix steps, detours, edits and reloads. They hold each screen to the first three rules, and the list of steps to how each drying was done.
 - Holding on to the work while the details are open, canceling an edit, asking a fixed step's questions as they were first asked, and opening a stain that an earlier version saved.
 
 Printing has only been checked by hand, and the timer makes no sound.
