@@ -77,36 +77,53 @@ A remedy gets no extra goes from an edit, even for a new spill. A changed patch 
 
 ## What's proved
 
+The proofs are about what the page has recorded: the details, and each step with its answers. [Where the proofs stop](#where-the-proofs-stop) says what that leaves out.
+
+### The safety rules
+
 These hold for any spill, garment, answers and edits. They cover each step that's chosen, each supply that you're told to fetch, and the wash, dryer and iron at the end. The first three are in [promises.stet](site/src/rules/promises.stet), and the rest in [precautions.stet](site/src/rules/precautions.stet). Nothing is advised for a stain that has no spill or no fiber.
 
 1. Nothing is advised that the page's table forbids for any fiber in the garment.
 2. A product is only advised once a rinse has followed every different product that you've reported using.
-3. Heat, which includes the hair dryer, is only advised once every part that heat would set was last reported gone at a dry check, with no spill of it added since, and no unknown mark may remain.
+3. Heat, which includes the hair dryer, waits until every part that it would set was last reported gone at a dry check, with no spill of it added since. It also waits while an unknown mark may remain.
 4. Nothing is advised that has changed a test patch, and nothing wet if water has, unless you've unticked that.
 5. A treatment that's listed as setting a part waits until that part was last reported gone, on wet cloth or dry.
 6. After chlorine bleach, there's no ammonia, vinegar, alcohol, acetone, peroxide or oxygen bleach, even after a rinse.
-7. The care label and its warnings are obeyed, so a "dry clean only" garment is never wetted or heated. Peroxide is only for whites.
+7. The care label and its warnings are obeyed, so a "dry clean only" garment is never wetted or heated. With no label, there's no heat, bleach or machine. Peroxide is only for whites. "Do not iron" and "Do not tumble dry" don't rule out the hair dryer.
 8. The iron, the hair dryer and the tumble dryer wait for a rinse after every product that you've reported.
 9. Cornstarch and the iron wait until drying has followed every wet step that's recorded, finished or not.
-10. A remedy is only advised if it lifts a part that isn't gone. A part that you last answered "Can’t tell" about, with no spill of it added since, only counts if the remedy is gentle and has had no finished go. The list of parts that a step is "for" follows the same rule.
+10. A remedy is only advised if it lifts a part that doesn't look gone. A part that you can't tell about only counts if the remedy is gentle and has had no finished go.
 
-So are these.
+### The other rules
 
 - **The steps** use only supplies that are at hand. They don't end with a product in the cloth, unless it's leather or "dry clean only", water changed a patch, or a spill or a fiber is missing.
-- **They don't give up early.** But for the owner's three reasons, or damaged saved text, they don't end while a safe remedy at hand could help, or before a dry check has followed the last wet step, removed spill or answer for the whole spot. A remedy could help if it has had fewer than three finished goes, and lifts a part that may remain, unless that part was unchanged after its step or at the next dry check, or rule 10 above holds it back.
-- **The hair dryer** is only advised for damp cloth, and is never a supply to fetch. If it's ticked, damp cloth is only left to the air when one of rules 1 to 8 above forbids it. Two stains with the same details and recorded answers get the same next step, but for the way of drying, and the same ending and wash, whichever has a hair dryer and whichever checks it was used for. That's in [drying.stet](site/src/rules/drying.stet), and leaves out damaged saved text. That both kinds of check record the same answers for the same presses is only tested.
-- **Chlorine bleach** has a warning exactly while it's unrinsed. Drawing that on each screen, and naming the other products, are only tested. If it can't be rinsed, there's no step and no supply to fetch, and it's the ending's reason.
-- **The ending.** The stain is called out exactly when it has a spill and a fiber, every part was last reported gone at a dry check, with no spill of it added since, no unknown mark may remain, and there's no bleach that can't be rinsed. Once the steps have ended, "It may be out" is given exactly as the owner's rule says, with no supply to fetch. While a part or an unknown mark may remain, any wash is cold, with no dryer or iron. A washable garment gets a wash if it can be rinsed, has no product left in it and has no changed patch. A wash has a patch test exactly when there's no label and water hasn't passed one.
-- **The answers.** Every step with a product or the iron has a patch test, and no dry check has one. The last wash and ironing aren't steps. A dry check asks about every part that may remain, and about any other mark. A step is recorded as the treatment that it was, so a dry check keeps its way of drying, which no fix or edit changes. A step that's recorded as finished has each answer as it was given, and the spot's answer for each part that wasn't asked about by name. No part is gone unless you said "Gone" of it or of the spot, and no product is rinsed out unless you said so. A part that you couldn't tell about stays so until you answer for it again. Which way a step opens, and which parts are asked about by name, are only tested.
+- **They don't give up early,** unless you've stopped, two patches have changed, or chlorine bleach can't be rinsed out.
+  - They go on while a safe remedy at hand could help. That's one that has had fewer than three finished goes, and has a part to work on under safety rule 10. A part doesn't count if it was unchanged after that remedy, or at the next dry check.
+  - They don't end until a dry check has followed the last wet step, removed spill or answer for the whole spot.
+- **The hair dryer** is only advised for damp cloth, and is never a supply to fetch. If it's ticked, a dry check of damp cloth uses it unless a safety rule forbids that. The same details and recorded answers give the same next step, ending and wash, with it or without, but for the way of drying ([drying.stet](site/src/rules/drying.stet)). That both kinds of check record the same answers for the same presses is only tested.
+- **Chlorine bleach** has a warning exactly while it's unrinsed. Naming the other products in that warning is only tested. If the bleach can't be rinsed, there's no step and no supply to fetch, and it's the ending's reason.
+- **The ending** calls the stain out exactly when every part was last reported gone at a dry check, with no spill of it added since, no unknown mark may remain, and there's no bleach that can't be rinsed. "It may be out" is given exactly as the owner's rule 12 says. The choice among the other endings is only tested, such as "Now wash it" or "Tell your cleaner" for a stain that's out.
+- **The wash** is cold, with no dryer or iron, while a part or an unknown mark may remain. A garment that's labeled for a machine or hand wash gets one, if it can be rinsed, has no product left in it and has no changed patch. A wash has a patch test exactly when there's no label and water hasn't passed one. That a garment with no label gets its hand wash is only tested.
+- **The questions.** Every step with a product or the iron has a patch test, and no dry check has one. The last wash and ironing aren't steps. A dry check asks about every part that may remain, and about any other mark. Which way a step opens, and which parts are asked about by name, are only tested.
+- **The answers** to a finished step are recorded as you gave them, and the spot's answer stands for each part that wasn't asked about by name. No part is gone unless you said "Gone" of it or of the spot, and no product is rinsed out unless you said so. A part that you couldn't tell about stays so until you answer for it again, or add a spill of it.
+- **A dry check's name** is the one that was showing when you pressed "Continue", and no later fix or edit changes it. That it's how the cloth was really dried isn't proved.
 - **Fixing an answer** changes only that step's answers, and takes no product out of the cloth.
-- **An edit** keeps every step and answer, and forgets no product unless you untick it under "Tried". It follows the two rules for what the page can't know, and changes no other part's status. It raises the doubt about an unknown mark exactly when it takes a spill away after a step, and never settles it. One that changes nothing leaves all that the advice and the note are made from as it was. The details reopen with only your own ticks under "Tried".
-- **The words.** No step's reason, preparation, caution, patch test or directions, and no washing directions, use a listed word for another product, or for heat or water that the treatment doesn't have.
-- **The tables.** Which parts heat sets, what else sets a part, and which treatments are hot, wet or products are each said twice, and the two agree. The fiber table forbids for an unknown fiber whatever it forbids for any cloth, which leaves out leather.
+- **An edit** keeps every recorded step, with its answers about the patch and the stain. One that changes nothing leaves the record as it was.
+  - It forgets no product unless you untick it under "Tried", which reopens with only your own ticks.
+  - An added spill's parts are "still there", and no other part changes. What's newly ticked under "Tried" counts as just used.
+  - It raises the doubt about an unknown mark exactly when it takes a spill away after a step, and never settles a recorded doubt.
+- **The words** of a step, and the washing directions, use no listed word for another product, or for heat or water that the treatment doesn't have.
+- **The tables.** Which parts heat sets, what else sets a part, and which treatments are hot, wet or products are each said twice, and the two agree. Whatever is forbidden for any fiber but leather is forbidden for an unknown one too.
 
 ### Where the proofs stop
 
-- They treat the garment as one place. That a rinse reaches wherever the next product will go is only tested, as is sponging a garment that can't be washed.
-- They start from the saved history, and end at the treatment and its words. The handlers that write the history and the views that draw the advice are only tested.
+- **The step on the screen isn't recorded yet.** Leaving it is only tested, and can change more than the rules above suggest:
+  - An edit that changes the details drops its unsent answers about the stain, even "Yes" to another mark, so heat may be advised next.
+  - A blow-drying that you've done can be left out of the note, or be recorded as "Air drying", if you edit or stop before you press "Continue". That's a bug, which is in [REVIEWS.md](REVIEWS.md).
+  - If a product's step is begun, a fix or an edit records it as "started but not finished" and drops its timer, even if you change nothing.
+- Writing and saving the record, and drawing the advice and its warnings, are only tested. Damaged saved text can make the steps end early, or differ with the hair dryer.
+- The proofs treat the garment as one place. That a rinse reaches wherever the next product will go is only tested, as is sponging a garment that can't be washed.
+- They take on trust which parts a remedy lifts, which parts a spill has, and the cells of the fiber table.
 - The claims about words go by the lists in [mentions.stet](site/src/words/mentions.stet), which also let off a few phrases such as "don’t iron it". A product or a source of heat under another name would get past them, which is why lines also have to be approved. They leave out the headlines, the products that the bleach warning names, and the lines in which a rinse says where else to rinse.
 - "The plan, if all goes well" supposes that each step works, so it can list a step before that's safe. It names any part or unknown mark that the step would set if it were done now, which is only tested.
 
