@@ -43,3 +43,51 @@ Each of these was seen. They follow README.md, or it leaves them open, but they 
 5. **Should an added spill bring a dry check?** Give black coffee three goes of cold water and a dry check, all "Fainter". Add blood and white vinegar. The vinegar waits for the protein, and the work ends. README.md's way past this doesn't work, since the fixed check asks only about the tannin.
 6. **Should the note say when something was tried?** A tumble dryer that's ticked after step 2 is listed under "Tried at first". And a hair dryer that was used beforehand can't be reported at all.
 7. **Should a skipped supply stay unticked for the next stain?** After "Skip this one", the next stain has the hair dryer ticked again. But it's unticked if the details were opened and sent in between, even unchanged.
+
+## 2027-01-08, a second look at the same code (f2dfb4e)
+
+I found two more bugs. The first breaks SPEC.md's rule about rinsing. The code hasn't changed since the review above, so its bugs and questions still stand.
+
+### What was tried
+
+All of it was in Chromium, on the site that `stet release` builds.
+
+- 300 random stains, each worked to its ending twice with the same presses: once with the hair dryer and once without. The steps and the endings agreed, though only 15 of the stains reached a blow-drying. On the way, 1,841 canceled edits and 1,208 fixes that gave the same answers each left the screen as it was.
+- Two tabs on different screens, a frozen tab, leaving the page and coming back, and blocked storage. Only bug 1 came of it.
+- Taking back a changed patch, a tick under "Tried" and the color, and leaving the iron or a rinse halfway.
+- Double clicks and double taps on the buttons that change the screen, at five sizes. No second press changed the stain.
+- The fiber table, dark mode, and everyday words in the search.
+
+The cases below are on cotton, machine wash warm, with no patch changed, unless they say otherwise.
+
+### Bugs
+
+**1. A fix in a second tab forgets a product that's in the cloth, and another product is advised with no rinse.**
+
+1. Spill blood, with ammonia and white vinegar. Scrape and blot; cold water (no change). Step 3 is "Ammonia, for the protein".
+2. In a second tab, press "Fix last answers" and "No, none", which is true so far. Leave that tab open.
+3. In the first tab, answer "No, it’s the same" about the ammonia's patch, and start its countdown.
+4. In the second tab, finish the fix: "No, it’s the same", "Answer part by part", "Protein: Gone", "Continue".
+
+The next step should be "Rinse out the ammonia", with the ammonia recorded as "started but not finished". That's what one tab does. SPEC.md says that "a rinse always separates two different cleaning products", and README.md says that a fix records a product's step once it's begun.
+
+But both tabs go straight to "White vinegar, for the color", with no question or warning. The ammonia is in neither the list of steps nor the cleaner's note.
+
+A changed patch is lost in the same way. Answer "Yes, it changed" at 3, where the page says "It won’t be suggested again", and "Protein: No change" at 4. The page advises the ammonia again.
+
+**2. After a slip at the rinse's patch is put right, chlorine bleach and ammonia are left in the cloth for up to three other steps.**
+
+Spill a white candle, with ice, and tick chlorine bleach and ammonia under "Tried". Step 1 is "Rinse out the ammonia and chlorine bleach". Answer "Yes, it changed" by mistake, and continue. Then press "Fix last answers" and "No, it’s the same". Unticking the changed patch in the details does the same.
+
+The rinse should come next, as it did before the slip. No written rule gives that order. But the page has just said that "it isn’t safe to go on" with the bleach in the cloth, and that "the rinse still has to be done".
+
+Instead, step 2 is "Ice, for the wax", with a 10-minute countdown. After "Fainter" each time, so are steps 3 and 4, and the rinse is step 5. The warning of poisonous fumes does show, but the page keeps the person working over that cloth for half an hour or more, and doesn't say to rinse it first.
+
+### For the owner to decide
+
+Each of these was seen. They follow README.md, or it leaves them open.
+
+1. **Should an iron that's left halfway be recorded?** With a white candle and the warm iron, answer that its patch is fine and the spot is fainter. Then edit in gravy, and stop. The note's only step is "Scrape and blot", so the cleaner isn't told that the gravy was ironed. This is the first review's bug 1 with the iron, which no rule covers.
+2. **Should half a rinse always count as wetting the cloth?** With a white candle and the warm iron, tick dish soap under "Tried" by mistake. Do the rinse and answer its questions, but untick the dish soap before "Continue". The page forgets the rinse, and advises the iron on the wet cloth, with no drying.
+3. **How can someone say that they used a product again?** Tick chlorine bleach under "Tried", and rinse it out. If more is used, it's already ticked, and unticking and ticking it in one edit changes nothing. Dish soap is advised with no rinse and no warning.
+4. **Should the search take words one by one, and put an exact name first?** "candle wax", "red candle", "olive oil" and "eggs" offer only "Something unknown". That has no wax, so a candle gets neither the ice nor the iron. Typing "tea" and Enter picks "Milky coffee".
