@@ -1,6 +1,13 @@
 // Leaving a step before it's finished, in its own tab or from another.
 import test_tabs { BrowserTab, css, open_tab }
-import ./person { blotted, follow, heading, patch_changed, patch_is_fine, rinsed }
+import ../rules/planner { next_step }
+import ../rules/samples { did }
+import ../rules/treatments { Treatment, steps, supplies }
+import ./detour_buttons { Detour }
+import ./person {
+  blotted, finish_details, follow, heading, patch_changed, patch_is_fine, rinsed, whole_spot,
+}
+import ./step_card { leading_to, opened_at }
 
 with test_tabs
 
@@ -38,4 +45,64 @@ test "a fix in a second tab keeps a patch that changed in the first" {
   follow(first, "Rinse out the ammonia", [rinsed])
   expect first.texts(css(".ahead")) == ["Air drying"]
   expect first.texts(css(".held-back li")).has("Ammonia changed the test patch.")
+}
+
+// A step is left by a button, or by finishing a fix that was opened before the step was begun.
+type Exit = button(Detour) | open_fix
+
+// Each of these steps, with each way that there is to leave it.
+fn exits_from(left: [Treatment]) -> List<(Treatment, Exit)> {
+  left.flat_map(step => {
+    offered = Detour.all.filter(detour => match detour {
+      :skip => supplies.has(step)
+      :resume => step == :rinse
+      else => true
+    })
+
+    (offered.map(detour => Exit.button(detour)) + [:open_fix]).map(exit => (step, exit))
+  })
+}
+
+fn press_if_shown(tab: BrowserTab, names: [Str]) {
+  for name in names {
+    if tab.is_visible(name) { tab.click(name) }
+  }
+}
+
+// Presses `reports` on the step in one tab, and leaves it from another. Returns what that has added
+// to the list of steps.
+fn listed_after(step: Treatment, reports: [Str], exit: Exit) -> List<Text> {
+  var history = leading_to(step)
+  history.log.push(did(:ice))  // This gives a fix something to ask about.
+  history.is_stopped = exit == :button(:resume)
+  expect next_step(history) == step
+  (first, second) = (opened_at(history), open_tab("/"))
+
+  if exit == :open_fix {
+    second.click("Fix last answers")
+    press_if_shown(second, ["No, none"])
+  }
+
+  for name in reports { first.click(name) }
+  match exit {
+    :button(detour) => second.click(detour.label)
+    :open_fix => {
+      press_if_shown(second, [whole_spot])
+      for name in [patch_is_fine, "Spot: Fainter", "Continue"] { second.click(name) }
+    }
+  }
+
+  if exit == :button(:reopen) { finish_details(second, ["Tomato sauce"]) }
+  first.reload()
+  steps_listed(first)[history.log.size..]
+}
+
+test "any product that was begun is listed, however its step is left" {
+  (step, exit) = each(exits_from(steps.filter(step => step.is_product())))
+  expect listed_after(step, [patch_is_fine], exit) == ["{step.label} started but not finished"]
+}
+
+test "any patch that changed is listed, however its step is left" {
+  (step, exit) = each(exits_from(steps.filter(step => step != :blot and not step.is_drying())))
+  expect listed_after(step, [patch_changed], exit) == ["{step.label} the test patch changed"]
 }

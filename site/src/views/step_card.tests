@@ -8,7 +8,7 @@ import ./person { by_part, finish_details, patch_changed, patch_is_fine, rinsed 
 
 with test_tabs
 
-fn leading_to(step: Treatment) -> History {
+pub fn leading_to(step: Treatment) -> History {
   var history = spilled(match step {
     :ice | :iron | :hair_dryer => :white_candle
     :cornstarch | :enzyme => :oil
@@ -28,7 +28,7 @@ fn leading_to(step: Treatment) -> History {
   history
 }
 
-fn opened_at(history: History) -> BrowserTab {
+pub fn opened_at(history: History) -> BrowserTab {
   tab = open_tab("/")
   tab.store(:local, "stain", `{"history":` + json.encode(history) + `}`)
   tab
