@@ -5,11 +5,13 @@ import widgets/dialog
 import widgets/toasts
 import ./rules/detours
 import ./rules/history { Entry, History, Intake }
+import ./rules/planner { next_step }
 import ./rules/questions { Answers }
 import ./rules/treatments { Treatment }
 
 // How far the person has got with the step on the screen. It's dropped whenever the history
-// changes, so that an answer is never carried over to cloth that it wasn't about.
+// changes, so that an answer is never carried over to cloth that it wasn't about. So a change that
+// doesn't finish the step has to start from `with_step_left`.
 pub data Progress is Json {
   step: Treatment,
   answers: Answers = Answers {},
@@ -38,6 +40,18 @@ fn Saved.move_to(edit self, next: History) {
   @history = next
   @set_aside = none
   @before_edit = none
+}
+
+// Another version of the page may have proposed a different step, and its answers don't count.
+fn Saved.progress_with(self, step: Treatment) -> Progress {
+  if @progress is some(progress) and progress.step == step { return progress }
+  Progress { step }
+}
+
+// The history, with whatever any tab has reported of the step that it's at.
+fn Saved.with_step_left(self, history: History, says_begun: Bool = false) -> History {
+  step = next_step(history) else return history
+  detours.left_halfway(history, step, @progress_with(step).answers, says_begun: says_begun)
 }
 
 fn read_saved(text: Str) -> Saved? {
@@ -71,18 +85,26 @@ pub fn begin(intake: Intake) {
   show_heading()
 }
 
-// Another version of the page may have proposed a different step, and its answers don't count.
-pub fn progress_with(step: Treatment) -> Progress {
-  if @store.value.progress is some(saved) and saved.step == step { return saved }
-  Progress { step }
-}
+pub fn progress_with(step: Treatment) -> Progress { @store.value.progress_with(step) }
 
 pub fn set_progress(next: Progress) {
   seen = copy @store.value
   @store.change(saved => if saved == seen { saved.progress = copy next })
 }
 
-pub fn record(entry: Entry) { update(history => history.log.push(entry)) }
+// The entry has the answers that were on the screen, so it's dropped if another tab has changed
+// them.
+pub fn record(entry: Entry) {
+  seen = copy @store.value
+  var next = copy (@current else return)
+  next.log.push(entry)
+  @store.change(saved => if saved == seen { saved.move_to(next) })
+  show_heading()
+}
+
+pub fn leave_step(says_begun: Bool = false) {
+  update(_ => {}, says_begun: says_begun)
+}
 
 pub fn correct(at: Size, fixed: Entry) {
   update(history => detours.correct(edit history, at, fixed))
@@ -96,17 +118,15 @@ pub fn drop_supply(supply: Treatment) {
 
 pub fn set_stopped(is_stopped: Bool) { update(history => history.is_stopped = is_stopped) }
 
-// `half_done` is the step on the screen, which is recorded unless the edit is canceled.
-pub fn reopen(half_done: Entry? = none) {
+// What was reported of the step on the screen is recorded, unless the edit is canceled. That brings
+// back the step's answers, which still report it.
+pub fn reopen() {
   seen = copy (@current else return)
   @store.change(saved => {
     if saved.history != seen { return }
     saved.before_edit = BeforeEdit { draft: saved.draft, history: seen, progress: saved.progress }
-    var history = copy seen
-    if half_done is some(entry) {
-      history.log.push(entry)
-      saved.progress = none
-    }
+    history = saved.with_step_left(seen)
+    if history != seen { saved.progress = none }
 
     // Only an example is begun with no spill in the form.
     if saved.draft.spills.is_empty() { saved.own_supplies = saved.draft.supplies }
@@ -165,12 +185,17 @@ pub action ask_to_start_over() {
   show_heading()
 }
 
-// A change is about the step that was on the screen, so it's dropped if another tab has moved on.
-fn update(change: fn(edit History)) {
+// Leaves the step that was on the screen, and makes a change. That's dropped if another tab has
+// moved on.
+fn update(change: pure fn(edit History), says_begun: Bool = false) {
   seen = copy (@current else return)
-  var next = copy seen
-  change(edit next)
-  @store.change(saved => if saved.history == seen { saved.move_to(next) })
+  @store.change(saved => {
+    if saved.history != seen { return }
+    var next = saved.with_step_left(seen, says_begun: says_begun)
+    change(edit next)
+    saved.move_to(next)
+  })
+
   show_heading()
 }
 

@@ -2,7 +2,7 @@
 // none of them forgets a product that has been used.
 import ./history { Entry, History, Intake }
 import ./promises { has_rinse_from }
-import ./questions { asked_parts, asks_about_patch }
+import ./questions { Answers, asked_parts, asks_about_patch }
 import ./stains { Part, parts_in, parts_of }
 import ./treatments { Treatment }
 
@@ -16,6 +16,31 @@ pub fn before_step(history: History, at: Size) -> History {
 // its water would have to dry. Half a rinse adds nothing to cloth that's damp already.
 pub fn counts_once_begun(history: History, step: Treatment) -> Bool {
   if step == :rinse { not history.may_be_damp() } else { step.is_product() or step.is_wet() }
+}
+
+// An answer about the patch shows that a step was begun, and without one the person is asked.
+pub fn asks_if_begun(history: History, step: Treatment, answers: Answers) -> Bool {
+  counts_once_begun(history, step) and answers.has_patch_changed is none
+}
+
+// The history once a step has been left before it was finished. `says_begun` is the person's answer,
+// if they were asked.
+pub fn left_halfway(
+  history: History,
+  step: Treatment,
+  answers: Answers,
+  says_begun: Bool = false,
+) -> History {
+  is_begun = says_begun or answers.has_patch_changed is not none
+  unfinished = Entry { treatment: step, outcome: :abandoned, other_mark: answers.other_mark }
+  var after = copy history
+  if answers.has_patch_changed == true {
+    after.log.push(Entry { ..unfinished, outcome: :patch_changed })
+  } else if is_begun and counts_once_begun(history, step) {
+    after.log.push(unfinished)
+  }
+
+  after
 }
 
 // The position of the latest step that has answers to correct.

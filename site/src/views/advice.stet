@@ -16,8 +16,8 @@ pub view Advice(history: History) {
     match detour {
       :skip => if step is some(supply) { desk.drop_supply(supply) }
       :correct => {
+        desk.leave_step()
         @is_correcting = true
-        desk.show_heading()
       }
       :reopen => desk.reopen()
       :stop => desk.set_stopped(true)

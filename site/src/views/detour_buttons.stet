@@ -1,8 +1,8 @@
 // The buttons that leave a step without finishing it.
 import widgets/dialog
 import ../desk
-import ../rules/detours { counts_once_begun, last_answered }
-import ../rules/history { Entry, History, Outcome }
+import ../rules/detours { asks_if_begun, last_answered }
+import ../rules/history { Entry, History }
 import ../rules/planner { next_step }
 import ../rules/questions { Answers }
 import ../rules/treatments { Treatment, supplies }
@@ -25,38 +25,24 @@ fn is_offered(detour: Detour, history: History) -> Bool {
   }
 }
 
-// The step's product or water may be on the cloth already. An answer about the patch shows that it
-// is, and without one the person is asked.
+// The step's product or water may be on the cloth already, so the person may have to be asked.
 pub view DetourButtons(history: History, answers: Answers = Answers {}, on.turn: Detour) {
   var waiting: Detour? = none
   live step = next_step(history)
+  live has_to_ask = @step is some(step) and asks_if_begun(history, step, answers)
 
   fn choose(detour: Detour) {
-    if answers.has_patch_changed == true { return leave(detour, :patch_changed) }
-
     // The ending comes next, so this is the last chance to hear of the mark.
-    if detour == :stop and answers.other_mark is some(:yes | :unsure) {
-      return leave(detour, :abandoned)
+    if detour == :stop and answers.other_mark is some(:yes | :unsure) and @step is some(step) {
+      desk.record(Entry { treatment: step, outcome: :abandoned, other_mark: answers.other_mark })
     }
 
-    if not (@step is some(step) and counts_once_begun(history, step)) { return leave(detour, none) }
-    if answers.has_patch_changed is none { @waiting = detour } else { leave(detour, :abandoned) }
+    if @has_to_ask { @waiting = detour } else { on.turn(detour) }
   }
 
-  fn leave(detour: Detour, so_far: Outcome?) {
+  fn leave(detour: Detour, says_begun: Bool) {
     @waiting = none
-    if @step is some(step) and so_far is some(outcome) {
-      entry = Entry { treatment: step, outcome, other_mark: answers.other_mark }
-
-      // A canceled edit brings the patch's answer back, and that still shows that the step was
-      // begun.
-      if detour == :reopen and answers.has_patch_changed is not none {
-        return desk.reopen(half_done: entry)
-      }
-
-      desk.record(entry)
-    }
-
+    if says_begun { desk.leave_step(says_begun: true) }
     on.turn(detour)
   }
 
@@ -67,7 +53,7 @@ pub view DetourButtons(history: History, answers: Answers = Answers {}, on.turn:
   </div>
 
   // Another tab may have answered about the patch meanwhile.
-  if @waiting is some(detour) and @step is some(step) and answers.has_patch_changed is none {
+  if @waiting is some(detour) and @step is some(step) and @has_to_ask {
     (name, risk) = if step.is_rinse() {
       (Treatment.cold_water.noun(), "some steps need dry cloth")
     } else {
@@ -79,8 +65,8 @@ pub view DetourButtons(history: History, answers: Answers = Answers {}, on.turn:
         <h3>"Has any {name} touched the garment in this step?"</h3>
         <p>"Even a drop on the test patch counts, since {risk}."</p>
         <div class="row">
-          <button type="button" on.click={leave(detour, :abandoned)}>"Yes, some has"</button>
-          <button type="button" on.click={leave(detour, none)}>"No, none"</button>
+          <button type="button" on.click={leave(detour, true)}>"Yes, some has"</button>
+          <button type="button" on.click={leave(detour, false)}>"No, none"</button>
           <button type="button" class="ghost end" on.click={@waiting = none}>"Cancel"</button>
         </div>
       </div>

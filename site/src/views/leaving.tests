@@ -47,6 +47,19 @@ test "a fix in a second tab keeps a patch that changed in the first" {
   expect first.texts(css(".held-back li")).has("Ammonia changed the test patch.")
 }
 
+test "a tab that has missed a changed patch can't lose it" {
+  tab = blotted("Cooking oil", ["Dish soap"])
+  tab.click(patch_changed)
+  reported = tab.stored(:local, "stain")
+  for name in [patch_is_fine, "Spot: Gone"] { tab.click(name) }
+  tab.store(:local, "stain", reported, is_heard: false)
+  press = each("Continue", "Skip this one", "Stop here", "Edit details")
+  tab.click(press)
+  if press == "Continue" { follow(tab, "Dish soap, for the grease") }
+  if press == "Edit details" { finish_details(tab) }
+  expect steps_listed(tab) == ["Scrape and blot", "Dish soap the test patch changed"]
+}
+
 // A step is left by a button, or by finishing a fix that was opened before the step was begun.
 type Exit = button(Detour) | open_fix
 
@@ -93,7 +106,6 @@ fn listed_after(step: Treatment, reports: [Str], exit: Exit) -> List<Text> {
   }
 
   if exit == :button(:reopen) { finish_details(second, ["Tomato sauce"]) }
-  first.reload()
   steps_listed(first)[history.log.size..]
 }
 
