@@ -67,6 +67,7 @@ var screens_shown = 0
 
 pub live draft = @store.value.draft
 pub live current = @store.value.history
+pub live unsent = @store.value.progress
 pub live is_unreadable = @store.is_unreadable
 pub live is_editing = @store.value.set_aside is not none
 pub live patches_before_edit: List<Treatment> = @store.value.set_aside?.failed_patches() else []
@@ -106,8 +107,8 @@ pub fn leave_step(says_begun: Bool = false) {
   update(_ => {}, says_begun: says_begun)
 }
 
-pub fn correct(at: Size, fixed: Entry) {
-  update(history => detours.correct(edit history, at, fixed))
+pub fn correct(at: Size, fixed: Entry, says_begun: Bool) {
+  update(history => detours.correct(edit history, at, fixed), says_begun: says_begun)
 }
 
 pub fn add_supply(supply: Treatment) { update(history => history.intake.supplies.push(supply)) }

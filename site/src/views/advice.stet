@@ -1,23 +1,25 @@
 // The work on a stain, from its first step to its ending.
-import ../desk
-import ../rules/detours { before_step, is_rinse_owed, last_answered }
+import ../desk { Progress }
+import ../rules/detours { asks_if_begun, before_step, is_rinse_owed, last_answered }
 import ../rules/history { Entry, History, Outcome }
 import ../rules/planner { next_step }
 import ../rules/treatments { Treatment }
+import ./begun_question { BegunQuestion }
 import ./bleach_warning { BleachWarning }
 import ./detour_buttons { Detour, DetourButtons }
 import ./ending { EndingCard }
 import ./step_card { QuestionsCard, StepCard }
 
 pub view Advice(history: History) {
-  var is_correcting = false
+  // While a fix is open, this is how the work stood when it was opened.
+  var before_fix: (History?, Progress?)? = none
 
   fn turn_to(detour: Detour, step: Treatment?) {
     match detour {
       :skip => if step is some(supply) { desk.drop_supply(supply) }
       :correct => {
         desk.leave_step()
-        @is_correcting = true
+        @before_fix = (desk.current, desk.unsent)
       }
       :reopen => desk.reopen()
       :stop => desk.set_stopped(true)
@@ -25,8 +27,8 @@ pub view Advice(history: History) {
     }
   }
 
-  if @is_correcting and last_answered(history) is some(at) {
-    <Correction key={at} history={history} at={at} on.close={@is_correcting = false}/>
+  if @before_fix is some(before) and last_answered(history) is some(at) {
+    <Correction key={at} history={history} at={at} has_work_gone_on={before != (desk.current, desk.unsent)} on.close={@before_fix = none}/>
   } else if next_step(history) is some(step) {
     // The key closes a question about leaving the step, if another tab has moved on from it.
     <StepCard
@@ -46,9 +48,19 @@ pub view Advice(history: History) {
   }
 }
 
-view Correction(history: History, at: Size, on.close) {
+// A fix leaves the step that the work is at. If that has gone on in another tab, the person may have
+// to be asked again whether they've begun it.
+view Correction(history: History, at: Size, has_work_gone_on: Bool, on.close) {
+  var waiting: Entry? = none
+  live step = next_step(history)
+  live has_to_ask = has_work_gone_on and @step is some(step) and asks_if_begun(history, step, desk.progress_with(step).answers)
+
   fn finish(fixed: Entry?) {
-    if fixed is some(entry) { desk.correct(at, entry) }
+    if fixed is not none and @has_to_ask { @waiting = fixed } else { close(fixed, false) }
+  }
+
+  fn close(fixed: Entry?, says_begun: Bool) {
+    if fixed is some(entry) { desk.correct(at, entry, says_begun) }
     desk.show_heading()
     on.close()
   }
@@ -62,6 +74,9 @@ view Correction(history: History, at: Size, on.close) {
   }
 
   <BleachWarning history={history}/>
+  if @waiting is some(fixed) and @step is some(step) and @has_to_ask {
+    <BegunQuestion step={step} on.answer={close(fixed, value)} on.close={@waiting = none}/>
+  }
   if is_rinse_owed(history, at) {
     <OwedRinse on.answer={finish_at_patch(value)}/>
     return

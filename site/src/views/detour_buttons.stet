@@ -1,11 +1,11 @@
 // The buttons that leave a step without finishing it.
-import widgets/dialog
 import ../desk
 import ../rules/detours { asks_if_begun, last_answered }
 import ../rules/history { Entry, History }
 import ../rules/planner { next_step }
 import ../rules/questions { Answers }
 import ../rules/treatments { Treatment, supplies }
+import ./begun_question { BegunQuestion }
 
 pub table Detour | label: Str {
   skip           | "Skip this one"
@@ -54,22 +54,6 @@ pub view DetourButtons(history: History, answers: Answers = Answers {}, on.turn:
 
   // Another tab may have answered about the patch meanwhile.
   if @waiting is some(detour) and @step is some(step) and @has_to_ask {
-    (name, risk) = if step.is_rinse() {
-      (Treatment.cold_water.noun(), "some steps need dry cloth")
-    } else {
-      (step.noun(), "it can react with what comes next")
-    }
-
-    <dialog.Dialog aria-label="Before you leave this step" on.close={@waiting = none}>
-      <div class="stack">
-        <h3>"Has any {name} touched the garment in this step?"</h3>
-        <p>"Even a drop on the test patch counts, since {risk}."</p>
-        <div class="row">
-          <button type="button" on.click={leave(detour, true)}>"Yes, some has"</button>
-          <button type="button" on.click={leave(detour, false)}>"No, none"</button>
-          <button type="button" class="ghost end" on.click={@waiting = none}>"Cancel"</button>
-        </div>
-      </div>
-    </dialog.Dialog>
+    <BegunQuestion step={step} on.answer={leave(detour, value)} on.close={@waiting = none}/>
   }
 }

@@ -47,6 +47,19 @@ test "a fix in a second tab keeps a patch that changed in the first" {
   expect first.texts(css(".held-back li")).has("Ammonia changed the test patch.")
 }
 
+test "a fix asks again about a product that may have been begun since it was opened" {
+  (answer, next) =
+    each(("Yes, some has", "Rinse out the ammonia"), ("No, none", "White vinegar, for the color"))
+  (first, second) = ammonia_and_open_fix()
+  first.click("Count down 5 minutes")
+  follow(second, "Cold water, for the protein", [patch_is_fine, "Protein: Gone"])
+  expect second.is_visible("Has any ammonia touched the garment in this step?")
+  second.click("Cancel")
+  expect first.count(css("[role=timer]")) == 1
+  for name in ["Continue", answer] { second.click(name) }
+  expect heading(first) == next and heading(second) == next
+}
+
 test "a tab that has missed a changed patch can't lose it" {
   tab = blotted("Cooking oil", ["Dish soap"])
   tab.click(patch_changed)
