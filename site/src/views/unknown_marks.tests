@@ -158,6 +158,23 @@ test "a mark that's reported just before stopping still keeps heat away" {
   expect heading(tab) == "It’s out. Now wash it."
 }
 
+test "a mark that's reported just before an edit keeps the iron away until a dry check says No" {
+  tab = blotted("White candle", ["Ice"])
+  follow(tab, "Ice, for the wax", [patch_is_fine, "Spot: No change"])
+  for name in ["Spot: No change", "Any other mark: Yes"] { tab.click(name) }
+  edit_details(tab, ["4. Supplies", "Warm iron"])
+  expect tab.texts(css(".done"))[2..] == ["Air drying started but not finished"]
+  expect tab.is_visible("Step 4")
+  if each(false, true) {
+    follow(tab, "Look again in daylight", ["Spot: No change", "Any other mark: Yes"])
+    expect heading(tab) == "This one needs a cleaner"
+    expect copied_note(tab).contains("May remain:\n  wax and an unknown mark\n")
+  } else {
+    follow(tab, "Look again in daylight", ["Spot: No change", no_other_mark])
+    expect heading(tab) == "Warm iron, for the wax" and tab.is_visible("Step 5")
+  }
+}
+
 test "the picture shows an unknown mark for as long as one may remain" {
   tab = blotted("Black coffee")
   follow(tab, "Cold water, for the tannin", [patch_is_fine, "Spot: Gone"])
