@@ -131,3 +131,15 @@ test "any patch that changed is listed, however its step is left" {
   (step, exit) = each(exits_from(steps.filter(step => step != :blot and not step.is_drying())))
   expect listed_after(step, [patch_changed], exit) == ["{step.label} the test patch changed"]
 }
+
+test "another mark keeps heat away, however its dry check is left" {
+  (step, exit) = each(exits_from([:air_dry]))
+  expect listed_after(step, ["Any other mark: {each("Yes", "Can’t tell")}"], exit)
+    == ["Air drying started but not finished"]
+  expect open_tab("/").texts(css(".parts li")).last() == "Unknown mark may remain"
+}
+
+test "a dry check with no other mark isn't listed until it's finished" {
+  (step, exit) = each(exits_from([:air_dry]))
+  expect listed_after(step, ["Any other mark: No"], exit) == []
+}
