@@ -36,7 +36,7 @@ pub fn left_halfway(
   var after = copy history
   if answers.has_patch_changed == true {
     after.log.push(Entry { ..unfinished, outcome: :patch_changed })
-  } else if is_begun and counts_once_begun(history, step) {
+  } else if (is_begun and counts_once_begun(history, step)) or answers.other_mark is some(:yes | :unsure) {
     after.log.push(unfinished)
   }
 

@@ -42,6 +42,20 @@ test "a canceled edit leaves all that's saved as it was, even partway through a 
   expect heading(tab) == "Enzyme detergent, for the grease" and tab.is_visible("Step 2")
 }
 
+test "a canceled edit returns to a dry check as it was left, and its other mark still counts" {
+  tab = blotted("White candle", ["Ice"])
+  follow(tab, "Ice, for the wax", [patch_is_fine, "Spot: No change"])
+  for name in ["Spot: No change", "Any other mark: Yes"] { tab.click(name) }
+  before = tab.stored(:local, "stain")
+  for name in ["Edit details", "4. Supplies", "Warm iron"] { tab.click(name) }
+  if each(false, true) { tab.reload() }
+  tab.click("Cancel")
+  expect tab.stored(:local, "stain") == before
+  expect tab.is_visible("Step 3") and tab.is_checked("Any other mark: Yes")
+  tab.click("Stop here")
+  expect copied_note(tab).contains("May remain:\n  wax and an unknown mark\n")
+}
+
 test "a product that touched the cloth isn't forgotten when an edit is canceled" {
   tab = blotted("Cooking oil", ["Dish soap", "Enzyme detergent"])
   presses: List<Str> = each(

@@ -1,7 +1,7 @@
 // The buttons that leave a step without finishing it.
 import ../desk
 import ../rules/detours { asks_if_begun, last_answered }
-import ../rules/history { Entry, History }
+import ../rules/history { History }
 import ../rules/planner { next_step }
 import ../rules/questions { Answers }
 import ../rules/treatments { Treatment, supplies }
@@ -32,11 +32,6 @@ pub view DetourButtons(history: History, answers: Answers = Answers {}, on.turn:
   live has_to_ask = @step is some(step) and asks_if_begun(history, step, answers)
 
   fn choose(detour: Detour) {
-    // The ending comes next, so this is the last chance to hear of the mark.
-    if detour == :stop and answers.other_mark is some(:yes | :unsure) and @step is some(step) {
-      desk.record(Entry { treatment: step, outcome: :abandoned, other_mark: answers.other_mark })
-    }
-
     if @has_to_ask { @waiting = detour } else { on.turn(detour) }
   }
 
