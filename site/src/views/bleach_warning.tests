@@ -3,7 +3,9 @@ import test_tabs { BrowserTab, css, open_tab }
 import ../rules/garments { Care }
 import ../rules/history { Entry }
 import ../rules/samples { did, failed_patch, spilled }
-import ./person { ask, copied_note, follow, heading, patch_changed, patch_is_fine, rinsed }
+import ./person {
+  ask, copied_note, edit_details, follow, heading, patch_changed, patch_is_fine, rinsed,
+}
 
 with test_tabs
 
@@ -43,6 +45,26 @@ test "the warning lasts until the bleach is rinsed out" {
     expect heading(tab) == "Dish soap, for the grease" and tab.is_visible("Step 2")
     expect tab.count(css(".alert")) == 0
   }
+}
+
+test "bleach and ammonia are rinsed out next, once a slip at their rinse's patch is put right" {
+  tab = ask(
+    ["White candle"],
+    ["Cotton", "Machine wash warm"],
+    tried: ["Chlorine bleach", "Ammonia"],
+    supplies: ["Ice"],
+  )
+  rinse = "Rinse out the ammonia and chlorine bleach"
+  follow(tab, rinse, [patch_changed])
+  if each(false, true) {
+    for name in ["Fix last answers", patch_is_fine] { tab.click(name) }
+  } else {
+    edit_details(tab, ["3. Tried", "Rinse changed a test patch"])
+  }
+
+  expect tab.is_visible("Step 2")
+  follow(tab, rinse, [patch_is_fine, rinsed])
+  expect heading(tab) == "Ice, for the wax" and tab.is_visible("Step 3")
 }
 
 // Ways to have got here that leave the bleach in the cloth.
