@@ -23,8 +23,8 @@ pub fn asks_if_begun(history: History, step: Treatment, answers: Answers) -> Boo
   counts_once_begun(history, step) and answers.has_patch_changed is none
 }
 
-// The history once a step has been left before it was finished. `says_begun` is the person's answer,
-// if they were asked.
+// The history once a step has been left before it was finished. `says_begun` is the person's
+// answer, if they were asked.
 pub fn left_halfway(
   history: History,
   step: Treatment,
@@ -36,7 +36,8 @@ pub fn left_halfway(
   var after = copy history
   if answers.has_patch_changed == true {
     after.log.push(Entry { ..unfinished, outcome: :patch_changed })
-  } else if (is_begun and counts_once_begun(history, step)) or answers.other_mark is some(:yes | :unsure) {
+  } else if (is_begun and counts_once_begun(history, step))
+      or answers.other_mark is some(:yes | :unsure) {
     after.log.push(unfinished)
   }
 

@@ -28,7 +28,13 @@ pub view Advice(history: History) {
   }
 
   if @before_fix is some(before) and last_answered(history) is some(at) {
-    <Correction key={at} history={history} at={at} has_work_gone_on={before != (desk.current, desk.unsent)} on.close={@before_fix = none}/>
+    <Correction
+      key={at}
+      history={history}
+      at={at}
+      has_work_gone_on={before != (desk.current, desk.unsent)}
+      on.close={@before_fix = none}
+    />
   } else if next_step(history) is some(step) {
     // The key closes a question about leaving the step, if another tab has moved on from it.
     <StepCard
@@ -48,12 +54,14 @@ pub view Advice(history: History) {
   }
 }
 
-// A fix leaves the step that the work is at. If that has gone on in another tab, the person may have
-// to be asked again whether they've begun it.
+// A fix leaves the step that the work is at. If that has gone on in another tab, the person may
+// have to be asked again whether they've begun it.
 view Correction(history: History, at: Size, has_work_gone_on: Bool, on.close) {
   var waiting: Entry? = none
   live step = next_step(history)
-  live has_to_ask = has_work_gone_on and @step is some(step) and asks_if_begun(history, step, desk.progress_with(step).answers)
+  live has_to_ask = has_work_gone_on
+    and @step is some(step)
+    and asks_if_begun(history, step, desk.progress_with(step).answers)
 
   fn finish(fixed: Entry?) {
     if fixed is not none and @has_to_ask { @waiting = fixed } else { close(fixed, false) }
