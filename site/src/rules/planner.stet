@@ -71,6 +71,13 @@ pub fn next_step(history: History) -> Treatment? {
     not (history.intake.supplies.has(:hair_dryer) and is_safe(history, :hair_dryer))
   }
 
+  // A product that the person tried comes out before any other step, if it can be rinsed.
+  claim every tried in history.intake.tried {
+    if history.is_on_cloth(tried) and can_be_rinsed(history) {
+      result is some(:rinse | :cold_water)
+    }
+  }
+
   // The steps don't end with a product left in cloth that could be rinsed.
   claim if result is none and can_be_rinsed(history) { is_rinsed_clean(history) }
 
