@@ -85,7 +85,8 @@ pub proof fn same_answers_give_same_ending(one: History, other: History) {
 proof fn same_choice(one: History, other: History) {
   require every next: Treatment { hazard(one, next) == hazard(other, next) }
   require if hazard(one, :hair_dryer) is none { hazard(one, :air_dry) is none }
-  require one.unrinsed() == other.unrinsed() and one.just_tried() == other.just_tried()
+  require one.unrinsed() == other.unrinsed()
+  require every product: Treatment { one.is_on_cloth(product) == other.is_on_cloth(product) }
   require one.is_stopped == other.is_stopped and one.intake.tried == other.intake.tried
   require one.log.size == other.log.size
   require one.lost_spill_since_dry_check() == other.lost_spill_since_dry_check()
@@ -145,7 +146,6 @@ proof fn same_products(one: History, other: History) {
   require are_alike(one, other)
   claim every product: Treatment { one.is_on_cloth(product) == other.is_on_cloth(product) }
   claim one.unrinsed() == other.unrinsed()
-  claim one.just_tried() == other.just_tried()
   claim one.has_water_passed() == other.has_water_passed()
 
   filter_same(

@@ -209,16 +209,11 @@ pub fn History.unrinsed(self) -> List<Treatment> {
   Treatment.all.filter(product => @is_on_cloth(product))
 }
 
-// What has been ticked as tried, with no step since.
-pub fn History.just_tried(self) -> List<Treatment> {
-  latest = @log.last() else return @intake.tried
-  @intake.tried.filter(tried => latest.tried_after.has(tried))
-}
-
 pub fn History.may_be_damp(self) -> Bool {
   claim result or has_dried(@log)
-  claim every tried in @just_tried() {
-    if tried.is_wet() { result }
+  claim every tried in @intake.tried {
+    is_just_ticked = @log.is_empty() or @log[@log.size - 1].tried_after.has(tried)
+    if tried.is_wet() and is_just_ticked { result }
   }
 
   // It's damp exactly if something wet was used or ticked, with no dry check since.

@@ -61,5 +61,5 @@ test "what's ticked late counts as just used, for as long as it's ticked" {
   history.intake.tried = [:vinegar, :salt]
   expect history.unrinsed() == [:salt] and not history.may_be_damp()
   history.intake.tried = [:vinegar]
-  expect history.unrinsed().is_empty() and history.just_tried().is_empty()
+  expect history.unrinsed().is_empty() and not history.may_be_damp()
 }

@@ -120,8 +120,8 @@ pub fn wishes(history: History) -> List<Treatment> {
     return if needs_dry_check(history) { rinse + ways_to_dry(history) } else { rinse }
   }
 
-  // Whatever the person has just tried comes out first, since it may be harming the cloth.
-  is_first = history.just_tried().any(tried => tried.is_product()) and not remedy.is_rinse()
+  // Whatever the person has tried comes out first, since it may be harming the cloth.
+  is_first = history.intake.tried.any(tried => history.is_on_cloth(tried)) and not remedy.is_rinse()
   if is_first { rinse + [remedy] } else { [remedy] + rinse }
 }
 

@@ -76,6 +76,30 @@ test "a product that's ticked late is rinsed out first, even if the remedy could
   expect likely_route(history)[..2] == [:rinse, history.intake.supplies[0]]
 }
 
+test "a product that was tried stays first after any step that didn't rinse it out" {
+  var history = spilled(:white_candle)
+  history.intake.tried = [:salt]
+  history.log = [
+    each(
+      Entry { treatment: :rinse, outcome: :abandoned },
+      Entry { ..failed_patch(:rinse), is_patch_excused: true },
+      did(:ice, [(:wax, :fainter)]),
+    ),
+  ]
+  expect likely_route(history)[..2] == [:rinse, :ice]
+
+  history.intake.spills = [:coffee]
+  expect likely_route(history) == [:cold_water, :air_dry]
+}
+
+test "a product that was tried is rinsed out after each of its own goes too" {
+  var history = spilled(:oil)
+  history.intake.supplies = [:dish_soap]
+  history.intake.tried = [:dish_soap]
+  expect route_when(history, :fainter)
+    == [:rinse, :dish_soap, :rinse, :dish_soap, :rinse, :dish_soap, :rinse, :air_dry]
+}
+
 test "plain wax is ironed out at once, but colored wax only after a dry check" {
   var history = spilled(:white_candle)
   history.intake.supplies = [:iron, :alcohol]
