@@ -207,3 +207,65 @@ test "a new label, fiber or spill can take the hair dryer away" {
   edit_details(tab, [topic, choice])
   expect_held_back(tab, reason)
 }
+
+test "a fiber or a warning that rules out the iron or the tumble dryer keeps the hair dryer away" {
+  (label, reason) = each<(List<Str>, Str)>(
+    (["Acetate", "Hand wash"], "can melt acetate, nylon, acrylic and elastane"),
+    (["Wool", "Dry clean"], "can shrink or roughen wool, silk and viscose"),
+    (["Cotton", "Elastane", "Machine wash warm"], "can melt acetate, nylon, acrylic and elastane"),
+    (["Cotton", "Machine wash warm", "Do not iron"], "needs a care label that allows it"),
+    (["Cotton", "Machine wash warm", "Do not tumble dry"], "needs a care label that allows it"),
+  )
+  tab = ask(["White candle"], label, supplies: ["Dish soap", "Hair dryer"])
+  soap_and_rinse(tab)
+  expect_held_back(tab, reason)
+}
+
+test "cotton that's washed by hand is still blow-dried, on the lowest heat" {
+  tab = ask(["White candle"], ["Cotton", "Hand wash"], supplies: ["Dish soap", "Hair dryer"])
+  soap_and_rinse(tab)
+  expect heading(tab) == blow_dry and tab.is_visible("Put the hair dryer on its lowest heat.")
+}
+
+fn with_the_irons_patch_changed() -> BrowserTab {
+  tab = ask(["White candle"], ["Polyester", "Machine wash warm"], supplies: [
+    "Warm iron", "Dish soap", "Hair dryer",
+  ])
+  follow(tab, "Scrape and blot")
+  follow(tab, "Warm iron, for the wax", [patch_changed])
+  tab
+}
+
+fn soap_after_iron(tab: BrowserTab) {
+  follow(tab, "Dish soap, for the wax", [patch_is_fine, "Spot: Gone"])
+  follow(tab, "Rinse out the dish soap", [patch_is_fine, rinsed])
+  expect tab.is_visible("Step 5")
+}
+
+test "a patch that the iron changed rules out both dryers, but not the warm wash" {
+  tab = with_the_irons_patch_changed()
+  soap_after_iron(tab)
+  expect_held_back(tab, "is heat, and the iron changed the test patch")
+  follow(tab, air_dry, ["Spot: Gone", no_other_mark])
+  expect heading(tab) == "It’s out. Now wash it."
+  expect tab.texts(css(".directions li")) == [
+    "Machine wash warm, no hotter than the label says, with a mild detergent that has no enzymes or bleach. Rinse well.",
+    "Lay it flat to dry in the air. Don’t tumble dry it.",
+    "Don’t iron it.",
+  ]
+}
+
+test "both dryers come back once the iron's patch is unticked, or that answer is fixed" {
+  tab = with_the_irons_patch_changed()
+  if each(false, true) {
+    for name in ["Fix last answers", "No, none"] { tab.click(name) }
+    follow(tab, "Warm iron, for the wax", [patch_is_fine, "Spot: No change"])
+    soap_after_iron(tab)
+  } else {
+    soap_after_iron(tab)
+    edit_details(tab, ["3. Tried", "Warm iron changed a test patch"])
+  }
+
+  follow(tab, blow_dry, ["Spot: Gone", no_other_mark])
+  expect tab.is_visible("Check the spot once more. If it’s clear, tumble dry on low.")
+}
