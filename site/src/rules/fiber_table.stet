@@ -37,6 +37,12 @@ claim every treatment: Treatment {
   }
 }
 
+// The hair dryer is forbidden for just the fibers that are spared the iron or the tumble dryer.
+claim every fiber: Fiber {
+  (ban(:hair_dryer, fiber) is none)
+    == (ban(:iron, fiber) is none and ban(:tumble_dry, fiber) is none)
+}
+
 // A fiber that may be wetted may also be rinsed.
 claim every treatment: Treatment {
   every fiber: Fiber {

@@ -1,7 +1,7 @@
 // Chooses the next step. The planner only wishes for steps, and `hazard` has the last word.
 import ./history { Entry, History }
 import ./precautions {
-  can_be_rinsed, changed_a_patch, has_dried, has_fit_target, is_gentle_enough,
+  can_be_rinsed, can_take_dry_heat, changed_a_patch, has_dried, has_fit_target, is_gentle_enough,
   holds_bleach_for_good, is_rinsed_clean, is_safe, was_last_seen_gone,
 }
 import ./promises { is_described, reports_on }
@@ -70,6 +70,9 @@ pub fn next_step(history: History) -> Treatment? {
   claim if result == :air_dry and history.may_be_damp() {
     not (history.intake.supplies.has(:hair_dryer) and is_safe(history, :hair_dryer))
   }
+
+  // Cloth that has to be spared the iron or the tumble dryer is never blow-dried.
+  claim if result == :hair_dryer { can_take_dry_heat(history) }
 
   // A product that the person tried comes out before any other step, if it can be rinsed.
   claim every tried in history.intake.tried {

@@ -21,9 +21,12 @@ pub spec fn is_safe(history: History, next: Treatment) -> Bool {
     and (if next is :cornstarch | :iron { has_dried(history.log) })
 }
 
-// Nothing is used again after it has changed a test patch, and nothing wet after water has.
+// Nothing is used again after it has changed a test patch, nothing wet after water has, and neither
+// dryer after the iron has.
 pub spec fn respects_patches(history: History, next: Treatment) -> Bool {
-  not changed_a_patch(history, next) and not (next.is_wet() and water_changed_a_patch(history))
+  not changed_a_patch(history, next)
+    and not (next.is_wet() and water_changed_a_patch(history))
+    and not (next is :hair_dryer | :tumble_dry and changed_a_patch(history, :iron))
 }
 
 pub spec fn water_changed_a_patch(history: History) -> Bool {
@@ -114,10 +117,21 @@ pub spec fn obeys_label(garment: Garment, next: Treatment) -> Bool {
   not is_ruled_out and every warning in garment.warnings {
     match warning {
       :no_bleach => not is_bleach
-      :no_tumble => next != :tumble_dry
-      :no_iron => next != :iron
+      :no_tumble => next is not :tumble_dry | :hair_dryer
+      :no_iron => next is not :iron | :hair_dryer
     }
   }
+}
+
+// No fiber, warning or changed patch rules out the iron or the tumble dryer. Any two changed
+// patches rule out both.
+pub spec fn can_take_dry_heat(history: History) -> Bool {
+  garment = history.intake.garment
+  garment.fibers.all(fiber => ban(:iron, fiber) is none and ban(:tumble_dry, fiber) is none)
+    and not garment.warnings.has(:no_iron)
+    and not garment.warnings.has(:no_tumble)
+    and not changed_a_patch(history, :iron)
+    and history.failed_patches().size < 2
 }
 
 // A rinse has followed every product.
