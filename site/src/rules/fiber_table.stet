@@ -18,7 +18,8 @@ pub table ban(treatment: Treatment, fiber: Fiber) -> Str? {
   :peroxide                               | :silk or :nylon                  => "yellows silk and nylon"
   :oxygen_bleach                          | :wool or :silk                   => "eats into wool and silk"
   :oxygen_bleach                          | :viscose or :acetate             => "weakens viscose and acetate as they soak"
-  :iron                                   | :acetate or :nylon or :acrylic or :elastane => "can melt acetate, nylon, acrylic and elastane"
+  :iron or :hair_dryer                    | :acetate or :nylon or :acrylic or :elastane => "can melt acetate, nylon, acrylic and elastane"
+  :hair_dryer                             | :wool or :silk or :viscose       => "can shrink or roughen wool, silk and viscose"
   :cold_wash or :warm_wash or :tumble_dry | :wool                            => "shrinks and felts wool"
   :cold_wash or :warm_wash or :tumble_dry | :silk or :acetate                => "chafes and creases silk and acetate"
   :warm_wash or :tumble_dry               | :viscose                         => "shrinks viscose"

@@ -31,6 +31,10 @@ test "each fiber is spared the washing and drying that harm it" {
   }
 }
 
+test "only cotton, linen and polyester can take the hair dryer" {
+  expect Fiber.all.filter(fiber => ban(:hair_dryer, fiber) is none) == [:cotton, :linen, :polyester]
+}
+
 test "a blend goes by its most delicate fiber" {
   expect first_ban(:acetone, [:cotton, :polyester]) is none
   expect first_ban(:acetone, [:cotton, :polyester, :acetate]) == "dissolves acetate"

@@ -14,6 +14,7 @@ pub type Hazard =
   | bleaches_color
   | failed_patch
   | water_failed_patch
+  | iron_failed_patch
   | reacts_with_chlorine
   | would_set(Part)
   | unknown_mark
@@ -53,6 +54,10 @@ pub fn hazard(history: History, next: Treatment) -> Hazard? {
   if next == :peroxide and intake.garment.shade != :white { return :bleaches_color }
   if history.has_failed_patch(next) { return :failed_patch }
   if next.is_wet() and runs_in_water(history) { return :water_failed_patch }
+  if next is :hair_dryer | :tumble_dry and history.has_failed_patch(:iron) {
+    return :iron_failed_patch
+  }
+
   if next.reacts_with_chlorine() and intake.tried.has(:chlorine_bleach) {
     return :reacts_with_chlorine
   }
@@ -77,6 +82,8 @@ fn label_allows(garment: Garment, next: Treatment) -> Bool {
       care.is_washable() and not warnings.has(:no_bleach)
     :iron => care is not :dry_clean_only | :no_label and not warnings.has(:no_iron)
     :hair_dryer => care is not :dry_clean_only | :no_label
+      and not warnings.has(:no_iron)
+      and not warnings.has(:no_tumble)
     :hand_wash => care.is_washable() or (care == :no_label and is_sturdy(garment))
     :cold_wash => care is :machine_warm | :machine_cold
     :warm_wash | :hot_water => care == :machine_warm

@@ -7,9 +7,9 @@ test "the table puts the garment's fibers first, and explains a cross" with test
   expect tab.texts(css("thead th"))[..3] == ["Treatment", "Acetate", "Cotton"]
   expect tab.texts(css("tbody tr:has(.own-fiber .banned) > :first-child")) == [
     "Warm iron", "White vinegar", "Rubbing alcohol", "Ammonia", "Acetone", "Oxygen bleach",
-    "Cold machine wash", "Warm machine wash", "Tumble dryer",
+    "Hair dryer", "Cold machine wash", "Warm machine wash", "Tumble dryer",
   ]
-  expect tab.count(css(".own-fiber .allowed")) == 12
+  expect tab.count(css(".own-fiber .allowed")) == 11
   tab.click("No acetone on acetate")
   expect tab.is_visible("Acetone dissolves acetate.")
   tab.press("escape")

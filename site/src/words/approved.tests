@@ -124,6 +124,7 @@ fn approved_directions(history: History, step: Treatment) -> List<Text> {
     ]
     :hair_dryer => [
       "Lay the spot on a dry towel.",
+      "Put the hair dryer on its lowest heat.",
       "Keep the hair dryer moving a hand’s width away, until the cloth is quite dry.",
       "Look at the spot in daylight from several angles, and feel it.",
     ]

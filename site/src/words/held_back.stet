@@ -62,6 +62,7 @@ fn explain(obstacle: Hazard) -> Text? {
     :bleaches_color => "could bleach anything but white"
     :failed_patch => "changed the test patch"
     :water_failed_patch => "is a liquid, and even water changed the test patch"
+    :iron_failed_patch => "is heat, and the iron changed the test patch"
     :reacts_with_chlorine => "can react dangerously with the chlorine bleach that was tried"
     :would_set(part) => "would set any {part_names([part])} that’s left"
     :unknown_mark => "could set an unknown mark"

@@ -25,7 +25,7 @@ table own_words(treatment: Treatment) -> List<Str> {
   :warm_wash       => ["detergent", "machine", "warm"]
   :iron            => ["iron", "warm", "heat"]
   :tumble_dry      => ["tumble", "dryer"]
-  :hair_dryer      => ["hair", "dryer", "blow"]
+  :hair_dryer      => ["hair", "dryer", "blow", "heat"]
   :hot_water       => ["hot", "boil", "kettle", "steam", "tepid"]
 }
 

@@ -186,6 +186,7 @@ fn method(step: Treatment, is_washable: Bool, has_detergent: Bool) -> List<Text>
     ]
     :hair_dryer => [
       "Lay the spot on a dry towel.",
+      "Put the hair dryer on its lowest heat.",
       "Keep the hair dryer moving a hand’s width away, until the cloth is quite dry.",
       look,
     ]
