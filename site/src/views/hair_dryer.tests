@@ -1,8 +1,8 @@
 // Drying the spot with a hair dryer.
 import test_tabs { BrowserTab, css, open_tab, wait }
 import ./person {
-  ask, blotted, copied_note, edit_details, finish_details, follow, heading, no_other_mark,
-  patch_changed, patch_is_fine, rinsed,
+  ask, blotted, copied_note, edit_details, finish_details, follow, heading, no_other_mark, no_heat,
+  patch_changed, patch_is_fine, rinsed, used_heat,
 }
 
 with test_tabs
@@ -130,6 +130,22 @@ test "an earlier version's air drying keeps its name when the hair dryer is tick
   tab.click("Fix last answers")
   follow(tab, air_dry, ["Spot: Gone", no_other_mark])
   expect tab.texts(css(".done"))[3..] == ["Air drying spot gone"]
+}
+
+test "the note names a hair dryer that was used before stopping" {
+  tab = at_blow_drying()
+  tab.click("Stop here")
+  expect tab.is_visible("Have you used the hair dryer on the garment in this step?")
+  tab.click(used_heat)
+  expect copied_note(tab).contains("  Rinse\n  Hair dryer: started but not finished\nPlease:")
+}
+
+test "a hair dryer that was used and then skipped is listed, and has dried nothing" {
+  tab = at_blow_drying()
+  for name in ["Skip this one", used_heat] { tab.click(name) }
+  expect tab.texts(css(".done"))[3..] == ["Hair dryer started but not finished"]
+  expect heading(tab) == air_dry and tab.is_visible("Step 5")
+  expect tab.texts(css(".comparison")) == ["Compare it with the original stain."]
 }
 
 test "a blow-drying that's stopped at another mark is recorded as one" {

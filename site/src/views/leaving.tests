@@ -5,7 +5,8 @@ import ../rules/samples { did }
 import ../rules/treatments { Treatment, steps, supplies }
 import ./detour_buttons { Detour }
 import ./person {
-  blotted, finish_details, follow, heading, patch_changed, patch_is_fine, rinsed, whole_spot,
+  blotted, copied_note, edit_details, finish_details, follow, heading, patch_changed, patch_is_fine,
+  rinsed, whole_spot,
 }
 import ./step_card { leading_to, opened_at }
 
@@ -58,6 +59,16 @@ test "a fix asks again about a product that may have been begun since it was ope
   expect first.count(css("[role=timer]")) == 1
   for name in ["Continue", answer] { second.click(name) }
   expect heading(first) == next and heading(second) == next
+}
+
+test "the note names an iron that was left halfway for an edit" {
+  tab = blotted("White candle", ["Warm iron"])
+  for name in [patch_is_fine, "Spot: Fainter"] { tab.click(name) }
+  edit_details(tab, ["Gravy"])
+  expect heading(tab) == "Cold water, for the protein" and tab.is_visible("Step 3")
+  for name in ["Stop here", "No, none"] { tab.click(name) }
+  expect copied_note(tab)
+    .contains("Steps taken:\n  Scrape and blot\n  Warm iron: started but not finished\nPlease:")
 }
 
 test "a tab that has missed a changed patch can't lose it" {

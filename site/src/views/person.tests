@@ -28,6 +28,8 @@ pub const patch_is_fine = "No, it’s the same"
 pub const patch_changed = "Yes, it changed"
 pub const rinsed = "No suds, powder or smell are left"
 pub const no_other_mark = "Any other mark: No"
+pub const used_heat = "Yes, I used it"
+pub const no_heat = "No, I didn’t"
 pub const by_part = "Answer part by part"
 pub const whole_spot = "Answer for the whole spot"
 
