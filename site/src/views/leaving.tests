@@ -5,8 +5,8 @@ import ../rules/samples { did }
 import ../rules/treatments { Treatment, steps, supplies }
 import ./detour_buttons { Detour }
 import ./person {
-  blotted, copied_note, edit_details, finish_details, follow, heading, patch_changed, patch_is_fine,
-  rinsed, whole_spot,
+  blotted, copied_note, edit_details, finish_details, follow, heading, no_heat, used_heat,
+  patch_changed, patch_is_fine, rinsed, whole_spot,
 }
 import ./step_card { leading_to, opened_at }
 
@@ -106,9 +106,9 @@ fn press_if_shown(tab: BrowserTab, names: [Str]) {
   }
 }
 
-// Presses `reports` on the step in one tab, and leaves it from another. Returns what that has added
-// to the list of steps.
-fn listed_after(step: Treatment, reports: [Str], exit: Exit) -> List<Text> {
+// Presses `reports` on the step in one tab, and leaves it from another, which has to ask whether it
+// was begun exactly if there's a `reply`. Returns what that has added to the list of steps.
+fn listed_after(step: Treatment, reports: [Str], exit: Exit, reply: Str? = none) -> List<Text> {
   var history = leading_to(step)
   history.log.push(did(:ice))  // This gives a fix something to ask about.
   history.is_stopped = exit == :button(:resume)
@@ -117,7 +117,7 @@ fn listed_after(step: Treatment, reports: [Str], exit: Exit) -> List<Text> {
 
   if exit == :open_fix {
     second.click("Fix last answers")
-    press_if_shown(second, ["No, none"])
+    press_if_shown(second, ["No, none", no_heat])
   }
 
   for name in reports { first.click(name) }
@@ -129,6 +129,8 @@ fn listed_after(step: Treatment, reports: [Str], exit: Exit) -> List<Text> {
     }
   }
 
+  if reply is some(name) { second.click(name) }
+  expect second.count(css("dialog")) == 0
   if exit == :button(:reopen) { finish_details(second, ["Tomato sauce"]) }
   steps_listed(first)[history.log.size..]
 }
@@ -153,4 +155,27 @@ test "another mark keeps heat away, however its dry check is left" {
 test "a dry check with no other mark isn't listed until it's finished" {
   (step, exit) = each(exits_from([:air_dry]))
   expect listed_after(step, ["Any other mark: No"], exit) == []
+}
+
+fn hot_steps() -> List<Treatment> { steps.filter(step => step.is_hot) }
+
+test "any heat is listed exactly if it was used, however its step is left" {
+  (step, exit) = each(exits_from(hot_steps()))
+  was_used = each(true, false)
+  listed =
+    listed_after(step, ["Spot: Fainter"], exit, reply: if was_used { used_heat } else { no_heat })
+  expect listed == if was_used { ["{step.label} started but not finished"] } else { [] }
+}
+
+test "an answer about the iron's patch shows that it was used, however it's left" {
+  (step, exit) = each(exits_from([:iron]))
+  expect listed_after(step, [patch_is_fine], exit) == ["Warm iron started but not finished"]
+}
+
+test "another mark at a blow-drying counts, under the way that the cloth was really dried" {
+  (step, exit) = each(exits_from([:hair_dryer]))
+  (reply, name) = each((used_heat, "Hair dryer"), (no_heat, "Air drying"))
+  expect listed_after(step, ["Any other mark: Yes"], exit, reply: reply)
+    == ["{name} started but not finished"]
+  expect open_tab("/").texts(css(".parts li")).last() == "Unknown mark may remain"
 }
