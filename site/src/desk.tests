@@ -3,8 +3,8 @@ import test_tabs { BrowserTab, css, open_tab, role }
 import ./rules/samples { Reply, answer, did, failed_patch, spilled }
 import ./rules/stains { Spill }
 import ./views/person {
-  ask, blotted, copied_note, edit_details, finish_details, follow, heading, no_other_mark,
-  patch_changed, patch_is_fine, rinsed,
+  ask, blotted, copied_note, edit_details, finish_details, follow, heading, no_heat, no_other_mark,
+  patch_changed, patch_is_fine, press_if_shown, rinsed,
 }
 
 with test_tabs
@@ -332,7 +332,7 @@ test "wherever the work has got to, an edit that changes nothing leaves the whol
   tab.store(:local, "stain", json.encode(Saved { history }))
   before = tab.screen()
   tab.click("Edit details")
-  if tab.is_visible("No, none") { tab.click("No, none") }
+  press_if_shown(tab, ["No, none", no_heat])
   if reloads { tab.reload() }
   finish_details(tab)
   expect tab.screen() == before

@@ -12,10 +12,12 @@ pub fn before_step(history: History, at: Size) -> History {
   History { intake: replaced.first() else history.intake, log: history.log[..at] }
 }
 
-// Whether a step has to be recorded if it's left halfway, since its product would need a rinse or
-// its water would have to dry. Half a rinse adds nothing to cloth that's damp already.
+// Whether a step has to be recorded if it's left halfway, since its product would need a rinse, its
+// water would have to dry, or a cleaner has to hear of its heat. Half a rinse adds nothing to cloth
+// that's damp already.
 pub fn counts_once_begun(history: History, step: Treatment) -> Bool {
-  if step == :rinse { not history.may_be_damp() } else { step.is_product() or step.is_wet() }
+  if step == :rinse { return not history.may_be_damp() }
+  step.is_product() or step.is_wet() or step.is_hot
 }
 
 // An answer about the patch shows that a step was begun, and without one the person is asked.
@@ -36,9 +38,10 @@ pub fn left_halfway(
   var after = copy history
   if answers.has_patch_changed == true {
     after.log.push(Entry { ..unfinished, outcome: :patch_changed })
-  } else if (is_begun and counts_once_begun(history, step))
-      or answers.other_mark is some(:yes | :unsure) {
+  } else if is_begun and counts_once_begun(history, step) {
     after.log.push(unfinished)
+  } else if answers.other_mark is some(:yes | :unsure) {
+    after.log.push(Entry { ..unfinished, treatment: :air_dry })
   }
 
   after

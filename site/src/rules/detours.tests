@@ -62,7 +62,12 @@ test "any mix of steps and edits keeps the answers, and the advice stays safe" (
           entry = reply.entry(history, step)
           history.log.push(entry)
           cloth.take_step(step, entry.outcome)
-          if step is :air_dry | :hair_dryer { cloth.has_unknown_mark = reply.other_mark != :no }
+
+          // A check that wasn't finished can raise a doubt, but can't settle one.
+          if step is :air_dry | :hair_dryer
+              and (entry.outcome is :done(_) or reply.other_mark != :no) {
+            cloth.has_unknown_mark = reply.other_mark != :no
+          }
         }
 
         draft = reopened(history)

@@ -28,8 +28,9 @@ pub fn failed_patch(treatment: Treatment) -> Entry { Entry { treatment, outcome:
 pub data Reply { spot: Trace?, traces: List<Trace>, luck: u8, other_mark: OtherMark }
 
 pub fn Reply.entry(self, history: History, step: Treatment) -> Entry {
-  if counts_once_begun(history, step) and @luck % 8 == 6 {
-    return Entry { treatment: step, outcome: :abandoned }
+  other_mark: OtherMark? = if step.is_drying() { @other_mark } else { none }
+  if (counts_once_begun(history, step) or step.is_drying()) and @luck % 8 == 6 {
+    return Entry { treatment: step, outcome: :abandoned, other_mark }
   }
 
   answers = Answers {
@@ -37,7 +38,7 @@ pub fn Reply.entry(self, history: History, step: Treatment) -> Entry {
     is_rinsed_clear: true,
     spot: @spot,
     traces: Map.of(Part.all, part => (part, @traces.get(Int(part)) else Trace.gone)),
-    other_mark: if step.is_drying() { @other_mark } else { none },
+    other_mark,
   }
 
   answers.entry(history, step) else panic("every question was answered")

@@ -25,7 +25,7 @@ fn is_offered(detour: Detour, history: History) -> Bool {
   }
 }
 
-// The step's product or water may be on the cloth already, so the person may have to be asked.
+// The step's product, water or heat may have reached the cloth, so the person may have to be asked.
 pub view DetourButtons(history: History, answers: Answers = Answers {}, on.turn: Detour) {
   var waiting: Detour? = none
   live step = next_step(history)

@@ -1,6 +1,6 @@
 import test_tabs { BrowserTab, css }
 import ./person {
-  ask, edit_details, follow, heading, no_other_mark, patch_changed, patch_is_fine, rinsed,
+  ask, edit_details, follow, heading, no_heat, no_other_mark, patch_changed, patch_is_fine, rinsed,
 }
 
 with test_tabs
@@ -105,7 +105,7 @@ test "fixing the iron's answers doesn't say how to iron blood and nylon that wer
   expect advice.all(words => tab.screen().contains(words))
   follow(tab, "Warm iron, for the wax", [patch_is_fine, "Wax: Fainter"])
 
-  edit_details(tab, ["Blood", "2. Label", "Nylon"])
+  edit_details(tab, [no_heat, "Blood", "2. Label", "Nylon"])
   for name in ["Fix last answers", "No, none"] { tab.click(name) }
   expect advice.filter(words => tab.screen().contains(words)) == []
   follow(tab, "Warm iron, for the wax", [patch_is_fine, "Wax: Gone"])

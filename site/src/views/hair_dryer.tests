@@ -68,7 +68,7 @@ test "skipping the hair dryer unticks it, and leaves the cloth to dry in the air
   tab.click("Count down 10 minutes")
   wait(30.5s)
   expect tab.texts(css("[role=timer]")) == ["9:30"]
-  tab.click("Skip this one")
+  for name in ["Skip this one", no_heat] { tab.click(name) }
   expect tab.is_visible("Step 4") and tab.count(css("[role=timer]")) == 0
   expect not tab.screen().contains("Count down")
   expect plan_time(tab) == "About 5 minutes, and 1 drying, which takes hours."
@@ -148,9 +148,25 @@ test "a hair dryer that was used and then skipped is listed, and has dried nothi
   expect tab.texts(css(".comparison")) == ["Compare it with the original stain."]
 }
 
+test "a hair dryer that was used stays listed when an edit takes it away, or is canceled" {
+  tab = at_blow_drying()
+  for name in ["Edit details", used_heat, "2. Label", "Unknown"] { tab.click(name) }
+  is_canceled = each(false, true)
+  if is_canceled { tab.click("Cancel") } else { finish_details(tab) }
+  expect heading(tab) == if is_canceled { blow_dry } else { air_dry }
+  expect tab.texts(css(".done"))[3..] == ["Hair dryer started but not finished"]
+}
+
+test "a canceled edit returns to a blow-drying that wasn't begun, with its other mark" {
+  tab = at_blow_drying()
+  for name in ["Any other mark: Yes", "Edit details", no_heat, "Cancel"] { tab.click(name) }
+  expect heading(tab) == blow_dry and tab.is_visible("Step 4")
+  expect tab.is_checked("Any other mark: Yes")
+}
+
 test "a blow-drying that's stopped at another mark is recorded as one" {
   tab = at_blow_drying()
-  for name in ["Any other mark: Yes", "Stop here"] { tab.click(name) }
+  for name in ["Any other mark: Yes", "Stop here", used_heat] { tab.click(name) }
   expect copied_note(tab).contains("  Hair dryer: started but not finished\n")
   tab.click("Keep trying")
   expect heading(tab) == air_dry
@@ -220,7 +236,7 @@ test "a new label, fiber or spill can take the hair dryer away" {
   )
   tab = white_candle(["Hair dryer"], tried: ["Cold water"])
   expect heading(tab) == blow_dry
-  edit_details(tab, [topic, choice])
+  edit_details(tab, [no_heat, topic, choice])
   expect_held_back(tab, reason)
 }
 

@@ -5,8 +5,8 @@ import ../rules/samples { did }
 import ../rules/treatments { Treatment, steps, supplies }
 import ./detour_buttons { Detour }
 import ./person {
-  blotted, copied_note, edit_details, finish_details, follow, heading, no_heat, used_heat,
-  patch_changed, patch_is_fine, rinsed, whole_spot,
+  blotted, copied_note, edit_details, finish_details, follow, heading, no_heat, patch_changed,
+  patch_is_fine, press_if_shown, rinsed, used_heat, whole_spot,
 }
 import ./step_card { leading_to, opened_at }
 
@@ -98,12 +98,6 @@ fn exits_from(left: [Treatment]) -> List<(Treatment, Exit)> {
 
     (offered.map(detour => Exit.button(detour)) + [:open_fix]).map(exit => (step, exit))
   })
-}
-
-fn press_if_shown(tab: BrowserTab, names: [Str]) {
-  for name in names {
-    if tab.is_visible(name) { tab.click(name) }
-  }
 }
 
 // Presses `reports` on the step in one tab, and leaves it from another, which has to ask whether it

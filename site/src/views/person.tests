@@ -59,6 +59,12 @@ pub fn follow(tab: BrowserTab, step: Str, answers: [Str] = []) {
   tab.click("Continue")
 }
 
+pub fn press_if_shown(tab: BrowserTab, names: [Str]) {
+  for name in names {
+    if tab.is_visible(name) { tab.click(name) }
+  }
+}
+
 // Presses these in the opening questions, and then asks for advice.
 pub fn finish_details(tab: BrowserTab, presses: [Str] = []) {
   for name in presses { tab.click(name) }

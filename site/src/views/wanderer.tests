@@ -9,7 +9,8 @@ import ../rules/stains { Part, Spill, parts_in }
 import ../rules/treatments { Treatment, supplies }
 import ../words/steps { patch_test, preparation, reason }
 import ./person {
-  ask, by_part, finish_details, heading, patch_changed, patch_is_fine, rinsed, whole_spot,
+  ask, by_part, finish_details, heading, no_heat, patch_changed, patch_is_fine, press_if_shown,
+  rinsed, used_heat, whole_spot,
 }
 
 with test_tabs
@@ -118,7 +119,7 @@ fn Cloth.take_step(edit self, tab: BrowserTab, step: Treatment, edit dice: rando
   if step.is_product() and dice.below(2) == 0 { @leave(tab, "Edit details", edit dice) }
 }
 
-// Presses a detour's button, perhaps with the step's product already on the cloth.
+// Presses a detour's button, perhaps with the step's product or heat already used.
 fn Cloth.leave(edit self, tab: BrowserTab, detour: Str, edit dice: random.Rng) {
   if not tab.is_visible(detour) { return }
   has_begun = dice.below(2) == 0
@@ -128,10 +129,10 @@ fn Cloth.leave(edit self, tab: BrowserTab, detour: Str, edit dice: random.Rng) {
     if dice.below(2) == 0 { tab.click(patch_is_fine) }
   }
 
+  if has_begun and step_shown(tab) == :hair_dryer { @dryings.push("Hair dryer") }
   tab.click(detour)
-  if tab.is_visible("No, none") {
-    tab.click(if has_begun { "Yes, some has" } else { "No, none" })
-  }
+  replies: List<Str> = if has_begun { ["Yes, some has", used_heat] } else { ["No, none", no_heat] }
+  press_if_shown(tab, replies)
 
   for step in instructions_shown(tab) { @expect_safe(step) }
   if detour == "Fix last answers" { @answer(tab, edit dice) }
