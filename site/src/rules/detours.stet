@@ -1,7 +1,8 @@
 // The ways in which a person can leave the advice. What's been done to cloth can't be undone, so
 // none of them forgets a product that has been used.
 import ./history { Entry, History, Intake }
-import ./promises { has_rinse_from }
+import ./precautions { changed_a_patch }
+import ./promises { has_rinse_from, leaves_unknown_mark }
 import ./questions { Answers, asked_parts, asks_about_patch }
 import ./stains { Part, parts_in, parts_of }
 import ./treatments { Treatment }
@@ -33,6 +34,46 @@ pub fn left_halfway(
   answers: Answers,
   says_begun: Bool = false,
 ) -> History {
+  // Nothing that was reported is lost: a product, a changed patch, a use of heat or another mark.
+  spec was_used = says_begun or answers.has_patch_changed is not none
+  spec has_mark = answers.other_mark is some(:yes | :unsure)
+  claim if was_used and step.is_product() { result.is_on_cloth(step) }
+  claim if answers.has_patch_changed == true { changed_a_patch(result, step) }
+  claim if was_used and step.is_hot { result.times_used(step) == history.times_used(step) + 1 }
+  claim if has_mark { leaves_unknown_mark(result.log) }
+
+  // Nor is anything made up. A step that wasn't used leaves only its mark, as an air drying.
+  claim if not was_used {
+    result.log
+      == if has_mark {
+        history.log
+          + [Entry { treatment: :air_dry, outcome: :abandoned, other_mark: answers.other_mark }]
+      } else {
+        history.log
+      }
+  }
+
+  claim if answers.has_patch_changed != true {
+    every treatment: Treatment {
+      changed_a_patch(result, treatment) == changed_a_patch(history, treatment)
+    }
+  }
+
+  // All that was recorded stays, and the step rinses nothing, dries nothing and uses up no go.
+  claim result == History { ..history, log: result.log } and result.log.size >= history.log.size
+  claim every at, entry in result.log {
+    if at < history.log.size { entry == history.log[at] } else { entry.outcome is not :done(_) }
+  }
+
+  claim every product: Treatment {
+    if history.is_on_cloth(product) { result.is_on_cloth(product) }
+  }
+
+  claim if history.may_be_damp() { result.may_be_damp() }
+  claim every remedy: Treatment {
+    result.finished_goes(remedy) == history.finished_goes(remedy)
+  }
+
   is_begun = says_begun or answers.has_patch_changed is not none
   unfinished = Entry { treatment: step, outcome: :abandoned, other_mark: answers.other_mark }
   var after = copy history
