@@ -42,7 +42,6 @@ fn Saved.move_to(edit self, next: History) {
   @before_edit = none
 }
 
-// Another version of the page may have proposed a different step, and its answers don't count.
 fn Saved.progress_with(self, step: Treatment) -> Progress {
   if @progress is some(progress) and progress.step == step { return progress }
   Progress { step }
@@ -54,10 +53,23 @@ fn Saved.with_step_left(self, history: History, says_begun: Bool = false) -> His
   detours.left_halfway(history, step, @progress_with(step).answers, says_begun: says_begun)
 }
 
+// Another version of the page may have been at a step that this one doesn't advise, or have left
+// one for an edit. What was reported of that step still counts.
+fn Saved.record_stray_progress(edit self) {
+  progress = copy (@progress else return)
+  if @history is some(history) and next_step(history) == progress.step { return }
+  edit work = if @history is none { @set_aside } else { @history }
+  left = work.map(history => detours.left_halfway(history, progress.step, progress.answers))
+  if left == work { return }
+  work = left
+  @progress = none
+}
+
 fn read_saved(text: Str) -> Saved? {
   var saved = try json.try_decode<Saved>(text)
   if edit saved.history is some(history) { detours.mark_removed_spills(edit history) }
   if edit saved.set_aside is some(history) { detours.mark_removed_spills(edit history) }
+  saved.record_stray_progress()
   saved
 }
 

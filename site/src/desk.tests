@@ -244,6 +244,40 @@ test "unsent answers count only for the step that they were saved with" {
   expect tab.is_checked(patch_is_fine) == (step == :cold_water)
 }
 
+test "what an earlier version's step had reported counts, even if that step isn't advised now" {
+  var history = spilled(:white_candle, [:acetate], care: :hand_wash)
+  history.intake.supplies = []
+  history.log = [did(:rinse)]
+  (step, answers, listed) = each(
+    (Treatment.ice, Answers { has_patch_changed: true }, "Ice the test patch changed"),
+    (
+      Treatment.dish_soap,
+      Answers { has_patch_changed: false },
+      "Dish soap started but not finished",
+    ),
+    (Treatment.hair_dryer, Answers { other_mark: :yes }, "Air drying started but not finished"),
+  )
+  tab = open_tab("/")
+  tab.store(:local, "stain", json.encode(Saved { history, progress: Progress { step, answers } }))
+  press_if_shown(tab, ["Spot: Gone", rinsed])
+  tab.reload()
+  expect tab.texts(css(".done")) == ["Rinse", listed] and tab.count(css("input:checked")) == 1
+}
+
+test "another mark counts after an edit that an earlier version began" {
+  history = History { ..spilled(:white_candle), log: [did(:rinse)] }
+  progress = Progress { step: :air_dry, answers: Answers { other_mark: :yes } }
+  tab = open_tab("/")
+  tab.store(:local, "stain", json.encode(Saved {
+    draft: history.intake,
+    set_aside: history,
+    progress,
+  }))
+
+  finish_details(tab, ["4. Supplies", "Ice"])
+  expect tab.texts(css(".done")) == ["Rinse", "Air drying started but not finished"]
+}
+
 test "no example is offered in place of a stain that's being edited" {
   tab = coffee_that_came_out()
   for name in ["Edit details", role(:button, "Black coffee")] { tab.click(name) }
