@@ -11,14 +11,13 @@ It's written in Stet, whose pages are experimental, and has only been tried in C
 
 ## Open questions for the owner
 
-- **Should the hair dryer be used on a stain that heat would set?** The ticket asks for it at every dry check of damp cloth, but SPEC.md says that heat is never advised while such a part may remain. The page keeps SPEC.md's rule. Every spill but a white candle has such a part, so most dryings still take hours. Cool air alone might serve for those, but the ticket doesn't ask for it, and not every hair dryer has it.
-- **Should more garments be spared the hair dryer?** The fiber table's rules were left as they were, so it's forbidden only for leather and an unknown fiber. "Do not iron" and "Do not tumble dry" don't rule it out.
+- **Should a tried product be rinsed between its own goes?** Rule 16 is taken at its word. So if dish soap is ticked under "Tried", and the page later advises it, each go is followed by a rinse. For cornstarch, that also means a drying before the next go. The other reading is that only your own earlier use has to come out first.
 
 ## The owner's rules
 
 1. **An unknown mark.** Every dry check also asks "Any other mark?". After "Yes" or "Can’t tell", an unknown mark may remain until a later dry check says "No". Taking a spill away once a step is recorded leaves the same doubt, and the page then asks for a dry check when it has no remedy to offer, unless you've stopped. While the doubt lasts, no heat is advised, the stain isn't out, and the note lists the mark and asks for no heat. No remedy is chosen for it. A dry check that was saved before the page asked this counts as "No".
 2. **Chlorine bleach.** While it's unrinsed, every step and ending has a warning. That names any unrinsed product which may never follow it, and says that they can give off poisonous fumes. If the bleach can't be rinsed out, the work ends at once, with the note, that reason and no supply to fetch.
-3. **A step that's left halfway.** Cold water is asked about and recorded as a product is, and leaves the cloth damp. No unfinished step uses up one of a remedy's three goes.
+3. **Leaving a step,** in any tab, never loses a product, a changed patch, a use of heat or another mark that you've reported. [Leaving a step](#leaving-a-step) says how.
 4. **A garment with no label** keeps its hand wash. If water has passed no patch test, the washing directions begin with one, and say to go to a cleaner if it changes.
 5. **The steps don't give up early.** They never end while a safe remedy at hand could still help, unless you've stopped, two patches have changed, or chlorine bleach can't be rinsed out. If you stop, the last rinse still comes before the note.
 6. **The form** says so when a saved stain can't be read. Its search matches from the start of a word. After an example, starting over brings back your own supplies.
@@ -30,7 +29,18 @@ It's written in Stet, whose pages are experimental, and has only been tried in C
 12. **"It may be out. Wash it cold."** is the ending if the work runs out, every part that may remain was last answered "Can’t tell" at a dry check, no unknown mark may remain, and there's a wash to offer. The cold directions come before the note, with no supply to fetch.
 13. **The plan gives its time.** Each step ahead, including the one that's showing, counts five minutes plus its countdown. Each dry check of damp cloth without the hair dryer is also a drying, which takes hours.
 14. **An edit** says that your steps are kept, and "Cancel" returns with nothing changed. **The color and the garment** start unchosen, and the note leaves out what's unchosen. **The picture** shows an unknown mark.
-15. **The hair dryer** is a supply, but no remedy, and never one to fetch. With it ticked, a dry check of damp cloth is "Blow-dry the spot, then look again", with a 10-minute countdown and no patch test, wherever heat is safe. Its questions and answers are those of any dry check, so the steps come in the same order and reach the same ending. "Skip this one" unticks it. The plan, the list of steps and the note name it, and a recorded check keeps its name whatever is ticked or fixed later.
+15. **The hair dryer** is a supply, but no remedy, and never one to fetch. With it ticked, a dry check of damp cloth is "Blow-dry the spot, then look again", on its lowest heat, with a 10-minute countdown and no patch test, wherever heat is safe. There's no cool-air step. Its questions and answers are those of any dry check, so the steps come in the same order and reach the same ending. "Skip this one" unticks it. The plan, the list of steps and the note name it, and a recorded check keeps its name whatever is ticked or fixed later.
+16. **A product that you tried** comes out before any other step. While one that's ticked under "Tried" is in the cloth and can be rinsed, the next step is a rinse or cold water, however you got there.
+17. **A patch that the iron changed** rules out the hair dryer and the tumble dryer, until you untick it or fix that answer. The wash stays as it was.
+
+## Leaving a step
+
+You leave a step by skipping it, stopping, pressing "Keep trying", editing the details, or opening or finishing a fix in any tab.
+
+- **A changed patch** is always recorded.
+- **A product, cold water, the iron or the hair dryer** reads "started but not finished" if it was used. An answer about its patch shows that it was. Without one, the page asks. A fix asks again as it's finished, if the work has gone on in another tab since it was opened.
+- **"Yes" or "Can’t tell" about another mark** counts, and the check reads "started but not finished". It's named "Air drying" unless you say that you used the hair dryer.
+- **An unfinished step** rinses nothing, dries nothing, is no dry check, and uses up none of a remedy's three goes. A wet one leaves the cloth damp. Its other answers and its timer are dropped.
 
 ## When the hair dryer is held back
 
@@ -38,8 +48,9 @@ It's heat, so the rules about heat outrank rule 15. The cloth dries in the air, 
 
 - a part that heat would set hasn't been seen gone from dry cloth, or an unknown mark may remain;
 - a product can't be rinsed out;
-- the label says "dry clean only", or there's no label; or
-- the garment has leather or an unknown fiber.
+- the label says "dry clean only", "Do not iron" or "Do not tumble dry", or there's no label;
+- the garment has a fiber that's spared the iron or the tumble dryer, which is any but cotton, linen and polyester; or
+- the iron has changed a test patch.
 
 A check is recorded under the name that was showing when you answered it. So if you dry the spot in the air after all, press "Skip this one" first.
 
@@ -59,7 +70,7 @@ The owner has accepted these readings.
 - **A rinse that's left halfway** is asked about and recorded too, unless the cloth is already taken to be damp. A step that stopped at a changed patch is unfinished as well, so it costs no go if you untick that.
 - **Water has passed its patch test** once a rinse or a cold water step is finished.
 - **Two changed patches** end the remedies, but a spill that's taken away still brings its dry check. Bleach that can't be rinsed ends even that, and is the reason given even if the stain is out.
-- **A step's unsent answers and its timer** are saved and shared between tabs. They're dropped when the steps or the details change. But if you stop at a dry check after "Yes" or "Can’t tell" about another mark, that answer counts, and the check reads "started but not finished".
+- **A step's unsent answers and its timer** are saved and shared between tabs. They're dropped when the steps or the details change, except for what [leaving a step](#leaving-a-step) records.
 - **There's no advice without a spill and a fiber.** A saved stain that lacks one keeps its steps, and asks you to edit the details.
 
 ## Editing the details
@@ -69,11 +80,26 @@ The owner has accepted these readings.
 - **When an added spill landed.** So each of its parts is "still there" until you report it gone again, even one that was gone before or that you couldn't tell about. Taking a spill away drops the parts that no other spill has, leaves the rest as they are, and may leave an unknown mark.
 - **When something newly ticked under "Tried" was used.** So it counts as just used. A product needs a rinse, whatever rinses came before it, and anything wet leaves the cloth damp.
 
-A remedy that you add after the last dry check brings no new check. So if it would set a part that may remain, it goes on waiting, even though that check never asked about the part by name. If the part is gone, press "Fix last answers", then "Answer part by part", and say so.
+A remedy that you add after the last dry check brings no new check. So if it would set a part that may remain, it goes on waiting, even though that check never asked about the part by name. If the part is gone, and its spill was listed by then, press "Fix last answers", then "Answer part by part", and say so.
 
 A remedy gets no extra goes from an edit, even for a new spill. A changed patch rules its treatment out until you untick it, and its step still shows your answer. If you had stopped, you stay stopped until you press "Keep trying".
 
-"Cancel" goes back to the step as you left it, with its unsent answers and its timer. The one exception is if you answered "Yes, some has" on your way to the edit. That step stays recorded as "started but not finished", since the page mustn't forget what has touched the cloth.
+"Cancel" goes back to the step as you left it, with its unsent answers and its timer. The one exception is if you answered "Yes, some has" or "Yes, I used it" on your way to the edit. That step stays recorded as "started but not finished", since the page mustn't forget what has touched the cloth.
+
+## Known limits
+
+[REVIEWS.md](REVIEWS.md) has the steps for each.
+
+- After "Skip this one", fixing a dry check can leave out a part that it had asked about by name, which may then remain again.
+- "Gone" for each part that's asked about by name can call the stain out and allow heat, even beside "No change" for the spot.
+- Once a step is begun, opening a fix or sending an edit ends it and drops its countdown, even if you change nothing.
+- A spill that's added after the last dry check brings no new one, so a remedy that would set it can wait until the work ends.
+- The note lists all that's ticked under "Tried" as "Tried at first", even what was used later.
+- A hair dryer that you used before you came to the page can't be ticked under "Tried", so the note leaves it out.
+- A skipped supply is ticked again for the next stain, unless you've edited the details since.
+- Half a rinse of cloth that's taken to be damp isn't recorded, so if you then untick what wetted it, the iron can be advised on wet cloth.
+- Using a tried product again can't be reported in one edit, so it gets no new rinse or warning. Untick it in one edit, and tick it in the next.
+- The search takes your words as one phrase, so "candle wax" offers only "Something unknown", which has no wax. "tea" lists "Milky coffee" first.
 
 ## What's proved
 
@@ -86,10 +112,10 @@ These hold for any spill, garment, answers and edits. They cover each step that'
 1. Nothing is advised that the page's table forbids for any fiber in the garment.
 2. A product is only advised once a rinse has followed every different product that you've reported using.
 3. Heat, which includes the hair dryer, waits until every part that it would set was last reported gone at a dry check, with no spill of it added since. It also waits while an unknown mark may remain.
-4. Nothing is advised that has changed a test patch, and nothing wet if water has, unless you've unticked that.
+4. Nothing is advised that has changed a test patch, nothing wet if water has, and neither dryer if the iron has, unless you've unticked that.
 5. A treatment that's listed as setting a part waits until that part was last reported gone, on wet cloth or dry.
 6. After chlorine bleach, there's no ammonia, vinegar, alcohol, acetone, peroxide or oxygen bleach, even after a rinse.
-7. The care label and its warnings are obeyed, so a "dry clean only" garment is never wetted or heated. With no label, there's no heat, bleach or machine. Peroxide is only for whites. "Do not iron" and "Do not tumble dry" don't rule out the hair dryer.
+7. The care label and its warnings are obeyed, so a "dry clean only" garment is never wetted or heated. With no label, there's no heat, bleach or machine. Peroxide is only for whites. "Do not iron" and "Do not tumble dry" each rule out the hair dryer too.
 8. The iron, the hair dryer and the tumble dryer wait for a rinse after every product that you've reported.
 9. Cornstarch and the iron wait until drying has followed every wet step that's recorded, finished or not.
 10. A remedy is only advised if it lifts a part that doesn't look gone. A part that you can't tell about only counts if the remedy is gentle and has had no finished go.
@@ -97,30 +123,29 @@ These hold for any spill, garment, answers and edits. They cover each step that'
 ### The other rules
 
 - **The steps** use only supplies that are at hand. They don't end with a product in the cloth, unless it's leather or "dry clean only", water changed a patch, or a spill or a fiber is missing.
+- **A product that's ticked under "Tried"** is rinsed out by the next step, if it's in the cloth and can be rinsed.
 - **They don't give up early,** unless you've stopped, two patches have changed, or chlorine bleach can't be rinsed out.
   - They go on while a safe remedy at hand could help. That's one that has had fewer than three finished goes, and has a part to work on under safety rule 10. A part doesn't count if it was unchanged after that remedy, or at the next dry check.
   - They don't end until a dry check has followed the last wet step, removed spill or answer for the whole spot.
-- **The hair dryer** is only advised for damp cloth, and is never a supply to fetch. If it's ticked, a dry check of damp cloth uses it unless a safety rule forbids that. The same details and recorded answers give the same next step, ending and wash, with it or without, but for the way of drying ([drying.stet](site/src/rules/drying.stet)). That both kinds of check record the same answers for the same presses is only tested.
+- **The hair dryer** is only advised for damp cloth, and is never a supply to fetch. It's never advised where a fiber or a warning rules out the iron or the tumble dryer, after the iron has changed a patch, or after any two changed patches. If it's ticked, a dry check of damp cloth uses it unless a safety rule forbids that. The same details and recorded answers give the same next step, ending and wash, with it or without, but for the way of drying ([drying.stet](site/src/rules/drying.stet)). That both kinds of check record the same answers for the same presses is only tested.
 - **Chlorine bleach** has a warning exactly while it's unrinsed. Naming the other products in that warning is only tested. If the bleach can't be rinsed, there's no step and no supply to fetch, and it's the ending's reason.
 - **The ending** calls the stain out exactly when every part was last reported gone at a dry check, with no spill of it added since, no unknown mark may remain, and there's no bleach that can't be rinsed. "It may be out" is given exactly as the owner's rule 12 says. The choice among the other endings is only tested, such as "Now wash it" or "Tell your cleaner" for a stain that's out.
 - **The wash** is cold, with no dryer or iron, while a part or an unknown mark may remain. A garment that's labeled for a machine or hand wash gets one, if it can be rinsed, has no product left in it and has no changed patch. A wash has a patch test exactly when there's no label and water hasn't passed one. That a garment with no label gets its hand wash is only tested.
 - **The questions.** Every step with a product or the iron has a patch test, and no dry check has one. The last wash and ironing aren't steps. A dry check asks about every part that may remain, and about any other mark. Which way a step opens, and which parts are asked about by name, are only tested.
 - **The answers** to a finished step are recorded as you gave them, and the spot's answer stands for each part that wasn't asked about by name. No part is gone unless you said "Gone" of it or of the spot, and no product is rinsed out unless you said so. A part that you couldn't tell about stays so until you answer for it again, or add a spill of it.
 - **A dry check's name** is the one that was showing when you pressed "Continue", and no later fix or edit changes it. That it's how the cloth was really dried isn't proved.
+- **What's recorded of a step that's left** has each product, changed patch, use of heat and other mark in its answers. If it wasn't used, there's only that mark, under "Air drying". It changes no earlier step, rinses nothing, dries nothing and uses up no go. That each way of leaving asks its question and makes this record is only tested.
 - **Fixing an answer** changes only that step's answers, and takes no product out of the cloth.
 - **An edit** keeps every recorded step, with its answers about the patch and the stain. One that changes nothing leaves the record as it was.
   - It forgets no product unless you untick it under "Tried", which reopens with only your own ticks.
   - An added spill's parts are "still there", and no other part changes. What's newly ticked under "Tried" counts as just used.
   - It raises the doubt about an unknown mark exactly when it takes a spill away after a step, and never settles a recorded doubt.
 - **The words** of a step, and the washing directions, use no listed word for another product, or for heat or water that the treatment doesn't have.
-- **The tables.** Which parts heat sets, what else sets a part, and which treatments are hot, wet or products are each said twice, and the two agree. Whatever is forbidden for any fiber but leather is forbidden for an unknown one too.
+- **The tables.** Which parts heat sets, what else sets a part, and which treatments are hot, wet or products are each said twice, and the two agree. Whatever is forbidden for any fiber but leather is forbidden for an unknown one too. The hair dryer is forbidden for exactly the fibers that are spared the iron or the tumble dryer.
 
 ### Where the proofs stop
 
-- **The step on the screen isn't recorded yet.** Leaving it is only tested, and can change more than the rules above suggest:
-  - An edit that changes the details drops its unsent answers about the stain, even "Yes" to another mark, so heat may be advised next.
-  - A blow-drying that you've done can be left out of the note, or be recorded as "Air drying", if you edit or stop before you press "Continue". That's a bug, which is in [REVIEWS.md](REVIEWS.md).
-  - If a product's step is begun, a fix or an edit records it as "started but not finished" and drops its timer, even if you change nothing.
+- The step on the screen isn't recorded until it's finished or left, and a fix's answers only count once you press "Continue". If two tabs save within a few milliseconds, one change can be lost.
 - Writing and saving the record, and drawing the advice and its warnings, are only tested. Damaged saved text can make the steps end early, or differ with the hair dryer.
 - The proofs treat the garment as one place. That a rinse reaches wherever the next product will go is only tested, as is sponging a garment that can't be washed.
 - They take on trust which parts a remedy lifts, which parts a spill has, and the cells of the fiber table.
@@ -135,6 +160,7 @@ These hold for any spill, garment, answers and edits. They cover each step that'
 - The cells of the fiber table, and which parts each spill has.
 - All that's drawn, and the rest of the wording: the headlines, the note, why something is held back, the plan and its time, the picture, the timer, the search and the fiber table.
 - Adding your answers to the history, skipping and stopping, saving, and sharing a stain between tabs. [Two tests](site/src/views/wanderer.tests) mix steps, detours, edits and reloads. They hold each screen to the first three rules, and the list of steps to how each drying was done.
+- Leaving a step. [These tests](site/src/views/leaving.tests) leave each product, patch, dry check and use of heat from a second tab, by each button and by finishing a fix.
 - Holding on to the work while the details are open, canceling an edit, asking a fixed step's questions as they were first asked, and opening a stain that an earlier version saved.
 
 Printing has only been checked by hand, and the timer makes no sound.

@@ -1,5 +1,5 @@
 // The ways in which a person can leave the advice. What's been done to cloth can't be undone, so
-// none of them forgets a product that has been used.
+// none of them forgets a product or heat that has been used.
 import ./history { Entry, History, Intake }
 import ./precautions { changed_a_patch }
 import ./promises { has_rinse_from, leaves_unknown_mark }
