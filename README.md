@@ -9,10 +9,6 @@ It's written in Stet, whose pages are experimental, and has only been tried in C
     stet test           # runs the tests
     stet release        # writes the site to site/dist
 
-## Open questions for the owner
-
-- **Should a tried product be rinsed between its own goes?** Rule 16 is taken at its word. So if dish soap is ticked under "Tried", and the page later advises it, each go is followed by a rinse. For cornstarch, that also means a drying before the next go. The other reading is that only your own earlier use has to come out first.
-
 ## The owner's rules
 
 1. **An unknown mark.** Every dry check also asks "Any other mark?". After "Yes" or "Can’t tell", an unknown mark may remain until a later dry check says "No". Taking a spill away once a step is recorded leaves the same doubt, and the page then asks for a dry check when it has no remedy to offer, unless you've stopped. While the doubt lasts, no heat is advised, the stain isn't out, and the note lists the mark and asks for no heat. No remedy is chosen for it. A dry check that was saved before the page asked this counts as "No".
@@ -30,7 +26,7 @@ It's written in Stet, whose pages are experimental, and has only been tried in C
 13. **The plan gives its time.** Each step ahead, including the one that's showing, counts five minutes plus its countdown. Each dry check of damp cloth without the hair dryer is also a drying, which takes hours.
 14. **An edit** says that your steps are kept, and "Cancel" returns with nothing changed. **The color and the garment** start unchosen, and the note leaves out what's unchosen. **The picture** shows an unknown mark.
 15. **The hair dryer** is a supply, but no remedy, and never one to fetch. With it ticked, a dry check of damp cloth is "Blow-dry the spot, then look again", on its lowest heat, with a 10-minute countdown and no patch test, wherever heat is safe. There's no cool-air step. Its questions and answers are those of any dry check, so the steps come in the same order and reach the same ending. "Skip this one" unticks it. The plan, the list of steps and the note name it, and a recorded check keeps its name whatever is ticked or fixed later.
-16. **A product that you tried** comes out before any other step. While one that's ticked under "Tried" is in the cloth and can be rinsed, the next step is a rinse or cold water, however you got there.
+16. **A product that you tried** comes out before any other step. While one that's ticked under "Tried" is in the cloth and can be rinsed, the next step is a rinse or cold water, however you got there, even after one of its own goes.
 17. **A patch that the iron changed** rules out the hair dryer and the tumble dryer, until you untick it or fix that answer. The wash stays as it was.
 
 ## Leaving a step
@@ -100,6 +96,8 @@ A remedy gets no extra goes from an edit, even for a new spill. A changed patch 
 - Half a rinse of cloth that's taken to be damp isn't recorded, so if you then untick what wetted it, the iron can be advised on wet cloth.
 - Using a tried product again can't be reported in one edit, so it gets no new rinse or warning. Untick it in one edit, and tick it in the next.
 - The search takes your words as one phrase, so "candle wax" offers only "Something unknown", which has no wax. "tea" lists "Milky coffee" first.
+- A product that's ticked under "Tried" is rinsed out after each of its own goes, so it takes extra rinses. Cornstarch also takes an extra drying before each further go.
+- The cleaner's note names unrinsed bleach and ammonia, but doesn't warn of their fumes.
 
 ## What's proved
 
