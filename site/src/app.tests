@@ -1,5 +1,5 @@
 import test_tabs { css, open_tab }
-import ./views/person { follow, heading, patch_is_fine }
+import ./views/person { follow, heading, patch_is_fine, press_each }
 
 with test_tabs
 
@@ -34,7 +34,7 @@ test "the empty form says when a saved stain couldn't be read" {
   tab.reload()
   expect tab.texts(css(".alert, #heading")) == [notice, "What was spilled?"]
 
-  for name in ["Gravy on a wool-blend jacket", "Start over", "Forget it"] { tab.click(name) }
+  press_each(tab, ["Gravy on a wool-blend jacket", "Start over", "Forget it"])
   expect tab.count(css(".alert")) == 0
 }
 
@@ -45,7 +45,7 @@ test "answers and starting over still work when the storage fills up partway" {
   follow(tab, "Scrape and blot")
   follow(tab, "Cornstarch, for the grease", [patch_is_fine, "Grease: Gone"])
   expect heading(tab) == "Cold water, for the protein"
-  for name in ["Start over", "Forget it"] { tab.click(name) }
+  press_each(tab, ["Start over", "Forget it"])
   expect heading(tab) == "What was spilled?"
 }
 

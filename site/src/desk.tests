@@ -4,7 +4,7 @@ import ./rules/samples { Reply, answer, did, failed_patch, spilled }
 import ./rules/stains { Spill }
 import ./views/person {
   ask, blotted, copied_note, edit_details, finish_details, follow, heading, no_heat, no_other_mark,
-  patch_changed, patch_is_fine, press_if_shown, rinsed,
+  patch_changed, patch_is_fine, press_each, press_if_shown, rinsed,
 }
 
 with test_tabs
@@ -48,7 +48,7 @@ fn add_tea(tab: BrowserTab) {
 test "an edit that changes nothing keeps the ending and the note, even over a reload" {
   tab = gravy_with_color_left()
   before = copied_note(tab)
-  for name in ["Edit details", "3. Tried"] { tab.click(name) }
+  press_each(tab, ["Edit details", "3. Tried"])
   expect tab.count(css("input:checked")) == 0
   tab.reload()
   finish_details(tab)
@@ -76,7 +76,7 @@ test "a spill that's added brings back a part that was gone, and keeps heat away
   add_tea(tab)
   expect tab.texts(css(".parts li")) == ["Tannin still there"]
   expect heading(tab) == "Cold water again, for the tannin" and tab.is_visible("Step 4")
-  for name in ["Stop here", "No, none"] { tab.click(name) }
+  press_each(tab, ["Stop here", "No, none"])
   expect copied_note(tab).contains("May remain:\n  tannin\n")
   tab.click("No cleaner? You can still wash it cold")
   expect tab.texts(css(".directions li")) == [
@@ -171,7 +171,7 @@ test "every box in the details can be put back as it was, after a look at anothe
   tab.store(:local, "stain", json.encode(Saved { history }))
   before = tab.screen()
 
-  for name in ["Edit details", topic] { tab.click(name) }
+  press_each(tab, ["Edit details", topic])
   boxes = tab.texts(css("label:has(input[type=checkbox])"))
   expect not boxes.is_empty()
   for box in boxes { tab.click(role(:checkbox, box)) }
@@ -195,7 +195,7 @@ test "an unticked patch counts again if a fixed answer says that it did change" 
   tab = blotted("Cooking oil", ["Dish soap"])
   follow(tab, "Dish soap, for the grease", [patch_changed])
   edit_details(tab, ["3. Tried", "Dish soap changed a test patch"])
-  for name in ["Fix last answers", "No, none"] { tab.click(name) }
+  press_each(tab, ["Fix last answers", "No, none"])
   follow(tab, "Dish soap, for the grease", [patch_changed])
   expect heading(tab) == "Rinse out the dish soap"
 }
@@ -213,7 +213,7 @@ test "a step's answers are fixed as it asked them, even after the spills have ch
 test "fixing an earlier dry check doesn't clear a spill that was added after it" {
   tab = coffee_that_came_out()
   add_tea(tab)
-  for name in ["Fix last answers", "No, none"] { tab.click(name) }
+  press_each(tab, ["Fix last answers", "No, none"])
   follow(tab, "Let it dry, then look again", ["Tannin: Gone", no_other_mark])
   expect heading(tab) == "Cold water again, for the tannin"
 }
@@ -280,18 +280,18 @@ test "another mark counts after an edit that an earlier version began" {
 
 test "no example is offered in place of a stain that's being edited" {
   tab = coffee_that_came_out()
-  for name in ["Edit details", role(:button, "Black coffee")] { tab.click(name) }
+  press_each(tab, ["Edit details", role(:button, "Black coffee")])
   expect not tab.is_visible("Gravy on a wool-blend jacket")
   finish_details(tab, ["Blood"])
-  for name in ["Start over", "Forget it", "Gravy on a wool-blend jacket"] { tab.click(name) }
+  press_each(tab, ["Start over", "Forget it", "Gravy on a wool-blend jacket"])
   expect heading(tab) == "Scrape and blot" and tab.count(css(".done")) == 0
 }
 
 test "two tabs share an edit, and either can finish it" {
   first = gravy_with_color_left()
   second = open_tab("/")
-  for name in ["Edit details", "3. Tried"] { first.click(name) }
-  for name in ["4. Supplies", "Glycerin"] { second.click(name) }
+  press_each(first, ["Edit details", "3. Tried"])
+  press_each(second, ["4. Supplies", "Glycerin"])
   first.click("Bar soap")
   second.click("Get advice")
   for tab in [first, second] {
@@ -375,9 +375,7 @@ test "wherever the work has got to, an edit that changes nothing leaves the whol
 test "a question that was left open can't forget a stain that another tab has begun since" {
   (first, second) = (blotted("Black coffee"), open_tab("/"))
   first.click("Start over")
-  for name in ["Start over", "Forget it", "Gravy on a wool-blend jacket", "Continue"] {
-    second.click(name)
-  }
+  press_each(second, ["Start over", "Forget it", "Gravy on a wool-blend jacket", "Continue"])
 
   first.click("Forget it")
   expect heading(second) == "Cornstarch, for the grease"
@@ -396,7 +394,7 @@ test "no question that was left open loses what another tab has done since" {
   (first, second) = (blotted("Cooking oil", ["Dish soap"]), open_tab("/"))
   first.click(opener)
   expect first.is_visible(reply)
-  for name in each(works) { second.click(name) }
+  press_each(second, each(works))
   before = second.screen()
   if first.is_visible(reply) { first.click(reply) }
   expect second.screen() == before

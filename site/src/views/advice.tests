@@ -1,6 +1,6 @@
 import test_tabs { css, open_tab, wait }
 import ./person {
-  ask, by_part, follow, heading, no_other_mark, patch_changed, patch_is_fine, rinsed,
+  ask, by_part, follow, heading, no_other_mark, patch_changed, patch_is_fine, press_each, rinsed,
 }
 
 with test_tabs
@@ -37,7 +37,7 @@ test "the advice for gravy on a wool blend follows what each step leaves" {
 test "a step waits for every answer, and the next one starts blank" {
   tab = ask(["Cooking oil"], ["Cotton"], supplies: ["Dish soap"])
   follow(tab, "Scrape and blot")
-  for name in [by_part, "Grease: Fainter"] { tab.click(name) }
+  press_each(tab, [by_part, "Grease: Fainter"])
   expect tab.is_disabled("Continue") and tab.is_visible("Answer everything above to continue.")
   follow(tab, "Dish soap, for the grease", [patch_is_fine])
   expect not tab.is_checked(patch_is_fine) and not tab.is_checked("Grease: Fainter")
@@ -49,7 +49,7 @@ test "a changed patch hides the directions, drops the other answers and leads to
   tab = ask(["Cooking oil"], ["Cotton"], supplies: ["Dish soap", "Enzyme detergent"])
   follow(tab, "Scrape and blot")
   expect tab.count(css(".directions")) == 1
-  for answer in ["Spot: Gone", patch_changed] { tab.click(answer) }
+  press_each(tab, ["Spot: Gone", patch_changed])
   expect tab.count(css(".directions")) == 0
   tab.click("Continue")
 
@@ -100,9 +100,9 @@ test "there's no advice without a spill and a fiber" {
   expect heading(tab) == "What was spilled?" and tab.is_visible("Pick at least one spill.")
   tab.click("Blood")
   expect not tab.is_visible("Pick at least one spill.")
-  for name in ["4. Supplies", "Get advice"] { tab.click(name) }
+  press_each(tab, ["4. Supplies", "Get advice"])
   expect tab.is_visible("Tick at least one fiber, or Unknown if you can’t tell.")
-  for name in ["Unknown", "4. Supplies", "Get advice"] { tab.click(name) }
+  press_each(tab, ["Unknown", "4. Supplies", "Get advice"])
   expect heading(tab) == "Scrape and blot"
 }
 

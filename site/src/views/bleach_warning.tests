@@ -4,7 +4,8 @@ import ../rules/garments { Care }
 import ../rules/history { Entry }
 import ../rules/samples { did, failed_patch, spilled }
 import ./person {
-  ask, copied_note, edit_details, follow, heading, patch_changed, patch_is_fine, rinsed,
+  ask, copied_note, edit_details, follow, heading, patch_changed, patch_is_fine, press_each,
+  press_if_shown, rinsed,
 }
 
 with test_tabs
@@ -57,7 +58,7 @@ test "bleach and ammonia are rinsed out next, once a slip at their rinse's patch
   rinse = "Rinse out the ammonia and chlorine bleach"
   follow(tab, rinse, [patch_changed])
   if each(false, true) {
-    for name in ["Fix last answers", patch_is_fine] { tab.click(name) }
+    press_each(tab, ["Fix last answers", patch_is_fine])
   } else {
     edit_details(tab, ["3. Tried", "Rinse changed a test patch"])
   }
@@ -90,8 +91,7 @@ test "every step, ending and fixed answer has the warning while bleach is in the
   tab.store(:local, "stain", `{"history":` + json.encode(history) + `}`)
   expect tab.is_visible(warning)
   for name in ["Fix last answers", "Keep my answers", "Stop here"] {
-    if tab.is_visible(name) { tab.click(name) }
-    if tab.is_visible("No, none") { tab.click("No, none") }
+    press_if_shown(tab, [name, "No, none"])
     expect tab.is_visible(warning)
   }
 }

@@ -1,7 +1,7 @@
 // Canceling an edit of the details.
 import test_tabs { css, open_tab, role }
 import ./person {
-  blotted, copied_note, finish_details, follow, heading, patch_changed, patch_is_fine,
+  blotted, copied_note, finish_details, follow, heading, patch_changed, patch_is_fine, press_each,
 }
 
 with test_tabs
@@ -10,7 +10,7 @@ const notice = "You’re editing this stain’s details. Your steps are kept."
 
 test "an edit says that the steps are kept, and a canceled one adds nothing" {
   tab = blotted("Black coffee")
-  for name in ["Edit details", "No, none", "Gravy"] { tab.click(name) }
+  press_each(tab, ["Edit details", "No, none", "Gravy"])
   if each(false, true) { tab.reload() }
   expect tab.is_visible(notice)
   tab.click("Cancel")
@@ -19,24 +19,22 @@ test "an edit says that the steps are kept, and a canceled one adds nothing" {
   follow(tab, "Let it dry, then look again", ["Spot: Gone", "Any other mark: Yes"])
   expect copied_note(tab).contains("Spilled:\n  black coffee\n")
 
-  for name in ["Start over", "Forget it"] { tab.click(name) }
+  press_each(tab, ["Start over", "Forget it"])
   expect not tab.is_visible(notice) and not tab.is_visible("Cancel")
 }
 
 test "a canceled edit leaves all that's saved as it was, even partway through a step" {
   tab = blotted("Cooking oil", ["Dish soap", "Enzyme detergent"])
-  for name in ["Skip this one", "No, none", "Count down 20 minutes", "Spot: Fainter"] {
-    tab.click(name)
-  }
+  press_each(tab, ["Skip this one", "No, none", "Count down 20 minutes", "Spot: Fainter"])
 
   patch = each("", patch_is_fine, patch_changed)
   if patch != "" { tab.click(patch) }
   before = tab.stored(:local, "stain")
   tab.click("Edit details")
   if patch == "" { tab.click("No, none") }
-  for name in [role(:button, "Cooking oil"), "3. Tried", "Salt", "4. Supplies", "Ice", "Cancel"] {
-    tab.click(name)
-  }
+  press_each(tab, [
+    role(:button, "Cooking oil"), "3. Tried", "Salt", "4. Supplies", "Ice", "Cancel",
+  ])
 
   expect tab.stored(:local, "stain") == before
   expect heading(tab) == "Enzyme detergent, for the grease" and tab.is_visible("Step 2")
@@ -45,9 +43,9 @@ test "a canceled edit leaves all that's saved as it was, even partway through a 
 test "a canceled edit returns to a dry check as it was left, and its other mark still counts" {
   tab = blotted("White candle", ["Ice"])
   follow(tab, "Ice, for the wax", [patch_is_fine, "Spot: No change"])
-  for name in ["Spot: No change", "Any other mark: Yes"] { tab.click(name) }
+  press_each(tab, ["Spot: No change", "Any other mark: Yes"])
   before = tab.stored(:local, "stain")
-  for name in ["Edit details", "4. Supplies", "Warm iron"] { tab.click(name) }
+  press_each(tab, ["Edit details", "4. Supplies", "Warm iron"])
   if each(false, true) { tab.reload() }
   tab.click("Cancel")
   expect tab.stored(:local, "stain") == before
@@ -62,13 +60,13 @@ test "a product that touched the cloth isn't forgotten when an edit is canceled"
     ["Edit details", "Yes, some has", "Cancel", "Skip this one", "No, none"],
     [patch_is_fine, "Edit details", "Cancel", "Skip this one"],
   )
-  for name in presses { tab.click(name) }
+  press_each(tab, presses)
   expect heading(tab) == "Rinse out the dish soap"
 }
 
 test "another tab can cancel an edit, and the next edit starts from the details as they were" {
   (first, second) = (blotted("Black coffee"), open_tab("/"))
-  for name in ["Edit details", "No, none", "Gravy"] { first.click(name) }
+  press_each(first, ["Edit details", "No, none", "Gravy"])
   second.click("Cancel")
   finish_details(first, ["Edit details", "No, none"])
   expect second.texts(css(".parts li")) == ["Tannin still there"]

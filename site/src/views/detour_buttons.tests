@@ -1,6 +1,7 @@
 import test_tabs { BrowserTab, css }
 import ./person {
-  ask, edit_details, follow, heading, no_heat, no_other_mark, patch_changed, patch_is_fine, rinsed,
+  ask, edit_details, follow, heading, no_heat, no_other_mark, patch_changed, patch_is_fine,
+  press_each, rinsed,
 }
 
 with test_tabs
@@ -12,7 +13,7 @@ fn at_dish_soap() -> BrowserTab {
 }
 
 fn heading_after(tab: BrowserTab, presses: [Str]) -> Text {
-  for name in presses { tab.click(name) }
+  press_each(tab, presses)
   heading(tab)
 }
 
@@ -57,7 +58,7 @@ test "a wrong answer can be fixed without losing the step" {
 test "a fiber that's added late changes the advice, and what was used isn't forgotten" {
   tab = at_dish_soap()
   follow(tab, "Dish soap, for the grease", [patch_changed])
-  for name in ["Edit details", "Next", "Wool", "Next"] { tab.click(name) }
+  press_each(tab, ["Edit details", "Next", "Wool", "Next"])
   expect not tab.is_checked("Dish soap") and tab.is_checked("Dish soap changed a test patch")
   expect heading_after(tab, ["Next", "Get advice"]) == "Rinse out the dish soap"
   expect heading_after(tab, [patch_is_fine, rinsed, "Continue"]) == "Let it dry, then look again"
@@ -67,7 +68,7 @@ test "fixing answers from the middle of a step goes to the one before, and keeps
   tab = ask(["Black coffee"], ["Cotton"], supplies: ["Dish soap"])
   follow(tab, "Scrape and blot")
   follow(tab, "Cold water, for the tannin", [patch_is_fine, "Tannin: No change"])
-  for name in ["Fix last answers", "Yes, some has"] { tab.click(name) }
+  press_each(tab, ["Fix last answers", "Yes, some has"])
   follow(tab, "Cold water, for the tannin", [patch_is_fine, "Tannin: Gone"])
   expect heading(tab) == "Rinse out the dish soap"
 }
@@ -80,7 +81,7 @@ test "a rinse that stopped at its patch still has to be done once that answer is
     expect heading_after(tab, [answer]) == "This one needs a cleaner"
   }
 
-  for name in ["Fix last answers", patch_is_fine] { tab.click(name) }
+  press_each(tab, ["Fix last answers", patch_is_fine])
   expect tab.texts(css(".done")) == ["Rinse started but not finished"]
   follow(tab, "Rinse out the chlorine bleach", [patch_is_fine, rinsed])
   expect heading(tab) == "Dish soap, for the grease"
@@ -106,7 +107,7 @@ test "fixing the iron's answers doesn't say how to iron blood and nylon that wer
   follow(tab, "Warm iron, for the wax", [patch_is_fine, "Wax: Fainter"])
 
   edit_details(tab, [no_heat, "Blood", "2. Label", "Nylon"])
-  for name in ["Fix last answers", "No, none"] { tab.click(name) }
+  press_each(tab, ["Fix last answers", "No, none"])
   expect advice.filter(words => tab.screen().contains(words)) == []
   follow(tab, "Warm iron, for the wax", [patch_is_fine, "Wax: Gone"])
   expect heading(tab) == "Cold water, for the protein"
@@ -130,7 +131,7 @@ test "cold water that's left halfway has to dry before any cornstarch" {
 
 test "cold water that was never begun isn't recorded" {
   tab = ask(["Gravy"], ["Cotton", "Machine wash warm"])
-  for name in ["Continue", "Edit details"] { tab.click(name) }
+  press_each(tab, ["Continue", "Edit details"])
   expect tab.is_visible("Has any cold water touched the garment in this step?")
   expect heading_after(tab, ["No, none", "4. Supplies", "Cornstarch", "Get advice"])
     == "Cornstarch, for the grease"

@@ -2,7 +2,7 @@
 import test_tabs { BrowserTab, css, open_tab }
 import ./person {
   blotted, by_part, copied_note, edit_details, follow, heading, no_other_mark, patch_is_fine,
-  rinsed,
+  press_each, press_if_shown, rinsed,
 }
 
 with test_tabs
@@ -25,8 +25,8 @@ test "a dry check says what to compare the spot with" {
   tab = blotted("Black coffee")
   for against in ["the original stain", "how it looked at the last dry check"] {
     expect tab.count(css(".comparison")) == 0
-    if tab.is_visible(patch_is_fine) { tab.click(patch_is_fine) }
-    for name in ["Spot: Gone", "Continue"] { tab.click(name) }
+    press_if_shown(tab, [patch_is_fine])
+    press_each(tab, ["Spot: Gone", "Continue"])
     expect tab.texts(css(".comparison")) == ["Compare it with {against}."]
     follow(tab, "Let it dry, then look again", ["Spot: Fainter", no_other_mark])
   }
@@ -64,7 +64,7 @@ test "the protein is asked about by name when the vinegar waits for it" {
   )
   tab = gravy_at_its_dry_check(["Dish soap", "White vinegar"])
   expect named(tab) == []
-  for name in ["Spot: Fainter", no_other_mark] { tab.click(name) }
+  press_each(tab, ["Spot: Fainter", no_other_mark])
   expect named(tab) == ["Protein"] and tab.is_disabled("Continue")
   expect tab.texts(css(".remains .alert"))
     == ["The white vinegar waits for the protein to be gone."]
@@ -74,7 +74,7 @@ test "the protein is asked about by name when the vinegar waits for it" {
 
 test "an answer by name goes with its question" {
   tab = gravy_at_its_dry_check(["Dish soap", "White vinegar"])
-  for name in ["Spot: Fainter", "Protein: Gone", "Spot: Can’t tell"] { tab.click(name) }
+  press_each(tab, ["Spot: Fainter", "Protein: Gone", "Spot: Can’t tell"])
   expect named(tab) == []
   follow(tab, dry_check, [no_other_mark])
   expect heading(tab) == "It may be out. Wash it cold."
@@ -83,7 +83,7 @@ test "an answer by name goes with its question" {
   expect note.contains("Air drying: spot unclear\n")
 
   // It's asked again when the answers are fixed.
-  for name in ["Fix last answers", "Spot: No change"] { tab.click(name) }
+  press_each(tab, ["Fix last answers", "Spot: No change"])
   expect named(tab) == ["Protein"]
   follow(tab, dry_check, ["Protein: Gone", no_other_mark])
   expect tab.texts(css(".done")).last() == "Air drying spot unchanged, protein gone"
@@ -91,7 +91,7 @@ test "an answer by name goes with its question" {
 
 test "no part is asked about by name when nothing at hand waits" {
   tab = gravy_at_its_dry_check(["Dish soap"])
-  for name in ["Spot: Fainter", no_other_mark] { tab.click(name) }
+  press_each(tab, ["Spot: Fainter", no_other_mark])
   expect named(tab) == [] and not tab.is_disabled("Continue")
 }
 
@@ -123,7 +123,7 @@ test "a remedy that's added after the last check waits until that's fixed part b
   follow(tab, dry_check, ["Spot: Fainter", no_other_mark])
   edit_details(tab, ["4. Supplies", "White vinegar"])
   expect heading(tab) == "This one needs a cleaner"
-  for name in ["Fix last answers", by_part] { tab.click(name) }
+  press_each(tab, ["Fix last answers", by_part])
   follow(tab, dry_check, ["Grease: Fainter", "Protein: Gone", "Color: Fainter", no_other_mark])
   expect heading(tab) == "White vinegar, for the color" and tab.is_visible("Step 5")
 }

@@ -1,7 +1,7 @@
 import test_tabs { css, open_tab }
 import ./person {
   ask, copied_note, edit_details, finish_details, follow, heading, no_other_mark, patch_changed,
-  patch_is_fine, rinsed,
+  patch_is_fine, press_each, rinsed,
 }
 
 with test_tabs
@@ -126,9 +126,9 @@ test "the note names the washes that were tried, and their detergent as what's l
 
 test "starting another stain asks first, and remembers only the supplies" {
   tab = ask(["Blood"], ["Leather"], tried: ["Salt"], supplies: ["Glycerin"])
-  for name in ["Start another stain", "Keep it"] { tab.click(name) }
+  press_each(tab, ["Start another stain", "Keep it"])
   expect heading(tab) == "This one needs a cleaner"
-  for name in ["Start another stain", "Forget it"] { tab.click(name) }
+  press_each(tab, ["Start another stain", "Forget it"])
   expect heading(tab) == "What was spilled?" and tab.count(css(".chip, .care-label")) == 0
   tab.click("3. Tried")
   expect not tab.is_checked("Salt")
@@ -144,7 +144,7 @@ test "the note has the color and the garment only as far as they were chosen" {
     ("Blue", "Shirt", "blue shirt, made of cotton"),
   )
   tab = open_tab("/")
-  for name in ["Black coffee", "2. Label"] { tab.click(name) }
+  press_each(tab, ["Black coffee", "2. Label"])
   expect tab.value(css("#shade")) == "" and tab.value(css("#shape")) == ""
   for choice in ["Red", shade] { tab.type(css("#shade"), choice) }
   for choice in ["Jacket", shape] { tab.type(css("#shape"), choice) }

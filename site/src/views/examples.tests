@@ -1,6 +1,7 @@
 import test_tabs { BrowserTab, css, open_tab }
 import ./person {
-  edit_details, finish_details, follow, heading, no_other_mark, patch_is_fine, rinsed,
+  edit_details, finish_details, follow, heading, no_other_mark, patch_is_fine, press_each,
+  press_if_shown, rinsed,
 }
 
 with test_tabs
@@ -36,9 +37,7 @@ test "the candle's wax is ironed only if its color is gone from dry cloth" {
 
 test "an example leaves nothing behind in the form" {
   tab = open_tab("/")
-  for name in ["Red wine on a shirt, already salted", "Start over", "Forget it", "4. Supplies"] {
-    tab.click(name)
-  }
+  press_each(tab, ["Red wine on a shirt, already salted", "Start over", "Forget it", "4. Supplies"])
 
   expect tab.count(css("input:checked")) == 0
 }
@@ -47,16 +46,16 @@ test "an example that was edited leaves no supply ticked" {
   tab = open_tab("/")
   tab.click("Red wine on a shirt, already salted")
   edit_details(tab, ["No, none"])
-  for name in ["Start over", "Forget it", "4. Supplies"] { tab.click(name) }
+  press_each(tab, ["Start over", "Forget it", "4. Supplies"])
   expect tab.count(css("input:checked")) == 0
 }
 
 test "whatever is done with an example, starting over brings back my own supplies" {
   tab = open_tab("/")
-  for name in ["4. Supplies", "Glycerin", each(examples).title] { tab.click(name) }
+  press_each(tab, ["4. Supplies", "Glycerin", each(examples).title])
   for supply in ["Ice", "Glycerin"][..each(0..=2)] {
     tab.click("Edit details")
-    if tab.is_visible("No, none") { tab.click("No, none") }
+    press_if_shown(tab, ["No, none"])
     tab.reload()
     finish_details(tab, ["4. Supplies", supply])
   }
@@ -70,13 +69,13 @@ test "whatever is done with an example, starting over brings back my own supplie
 }
 
 fn supplies_after_starting_over(tab: BrowserTab) -> List<Text> {
-  for name in ["Start over", "Forget it", "4. Supplies"] { tab.click(name) }
+  press_each(tab, ["Start over", "Forget it", "4. Supplies"])
   tab.texts(css("label:has(input:checked)"))
 }
 
 test "canceling an example's edit doesn't make its supplies mine" {
   tab = open_tab("/")
-  for name in ["4. Supplies", "Glycerin", "Gravy on a wool-blend jacket"] { tab.click(name) }
-  for name in ["Edit details", "4. Supplies", "Ice", "Cancel"] { tab.click(name) }
+  press_each(tab, ["4. Supplies", "Glycerin", "Gravy on a wool-blend jacket"])
+  press_each(tab, ["Edit details", "4. Supplies", "Ice", "Cancel"])
   expect supplies_after_starting_over(tab) == ["Glycerin"]
 }

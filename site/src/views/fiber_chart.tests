@@ -1,9 +1,10 @@
 import test_tabs { css, open_tab }
 import ../rules/treatments { steps }
+import ./person { press_each }
 
 test "the table puts the garment's fibers first, and explains a cross" with test_tabs {
   tab = open_tab("/")
-  for name in ["2. Label", "Acetate", "Fiber table"] { tab.click(name) }
+  press_each(tab, ["2. Label", "Acetate", "Fiber table"])
   expect tab.texts(css("thead th"))[..3] == ["Treatment", "Acetate", "Cotton"]
   expect tab.texts(css("tbody tr:has(.own-fiber .banned) > :first-child")) == [
     "Warm iron", "White vinegar", "Rubbing alcohol", "Ammonia", "Acetone", "Oxygen bleach",

@@ -1,8 +1,8 @@
 // Drying the spot with a hair dryer.
 import test_tabs { BrowserTab, css, open_tab, wait }
 import ./person {
-  ask, blotted, copied_note, edit_details, finish_details, follow, heading, no_other_mark, no_heat,
-  patch_changed, patch_is_fine, rinsed, used_heat,
+  ask, blotted, copied_note, edit_details, finish_details, follow, heading, no_heat, no_other_mark,
+  patch_changed, patch_is_fine, press_each, rinsed, used_heat,
 }
 
 with test_tabs
@@ -47,7 +47,7 @@ test "damp cloth is blow-dried, and the hair dryer is kept for the next stain" {
   ]
   expect tab.texts(css(".done"))[3..] == ["Hair dryer spot gone"]
 
-  for name in ["Start another stain", "Forget it", "3. Tried"] { tab.click(name) }
+  press_each(tab, ["Start another stain", "Forget it", "3. Tried"])
   expect not tab.is_visible("Hair dryer")
   tab.click("4. Supplies")
   expect tab.is_checked("Hair dryer")
@@ -68,13 +68,13 @@ test "skipping the hair dryer unticks it, and leaves the cloth to dry in the air
   tab.click("Count down 10 minutes")
   wait(30.5s)
   expect tab.texts(css("[role=timer]")) == ["9:30"]
-  for name in ["Skip this one", no_heat] { tab.click(name) }
+  press_each(tab, ["Skip this one", no_heat])
   expect tab.is_visible("Step 4") and tab.count(css("[role=timer]")) == 0
   expect not tab.screen().contains("Count down")
   expect plan_time(tab) == "About 5 minutes, and 1 drying, which takes hours."
   follow(tab, air_dry, ["Spot: Gone", no_other_mark])
   expect tab.texts(css(".done"))[3..] == ["Air drying spot gone"]
-  for name in ["Edit details", "4. Supplies"] { tab.click(name) }
+  press_each(tab, ["Edit details", "4. Supplies"])
   expect tab.is_checked("Dish soap") and not tab.is_checked("Hair dryer")
 }
 
@@ -123,7 +123,7 @@ test "an earlier version's air drying keeps its name when the hair dryer is tick
   tab = open_tab("/")
   tab.store(:local, "stain", earlier_stain)
   tab.reload()
-  for name in ["Edit details", "4. Supplies"] { tab.click(name) }
+  press_each(tab, ["Edit details", "4. Supplies"])
   expect tab.is_checked("Dish soap") and not tab.is_checked("Hair dryer")
   finish_details(tab, ["Hair dryer"])
   expect copied_note(tab).contains("  Air drying: spot unchanged\n")
@@ -142,7 +142,7 @@ test "the note names a hair dryer that was used before stopping" {
 
 test "a hair dryer that was used and then skipped is listed, and has dried nothing" {
   tab = at_blow_drying()
-  for name in ["Skip this one", used_heat] { tab.click(name) }
+  press_each(tab, ["Skip this one", used_heat])
   expect tab.texts(css(".done"))[3..] == ["Hair dryer started but not finished"]
   expect heading(tab) == air_dry and tab.is_visible("Step 5")
   expect tab.texts(css(".comparison")) == ["Compare it with the original stain."]
@@ -150,7 +150,7 @@ test "a hair dryer that was used and then skipped is listed, and has dried nothi
 
 test "a hair dryer that was used stays listed when an edit takes it away, or is canceled" {
   tab = at_blow_drying()
-  for name in ["Edit details", used_heat, "2. Label", "Unknown"] { tab.click(name) }
+  press_each(tab, ["Edit details", used_heat, "2. Label", "Unknown"])
   is_canceled = each(false, true)
   if is_canceled { tab.click("Cancel") } else { finish_details(tab) }
   expect heading(tab) == if is_canceled { blow_dry } else { air_dry }
@@ -159,14 +159,14 @@ test "a hair dryer that was used stays listed when an edit takes it away, or is 
 
 test "a canceled edit returns to a blow-drying that wasn't begun, with its other mark" {
   tab = at_blow_drying()
-  for name in ["Any other mark: Yes", "Edit details", no_heat, "Cancel"] { tab.click(name) }
+  press_each(tab, ["Any other mark: Yes", "Edit details", no_heat, "Cancel"])
   expect heading(tab) == blow_dry and tab.is_visible("Step 4")
   expect tab.is_checked("Any other mark: Yes")
 }
 
 test "a blow-drying that's stopped at another mark is recorded as one" {
   tab = at_blow_drying()
-  for name in ["Any other mark: Yes", "Stop here", used_heat] { tab.click(name) }
+  press_each(tab, ["Any other mark: Yes", "Stop here", used_heat])
   expect copied_note(tab).contains("  Hair dryer: started but not finished\n")
   tab.click("Keep trying")
   expect heading(tab) == air_dry
@@ -290,7 +290,7 @@ test "a patch that the iron changed rules out both dryers, but not the warm wash
 test "both dryers come back once the iron's patch is unticked, or that answer is fixed" {
   tab = with_the_irons_patch_changed()
   if each(false, true) {
-    for name in ["Fix last answers", "No, none"] { tab.click(name) }
+    press_each(tab, ["Fix last answers", "No, none"])
     follow(tab, "Warm iron, for the wax", [patch_is_fine, "Spot: No change"])
     soap_after_iron(tab)
   } else {

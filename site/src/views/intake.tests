@@ -1,6 +1,6 @@
 import test_tabs { css, open_tab, role }
 import ../words/phrases { residue_names }
-import ./person { ask, heading }
+import ./person { ask, heading, press_each }
 
 with test_tabs
 
@@ -32,7 +32,7 @@ test "spills are picked from the tiles or by a search, and a second press drops 
 
 test "a half-filled form outlasts a reload" {
   tab = open_tab("/")
-  for name in ["2. Label", "Wool", "Nylon", "Nylon", "Hand wash"] { tab.click(name) }
+  press_each(tab, ["2. Label", "Wool", "Nylon", "Nylon", "Hand wash"])
   tab.reload()
   tab.click("2. Label")
   expect tab.is_checked("Wool") and tab.is_checked("Hand wash") and not tab.is_checked("Nylon")
@@ -41,9 +41,7 @@ test "a half-filled form outlasts a reload" {
 test "the drawing takes the spills apart, and repeats the label" {
   tab = open_tab("/")
   expect tab.is_visible("Pick a spill to see what it’s made of.")
-  for name in ["Gravy", "Black coffee", "Next", "Wool", "Nylon", "Dry clean", "Do not iron"] {
-    tab.click(name)
-  }
+  press_each(tab, ["Gravy", "Black coffee", "Next", "Wool", "Nylon", "Dry clean", "Do not iron"])
 
   expect tab.texts(css(".parts li")) == ["Grease", "Protein", "Tannin", "Color"]
   expect tab.count(css(".blob")) == 4 and tab.count(css(".stain path")) == 2

@@ -5,8 +5,8 @@ import ../rules/samples { did }
 import ../rules/treatments { Treatment, steps, supplies }
 import ./detour_buttons { Detour }
 import ./person {
-  blotted, copied_note, edit_details, finish_details, follow, heading, no_heat, patch_changed,
-  patch_is_fine, press_if_shown, rinsed, used_heat, whole_spot,
+  ask, blotted, copied_note, edit_details, finish_details, follow, heading, no_heat, patch_changed,
+  patch_is_fine, press_each, press_if_shown, rinsed, used_heat, whole_spot,
 }
 import ./step_card { leading_to, opened_at }
 
@@ -20,7 +20,7 @@ fn ammonia_and_open_fix() -> (BrowserTab, BrowserTab) {
   follow(first, "Cold water, for the protein", [patch_is_fine, "Spot: No change"])
   expect heading(first) == "Ammonia, for the protein"
   second = open_tab("/")
-  for name in ["Fix last answers", "No, none"] { second.click(name) }
+  press_each(second, ["Fix last answers", "No, none"])
   (first, second)
 }
 
@@ -57,16 +57,16 @@ test "a fix asks again about a product that may have been begun since it was ope
   expect second.is_visible("Has any ammonia touched the garment in this step?")
   second.click("Cancel")
   expect first.count(css("[role=timer]")) == 1
-  for name in ["Continue", answer] { second.click(name) }
+  press_each(second, ["Continue", answer])
   expect heading(first) == next and heading(second) == next
 }
 
 test "the note names an iron that was left halfway for an edit" {
   tab = blotted("White candle", ["Warm iron"])
-  for name in [patch_is_fine, "Spot: Fainter"] { tab.click(name) }
+  press_each(tab, [patch_is_fine, "Spot: Fainter"])
   edit_details(tab, ["Gravy"])
   expect heading(tab) == "Cold water, for the protein" and tab.is_visible("Step 3")
-  for name in ["Stop here", "No, none"] { tab.click(name) }
+  press_each(tab, ["Stop here", "No, none"])
   expect copied_note(tab)
     .contains("Steps taken:\n  Scrape and blot\n  Warm iron: started but not finished\nPlease:")
 }
@@ -75,7 +75,7 @@ test "a tab that has missed a changed patch can't lose it" {
   tab = blotted("Cooking oil", ["Dish soap"])
   tab.click(patch_changed)
   reported = tab.stored(:local, "stain")
-  for name in [patch_is_fine, "Spot: Gone"] { tab.click(name) }
+  press_each(tab, [patch_is_fine, "Spot: Gone"])
   tab.store(:local, "stain", reported, is_heard: false)
   press = each("Continue", "Skip this one", "Stop here", "Edit details")
   tab.click(press)
@@ -114,12 +114,12 @@ fn listed_after(step: Treatment, reports: [Str], exit: Exit, reply: Str? = none)
     press_if_shown(second, ["No, none", no_heat])
   }
 
-  for name in reports { first.click(name) }
+  press_each(first, reports)
   match exit {
     :button(detour) => second.click(detour.label)
     :open_fix => {
       press_if_shown(second, [whole_spot])
-      for name in [patch_is_fine, "Spot: Fainter", "Continue"] { second.click(name) }
+      press_each(second, [patch_is_fine, "Spot: Fainter", "Continue"])
     }
   }
 

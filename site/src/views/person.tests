@@ -8,11 +8,11 @@ pub fn ask(spills: [Str], label: [Str], tried: [Str] = [], supplies: [Str] = [])
   for spill in spills { pick_spill(tab, spill) }
   tab.click("Next")
   for choices in [label, tried] {
-    for choice in choices { tab.click(choice) }
+    press_each(tab, choices)
     tab.click("Next")
   }
 
-  for supply in supplies { tab.click(supply) }
+  press_each(tab, supplies)
   tab.click("Get advice")
   tab
 }
@@ -59,6 +59,10 @@ pub fn follow(tab: BrowserTab, step: Str, answers: [Str] = []) {
   tab.click("Continue")
 }
 
+pub fn press_each(tab: BrowserTab, names: [Str]) {
+  for name in names { tab.click(name) }
+}
+
 pub fn press_if_shown(tab: BrowserTab, names: [Str]) {
   for name in names {
     if tab.is_visible(name) { tab.click(name) }
@@ -67,8 +71,8 @@ pub fn press_if_shown(tab: BrowserTab, names: [Str]) {
 
 // Presses these in the opening questions, and then asks for advice.
 pub fn finish_details(tab: BrowserTab, presses: [Str] = []) {
-  for name in presses { tab.click(name) }
-  for name in ["4. Supplies", "Get advice"] { tab.click(name) }
+  press_each(tab, presses)
+  press_each(tab, ["4. Supplies", "Get advice"])
 }
 
 pub fn edit_details(tab: BrowserTab, presses: [Str] = []) {

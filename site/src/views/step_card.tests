@@ -4,7 +4,7 @@ import ../rules/samples { did, spilled }
 import ../rules/treatments
 import ../words/approved { approved_opening }
 import ../words/mentions { keeps_to }
-import ./person { by_part, finish_details, patch_changed, patch_is_fine, rinsed }
+import ./person { by_part, finish_details, patch_changed, patch_is_fine, press_each, rinsed }
 
 with test_tabs
 
@@ -60,7 +60,7 @@ test "any step that stopped at a patch which was fine is left unfinished, and pr
   step = each(treatments.steps.filter(tested => tested is not :blot | :air_dry | :hair_dryer))
   tab = opened_at(leading_to(step))
   directions = tab.texts(css(".directions li"))
-  for name in [patch_changed, "Continue", "Fix last answers"] { tab.click(name) }
+  press_each(tab, [patch_changed, "Continue", "Fix last answers"])
   if step == :cornstarch { tab.click("No, none") }  // Its rinse would have wetted dry cloth.
   tab.click(
     if step == :rinse { "No, it’s the same" } else { "The patch is fine, but I stopped there" }

@@ -1,5 +1,5 @@
 import test_tabs { css, wait }
-import ./person { ask, follow, patch_is_fine }
+import ./person { ask, follow, patch_is_fine, press_each }
 
 test "a wait is counted down, and the next step starts afresh" with test_tabs {
   tab = ask(["Cooking oil"], ["Cotton"], supplies: ["Dish soap"])
@@ -8,7 +8,7 @@ test "a wait is counted down, and the next step starts afresh" with test_tabs {
   wait(55.5s)
   expect tab.texts(css("[role=timer]")) == ["4:05"]
 
-  for name in ["Reset", "Count down 5 minutes"] { tab.click(name) }
+  press_each(tab, ["Reset", "Count down 5 minutes"])
   wait(299.5s)
   expect tab.texts(css("[role=timer]")) == ["0:01"]
   wait(1s)

@@ -2,7 +2,7 @@
 import test_tabs { BrowserTab, css, open_tab, role }
 import ./person {
   ask, blotted, copied_note, edit_details, finish_details, follow, heading, no_other_mark,
-  patch_is_fine, rinsed,
+  patch_is_fine, press_each, rinsed,
 }
 
 with test_tabs
@@ -49,7 +49,7 @@ test "wax is only ironed if there's no other mark" {
   follow(tab, "Scrape and blot")
   follow(tab, "White vinegar, for the color", [patch_is_fine, "Color: Gone"])
   follow(tab, "Rinse out the white vinegar", [patch_is_fine, rinsed])
-  for name in ["Wax: No change", "Color: Gone"] { tab.click(name) }
+  press_each(tab, ["Wax: No change", "Color: Gone"])
   expect tab.is_disabled("Continue")
   follow(tab, "Let it dry, then look again", [answer])
   expect heading(tab) == next
@@ -149,7 +149,7 @@ test "a mark that's reported just before stopping still keeps heat away" {
   follow(tab, "Cold water, for the tannin", [patch_is_fine, "Tannin: Gone"])
   follow(tab, "Let it dry, then look again", ["Tannin: Gone", no_other_mark])
   edit_details(tab, ["3. Tried", "Cold water"])
-  for name in ["Any other mark: {each("Yes", "Can’t tell")}", "Stop here"] { tab.click(name) }
+  press_each(tab, ["Any other mark: {each("Yes", "Can’t tell")}", "Stop here"])
   expect heading(tab) == "Over to a cleaner"
   expect_only_a_cold_wash(tab)
 
@@ -161,7 +161,7 @@ test "a mark that's reported just before stopping still keeps heat away" {
 test "a mark that's reported just before an edit keeps the iron away until a dry check says No" {
   tab = blotted("White candle", ["Ice"])
   follow(tab, "Ice, for the wax", [patch_is_fine, "Spot: No change"])
-  for name in ["Spot: No change", "Any other mark: Yes"] { tab.click(name) }
+  press_each(tab, ["Spot: No change", "Any other mark: Yes"])
   edit_details(tab, ["4. Supplies", "Warm iron"])
   expect tab.texts(css(".done"))[2..] == ["Air drying started but not finished"]
   expect tab.is_visible("Step 4")

@@ -9,8 +9,8 @@ import ../rules/stains { Part, Spill, parts_in }
 import ../rules/treatments { Treatment, supplies }
 import ../words/steps { patch_test, preparation, reason }
 import ./person {
-  ask, by_part, finish_details, heading, no_heat, patch_changed, patch_is_fine, press_if_shown,
-  rinsed, used_heat, whole_spot,
+  ask, by_part, finish_details, heading, no_heat, patch_changed, patch_is_fine, press_each,
+  press_if_shown, rinsed, used_heat, whole_spot,
 }
 
 with test_tabs
@@ -77,13 +77,13 @@ fn Cloth.see(edit self, parts: [Part], are_out: Bool) {
 // check.
 fn Cloth.answer(edit self, tab: BrowserTab, edit dice: random.Rng) {
   is_dry = step_shown(tab) is some(:air_dry | :hair_dryer)
-  if tab.is_visible(rinsed) { tab.click(rinsed) }
+  press_if_shown(tab, [rinsed])
   traces = ["Gone", "Gone", "Can’t tell", "Fainter", "No change"]
-  if tab.is_visible(by_part) { tab.click(by_part) }
+  press_if_shown(tab, [by_part])
   asked = parts_shown(tab)
   if not asked.is_empty() and dice.below(2) == 0 {
     trace = traces[dice.below(traces.size)]
-    for name in [whole_spot, "Spot: {trace}"] { tab.click(name) }
+    press_each(tab, [whole_spot, "Spot: {trace}"])
     @see(asked, is_dry and trace == "Gone")
   }
 
@@ -100,14 +100,14 @@ fn Cloth.answer(edit self, tab: BrowserTab, edit dice: random.Rng) {
   }
 
   has_form = tab.is_visible("Continue")
-  if tab.is_visible(patch_is_fine) { tab.click(patch_is_fine) }
+  press_if_shown(tab, [patch_is_fine])
   if has_form { tab.click("Continue") }
 }
 
 fn Cloth.take_step(edit self, tab: BrowserTab, step: Treatment, edit dice: random.Rng) {
   if step.is_product() { @products.push(step) }
   if tab.is_visible(patch_changed) and dice.below(5) == 0 {
-    for name in [patch_changed, "Continue"] { tab.click(name) }
+    press_each(tab, [patch_changed, "Continue"])
     if dice.below(3) > 0 { @leave(tab, "Fix last answers", edit dice) }
     return
   }
@@ -146,7 +146,7 @@ fn Cloth.leave(edit self, tab: BrowserTab, detour: Str, edit dice: random.Rng) {
 fn Cloth.edit_details(edit self, tab: BrowserTab, edit dice: random.Rng) {
   choice = ["Blood", "Acetate", "Bar soap", "Nothing", "Cancel"][dice.below(5)]
   if choice == "Cancel" {
-    for name in ["3. Tried", "Salt", choice] { tab.click(name) }
+    press_each(tab, ["3. Tried", "Salt", choice])
     return
   }
 

@@ -2,7 +2,7 @@
 import test_tabs { css, open_tab }
 import ./person {
   blotted, by_part, copied_note, five_supplies, follow, heading, no_other_mark, patch_is_fine,
-  rinsed, whole_spot,
+  press_each, rinsed, whole_spot,
 }
 
 with test_tabs
@@ -32,11 +32,11 @@ test "red wine comes out with one answer to each step, and the steps name no par
 
 test "only the answers that are showing count" {
   tab = blotted("Black coffee")
-  for name in [patch_is_fine, "Spot: Gone", by_part] { tab.click(name) }
+  press_each(tab, [patch_is_fine, "Spot: Gone", by_part])
   expect tab.texts(css(".remains legend")) == ["Tannin"] and tab.is_disabled("Continue")
   follow(tab, "Cold water, for the tannin", ["Tannin: Fainter"])
 
-  for name in ["Tannin: Gone", whole_spot] { tab.click(name) }
+  press_each(tab, ["Tannin: Gone", whole_spot])
   expect tab.is_disabled("Continue")
   follow(tab, "Cold water again, for the tannin", ["Spot: No change"])
   expect tab.texts(css(".done"))[1..] == ["Cold water tannin fainter", "Cold water spot unchanged"]
