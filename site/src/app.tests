@@ -1,5 +1,5 @@
 import test_tabs { css, open_tab }
-import ./views/person { follow, heading, patch_is_fine, press_each }
+import ./views/person { follow, heading, opened_with, patch_is_fine, press_each }
 
 with test_tabs
 
@@ -17,8 +17,7 @@ test "every screen fits a phone" {
 }
 
 test "the page works when what's saved is damaged, and when nothing can be saved" {
-  tab = open_tab("/")
-  tab.store(:local, "stain", `{"history": 7}`)
+  tab = opened_with(`{"history": 7}`)
   tab.reload()
   tab.set_storage_full(true)
   tab.click("Gravy on a wool-blend jacket")

@@ -4,7 +4,8 @@ import ./rules/samples { Reply, answer, did, failed_patch, spilled }
 import ./rules/stains { Spill }
 import ./views/person {
   ask, blotted, copied_note, edit_details, finish_details, follow, heading, no_heat, no_other_mark,
-  patch_changed, patch_is_fine, press_each, press_if_shown, rinsed,
+  opened_at, opened_with, patch_changed, patch_is_fine, press_each, press_if_shown, rinsed,
+  steps_listed,
 }
 
 with test_tabs
@@ -53,7 +54,7 @@ test "an edit that changes nothing keeps the ending and the note, even over a re
   tab.reload()
   finish_details(tab)
   expect heading(tab) == "This one needs a cleaner" and copied_note(tab) == before
-  expect before.contains("May remain:\n  color\nSteps taken:") and tab.count(css(".done")) == 6
+  expect before.contains("May remain:\n  color\nSteps taken:") and steps_listed(tab).size == 6
 }
 
 test "a supply that's added is used from the next step on" {
@@ -92,7 +93,7 @@ test "a step stays in the plan and the note when a new fiber forbids it" {
   edit_details(tab, ["No, none", "2. Label", "Wool"])
   expect tab.is_visible("Step 3")
   follow(tab, "Rinse out the enzyme detergent", [patch_is_fine, rinsed])
-  expect tab.texts(css(".done")) == ["Scrape and blot", "Enzyme detergent grease fainter", "Rinse"]
+  expect steps_listed(tab) == ["Scrape and blot", "Enzyme detergent grease fainter", "Rinse"]
   follow(tab, "Let it dry, then look again", ["Grease: Fainter", no_other_mark])
   note = copied_note(tab)
   expect note.contains("cotton and wool") and note.contains("Enzyme detergent: grease fainter")
@@ -140,7 +141,7 @@ test "water that's newly ticked as tried has to dry" {
 test "a step that's left halfway for an edit is recorded" {
   tab = blotted("Cooking oil", ["Dish soap"])
   edit_details(tab, ["Yes, some has"])
-  expect tab.texts(css(".done")) == ["Scrape and blot", "Dish soap started but not finished"]
+  expect steps_listed(tab) == ["Scrape and blot", "Dish soap started but not finished"]
 }
 
 test "a changed patch rules its treatment out until it's unticked, and again if it changes again" {
@@ -149,7 +150,7 @@ test "a changed patch rules its treatment out until it's unticked, and again if 
   edit_details(tab, ["2. Label", "Linen"])
   expect heading(tab) == "Rinse out the dish soap"
   edit_details(tab, ["3. Tried", "Dish soap changed a test patch"])
-  expect tab.texts(css(".done")) == ["Scrape and blot", "Dish soap the test patch changed"]
+  expect steps_listed(tab) == ["Scrape and blot", "Dish soap the test patch changed"]
   follow(tab, "Dish soap again, for the grease", [patch_changed])
   expect heading(tab) == "Rinse out the dish soap"
 }
@@ -167,8 +168,7 @@ test "every box in the details can be put back as it was, after a look at anothe
   var history = History { ..spilled(:gravy), log: [failed_patch(:dish_soap), did(:rinse)] }
   history.intake.tried = [:salt]
   history.intake.failed_patches = [:vinegar]
-  tab = open_tab("/")
-  tab.store(:local, "stain", json.encode(Saved { history }))
+  tab = opened_at(history)
   before = tab.screen()
 
   press_each(tab, ["Edit details", topic])
@@ -207,7 +207,7 @@ test "a step's answers are fixed as it asked them, even after the spills have ch
   edit_details(tab, [role(:button, "Black coffee")])
   tab.click("Fix last answers")
   follow(tab, "Cold water, for the tannin", [patch_is_fine, "Tannin: Fainter"])
-  expect tab.texts(css(".done")) == ["Scrape and blot", "Cold water tannin fainter"]
+  expect steps_listed(tab) == ["Scrape and blot", "Cold water tannin fainter"]
 }
 
 test "fixing an earlier dry check doesn't clear a spill that was added after it" {
@@ -239,8 +239,7 @@ test "unsent answers count only for the step that they were saved with" {
   step = each(Treatment.cold_water, :vinegar)
   history = History { ..spilled(:coffee), log: [did(:blot)] }
   progress = Progress { step, answers: Answers { has_patch_changed: false } }
-  tab = open_tab("/")
-  tab.store(:local, "stain", json.encode(Saved { history, progress }))
+  tab = opened_with(json.encode(Saved { history, progress }))
   expect tab.is_checked(patch_is_fine) == (step == :cold_water)
 }
 
@@ -257,25 +256,19 @@ test "what an earlier version's step had reported counts, even if that step isn'
     ),
     (Treatment.hair_dryer, Answers { other_mark: :yes }, "Air drying started but not finished"),
   )
-  tab = open_tab("/")
-  tab.store(:local, "stain", json.encode(Saved { history, progress: Progress { step, answers } }))
+  tab = opened_with(json.encode(Saved { history, progress: Progress { step, answers } }))
   press_if_shown(tab, ["Spot: Gone", rinsed])
   tab.reload()
-  expect tab.texts(css(".done")) == ["Rinse", listed] and tab.count(css("input:checked")) == 1
+  expect steps_listed(tab) == ["Rinse", listed] and tab.count(css("input:checked")) == 1
 }
 
 test "another mark counts after an edit that an earlier version began" {
   history = History { ..spilled(:white_candle), log: [did(:rinse)] }
   progress = Progress { step: :air_dry, answers: Answers { other_mark: :yes } }
-  tab = open_tab("/")
-  tab.store(:local, "stain", json.encode(Saved {
-    draft: history.intake,
-    set_aside: history,
-    progress,
-  }))
+  tab = opened_with(json.encode(Saved { draft: history.intake, set_aside: history, progress }))
 
   finish_details(tab, ["4. Supplies", "Ice"])
-  expect tab.texts(css(".done")) == ["Rinse", "Air drying started but not finished"]
+  expect steps_listed(tab) == ["Rinse", "Air drying started but not finished"]
 }
 
 test "no example is offered in place of a stain that's being edited" {
@@ -284,7 +277,7 @@ test "no example is offered in place of a stain that's being edited" {
   expect not tab.is_visible("Gravy on a wool-blend jacket")
   finish_details(tab, ["Blood"])
   press_each(tab, ["Start over", "Forget it", "Gravy on a wool-blend jacket"])
-  expect heading(tab) == "Scrape and blot" and tab.count(css(".done")) == 0
+  expect heading(tab) == "Scrape and blot" and steps_listed(tab).size == 0
 }
 
 test "two tabs share an edit, and either can finish it" {
@@ -318,8 +311,7 @@ test "a saved stain with no spill or no fiber gets no advice until that's put ri
   (topic, choice) = each(("1. Spill", "Black coffee"), ("2. Label", "Cotton"))
   if choice == "Cotton" { history.intake.garment.fibers = [] } else { history.intake.spills = [] }
 
-  tab = open_tab("/")
-  tab.store(:local, "stain", json.encode(Saved { history }))
+  tab = opened_at(history)
   expect heading(tab) == "Some details are missing"
   expect tab.count(css(".directions, .ahead, .fetch, .note")) == 0
   edit_details(tab, [topic, choice])
@@ -329,17 +321,14 @@ test "a saved stain with no spill or no fiber gets no advice until that's put ri
 test "a stain in the first saved layout opens, and can be edited" {
   intake = `{"spills":["gravy"],"garment":{"shape":"shirt","shade":"blue","fibers":["cotton"],"care":"machine_warm","warnings":[]},"tried":["dish_soap"],"failed_patches":["dish_soap"],"supplies":["dish_soap","enzyme","glycerin"]}`
   log = `[{"treatment":"rinse","outcome":{"done":[]}},{"treatment":"enzyme","outcome":{"done":[{"part":"grease","trace":"gone"},{"part":"protein","trace":"gone"},{"part":"color","trace":"same"}]}}]`
-  tab = open_tab("/")
-  tab.store(
-    :local,
-    "stain",
+  tab = opened_with(
     `{"draft":`
       + intake
       + `,"history":{"intake":`
       + intake
       + `,"log":`
       + log
-      + `,"is_stopped":false}}`,
+      + `,"is_stopped":false}}`
   )
   tab.reload()
   expect heading(tab) == "Rinse out the enzyme detergent" and tab.is_visible("Step 3")
@@ -362,8 +351,7 @@ test "wherever the work has got to, an edit that changes nothing leaves the whol
   for reply in replies { answer(edit history, reply) }
   history.is_stopped = is_stopped
 
-  tab = open_tab("/")
-  tab.store(:local, "stain", json.encode(Saved { history }))
+  tab = opened_at(history)
   before = tab.screen()
   tab.click("Edit details")
   press_if_shown(tab, ["No, none", no_heat])

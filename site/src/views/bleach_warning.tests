@@ -1,11 +1,10 @@
-import json
 import test_tabs { BrowserTab, css, open_tab }
 import ../rules/garments { Care }
 import ../rules/history { Entry }
 import ../rules/samples { did, failed_patch, spilled }
 import ./person {
-  ask, copied_note, edit_details, follow, heading, patch_changed, patch_is_fine, press_each,
-  press_if_shown, rinsed,
+  ask, copied_note, edit_details, follow, heading, opened_at, patch_changed, patch_is_fine,
+  press_each, press_if_shown, rinsed,
 }
 
 with test_tabs
@@ -87,8 +86,7 @@ test "every step, ending and fixed answer has the warning while bleach is in the
   )
   history.intake.tried = [:chlorine_bleach]
   history.log = each(unrinsed_logs())
-  tab = open_tab("/")
-  tab.store(:local, "stain", `{"history":` + json.encode(history) + `}`)
+  tab = opened_at(history)
   expect tab.is_visible(warning)
   for name in ["Fix last answers", "Keep my answers", "Stop here"] {
     press_if_shown(tab, [name, "No, none"])

@@ -1,7 +1,8 @@
 // Canceling an edit of the details.
 import test_tabs { css, open_tab, role }
 import ./person {
-  blotted, copied_note, finish_details, follow, heading, patch_changed, patch_is_fine, press_each,
+  blotted, copied_note, finish_details, follow, heading, opened_with, patch_changed, patch_is_fine,
+  press_each,
 }
 
 with test_tabs
@@ -73,11 +74,8 @@ test "another tab can cancel an edit, and the next edit starts from the details 
 }
 
 test "an edit that an earlier version began can be canceled" {
-  tab = open_tab("/")
-  tab.store(
-    :local,
-    "stain",
-    `{"draft":{"spills":["gravy"]},"set_aside":{"intake":{"spills":["coffee"],"garment":{"fibers":["cotton"]}},"log":[{"treatment":"blot","outcome":{"done":[]}}]}}`,
+  tab = opened_with(
+    `{"draft":{"spills":["gravy"]},"set_aside":{"intake":{"spills":["coffee"],"garment":{"fibers":["cotton"]}},"log":[{"treatment":"blot","outcome":{"done":[]}}]}}`
   )
   tab.click("Cancel")
   expect heading(tab) == "Cold water, for the tannin"

@@ -4,8 +4,8 @@ import test_tabs { BrowserTab, css, open_tab }
 import ../rules/history { History }
 import ../rules/samples { did, spilled }
 import ./person {
-  ask, blotted, by_part, copied_note, five_supplies, follow, heading, no_other_mark, patch_is_fine,
-  rinsed,
+  ask, blotted, by_part, copied_note, five_supplies, follow, heading, no_other_mark, opened_at,
+  patch_is_fine, rinsed, steps_listed,
 }
 
 with test_tabs
@@ -120,9 +120,8 @@ test "a strong remedy that an earlier version advised for an unclear part can st
     log: [did(:air_dry, [(:color, :unsure)]), did(:alcohol, [(:color, :fainter)])],
   }
 
-  tab = open_tab("/")
-  tab.store(:local, "stain", `{"history":` + json.encode(history) + `}`)
+  tab = opened_at(history)
   tab.click("Fix last answers")
   follow(tab, "Rubbing alcohol", [patch_is_fine, "Color: Gone"])
-  expect tab.texts(css(".done")).last() == "Rubbing alcohol color looked gone"
+  expect steps_listed(tab).last() == "Rubbing alcohol color looked gone"
 }

@@ -1,7 +1,7 @@
 import test_tabs { BrowserTab, css }
 import ./person {
   ask, edit_details, follow, heading, no_heat, no_other_mark, patch_changed, patch_is_fine,
-  press_each, rinsed,
+  press_each, rinsed, steps_listed,
 }
 
 with test_tabs
@@ -82,7 +82,7 @@ test "a rinse that stopped at its patch still has to be done once that answer is
   }
 
   press_each(tab, ["Fix last answers", patch_is_fine])
-  expect tab.texts(css(".done")) == ["Rinse started but not finished"]
+  expect steps_listed(tab) == ["Rinse started but not finished"]
   follow(tab, "Rinse out the chlorine bleach", [patch_is_fine, rinsed])
   expect heading(tab) == "Dish soap, for the grease"
 }
@@ -93,7 +93,7 @@ test "cold water that had nothing to rinse out is fixed like any other remedy" {
   follow(tab, "Cold water, for the tannin", [patch_changed])
   tab.click("Fix last answers")
   follow(tab, "Cold water, for the tannin", [patch_is_fine, "Tannin: Gone"])
-  expect tab.texts(css(".done")) == ["Scrape and blot", "Cold water tannin looked gone"]
+  expect steps_listed(tab) == ["Scrape and blot", "Cold water tannin looked gone"]
 }
 
 test "fixing the iron's answers doesn't say how to iron blood and nylon that were added since" {
@@ -118,7 +118,7 @@ test "cold water that's left halfway has to dry before any cornstarch" {
   follow(tab, "Scrape and blot")
   tab.click(patch_is_fine)
   edit_details(tab, ["4. Supplies", "Cornstarch"])
-  expect tab.texts(css(".done")) == ["Scrape and blot", "Cold water started but not finished"]
+  expect steps_listed(tab) == ["Scrape and blot", "Cold water started but not finished"]
   follow(tab, "Cold water again, for the protein", [patch_is_fine, "Protein: Gone"])
   follow(tab, "Let it dry, then look again", [
     "Grease: No change",

@@ -1,8 +1,8 @@
 // What the dry check asks, and what follows from its answers.
 import test_tabs { BrowserTab, css, open_tab }
 import ./person {
-  blotted, by_part, copied_note, edit_details, follow, heading, no_other_mark, patch_is_fine,
-  press_each, press_if_shown, rinsed,
+  blotted, by_part, copied_note, edit_details, follow, heading, no_other_mark, opened_with,
+  patch_is_fine, press_each, press_if_shown, rinsed, steps_listed,
 }
 
 with test_tabs
@@ -35,9 +35,8 @@ test "a dry check says what to compare the spot with" {
 test "a saved Still there now reads and counts as No change" {
   intake = `{"spills":["oil"],"garment":{"fibers":["cotton"]},"supplies":["dish_soap","enzyme"]}`
   log = `[{"treatment":"dish_soap","outcome":{"done":[{"part":"grease","trace":"gone"}]}},{"treatment":"rinse","outcome":{"done":[]}},{"treatment":"air_dry","outcome":{"done":[{"part":"grease","trace":"same"}]},"other_mark":"no"}]`
-  tab = open_tab("/")
-  tab.store(:local, "stain", `{"history":{"intake":` + intake + `,"log":` + log + `}}`)
-  expect tab.texts(css(".done")).last() == "Air drying grease unchanged"
+  tab = opened_with(`{"history":{"intake":` + intake + `,"log":` + log + `}}`)
+  expect steps_listed(tab).last() == "Air drying grease unchanged"
   expect heading(tab) == "Enzyme detergent, for the grease"
 }
 
@@ -69,7 +68,7 @@ test "the protein is asked about by name when the vinegar waits for it" {
   expect tab.texts(css(".remains .alert"))
     == ["The white vinegar waits for the protein to be gone."]
   follow(tab, dry_check, [answer])
-  expect heading(tab) == next and tab.texts(css(".done"))[3..] == ["Air drying {record}"]
+  expect heading(tab) == next and steps_listed(tab)[3..] == ["Air drying {record}"]
 }
 
 test "an answer by name goes with its question" {
@@ -86,7 +85,7 @@ test "an answer by name goes with its question" {
   press_each(tab, ["Fix last answers", "Spot: No change"])
   expect named(tab) == ["Protein"]
   follow(tab, dry_check, ["Protein: Gone", no_other_mark])
-  expect tab.texts(css(".done")).last() == "Air drying spot unchanged, protein gone"
+  expect steps_listed(tab).last() == "Air drying spot unchanged, protein gone"
 }
 
 test "no part is asked about by name when nothing at hand waits" {

@@ -1,7 +1,7 @@
 import test_tabs { css, open_tab }
 import ./person {
-  ask, copied_note, edit_details, finish_details, follow, heading, no_other_mark, patch_changed,
-  patch_is_fine, press_each, rinsed,
+  ask, copied_note, edit_details, finish_details, follow, heading, no_other_mark, opened_with,
+  patch_changed, patch_is_fine, press_each, rinsed,
 }
 
 with test_tabs
@@ -164,11 +164,8 @@ fn old_intake(spills: Str, fibers: Str) -> Text {
 
 test "a stain that was saved as a blue shirt still reads so, even after an edit" {
   intake = old_intake(`["coffee"]`, `["cotton"]`)
-  tab = open_tab("/")
-  tab.store(
-    :local,
-    "stain",
-    `{"draft":` + intake + `,"history":{"intake":` + intake + `,"log":[],"is_stopped":true}}`,
+  tab = opened_with(
+    `{"draft":` + intake + `,"history":{"intake":` + intake + `,"log":[],"is_stopped":true}}`
   )
   expect copied_note(tab).contains("Garment:\n  blue shirt, made of cotton\n")
   edit_details(tab, ["Gravy"])
@@ -177,8 +174,7 @@ test "a stain that was saved as a blue shirt still reads so, even after an edit"
 }
 
 test "the empty form that an earlier version saved has nothing chosen" {
-  tab = open_tab("/")
-  tab.store(:local, "stain", `{"draft":` + old_intake("[]", "[]") + `}`)
+  tab = opened_with(`{"draft":` + old_intake("[]", "[]") + `}`)
   tab.click("2. Label")
   expect tab.value(css("#shade")) == "" and tab.value(css("#shape")) == ""
 }

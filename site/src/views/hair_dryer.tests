@@ -2,7 +2,7 @@
 import test_tabs { BrowserTab, css, open_tab, wait }
 import ./person {
   ask, blotted, copied_note, edit_details, finish_details, follow, heading, no_heat, no_other_mark,
-  patch_changed, patch_is_fine, press_each, rinsed, used_heat,
+  opened_with, patch_changed, patch_is_fine, press_each, rinsed, steps_listed, used_heat,
 }
 
 with test_tabs
@@ -45,7 +45,7 @@ test "damp cloth is blow-dried, and the hair dryer is kept for the next stain" {
     "Machine wash warm, no hotter than the label says, with a mild detergent that has no enzymes or bleach. Rinse well.",
     "Check the spot once more. If it’s clear, tumble dry on low.",
   ]
-  expect tab.texts(css(".done"))[3..] == ["Hair dryer spot gone"]
+  expect steps_listed(tab)[3..] == ["Hair dryer spot gone"]
 
   press_each(tab, ["Start another stain", "Forget it", "3. Tried"])
   expect not tab.is_visible("Hair dryer")
@@ -73,7 +73,7 @@ test "skipping the hair dryer unticks it, and leaves the cloth to dry in the air
   expect not tab.screen().contains("Count down")
   expect plan_time(tab) == "About 5 minutes, and 1 drying, which takes hours."
   follow(tab, air_dry, ["Spot: Gone", no_other_mark])
-  expect tab.texts(css(".done"))[3..] == ["Air drying spot gone"]
+  expect steps_listed(tab)[3..] == ["Air drying spot gone"]
   press_each(tab, ["Edit details", "4. Supplies"])
   expect tab.is_checked("Dish soap") and not tab.is_checked("Hair dryer")
 }
@@ -91,7 +91,7 @@ test "a blow-drying keeps its name when the hair dryer is unticked and its answe
   tab.click("Fix last answers")
   follow(tab, blow_dry, ["Spot: Gone", no_other_mark])
   expect heading(tab) == "It’s out. Now wash it."
-  expect tab.texts(css(".done"))[3..] == ["Hair dryer spot gone"]
+  expect steps_listed(tab)[3..] == ["Hair dryer spot gone"]
 }
 
 test "cloth that's already dry isn't blow-dried" {
@@ -105,7 +105,7 @@ test "cloth that's already dry isn't blow-dried" {
   }
 
   follow(tab, "Look again in daylight", ["Spot: Gone", no_other_mark])
-  expect tab.texts(css(".done"))[2..] == ["Air drying spot gone"]
+  expect steps_listed(tab)[2..] == ["Air drying spot gone"]
 }
 
 test "the hair dryer gets the cloth ready for the iron" {
@@ -120,8 +120,7 @@ test "the hair dryer gets the cloth ready for the iron" {
 const earlier_stain = `{"draft":{"spills":["white_candle"],"garment":{"stet_version":2,"fibers":["cotton"],"care":"machine_warm","warnings":[]},"tried":[],"failed_patches":[],"supplies":["dish_soap"]},"history":{"intake":{"spills":["white_candle"],"garment":{"stet_version":2,"fibers":["cotton"],"care":"machine_warm","warnings":[]},"tried":[],"failed_patches":[],"supplies":["dish_soap"]},"log":[{"treatment":"blot","outcome":{"done":[]},"is_patch_excused":false,"spilled_after":[],"tried_after":[],"is_spill_removed_after":false},{"treatment":"dish_soap","outcome":{"done":[{"part":"wax","trace":"gone"}]},"spot":{"trace":"gone","named":[]},"is_patch_excused":false,"spilled_after":[],"tried_after":[],"is_spill_removed_after":false},{"treatment":"rinse","outcome":{"done":[]},"is_patch_excused":false,"spilled_after":[],"tried_after":[],"is_spill_removed_after":false},{"treatment":"air_dry","outcome":{"done":[{"part":"wax","trace":"same"}]},"spot":{"trace":"same","named":[]},"other_mark":"no","is_patch_excused":false,"spilled_after":[],"tried_after":[],"is_spill_removed_after":false}],"is_stopped":false}}`
 
 test "an earlier version's air drying keeps its name when the hair dryer is ticked" {
-  tab = open_tab("/")
-  tab.store(:local, "stain", earlier_stain)
+  tab = opened_with(earlier_stain)
   tab.reload()
   press_each(tab, ["Edit details", "4. Supplies"])
   expect tab.is_checked("Dish soap") and not tab.is_checked("Hair dryer")
@@ -129,7 +128,7 @@ test "an earlier version's air drying keeps its name when the hair dryer is tick
   expect copied_note(tab).contains("  Air drying: spot unchanged\n")
   tab.click("Fix last answers")
   follow(tab, air_dry, ["Spot: Gone", no_other_mark])
-  expect tab.texts(css(".done"))[3..] == ["Air drying spot gone"]
+  expect steps_listed(tab)[3..] == ["Air drying spot gone"]
 }
 
 test "the note names a hair dryer that was used before stopping" {
@@ -143,7 +142,7 @@ test "the note names a hair dryer that was used before stopping" {
 test "a hair dryer that was used and then skipped is listed, and has dried nothing" {
   tab = at_blow_drying()
   press_each(tab, ["Skip this one", used_heat])
-  expect tab.texts(css(".done"))[3..] == ["Hair dryer started but not finished"]
+  expect steps_listed(tab)[3..] == ["Hair dryer started but not finished"]
   expect heading(tab) == air_dry and tab.is_visible("Step 5")
   expect tab.texts(css(".comparison")) == ["Compare it with the original stain."]
 }
@@ -154,7 +153,7 @@ test "a hair dryer that was used stays listed when an edit takes it away, or is 
   is_canceled = each(false, true)
   if is_canceled { tab.click("Cancel") } else { finish_details(tab) }
   expect heading(tab) == if is_canceled { blow_dry } else { air_dry }
-  expect tab.texts(css(".done"))[3..] == ["Hair dryer started but not finished"]
+  expect steps_listed(tab)[3..] == ["Hair dryer started but not finished"]
 }
 
 test "a canceled edit returns to a blow-drying that wasn't begun, with its other mark" {
@@ -191,7 +190,7 @@ test "a part that only looks gone keeps the hair dryer away, and the page says w
   expect warnings(tab) == []
   edit_details(tab, toggle_hair_dryer)
   follow(tab, air_dry, ["Spot: Gone", no_other_mark])
-  expect tab.texts(css(".done"))[2..] == ["Air drying spot gone"] and warnings(tab) == []
+  expect steps_listed(tab)[2..] == ["Air drying spot gone"] and warnings(tab) == []
 }
 
 test "the hair dryer is used once a candle's color has been seen gone from dry cloth" {
@@ -205,7 +204,7 @@ test "the hair dryer is used once a candle's color has been seen gone from dry c
   follow(tab, "Rinse out the dish soap", [rinsed])
   expect warnings(tab) == []
   follow(tab, blow_dry, ["Wax: Gone", no_other_mark])
-  expect tab.texts(css(".done")).filter(line => line.contains("dry"))
+  expect steps_listed(tab).filter(line => line.contains("dry"))
     == ["Air drying wax fainter, color gone", "Hair dryer wax gone"]
 }
 

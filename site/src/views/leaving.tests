@@ -5,14 +5,13 @@ import ../rules/samples { did }
 import ../rules/treatments { Treatment, steps, supplies }
 import ./detour_buttons { Detour }
 import ./person {
-  ask, blotted, copied_note, edit_details, finish_details, follow, heading, no_heat, patch_changed,
-  patch_is_fine, press_each, press_if_shown, rinsed, used_heat, whole_spot,
+  ask, blotted, copied_note, edit_details, finish_details, follow, heading, no_heat, opened_at,
+  patch_changed, patch_is_fine, press_each, press_if_shown, rinsed, steps_listed, used_heat,
+  whole_spot,
 }
-import ./step_card { leading_to, opened_at }
+import ./step_card { leading_to }
 
 with test_tabs
-
-fn steps_listed(tab: BrowserTab) -> List<Text> { tab.texts(css(".done")) }
 
 // The first tab is at the ammonia, and the second is fixing the cold water's answers.
 fn ammonia_and_open_fix() -> (BrowserTab, BrowserTab) {

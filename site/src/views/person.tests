@@ -1,5 +1,7 @@
 // What a person does with the page, for the page tests to share.
+import json
 import test_tabs { BrowserTab, css, open_tab, role }
+import ../rules/history { History }
 import ../rules/stains { Part }
 
 // Answers the opening questions. Each list has the labels of the choices to press.
@@ -24,6 +26,17 @@ fn pick_spill(tab: BrowserTab, spill: Str) {
   tab.click(role(:option, spill))
 }
 
+// A tab whose browser has this text as its saved stain.
+pub fn opened_with(saved: Str) -> BrowserTab {
+  tab = open_tab("/")
+  tab.store(:local, "stain", saved)
+  tab
+}
+
+pub fn opened_at(history: History) -> BrowserTab { opened_with(saved_text(history)) }
+
+pub fn saved_text(history: History) -> Text { `{"history":` + json.encode(history) + `}` }
+
 pub const patch_is_fine = "No, it’s the same"
 pub const patch_changed = "Yes, it changed"
 pub const rinsed = "No suds, powder or smell are left"
@@ -38,6 +51,8 @@ pub const five_supplies: List<Str> = [
 ]
 
 pub fn heading(tab: BrowserTab) -> Text { tab.texts(css("#heading")).join(" | ") }
+
+pub fn steps_listed(tab: BrowserTab) -> List<Text> { tab.texts(css(".done")) }
 
 // A stain on cotton that takes a warm wash, at its second step.
 pub fn blotted(spill: Str, supplies: [Str] = []) -> BrowserTab {

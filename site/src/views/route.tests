@@ -1,10 +1,12 @@
-import json
 import test_tabs { css, open_tab }
 import ../rules/questions { targets }
 import ../rules/samples { did, spilled }
 import ../rules/stains { Spill }
 import ../rules/treatments { sets }
-import ./person { ask, five_supplies, follow, no_other_mark, patch_changed, patch_is_fine, rinsed }
+import ./person {
+  ask, five_supplies, follow, no_other_mark, patch_changed, patch_is_fine, rinsed, saved_text,
+  steps_listed,
+}
 
 with test_tabs
 
@@ -27,7 +29,7 @@ test "the plan and the warnings change course with the answers" {
     "Protein: Gone",
     "Color: No change",
   ])
-  expect tab.texts(css(".done"))
+  expect steps_listed(tab)
     == ["Scrape and blot", "Dish soap grease looked gone, protein looked gone, color unchanged"]
   expect tab.texts(css(".ahead")) == ["Rinse", "White vinegar", "Rinse", "Air drying"]
   expect tab.texts(css(".held-back b"))
@@ -57,7 +59,7 @@ test "at every step, the plan names each part that a step ahead would set if it 
   history.intake.supplies = [:iron, :vinegar, :alcohol, :ammonia, :acetone]
   tab = open_tab("/")
   for step in likely_route(history) {
-    tab.store(:local, "stain", `{"history":` + json.encode(history) + `}`)
+    tab.store(:local, "stain", saved_text(history))
     lines = tab.texts(css(".ahead"))
     for at, planned in likely_route(history) {
       for part in history.parts() {

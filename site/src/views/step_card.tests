@@ -1,10 +1,12 @@
-import json
 import test_tabs { BrowserTab, css, open_tab }
 import ../rules/samples { did, spilled }
 import ../rules/treatments
 import ../words/approved { approved_opening }
 import ../words/mentions { keeps_to }
-import ./person { by_part, finish_details, patch_changed, patch_is_fine, press_each, rinsed }
+import ./person {
+  by_part, finish_details, opened_at, patch_changed, patch_is_fine, press_each, rinsed,
+  steps_listed,
+}
 
 with test_tabs
 
@@ -26,12 +28,6 @@ pub fn leading_to(step: Treatment) -> History {
   }
 
   history
-}
-
-pub fn opened_at(history: History) -> BrowserTab {
-  tab = open_tab("/")
-  tab.store(:local, "stain", `{"history":` + json.encode(history) + `}`)
-  tab
 }
 
 // No claim says what a view draws, and a view has words of its own.
@@ -65,7 +61,7 @@ test "any step that stopped at a patch which was fine is left unfinished, and pr
   tab.click(
     if step == :rinse { "No, it’s the same" } else { "The patch is fine, but I stopped there" }
   )
-  expect tab.texts(css(".done")).last() == "{step.label} started but not finished"
+  expect steps_listed(tab).last() == "{step.label} started but not finished"
   expect tab.texts(css(".directions li")) == directions
 }
 
@@ -100,6 +96,6 @@ test "any wet step that's left halfway leaves the cloth damp" {
   tab = opened_at(history)
   presses: List<Str> = each([patch_is_fine, "Edit details"], ["Edit details", "Yes, some has"])
   finish_details(tab, presses + ["Tomato sauce"])
-  expect tab.texts(css(".done")).last() == "{step.label} started but not finished"
+  expect steps_listed(tab).last() == "{step.label} started but not finished"
   expect tab.texts(css(".held-back li")).has("Cornstarch only works on dry cloth.")
 }

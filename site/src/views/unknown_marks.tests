@@ -2,7 +2,7 @@
 import test_tabs { BrowserTab, css, open_tab, role }
 import ./person {
   ask, blotted, copied_note, edit_details, finish_details, follow, heading, no_other_mark,
-  patch_is_fine, press_each, rinsed,
+  opened_with, patch_is_fine, press_each, rinsed, steps_listed,
 }
 
 with test_tabs
@@ -83,11 +83,8 @@ test "the listed parts are still treated, and a later dry check settles the doub
 }
 
 test "a dry check that was saved before the question was asked counts as a No" {
-  tab = open_tab("/")
-  tab.store(
-    :local,
-    "stain",
-    `{"history":{"intake":{"spills":["coffee"],"garment":{"fibers":["cotton"],"care":"machine_warm"}},"log":[{"treatment":"air_dry","outcome":{"done":[{"part":"tannin","trace":"gone"}]}}]}}`,
+  tab = opened_with(
+    `{"history":{"intake":{"spills":["coffee"],"garment":{"fibers":["cotton"],"care":"machine_warm"}},"log":[{"treatment":"air_dry","outcome":{"done":[{"part":"tannin","trace":"gone"}]}}]}}`
   )
   expect heading(tab) == "It’s out. Now wash it."
 }
@@ -133,11 +130,8 @@ test "a spill that an earlier version took away leaves a doubt, unless a dry che
   )
   history = `{"intake":{"spills":["coffee"],` + garment + `},"log":[` + log + `]}`
   field = each("history", "set_aside")
-  tab = open_tab("/")
-  tab.store(
-    :local,
-    "stain",
-    `{"draft":{"spills":["coffee"],` + garment + `},"` + field + `":` + history + `}`,
+  tab = opened_with(
+    `{"draft":{"spills":["coffee"],` + garment + `},"` + field + `":` + history + `}`
   )
   if field == "set_aside" { finish_details(tab) }
   expect heading(tab) == next
@@ -163,7 +157,7 @@ test "a mark that's reported just before an edit keeps the iron away until a dry
   follow(tab, "Ice, for the wax", [patch_is_fine, "Spot: No change"])
   press_each(tab, ["Spot: No change", "Any other mark: Yes"])
   edit_details(tab, ["4. Supplies", "Warm iron"])
-  expect tab.texts(css(".done"))[2..] == ["Air drying started but not finished"]
+  expect steps_listed(tab)[2..] == ["Air drying started but not finished"]
   expect tab.is_visible("Step 4")
   if each(false, true) {
     follow(tab, "Look again in daylight", ["Spot: No change", "Any other mark: Yes"])

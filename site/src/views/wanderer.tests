@@ -10,7 +10,7 @@ import ../rules/treatments { Treatment, supplies }
 import ../words/steps { patch_test, preparation, reason }
 import ./person {
   ask, by_part, finish_details, heading, no_heat, patch_changed, patch_is_fine, press_each,
-  press_if_shown, rinsed, used_heat, whole_spot,
+  press_if_shown, rinsed, steps_listed, used_heat, whole_spot,
 }
 
 with test_tabs
@@ -190,7 +190,7 @@ fn Cloth.wander(edit self, tab: BrowserTab, edit dice: random.Rng) {
       @leave(tab, detour, edit dice)
     }
 
-    listed = tab.texts(css(".done"))
+    listed = steps_listed(tab)
       .filter_map(line => ["Air drying", "Hair dryer"].first_where(name => line.starts_with(name)))
     expect listed.map(name => Text(name)) == @dryings
   }

@@ -1,8 +1,8 @@
 // Answering for the spot as a whole.
 import test_tabs { css, open_tab }
 import ./person {
-  blotted, by_part, copied_note, five_supplies, follow, heading, no_other_mark, patch_is_fine,
-  press_each, rinsed, whole_spot,
+  blotted, by_part, copied_note, five_supplies, follow, heading, no_other_mark, opened_with,
+  patch_is_fine, press_each, rinsed, steps_listed, whole_spot,
 }
 
 with test_tabs
@@ -20,7 +20,7 @@ test "red wine comes out with one answer to each step, and the steps name no par
   follow(tab, "Let it dry, then look again", ["Spot: Gone", no_other_mark])
   expect heading(tab) == "It’s out. Now wash it."
   expect tab.texts(css(".directions li"))[0].starts_with("Machine wash warm")
-  expect tab.texts(css(".done")) == [
+  expect steps_listed(tab) == [
     "Scrape and blot",
     "Cold water spot fainter",
     "Cold water spot unchanged",
@@ -39,7 +39,7 @@ test "only the answers that are showing count" {
   press_each(tab, ["Tannin: Gone", whole_spot])
   expect tab.is_disabled("Continue")
   follow(tab, "Cold water again, for the tannin", ["Spot: No change"])
-  expect tab.texts(css(".done"))[1..] == ["Cold water tannin fainter", "Cold water spot unchanged"]
+  expect steps_listed(tab)[1..] == ["Cold water tannin fainter", "Cold water spot unchanged"]
   expect tab.texts(css(".parts li")) == ["Tannin still there"]
 }
 
@@ -57,7 +57,7 @@ test "answers can be fixed either way, and open as they were given" {
   follow(tab, "Cold water, for the tannin", [patch_is_fine, "Tannin: Gone"])
   tab.click("Fix last answers")
   follow(tab, "Cold water, for the tannin", [patch_is_fine, whole_spot, "Spot: Can’t tell"])
-  expect tab.texts(css(".done"))[1] == "Cold water spot unclear" and tab.is_visible(by_part)
+  expect steps_listed(tab)[1] == "Cold water spot unclear" and tab.is_visible(by_part)
   tab.click("Fix last answers")
   follow(tab, "Cold water, for the tannin", [patch_is_fine, by_part, "Tannin: No change"])
   expect tab.is_visible(whole_spot)
@@ -76,11 +76,8 @@ test "an answer for the whole spot brings a dry check, even on dry cloth" {
 }
 
 test "unsent answers that an earlier version saved are still showing" {
-  tab = open_tab("/")
-  tab.store(
-    :local,
-    "stain",
-    `{"history":{"intake":{"spills":["coffee"],"garment":{"fibers":["cotton"]}},"log":[{"treatment":"blot","outcome":{"done":[]}}]},"progress":{"step":"cold_water","answers":{"traces":[["tannin","gone"]]}}}`,
+  tab = opened_with(
+    `{"history":{"intake":{"spills":["coffee"],"garment":{"fibers":["cotton"]}},"log":[{"treatment":"blot","outcome":{"done":[]}}]},"progress":{"step":"cold_water","answers":{"traces":[["tannin","gone"]]}}}`
   )
   expect tab.is_checked("Tannin: Gone")
 }
