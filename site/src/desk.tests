@@ -3,9 +3,9 @@ import test_tabs { BrowserTab, css, open_tab, role }
 import ./rules/samples { Reply, answer, did, failed_patch, spilled }
 import ./rules/stains { Spill }
 import ./views/person {
-  ask, blotted, copied_note, edit_details, finish_details, follow, heading, no_heat, no_other_mark,
-  opened_at, opened_with, patch_changed, patch_is_fine, press_each, press_if_shown, rinsed,
-  steps_listed,
+  air_dry, ask, blotted, cold_washing, copied_note, edit_details, finish_details, follow, heading,
+  no_heat, no_other_mark, opened_at, opened_with, patch_changed, patch_is_fine, press_each,
+  press_if_shown, rinsed, steps_listed,
 }
 
 with test_tabs
@@ -21,12 +21,7 @@ fn gravy_with_color_left() -> BrowserTab {
   follow(tab, "Rinse out the dish soap", [patch_is_fine, rinsed])
   follow(tab, "White vinegar, for the color", [patch_is_fine, "Color: No change"])
   follow(tab, "Rinse out the white vinegar", [rinsed])
-  follow(tab, "Let it dry, then look again", [
-    "Grease: Gone",
-    "Protein: Gone",
-    "Color: No change",
-    no_other_mark,
-  ])
+  follow(tab, air_dry, ["Grease: Gone", "Protein: Gone", "Color: No change", no_other_mark])
   expect heading(tab) == "This one needs a cleaner"
   tab
 }
@@ -34,7 +29,7 @@ fn gravy_with_color_left() -> BrowserTab {
 fn coffee_that_came_out() -> BrowserTab {
   tab = blotted("Black coffee")
   follow(tab, "Cold water, for the tannin", [patch_is_fine, "Tannin: Gone"])
-  follow(tab, "Let it dry, then look again", ["Tannin: Gone", no_other_mark])
+  follow(tab, air_dry, ["Tannin: Gone", no_other_mark])
   expect heading(tab) == "It’s out. Now wash it."
   tab
 }
@@ -80,11 +75,7 @@ test "a spill that's added brings back a part that was gone, and keeps heat away
   press_each(tab, ["Stop here", "No, none"])
   expect copied_note(tab).contains("May remain:\n  tannin\n")
   tab.click("No cleaner? You can still wash it cold")
-  expect tab.texts(css(".directions li")) == [
-    "Machine wash cold, on a gentle cycle, with a mild detergent that has no enzymes or bleach. Rinse well.",
-    "Lay it flat to dry in the air. Don’t tumble dry it.",
-    "Don’t iron it.",
-  ]
+  expect tab.texts(css(".directions li")) == cold_washing
 }
 
 test "a step stays in the plan and the note when a new fiber forbids it" {
@@ -94,7 +85,7 @@ test "a step stays in the plan and the note when a new fiber forbids it" {
   expect tab.is_visible("Step 3")
   follow(tab, "Rinse out the enzyme detergent", [patch_is_fine, rinsed])
   expect steps_listed(tab) == ["Scrape and blot", "Enzyme detergent grease fainter", "Rinse"]
-  follow(tab, "Let it dry, then look again", ["Grease: Fainter", no_other_mark])
+  follow(tab, air_dry, ["Grease: Fainter", no_other_mark])
   note = copied_note(tab)
   expect note.contains("cotton and wool") and note.contains("Enzyme detergent: grease fainter")
 }
@@ -108,7 +99,7 @@ test "an edit gives a remedy no fourth go" {
   edit_details(tab)
   expect tab.is_visible("Step 5")
   follow(tab, "Rinse out the dish soap", [patch_is_fine, rinsed])
-  follow(tab, "Let it dry, then look again", ["Grease: Fainter", no_other_mark])
+  follow(tab, air_dry, ["Grease: Fainter", no_other_mark])
   expect heading(tab) == "This one needs a cleaner"
 }
 
@@ -135,7 +126,7 @@ test "taking a spill away drops only the parts that no other spill has" {
 test "water that's newly ticked as tried has to dry" {
   tab = gravy_with_color_left()
   edit_details(tab, ["3. Tried", "Cold water"])
-  expect heading(tab) == "Let it dry, then look again" and tab.is_visible("Step 7")
+  expect heading(tab) == air_dry and tab.is_visible("Step 7")
 }
 
 test "a step that's left halfway for an edit is recorded" {
@@ -214,7 +205,7 @@ test "fixing an earlier dry check doesn't clear a spill that was added after it"
   tab = coffee_that_came_out()
   add_tea(tab)
   press_each(tab, ["Fix last answers", "No, none"])
-  follow(tab, "Let it dry, then look again", ["Tannin: Gone", no_other_mark])
+  follow(tab, air_dry, ["Tannin: Gone", no_other_mark])
   expect heading(tab) == "Cold water again, for the tannin"
 }
 
@@ -225,7 +216,7 @@ test "unsent answers outlast an edit that changes nothing, but not one that adds
   edit_details(tab)
   expect tab.is_checked("Tannin: Gone")
   add_tea(tab)
-  expect heading(tab) == "Let it dry, then look again" and not tab.is_checked("Tannin: Gone")
+  expect heading(tab) == air_dry and not tab.is_checked("Tannin: Gone")
 }
 
 test "a rinse has to be confirmed again for a product that's ticked since" {

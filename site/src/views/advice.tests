@@ -1,6 +1,7 @@
 import test_tabs { css, open_tab, wait }
 import ./person {
-  ask, by_part, follow, heading, no_other_mark, patch_changed, patch_is_fine, press_each, rinsed,
+  air_dry, ask, by_part, follow, heading, no_other_mark, patch_changed, patch_is_fine, press_each,
+  rinsed,
 }
 
 with test_tabs
@@ -21,12 +22,7 @@ test "the advice for gravy on a wool blend follows what each step leaves" {
   follow(tab, "Cold water, for the protein", [patch_is_fine, rinsed, "Protein: Gone"])
   follow(tab, "White vinegar, for the color", [patch_is_fine, "Color: Can’t tell"])
   follow(tab, "Rinse out the white vinegar", [rinsed])
-  follow(tab, "Let it dry, then look again", [
-    "Grease: Fainter",
-    "Protein: Gone",
-    "Color: Gone",
-    no_other_mark,
-  ])
+  follow(tab, air_dry, ["Grease: Fainter", "Protein: Gone", "Color: Gone", no_other_mark])
   expect heading(tab) == "Dish soap again, for the grease" and tab.is_visible("Step 7")
   expect tab.texts(css(".parts li")) == ["Grease still there", "Protein gone", "Color gone"]
   expect tab.attribute(css(".blob[data-status=showing]"), "data-part") == "grease"

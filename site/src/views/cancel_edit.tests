@@ -1,8 +1,8 @@
 // Canceling an edit of the details.
 import test_tabs { css, open_tab, role }
 import ./person {
-  blotted, copied_note, finish_details, follow, heading, opened_with, patch_changed, patch_is_fine,
-  press_each,
+  air_dry, blotted, copied_note, finish_details, follow, heading, opened_with, patch_changed,
+  patch_is_fine, press_each,
 }
 
 with test_tabs
@@ -17,7 +17,7 @@ test "an edit says that the steps are kept, and a canceled one adds nothing" {
   tab.click("Cancel")
   expect tab.is_visible("Step 2") and tab.is_focused(css("#heading"))
   follow(tab, "Cold water, for the tannin", [patch_is_fine, "Spot: Gone"])
-  follow(tab, "Let it dry, then look again", ["Spot: Gone", "Any other mark: Yes"])
+  follow(tab, air_dry, ["Spot: Gone", "Any other mark: Yes"])
   expect copied_note(tab).contains("Spilled:\n  black coffee\n")
 
   press_each(tab, ["Start over", "Forget it"])

@@ -4,8 +4,8 @@ import test_tabs { BrowserTab, css, open_tab }
 import ../rules/history { History }
 import ../rules/samples { did, spilled }
 import ./person {
-  ask, blotted, by_part, copied_note, five_supplies, follow, heading, no_other_mark, opened_at,
-  patch_is_fine, rinsed, steps_listed,
+  air_dry, ask, blotted, by_part, cold_washing, copied_note, five_supplies, follow, heading,
+  no_other_mark, opened_at, patch_is_fine, rinsed, steps_listed,
 }
 
 with test_tabs
@@ -25,21 +25,17 @@ fn wine_at_its_dry_check() -> BrowserTab {
 
 test "red wine that can never be told ends after one drying, with a cold wash and then the note" {
   tab = wine_at_its_dry_check()
-  follow(tab, "Let it dry, then look again", [cant_tell, no_other_mark])
+  follow(tab, air_dry, [cant_tell, no_other_mark])
   expect heading(tab) == "It may be out. Wash it cold."
-  expect tab.texts(css(".directions li, .note h3, .fetch, details")) == [
-    "Machine wash cold, on a gentle cycle, with a mild detergent that has no enzymes or bleach. Rinse well.",
-    "Lay it flat to dry in the air. Don’t tumble dry it.",
-    "Don’t iron it.",
-    "For the cleaner",
-  ]
+  expect tab.texts(css(".directions li, .note h3, .fetch, details"))
+    == cold_washing + ["For the cleaner"]
   note = copied_note(tab)
   expect note.contains("May remain:\n  sugar, tannin and color\n")
   expect note.contains("\n  Cold water: spot unclear\n")
   expect note.ends_with("use no heat or steam until you have removed the sugar, tannin and color")
 
   tab.click("Fix last answers")
-  follow(tab, "Let it dry, then look again", [cant_tell, "Any other mark: Yes"])
+  follow(tab, air_dry, [cant_tell, "Any other mark: Yes"])
   expect heading(tab) == "This one needs a cleaner"
   expect tab.texts(css(".fetch button")) == ["Try glycerin"]
 }
@@ -48,7 +44,7 @@ test "doubt about a garment that can't be washed goes to a cleaner" {
   tab = ask(["Black coffee"], ["Wool", "Dry clean"], supplies: ["White vinegar"])
   follow(tab, "Scrape and blot")
   follow(tab, "Cold water, for the tannin", [patch_is_fine, cant_tell])
-  follow(tab, "Let it dry, then look again", [cant_tell, no_other_mark])
+  follow(tab, air_dry, [cant_tell, no_other_mark])
   expect heading(tab) == "This one needs a cleaner"
   expect tab.texts(css(".fetch button")) == ["Try dish soap", "Try glycerin"]
 }
@@ -67,19 +63,14 @@ test "vinegar is for the color alone while the tannin can't be told" {
   expect tab.texts(css(".remains legend")) == ["Tannin", "Color"]
   follow(tab, "White vinegar, for the color", [patch_is_fine, "Tannin: Can’t tell", "Color: Gone"])
   follow(tab, "Rinse out the white vinegar", [rinsed])
-  follow(tab, "Let it dry, then look again", [
-    "Sugar: Gone",
-    "Tannin: Can’t tell",
-    "Color: Gone",
-    no_other_mark,
-  ])
+  follow(tab, air_dry, ["Sugar: Gone", "Tannin: Can’t tell", "Color: Gone", no_other_mark])
   expect heading(tab) == "It may be out. Wash it cold."
   expect copied_note(tab).contains("May remain:\n  tannin\n")
 }
 
 test "a spot that dries fainter goes back to the remedies that have goes left" {
   tab = wine_at_its_dry_check()
-  follow(tab, "Let it dry, then look again", ["Spot: Fainter", no_other_mark])
+  follow(tab, air_dry, ["Spot: Fainter", no_other_mark])
   expect heading(tab) == "Cold water again, for the sugar and tannin" and tab.is_visible("Step 8")
 }
 
@@ -90,14 +81,14 @@ test "a spot that dries unchanged gets each stronger remedy once" {
     (11, "Oxygen bleach, for the tannin and color", "oxygen bleach"),
     (14, "Rubbing alcohol, for the color", "rubbing alcohol"),
   ] {
-    follow(tab, "Let it dry, then look again", ["Spot: No change", no_other_mark])
+    follow(tab, air_dry, ["Spot: No change", no_other_mark])
     expect tab.is_visible("Step {number}")
     follow(tab, title, [patch_is_fine, cant_tell])
     follow(tab, "Rinse out the {product}", [rinsed])
     expect tab.is_visible("Step {number + 2}")
   }
 
-  follow(tab, "Let it dry, then look again", ["Spot: No change", no_other_mark])
+  follow(tab, air_dry, ["Spot: No change", no_other_mark])
   expect heading(tab) == "This one needs a cleaner"
 }
 

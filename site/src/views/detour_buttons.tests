@@ -1,6 +1,6 @@
 import test_tabs { BrowserTab, css }
 import ./person {
-  ask, edit_details, follow, heading, no_heat, no_other_mark, patch_changed, patch_is_fine,
+  air_dry, ask, edit_details, follow, heading, no_heat, no_other_mark, patch_changed, patch_is_fine,
   press_each, rinsed, steps_listed,
 }
 
@@ -61,7 +61,7 @@ test "a fiber that's added late changes the advice, and what was used isn't forg
   press_each(tab, ["Edit details", "Next", "Wool", "Next"])
   expect not tab.is_checked("Dish soap") and tab.is_checked("Dish soap changed a test patch")
   expect heading_after(tab, ["Next", "Get advice"]) == "Rinse out the dish soap"
-  expect heading_after(tab, [patch_is_fine, rinsed, "Continue"]) == "Let it dry, then look again"
+  expect heading_after(tab, [patch_is_fine, rinsed, "Continue"]) == air_dry
 }
 
 test "fixing answers from the middle of a step goes to the one before, and keeps the product" {
@@ -101,7 +101,7 @@ test "fixing the iron's answers doesn't say how to iron blood and nylon that wer
   follow(tab, "Scrape and blot")
   follow(tab, "Rubbing alcohol, for the color", [patch_is_fine, "Color: Gone"])
   follow(tab, "Rinse out the rubbing alcohol", [patch_is_fine, rinsed])
-  follow(tab, "Let it dry, then look again", ["Wax: No change", "Color: Gone", no_other_mark])
+  follow(tab, air_dry, ["Wax: No change", "Color: Gone", no_other_mark])
   advice = ["Nothing is left that heat would set", "Put the iron on", "Press for three seconds"]
   expect advice.all(words => tab.screen().contains(words))
   follow(tab, "Warm iron, for the wax", [patch_is_fine, "Wax: Fainter"])
@@ -120,12 +120,7 @@ test "cold water that's left halfway has to dry before any cornstarch" {
   edit_details(tab, ["4. Supplies", "Cornstarch"])
   expect steps_listed(tab) == ["Scrape and blot", "Cold water started but not finished"]
   follow(tab, "Cold water again, for the protein", [patch_is_fine, "Protein: Gone"])
-  follow(tab, "Let it dry, then look again", [
-    "Grease: No change",
-    "Protein: Gone",
-    "Color: No change",
-    no_other_mark,
-  ])
+  follow(tab, air_dry, ["Grease: No change", "Protein: Gone", "Color: No change", no_other_mark])
   expect heading(tab) == "Cornstarch, for the grease" and tab.is_visible("Step 5")
 }
 

@@ -1,7 +1,7 @@
 // What the dry check asks, and what follows from its answers.
 import test_tabs { BrowserTab, css, open_tab }
 import ./person {
-  blotted, by_part, copied_note, edit_details, follow, heading, no_other_mark, opened_with,
+  air_dry, blotted, by_part, copied_note, edit_details, follow, heading, no_other_mark, opened_with,
   patch_is_fine, press_each, press_if_shown, rinsed, steps_listed,
 }
 
@@ -17,7 +17,7 @@ test "no change on dry cloth moves on to the next remedy, and fainter repeats th
   follow(tab, "Dish soap, for the grease", [patch_is_fine, "{subject}: Gone"])
   follow(tab, "Rinse out the dish soap", [patch_is_fine, rinsed])
   expect tab.texts(css(".remains label"))[..4] == ["Gone", "Fainter", "No change", "Can’t tell"]
-  follow(tab, "Let it dry, then look again", ["{subject}: {answer}", no_other_mark])
+  follow(tab, air_dry, ["{subject}: {answer}", no_other_mark])
   expect heading(tab) == next and tab.is_visible("Step 5")
 }
 
@@ -28,7 +28,7 @@ test "a dry check says what to compare the spot with" {
     press_if_shown(tab, [patch_is_fine])
     press_each(tab, ["Spot: Gone", "Continue"])
     expect tab.texts(css(".comparison")) == ["Compare it with {against}."]
-    follow(tab, "Let it dry, then look again", ["Spot: Fainter", no_other_mark])
+    follow(tab, air_dry, ["Spot: Fainter", no_other_mark])
   }
 }
 
@@ -39,8 +39,6 @@ test "a saved Still there now reads and counts as No change" {
   expect steps_listed(tab).last() == "Air drying grease unchanged"
   expect heading(tab) == "Enzyme detergent, for the grease"
 }
-
-const dry_check = "Let it dry, then look again"
 
 fn gravy_at_its_dry_check(supplies: [Str], answer: Str = "Spot: No change") -> BrowserTab {
   tab = blotted("Gravy", supplies)
@@ -67,7 +65,7 @@ test "the protein is asked about by name when the vinegar waits for it" {
   expect named(tab) == ["Protein"] and tab.is_disabled("Continue")
   expect tab.texts(css(".remains .alert"))
     == ["The white vinegar waits for the protein to be gone."]
-  follow(tab, dry_check, [answer])
+  follow(tab, air_dry, [answer])
   expect heading(tab) == next and steps_listed(tab)[3..] == ["Air drying {record}"]
 }
 
@@ -75,7 +73,7 @@ test "an answer by name goes with its question" {
   tab = gravy_at_its_dry_check(["Dish soap", "White vinegar"])
   press_each(tab, ["Spot: Fainter", "Protein: Gone", "Spot: Can’t tell"])
   expect named(tab) == []
-  follow(tab, dry_check, [no_other_mark])
+  follow(tab, air_dry, [no_other_mark])
   expect heading(tab) == "It may be out. Wash it cold."
   note = copied_note(tab)
   expect note.contains("May remain:\n  grease, protein and color\n")
@@ -84,7 +82,7 @@ test "an answer by name goes with its question" {
   // It's asked again when the answers are fixed.
   press_each(tab, ["Fix last answers", "Spot: No change"])
   expect named(tab) == ["Protein"]
-  follow(tab, dry_check, ["Protein: Gone", no_other_mark])
+  follow(tab, air_dry, ["Protein: Gone", no_other_mark])
   expect steps_listed(tab).last() == "Air drying spot unchanged, protein gone"
 }
 
@@ -119,10 +117,10 @@ test "a candle's color is asked about by name, since the iron waits for it" {
 
 test "a remedy that's added after the last check waits until that's fixed part by part" {
   tab = gravy_at_its_dry_check(["Dish soap"])
-  follow(tab, dry_check, ["Spot: Fainter", no_other_mark])
+  follow(tab, air_dry, ["Spot: Fainter", no_other_mark])
   edit_details(tab, ["4. Supplies", "White vinegar"])
   expect heading(tab) == "This one needs a cleaner"
   press_each(tab, ["Fix last answers", by_part])
-  follow(tab, dry_check, ["Grease: Fainter", "Protein: Gone", "Color: Fainter", no_other_mark])
+  follow(tab, air_dry, ["Grease: Fainter", "Protein: Gone", "Color: Fainter", no_other_mark])
   expect heading(tab) == "White vinegar, for the color" and tab.is_visible("Step 5")
 }

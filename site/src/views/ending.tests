@@ -1,7 +1,7 @@
 import test_tabs { css, open_tab }
 import ./person {
-  ask, copied_note, edit_details, finish_details, follow, heading, no_other_mark, opened_with,
-  patch_changed, patch_is_fine, press_each, rinsed,
+  air_dry, ask, cold_washing, copied_note, edit_details, finish_details, follow, heading,
+  no_other_mark, opened_with, patch_changed, patch_is_fine, press_each, rinsed,
 }
 
 with test_tabs
@@ -10,7 +10,7 @@ test "a stain that's out ends with washing directions for the label" {
   tab = ask(["Black coffee"], ["Cotton", "Machine wash warm", "Do not iron"])
   follow(tab, "Scrape and blot")
   follow(tab, "Cold water, for the tannin", [patch_is_fine, "Tannin: Gone"])
-  follow(tab, "Let it dry, then look again", ["Tannin: Gone", no_other_mark])
+  follow(tab, air_dry, ["Tannin: Gone", no_other_mark])
   expect heading(tab) == "It’s out. Now wash it." and tab.count(css(".note")) == 0
   expect tab.texts(css(".directions li")) == [
     "Machine wash warm, no hotter than the label says, with a mild detergent that has no enzymes or bleach. Rinse well.",
@@ -41,7 +41,7 @@ test "a garment with no label isn't tested again once water has passed" {
   tab = ask(["Black coffee"], ["Cotton", "No label"])
   follow(tab, "Scrape and blot")
   follow(tab, "Cold water, for the tannin", [patch_is_fine, "Tannin: Gone"])
-  follow(tab, "Let it dry, then look again", ["Tannin: Gone", no_other_mark])
+  follow(tab, air_dry, ["Tannin: Gone", no_other_mark])
   expect tab.texts(css(".directions li")) == hand_washing
 }
 
@@ -49,15 +49,11 @@ test "a part that's left at the dry check means no heat, and a new supply lets t
   tab = ask(["Black coffee"], ["Cotton", "Machine wash warm"])
   follow(tab, "Scrape and blot")
   follow(tab, "Cold water, for the tannin", [patch_is_fine, "Tannin: No change"])
-  follow(tab, "Let it dry, then look again", ["Tannin: No change", no_other_mark])
+  follow(tab, air_dry, ["Tannin: No change", no_other_mark])
   expect heading(tab) == "This one needs a cleaner"
   expect tab.has_text(css(".alert"), "Keep it out of the dryer")
   tab.click("No cleaner? You can still wash it cold")
-  expect tab.texts(css(".directions li")) == [
-    "Machine wash cold, on a gentle cycle, with a mild detergent that has no enzymes or bleach. Rinse well.",
-    "Lay it flat to dry in the air. Don’t tumble dry it.",
-    "Don’t iron it.",
-  ]
+  expect tab.texts(css(".directions li")) == cold_washing
   expect tab.texts(css(".fetch button"))
     == ["Try dish soap", "Try glycerin", "Try white vinegar", "Try oxygen bleach"]
   tab.click("Try white vinegar")
@@ -73,12 +69,7 @@ test "the note tells the cleaner all that happened, on the screen and when it's 
   )
   follow(tab, "Dish soap, for the grease, protein and color", [patch_changed])
   follow(tab, "Cold water, for the protein", [patch_is_fine, rinsed, "Protein: Gone"])
-  follow(tab, "Let it dry, then look again", [
-    "Grease: No change",
-    "Protein: Gone",
-    "Color: Can’t tell",
-    no_other_mark,
-  ])
+  follow(tab, air_dry, ["Grease: No change", "Protein: Gone", "Color: Can’t tell", no_other_mark])
   tab.click("Copy the note")
   expected = """
     For the cleaner
@@ -110,7 +101,7 @@ test "the note tells the cleaner all that happened, on the screen and when it's 
 
 test "the note owns up to a product that couldn't be rinsed out" {
   tab = ask(["Cooking oil"], ["Leather"], tried: ["Dish soap"], supplies: ["Cornstarch"])
-  follow(tab, "Let it dry, then look again", ["Grease: No change", no_other_mark])
+  follow(tab, air_dry, ["Grease: No change", no_other_mark])
   expect heading(tab) == "This one needs a cleaner"
   expect tab.texts(css(".note dl > :nth-last-child(2) > *")) == ["Not rinsed out", "dish soap"]
   expect not tab.is_visible("No cleaner? You can still wash it cold")

@@ -1,6 +1,6 @@
 import test_tabs { BrowserTab, css, open_tab }
 import ./person {
-  edit_details, finish_details, follow, heading, no_other_mark, patch_is_fine, press_each,
+  air_dry, edit_details, finish_details, follow, heading, no_other_mark, patch_is_fine, press_each,
   press_if_shown, rinsed,
 }
 
@@ -31,7 +31,7 @@ test "the candle's wax is ironed only if its color is gone from dry cloth" {
   follow(tab, "Rubbing alcohol, for the color", [patch_is_fine, "Color: Gone"])
   follow(tab, "Rinse out the rubbing alcohol", [patch_is_fine, rinsed])
   expect tab.texts(css(".held-back li")) == ["Warm iron would set any color that’s left."]
-  follow(tab, "Let it dry, then look again", ["Wax: No change", answer, no_other_mark])
+  follow(tab, air_dry, ["Wax: No change", answer, no_other_mark])
   expect heading(tab) == next
 }
 

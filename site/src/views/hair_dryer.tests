@@ -1,29 +1,27 @@
 // Drying the spot with a hair dryer.
 import test_tabs { BrowserTab, css, open_tab, wait }
 import ./person {
-  ask, blotted, copied_note, edit_details, finish_details, follow, heading, no_heat, no_other_mark,
-  opened_with, patch_changed, patch_is_fine, press_each, rinsed, steps_listed, used_heat,
+  air_dry, ask, blotted, blow_dry, copied_note, edit_details, finish_details, follow, heading,
+  no_heat, no_other_mark, opened_with, patch_changed, patch_is_fine, press_each, rinsed,
+  steps_listed, used_heat,
 }
 
 with test_tabs
 
-const blow_dry = "Blow-dry the spot, then look again"
-const air_dry = "Let it dry, then look again"
 const toggle_hair_dryer: List<Str> = ["4. Supplies", "Hair dryer"]
 
 fn white_candle(supplies: [Str], tried: [Str] = []) -> BrowserTab {
   ask(["White candle"], ["Cotton", "Machine wash warm"], tried: tried, supplies: supplies)
 }
 
-fn soap_and_rinse(tab: BrowserTab) {
-  follow(tab, "Scrape and blot")
+fn soap_and_rinse(tab: BrowserTab, next_number: Int = 4) {
   follow(tab, "Dish soap, for the wax", [patch_is_fine, "Spot: Gone"])
   follow(tab, "Rinse out the dish soap", [patch_is_fine, rinsed])
-  expect tab.is_visible("Step 4")
+  expect tab.is_visible("Step {next_number}")
 }
 
 fn at_blow_drying() -> BrowserTab {
-  tab = white_candle(["Dish soap", "Hair dryer"])
+  tab = blotted("White candle", ["Dish soap", "Hair dryer"])
   soap_and_rinse(tab)
   tab
 }
@@ -34,6 +32,7 @@ test "damp cloth is blow-dried, and the hair dryer is kept for the next stain" {
   tab = white_candle(["Dish soap", "Hair dryer"])
   expect plan_time(tab) == "About 35 minutes, and no drying."
   expect tab.texts(css(".ahead")) == ["Scrape and blot", "Dish soap", "Rinse", "Hair dryer"]
+  follow(tab, "Scrape and blot")
   soap_and_rinse(tab)
   expect tab.is_visible("Count down 10 minutes") and not tab.is_visible(patch_is_fine)
   expect tab.texts(css(".comparison")) == ["Compare it with the original stain."]
@@ -56,6 +55,7 @@ test "damp cloth is blow-dried, and the hair dryer is kept for the next stain" {
 test "a hair dryer that's ticked at the dry check is used for it" {
   tab = white_candle(["Dish soap"])
   expect plan_time(tab) == "About 25 minutes, and 1 drying, which takes hours."
+  follow(tab, "Scrape and blot")
   soap_and_rinse(tab)
   expect heading(tab) == air_dry
   edit_details(tab, toggle_hair_dryer)
@@ -248,12 +248,14 @@ test "a fiber or a warning that rules out the iron or the tumble dryer keeps the
     (["Cotton", "Machine wash warm", "Do not tumble dry"], "needs a care label that allows it"),
   )
   tab = ask(["White candle"], label, supplies: ["Dish soap", "Hair dryer"])
+  follow(tab, "Scrape and blot")
   soap_and_rinse(tab)
   expect_held_back(tab, reason)
 }
 
 test "cotton that's washed by hand is still blow-dried, on the lowest heat" {
   tab = ask(["White candle"], ["Cotton", "Hand wash"], supplies: ["Dish soap", "Hair dryer"])
+  follow(tab, "Scrape and blot")
   soap_and_rinse(tab)
   expect heading(tab) == blow_dry and tab.is_visible("Put the hair dryer on its lowest heat.")
 }
@@ -267,15 +269,9 @@ fn with_the_irons_patch_changed() -> BrowserTab {
   tab
 }
 
-fn soap_after_iron(tab: BrowserTab) {
-  follow(tab, "Dish soap, for the wax", [patch_is_fine, "Spot: Gone"])
-  follow(tab, "Rinse out the dish soap", [patch_is_fine, rinsed])
-  expect tab.is_visible("Step 5")
-}
-
 test "a patch that the iron changed rules out both dryers, but not the warm wash" {
   tab = with_the_irons_patch_changed()
-  soap_after_iron(tab)
+  soap_and_rinse(tab, next_number: 5)
   expect_held_back(tab, "is heat, and the iron changed the test patch")
   follow(tab, air_dry, ["Spot: Gone", no_other_mark])
   expect heading(tab) == "It’s out. Now wash it."
@@ -291,9 +287,9 @@ test "both dryers come back once the iron's patch is unticked, or that answer is
   if each(false, true) {
     press_each(tab, ["Fix last answers", "No, none"])
     follow(tab, "Warm iron, for the wax", [patch_is_fine, "Spot: No change"])
-    soap_after_iron(tab)
+    soap_and_rinse(tab, next_number: 5)
   } else {
-    soap_after_iron(tab)
+    soap_and_rinse(tab, next_number: 5)
     edit_details(tab, ["3. Tried", "Warm iron changed a test patch"])
   }
 

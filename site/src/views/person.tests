@@ -46,6 +46,16 @@ pub const no_heat = "No, I didn’t"
 pub const by_part = "Answer part by part"
 pub const whole_spot = "Answer for the whole spot"
 
+// The headings of a dry check of damp cloth.
+pub const air_dry = "Let it dry, then look again"
+pub const blow_dry = "Blow-dry the spot, then look again"
+
+pub const cold_washing: List<Text> = [
+  "Machine wash cold, on a gentle cycle, with a mild detergent that has no enzymes or bleach. Rinse well.",
+  "Lay it flat to dry in the air. Don’t tumble dry it.",
+  "Don’t iron it.",
+]
+
 pub const five_supplies: List<Str> = [
   "Dish soap", "Enzyme detergent", "White vinegar", "Rubbing alcohol", "Oxygen bleach",
 ]

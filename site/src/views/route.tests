@@ -4,8 +4,8 @@ import ../rules/samples { did, spilled }
 import ../rules/stains { Spill }
 import ../rules/treatments { sets }
 import ./person {
-  ask, five_supplies, follow, no_other_mark, patch_changed, patch_is_fine, rinsed, saved_text,
-  steps_listed,
+  air_dry, ask, five_supplies, follow, no_other_mark, patch_changed, patch_is_fine, rinsed,
+  saved_text, steps_listed,
 }
 
 with test_tabs
@@ -89,7 +89,7 @@ test "the plan's time counts the steps that are left, and their drying" {
   follow(tab, "Dish soap, for the sugar, tannin and color", [patch_is_fine, "Spot: Gone"])
   follow(tab, "Rinse out the dish soap", [rinsed])
   expect tab.texts(css(".time")) == ["About 5 minutes, and 1 drying, which takes hours."]
-  follow(tab, "Let it dry, then look again", ["Spot: Gone", no_other_mark])
+  follow(tab, air_dry, ["Spot: Gone", no_other_mark])
   expect tab.count(css(".time")) == 0
 }
 

@@ -1,8 +1,8 @@
 // Marks that the listed spills don't account for.
 import test_tabs { BrowserTab, css, open_tab, role }
 import ./person {
-  ask, blotted, copied_note, edit_details, finish_details, follow, heading, no_other_mark,
-  opened_with, patch_is_fine, press_each, rinsed, steps_listed,
+  air_dry, ask, blotted, cold_washing, copied_note, edit_details, finish_details, follow, heading,
+  no_other_mark, opened_with, patch_is_fine, press_each, rinsed, steps_listed,
 }
 
 with test_tabs
@@ -10,11 +10,7 @@ with test_tabs
 fn expect_only_a_cold_wash(tab: BrowserTab) {
   expect tab.has_text(css(".alert"), "Keep it out of the dryer")
   tab.click("No cleaner? You can still wash it cold")
-  expect tab.texts(css(".directions li")) == [
-    "Machine wash cold, on a gentle cycle, with a mild detergent that has no enzymes or bleach. Rinse well.",
-    "Lay it flat to dry in the air. Don’t tumble dry it.",
-    "Don’t iron it.",
-  ]
+  expect tab.texts(css(".directions li")) == cold_washing
 }
 
 test "a mark that no spill lists keeps heat away, until that answer is fixed" {
@@ -23,7 +19,7 @@ test "a mark that no spill lists keeps heat away, until that answer is fixed" {
   follow(tab, "Scrape and blot")
   follow(tab, "Dish soap, for the grease, tannin and color", all_gone + [patch_is_fine])
   follow(tab, "Rinse out the dish soap", [patch_is_fine, rinsed])
-  follow(tab, "Let it dry, then look again", all_gone + ["Any other mark: Yes"])
+  follow(tab, air_dry, all_gone + ["Any other mark: Yes"])
   tab.reload()
   expect heading(tab) == "This one needs a cleaner"
   expect_only_a_cold_wash(tab)
@@ -33,7 +29,7 @@ test "a mark that no spill lists keeps heat away, until that answer is fixed" {
   expect note.ends_with("use no heat or steam until you have removed the unknown mark")
 
   tab.click("Fix last answers")
-  follow(tab, "Let it dry, then look again", all_gone + [no_other_mark])
+  follow(tab, air_dry, all_gone + [no_other_mark])
   expect heading(tab) == "It’s out. Now wash it."
   expect tab.texts(css(".directions li"))[0].starts_with("Machine wash warm")
 }
@@ -51,7 +47,7 @@ test "wax is only ironed if there's no other mark" {
   follow(tab, "Rinse out the white vinegar", [patch_is_fine, rinsed])
   press_each(tab, ["Wax: No change", "Color: Gone"])
   expect tab.is_disabled("Continue")
-  follow(tab, "Let it dry, then look again", [answer])
+  follow(tab, air_dry, [answer])
   expect heading(tab) == next
   if answer == no_other_mark {
     expect tab.is_visible("Step 5")
@@ -69,16 +65,12 @@ test "the listed parts are still treated, and a later dry check settles the doub
   follow(tab, "Scrape and blot")
   follow(tab, "White vinegar, for the color", [patch_is_fine, "Color: Gone"])
   follow(tab, "Rinse out the white vinegar", [patch_is_fine, rinsed])
-  follow(tab, "Let it dry, then look again", [
-    "Wax: No change",
-    "Color: Gone",
-    "Any other mark: Yes",
-  ])
+  follow(tab, air_dry, ["Wax: No change", "Color: Gone", "Any other mark: Yes"])
   edit_details(tab, ["Black coffee"])
   expect tab.texts(css(".ahead"))[2]
     == "Warm iron only once you’ve seen the tannin and unknown mark gone from dry cloth"
   follow(tab, "Cold water, for the tannin", ["Tannin: Gone"])
-  follow(tab, "Let it dry, then look again", ["Wax: No change", "Tannin: Gone", no_other_mark])
+  follow(tab, air_dry, ["Wax: No change", "Tannin: Gone", no_other_mark])
   expect heading(tab) == "Warm iron, for the wax"
 }
 
@@ -93,7 +85,7 @@ fn with_the_oil_taken_away() -> BrowserTab {
   tab = ask(["Cooking oil", "Black coffee"], ["Cotton", "Machine wash warm"])
   follow(tab, "Scrape and blot")
   follow(tab, "Cold water, for the tannin", [patch_is_fine, "Tannin: Gone"])
-  follow(tab, "Let it dry, then look again", ["Grease: No change", "Tannin: Gone", no_other_mark])
+  follow(tab, air_dry, ["Grease: No change", "Tannin: Gone", no_other_mark])
   edit_details(tab, [role(:button, "Cooking oil")])
   tab
 }
@@ -112,7 +104,7 @@ test "taking a spill away brings one more dry check, which decides the ending" {
 test "neither fixing an earlier dry check nor stopping settles a spill that was taken away" {
   tab = with_the_oil_taken_away()
   tab.click("Fix last answers")
-  follow(tab, "Let it dry, then look again", ["Grease: Gone", "Tannin: Gone", no_other_mark])
+  follow(tab, air_dry, ["Grease: Gone", "Tannin: Gone", no_other_mark])
   expect heading(tab) == "Look again in daylight"
   tab.click("Stop here")
   expect heading(tab) == "Over to a cleaner"
@@ -141,14 +133,14 @@ test "a mark that's reported just before stopping still keeps heat away" {
   tab = ask(["Black coffee"], ["Cotton", "Machine wash warm"])
   follow(tab, "Scrape and blot")
   follow(tab, "Cold water, for the tannin", [patch_is_fine, "Tannin: Gone"])
-  follow(tab, "Let it dry, then look again", ["Tannin: Gone", no_other_mark])
+  follow(tab, air_dry, ["Tannin: Gone", no_other_mark])
   edit_details(tab, ["3. Tried", "Cold water"])
   press_each(tab, ["Any other mark: {each("Yes", "Can’t tell")}", "Stop here"])
   expect heading(tab) == "Over to a cleaner"
   expect_only_a_cold_wash(tab)
 
   tab.click("Keep trying")
-  follow(tab, "Let it dry, then look again", [no_other_mark])
+  follow(tab, air_dry, [no_other_mark])
   expect heading(tab) == "It’s out. Now wash it."
 }
 
@@ -173,15 +165,12 @@ test "the picture shows an unknown mark for as long as one may remain" {
   tab = blotted("Black coffee")
   follow(tab, "Cold water, for the tannin", [patch_is_fine, "Spot: Gone"])
   expect tab.count(css(".unknown-mark")) == 0
-  follow(tab, "Let it dry, then look again", [
-    "Spot: Gone",
-    "Any other mark: {each("Yes", "Can’t tell")}",
-  ])
+  follow(tab, air_dry, ["Spot: Gone", "Any other mark: {each("Yes", "Can’t tell")}"])
   expect tab.count(css("figure svg .unknown-mark")) == 2
   expect tab.texts(css(".parts li")) == ["Tannin gone", "Unknown mark may remain"]
   expect copied_note(tab).contains("Garment:\n  made of cotton\n")
 
   tab.click("Fix last answers")
-  follow(tab, "Let it dry, then look again", ["Spot: Gone", no_other_mark])
+  follow(tab, air_dry, ["Spot: Gone", no_other_mark])
   expect tab.count(css(".unknown-mark")) == 0 and tab.texts(css(".parts li")) == ["Tannin gone"]
 }

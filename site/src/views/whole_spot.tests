@@ -1,8 +1,8 @@
 // Answering for the spot as a whole.
 import test_tabs { css, open_tab }
 import ./person {
-  blotted, by_part, copied_note, five_supplies, follow, heading, no_other_mark, opened_with,
-  patch_is_fine, press_each, rinsed, steps_listed, whole_spot,
+  air_dry, blotted, by_part, copied_note, five_supplies, follow, heading, no_other_mark,
+  opened_with, patch_is_fine, press_each, rinsed, steps_listed, whole_spot,
 }
 
 with test_tabs
@@ -17,7 +17,7 @@ test "red wine comes out with one answer to each step, and the steps name no par
   expect tab.count(css(".remains")) == 0
   follow(tab, "Rinse out the dish soap", [rinsed])
   expect tab.texts(css(".remains legend")) == ["How does the spot look?", "Any other mark?"]
-  follow(tab, "Let it dry, then look again", ["Spot: Gone", no_other_mark])
+  follow(tab, air_dry, ["Spot: Gone", no_other_mark])
   expect heading(tab) == "It’s out. Now wash it."
   expect tab.texts(css(".directions li"))[0].starts_with("Machine wash warm")
   expect steps_listed(tab) == [
