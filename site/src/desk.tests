@@ -2,11 +2,7 @@
 import test_tabs { BrowserTab, css, open_tab, role }
 import ./rules/samples { Reply, answer, did, failed_patch, spilled }
 import ./rules/stains { Spill }
-import ./views/person {
-  air_dry, ask, blotted, cold_washing, copied_note, edit_details, finish_details, follow, heading,
-  no_heat, no_other_mark, opened_at, opened_with, patch_changed, patch_is_fine, press_each,
-  press_if_shown, rinsed, steps_listed,
-}
+import ./views/person { air_dry, ask, blotted, cold_washing, copied_note, edit_details, finish_details, follow, heading, no_heat, no_other_mark, opened_at, opened_with, patch_changed, patch_is_fine, press_each, press_if_shown, rinsed, steps_listed }
 
 with test_tabs
 

@@ -1,7 +1,7 @@
 import test_tabs { css, open_tab, wait }
 import ./person {
   air_dry, ask, by_part, follow, heading, no_other_mark, patch_changed, patch_is_fine, press_each,
-  rinsed,
+  press_if_shown, rinsed,
 }
 
 with test_tabs
@@ -147,4 +147,22 @@ test "cornstarch and the dry check show their directions word for word" {
     "If it’s damp, lay it flat until it’s quite dry, away from the sun and from radiators.",
     "Look at the spot in daylight from several angles, and feel it.",
   ]
+}
+
+test "cornstarch that was tried is rinsed out and dried before each of its goes, and after the last" {
+  tab = ask(["Cooking oil"], ["Cotton", "Machine wash warm"], tried: ["Cornstarch"], supplies: [
+    "Cornstarch",
+  ])
+  for number in 1..=11 {
+    expect tab.is_visible("Step {number}")
+    press_if_shown(tab, [patch_is_fine])
+    match number {
+      1 | 4 | 7 | 10 => follow(tab, "Rinse out the cornstarch", [rinsed])
+      2 | 5 | 8 | 11 => follow(tab, air_dry, ["Spot: Fainter", no_other_mark])
+      3 => follow(tab, "Cornstarch, for the grease", ["Spot: Fainter"])
+      else => follow(tab, "Cornstarch again, for the grease", ["Spot: Fainter"])
+    }
+  }
+
+  expect heading(tab) == "This one needs a cleaner"
 }

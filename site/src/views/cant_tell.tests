@@ -3,10 +3,7 @@ import json
 import test_tabs { BrowserTab, css, open_tab }
 import ../rules/history { History }
 import ../rules/samples { did, spilled }
-import ./person {
-  air_dry, ask, blotted, by_part, cold_washing, copied_note, five_supplies, follow, heading,
-  no_other_mark, opened_at, patch_is_fine, rinsed, steps_listed,
-}
+import ./person { air_dry, ask, blotted, by_part, cold_washing, copied_note, five_supplies, follow, heading, no_other_mark, opened_at, patch_is_fine, rinsed, steps_listed }
 
 with test_tabs
 

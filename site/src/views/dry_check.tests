@@ -1,9 +1,6 @@
 // What the dry check asks, and what follows from its answers.
 import test_tabs { BrowserTab, css, open_tab }
-import ./person {
-  air_dry, blotted, by_part, copied_note, edit_details, follow, heading, no_other_mark, opened_with,
-  patch_is_fine, press_each, press_if_shown, rinsed, steps_listed,
-}
+import ./person { air_dry, blotted, by_part, copied_note, edit_details, follow, heading, no_other_mark, opened_with, patch_is_fine, press_each, press_if_shown, rinsed, steps_listed }
 
 with test_tabs
 

@@ -1,7 +1,7 @@
 import test_tabs { css, open_tab }
 import ./person {
-  air_dry, ask, cold_washing, copied_note, edit_details, finish_details, follow, heading,
-  no_other_mark, opened_with, patch_changed, patch_is_fine, press_each, rinsed,
+  air_dry, ask, blotted, blow_dry, cold_washing, copied_note, edit_details, finish_details, follow,
+  heading, no_other_mark, opened_with, patch_changed, patch_is_fine, press_each, rinsed,
 }
 
 with test_tabs
@@ -58,6 +58,45 @@ test "a part that's left at the dry check means no heat, and a new supply lets t
     == ["Try dish soap", "Try glycerin", "Try white vinegar", "Try oxygen bleach"]
   tab.click("Try white vinegar")
   expect heading(tab) == "White vinegar, for the tannin"
+}
+
+test "a stain that's out of a garment that can't be washed ends with the note alone" {
+  tab = ask(["White candle"], ["Linen", "Dry clean"], supplies: ["Dish soap", "Hair dryer"])
+  follow(tab, "Scrape and blot")
+  follow(tab, "Dish soap, for the wax", [patch_is_fine, "Spot: Gone"])
+  follow(tab, "Rinse out the dish soap", [patch_is_fine, rinsed])
+  follow(tab, blow_dry, ["Spot: Gone", no_other_mark])
+  expect heading(tab) == "It’s out. Tell your cleaner."
+  expect tab.count(css(".directions, details")) == 0
+  note = copied_note(tab)
+  expect note.contains("May remain:\n  nothing that I can see\n")
+  expect note.ends_with("check the spot before cleaning")
+}
+
+test "two changed patches end the work, with no wash and no supply to fetch" {
+  tab = blotted("Cooking oil", ["Dish soap", "Enzyme detergent", "Rubbing alcohol"])
+  follow(tab, "Dish soap, for the grease", [patch_changed])
+  follow(tab, "Rinse out the dish soap", [patch_is_fine, rinsed])
+  follow(tab, "Enzyme detergent, for the grease", [patch_changed])
+  follow(tab, "Rinse out the enzyme detergent", [rinsed])
+  expect heading(tab) == "This one needs a cleaner"
+  expect tab.is_visible("Two treatments have changed a test patch, so it isn’t safe to try more.")
+  expect tab.count(css(".directions, details, .fetch")) == 0
+  expect copied_note(tab).contains("Changed a test patch:\n  dish soap and enzyme detergent\n")
+}
+
+test "a patch that water changed holds every liquid back, and leaves no wash" {
+  tab = blotted("Black coffee", ["Dish soap"])
+  follow(tab, "Cold water, for the tannin", [patch_changed])
+  expect tab.is_visible("Step 3")
+  expect tab.texts(css(".held-back li"))
+    .has("Dish soap is a liquid, and even water changed the test patch.")
+  follow(tab, air_dry, ["Spot: No change", "Any other mark: Can’t tell"])
+  expect heading(tab) == "This one needs a cleaner"
+  expect tab.count(css(".directions, details")) == 0
+  note = copied_note(tab)
+  expect note.contains("  Air drying: spot unchanged, perhaps another mark\nChanged a test patch:")
+  expect note.contains("May remain:\n  tannin and an unknown mark\n")
 }
 
 test "the note tells the cleaner all that happened, on the screen and when it's copied" {

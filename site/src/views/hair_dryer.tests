@@ -1,10 +1,6 @@
 // Drying the spot with a hair dryer.
 import test_tabs { BrowserTab, css, open_tab, wait }
-import ./person {
-  air_dry, ask, blotted, blow_dry, copied_note, edit_details, finish_details, follow, heading,
-  no_heat, no_other_mark, opened_with, patch_changed, patch_is_fine, press_each, rinsed,
-  steps_listed, used_heat,
-}
+import ./person { air_dry, ask, blotted, blow_dry, copied_note, edit_details, finish_details, follow, heading, no_heat, no_other_mark, opened_with, patch_changed, patch_is_fine, press_each, rinsed, steps_listed, used_heat }
 
 with test_tabs
 

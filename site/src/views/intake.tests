@@ -50,6 +50,21 @@ test "the drawing takes the spills apart, and repeats the label" {
   expect tab.attribute(css(".cloth"), "fill") == "#3b4d78"
 }
 
+test "what can have been tried is in two lists, and neither has ice or the hair dryer" {
+  tab = open_tab("/")
+  tab.click("3. Tried")
+  expect tab.texts(css("legend")) == ["Products", "Water, washing and heat"]
+  expect tab.texts(css("fieldset:first-of-type label")) == [
+    "Cornstarch", "Dish soap", "Enzyme detergent", "Glycerin", "White vinegar", "Rubbing alcohol",
+    "Ammonia", "Acetone", "Hydrogen peroxide", "Oxygen bleach", "Salt", "Baking soda", "Bar soap",
+    "Chlorine bleach", "Other stain remover",
+  ]
+  expect tab.texts(css("fieldset:last-of-type label")) == [
+    "Cold water", "Warm iron", "Hand wash", "Cold machine wash", "Warm machine wash",
+    "Tumble dryer", "Hot water",
+  ]
+}
+
 test "every product can be ticked as tried, and is then rinsed out first" {
   product = each(Treatment.all.filter(tried => tried.is_product()))
   tab = ask(["Cooking oil"], ["Cotton"], tried: [product.label], supplies: ["Dish soap"])

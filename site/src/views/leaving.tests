@@ -60,6 +60,44 @@ test "a fix asks again about a product that may have been begun since it was ope
   expect heading(first) == next and heading(second) == next
 }
 
+test "an open fix moves on to a step that another tab finishes, and asks about the one after it" {
+  (first, second) = ammonia_and_open_fix()
+  expect second.is_visible("Your answers to step 2")
+  follow(first, "Ammonia, for the protein", [patch_is_fine, "Spot: Fainter"])
+  expect second.is_visible("Your answers to step 3")
+  follow(second, "Ammonia, for the protein", [patch_is_fine, "Spot: Gone"])
+  expect second.is_visible("Has any ammonia touched the garment in this step?")
+  second.click("No, none")
+  for tab in [first, second] {
+    expect heading(tab) == "Rinse out the ammonia" and tab.is_visible("Step 4")
+    expect steps_listed(tab)[2..] == ["Ammonia spot looked gone"]
+  }
+}
+
+test "an iron that was left halfway still has its three goes" {
+  tab = blotted("White candle", ["Warm iron"])
+  press_each(tab, ["Stop here", used_heat, "Keep trying"])
+  expect steps_listed(tab) == ["Scrape and blot", "Warm iron started but not finished"]
+  for number in 3..=5 {
+    expect tab.is_visible("Step {number}")
+    follow(tab, "Warm iron again, for the wax", [patch_is_fine, "Spot: Fainter"])
+  }
+
+  expect heading(tab) == "Look again in daylight" and tab.is_visible("Step 6")
+}
+
+test "the rinse that comes before stopping has no number, and the note lists it" {
+  tab = blotted("Cooking oil", ["Dish soap"])
+  press_each(tab, [patch_is_fine, "Stop here"])
+  expect tab.texts(css(".eyebrow")) == ["Before you stop"]
+  expect tab.is_visible("Keep trying") and not tab.is_visible("Stop here")
+  follow(tab, "Rinse out the dish soap", [patch_is_fine, rinsed])
+  expect heading(tab) == "Over to a cleaner"
+  expect copied_note(tab).contains(
+    "Steps taken:\n  Scrape and blot\n  Dish soap: started but not finished\n  Rinse\nPlease:"
+  )
+}
+
 test "the note names an iron that was left halfway for an edit" {
   tab = blotted("White candle", ["Warm iron"])
   press_each(tab, [patch_is_fine, "Spot: Fainter"])

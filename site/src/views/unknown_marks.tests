@@ -1,9 +1,6 @@
 // Marks that the listed spills don't account for.
 import test_tabs { BrowserTab, css, open_tab, role }
-import ./person {
-  air_dry, ask, blotted, cold_washing, copied_note, edit_details, finish_details, follow, heading,
-  no_other_mark, opened_with, patch_is_fine, press_each, rinsed, steps_listed,
-}
+import ./person { air_dry, ask, blotted, cold_washing, copied_note, edit_details, finish_details, follow, heading, no_other_mark, opened_with, patch_is_fine, press_each, rinsed, steps_listed }
 
 with test_tabs
 

@@ -1,9 +1,6 @@
 // Answering for the spot as a whole.
 import test_tabs { css, open_tab }
-import ./person {
-  air_dry, blotted, by_part, copied_note, five_supplies, follow, heading, no_other_mark,
-  opened_with, patch_is_fine, press_each, rinsed, steps_listed, whole_spot,
-}
+import ./person { air_dry, blotted, by_part, copied_note, five_supplies, follow, heading, no_other_mark, opened_with, patch_is_fine, press_each, rinsed, steps_listed, whole_spot }
 
 with test_tabs
 
