@@ -3,8 +3,10 @@ import json { Json }
 import storage
 import widgets/dialog
 import widgets/toasts
-import ./rules/detours
+import ./rules/editing
+import ./rules/fixing
 import ./rules/history { Entry, History, Intake }
+import ./rules/leaving
 import ./rules/planner { next_step }
 import ./rules/questions { Answers }
 import ./rules/treatments { Treatment }
@@ -50,7 +52,7 @@ fn Saved.progress_with(self, step: Treatment) -> Progress {
 // The history, with whatever any tab has reported of the step that it's at.
 fn Saved.with_step_left(self, history: History, says_begun: Bool = false) -> History {
   step = next_step(history) else return history
-  detours.left_halfway(history, step, @progress_with(step).answers, says_begun: says_begun)
+  leaving.left_halfway(history, step, @progress_with(step).answers, says_begun: says_begun)
 }
 
 // Another version of the page may have been at a step that this one doesn't advise, or have left
@@ -59,7 +61,7 @@ fn Saved.record_stray_progress(edit self) {
   progress = copy (@progress else return)
   if @history is some(history) and next_step(history) == progress.step { return }
   edit work = if @history is none { @set_aside } else { @history }
-  left = work.map(history => detours.left_halfway(history, progress.step, progress.answers))
+  left = work.map(history => leaving.left_halfway(history, progress.step, progress.answers))
   if left == work { return }
   work = left
   @progress = none
@@ -67,8 +69,8 @@ fn Saved.record_stray_progress(edit self) {
 
 fn read_saved(text: Str) -> Saved? {
   var saved = try json.try_decode<Saved>(text)
-  if edit saved.history is some(history) { detours.mark_removed_spills(edit history) }
-  if edit saved.set_aside is some(history) { detours.mark_removed_spills(edit history) }
+  if edit saved.history is some(history) { editing.mark_removed_spills(edit history) }
+  if edit saved.set_aside is some(history) { editing.mark_removed_spills(edit history) }
   saved.record_stray_progress()
   saved
 }
@@ -90,7 +92,7 @@ pub fn begin(intake: Intake) {
   @store.change(saved => {
     if saved.history is not none { return }
     saved.move_to(match saved.set_aside {
-      some(history) => detours.edited(history, intake)
+      some(history) => editing.edited(history, intake)
       none => History { intake }
     })
   })
@@ -120,7 +122,7 @@ pub fn leave_step(says_begun: Bool = false) {
 }
 
 pub fn correct(at: Size, fixed: Entry, says_begun: Bool) {
-  update(history => detours.correct(edit history, at, fixed), says_begun: says_begun)
+  update(history => fixing.correct(edit history, at, fixed), says_begun: says_begun)
 }
 
 pub fn add_supply(supply: Treatment) { update(history => history.intake.supplies.push(supply)) }
@@ -143,7 +145,7 @@ pub fn reopen() {
 
     // Only an example is begun with no spill in the form.
     if saved.draft.spills.is_empty() { saved.own_supplies = saved.draft.supplies }
-    saved = Saved { ..saved, draft: detours.reopened(history), history: none, set_aside: history }
+    saved = Saved { ..saved, draft: editing.reopened(history), history: none, set_aside: history }
   })
 
   show_heading()
@@ -155,7 +157,7 @@ pub fn cancel_edit() {
 
     // An edit that an earlier version of the page began has only the work to go back to.
     before = saved.before_edit
-      else BeforeEdit { draft: detours.reopened(history), history, progress: saved.progress }
+      else BeforeEdit { draft: editing.reopened(history), history, progress: saved.progress }
     saved = Saved {
       ..saved,
       draft: before.draft,

@@ -1,5 +1,5 @@
 // The same stain in two homes, only one of which ever has a hair dryer.
-import ./detours { edited, reopened }
+import ./editing { edited, reopened }
 import ./endings { ending, laundry, worth_fetching }
 import ./garments { Care, Fiber }
 import ./history { Entry, History }

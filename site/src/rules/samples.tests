@@ -1,7 +1,7 @@
 // Short ways for the rules' tests to write down a stain and its history.
-import ./detours { counts_once_begun }
 import ./garments { Care, Fiber, Garment, Shade }
 import ./history { Entry, Finding, History, Intake, OtherMark, Trace }
+import ./leaving { counts_once_begun }
 import ./planner { next_step }
 import ./questions { Answers }
 import ./stains { Part, Spill }

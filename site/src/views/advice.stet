@@ -1,7 +1,8 @@
 // The work on a stain, from its first step to its ending.
 import ../desk { Progress }
-import ../rules/detours { asks_if_begun, before_step, is_rinse_owed, last_answered }
+import ../rules/fixing { before_step, is_rinse_owed, last_answered }
 import ../rules/history { Entry, History, Outcome }
+import ../rules/leaving { asks_if_begun }
 import ../rules/planner { next_step }
 import ../rules/treatments { Treatment }
 import ./begun_question { BegunQuestion }

@@ -1,6 +1,9 @@
 // Canceling an edit of the details.
 import test_tabs { css, open_tab, role }
-import ./person { air_dry, blotted, copied_note, finish_details, follow, heading, opened_with, patch_changed, patch_is_fine, press_each }
+import ./person {
+  air_dry, blotted, copied_note, finish_details, follow, heading, opened_with, patch_changed,
+  patch_is_fine, press_each,
+}
 
 with test_tabs
 

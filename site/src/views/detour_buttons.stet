@@ -1,7 +1,8 @@
 // The buttons that leave a step without finishing it.
 import ../desk
-import ../rules/detours { asks_if_begun, last_answered }
+import ../rules/fixing { last_answered }
 import ../rules/history { History }
+import ../rules/leaving { asks_if_begun }
 import ../rules/planner { next_step }
 import ../rules/questions { Answers }
 import ../rules/treatments { Treatment, supplies }

@@ -1,5 +1,8 @@
 import test_tabs { BrowserTab, css }
-import ./person { air_dry, ask, edit_details, follow, heading, no_heat, no_other_mark, patch_changed, patch_is_fine, press_each, rinsed, steps_listed }
+import ./person {
+  air_dry, ask, edit_details, follow, heading, no_heat, no_other_mark, patch_changed, patch_is_fine,
+  press_each, rinsed, steps_listed,
+}
 
 with test_tabs
 

@@ -13,7 +13,7 @@ const few_spills: List<Spill> = [:coffee, :tea, :tomato, :colored_candle]
 
 type Move = steps(List<Reply>) | spill(u8) | tried(Treatment) | fiber(Fiber) | untick_patches
 
-// The cloth as the ticket describes it. It's kept up as things happen, and never reads the log.
+// The test's own account of the cloth. It's kept up as things happen, and never reads the log.
 data Cloth {
   seen_gone: List<Part> = [],
   has_unknown_mark: Bool = false,
@@ -109,15 +109,4 @@ test "any mix of steps and edits keeps the answers, and the advice stays safe" (
       if plan.may_iron { cloth.expect_safe(draft, :iron) }
     }
   }
-}
-
-test "a finished rinse takes its fixed answers, even with a later product on the cloth" {
-  var history = spilled(:tea)
-  history.log = [
-    did(:cold_water, [(:tannin, :gone)]),
-    Entry { treatment: :vinegar, outcome: :abandoned },
-  ]
-  fixed = did(:cold_water, [(:tannin, :fainter)])
-  correct(edit history, 0, fixed)
-  expect history.log[0] == fixed and history.unrinsed() == [:vinegar]
 }
