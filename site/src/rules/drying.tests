@@ -1,5 +1,5 @@
 // The same stain in two homes, only one of which ever has a hair dryer.
-import ./editing { edited, reopened }
+import ./editing { edited, reopened, toggled }
 import ./endings { ending, laundry, worth_fetching }
 import ./garments { Care, Fiber }
 import ./history { Entry, History }
@@ -7,7 +7,6 @@ import ./planner { next_step }
 import ./samples { Reply, spilled }
 import ./stains { Spill }
 import ./treatments { Treatment, supplies }
-import ../views/chips { toggled }
 
 fn in_the_air(step: Treatment) -> Treatment {
   if step == :hair_dryer { :air_dry } else { step }

@@ -15,6 +15,11 @@ pub fn reopened(history: History) -> Intake {
   Intake { ..history.intake, failed_patches: history.failed_patches() }
 }
 
+// A list of the details, with this choice ticked or unticked.
+pub fn toggled<T: Equal + Copy + Owned>(items: [T], item: T) -> List<T> {
+  if items.has(item) { items.filter(other => other != item) } else { items + [item] }
+}
+
 fn drops_a_spill(before: Intake, after: Intake) -> Bool {
   before.spills.any(spill => not after.spills.has(spill))
 }

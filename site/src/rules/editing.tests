@@ -6,7 +6,6 @@ import ./planner { next_step }
 import ./samples { Reply, did, spilled }
 import ./stains { Spill }
 import ./treatments { remedies }
-import ../views/chips { toggled }
 
 // A few spills that share parts, so that one is often added, taken away and added again.
 const few_spills: List<Spill> = [:coffee, :tea, :tomato, :colored_candle]

@@ -17,7 +17,3 @@ pub view Radio(group: HtmlName, is_on: Bool, on.pick, children: view(), ...input
     <input type="radio" name={group} checked={is_on} on.change={on.pick()} .../>children()
   </label>
 }
-
-pub fn toggled<T: Equal + Copy + Owned>(items: [T], item: T) -> List<T> {
-  if items.has(item) { items.filter(other => other != item) } else { items + [item] }
-}

@@ -2,9 +2,10 @@
 import icons { Icon }
 import widgets/tabs
 import ../desk
+import ../rules/editing { toggled }
 import ../rules/history { Intake }
 import ../rules/treatments { Treatment, supplies }
-import ./chips { Check, Chips, toggled }
+import ./chips { Check, Chips }
 import ./label_form { LabelForm }
 import ./spill_picker { SpillPicker }
 

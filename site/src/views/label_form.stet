@@ -1,5 +1,6 @@
+import ../rules/editing { toggled }
 import ../rules/garments { Care, Fiber, Garment, Shade, Shape, Warning }
-import ./chips { Check, Chips, Radio, toggled }
+import ./chips { Check, Chips, Radio }
 
 const fiber_hint = "Even 2% counts, and so does the lining. Cashmere is wool, rayon and lyocell are viscose, polyamide is nylon, spandex is elastane, and suede is leather. For any other, tick Unknown."
 

@@ -1,6 +1,6 @@
 import widgets/combobox { MultiSelect, Option }
+import ../rules/editing { toggled }
 import ../rules/stains { Spill, search }
-import ./chips { toggled }
 
 const common: List<Spill> = [
   :gravy, :red_wine, :coffee, :latte, :tomato, :oil, :blood, :grass, :ink, :chocolate,
