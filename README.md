@@ -125,7 +125,7 @@ These hold for any spill, garment, answers and edits. They cover each step that'
 - **They don't give up early,** unless you've stopped, two patches have changed, or chlorine bleach can't be rinsed out.
   - They go on while a safe remedy at hand could help. That's one that has had fewer than three finished goes, and has a part to work on under safety rule 10. A part doesn't count if it was unchanged after that remedy, or at the next dry check.
   - They don't end until a dry check has followed the last wet step, removed spill or answer for the whole spot.
-- **The hair dryer** is only advised for damp cloth, and is never a supply to fetch. It's never advised where a fiber or a warning rules out the iron or the tumble dryer, after the iron has changed a patch, or after any two changed patches. If it's ticked, a dry check of damp cloth uses it unless a safety rule forbids that. The same details and recorded answers give the same next step, ending and wash, with it or without, but for the way of drying ([drying.stet](site/src/rules/drying.stet)). That both kinds of check record the same answers for the same presses is only tested.
+- **The hair dryer** is only advised for damp cloth, and is never a supply to fetch. It's never advised where a fiber or a warning rules out the iron or the tumble dryer, after the iron has changed a patch, or after any two changed patches. If it's ticked, a dry check of damp cloth uses it unless a safety rule forbids that. The same details and recorded answers give the same next step, ending and wash, with it or without, but for the way of drying ([hair_dryer_proof.stet](site/src/rules/hair_dryer_proof.stet)). That both kinds of check record the same answers for the same presses is only tested.
 - **Chlorine bleach** has a warning exactly while it's unrinsed. Naming the other products in that warning is only tested. If the bleach can't be rinsed, there's no step and no supply to fetch, and it's the ending's reason.
 - **The ending** calls the stain out exactly when every part was last reported gone at a dry check, with no spill of it added since, no unknown mark may remain, and there's no bleach that can't be rinsed. "It may be out" is given exactly as the owner's rule 12 says. The choice among the other endings is only tested, such as "Now wash it" or "Tell your cleaner" for a stain that's out.
 - **The wash** is cold, with no dryer or iron, while a part or an unknown mark may remain. A garment that's labeled for a machine or hand wash gets one, if it can be rinsed, has no product left in it and has no changed patch. A wash has a patch test exactly when there's no label and water hasn't passed one. That a garment with no label gets its hand wash is only tested.

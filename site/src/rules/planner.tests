@@ -1,5 +1,6 @@
 import ./history { Entry, Intake, OtherMark, Trace }
-import ./questions { Answers, asked_parts, likely_route }
+import ./plan { likely_route }
+import ./questions { Answers, asked_parts }
 import ./samples { did, failed_patch, spilled }
 
 // Follows the advice to its end, giving the same answer about every part at every step.

@@ -1,7 +1,7 @@
 // What the page asks about a step, and how the answers become its outcome.
 import json { Json }
 import ./history { Entry, Finding, History, OtherMark, Outcome, Spot, Trace }
-import ./planner { is_for, next_step, waiting_remedies }
+import ./planner { is_for, waiting_remedies }
 import ./precautions { has_fit_target, is_gentle_enough, was_last_unclear }
 import ./promises { reports_on }
 import ./stains { Part }
@@ -189,24 +189,4 @@ pub fn Answers.entry(self, history: History, step: Treatment) -> Entry? {
   }
 
   Entry { treatment: step, outcome, spot, other_mark: @other_mark }
-}
-
-// The steps from here to the end, if each one clears all that it works on.
-pub fn likely_route(take history: History) -> List<Treatment> {
-  var route = List<Treatment>()
-  while next_step(history) is some(step) {
-    cleared = if step.is_drying() {
-      history.may_remain().filter(part => history.status(part) != :showing)
-    } else {
-      targets(history, step)
-    }
-
-    route.push(step)
-    history.log.push(Entry {
-      treatment: step,
-      outcome: :done(cleared.map(part => Finding { part, trace: :gone })),
-    })
-  }
-
-  route
 }

@@ -1,7 +1,7 @@
 // The steps behind and ahead, and the treatments that are being held back.
 import icons { Icon }
 import ../rules/history { History }
-import ../rules/questions { likely_route }
+import ../rules/plan { likely_route }
 import ../words/held_back { condition, held_back }
 import ../words/note { result_of }
 import ../words/plan_time { plan_time }

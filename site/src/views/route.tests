@@ -3,7 +3,10 @@ import ../rules/questions { targets }
 import ../rules/samples { did, spilled }
 import ../rules/stains { Spill }
 import ../rules/treatments { sets }
-import ./person { air_dry, ask, five_supplies, follow, no_other_mark, patch_changed, patch_is_fine, rinsed, saved_text, steps_listed }
+import ./person {
+  air_dry, ask, five_supplies, follow, no_other_mark, patch_changed, patch_is_fine, rinsed,
+  saved_text, steps_listed,
+}
 
 with test_tabs
 

@@ -1,5 +1,6 @@
 // How long the steps ahead will take.
-import ../rules/history { Entry, History }
+import ../rules/history { History }
+import ../rules/plan { dryings }
 import ../rules/treatments { Treatment }
 import ./steps { minutes }
 
@@ -14,15 +15,4 @@ pub fn plan_time(history: History, ahead: [Treatment]) -> Text {
   }
 
   "About {work} minutes, and {drying}."
-}
-
-// The dry checks ahead that will leave damp cloth to dry in the air.
-fn dryings(take history: History, ahead: [Treatment]) -> Int {
-  var count = 0
-  for step in ahead {
-    if step == :air_dry and history.may_be_damp() { count += 1 }
-    history.log.push(Entry { treatment: step, outcome: :done([]) })
-  }
-
-  count
 }
