@@ -250,7 +250,8 @@ pub fn History.failed_patches(self) -> List<Treatment> {
   Treatment.all.filter(treatment => @has_failed_patch(treatment))
 }
 
-pub fn History.times_used(self, treatment: Treatment) -> Size {
+// This counts the steps that were left halfway, or stopped at their patch, too.
+pub fn History.times_begun(self, treatment: Treatment) -> Size {
   @log.count(entry => entry.treatment == treatment)
 }
 

@@ -36,7 +36,7 @@ pub fn left_halfway(
   spec has_mark = answers.other_mark is some(:yes | :unsure)
   claim if was_used and step.is_product() { result.is_on_cloth(step) }
   claim if answers.has_patch_changed == true { changed_a_patch(result, step) }
-  claim if was_used and step.is_hot { result.times_used(step) == history.times_used(step) + 1 }
+  claim if was_used and step.is_hot { result.times_begun(step) == history.times_begun(step) + 1 }
   claim if has_mark { leaves_unknown_mark(result.log) }
 
   // Nor is anything made up. A step that wasn't used leaves only its mark, as an air drying.

@@ -10,7 +10,7 @@ import ./stains { Part }
 import ./treatments { Treatment, lifts, remedies, steps }
 
 // More goes than this wear the cloth more than they help.
-const max_uses = 3
+const max_finished_goes = 3
 
 // A cloth that this many treatments have changed is too unstable to work on at home.
 const max_failed_patches = 2
@@ -214,7 +214,7 @@ pub fn is_for(history: History, remedy: Treatment, part: Part) -> Bool {
 }
 
 pub fn is_spent(history: History, remedy: Treatment, part: Part) -> Bool {
-  history.finished_goes(remedy) >= max_uses or has_stalled(history.log, remedy, part)
+  history.finished_goes(remedy) >= max_finished_goes or has_stalled(history.log, remedy, part)
 }
 
 fn has_stalled(log: [Entry], remedy: Treatment, part: Part) -> Bool {

@@ -171,7 +171,7 @@ test "any answers lead to an end, using only what's at hand" (
     expect not remedies.has(step) or step == :cold_water or intake.supplies.has(step)
 
     // Each use of a remedy brings at most one rinse and one drying with it.
-    expect history.log.size < 3 + 3 * max_uses * remedies.size
+    expect history.log.size < 3 + 3 * max_finished_goes * remedies.size
 
     var answers = Answers { is_rinsed_clear: true }
     for part in Part.all {

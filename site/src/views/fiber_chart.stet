@@ -10,12 +10,12 @@ import ../rules/treatments { Treatment, remedies }
 data Line { treatment: Treatment }
 pub Line is fields.Fields
 
-const washing: List<Treatment> = [
+const rinses_dryings_and_washes: List<Treatment> = [
   :rinse, :air_dry, :hair_dryer, :hand_wash, :cold_wash, :warm_wash, :tumble_dry,
 ]
 
 const lines: List<Line> =
-  ([Treatment.blot] + remedies + washing).map(treatment => Line { treatment })
+  ([Treatment.blot] + remedies + rinses_dryings_and_washes).map(treatment => Line { treatment })
 
 fn columns(own: [Fiber]) -> List<data_table.Column> {
   fibers = Fiber.all.sorted_by(fiber => not own.has(fiber)).map(fiber => {

@@ -92,25 +92,22 @@ view Fields(topic: Topic, draft: Intake) {
       on.describe={desk.set_draft(Intake { ..draft, garment: value })}
     />
     :tried => {
-      <Tried
-        legend="Products"
-        choices={Treatment.all.filter(choice => choice.is_product() and not is_washing(choice))}
-        draft={draft}
-      />
-      <Tried
-        legend="Water, washing and heat"
-        choices={Treatment.all.filter(is_washing)}
-        draft={draft}
-      />
+      <Tried legend="Products" choices={products} draft={draft}/>
+      <Tried legend="Water, washing and heat" choices={water_washing_and_heat} draft={draft}/>
       <FailedPatches draft={draft}/>
     }
     :cupboard => <Supplies draft={draft}/>
   }
 }
 
-fn is_washing(choice: Treatment) -> Bool {
-  (choice.is_hot and choice != :hair_dryer) or choice is :cold_water | :hand_wash | :cold_wash
-}
+// The hair dryer is heat too, but the page only knows it as a supply for its own dry checks. That
+// an earlier use can't be ticked is one of README.md's known limits.
+const water_washing_and_heat: List<Treatment> = Treatment.all.filter(
+  choice => choice == :cold_water or choice.is_wash() or (choice.is_hot and choice != :hair_dryer)
+)
+
+const products: List<Treatment> =
+  Treatment.all.filter(choice => choice.is_product() and not choice.is_wash())
 
 view Tried(legend: Str, choices: List<Treatment>, draft: Intake) {
   <Chips legend={legend}>

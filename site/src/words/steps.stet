@@ -39,7 +39,7 @@ pub fn headline(history: History, step: Treatment) -> Text {
     }
     :hair_dryer => "Blow-dry the spot, then look again"
     else => {
-      again = if history.times_used(step) > 0 { " again" } else { "" }
+      again = if history.times_begun(step) > 0 { " again" } else { "" }
       parts = targets(history, step)
 
       // A step that an earlier version advised may be for no part by today's rules.
