@@ -3,6 +3,7 @@ import json { Json }
 import storage
 import widgets/dialog
 import widgets/toasts
+import ./old_saves
 import ./rules/editing
 import ./rules/fixing
 import ./rules/history { Entry, History, Intake }
@@ -21,11 +22,11 @@ pub data Progress is Json {
 }
 
 // What a canceled edit goes back to.
-data BeforeEdit is Json { draft: Intake, history: History, progress: Progress? }
+pub data BeforeEdit is Json { draft: Intake, history: History, progress: Progress? }
 
 // There's no history while the opening questions are being answered. If they've been reopened, the
 // work so far waits in `set_aside`.
-data Saved {
+pub data Saved {
   draft: Intake = Intake {},
   history: History? = none,
   set_aside: History? = none,
@@ -35,7 +36,7 @@ data Saved {
   before_edit: BeforeEdit? = none,
 }
 
-Saved is Json { is_saved = true }
+pub Saved is Json { is_saved = true }
 
 fn Saved.move_to(edit self, next: History) {
   if @history != next and @set_aside != next { @progress = none }
@@ -55,27 +56,7 @@ fn Saved.with_step_left(self, history: History, says_begun: Bool = false) -> His
   leaving.left_halfway(history, step, @progress_with(step).answers, says_begun: says_begun)
 }
 
-// Another version of the page may have been at a step that this one doesn't advise, or have left
-// one for an edit. What was reported of that step still counts.
-fn Saved.record_stray_progress(edit self) {
-  progress = copy (@progress else return)
-  if @history is some(history) and next_step(history) == progress.step { return }
-  edit work = if @history is none { @set_aside } else { @history }
-  left = work.map(history => leaving.left_halfway(history, progress.step, progress.answers))
-  if left == work { return }
-  work = left
-  @progress = none
-}
-
-fn read_saved(text: Str) -> Saved? {
-  var saved = try json.try_decode<Saved>(text)
-  if edit saved.history is some(history) { editing.mark_removed_spills(edit history) }
-  if edit saved.set_aside is some(history) { editing.mark_removed_spills(edit history) }
-  saved.record_stray_progress()
-  saved
-}
-
-live store = storage.slot("stain", Saved {}, from_text: read_saved)
+live store = storage.slot("stain", Saved {}, from_text: old_saves.read)
 
 var screens_shown = 0
 
@@ -154,10 +135,7 @@ pub fn reopen() {
 pub fn cancel_edit() {
   @store.change(saved => {
     history = saved.set_aside else return
-
-    // An edit that an earlier version of the page began has only the work to go back to.
-    before = saved.before_edit
-      else BeforeEdit { draft: editing.reopened(history), history, progress: saved.progress }
+    before = saved.before_edit else old_saves.before_edit(history, saved.progress)
     saved = Saved {
       ..saved,
       draft: before.draft,

@@ -2,7 +2,11 @@
 import test_tabs { BrowserTab, css, open_tab, role }
 import ./rules/samples { Reply, answer, did, failed_patch, spilled }
 import ./rules/stains { Spill }
-import ./views/person { air_dry, ask, blotted, cold_washing, copied_note, edit_details, finish_details, follow, heading, no_heat, no_other_mark, opened_at, opened_with, patch_changed, patch_is_fine, press_each, press_if_shown, rinsed, steps_listed }
+import ./views/person {
+  air_dry, ask, blotted, cold_washing, copied_note, edit_details, finish_details, follow, heading,
+  no_heat, no_other_mark, opened_at, patch_changed, patch_is_fine, press_each, press_if_shown,
+  rinsed, steps_listed,
+}
 
 with test_tabs
 
@@ -222,42 +226,6 @@ test "a rinse has to be confirmed again for a product that's ticked since" {
   expect heading(tab) == "Rinse out the salt and bar soap" and not tab.is_checked(rinsed)
 }
 
-test "unsent answers count only for the step that they were saved with" {
-  step = each(Treatment.cold_water, :vinegar)
-  history = History { ..spilled(:coffee), log: [did(:blot)] }
-  progress = Progress { step, answers: Answers { has_patch_changed: false } }
-  tab = opened_with(json.encode(Saved { history, progress }))
-  expect tab.is_checked(patch_is_fine) == (step == :cold_water)
-}
-
-test "what an earlier version's step had reported counts, even if that step isn't advised now" {
-  var history = spilled(:white_candle, [:acetate], care: :hand_wash)
-  history.intake.supplies = []
-  history.log = [did(:rinse)]
-  (step, answers, listed) = each(
-    (Treatment.ice, Answers { has_patch_changed: true }, "Ice the test patch changed"),
-    (
-      Treatment.dish_soap,
-      Answers { has_patch_changed: false },
-      "Dish soap started but not finished",
-    ),
-    (Treatment.hair_dryer, Answers { other_mark: :yes }, "Air drying started but not finished"),
-  )
-  tab = opened_with(json.encode(Saved { history, progress: Progress { step, answers } }))
-  press_if_shown(tab, ["Spot: Gone", rinsed])
-  tab.reload()
-  expect steps_listed(tab) == ["Rinse", listed] and tab.count(css("input:checked")) == 1
-}
-
-test "another mark counts after an edit that an earlier version began" {
-  history = History { ..spilled(:white_candle), log: [did(:rinse)] }
-  progress = Progress { step: :air_dry, answers: Answers { other_mark: :yes } }
-  tab = opened_with(json.encode(Saved { draft: history.intake, set_aside: history, progress }))
-
-  finish_details(tab, ["4. Supplies", "Ice"])
-  expect steps_listed(tab) == ["Rinse", "Air drying started but not finished"]
-}
-
 test "no example is offered in place of a stain that's being edited" {
   tab = coffee_that_came_out()
   press_each(tab, ["Edit details", role(:button, "Black coffee")])
@@ -303,26 +271,6 @@ test "a saved stain with no spill or no fiber gets no advice until that's put ri
   expect tab.count(css(".directions, .ahead, .fetch, .note")) == 0
   edit_details(tab, [topic, choice])
   expect heading(tab) == "Cold water, for the tannin" and tab.is_visible("Step 2")
-}
-
-test "a stain in the first saved layout opens, and can be edited" {
-  intake = `{"spills":["gravy"],"garment":{"shape":"shirt","shade":"blue","fibers":["cotton"],"care":"machine_warm","warnings":[]},"tried":["dish_soap"],"failed_patches":["dish_soap"],"supplies":["dish_soap","enzyme","glycerin"]}`
-  log = `[{"treatment":"rinse","outcome":{"done":[]}},{"treatment":"enzyme","outcome":{"done":[{"part":"grease","trace":"gone"},{"part":"protein","trace":"gone"},{"part":"color","trace":"same"}]}}]`
-  tab = opened_with(
-    `{"draft":`
-      + intake
-      + `,"history":{"intake":`
-      + intake
-      + `,"log":`
-      + log
-      + `,"is_stopped":false}}`
-  )
-  tab.reload()
-  expect heading(tab) == "Rinse out the enzyme detergent" and tab.is_visible("Step 3")
-  edit_details(tab)
-  expect tab.texts(css(".ahead")) == ["Rinse", "Glycerin", "Rinse", "Air drying"]
-  edit_details(tab, ["3. Tried", "Dish soap", "Dish soap changed a test patch"])
-  expect tab.texts(css(".ahead")) == ["Rinse", "Dish soap", "Rinse", "Air drying"]
 }
 
 test "wherever the work has got to, an edit that changes nothing leaves the whole page as it was" (

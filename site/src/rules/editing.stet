@@ -1,5 +1,4 @@
 // Editing the details of a stain that's being worked on.
-import ./fixing { before_step }
 import ./history { Entry, History, Intake }
 import ./promises { has_rinse_from }
 import ./stains { Part, parts_in, parts_of }
@@ -20,18 +19,8 @@ pub fn toggled<T: Equal + Copy + Owned>(items: [T], item: T) -> List<T> {
   if items.has(item) { items.filter(other => other != item) } else { items + [item] }
 }
 
-fn drops_a_spill(before: Intake, after: Intake) -> Bool {
+pub fn drops_a_spill(before: Intake, after: Intake) -> Bool {
   before.spills.any(spill => not after.spills.has(spill))
-}
-
-// An earlier version of the page didn't mark where a spill was taken away, but it did save the
-// details that each step had.
-pub fn mark_removed_spills(edit history: History) {
-  for at in 0..history.log.size {
-    if drops_a_spill(before_step(history, at).intake, before_step(history, at + 1).intake) {
-      history.log[at].is_spill_removed_after = true
-    }
-  }
 }
 
 // The same work, going on with the details as they've been edited.

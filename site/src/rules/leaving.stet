@@ -15,11 +15,7 @@ pub fn counts_once_begun(history: History, step: Treatment) -> Bool {
 }
 
 // An answer about the patch shows that a step was begun, and without one the person is asked.
-pub fn asks_if_begun(
-  history: History,
-  step: Treatment,
-  answers: Answers,
-) -> Bool {
+pub fn asks_if_begun(history: History, step: Treatment, answers: Answers) -> Bool {
   counts_once_begun(history, step) and answers.has_patch_changed is none
 }
 
@@ -43,13 +39,8 @@ pub fn left_halfway(
   claim if not was_used {
     result.log
       == if has_mark {
-        history.log + [
-          Entry {
-            treatment: :air_dry,
-            outcome: :abandoned,
-            other_mark: answers.other_mark,
-          },
-        ]
+        history.log
+          + [Entry { treatment: :air_dry, outcome: :abandoned, other_mark: answers.other_mark }]
       } else {
         history.log
       }
@@ -57,14 +48,12 @@ pub fn left_halfway(
 
   claim if answers.has_patch_changed != true {
     every treatment: Treatment {
-      changed_a_patch(result, treatment)
-        == changed_a_patch(history, treatment)
+      changed_a_patch(result, treatment) == changed_a_patch(history, treatment)
     }
   }
 
   // All that was recorded stays, and the step rinses nothing, dries nothing and uses up no go.
-  claim result == History { ..history, log: result.log }
-    and result.log.size >= history.log.size
+  claim result == History { ..history, log: result.log } and result.log.size >= history.log.size
   claim every at, entry in result.log {
     if at < history.log.size { entry == history.log[at] } else { entry.outcome is not :done(_) }
   }
@@ -79,11 +68,7 @@ pub fn left_halfway(
   }
 
   is_begun = says_begun or answers.has_patch_changed is not none
-  unfinished = Entry {
-    treatment: step,
-    outcome: :abandoned,
-    other_mark: answers.other_mark,
-  }
+  unfinished = Entry { treatment: step, outcome: :abandoned, other_mark: answers.other_mark }
 
   var after = copy history
   if answers.has_patch_changed == true {

@@ -2,7 +2,10 @@ import test_tabs { BrowserTab, css, open_tab }
 import ../rules/garments { Care }
 import ../rules/history { Entry }
 import ../rules/samples { did, failed_patch, spilled }
-import ./person { ask, copied_note, edit_details, follow, heading, opened_at, patch_changed, patch_is_fine, press_each, press_if_shown, rinsed }
+import ./person {
+  ask, copied_note, edit_details, follow, heading, opened_at, patch_changed, patch_is_fine,
+  press_each, press_if_shown, rinsed,
+}
 
 with test_tabs
 

@@ -1,8 +1,8 @@
 // Canceling an edit of the details.
 import test_tabs { css, open_tab, role }
 import ./person {
-  air_dry, blotted, copied_note, finish_details, follow, heading, opened_with, patch_changed,
-  patch_is_fine, press_each,
+  air_dry, blotted, copied_note, finish_details, follow, heading, patch_changed, patch_is_fine,
+  press_each,
 }
 
 with test_tabs
@@ -71,12 +71,4 @@ test "another tab can cancel an edit, and the next edit starts from the details 
   second.click("Cancel")
   finish_details(first, ["Edit details", "No, none"])
   expect second.texts(css(".parts li")) == ["Tannin still there"]
-}
-
-test "an edit that an earlier version began can be canceled" {
-  tab = opened_with(
-    `{"draft":{"spills":["gravy"]},"set_aside":{"intake":{"spills":["coffee"],"garment":{"fibers":["cotton"]}},"log":[{"treatment":"blot","outcome":{"done":[]}}]}}`
-  )
-  tab.click("Cancel")
-  expect heading(tab) == "Cold water, for the tannin"
 }

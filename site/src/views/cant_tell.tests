@@ -3,7 +3,10 @@ import json
 import test_tabs { BrowserTab, css, open_tab }
 import ../rules/history { History }
 import ../rules/samples { did, spilled }
-import ./person { air_dry, ask, blotted, by_part, cold_washing, copied_note, five_supplies, follow, heading, no_other_mark, opened_at, patch_is_fine, rinsed, steps_listed }
+import ./person {
+  air_dry, ask, blotted, by_part, cold_washing, copied_note, five_supplies, follow, heading,
+  no_other_mark, patch_is_fine, rinsed,
+}
 
 with test_tabs
 
@@ -100,16 +103,4 @@ test "the page says what's held back while I can't tell" {
     "Hydrogen peroxide could bleach anything but white.",
     "Oxygen bleach is held back while you can’t tell what’s left.",
   ]
-}
-
-test "a strong remedy that an earlier version advised for an unclear part can still be fixed" {
-  history = History {
-    ..spilled(:felt_tip),
-    log: [did(:air_dry, [(:color, :unsure)]), did(:alcohol, [(:color, :fainter)])],
-  }
-
-  tab = opened_at(history)
-  tab.click("Fix last answers")
-  follow(tab, "Rubbing alcohol", [patch_is_fine, "Color: Gone"])
-  expect steps_listed(tab).last() == "Rubbing alcohol color looked gone"
 }

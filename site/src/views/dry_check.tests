@@ -1,6 +1,9 @@
 // What the dry check asks, and what follows from its answers.
 import test_tabs { BrowserTab, css, open_tab }
-import ./person { air_dry, blotted, by_part, copied_note, edit_details, follow, heading, no_other_mark, opened_with, patch_is_fine, press_each, press_if_shown, rinsed, steps_listed }
+import ./person {
+  air_dry, blotted, by_part, copied_note, edit_details, follow, heading, no_other_mark,
+  patch_is_fine, press_each, press_if_shown, rinsed, steps_listed,
+}
 
 with test_tabs
 
@@ -27,14 +30,6 @@ test "a dry check says what to compare the spot with" {
     expect tab.texts(css(".comparison")) == ["Compare it with {against}."]
     follow(tab, air_dry, ["Spot: Fainter", no_other_mark])
   }
-}
-
-test "a saved Still there now reads and counts as No change" {
-  intake = `{"spills":["oil"],"garment":{"fibers":["cotton"]},"supplies":["dish_soap","enzyme"]}`
-  log = `[{"treatment":"dish_soap","outcome":{"done":[{"part":"grease","trace":"gone"}]}},{"treatment":"rinse","outcome":{"done":[]}},{"treatment":"air_dry","outcome":{"done":[{"part":"grease","trace":"same"}]},"other_mark":"no"}]`
-  tab = opened_with(`{"history":{"intake":` + intake + `,"log":` + log + `}}`)
-  expect steps_listed(tab).last() == "Air drying grease unchanged"
-  expect heading(tab) == "Enzyme detergent, for the grease"
 }
 
 fn gravy_at_its_dry_check(supplies: [Str], answer: Str = "Spot: No change") -> BrowserTab {

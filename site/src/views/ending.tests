@@ -1,7 +1,7 @@
 import test_tabs { css, open_tab }
 import ./person {
-  air_dry, ask, blotted, blow_dry, cold_washing, copied_note, edit_details, finish_details, follow,
-  heading, no_other_mark, opened_with, patch_changed, patch_is_fine, press_each, rinsed,
+  air_dry, ask, blotted, blow_dry, cold_washing, copied_note, finish_details, follow, heading,
+  no_other_mark, patch_changed, patch_is_fine, press_each, rinsed,
 }
 
 with test_tabs
@@ -182,29 +182,4 @@ test "the note has the color and the garment only as far as they were chosen" {
   finish_details(tab, ["2. Label", "Cotton"])
   tab.click("Stop here")
   expect copied_note(tab).contains("Garment:\n  {words}\n")
-}
-
-fn old_intake(spills: Str, fibers: Str) -> Text {
-  `{"spills":`
-    + spills
-    + `,"garment":{"shape":"shirt","shade":"blue","fibers":`
-    + fibers
-    + `,"care":"no_label","warnings":[]},"tried":[],"failed_patches":[],"supplies":[]}`
-}
-
-test "a stain that was saved as a blue shirt still reads so, even after an edit" {
-  intake = old_intake(`["coffee"]`, `["cotton"]`)
-  tab = opened_with(
-    `{"draft":` + intake + `,"history":{"intake":` + intake + `,"log":[],"is_stopped":true}}`
-  )
-  expect copied_note(tab).contains("Garment:\n  blue shirt, made of cotton\n")
-  edit_details(tab, ["Gravy"])
-  tab.reload()
-  expect copied_note(tab).contains("Garment:\n  blue shirt, made of cotton\n")
-}
-
-test "the empty form that an earlier version saved has nothing chosen" {
-  tab = opened_with(`{"draft":` + old_intake("[]", "[]") + `}`)
-  tab.click("2. Label")
-  expect tab.value(css("#shade")) == "" and tab.value(css("#shape")) == ""
 }

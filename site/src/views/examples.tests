@@ -1,5 +1,8 @@
 import test_tabs { BrowserTab, css, open_tab }
-import ./person { air_dry, edit_details, finish_details, follow, heading, no_other_mark, patch_is_fine, press_each, press_if_shown, rinsed }
+import ./person {
+  air_dry, edit_details, finish_details, follow, heading, no_other_mark, patch_is_fine, press_each,
+  press_if_shown, rinsed,
+}
 
 with test_tabs
 

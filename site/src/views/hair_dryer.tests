@@ -1,6 +1,9 @@
 // Drying the spot with a hair dryer.
 import test_tabs { BrowserTab, css, open_tab, wait }
-import ./person { air_dry, ask, blotted, blow_dry, copied_note, edit_details, finish_details, follow, heading, no_heat, no_other_mark, opened_with, patch_changed, patch_is_fine, press_each, rinsed, steps_listed, used_heat }
+import ./person {
+  air_dry, ask, blotted, blow_dry, copied_note, edit_details, finish_details, follow, heading,
+  no_heat, no_other_mark, patch_changed, patch_is_fine, press_each, rinsed, steps_listed, used_heat,
+}
 
 with test_tabs
 
@@ -110,21 +113,6 @@ test "the hair dryer gets the cloth ready for the iron" {
   follow(tab, blow_dry, ["Spot: No change", no_other_mark])
   follow(tab, "Warm iron, for the wax", [patch_is_fine, "Spot: Gone"])
   expect heading(tab) == "Look again in daylight" and tab.is_visible("Step 3")
-}
-
-// The page saved this before it knew of hair dryers.
-const earlier_stain = `{"draft":{"spills":["white_candle"],"garment":{"stet_version":2,"fibers":["cotton"],"care":"machine_warm","warnings":[]},"tried":[],"failed_patches":[],"supplies":["dish_soap"]},"history":{"intake":{"spills":["white_candle"],"garment":{"stet_version":2,"fibers":["cotton"],"care":"machine_warm","warnings":[]},"tried":[],"failed_patches":[],"supplies":["dish_soap"]},"log":[{"treatment":"blot","outcome":{"done":[]},"is_patch_excused":false,"spilled_after":[],"tried_after":[],"is_spill_removed_after":false},{"treatment":"dish_soap","outcome":{"done":[{"part":"wax","trace":"gone"}]},"spot":{"trace":"gone","named":[]},"is_patch_excused":false,"spilled_after":[],"tried_after":[],"is_spill_removed_after":false},{"treatment":"rinse","outcome":{"done":[]},"is_patch_excused":false,"spilled_after":[],"tried_after":[],"is_spill_removed_after":false},{"treatment":"air_dry","outcome":{"done":[{"part":"wax","trace":"same"}]},"spot":{"trace":"same","named":[]},"other_mark":"no","is_patch_excused":false,"spilled_after":[],"tried_after":[],"is_spill_removed_after":false}],"is_stopped":false}}`
-
-test "an earlier version's air drying keeps its name when the hair dryer is ticked" {
-  tab = opened_with(earlier_stain)
-  tab.reload()
-  press_each(tab, ["Edit details", "4. Supplies"])
-  expect tab.is_checked("Dish soap") and not tab.is_checked("Hair dryer")
-  finish_details(tab, ["Hair dryer"])
-  expect copied_note(tab).contains("  Air drying: spot unchanged\n")
-  tab.click("Fix last answers")
-  follow(tab, air_dry, ["Spot: Gone", no_other_mark])
-  expect steps_listed(tab)[3..] == ["Air drying spot gone"]
 }
 
 test "the note names a hair dryer that was used before stopping" {

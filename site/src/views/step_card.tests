@@ -3,7 +3,10 @@ import ../rules/samples { did, spilled }
 import ../rules/treatments
 import ../words/approved { approved_opening }
 import ../words/mentions { keeps_to }
-import ./person { by_part, finish_details, opened_at, patch_changed, patch_is_fine, press_each, rinsed, steps_listed }
+import ./person {
+  by_part, finish_details, opened_at, patch_changed, patch_is_fine, press_each, rinsed,
+  steps_listed,
+}
 
 with test_tabs
 

@@ -1,6 +1,9 @@
 // Marks that the listed spills don't account for.
 import test_tabs { BrowserTab, css, open_tab, role }
-import ./person { air_dry, ask, blotted, cold_washing, copied_note, edit_details, finish_details, follow, heading, no_other_mark, opened_with, patch_is_fine, press_each, rinsed, steps_listed }
+import ./person {
+  air_dry, ask, blotted, cold_washing, copied_note, edit_details, follow, heading, no_other_mark,
+  patch_is_fine, press_each, rinsed, steps_listed,
+}
 
 with test_tabs
 
@@ -71,13 +74,6 @@ test "the listed parts are still treated, and a later dry check settles the doub
   expect heading(tab) == "Warm iron, for the wax"
 }
 
-test "a dry check that was saved before the question was asked counts as a No" {
-  tab = opened_with(
-    `{"history":{"intake":{"spills":["coffee"],"garment":{"fibers":["cotton"],"care":"machine_warm"}},"log":[{"treatment":"air_dry","outcome":{"done":[{"part":"tannin","trace":"gone"}]}}]}}`
-  )
-  expect heading(tab) == "It’s out. Now wash it."
-}
-
 fn with_the_oil_taken_away() -> BrowserTab {
   tab = ask(["Cooking oil", "Black coffee"], ["Cotton", "Machine wash warm"])
   follow(tab, "Scrape and blot")
@@ -107,23 +103,6 @@ test "neither fixing an earlier dry check nor stopping settles a spill that was 
   expect heading(tab) == "Over to a cleaner"
   expect_only_a_cold_wash(tab)
   expect copied_note(tab).contains("May remain:\n  an unknown mark\n")
-}
-
-test "a spill that an earlier version took away leaves a doubt, unless a dry check followed" {
-  garment = `"garment":{"fibers":["cotton"],"care":"machine_warm"}`
-  dry_check = `{"treatment":"air_dry","outcome":{"done":[{"part":"tannin","trace":"gone"}]}`
-  before_edit = dry_check + `,"earlier_intake":{"spills":["oil","coffee"],` + garment + `}}`
-  (log, next) = each(
-    (before_edit, "Look again in daylight"),
-    (before_edit + "," + dry_check + `}`, "It’s out. Now wash it."),
-  )
-  history = `{"intake":{"spills":["coffee"],` + garment + `},"log":[` + log + `]}`
-  field = each("history", "set_aside")
-  tab = opened_with(
-    `{"draft":{"spills":["coffee"],` + garment + `},"` + field + `":` + history + `}`
-  )
-  if field == "set_aside" { finish_details(tab) }
-  expect heading(tab) == next
 }
 
 test "a mark that's reported just before stopping still keeps heat away" {

@@ -8,7 +8,10 @@ import ../rules/garments { Fiber }
 import ../rules/stains { Part, Spill, parts_in }
 import ../rules/treatments { Treatment, supplies }
 import ../words/steps { patch_test, preparation, reason }
-import ./person { ask, by_part, finish_details, heading, no_heat, patch_changed, patch_is_fine, press_each, press_if_shown, rinsed, steps_listed, used_heat, whole_spot }
+import ./person {
+  ask, by_part, finish_details, heading, no_heat, patch_changed, patch_is_fine, press_each,
+  press_if_shown, rinsed, steps_listed, used_heat, whole_spot,
+}
 
 with test_tabs
 

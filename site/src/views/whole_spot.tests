@@ -1,6 +1,9 @@
 // Answering for the spot as a whole.
 import test_tabs { css, open_tab }
-import ./person { air_dry, blotted, by_part, copied_note, five_supplies, follow, heading, no_other_mark, opened_with, patch_is_fine, press_each, rinsed, steps_listed, whole_spot }
+import ./person {
+  air_dry, blotted, by_part, copied_note, five_supplies, follow, heading, no_other_mark,
+  patch_is_fine, press_each, rinsed, steps_listed, whole_spot,
+}
 
 with test_tabs
 
@@ -70,11 +73,4 @@ test "an answer for the whole spot brings a dry check, even on dry cloth" {
   tab = blotted("Colored candle", ["Ice"])
   follow(tab, "Ice, for the wax", [patch_is_fine, answer])
   expect heading(tab) == next
-}
-
-test "unsent answers that an earlier version saved are still showing" {
-  tab = opened_with(
-    `{"history":{"intake":{"spills":["coffee"],"garment":{"fibers":["cotton"]}},"log":[{"treatment":"blot","outcome":{"done":[]}}]},"progress":{"step":"cold_water","answers":{"traces":[["tannin","gone"]]}}}`
-  )
-  expect tab.is_checked("Tannin: Gone")
 }
