@@ -24,9 +24,17 @@ pub data Progress is Json {
 // What a canceled edit goes back to.
 pub data BeforeEdit is Json { draft: Intake, history: History, progress: Progress? }
 
-// There's no history while the opening questions are being answered. If they've been reopened, the
-// work so far waits in `set_aside`.
+// The page is in one of three states, which three of these fields tell apart.
+//
+//     State                 history    set_aside   before_edit
+//     Describing a stain    none       none        none
+//     Working on it         the work   none        none
+//     Editing its details   none       the work    how to cancel
+//
+// In an edit, `set_aside` has the work with its step left, and "Get advice" goes on from there.
+// `before_edit` has it with that step still open, and "Cancel" goes back to that.
 pub data Saved {
+  // What the form shows.
   draft: Intake = Intake {},
   history: History? = none,
   set_aside: History? = none,
@@ -56,6 +64,17 @@ fn Saved.with_step_left(self, history: History, says_begun: Bool = false) -> His
   leaving.left_halfway(history, step, @progress_with(step).answers, says_begun: says_begun)
 }
 
+// Puts a stain's details in the form. Only an example is begun with no spill there, and then the
+// form's supplies are the person's own, which are kept for when they start over.
+fn Saved.fill_form(edit self, details: Intake) {
+  if @draft.spills.is_empty() { @own_supplies = @draft.supplies }
+  @draft = details
+}
+
+fn Saved.start_over(edit self) {
+  self = Saved { draft: Intake { supplies: @own_supplies else @draft.supplies } }
+}
+
 live store = storage.slot("stain", Saved {}, from_text: old_saves.read)
 
 var screens_shown = 0
@@ -66,6 +85,30 @@ pub live unsent = @store.value.progress
 pub live is_unreadable = @store.is_unreadable
 pub live is_editing = @store.value.set_aside is not none
 pub live patches_before_edit: List<Treatment> = @store.value.set_aside?.failed_patches() else []
+
+// Another tab may have saved something that this one hasn't heard of yet. So a change to the work
+// goes through one of the next two functions, which drop it if it's out of date. The form's changes
+// need neither, since the tabs share the form, and `begin` and `cancel_edit` check its state.
+
+// For a change that writes over the step's unsent answers or discards them, and so would lose any
+// that it hadn't seen. Returns whether the change was made.
+fn change_if_all_is_as(seen: Saved, change: pure fn(edit Saved)) -> ignorable Bool {
+  @store.change(saved => {
+    if saved != seen { return false }
+    change(edit saved)
+    true
+  })
+}
+
+// For a change that starts from `with_step_left`. That records the newest unsent answers, so only
+// the history has to be as it was seen. Returns whether the change was made.
+fn change_if_history_is(seen: History, change: pure fn(edit Saved)) -> ignorable Bool {
+  @store.change(saved => {
+    if saved.history != seen { return false }
+    change(edit saved)
+    true
+  })
+}
 
 pub fn set_draft(intake: Intake) { @store.change(saved => saved.draft = copy intake) }
 
@@ -85,16 +128,14 @@ pub fn progress_with(step: Treatment) -> Progress { @store.value.progress_with(s
 
 pub fn set_progress(next: Progress) {
   seen = copy @store.value
-  @store.change(saved => if saved == seen { saved.progress = copy next })
+  change_if_all_is_as(seen, saved => saved.progress = copy next)
 }
 
-// The entry has the answers that were on the screen, so it's dropped if another tab has changed
-// them.
 pub fn record(entry: Entry) {
   seen = copy @store.value
   var next = copy (@current else return)
   next.log.push(entry)
-  @store.change(saved => if saved == seen { saved.move_to(next) })
+  change_if_all_is_as(seen, saved => saved.move_to(next))
   show_heading()
 }
 
@@ -118,15 +159,13 @@ pub fn set_stopped(is_stopped: Bool) { update(history => history.is_stopped = is
 // back the step's answers, which still report it.
 pub fn reopen() {
   seen = copy (@current else return)
-  @store.change(saved => {
-    if saved.history != seen { return }
+  change_if_history_is(seen, saved => {
     saved.before_edit = BeforeEdit { draft: saved.draft, history: seen, progress: saved.progress }
     history = saved.with_step_left(seen)
     if history != seen { saved.progress = none }
-
-    // Only an example is begun with no spill in the form.
-    if saved.draft.spills.is_empty() { saved.own_supplies = saved.draft.supplies }
-    saved = Saved { ..saved, draft: editing.reopened(history), history: none, set_aside: history }
+    saved.fill_form(editing.reopened(history))
+    saved.history = none
+    saved.set_aside = history
   })
 
   show_heading()
@@ -161,16 +200,7 @@ pub action ask_to_start_over() {
     is_destructive: true,
   )
   if not is_sure { return }
-  is_forgotten = @store.change(saved => {
-    if saved != seen { return false }
-    saved = Saved {
-      draft: Intake { supplies: saved.own_supplies else saved.draft.supplies },
-      before_edit: none,
-    }
-
-    true
-  })
-
+  is_forgotten = change_if_all_is_as(seen, saved => saved.start_over())
   if not is_forgotten {
     toasts.show("The stain has changed in another tab, so it was kept.")
   }
@@ -178,12 +208,10 @@ pub action ask_to_start_over() {
   show_heading()
 }
 
-// Leaves the step that was on the screen, and makes a change. That's dropped if another tab has
-// moved on.
+// Leaves the step that was on the screen, and makes a change.
 fn update(change: pure fn(edit History), says_begun: Bool = false) {
   seen = copy (@current else return)
-  @store.change(saved => {
-    if saved.history != seen { return }
+  change_if_history_is(seen, saved => {
     var next = saved.with_step_left(seen, says_begun: says_begun)
     change(edit next)
     saved.move_to(next)

@@ -322,3 +322,16 @@ test "no question that was left open loses what another tab has done since" {
   if first.is_visible(reply) { first.click(reply) }
   expect second.screen() == before
 }
+
+test "a tab that has missed a whole step changes nothing" {
+  tab = blotted("Cooking oil", ["Dish soap"])
+  follow(tab, "Dish soap, for the grease", [patch_is_fine, "Spot: Fainter"])
+  press_each(tab, [patch_is_fine, "Spot: Gone"])
+  seen = tab.stored(:local, "stain")
+  tab.click("Continue")
+  newer = tab.stored(:local, "stain")
+  tab.store(:local, "stain", seen)
+  tab.store(:local, "stain", newer, is_heard: false)
+  tab.click(each(patch_changed, "Continue", "Skip this one", "Stop here", "Edit details"))
+  expect tab.stored(:local, "stain") == newer and heading(tab) == "Rinse out the dish soap"
+}
