@@ -139,12 +139,13 @@ pub fn record(entry: Entry) {
   show_heading()
 }
 
-pub fn leave_step(says_begun: Bool = false) {
+// Returns false if another tab had moved on, so that nothing was recorded.
+pub fn leave_step(says_begun: Bool = false) -> ignorable Bool {
   update(_ => {}, says_begun: says_begun)
 }
 
-pub fn correct(at: Size, fixed: Entry, says_begun: Bool) {
-  update(history => fixing.correct(edit history, at, fixed), says_begun: says_begun)
+pub fn correct(at: Size, fixed: Entry) {
+  update(history => fixing.correct(edit history, at, fixed))
 }
 
 pub fn add_supply(supply: Treatment) { update(history => history.intake.supplies.push(supply)) }
@@ -209,15 +210,16 @@ pub action ask_to_start_over() {
 }
 
 // Leaves the step that was on the screen, and makes a change.
-fn update(change: pure fn(edit History), says_begun: Bool = false) {
-  seen = copy (@current else return)
-  change_if_history_is(seen, saved => {
+fn update(change: pure fn(edit History), says_begun: Bool = false) -> ignorable Bool {
+  seen = copy (@current else return false)
+  is_made = change_if_history_is(seen, saved => {
     var next = saved.with_step_left(seen, says_begun: says_begun)
     change(edit next)
     saved.move_to(next)
   })
 
   show_heading()
+  is_made
 }
 
 pub fn show_heading() { @screens_shown += 1 }

@@ -2,10 +2,9 @@
 import ../desk { Progress }
 import ../rules/fixing { before_step, is_rinse_owed, last_answered }
 import ../rules/history { Entry, History, Outcome }
-import ../rules/leaving { asks_if_begun }
 import ../rules/planner { next_step }
 import ../rules/treatments { Treatment }
-import ./begun_question { BegunQuestion }
+import ./begun_question { BegunQuestion, begun_check }
 import ./bleach_warning { BleachWarning }
 import ./detour_buttons { Detour, DetourButtons }
 import ./ending { EndingCard }
@@ -44,9 +43,7 @@ pub view Advice(history: History) {
       step={step}
       on.answer={desk.record(value)}
     >
-      view buttons(answers) {
-        <DetourButtons history={history} answers={answers} on.turn={turn_to(value, step)}/>
-      }
+      <DetourButtons history={history} on.turn={turn_to(value, step)}/>
     </StepCard>
   } else {
     <EndingCard history={history}>
@@ -58,18 +55,19 @@ pub view Advice(history: History) {
 // A fix leaves the step that the work is at. If that has gone on in another tab, the person may
 // have to be asked again whether they've begun it.
 view Correction(history: History, at: Size, has_work_gone_on: Bool, on.close) {
-  var waiting: Entry? = none
-  live step = next_step(history)
-  live has_to_ask = has_work_gone_on
-    and @step is some(step)
-    and asks_if_begun(history, step, desk.progress_with(step).answers)
+  live check = begun_check<Entry>(
+    history,
+    is_settled: not has_work_gone_on,
+    on.leave: close(value),
+    on.stale: close(none),
+  )
 
   fn finish(fixed: Entry?) {
-    if fixed is not none and @has_to_ask { @waiting = fixed } else { close(fixed, false) }
+    if fixed is some(entry) { @check.leave_by(entry) } else { close(none) }
   }
 
-  fn close(fixed: Entry?, says_begun: Bool) {
-    if fixed is some(entry) { desk.correct(at, entry, says_begun) }
+  fn close(fixed: Entry?) {
+    if fixed is some(entry) { desk.correct(at, entry) }
     desk.show_heading()
     on.close()
   }
@@ -83,9 +81,7 @@ view Correction(history: History, at: Size, has_work_gone_on: Bool, on.close) {
   }
 
   <BleachWarning history={history}/>
-  if @waiting is some(fixed) and @step is some(step) and @has_to_ask {
-    <BegunQuestion step={step} on.answer={close(fixed, value)} on.close={@waiting = none}/>
-  }
+  <BegunQuestion check={@check}/>
   if is_rinse_owed(history, at) {
     <OwedRinse on.answer={finish_at_patch(value)}/>
     return

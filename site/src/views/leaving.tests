@@ -60,6 +60,20 @@ test "a fix asks again about a product that may have been begun since it was ope
   expect heading(first) == next and heading(second) == next
 }
 
+test "a fix is dropped if its Yes finds that another tab has moved on" {
+  (first, second) = ammonia_and_open_fix()
+  first.click("Count down 5 minutes")
+  seen = first.stored(:local, "stain")
+  follow(first, "Ammonia, for the protein", [patch_is_fine, "Spot: Fainter"])
+  newer = first.stored(:local, "stain")
+  second.store(:local, "stain", seen)
+  follow(second, "Cold water, for the protein", [patch_is_fine, "Spot: Gone"])
+  second.store(:local, "stain", newer, is_heard: false)
+  second.click("Yes, some has")
+  expect second.stored(:local, "stain") == newer
+  expect heading(second) == "Ammonia again, for the protein" and second.is_visible("Step 4")
+}
+
 test "an open fix moves on to a step that another tab finishes, and asks about the one after it" {
   (first, second) = ammonia_and_open_fix()
   expect second.is_visible("Your answers to step 2")

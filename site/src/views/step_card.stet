@@ -11,8 +11,8 @@ import ./bleach_warning { BleachWarning }
 import ./chips { Check, Chips, Radio }
 import ./timer { Timer }
 
-// `buttons` draws what goes beside Continue, given the answers so far.
-pub view StepCard(history: History, step: Treatment, on.answer: Entry, buttons: view(Answers)) {
+// `children` go beside Continue.
+pub view StepCard(history: History, step: Treatment, on.answer: Entry, children: view()) {
   live progress = desk.progress_with(step)
   live answers = @progress.answers
   live entry = @answers.entry(history, step)
@@ -62,7 +62,7 @@ pub view StepCard(history: History, step: Treatment, on.answer: Entry, buttons: 
       </section>
       <WhatRemains history={history} step={step} answers={@answers} on.pick={keep(value)}/>
     }
-    <Continue is_ready={@entry is not none}>buttons(@answers)</Continue>
+    <Continue is_ready={@entry is not none}>children()</Continue>
   </form>
 }
 
