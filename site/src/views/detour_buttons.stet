@@ -23,6 +23,7 @@ fn is_offered(detour: Detour, history: History) -> Bool {
   }
 }
 
+// A detour doesn't depend on which step it leaves, so it goes ahead even if a "Yes" came too late.
 pub view DetourButtons(history: History, on.turn: Detour) {
   live check = begun_check<Detour>(history, on.leave: on.turn(value), on.stale: on.turn(value))
 
