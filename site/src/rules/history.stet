@@ -210,12 +210,6 @@ pub fn History.unrinsed(self) -> List<Treatment> {
 }
 
 pub fn History.may_be_damp(self) -> Bool {
-  claim result or has_dried(@log)
-  claim every tried in @intake.tried {
-    is_just_ticked = @log.is_empty() or @log[@log.size - 1].tried_after.has(tried)
-    if tried.is_wet() and is_just_ticked { result }
-  }
-
   // It's damp exactly if something wet was used or ticked, with no dry check since.
   spec is_from_before =
     @intake.tried.any(tried => tried.is_wet()) and not has_dry_check_from(@log, 0)

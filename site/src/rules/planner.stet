@@ -161,6 +161,8 @@ pub fn best_remedy(history: History) -> Treatment? {
     }
   }
 
+  // This only restates the loop. `same_remedy`, in hair_dryer_proof.stet, can't be proved without
+  // it.
   claim result
     == match history.outstanding().first_where(part => remedy_for(history, part) is not none) {
       some(part) => remedy_for(history, part)

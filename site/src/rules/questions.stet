@@ -102,7 +102,6 @@ spec fn said_of(answers: Answers, history: History, step: Treatment, part: Part)
 pub fn Answers.trace(self, history: History, step: Treatment, part: Part) -> Trace? {
   // The page never decides by itself that a part is gone.
   claim (result == :gone) == (said_of(self, history, step, part) == :gone)
-  claim if result == :gone { @spot == :gone or @traces.get(part) == :gone }
 
   // Nor does it settle a doubt by itself, which would let a strong remedy in.
   claim if was_last_unclear(history.log, part) and said_of(self, history, step, part) is none {

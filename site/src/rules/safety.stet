@@ -44,6 +44,7 @@ pub fn hazard(history: History, next: Treatment) -> Hazard? {
 
   claim if next == :hair_dryer and is_safe(history, next) { result is none }
 
+  // "What not to reach for" passes these two reasons on, so each is only given when it's true.
   claim if result == :unrinsed { not history.unrinsed().is_empty() }
   claim if result == :failed_patch { history.failed_patches().has(next) }
 
