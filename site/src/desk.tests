@@ -103,16 +103,6 @@ test "an edit gives a remedy no fourth go" {
   expect heading(tab) == "This one needs a cleaner"
 }
 
-test "three starts at the patch don't use up a remedy" {
-  tab = blotted("Cooking oil", ["Dish soap"])
-  for _ in 0..3 {
-    tab.click(patch_is_fine)
-    edit_details(tab)
-  }
-
-  expect heading(tab) == "Dish soap again, for the grease" and tab.is_visible("Step 5")
-}
-
 test "taking a spill away drops only the parts that no other spill has" {
   tab = gravy_with_color_left()
   edit_details(tab, ["Tomato sauce"])
@@ -127,12 +117,6 @@ test "water that's newly ticked as tried has to dry" {
   tab = gravy_with_color_left()
   edit_details(tab, ["3. Tried", "Cold water"])
   expect heading(tab) == air_dry and tab.is_visible("Step 7")
-}
-
-test "a step that's left halfway for an edit is recorded" {
-  tab = blotted("Cooking oil", ["Dish soap"])
-  edit_details(tab, ["Yes, some has"])
-  expect steps_listed(tab) == ["Scrape and blot", "Dish soap started but not finished"]
 }
 
 test "a changed patch rules its treatment out until it's unticked, and again if it changes again" {

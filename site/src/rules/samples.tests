@@ -49,3 +49,24 @@ pub fn answer(edit history: History, reply: Reply) {
   step = next_step(history) else return
   history.log.push(reply.entry(history, step))
 }
+
+// A stain whose next step is this one.
+pub fn leading_to(step: Treatment) -> History {
+  var history = spilled(match step {
+    :ice | :iron | :hair_dryer => :white_candle
+    :cornstarch | :enzyme => :oil
+    :cold_water | :ammonia => :urine
+    else => :ink
+  })
+
+  history.intake.supplies = supplies.filter(supply => supply == step)
+  history.log = match step {
+    :blot => []
+    :rinse => [did(:alcohol)]
+    :ammonia | :air_dry => [did(:cold_water, [(:protein, :same)])]
+    :hair_dryer => [did(:rinse)]
+    else => [did(:blot)]
+  }
+
+  history
+}

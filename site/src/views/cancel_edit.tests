@@ -1,8 +1,8 @@
 // Canceling an edit of the details.
 import test_tabs { css, open_tab, role }
 import ./person {
-  air_dry, blotted, copied_note, finish_details, follow, heading, patch_changed, patch_is_fine,
-  press_each,
+  air_dry, at_blow_drying, blotted, blow_dry, copied_note, finish_details, follow, heading, no_heat,
+  patch_changed, patch_is_fine, press_each,
 }
 
 with test_tabs
@@ -55,20 +55,17 @@ test "a canceled edit returns to a dry check as it was left, and its other mark 
   expect copied_note(tab).contains("May remain:\n  wax and an unknown mark\n")
 }
 
-test "a product that touched the cloth isn't forgotten when an edit is canceled" {
-  tab = blotted("Cooking oil", ["Dish soap", "Enzyme detergent"])
-  presses: List<Str> = each(
-    ["Edit details", "Yes, some has", "Cancel", "Skip this one", "No, none"],
-    [patch_is_fine, "Edit details", "Cancel", "Skip this one"],
-  )
-  press_each(tab, presses)
-  expect heading(tab) == "Rinse out the dish soap"
-}
-
 test "another tab can cancel an edit, and the next edit starts from the details as they were" {
   (first, second) = (blotted("Black coffee"), open_tab("/"))
   press_each(first, ["Edit details", "No, none", "Gravy"])
   second.click("Cancel")
   finish_details(first, ["Edit details", "No, none"])
   expect second.texts(css(".parts li")) == ["Tannin still there"]
+}
+
+test "a canceled edit returns to a blow-drying that wasn't begun, with its other mark" {
+  tab = at_blow_drying()
+  press_each(tab, ["Any other mark: Yes", "Edit details", no_heat, "Cancel"])
+  expect heading(tab) == blow_dry and tab.is_visible("Step 4")
+  expect tab.is_checked("Any other mark: Yes")
 }

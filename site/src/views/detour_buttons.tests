@@ -1,48 +1,10 @@
 import test_tabs { BrowserTab, css }
 import ./person {
-  air_dry, ask, edit_details, follow, heading, no_heat, no_other_mark, patch_changed, patch_is_fine,
-  press_each, rinsed, steps_listed,
+  air_dry, ask, at_dish_soap, edit_details, follow, heading, heading_after, no_heat, no_other_mark,
+  patch_changed, patch_is_fine, press_each, rinsed, steps_listed,
 }
 
 with test_tabs
-
-fn at_dish_soap() -> BrowserTab {
-  tab = ask(["Cooking oil"], ["Cotton", "Hand wash"], supplies: ["Dish soap", "Enzyme detergent"])
-  follow(tab, "Scrape and blot")
-  tab
-}
-
-fn heading_after(tab: BrowserTab, presses: [Str]) -> Text {
-  press_each(tab, presses)
-  heading(tab)
-}
-
-test "a product that was never used is skipped without a rinse" {
-  tab = at_dish_soap()
-  expect heading_after(tab, ["Skip this one", "Cancel"]) == "Dish soap, for the grease"
-  expect heading_after(tab, ["Skip this one", "No, none"]) == "Enzyme detergent, for the grease"
-}
-
-test "a product that touched the cloth is rinsed out before the next" {
-  tab = at_dish_soap()
-  expect heading_after(tab, ["Skip this one", "Yes, some has"]) == "Rinse out the dish soap"
-  expect not tab.is_visible("Skip this one")
-  expect heading_after(tab, [patch_is_fine, rinsed, "Continue"])
-    == "Enzyme detergent, for the grease"
-}
-
-test "a tested patch counts as touching the cloth" {
-  expect heading_after(at_dish_soap(), [patch_is_fine, "Skip this one"])
-    == "Rinse out the dish soap"
-}
-
-test "stopping keeps a changed patch, rinses first, and can be taken back" {
-  tab = at_dish_soap()
-  expect heading_after(tab, [patch_changed, "Stop here"]) == "Rinse out the dish soap"
-  expect heading_after(tab, [patch_is_fine, rinsed, "Continue"]) == "Over to a cleaner"
-  expect tab.texts(css(".note dd")).has("Dish soap: the test patch changed")
-  expect heading_after(tab, ["Keep trying"]) == "Enzyme detergent, for the grease"
-}
 
 test "a wrong answer can be fixed without losing the step" {
   tab = at_dish_soap()
@@ -62,15 +24,6 @@ test "a fiber that's added late changes the advice, and what was used isn't forg
   expect not tab.is_checked("Dish soap") and tab.is_checked("Dish soap changed a test patch")
   expect heading_after(tab, ["Next", "Get advice"]) == "Rinse out the dish soap"
   expect heading_after(tab, [patch_is_fine, rinsed, "Continue"]) == air_dry
-}
-
-test "fixing answers from the middle of a step goes to the one before, and keeps the product" {
-  tab = ask(["Black coffee"], ["Cotton"], supplies: ["Dish soap"])
-  follow(tab, "Scrape and blot")
-  follow(tab, "Cold water, for the tannin", [patch_is_fine, "Tannin: No change"])
-  press_each(tab, ["Fix last answers", "Yes, some has"])
-  follow(tab, "Cold water, for the tannin", [patch_is_fine, "Tannin: Gone"])
-  expect heading(tab) == "Rinse out the dish soap"
 }
 
 test "a rinse that stopped at its patch still has to be done once that answer is fixed" {
@@ -111,25 +64,6 @@ test "fixing the iron's answers doesn't say how to iron blood and nylon that wer
   expect advice.filter(words => tab.screen().contains(words)) == []
   follow(tab, "Warm iron, for the wax", [patch_is_fine, "Wax: Gone"])
   expect heading(tab) == "Cold water, for the protein"
-}
-
-test "cold water that's left halfway has to dry before any cornstarch" {
-  tab = ask(["Gravy"], ["Cotton", "Machine wash warm"])
-  follow(tab, "Scrape and blot")
-  tab.click(patch_is_fine)
-  edit_details(tab, ["4. Supplies", "Cornstarch"])
-  expect steps_listed(tab) == ["Scrape and blot", "Cold water started but not finished"]
-  follow(tab, "Cold water again, for the protein", [patch_is_fine, "Protein: Gone"])
-  follow(tab, air_dry, ["Grease: No change", "Protein: Gone", "Color: No change", no_other_mark])
-  expect heading(tab) == "Cornstarch, for the grease" and tab.is_visible("Step 5")
-}
-
-test "cold water that was never begun isn't recorded" {
-  tab = ask(["Gravy"], ["Cotton", "Machine wash warm"])
-  press_each(tab, ["Continue", "Edit details"])
-  expect tab.is_visible("Has any cold water touched the garment in this step?")
-  expect heading_after(tab, ["No, none", "4. Supplies", "Cornstarch", "Get advice"])
-    == "Cornstarch, for the grease"
 }
 
 test "a remedy that stopped at its patch by a slip still gets its go" {

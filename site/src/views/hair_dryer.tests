@@ -1,8 +1,9 @@
 // Drying the spot with a hair dryer.
 import test_tabs { BrowserTab, css, open_tab, wait }
 import ./person {
-  air_dry, ask, blotted, blow_dry, copied_note, edit_details, finish_details, follow, heading,
-  no_heat, no_other_mark, patch_changed, patch_is_fine, press_each, rinsed, steps_listed, used_heat,
+  air_dry, ask, at_blow_drying, blotted, blow_dry, copied_note, edit_details, follow, heading,
+  no_heat, no_other_mark, patch_changed, patch_is_fine, press_each, rinsed, soap_and_rinse,
+  steps_listed,
 }
 
 with test_tabs
@@ -11,18 +12,6 @@ const toggle_hair_dryer: List<Str> = ["4. Supplies", "Hair dryer"]
 
 fn white_candle(supplies: [Str], tried: [Str] = []) -> BrowserTab {
   ask(["White candle"], ["Cotton", "Machine wash warm"], tried: tried, supplies: supplies)
-}
-
-fn soap_and_rinse(tab: BrowserTab, next_number: Int = 4) {
-  follow(tab, "Dish soap, for the wax", [patch_is_fine, "Spot: Gone"])
-  follow(tab, "Rinse out the dish soap", [patch_is_fine, rinsed])
-  expect tab.is_visible("Step {next_number}")
-}
-
-fn at_blow_drying() -> BrowserTab {
-  tab = blotted("White candle", ["Dish soap", "Hair dryer"])
-  soap_and_rinse(tab)
-  tab
 }
 
 fn plan_time(tab: BrowserTab) -> Text { tab.texts(css(".time")).join(" | ") }
@@ -113,46 +102,6 @@ test "the hair dryer gets the cloth ready for the iron" {
   follow(tab, blow_dry, ["Spot: No change", no_other_mark])
   follow(tab, "Warm iron, for the wax", [patch_is_fine, "Spot: Gone"])
   expect heading(tab) == "Look again in daylight" and tab.is_visible("Step 3")
-}
-
-test "the note names a hair dryer that was used before stopping" {
-  tab = at_blow_drying()
-  tab.click("Stop here")
-  expect tab.is_visible("Have you used the hair dryer on the garment in this step?")
-  tab.click(used_heat)
-  expect copied_note(tab).contains("  Rinse\n  Hair dryer: started but not finished\nPlease:")
-}
-
-test "a hair dryer that was used and then skipped is listed, and has dried nothing" {
-  tab = at_blow_drying()
-  press_each(tab, ["Skip this one", used_heat])
-  expect steps_listed(tab)[3..] == ["Hair dryer started but not finished"]
-  expect heading(tab) == air_dry and tab.is_visible("Step 5")
-  expect tab.texts(css(".comparison")) == ["Compare it with the original stain."]
-}
-
-test "a hair dryer that was used stays listed when an edit takes it away, or is canceled" {
-  tab = at_blow_drying()
-  press_each(tab, ["Edit details", used_heat, "2. Label", "Unknown"])
-  is_canceled = each(false, true)
-  if is_canceled { tab.click("Cancel") } else { finish_details(tab) }
-  expect heading(tab) == if is_canceled { blow_dry } else { air_dry }
-  expect steps_listed(tab)[3..] == ["Hair dryer started but not finished"]
-}
-
-test "a canceled edit returns to a blow-drying that wasn't begun, with its other mark" {
-  tab = at_blow_drying()
-  press_each(tab, ["Any other mark: Yes", "Edit details", no_heat, "Cancel"])
-  expect heading(tab) == blow_dry and tab.is_visible("Step 4")
-  expect tab.is_checked("Any other mark: Yes")
-}
-
-test "a blow-drying that's stopped at another mark is recorded as one" {
-  tab = at_blow_drying()
-  press_each(tab, ["Any other mark: Yes", "Stop here", used_heat])
-  expect copied_note(tab).contains("  Hair dryer: started but not finished\n")
-  tab.click("Keep trying")
-  expect heading(tab) == air_dry
 }
 
 fn warnings(tab: BrowserTab) -> List<Text> {

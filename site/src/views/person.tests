@@ -109,3 +109,32 @@ pub fn copied_note(tab: BrowserTab) -> Text {
   tab.click("Copy the note")
   tab.copied() else panic("the note wasn't copied")
 }
+
+pub fn heading_after(tab: BrowserTab, presses: [Str]) -> Text {
+  press_each(tab, presses)
+  heading(tab)
+}
+
+pub fn at_dish_soap() -> BrowserTab {
+  tab = ask(["Cooking oil"], ["Cotton", "Hand wash"], supplies: ["Dish soap", "Enzyme detergent"])
+  follow(tab, "Scrape and blot")
+  tab
+}
+
+pub fn soap_and_rinse(tab: BrowserTab, next_number: Int = 4) {
+  follow(tab, "Dish soap, for the wax", [patch_is_fine, "Spot: Gone"])
+  follow(tab, "Rinse out the dish soap", [patch_is_fine, rinsed])
+  expect tab.is_visible("Step {next_number}")
+}
+
+pub fn at_blow_drying() -> BrowserTab {
+  tab = blotted("White candle", ["Dish soap", "Hair dryer"])
+  soap_and_rinse(tab)
+  tab
+}
+
+pub fn expect_only_a_cold_wash(tab: BrowserTab) {
+  expect tab.has_text(css(".alert"), "Keep it out of the dryer")
+  tab.click("No cleaner? You can still wash it cold")
+  expect tab.texts(css(".directions li")) == cold_washing
+}

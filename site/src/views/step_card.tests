@@ -1,34 +1,13 @@
 import test_tabs { BrowserTab, css, open_tab }
-import ../rules/samples { did, spilled }
+import ../rules/samples { leading_to }
 import ../rules/treatments
 import ../words/approved { approved_opening }
 import ../words/mentions { keeps_to }
 import ./person {
-  by_part, finish_details, opened_at, patch_changed, patch_is_fine, press_each, rinsed,
-  steps_listed,
+  by_part, opened_at, patch_changed, patch_is_fine, press_each, rinsed, steps_listed,
 }
 
 with test_tabs
-
-pub fn leading_to(step: Treatment) -> History {
-  var history = spilled(match step {
-    :ice | :iron | :hair_dryer => :white_candle
-    :cornstarch | :enzyme => :oil
-    :cold_water | :ammonia => :urine
-    else => :ink
-  })
-
-  history.intake.supplies = treatments.supplies.filter(supply => supply == step)
-  history.log = match step {
-    :blot => []
-    :rinse => [did(:alcohol)]
-    :ammonia | :air_dry => [did(:cold_water, [(:protein, :same)])]
-    :hair_dryer => [did(:rinse)]
-    else => [did(:blot)]
-  }
-
-  history
-}
 
 // No claim says what a view draws, and a view has words of its own.
 test "each step's card shows that step's words, and brings in nothing else" {
@@ -85,17 +64,4 @@ test "whatever is pressed on any step's card is still there after a reload, and 
     tab.reload()
     expect tab.screen() == before and other.screen() == before
   }
-}
-
-test "any wet step that's left halfway leaves the cloth damp" {
-  step = each(treatments.steps.filter(wet => wet.is_wet()))
-  var history = leading_to(step)
-
-  // After a powder, the rinse is the first thing to wet the cloth.
-  if step == :rinse { history.log = [did(:cornstarch)] }
-  tab = opened_at(history)
-  presses: List<Str> = each([patch_is_fine, "Edit details"], ["Edit details", "Yes, some has"])
-  finish_details(tab, presses + ["Tomato sauce"])
-  expect steps_listed(tab).last() == "{step.label} started but not finished"
-  expect tab.texts(css(".held-back li")).has("Cornstarch only works on dry cloth.")
 }

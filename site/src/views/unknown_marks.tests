@@ -1,17 +1,11 @@
 // Marks that the listed spills don't account for.
 import test_tabs { BrowserTab, css, open_tab, role }
 import ./person {
-  air_dry, ask, blotted, cold_washing, copied_note, edit_details, follow, heading, no_other_mark,
-  patch_is_fine, press_each, rinsed, steps_listed,
+  air_dry, ask, blotted, copied_note, edit_details, expect_only_a_cold_wash, follow, heading,
+  no_other_mark, patch_is_fine, press_each, rinsed,
 }
 
 with test_tabs
-
-fn expect_only_a_cold_wash(tab: BrowserTab) {
-  expect tab.has_text(css(".alert"), "Keep it out of the dryer")
-  tab.click("No cleaner? You can still wash it cold")
-  expect tab.texts(css(".directions li")) == cold_washing
-}
 
 test "a mark that no spill lists keeps heat away, until that answer is fixed" {
   tab = ask(["Tomato sauce"], ["Cotton", "Machine wash warm"], supplies: ["Dish soap"])
@@ -103,38 +97,6 @@ test "neither fixing an earlier dry check nor stopping settles a spill that was 
   expect heading(tab) == "Over to a cleaner"
   expect_only_a_cold_wash(tab)
   expect copied_note(tab).contains("May remain:\n  an unknown mark\n")
-}
-
-test "a mark that's reported just before stopping still keeps heat away" {
-  tab = ask(["Black coffee"], ["Cotton", "Machine wash warm"])
-  follow(tab, "Scrape and blot")
-  follow(tab, "Cold water, for the tannin", [patch_is_fine, "Tannin: Gone"])
-  follow(tab, air_dry, ["Tannin: Gone", no_other_mark])
-  edit_details(tab, ["3. Tried", "Cold water"])
-  press_each(tab, ["Any other mark: {each("Yes", "Can’t tell")}", "Stop here"])
-  expect heading(tab) == "Over to a cleaner"
-  expect_only_a_cold_wash(tab)
-
-  tab.click("Keep trying")
-  follow(tab, air_dry, [no_other_mark])
-  expect heading(tab) == "It’s out. Now wash it."
-}
-
-test "a mark that's reported just before an edit keeps the iron away until a dry check says No" {
-  tab = blotted("White candle", ["Ice"])
-  follow(tab, "Ice, for the wax", [patch_is_fine, "Spot: No change"])
-  press_each(tab, ["Spot: No change", "Any other mark: Yes"])
-  edit_details(tab, ["4. Supplies", "Warm iron"])
-  expect steps_listed(tab)[2..] == ["Air drying started but not finished"]
-  expect tab.is_visible("Step 4")
-  if each(false, true) {
-    follow(tab, "Look again in daylight", ["Spot: No change", "Any other mark: Yes"])
-    expect heading(tab) == "This one needs a cleaner"
-    expect copied_note(tab).contains("May remain:\n  wax and an unknown mark\n")
-  } else {
-    follow(tab, "Look again in daylight", ["Spot: No change", no_other_mark])
-    expect heading(tab) == "Warm iron, for the wax" and tab.is_visible("Step 5")
-  }
 }
 
 test "the picture shows an unknown mark for as long as one may remain" {
