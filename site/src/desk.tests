@@ -3,9 +3,9 @@ import test_tabs { BrowserTab, css, open_tab, role }
 import ./rules/samples { Reply, answer, did, failed_patch, spilled }
 import ./rules/stains { Spill }
 import ./views/person {
-  air_dry, ask, blotted, cold_washing, copied_note, edit_details, finish_details, follow, heading,
-  no_heat, no_other_mark, opened_at, patch_changed, patch_is_fine, press_each, press_if_shown,
-  rinsed, steps_listed,
+  add_tea, air_dry, ask, at_dish_soap, blotted, coffee_that_came_out, cold_washing, copied_note,
+  edit_details, finish_details, follow, heading, heading_after, no_heat, no_other_mark, opened_at,
+  patch_changed, patch_is_fine, press_each, press_if_shown, rinsed, steps_listed,
 }
 
 with test_tabs
@@ -24,21 +24,6 @@ fn gravy_with_color_left() -> BrowserTab {
   follow(tab, air_dry, ["Grease: Gone", "Protein: Gone", "Color: No change", no_other_mark])
   expect heading(tab) == "This one needs a cleaner"
   tab
-}
-
-fn coffee_that_came_out() -> BrowserTab {
-  tab = blotted("Black coffee")
-  follow(tab, "Cold water, for the tannin", [patch_is_fine, "Tannin: Gone"])
-  follow(tab, air_dry, ["Tannin: Gone", no_other_mark])
-  expect heading(tab) == "It’s out. Now wash it."
-  tab
-}
-
-fn add_tea(tab: BrowserTab) {
-  tab.click("Edit details")
-  tab.type(css("#spill-search"), "tea")
-  tab.click(role(:option, "Tea"))
-  finish_details(tab)
 }
 
 test "an edit that changes nothing keeps the ending and the note, even over a reload" {
@@ -155,42 +140,6 @@ test "every box in the details can be put back as it was, after a look at anothe
   for box in boxes { tab.click(role(:checkbox, box)) }
   finish_details(tab)
   expect tab.screen() == before
-}
-
-test "a patch that was wrongly reported as changed can still be fixed after an edit" {
-  tab = blotted("Cooking oil", ["Dish soap"])
-  follow(tab, "Dish soap, for the grease", [patch_changed])
-  edit_details(tab, ["2. Label", "Linen"])
-  tab.click("Fix last answers")
-  follow(tab, "Dish soap, for the grease", [patch_is_fine, "Grease: Fainter"])
-  expect heading(tab) == "Dish soap again, for the grease"
-}
-
-test "an unticked patch counts again if a fixed answer says that it did change" {
-  tab = blotted("Cooking oil", ["Dish soap"])
-  follow(tab, "Dish soap, for the grease", [patch_changed])
-  edit_details(tab, ["3. Tried", "Dish soap changed a test patch"])
-  press_each(tab, ["Fix last answers", "No, none"])
-  follow(tab, "Dish soap, for the grease", [patch_changed])
-  expect heading(tab) == "Rinse out the dish soap"
-}
-
-test "a step's answers are fixed as it asked them, even after the spills have changed" {
-  tab = blotted("Black coffee")
-  follow(tab, "Cold water, for the tannin", [patch_is_fine, "Tannin: Gone"])
-  edit_details(tab, ["Cooking oil"])
-  edit_details(tab, [role(:button, "Black coffee")])
-  tab.click("Fix last answers")
-  follow(tab, "Cold water, for the tannin", [patch_is_fine, "Tannin: Fainter"])
-  expect steps_listed(tab) == ["Scrape and blot", "Cold water tannin fainter"]
-}
-
-test "fixing an earlier dry check doesn't clear a spill that was added after it" {
-  tab = coffee_that_came_out()
-  add_tea(tab)
-  press_each(tab, ["Fix last answers", "No, none"])
-  follow(tab, air_dry, ["Tannin: Gone", no_other_mark])
-  expect heading(tab) == "Cold water again, for the tannin"
 }
 
 test "unsent answers outlast an edit that changes nothing, but not one that adds a spill" {
@@ -318,4 +267,13 @@ test "a tab that has missed a whole step changes nothing" {
   tab.store(:local, "stain", newer, is_heard: false)
   tab.click(each(patch_changed, "Continue", "Skip this one", "Stop here", "Edit details"))
   expect tab.stored(:local, "stain") == newer and heading(tab) == "Rinse out the dish soap"
+}
+
+test "a fiber that's added late changes the advice, and what was used isn't forgotten" {
+  tab = at_dish_soap()
+  follow(tab, "Dish soap, for the grease", [patch_changed])
+  press_each(tab, ["Edit details", "Next", "Wool", "Next"])
+  expect not tab.is_checked("Dish soap") and tab.is_checked("Dish soap changed a test patch")
+  expect heading_after(tab, ["Next", "Get advice"]) == "Rinse out the dish soap"
+  expect heading_after(tab, [patch_is_fine, rinsed, "Continue"]) == air_dry
 }

@@ -138,3 +138,18 @@ pub fn expect_only_a_cold_wash(tab: BrowserTab) {
   tab.click("No cleaner? You can still wash it cold")
   expect tab.texts(css(".directions li")) == cold_washing
 }
+
+pub fn coffee_that_came_out() -> BrowserTab {
+  tab = blotted("Black coffee")
+  follow(tab, "Cold water, for the tannin", [patch_is_fine, "Tannin: Gone"])
+  follow(tab, air_dry, ["Tannin: Gone", no_other_mark])
+  expect heading(tab) == "It’s out. Now wash it."
+  tab
+}
+
+pub fn add_tea(tab: BrowserTab) {
+  tab.click("Edit details")
+  tab.type(css("#spill-search"), "tea")
+  tab.click(role(:option, "Tea"))
+  finish_details(tab)
+}

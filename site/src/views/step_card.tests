@@ -3,9 +3,7 @@ import ../rules/samples { leading_to }
 import ../rules/treatments
 import ../words/approved { approved_opening }
 import ../words/mentions { keeps_to }
-import ./person {
-  by_part, opened_at, patch_changed, patch_is_fine, press_each, rinsed, steps_listed,
-}
+import ./person { by_part, opened_at, patch_changed, patch_is_fine, rinsed }
 
 with test_tabs
 
@@ -29,19 +27,6 @@ test "a rinse is sponged on where the label says dry clean, or is missing" {
   history.intake.garment.care = each(:dry_clean, :no_label)
   expect opened_at(history).texts(css(".directions li"))[0]
     == "Lay the spot on a towel, and sponge it several times with cold water. Don’t soak it."
-}
-
-test "any step that stopped at a patch which was fine is left unfinished, and proposed again" {
-  step = each(treatments.steps.filter(tested => tested is not :blot | :air_dry | :hair_dryer))
-  tab = opened_at(leading_to(step))
-  directions = tab.texts(css(".directions li"))
-  press_each(tab, [patch_changed, "Continue", "Fix last answers"])
-  if step == :cornstarch { tab.click("No, none") }  // Its rinse would have wetted dry cloth.
-  tab.click(
-    if step == :rinse { "No, it’s the same" } else { "The patch is fine, but I stopped there" }
-  )
-  expect steps_listed(tab).last() == "{step.label} started but not finished"
-  expect tab.texts(css(".directions li")) == directions
 }
 
 test "whatever is pressed on any step's card is still there after a reload, and in another tab" {

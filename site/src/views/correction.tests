@@ -1,7 +1,11 @@
-import test_tabs { BrowserTab, css }
+// Fixing the last answers.
+import test_tabs { css, role }
+import ../rules/samples { leading_to }
+import ../rules/treatments { steps }
 import ./person {
-  air_dry, ask, at_dish_soap, edit_details, follow, heading, heading_after, no_heat, no_other_mark,
-  patch_changed, patch_is_fine, press_each, rinsed, steps_listed,
+  add_tea, air_dry, ask, at_dish_soap, blotted, coffee_that_came_out, edit_details, follow, heading,
+  heading_after, no_heat, no_other_mark, opened_at, patch_changed, patch_is_fine, press_each,
+  rinsed, steps_listed,
 }
 
 with test_tabs
@@ -17,13 +21,26 @@ test "a wrong answer can be fixed without losing the step" {
   expect heading(tab) == "Dish soap again, for the grease" and tab.is_visible("Step 3")
 }
 
-test "a fiber that's added late changes the advice, and what was used isn't forgotten" {
+test "a remedy that stopped at its patch by a slip still gets its go" {
   tab = at_dish_soap()
   follow(tab, "Dish soap, for the grease", [patch_changed])
-  press_each(tab, ["Edit details", "Next", "Wool", "Next"])
-  expect not tab.is_checked("Dish soap") and tab.is_checked("Dish soap changed a test patch")
-  expect heading_after(tab, ["Next", "Get advice"]) == "Rinse out the dish soap"
-  expect heading_after(tab, [patch_is_fine, rinsed, "Continue"]) == air_dry
+  tab.click("Fix last answers")
+  expect not tab.screen().contains("You’ve already done this step")
+  expect heading_after(tab, ["The patch is fine, but I stopped there"])
+    == "Dish soap again, for the grease"
+}
+
+test "any step that stopped at a patch which was fine is left unfinished, and proposed again" {
+  step = each(steps.filter(tested => tested is not :blot | :air_dry | :hair_dryer))
+  tab = opened_at(leading_to(step))
+  directions = tab.texts(css(".directions li"))
+  press_each(tab, [patch_changed, "Continue", "Fix last answers"])
+  if step == :cornstarch { tab.click("No, none") }  // Its rinse would have wetted dry cloth.
+  tab.click(
+    if step == :rinse { "No, it’s the same" } else { "The patch is fine, but I stopped there" }
+  )
+  expect steps_listed(tab).last() == "{step.label} started but not finished"
+  expect tab.texts(css(".directions li")) == directions
 }
 
 test "a rinse that stopped at its patch still has to be done once that answer is fixed" {
@@ -66,11 +83,38 @@ test "fixing the iron's answers doesn't say how to iron blood and nylon that wer
   expect heading(tab) == "Cold water, for the protein"
 }
 
-test "a remedy that stopped at its patch by a slip still gets its go" {
-  tab = at_dish_soap()
+test "a patch that was wrongly reported as changed can still be fixed after an edit" {
+  tab = blotted("Cooking oil", ["Dish soap"])
   follow(tab, "Dish soap, for the grease", [patch_changed])
+  edit_details(tab, ["2. Label", "Linen"])
   tab.click("Fix last answers")
-  expect not tab.screen().contains("You’ve already done this step")
-  expect heading_after(tab, ["The patch is fine, but I stopped there"])
-    == "Dish soap again, for the grease"
+  follow(tab, "Dish soap, for the grease", [patch_is_fine, "Grease: Fainter"])
+  expect heading(tab) == "Dish soap again, for the grease"
+}
+
+test "an unticked patch counts again if a fixed answer says that it did change" {
+  tab = blotted("Cooking oil", ["Dish soap"])
+  follow(tab, "Dish soap, for the grease", [patch_changed])
+  edit_details(tab, ["3. Tried", "Dish soap changed a test patch"])
+  press_each(tab, ["Fix last answers", "No, none"])
+  follow(tab, "Dish soap, for the grease", [patch_changed])
+  expect heading(tab) == "Rinse out the dish soap"
+}
+
+test "a step's answers are fixed as it asked them, even after the spills have changed" {
+  tab = blotted("Black coffee")
+  follow(tab, "Cold water, for the tannin", [patch_is_fine, "Tannin: Gone"])
+  edit_details(tab, ["Cooking oil"])
+  edit_details(tab, [role(:button, "Black coffee")])
+  tab.click("Fix last answers")
+  follow(tab, "Cold water, for the tannin", [patch_is_fine, "Tannin: Fainter"])
+  expect steps_listed(tab) == ["Scrape and blot", "Cold water tannin fainter"]
+}
+
+test "fixing an earlier dry check doesn't clear a spill that was added after it" {
+  tab = coffee_that_came_out()
+  add_tea(tab)
+  press_each(tab, ["Fix last answers", "No, none"])
+  follow(tab, air_dry, ["Tannin: Gone", no_other_mark])
+  expect heading(tab) == "Cold water again, for the tannin"
 }
