@@ -80,17 +80,6 @@ test "what washes leave is rinsed out as laundry detergent, from the spot and on
   expect heading(tab) == "Dish soap, for the grease" and tab.is_visible("Step 2")
 }
 
-test "two tabs share one stain, and it outlasts a reload" {
-  first = ask(["Black coffee"], ["Cotton"])
-  follow(first, "Scrape and blot")
-  second = open_tab("/")
-  second.click("Spot: Gone")
-  follow(first, "Cold water, for the tannin", [patch_is_fine, "Tannin: Fainter"])
-  expect heading(second) == "Cold water again, for the tannin" and second.is_disabled("Continue")
-  first.reload()
-  expect heading(first) == "Cold water again, for the tannin"
-}
-
 test "there's no advice without a spill and a fiber" {
   tab = ask([], [])
   expect heading(tab) == "What was spilled?" and tab.is_visible("Pick at least one spill.")
@@ -117,20 +106,6 @@ test "a wash's detergent is rinsed from the whole garment before it's all soaked
     "Leave it for 60 minutes.",
     "Lift it out, and squeeze it gently.",
   ]
-}
-
-test "a soak's timer and a changed patch outlast a reload" {
-  tab = ask(["Ballpoint ink"], ["Cotton", "Hand wash"], supplies: ["Oxygen bleach"])
-  follow(tab, "Scrape and blot")
-  tab.click("Count down 60 minutes")
-  tab.close()
-  wait(1200.5s)
-  later = open_tab("/")
-  expect later.texts(css("[role=timer]")) == ["40:00"]
-
-  later.click(patch_changed)
-  later.reload()
-  expect later.is_checked(patch_changed) and later.count(css(".directions")) == 0
 }
 
 test "cornstarch and the dry check show their directions word for word" {

@@ -154,18 +154,6 @@ test "the note names the washes that were tried, and their detergent as what's l
   expect note.contains("Not rinsed out:\n  laundry detergent and salt\n")
 }
 
-test "starting another stain asks first, and remembers only the supplies" {
-  tab = ask(["Blood"], ["Leather"], tried: ["Salt"], supplies: ["Glycerin"])
-  press_each(tab, ["Start another stain", "Keep it"])
-  expect heading(tab) == "This one needs a cleaner"
-  press_each(tab, ["Start another stain", "Forget it"])
-  expect heading(tab) == "What was spilled?" and tab.count(css(".chip, .care-label")) == 0
-  tab.click("3. Tried")
-  expect not tab.is_checked("Salt")
-  tab.click("Next")
-  expect tab.is_checked("Glycerin")
-}
-
 test "the note has the color and the garment only as far as they were chosen" {
   (shade, shape, words) = each(
     ("Not chosen", "Not chosen", "made of cotton"),

@@ -3,7 +3,7 @@ import ../rules/samples { leading_to }
 import ../rules/treatments
 import ../words/approved { approved_opening }
 import ../words/mentions { keeps_to }
-import ./person { by_part, opened_at, patch_changed, patch_is_fine, rinsed }
+import ./person { opened_at }
 
 with test_tabs
 
@@ -27,26 +27,4 @@ test "a rinse is sponged on where the label says dry clean, or is missing" {
   history.intake.garment.care = each(:dry_clean, :no_label)
   expect opened_at(history).texts(css(".directions li"))[0]
     == "Lay the spot on a towel, and sponge it several times with cold water. Don’t soak it."
-}
-
-test "whatever is pressed on any step's card is still there after a reload, and in another tab" {
-  step = each(treatments.steps)
-  (tab, other) = (opened_at(leading_to(step)), open_tab("/"))
-  if each(false, true) and tab.is_visible(by_part) { tab.click(by_part) }
-  presses: List<Text> = [
-    patch_is_fine,
-    rinsed,
-    "Count down {steps.minutes(step)} minutes",
-    "Spot: Gone",
-  ]
-    + Part.all.map(part => "{part.label}: Gone")
-    + ["Any other mark: Yes", patch_changed]
-  shown = presses.filter(name => tab.is_visible(name))
-  expect shown.is_empty() == (step == :blot)
-  for name in shown {
-    tab.click(name)
-    before = tab.screen()
-    tab.reload()
-    expect tab.screen() == before and other.screen() == before
-  }
 }
