@@ -28,6 +28,14 @@ test "bleach and ammonia that can't be rinsed end the work at once, with a warni
   expect copied_note(tab).contains("Not rinsed out:\n  ammonia and chlorine bleach\n")
 }
 
+test "bleach that was tried is rinsed out first, with a warning" {
+  tab = ask(["Cooking oil"], ["Cotton"], tried: ["Chlorine bleach", "Salt"], supplies: [
+    "Dish soap",
+  ])
+  expect heading(tab) == "Rinse out the salt and chlorine bleach"
+  expect tab.has_text(css("form .alert"), "Open a window")
+}
+
 test "the warning lasts until the bleach is rinsed out" {
   tab = ask(
     ["Cooking oil"],

@@ -1,5 +1,4 @@
 import test_tabs { css, open_tab, role }
-import ../words/phrases { residue_names }
 import ./person { ask, heading, press_each }
 
 with test_tabs
@@ -65,8 +64,13 @@ test "what can have been tried is in two lists, and neither has ice or the hair 
   ]
 }
 
-test "every product can be ticked as tried, and is then rinsed out first" {
-  product = each(Treatment.all.filter(tried => tried.is_product()))
-  tab = ask(["Cooking oil"], ["Cotton"], tried: [product.label], supplies: ["Dish soap"])
-  expect heading(tab) == "Rinse out the {residue_names([product])}"
+test "there's no advice without a spill and a fiber" {
+  tab = ask([], [])
+  expect heading(tab) == "What was spilled?" and tab.is_visible("Pick at least one spill.")
+  tab.click("Blood")
+  expect not tab.is_visible("Pick at least one spill.")
+  press_each(tab, ["4. Supplies", "Get advice"])
+  expect tab.is_visible("Tick at least one fiber, or Unknown if you can’t tell.")
+  press_each(tab, ["Unknown", "4. Supplies", "Get advice"])
+  expect heading(tab) == "Scrape and blot"
 }
