@@ -3,7 +3,7 @@ import ./fiber_table { ban }
 import ./garments { Fiber }
 import ./history { Outcome }
 import ./planner { next_step }
-import ./samples { Reply, did, spilled }
+import ./samples { Reply, spilled }
 import ./stains { Spill }
 import ./treatments { remedies }
 

@@ -1,5 +1,5 @@
 // Following the steps, and answering their questions.
-import test_tabs { css, open_tab, wait }
+import test_tabs { css }
 import ./person {
   air_dry, ask, by_part, follow, heading, no_other_mark, patch_changed, patch_is_fine, press_each,
   rinsed,

@@ -1,4 +1,4 @@
-import test_tabs { BrowserTab, css, open_tab }
+import test_tabs { BrowserTab, css }
 import ../rules/garments { Care }
 import ../rules/history { Entry }
 import ../rules/samples { did, failed_patch, spilled }

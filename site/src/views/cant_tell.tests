@@ -1,8 +1,6 @@
 // The advice for someone who can't tell what's left.
 import json
-import test_tabs { BrowserTab, css, open_tab }
-import ../rules/history { History }
-import ../rules/samples { did, spilled }
+import test_tabs { BrowserTab, css }
 import ./person {
   air_dry, ask, blotted, by_part, cold_washing, copied_note, five_supplies, follow, heading,
   no_other_mark, patch_is_fine, rinsed,

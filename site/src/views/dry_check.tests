@@ -1,5 +1,5 @@
 // What the dry check asks, and what follows from its answers.
-import test_tabs { BrowserTab, css, open_tab }
+import test_tabs { BrowserTab, css }
 import ./person {
   air_dry, blotted, by_part, copied_note, edit_details, follow, heading, no_other_mark,
   patch_is_fine, press_each, press_if_shown, rinsed, steps_listed,

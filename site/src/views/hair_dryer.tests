@@ -1,5 +1,5 @@
 // Drying the spot with a hair dryer.
-import test_tabs { BrowserTab, css, open_tab, wait }
+import test_tabs { BrowserTab, css, wait }
 import ./person {
   air_dry, ask, at_blow_drying, blotted, blow_dry, copied_note, edit_details, follow, heading,
   no_heat, no_other_mark, patch_changed, patch_is_fine, press_each, rinsed, soap_and_rinse,

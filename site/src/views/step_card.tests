@@ -1,4 +1,4 @@
-import test_tabs { BrowserTab, css, open_tab }
+import test_tabs { css }
 import ../rules/samples { leading_to }
 import ../rules/treatments
 import ../words/approved { approved_opening }

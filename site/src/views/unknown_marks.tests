@@ -1,5 +1,5 @@
 // Marks that the listed spills don't account for.
-import test_tabs { BrowserTab, css, open_tab, role }
+import test_tabs { BrowserTab, css, role }
 import ./person {
   air_dry, ask, blotted, copied_note, edit_details, expect_only_a_cold_wash, follow, heading,
   no_other_mark, patch_is_fine, press_each, rinsed,

@@ -1,5 +1,5 @@
 // Answering for the spot as a whole.
-import test_tabs { css, open_tab }
+import test_tabs { css }
 import ./person {
   air_dry, blotted, by_part, copied_note, five_supplies, follow, heading, no_other_mark,
   patch_is_fine, press_each, rinsed, steps_listed, whole_spot,
