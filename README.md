@@ -1,175 +1,279 @@
 # Get This Stain Out
 
-A stain adviser that runs in the browser, with no server. Tell it what was spilled, what the care label says, what has been tried and which supplies you have. It proposes one treatment, asks whether a hidden test patch changed and what remains, and chooses the next step from your answers. It ends with washing directions, or with a note for a cleaner that you can copy or print. Your work is saved in the browser, so you can close the page while the cloth dries.
+This page helps you get a stain out of a garment. Most spills have several parts, such as grease, protein and color, and treating one can set another. So the page proposes one treatment at a time, asks what it left, and chooses the next from your answers. It ends with washing directions, or with a note for a cleaner that you can copy or print.
 
-It's written in Stet, whose pages are experimental, and has only been tried in Chromium. Its tables are common household advice. No textile expert has reviewed them, and the proofs show that the page obeys them, not that they're right.
+Its tables are common household advice, and **no textile expert has reviewed them.**
 
-    stet run --watch    # serves it at http://127.0.0.1:8080, and needs Node 22.15 or later
-    stet prove          # proves the claims
-    stet test           # runs the tests
-    stet release        # writes the site to site/dist
+## Try it
 
-## The owner's rules
+The page is written in Stet and has no server. It saves your work in the browser, so you can close it while the cloth dries. You need Stet, and Node 22.15 or later.
 
-1. **An unknown mark.** Every dry check also asks "Any other mark?". After "Yes" or "Can’t tell", an unknown mark may remain until a later dry check says "No". Taking a spill away once a step is recorded leaves the same doubt, and the page then asks for a dry check when it has no remedy to offer, unless you've stopped. While the doubt lasts, no heat is advised, the stain isn't out, and the note lists the mark and asks for no heat. No remedy is chosen for it. A dry check that was saved before the page asked this counts as "No".
-2. **Chlorine bleach.** While it's unrinsed, every step and ending has a warning. That names any unrinsed product which may never follow it, and says that they can give off poisonous fumes. If the bleach can't be rinsed out, the work ends at once, with the note, that reason and no supply to fetch.
-3. **Leaving a step,** in any tab, never loses a product, a changed patch, a use of heat or another mark that you've reported. [Leaving a step](#leaving-a-step) says how.
-4. **A garment with no label** keeps its hand wash. If water has passed no patch test, the washing directions begin with one, and say to go to a cleaner if it changes.
-5. **The steps don't give up early.** They never end while a safe remedy at hand could still help, unless you've stopped, two patches have changed, or chlorine bleach can't be rinsed out. If you stop, the last rinse still comes before the note.
-6. **The form** says so when a saved stain can't be read. Its search matches from the start of a word. After an example, starting over brings back your own supplies.
-7. **A new or changed line of directions** fails a check until someone has approved it.
-8. **One answer for the spot.** A step asks "How does the spot look?", and the answer counts for every part that it would have asked about. "Answer part by part" swaps to a question for each, and only the answers that are showing count. A step opens the way you last answered, and at first on the whole spot. The note and the list of steps give that answer as one, and then any part that was asked about by name.
-9. **The dry check compares** with the last dry check, or else with the original stain. "No change", which a saved "Still there" now is, means that each remedy whose step covered that part since the last dry check has done all that it can for it. "Fainter" leaves them their goes. After a remedy is answered for the whole spot, a dry check comes before the work runs out, even on dry cloth.
-10. **While you can't tell.** A part that you last answered "Can’t tell" about, wet or dry, gets only the gentle remedies that have had no finished go. They are cold water, dish soap, enzyme detergent and glycerin. The part may still remain, and holds back whatever would set it. "Can’t tell" at a dry check doesn't itself bring another check.
-11. **Asking by name.** If a remedy at hand could help, but waits only for parts that it would set, then after "Fainter" or "No change" for the spot, a dry check needs an answer for each of those parts, and says which remedy waits. That answer overrides the spot's. Dampness, rinsing and unknown marks are ignored here.
-12. **"It may be out. Wash it cold."** is the ending if the work runs out, every part that may remain was last answered "Can’t tell" at a dry check, no unknown mark may remain, and there's a wash to offer. The cold directions come before the note, with no supply to fetch.
-13. **The plan gives its time.** Each step ahead, including the one that's showing, counts five minutes plus its countdown. Each dry check of damp cloth without the hair dryer is also a drying, which takes hours.
-14. **An edit** says that your steps are kept, and "Cancel" returns with nothing changed. **The color and the garment** start unchosen, and the note leaves out what's unchosen. **The picture** shows an unknown mark.
-15. **The hair dryer** is a supply, but no remedy, and never one to fetch. With it ticked, a dry check of damp cloth is "Blow-dry the spot, then look again", on its lowest heat, with a 10-minute countdown and no patch test, wherever heat is safe. There's no cool-air step. Its questions and answers are those of any dry check, so the steps come in the same order and reach the same ending. "Skip this one" unticks it. The plan, the list of steps and the note name it, and a recorded check keeps its name whatever is ticked or fixed later.
-16. **A product that you tried** comes out before any other step. While one that's ticked under "Tried" is in the cloth and can be rinsed, the next step is a rinse or cold water, however you got there, even after one of its own goes.
-17. **A patch that the iron changed** rules out the hair dryer and the tumble dryer, until you untick it or fix that answer. The wash stays as it was.
+    stet run --watch
 
-## Leaving a step
+Open http://127.0.0.1:8080, and take some oil out of a cotton shirt.
 
-You leave a step by skipping it, stopping, pressing "Keep trying", editing the details, or opening or finishing a fix in any tab.
+1. Press "Cooking oil", and then "Next".
+2. Choose "Cotton" and "Machine wash warm", and press "Next".
+3. Nothing has been tried, so press "Next" again.
+4. Tick "Dish soap", and press "Get advice".
+5. Give these answers, and press "Continue" after each step.
 
-- **A changed patch** is always recorded.
-- **A product, cold water, the iron or the hair dryer** reads "started but not finished" if it was used. An answer about its patch shows that it was. Without one, the page asks. A fix asks again as it's finished, if the work has gone on in another tab since it was opened.
-- **"Yes" or "Can’t tell" about another mark** counts, and the check reads "started but not finished". It's named "Air drying" unless you say that you used the hair dryer.
-- **An unfinished step** rinses nothing, dries nothing, is no dry check, and uses up none of a remedy's three goes. A wet one leaves the cloth damp. Its other answers and its timer are dropped.
+| The page says | You answer |
+|-|-|
+| Scrape and blot | There's nothing to answer. |
+| Dish soap, for the grease | "No, it’s the same" for the patch, and "Gone" for the spot |
+| Rinse out the dish soap | "No, it’s the same", and "No suds, powder or smell are left" |
+| Let it dry, then look again | "Gone" for the spot, and "No" for any other mark |
 
-## When the hair dryer is held back
+The page then says "It’s out. Now wash it.", and gives directions for a warm wash.
 
-It's heat, so the rules about heat outrank rule 15. The cloth dries in the air, and "What not to reach for" says why, if:
+`stet prove` checks the proofs, `stet test` runs the tests, and `stet release` writes the site to site/dist.
 
-- a part that heat would set hasn't been seen gone from dry cloth, or an unknown mark may remain;
-- a product can't be rinsed out;
-- the label says "dry clean only", "Do not iron" or "Do not tumble dry", or there's no label;
-- the garment has a fiber that's spared the iron or the tumble dryer, which is any but cotton, linen and polyester; or
-- the iron has changed a test patch.
+## What you can rely on
 
-A check is recorded under the name that was showing when you answered it. So if you dry the spot in the air after all, press "Skip this one" first.
+### What is proved
 
-## How the brief was read
+These three rules hold for any spill, garment, answers and edits. They cover each step, each supply that you're told to fetch, and the wash, dryer and iron at the end.
 
-The owner has accepted these readings.
+- Nothing is advised that the page's table forbids for any fiber in the garment.
+- A product is only advised once a rinse has followed every different product that you've reported.
+- Heat waits until every part that it would set was last reported gone from dry cloth, with no spill of it added since.
 
-- **A part "may remain"** until you report it gone from dry cloth, since wet cloth hides grease and sugar. "Can’t tell" never counts as gone.
-- **A step "covered" a part** if it was finished and asked about that part, by name or as one of the spot's. A part that already looked gone wasn't covered.
-- **Which remedies wait** at a dry check is judged as if the spot's new answer stood for every part. So a part that only looked gone is asked about by name, and none is asked about for a remedy that this answer retires, or after two changed patches.
-- **"The way I last answered"** goes by this stain's steps. A new stain opens on the whole spot, and one that was saved part by part opens that way.
-- **An earlier version's saved form** that has no fiber ticked and still says "blue shirt" counts as unchosen. With nothing chosen, the picture is of plain cloth.
-- **A cleaning product** includes powders, the last wash's detergent and a drop on the test patch. Whatever was tried beforehand is taken to be unrinsed. A cold water treatment counts as a rinse. What a wash leaves is called "laundry detergent", and is rinsed only from the spot and the seam that's used for test patches. A soak reaches the whole garment, so it begins by rinsing out the rest.
-- **"Dry clean"** and a missing label allow sponging, but no soak or bleach. With no label, the last wash is by hand, and only for fibers that could take a machine. **"Dry clean only"** allows nothing wet. A garment that can't be washed gets a note even when its stain is out.
-- **"Fix last answers"** asks a step's questions again, with no directions, since the step may no longer be safe. If a step stopped at its patch by a slip, you can leave it as "started but not finished".
-- **A rinse that stopped at its test patch** has cleared nothing. If you fix that answer while a product is in the cloth, the step reads "started but not finished", and the rinse still has to be done.
-- **A rinse that's left halfway** is asked about and recorded too, unless the cloth is already taken to be damp. A step that stopped at a changed patch is unfinished as well, so it costs no go if you untick that.
-- **Water has passed its patch test** once a rinse or a cold water step is finished.
-- **Two changed patches** end the remedies, but a spill that's taken away still brings its dry check. Bleach that can't be rinsed ends even that, and is the reason given even if the stain is out.
-- **A step's unsent answers and its timer** are saved and shared between tabs. They're dropped when the steps or the details change, except for what [leaving a step](#leaving-a-step) records.
-- **There's no advice without a spill and a fiber.** A saved stain that lacks one keeps its steps, and asks you to edit the details.
-
-## Editing the details
-
-"Edit details" keeps every step and its answers, even over a reload. Changes to the supplies, the fibers, the label and the color apply from the next step on. There are two things that the page can't know.
-
-- **When an added spill landed.** So each of its parts is "still there" until you report it gone again, even one that was gone before or that you couldn't tell about. Taking a spill away drops the parts that no other spill has, leaves the rest as they are, and may leave an unknown mark.
-- **When something newly ticked under "Tried" was used.** So it counts as just used. A product needs a rinse, whatever rinses came before it, and anything wet leaves the cloth damp.
-
-A remedy that you add after the last dry check brings no new check. So if it would set a part that may remain, it goes on waiting, even though that check never asked about the part by name. If the part is gone, and its spill was listed by then, press "Fix last answers", then "Answer part by part", and say so.
-
-A remedy gets no extra goes from an edit, even for a new spill. A changed patch rules its treatment out until you untick it, and its step still shows your answer. If you had stopped, you stay stopped until you press "Keep trying".
-
-"Cancel" goes back to the step as you left it, with its unsent answers and its timer. The one exception is if you answered "Yes, some has" or "Yes, I used it" on your way to the edit. That step stays recorded as "started but not finished", since the page mustn't forget what has touched the cloth.
-
-## Known limits
-
-[REVIEWS.md](REVIEWS.md) has the steps for each.
-
-- After "Skip this one", fixing a dry check can leave out a part that it had asked about by name, which may then remain again.
-- "Gone" for each part that's asked about by name can call the stain out and allow heat, even beside "No change" for the spot.
-- Once a step is begun, opening a fix or sending an edit ends it and drops its countdown, even if you change nothing.
-- A spill that's added after the last dry check brings no new one, so a remedy that would set it can wait until the work ends.
-- The note lists all that's ticked under "Tried" as "Tried at first", even what was used later.
-- A hair dryer that you used before you came to the page can't be ticked under "Tried", so the note leaves it out.
-- A skipped supply is ticked again for the next stain, unless you've edited the details since.
-- Half a rinse of cloth that's taken to be damp isn't recorded, so if you then untick what wetted it, the iron can be advised on wet cloth.
-- Using a tried product again can't be reported in one edit, so it gets no new rinse or warning. Untick it in one edit, and tick it in the next.
-- The search takes your words as one phrase, so "candle wax" offers only "Something unknown", which has no wax. "tea" lists "Milky coffee" first.
-- A product that's ticked under "Tried" is rinsed out after each of its own goes, so it takes extra rinses. Cornstarch also takes an extra drying before each further go.
-- The cleaner's note names unrinsed bleach and ammonia, but doesn't warn of their fumes.
-
-## What's proved
-
-The proofs are about what the page has recorded: the details, and each step with its answers. [Where the proofs stop](#where-the-proofs-stop) says what that leaves out.
-
-### The safety rules
-
-These hold for any spill, garment, answers and edits. They cover each step that's chosen, each supply that you're told to fetch, and the wash, dryer and iron at the end. The first three are in [promises.stet](site/src/rules/promises.stet), and the rest in [precautions.stet](site/src/rules/precautions.stet). Nothing is advised for a stain that has no spill or no fiber.
-
-1. Nothing is advised that the page's table forbids for any fiber in the garment.
-2. A product is only advised once a rinse has followed every different product that you've reported using.
-3. Heat, which includes the hair dryer, waits until every part that it would set was last reported gone at a dry check, with no spill of it added since. It also waits while an unknown mark may remain.
-4. Nothing is advised that has changed a test patch, nothing wet if water has, and neither dryer if the iron has, unless you've unticked that.
-5. A treatment that's listed as setting a part waits until that part was last reported gone, on wet cloth or dry.
-6. After chlorine bleach, there's no ammonia, vinegar, alcohol, acetone, peroxide or oxygen bleach, even after a rinse.
-7. The care label and its warnings are obeyed, so a "dry clean only" garment is never wetted or heated. With no label, there's no heat, bleach or machine. Peroxide is only for whites. "Do not iron" and "Do not tumble dry" each rule out the hair dryer too.
-8. The iron, the hair dryer and the tumble dryer wait for a rinse after every product that you've reported.
-9. Cornstarch and the iron wait until drying has followed every wet step that's recorded, finished or not.
-10. A remedy is only advised if it lifts a part that doesn't look gone. A part that you can't tell about only counts if the remedy is gentle and has had no finished go.
-
-### The other rules
-
-- **The steps** use only supplies that are at hand. They don't end with a product in the cloth, unless it's leather or "dry clean only", water changed a patch, or a spill or a fiber is missing.
-- **A product that's ticked under "Tried"** is rinsed out by the next step, if it's in the cloth and can be rinsed.
-- **They don't give up early,** unless you've stopped, two patches have changed, or chlorine bleach can't be rinsed out.
-  - They go on while a safe remedy at hand could help. That's one that has had fewer than three finished goes, and has a part to work on under safety rule 10. A part doesn't count if it was unchanged after that remedy, or at the next dry check.
-  - They don't end until a dry check has followed the last wet step, removed spill or answer for the whole spot.
-- **The hair dryer** is only advised for damp cloth, and is never a supply to fetch. It's never advised where a fiber or a warning rules out the iron or the tumble dryer, after the iron has changed a patch, or after any two changed patches. If it's ticked, a dry check of damp cloth uses it unless a safety rule forbids that. The same details and recorded answers give the same next step, ending and wash, with it or without, but for the way of drying ([hair_dryer_proof.stet](site/src/rules/hair_dryer_proof.stet)). That both kinds of check record the same answers for the same presses is only tested.
-- **Chlorine bleach** has a warning exactly while it's unrinsed. Naming the other products in that warning is only tested. If the bleach can't be rinsed, there's no step and no supply to fetch, and it's the ending's reason.
-- **The ending** calls the stain out exactly when every part was last reported gone at a dry check, with no spill of it added since, no unknown mark may remain, and there's no bleach that can't be rinsed. "It may be out" is given exactly as the owner's rule 12 says. The choice among the other endings is only tested, such as "Now wash it" or "Tell your cleaner" for a stain that's out.
-- **The wash** is cold, with no dryer or iron, while a part or an unknown mark may remain. A garment that's labeled for a machine or hand wash gets one, if it can be rinsed, has no product left in it and has no changed patch. A wash has a patch test exactly when there's no label and water hasn't passed one. That a garment with no label gets its hand wash is only tested.
-- **The questions.** Every step with a product or the iron has a patch test, and no dry check has one. The last wash and ironing aren't steps. A dry check asks about every part that may remain, and about any other mark. Which way a step opens, and which parts are asked about by name, are only tested.
-- **The answers** to a finished step are recorded as you gave them, and the spot's answer stands for each part that wasn't asked about by name. No part is gone unless you said "Gone" of it or of the spot, and no product is rinsed out unless you said so. A part that you couldn't tell about stays so until you answer for it again, or add a spill of it.
-- **A dry check's name** is the one that was showing when you pressed "Continue", and no later fix or edit changes it. That it's how the cloth was really dried isn't proved.
-- **What's recorded of a step that's left** has each product, changed patch, use of heat and other mark in its answers. If it wasn't used, there's only that mark, under "Air drying". It changes no earlier step, rinses nothing, dries nothing and uses up no go. That each way of leaving asks its question and makes this record is only tested.
-- **Fixing an answer** changes only that step's answers, and takes no product out of the cloth.
-- **An edit** keeps every recorded step, with its answers about the patch and the stain. One that changes nothing leaves the record as it was.
-  - It forgets no product unless you untick it under "Tried", which reopens with only your own ticks.
-  - An added spill's parts are "still there", and no other part changes. What's newly ticked under "Tried" counts as just used.
-  - It raises the doubt about an unknown mark exactly when it takes a spill away after a step, and never settles a recorded doubt.
-- **The words** of a step, and the washing directions, use no listed word for another product, or for heat or water that the treatment doesn't have.
-- **The tables.** Which parts heat sets, what else sets a part, and which treatments are hot, wet or products are each said twice, and the two agree. Whatever is forbidden for any fiber but leather is forbidden for an unknown one too. The hair dryer is forbidden for exactly the fibers that are spared the iron or the tumble dryer.
+Each rule that's marked **Proved** under [The rules](#the-rules) is proved too. Those cover labels, test patches, bleach, not giving up early and keeping your answers. The tables of what sets a part, and of which treatments are hot, wet or products, are each written twice and proved to agree.
 
 ### Where the proofs stop
 
-- The step on the screen isn't recorded until it's finished or left, and a fix's answers only count once you press "Continue". If two tabs save within a few milliseconds, one change can be lost.
-- Writing and saving the record, and drawing the advice and its warnings, are only tested. Damaged saved text can make the steps end early, or differ with the hair dryer.
-- The proofs treat the garment as one place. That a rinse reaches wherever the next product will go is only tested, as is sponging a garment that can't be washed.
-- They take on trust which parts a remedy lifts, which parts a spill has, and the cells of the fiber table.
-- The claims about words go by the lists in [mentions.stet](site/src/words/mentions.stet), which also let off a few phrases such as "don’t iron it". A product or a source of heat under another name would get past them, which is why lines also have to be approved. They leave out the headlines, the products that the bleach warning names, and the lines in which a rinse says where else to rinse.
-- "The plan, if all goes well" supposes that each step works, so it can list a step before that's safe. It names any part or unknown mark that the step would set if it were done now, which is only tested.
+- They show that the page obeys its tables, and not that the tables are right.
+- They are about what has been recorded. The step on the screen isn't recorded until you finish or leave it, and a fix only counts once you send it.
+- They treat the garment as one place. That a rinse reaches wherever the next product will go is only tested.
+- Damaged saved text can make the steps end early, or differ with the hair dryer.
+- The claims about wording go by [lists of words](site/src/words/mentions.stet), which let off a few phrases such as "don’t iron it". They miss a product under another name, and leave out the headlines and the lines that name what's to be rinsed or warned of.
+- "The plan, if all goes well" supposes that each step works, so it can list a step before that's safe.
 
-## What's only tested
+### What is only tested
 
-- That the steps come in a useful order, and reach an end. A remedy is repeated while it helps, up to three times. A product that was already tried goes last. Two changed patches end the remedies. Cornstarch and the iron wait until anything wet under "Tried" has dried.
-- Which parts a dry check asks about by name. [A plain model](site/src/rules/slow_model.tests) checks those, the order of the remedies, the way of drying and the ending, for any mix of answers about white cotton.
-- That each step's reason, caution, preparation, patch test and directions, and the washing directions, are word for word those in [approved.tests](site/src/words/approved.tests). To approve a new or changed line, read it, and write it there.
-- The cells of the fiber table, and which parts each spill has.
-- All that's drawn, and the rest of the wording: the headlines, the note, why something is held back, the plan and its time, the picture, the timer, the search and the fiber table.
-- Adding your answers to the history, skipping and stopping, saving, and sharing a stain between tabs. [Two tests](site/src/views/wanderer.tests) mix steps, detours, edits and reloads. They hold each screen to the first three rules, and the list of steps to how each drying was done.
-- Leaving a step. [These tests](site/src/views/leaving.tests) leave each product, patch, dry check and use of heat from a second tab, by each button and by finishing a fix.
-- Holding on to the work while the details are open, canceling an edit, asking a fixed step's questions as they were first asked, and opening a stain that an earlier version saved.
+Each rule that's marked **Tested** is only tested. So is everything that's drawn, saved or shared between tabs, that each button records what it should, and that the steps reach an end. The tests include [a plain model](site/src/rules/slow_model.tests) of the advice for white cotton, and [random walks](site/src/views/wanderer.tests) that hold each screen to the three rules.
 
-Printing has only been checked by hand, and the timer makes no sound.
+Printing has only been checked by hand. Stet's pages are experimental, and this one has only been tried in Chromium.
+
+## The rules
+
+The rules that are marked **Proved** must always hold, like the three above. They use these words.
+
+- A **remedy** is a treatment that lifts a part of the stain, and a **go** is one finished use of it.
+- A **product** is any cleaning product, including a powder, a wash's detergent or a drop on the test patch. A finished rinse or cold water step takes it out.
+- **Heat** is the iron, a warm wash, the tumble dryer or the hair dryer.
+- A **dry check** is the step that has you dry the cloth and look again.
+- A part **may remain** until you report it gone at a dry check, since wet cloth hides grease and sugar.
+
+### Fibers and care labels
+
+**Proved**
+
+- There's no advice without a spill and a fiber.
+- An unknown fiber is spared whatever would harm any fiber but leather.
+- The care label and its warnings are obeyed. A "Dry clean only" garment is never wetted or heated, and a "Dry clean" one is never bleached or washed.
+- With no label, there's no heat, bleach or machine, and a hand wash is only for fibers that could take a machine.
+- Peroxide is only for whites.
+
+**Tested**
+
+- A garment that's marked "Dry clean", or has no label, is sponged during the steps and never soaked.
+
+### Test patches
+
+**Proved**
+
+- Every step with a product or the iron has a patch test, and no dry check has one.
+- Nothing is advised that has changed a patch, and nothing wet is advised if water has, until you untick that in the details or fix the answer.
+
+**Tested**
+
+- Water is tested until a rinse or a cold water step has been finished.
+- Two changed patches end the remedies, and rule out a wash.
+
+### Products and bleach
+
+**Proved**
+
+- A product that's ticked under "Tried" is taken to be unrinsed. While it's in the cloth and can be rinsed, the next step rinses it out, even after one of its own goes.
+- No product counts as rinsed out until you say so.
+- The steps don't end with a product in the cloth, unless it can't be rinsed. That's so for leather, for "Dry clean only", and once water has changed a patch.
+- After chlorine bleach, there's no ammonia, vinegar, alcohol, acetone, peroxide or oxygen bleach, even after a rinse.
+- Chlorine bleach has a warning exactly while it's unrinsed. If it can't be rinsed, the work ends at once for that reason, with no supply to fetch, even if the stain is out.
+
+**Tested**
+
+- Every step, fix and ending shows that warning. It names any unrinsed product that reacts with the bleach, and says that they can give off poisonous fumes.
+- What a wash leaves is called "laundry detergent", and is rinsed only from the spot and the test seam. A soak begins by rinsing it out of the rest.
+
+### Heat and unknown marks
+
+**Proved**
+
+- Any treatment that would set a part waits until that part was last reported gone, though only heat needs the cloth to have been dry.
+- The iron and both dryers wait for a rinse after every product.
+- Cornstarch and the iron wait for a dry check after every wet step, finished or not.
+- A patch that the iron changed rules out both dryers too.
+- Every dry check asks about any other mark. After "Yes" or "Can’t tell", or if you take a spill away once a step is recorded, an unknown mark may remain until a later dry check says "No". No heat is advised meanwhile.
+
+**Tested**
+
+- Cornstarch and the iron also wait until anything wet under "Tried" has dried.
+- No remedy is chosen for an unknown mark. The picture shows it, and the note lists it and asks for no heat.
+
+### The hair dryer
+
+**Proved**
+
+- If it's ticked, a dry check of damp cloth uses it, unless a safety rule forbids that. It's never advised for dry cloth, and is never a supply to fetch.
+- It's never advised where a fiber or a label's warning rules out the iron or the tumble dryer, or after two changed patches.
+- The same details and recorded answers give the same next step, ending and wash with it or without it, but for the way of drying.
+- A finished check keeps the name that it had on the screen, whatever is ticked or fixed later.
+
+**Tested**
+
+- It's only for cotton, linen and polyester, on its lowest heat, with a 10-minute countdown. Its questions are those of any dry check.
+- Where it's held back, the cloth dries in the air, and "What not to reach for" says why. If you choose the air yourself, press "Skip this one" first, so that the record is true.
+
+### Answering
+
+**Proved**
+
+- A finished step's answers are recorded as you gave them. The answer for the whole spot stands for each part that wasn't asked about by name, and only the answers that are showing count.
+- No part is gone unless you said "Gone" of it or of the spot. A part that you couldn't tell about stays so until you answer for it again, or add a spill of it.
+- A dry check asks about every part that may remain.
+
+**Tested**
+
+- A step opens the way you last answered for this stain, and at first on the whole spot. "Answer part by part" swaps to a question for each part.
+- A dry check compares the spot with the last dry check, or else with the original stain.
+- After "Fainter" or "No change" for the spot, a dry check asks by name about each part that a remedy at hand would set, if that remedy could otherwise help, and says which remedy waits. That's judged as if the spot's answer stood for every part, and ignores dampness, rinsing and unknown marks.
+- The note and the list of steps give the spot's answer once, and then any part that was asked about by name.
+
+### Choosing a step
+
+**Proved**
+
+- A step uses only supplies that are at hand, and a remedy is only advised if it lifts a part that doesn't look gone.
+- A part that you can't tell about only gets a gentle remedy that has had no go. Those are cold water, dish soap, enzyme detergent and glycerin.
+- The steps don't give up early, unless you've stopped, two patches have changed or bleach can't be rinsed out. They go on while a safe remedy at hand has a go left and a part to work on, and until a dry check has followed the last wet step, removed spill or answer for the whole spot.
+- A step's directions, and the washing directions, name no product, heat or water that the treatment doesn't have.
+
+**Tested**
+
+- A remedy has up to three goes, and a product that you had already tried goes last.
+- A remedy stops working on a part after "No change" for it. That answer counts at the remedy's own step, or at the next dry check if the step was finished and asked about the part.
+- "Can’t tell" at a dry check doesn't itself bring another check. Taking a spill away does, once no remedy is left, even after two changed patches, but not if you've stopped.
+- The plan counts five minutes and the countdown for each step ahead, including the one that's showing, and counts each air drying of damp cloth as taking hours. It names any part or unknown mark that a step would set if it were done now.
+- A new or changed line of directions fails a test until someone has read it and written it in [approved.tests](site/src/words/approved.tests).
+
+### Endings
+
+**Proved**
+
+- The stain is called out exactly when no part and no unknown mark may remain, and there's no bleach that can't be rinsed.
+- The ending is "It may be out. Wash it cold." exactly when the work has run out by itself, all that may remain is parts that you couldn't tell about at a dry check, and there's a wash to offer. It has no supply to fetch.
+- Until the stain is out, any wash is cold, with no dryer or iron.
+- A garment that's labeled for a machine or hand wash gets one, if it can be rinsed, has no product in it and has no changed patch.
+- The wash begins with a patch test exactly when there's no label and water hasn't passed one.
+
+**Tested**
+
+- A garment with no label gets its hand wash, and a patch that only the iron changed doesn't alter the wash itself.
+- A garment that can't be washed gets a note even when its stain is out. After "It may be out", the note follows the washing directions.
+
+### Leaving a step
+
+You leave a step by skipping it, stopping, pressing "Keep trying", editing the details, or opening or finishing a fix in any tab.
+
+**Proved**
+
+- The record of a step that's left keeps each product, changed patch, use of heat and other mark that you reported. If the step wasn't used, it keeps only the mark, under "Air drying".
+- It changes no earlier step, rinses nothing, dries nothing and uses up no go.
+
+**Tested**
+
+- An answer about the patch shows that a product, water or heat was used, and without one the page asks. A fix asks again as it's finished, if another tab has gone on since it was opened.
+- A step that was used reads "started but not finished", and a wet one leaves the cloth damp. Its other answers and its timer are dropped. Half a rinse of cloth that's already damp isn't asked about or recorded.
+- "Skip this one" unticks the step's supply. If you stop, the last rinse still comes before the note, and you stay stopped until you press "Keep trying".
+
+### Fixing answers
+
+**Proved**
+
+- A fix changes only that step's answers, and takes no product out of the cloth. So a rinse that stopped at its patch still has to be done if a product is left.
+
+**Tested**
+
+- "Fix last answers" asks the step's questions as they were first asked. It gives no directions, since the step may no longer be safe.
+- A step that stopped at its patch by a slip can be left as "started but not finished", and costs no go.
+
+### Editing the details
+
+**Proved**
+
+- An edit keeps every recorded step, with its answers about the patch and the stain, and one that changes nothing leaves the record as it was.
+- It forgets no product unless you untick it under "Tried", which reopens with only your own ticks. What you newly tick there counts as just used.
+- Each part of an added spill is "still there", even one that was gone before. No other part's state changes.
+
+**Tested**
+
+- An edit says that your steps are kept, and applies from the next step on. It gives a remedy no extra goes, even for a new spill.
+- Taking a spill away drops the parts that no other spill has. If you untick a changed patch, its step still shows your answer.
+- "Cancel" returns to the step as you left it, with its unsent answers and its timer. But if you said on the way that you had begun the step, that stays recorded.
+
+### The form and saving
+
+**Tested**
+
+- The search matches from the start of a word. The color and the garment start unchosen. The note leaves out what's unchosen, and the picture shows plain cloth.
+- Starting over keeps your supplies, and after an example it brings back your own.
+- The work, an open edit, unsent answers and the timer outlast a reload, and are shared between tabs. Unsent answers and the timer are dropped when the steps or the details change.
+- The form says so when a saved stain can't be read. One that lacks a spill or a fiber keeps its steps, and asks you to edit the details.
+- Stains that earlier versions saved still open. There, "Still there" counts as "No change", a dry check with no answer about other marks counts as "No", and a "blue shirt" with no fiber counts as unchosen.
+
+## Known limits
+
+Two of these can lead to heat that you wouldn't want.
+
+- If you answer "Gone" for each part that a dry check asks about by name, the page can call the stain out and allow heat, even though you said "No change" for the spot.
+- If you leave a rinse halfway, and then untick whatever under "Tried" had made the cloth damp, the page takes the cloth to be dry. It can then advise the iron on wet cloth.
+
+These are the others.
+
+- The cleaner's note names unrinsed bleach and ammonia, but doesn't warn of their fumes.
+- If you use a product again that's already ticked under "Tried", it gets no new rinse or warning. To report it, untick it in one edit and tick it in the next.
+- A product that's ticked under "Tried" takes extra rinses, since one follows each of its goes. Cornstarch also takes an extra drying before each further go.
+- A hair dryer that you used before you came to the page can't be ticked under "Tried", so the note leaves it out.
+- The note lists all that's ticked under "Tried" as "Tried at first", even what you used later.
+- A remedy or a spill that you add after the last dry check brings no new check, so a remedy that would set a part can wait until the work ends. If that part is gone, and its spill was listed at the check, press "Fix last answers" and "Answer part by part", and say so.
+- If a dry check asked about a part by name, and you skip the remedy that waited for it, a fix of that check no longer asks about the part. Your answer is lost, so the part may remain again.
+- Once you've begun a step, opening a fix or sending an edit ends it and drops its countdown, even if you change nothing.
+- A skipped supply is ticked again for the next stain, unless you've edited the details since.
+- The search takes your words as one phrase, so "candle wax" offers only "Something unknown", which has no wax. A search for "tea" lists "Milky coffee" first.
+- If two tabs save within a few milliseconds, one change can be lost.
+- The timer makes no sound.
 
 ## The code
 
-| In site/src | What it has |
-|-|-|
-| rules/ | The tables, the history and the planner. The planner wishes for steps, and safety.stet decides |
-| words/ | The directions, the reasons and the cleaner's note |
-| views/ | The screens, with their styles and page tests |
-| desk.stet | The saved state |
+Everything is in site/src. The rules are plain functions in rules/, the wording is in words/, and the screens are in views/. A file's own tests are beside it, and the last column here names the page tests in views/.
 
-The page uses Stet's look, tabs, MultiSelect, dialogs, toasts, icons and data table. It leaves two parts that might have fitted. extra/undo would forget a product that's really in the cloth, so only answers can be corrected. Tooltips need a pointer or a keyboard, so the table gives its reasons at a press, which works on a phone.
+| Subject | Code | Page tests |
+|-|-|-|
+| The tables | rules/stains, garments, treatments, fiber_table | fiber_chart |
+| The record of a stain | rules/history | unknown_marks |
+| What's safe | rules/safety, which is proved against rules/promises and precautions | wanderer, rinsing, bleach_warning |
+| Choosing a step | rules/planner, which only wishes for steps that rules/safety may refuse | advice, cant_tell |
+| The hair dryer | rules/planner, safety, hair_dryer_proof | hair_dryer |
+| A step's words and questions | rules/questions, words/steps, views/step_card | step_card, whole_spot, dry_check, timer |
+| The plan | rules/plan, words/plan_time, held_back, views/route | route |
+| Endings | rules/endings, words/washing, note, views/ending | ending |
+| Leaving a step | rules/leaving, views/detour_buttons, begun_question | leaving |
+| Fixing answers | rules/fixing, views/correction | correction |
+| Editing the details | rules/editing | editing |
+| The form and its examples | views/intake, examples | intake, examples |
+
+app.stet lays out the page. desk.stet saves the work, shares it between tabs and starts over, and old_saves.stet repairs what earlier versions saved. The tests share the helpers in views/person.tests and rules/samples.tests.
+
+The page uses Stet's look, tabs, MultiSelect, dialogs, toasts, icons and data table. It leaves two parts that might have fitted. extra/undo would forget a product that's really in the cloth, so only answers can be fixed. Tooltips need a pointer or a keyboard, so the fiber table gives its reasons at a press, which works on a phone.
